@@ -1,0 +1,51 @@
+// A grid of brightness values, stored a row at a time.
+
+// A pixel whose brightness is unknown counts as infinitely bright, because it could be hiding a
+// star. That keeps medians well ordered, and no pixel looks sharp just for being beside one.
+pub const blank = F32.infinity()
+
+pub type Side = Int where 1 <= it <= 1 << 28  // Any two of these multiply to a Size.
+
+pub data Shape { width: Side, height: Side }
+
+pub fn Shape.area(self) -> Size { @width * @height }
+
+pub fn Shape.has(self, x: Int, y: Int) -> Bool { 0 <= x < @width and 0 <= y < @height }
+
+pub fn Shape.index(self, x: Int, y: Int) -> Size {
+  require @has(x, y)
+
+  y * @width + x
+}
+
+pub fn Shape.position(self, index: Size) -> (Size, Size) { (index % @width, index / @width) }
+
+// Calls `visit` with the index of each pixel that is exactly `radius` king's moves from `center`.
+pub fn Shape.each_in_ring(self, center: Size, radius: Size, visit: fn(Size)) {
+  require radius >= 1
+
+  (x, y) = @position(center)
+  for step in -radius..radius {
+    for (dx, dy) in [(step, -radius), (radius, step), (-step, radius), (-radius, -step)] {
+      if @has(x + dx, y + dy) { visit(@index(x + dx, y + dy)) }
+    }
+  }
+}
+
+// Each pixel is either finite or `blank`.
+pub data Image { shape: Shape, pixels: List<F32> } where pixels.size == shape.area()
+
+pub fn Image.filled(shape: Shape, value: F32) -> Image {
+  Image { shape, pixels: List.filled(shape.area(), value) }
+}
+
+// Everything outside the frame is blank.
+pub fn Image.at(self, x: Int, y: Int) -> F32 {
+  if @shape.has(x, y) { @pixels[@shape.index(x, y)] } else { blank }
+}
+
+pub fn Image.row(self, y: Int) -> [F32] {
+  require 0 <= y < @shape.height
+
+  @pixels[y * @shape.width..(y + 1) * @shape.width]
+}
