@@ -1,0 +1,154 @@
+// The noise to expect at each pixel. It's measured from the exposure itself, because the gain in an
+// amateur camera's header is often missing, or is a setting and not a number of electrons.
+import parallel
+import ./image { Image, blank }
+import ./ranks
+
+const tile_side = 64
+const sample_stride = 3  // The 3x3 windows of the sampled pixels don't overlap.
+const min_samples = 30
+
+// Four fifths of Gaussian noise is within 1.2816 deviations, and half is within 0.6745.
+const deviations_at_80_percent = 1.2816
+const deviations_at_50_percent = 0.6745
+
+// A pixel minus the mean of its four neighbors has this much of one pixel's variance.
+const laplacian_variance = 1.25
+
+// A square of the image that's small enough for its sky to be about even.
+pub data Tile { sky: F64, deviation: F64 }
+
+// Light is only taken to come from an object above this level, since the sky's own ups and downs
+// bring no extra noise.
+inline fn Tile.object_light(self, level: F32) -> F64 {
+  light = F64(level) - (@sky + 2.0 * @deviation)
+  if light > 0.0 { light } else { 0.0 }
+}
+
+inline fn Tile.noise(self, level: F32, photon_variance: F64) -> F32 {
+  F32((@deviation * @deviation + photon_variance * @object_light(level)).sqrt())
+}
+
+pub type Noise {
+  tiles: List<Tile>,
+  tiles_per_row: Size,
+  photon_variance: F64,  // the variance that each unit of an object's light adds
+  pub readonly typical: Tile,
+  pub readonly is_sky_clipped: Bool,  // If so, the noise can't be measured well.
+}
+
+pub fn Noise.tile_at(self, x: Int, y: Int) -> Tile {
+  @tiles[y / tile_side * @tiles_per_row + x / tile_side]
+}
+
+// The standard deviation of the pixel at (x, y), if its true brightness is `level`.
+pub fn Noise.at(self, x: Int, y: Int, level: F32) -> F32 {
+  @tile_at(x, y).noise(level, @photon_variance)
+}
+
+// Does what `at` does, for a whole row.
+pub fn Noise.of_row(self, y: Int, levels: [F32], edit out: [F32]) {
+  for start in 0..levels.size by tile_side {
+    end = min(start + tile_side, levels.size)
+    noise_in_tile(@tile_at(start, y), @photon_variance, levels[start..end], edit out[start..end])
+  }
+}
+
+simd fn noise_in_tile(tile: Tile, photon_variance: F64, levels: [F32], edit out: [F32]) {
+  require out.size == levels.size
+
+  for x, level in levels { out[x] = tile.noise(level, photon_variance) }
+}
+
+// `step` is the difference between consecutive stored values. Returns none if no sampled pixel has
+// four known neighbors.
+pub fn measure(image: Image, smooth: Image, step: F32) -> Noise? {
+  tiles_per_row = image.shape.width.ceil_div(tile_side)
+  readings = parallel.filled_by(tiles_per_row * image.shape.height.ceil_div(tile_side), tile => {
+    read_tile(image, tile % tiles_per_row * tile_side, tile / tiles_per_row * tile_side)
+  })
+
+  known = readings.filter_map(reading => reading)
+  typical = try typical_tile(known, step)
+
+  // A tile that seems quieter than most is usually so by chance, or is partly padding.
+  tiles = readings.map(reading => {
+    own = reading?.tile else typical
+    Tile { sky: own.sky, deviation: max(own.deviation, typical.deviation) }
+  })
+
+  is_sky_clipped = 2 * known.count(reading => reading.is_clipped) > known.size
+  var noise = Noise { tiles, tiles_per_row, photon_variance: 0.0, typical, is_sky_clipped }
+  noise.photon_variance = noise.measure_photon_variance(image, smooth)
+  noise
+}
+
+type Reading { tile: Tile, is_clipped: Bool }
+
+fn read_tile(image: Image, left: Int, top: Int) -> Reading? {
+  var levels = List<F32>(), jumps = List<F32>()
+  for y in top + 1..min(top + tile_side, image.shape.height - 1) by sample_stride {
+    (above, row, below) = (image.row(y - 1), image.row(y), image.row(y + 1))
+    for x in left + 1..min(left + tile_side, row.size - 1) by sample_stride {
+      laplacian = row[x] - 0.25 * (row[x - 1] + row[x + 1] + above[x] + below[x])
+      if laplacian.is_finite() {
+        levels.push(row[x])
+        jumps.push(laplacian.abs())
+      }
+    }
+  }
+
+  darkest = try levels.min()
+  sky = ranks.median(edit levels)
+  jump = F64(ranks.percentile(edit jumps, 80))
+  deviation = jump / deviations_at_80_percent / laplacian_variance.sqrt()
+  Reading { tile: Tile { sky, deviation }, is_clipped: sky == darkest or jump == 0.0 }
+}
+
+// The median of the tiles that show any noise. It's never quieter than the rounding of a sample.
+fn typical_tile(readings: [Reading], step: F32) -> Tile? {
+  var tiles = readings.map(reading => reading.tile)
+  if tiles.is_empty() { return none }
+  if tiles.any(tile => tile.deviation > 0.0) { tiles.retain(tile => tile.deviation > 0.0) }
+
+  var skies = tiles.map(tile => tile.sky), deviations = tiles.map(tile => tile.deviation)
+  sky = ranks.median(edit skies)
+  rounding = max(0.5 * F64(step), sky.abs() * F64(F32.epsilon()))
+  Tile { sky, deviation: max(ranks.median(edit deviations), rounding) }
+}
+
+// Finds the value for which half of the bright pixels are rougher than expected. The curve of a
+// star adds to its roughness, so this errs toward too much noise, and so toward removing less.
+fn Noise.measure_photon_variance(self, image: Image, smooth: Image) -> F64 {
+  var estimates = List<F64>()
+  for y in 1..image.shape.height - 1 by sample_stride {
+    levels = smooth.row(y)
+    for x in 1..levels.size - 1 by sample_stride {
+      tile = @tile_at(x, y)
+      light = tile.object_light(levels[x])
+      if not light > 3.0 * tile.deviation { continue }
+
+      variance = (roughness(image, x, y) / deviations_at_50_percent).powi(2)
+      estimate = (variance - tile.deviation.powi(2)) / light
+      if estimate.is_finite() { estimates.push(estimate) }
+    }
+  }
+
+  // The value is what one electron adds to a pixel, and no sky has much less noise than that.
+  ceiling = @typical.deviation
+  if estimates.size < min_samples { return ceiling }
+  ranks.median(edit estimates).clamp(0.0, ceiling)
+}
+
+// The second difference across of the second differences down. It's blind to slopes and to most
+// smooth curves, and is scaled to have one pixel's noise.
+fn roughness(image: Image, x: Int, y: Int) -> F64 {
+  var sum = 0.0
+  for dy, down in [1.0, -2.0, 1.0] {
+    for dx, across in [1.0, -2.0, 1.0] {
+      sum += down * across * F64(image.at(x + dx - 1, y + dy - 1))
+    }
+  }
+
+  sum / 6.0
+}

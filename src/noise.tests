@@ -1,0 +1,69 @@
+import ./filters
+import ./scenes { Star, add, add_star, empty_sky, expose }
+
+fn noise_of(image: Image) -> Noise {
+  measure(image, filters.smoothed(image), 1.0) else panic("the image has known pixels")
+}
+
+test "the sky's noise is measured despite hits and blanks" {
+  var image = expose(empty_sky(192, 192), each(1..4))
+  for k in 0..60 {
+    add(edit image, k * 37 % 192, k * 3, 5000.0)
+    image.pixels[k * 601] = blank
+  }
+
+  noise = noise_of(image)
+  expect noise.typical.sky.is_near(100.0, 1.0)
+  expect noise.typical.deviation.is_near(10.0, 0.7)
+  expect not noise.is_sky_clipped
+}
+
+test "a brighter part of the sky has more noise" {
+  var image = empty_sky(192, 64)
+  for y in 0..64 {
+    for x in 128..192 { add(edit image, x, y, 1500.0) }
+  }
+
+  noise = noise_of(expose(image, 1))
+  expect noise.at(10, 10, 100.0).is_near(10.0, 1.5)
+  expect noise.at(150, 10, 1600.0).is_near(40.0, 6.0)
+}
+
+test "the photon noise of a galaxy is measured, in any units" {
+  unit = each(F32(1), 16.0, 1e-20)
+  var image = empty_sky(192, 192)
+  add_star(edit image, Star { x: 96.0, y: 96.0, peak: 2400.0, fwhm: 20.0 })
+  image = expose(image, 1)
+  for edit pixel in image.pixels { pixel *= unit }
+
+  noise = measure(image, filters.smoothed(image), 0.0) else panic("the image has known pixels")
+  expect (noise.at(96, 96, 2500.0 * unit) / unit).is_near(50.0, 12.0)
+}
+
+test "padding doesn't hide the noise beside it" {
+  var image = expose(empty_sky(320, 64), 1)
+  for index, edit pixel in image.pixels {
+    if index % 320 < 250 { pixel = 0.0 }
+  }
+
+  expect noise_of(image).tile_at(252, 10).deviation.is_near(10.0, 1.5)
+}
+
+test "a sky without noise is noticed, and still has its rounding error" {
+  noise = noise_of(empty_sky(20, 20))
+  expect noise.is_sky_clipped
+  expect noise.at(5, 5, 100.0) == 0.5
+}
+
+test "there's no noise to measure without a pixel that has four known neighbors" {
+  image = each(empty_sky(2, 50), Image.filled(empty_sky(9, 9).shape, blank))
+  expect measure(image, filters.smoothed(image), 1.0) is none
+}
+
+test "a row's noise is that of each of its pixels" {
+  noise = noise_of(expose(empty_sky(150, 70), 1))
+  levels = List.filled_by(150, x => F32(x * 7))
+  var out = List.filled(150, F32(0))
+  noise.of_row(66, levels, edit out)
+  expect out == List.filled_by(150, x => noise.at(x, 66, levels[x]))
+}
