@@ -41,3 +41,21 @@ pub fn expose(take image: Image, seed: Int) -> Image {
   for edit pixel in image.pixels { pixel = (pixel + pixel.sqrt() * F32(rng.normal())).round() }
   image
 }
+
+// Nine stars with peaks from 300 to 76,800, at (16, 16) and every 32 pixels from there, each
+// shifted by some part of a pixel.
+pub fn star_field(fwhm: F64, optics: Optics = :gaussian) -> Image {
+  var image = empty_sky(96, 96), rng = random.new(7)
+  for k in 0..9 {
+    x = F64(16 + k % 3 * 32) + rng.float() - 0.5
+    y = F64(16 + k / 3 * 32) + rng.float() - 0.5
+    add_star(edit image, Star { x, y, peak: F64(300 << k), fwhm, optics })
+  }
+
+  image
+}
+
+// Adds a rectangle with hard edges.
+pub fn add_block(edit image: Image, left: Int, top: Int, width: Int, height: Int, light: F64) {
+  for k in 0..width * height { add(edit image, left + k % width, top + k / width, light) }
+}

@@ -1,0 +1,69 @@
+// How the light falls away on both sides of a pixel. Stars are measured by this, and hits are
+// judged by it.
+import ./image { Image }
+
+pub table Axis | dx: Int | dy: Int {
+  row          | 1       | 0
+  column       | 0       | 1
+}
+
+// A pixel, with its brightness and that of the background that it stands on.
+pub data Spot { x: Int, y: Int, level: F32, floor: F32 }
+
+pub fn Spot.height(self) -> F32 { @level - @floor }
+
+pub fn Spot.half_level(self) -> F32 { 0.5 * (@level + @floor) }
+
+// The nearest pixel on one side that is below half of the spot's height.
+pub data Edge { distance: Int, height: F32 }
+
+pub data Profile { peak: F32, before: Edge, after: Edge }
+
+// The number of pixels between the edges.
+pub fn Profile.width(self) -> Int { @before.distance + @after.distance - 1 }
+
+// Returns none if an edge is further than `reach`, or is hidden by the frame.
+pub fn along(image: Image, spot: Spot, axis: Axis, reach: Size) -> Profile? {
+  Profile {
+    peak: spot.height(),
+    before: try find_edge(image, spot, -axis.dx, -axis.dy, reach),
+    after: try find_edge(image, spot, axis.dx, axis.dy, reach),
+  }
+}
+
+fn find_edge(image: Image, spot: Spot, dx: Int, dy: Int, reach: Size) -> Edge? {
+  for distance in 1..reach + 1 {
+    level = image.at(spot.x + distance * dx, spot.y + distance * dy)
+    if level < spot.half_level() { return Edge { distance, height: level - spot.floor } }
+  }
+
+  none
+}
+
+// Both functions below rest on one fact about a Gaussian of full width w at half maximum. Take any
+// point on it, and the points a pixels before and b after. The geometric mean of their heights,
+// weighted by b and a, is 2^(-4ab/w²) of the height between them, wherever the center lies.
+
+// The width of the Gaussian through the peak and both edges.
+pub fn Profile.fitted_fwhm(self) -> F32? {
+  if not (@before.height > 0.0 and @after.height > 0.0) { return none }
+
+  (a, b) = (F32(@before.distance), F32(@after.distance))
+  halvings = (b * (@peak / @before.height).log2() + a * (@peak / @after.height).log2()) / (a + b)
+  (4.0 * a * b / halvings).sqrt()
+}
+
+// If the optics blur a point to `fwhm`, the higher edge is at least this high. That holds for any
+// sum of points too, such as a double star, a galaxy or a meteor, and even if it's saturated.
+pub fn Profile.lowest_focused_edge(self, fwhm: F32) -> F32 {
+  @peak * falloff(fwhm, @before.distance * @after.distance)
+}
+
+// The share of a Gaussian's peak that's left at a distance from its center.
+pub fn falloff(fwhm: F32, squared_distance: Int) -> F32 {
+  (-4.0 * F32(squared_distance) / (fwhm * fwhm)).exp2()
+}
+
+pub fn Profile.higher_edge(self) -> F32 { max(@before.height, @after.height) }
+
+pub fn Profile.lower_edge(self) -> F32 { min(@before.height, @after.height) }

@@ -1,0 +1,89 @@
+// Measures how wide this exposure's stars are.
+import parallel
+import ./image { Image, blank }
+import ./noise { Noise }
+import ./profile { Spot }
+import ./ranks
+
+// A full width at half maximum, in pixels.
+pub type Fwhm = F32 where 1.0 <= it <= 100.0, "has to be from 1 to 100 pixels"
+
+pub const min_stars = 3  // One or two could be a comet and a galaxy.
+
+pub data Stars { fwhm: Fwhm, count: Size }
+pub data TooFewStars { count: Size }
+
+// How far a star's peak, and the median around it, have to rise above the sky's noise.
+const min_peak_deviations = 15.0
+const min_body_deviations = 5.0
+
+// A narrower spot can't be told from a hit whose charge has leaked into its neighbors.
+const min_fwhm: F32 = 1.2
+const max_half_width = 50
+
+// A star's width along each axis.
+type Widths { row: Fwhm, column: Fwhm }
+
+// If the mount drifted, the stars' narrower axis is the one that shows how sharp the optics are.
+pub fn measure(image: Image, smooth: Image, noise: Noise) -> Stars {
+  stars = parallel
+    .filled_by(image.shape.height, y => stars_in_row(image, smooth, noise, y))
+    .flat_map(row => row)
+  if stars.size < min_stars { fail TooFewStars { count: stars.size } }
+
+  var rows = stars.map(star => star.row), columns = stars.map(star => star.column)
+  Stars { fwhm: min(ranks.median(edit rows), ranks.median(edit columns)), count: stars.size }
+}
+
+fn stars_in_row(image: Image, smooth: Image, noise: Noise, y: Int) -> List<Widths> {
+  var stars = List<Widths>()
+  for x, level in image.row(y) {
+    tile = noise.tile_at(x, y)
+    if not F64(level) > tile.sky + min_peak_deviations * tile.deviation or level == blank {
+      continue
+    }
+
+    body = smooth.at(x, y)
+    if not F64(body) > tile.sky + min_body_deviations * tile.deviation { continue }
+
+    spot = Spot { x, y, level, floor: F32(tile.sky) }
+    if star_at(image, spot, body) is some(widths) { stars.push(widths) }
+  }
+
+  stars
+}
+
+// `body` is the median of the spot's 3x3 window.
+fn star_at(image: Image, spot: Spot, body: F32) -> Widths? {
+  if not is_brightest(image, spot, 1) { return none }
+
+  across = try profile.along(image, spot, :row, max_half_width)
+  down = try profile.along(image, spot, :column, max_half_width)
+  if not is_brightest(image, spot, max(across.width(), down.width())) { return none }
+
+  row = try Fwhm.of(try across.fitted_fwhm())
+  column = try Fwhm.of(try down.fitted_fwhm())
+  if min(row, column) < min_fwhm { return none }
+
+  // A saturated star seems wider than it is. Its flat top gives it away.
+  expected_drop = spot.height() * (1.0 - profile.falloff(max(row, column), 1))
+  if spot.level - body < 0.5 * expected_drop { return none }
+
+  Widths { row, column }
+}
+
+// A tie goes to the earlier pixel, so that no star counts twice.
+fn is_brightest(image: Image, spot: Spot, reach: Size) -> Bool {
+  center = image.shape.index(spot.x, spot.y)
+  for radius in 1..=reach {
+    var is_outshone = false
+    image.shape.each_in_ring(center, radius, other => {
+      level = image.pixels[other]
+      if level > spot.level or (level == spot.level and other < center) { is_outshone = true }
+    })
+
+    if is_outshone { return false }
+  }
+
+  true
+}

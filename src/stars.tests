@@ -1,0 +1,48 @@
+import ./filters
+import ./scenes { Optics, Star, add, add_block, add_star, empty_sky, expose, star_field }
+
+fn stars_of(image: Image) -> Stars {
+  smooth = filters.smoothed(image)
+  measure(image, smooth, noise.measure(image, smooth, 1.0) else panic("the image has known pixels"))
+}
+
+test "the stars' width is measured to within a tenth" {
+  fwhm = each(2.0, 3.0, 4.5, 6.0)
+  stars = stars_of(expose(star_field(fwhm, each(Optics.all)), 1))
+  expect F64(stars.fwhm).is_near(fwhm, 0.1 * fwhm)
+  expect 7 <= stars.count <= 9
+}
+
+test "hits aren't taken for stars, even if they outnumber them" {
+  var image = star_field(3.0)
+  for k in 0..11 {
+    add(edit image, 4 + 8 * k, 3, 3000.0)
+    add_block(edit image, 4 + 8 * k, 31, 2, 3, 3000.0)
+    add_block(edit image, 4 + 8 * k, 64, 5, 1, 3000.0)
+  }
+
+  stars = stars_of(expose(image, 1))
+  expect stars.count == 9
+  expect stars.fwhm.is_near(3.0, 0.1)
+}
+
+test "saturated stars don't widen the measure" {
+  var image = expose(star_field(3.0), 1)
+  for edit pixel in image.pixels { pixel = min(pixel, 1500.0) }
+  expect stars_of(image).fwhm.is_near(3.0, 0.2)
+}
+
+test "trailed stars are measured across their trails" {
+  var image = empty_sky(96, 64)
+  for k in 0..18 {
+    add_star(edit image, Star { x: F64(14 + k / 6 * 30 + k % 6), y: 30.3, peak: 900.0, fwhm: 2.5 })
+  }
+
+  expect stars_of(expose(image, 1)).fwhm.is_near(2.5, 0.1)
+}
+
+test "a lone comet isn't enough to go by" {
+  var image = empty_sky(128, 128)
+  add_star(edit image, Star { x: 64.0, y: 64.0, peak: 500.0, fwhm: 16.0 })
+  expect stars_of(expose(image, 1)) fails TooFewStars { count: 1 }
+}
