@@ -6,7 +6,8 @@ import ./ranks
 
 const tile_side = 64
 const sample_stride = 3  // The 3x3 windows of the sampled pixels don't overlap.
-const min_samples = 30
+const min_sky_samples = 100
+const min_bright_samples = 30
 
 // Four fifths of Gaussian noise is within 1.2816 deviations, and half is within 0.6745.
 const deviations_at_80_percent = 1.2816
@@ -85,19 +86,47 @@ pub fn measure(image: Image, smooth: Image, step: F32) -> Noise? {
 
 type Reading { tile: Tile, is_clipped: Bool }
 
+// A pixel, and how far it is from the mean of its four neighbors.
+type Sample { level: F32, jump: F32 }
+
+// Stars would pass for noise, so if they cover much of the tile, it's read again without them. On
+// a steep gradient each round drops half of the samples, so there can only be a few rounds.
 fn read_tile(image: Image, left: Int, top: Int) -> Reading? {
-  var levels = List<F32>(), jumps = List<F32>()
-  for y in top + 1..min(top + tile_side, image.shape.height - 1) by sample_stride {
+  var samples = sample_tile(image, left, top)
+  var reading = try reading_of(samples)
+  for _ in 0..2 {
+    count = samples.size
+    samples.retain(sample => sample.level <= reading.tile.sky + 3.0 * reading.tile.deviation)
+    if reading.is_clipped or 20 * samples.size >= 19 * count or samples.size < min_sky_samples {
+      break
+    }
+
+    reading = try reading_of(samples)
+  }
+
+  reading
+}
+
+// A tile that the frame cuts short borrows from the ones before it, so that it has enough samples.
+fn sample_tile(image: Image, left: Int, top: Int) -> List<Sample> {
+  right = min(left + tile_side, image.shape.width - 1)
+  bottom = min(top + tile_side, image.shape.height - 1)
+  var samples = List<Sample>()
+  for y in max(bottom - tile_side, 0) + 1..bottom by sample_stride {
     (above, row, below) = (image.row(y - 1), image.row(y), image.row(y + 1))
-    for x in left + 1..min(left + tile_side, row.size - 1) by sample_stride {
+    for x in max(right - tile_side, 0) + 1..right by sample_stride {
       laplacian = row[x] - 0.25 * (row[x - 1] + row[x + 1] + above[x] + below[x])
       if laplacian.is_finite() {
-        levels.push(row[x])
-        jumps.push(laplacian.abs())
+        samples.push(Sample { level: row[x], jump: laplacian.abs() })
       }
     }
   }
 
+  samples
+}
+
+fn reading_of(samples: [Sample]) -> Reading? {
+  var levels = samples.map(sample => sample.level), jumps = samples.map(sample => sample.jump)
   darkest = try levels.min()
   sky = ranks.median(edit levels)
   jump = F64(ranks.percentile(edit jumps, 80))
@@ -130,13 +159,14 @@ fn Noise.measure_photon_variance(self, image: Image, smooth: Image) -> F64 {
 
       variance = (roughness(image, x, y) / deviations_at_50_percent).powi(2)
       estimate = (variance - tile.deviation.powi(2)) / light
-      if estimate.is_finite() { estimates.push(estimate) }
+      is_saturated = variance == 0.0
+      if estimate.is_finite() and not is_saturated { estimates.push(estimate) }
     }
   }
 
   // The value is what one electron adds to a pixel, and no sky has much less noise than that.
   ceiling = @typical.deviation
-  if estimates.size < min_samples { return ceiling }
+  if estimates.size < min_bright_samples { return ceiling }
   ranks.median(edit estimates).clamp(0.0, ceiling)
 }
 

@@ -1,5 +1,5 @@
 import ./filters
-import ./scenes { Star, add, add_star, empty_sky, expose }
+import ./scenes { Star, add, add_star, empty_sky, expose, star_field }
 
 fn noise_of(image: Image) -> Noise {
   measure(image, filters.smoothed(image), 1.0) else panic("the image has known pixels")
@@ -16,6 +16,11 @@ test "the sky's noise is measured despite hits and blanks" {
   expect noise.typical.sky.is_near(100.0, 1.0)
   expect noise.typical.deviation.is_near(10.0, 0.7)
   expect not noise.is_sky_clipped
+}
+
+test "bright stars aren't taken for noise" {
+  noise = noise_of(expose(star_field(6.0), 1))
+  expect noise.tile_at(each(0, 95), each(0, 95)).deviation.is_near(10.0, 2.0)
 }
 
 test "a brighter part of the sky has more noise" {

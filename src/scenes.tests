@@ -35,10 +35,13 @@ pub fn add_star(edit image: Image, star: Star) {
   }
 }
 
-// Adds photon noise.
-pub fn expose(take image: Image, seed: Int) -> Image {
+// Adds photon noise, of at most `limit` standard deviations.
+pub fn expose(take image: Image, seed: Int, limit: F64 = 99.0) -> Image {
   var rng = random.new(seed)
-  for edit pixel in image.pixels { pixel = (pixel + pixel.sqrt() * F32(rng.normal())).round() }
+  for edit pixel in image.pixels {
+    pixel = (pixel + pixel.sqrt() * F32(rng.normal().clamp(-limit, limit))).round()
+  }
+
   image
 }
 

@@ -5,8 +5,9 @@ import ./noise { Noise }
 import ./profile { Spot }
 import ./ranks
 
-// A full width at half maximum, in pixels.
-pub type Fwhm = F32 where 1.0 <= it <= 100.0, "has to be from 1 to 100 pixels"
+// A full width at half maximum, in pixels. A narrower star can't be told from a hit whose charge
+// has leaked into its neighbors.
+pub type Fwhm = F32 where 1.2 <= it <= 100.0, "has to be from 1.2 to 100 pixels"
 
 pub const min_stars = 3  // One or two could be a comet and a galaxy.
 
@@ -17,8 +18,6 @@ pub data TooFewStars { count: Size }
 const min_peak_deviations = 15.0
 const min_body_deviations = 5.0
 
-// A narrower spot can't be told from a hit whose charge has leaked into its neighbors.
-const min_fwhm: F32 = 1.2
 const max_half_width = 50
 
 // A star's width along each axis.
@@ -63,7 +62,6 @@ fn star_at(image: Image, spot: Spot, body: F32) -> Widths? {
 
   row = try Fwhm.of(try across.fitted_fwhm())
   column = try Fwhm.of(try down.fitted_fwhm())
-  if min(row, column) < min_fwhm { return none }
 
   // A saturated star seems wider than it is. Its flat top gives it away.
   expected_drop = spot.height() * (1.0 - profile.falloff(max(row, column), 1))

@@ -1,0 +1,38 @@
+// Finds the pixels that particles have hit.
+import parallel
+import ./filters
+import ./judge { Judge }
+
+// How many standard deviations a pixel's sharpness has to reach for a hit to start there.
+pub type Threshold = F32 where 0.0 < it < F32.infinity(), "has to be above 0"
+
+// A pixel minus the mean of two others has the square root of 1.5 times one pixel's noise.
+const sharpness_noise: F32 = 1.2247449
+
+// Vector filters pass over the whole image, and only the few pixels that stand out from the noise
+// are judged one by one.
+pub fn find_seeds(judge: Judge, threshold: Threshold) -> List<Size> {
+  parallel
+    .filled_by(judge.image.shape.height, y => seeds_in_row(judge, threshold, y))
+    .flat_map(row => row)
+}
+
+fn seeds_in_row(judge: Judge, threshold: Threshold, y: Int) -> List<Size> {
+  shape = judge.image.shape
+  var sharpness = List.filled(shape.width, F32(0)), noise = List.filled(shape.width, F32(0))
+  filters.sharpness_of_row(judge.image, y, edit sharpness)
+  judge.noise.of_row(y, judge.smooth.row(y), edit noise)
+
+  // A pixel also has to stand out from its median, or two dark neighbors could make it seem sharp.
+  (levels, medians) = (judge.image.row(y), judge.smooth.row(y))
+  var seeds = List<Size>()
+  for x in 0..shape.width {
+    limit = threshold * noise[x]
+    if sharpness[x] > sharpness_noise * limit and levels[x] - medians[x] > limit {
+      index = shape.index(x, y)
+      if judge.is_seed(index, sharpness[x]) { seeds.push(index) }
+    }
+  }
+
+  seeds
+}

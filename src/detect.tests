@@ -1,0 +1,117 @@
+import random
+import ./image { Image, blank }
+import ./noise
+import ./scenes { Optics, Star, add, add_block, add_star, empty_sky, expose, star_field }
+
+fn with_judge<T: Owned>(image: Image, fwhm: F64, use: fn(Judge) -> T) -> T {
+  smooth = filters.smoothed(image)
+  measured = noise.measure(image, smooth, 1.0) else panic("the image has known pixels")
+  use(Judge { image, smooth, noise: measured, fwhm: F32(fwhm) })
+}
+
+fn flagged(image: Image, fwhm: F64) -> List<(Size, Size)> {
+  with_judge(image, fwhm, judge => find_seeds(judge, 5.0)).map(index => image.shape.position(index))
+}
+
+test "lone pixels are found among stars, at the frame's edge and beside a blank" {
+  fwhm = each(2.0, 3.0, 5.0)
+  var image = expose(star_field(fwhm), 1)
+  hits: List<(Size, Size)> = [(40, 0), (0, 31), (32, 32), (64, 64), (95, 66)]
+  for (x, y) in hits { add(edit image, x, y, 300.0) }
+  image.pixels[image.shape.index(65, 64)] = blank
+  expect flagged(image, fwhm) == hits
+}
+
+test "a star is kept however bright it is, saturated or not" (seed: u32, optics: Optics) {
+  var rng = random.new(seed), image = empty_sky(48, 48)
+  fwhm = 1.2 + 5.0 * rng.float().powi(2)
+
+  // It may be anywhere, even just outside the frame, and narrower or wider than most.
+  add_star(edit image, Star {
+    x: -2.0 + 16.0 * rng.float(),
+    y: -2.0 + 16.0 * rng.float(),
+    peak: 30.0 * (20.0 * rng.float()).exp2(),
+    fwhm: fwhm * (0.9 + 0.4 * rng.float()),
+    optics,
+  })
+
+  // Unlimited noise would sooner or later make a real 5-sigma spike, which counts as a hit.
+  image = expose(image, seed, limit: 2.5)
+  expect flagged(image, fwhm) == []
+  for edit pixel in image.pixels { pixel = min(pixel, 4095.0) }
+  expect flagged(image, fwhm) == []
+}
+
+test "a bright star's wing is kept where the frame cuts it" {
+  var image = empty_sky(48, 48)
+  add_star(edit image, Star { x: 8.1, y: 3.8, peak: 1.86e7, fwhm: 5.62, optics: :moffat })
+  expect flagged(expose(image, 4617), 6.19) == []
+}
+
+test "faint stars in full noise are kept" {
+  fwhm = each(1.5, 2.0, 3.0)
+  var image = empty_sky(256, 256)
+  for k in 0..256 {
+    (x, y) = (8.0 + 16.06 * F64(k % 16), 8.0 + 16.06 * F64(k / 16))
+    add_star(edit image, Star { x, y, peak: 30.0 + 0.5 * F64(k), fwhm })
+  }
+
+  expect flagged(expose(image, 1), fwhm) == []
+}
+
+test "two dark neighbors don't make a hit" {
+  var image = expose(empty_sky(48, 48), 1)
+  image.pixels[1000..1003].copy_from([60.0, 135.0, 60.0])
+  expect flagged(image, 5.0) == []
+}
+
+test "a spot with hard edges is kept if it's as wide as the stars" {
+  width = each(2, 3, 4, 6)
+  var image = expose(empty_sky(48, 48), 1)
+  add_block(edit image, 20, 20, width, width + each(0, 5), each(200.0, 6e4, 1e9))
+  expect flagged(image, F64(width)) == []
+}
+
+test "a meteor's trail is kept" {
+  fwhm = each(1.5, 2.5, 4.0)
+  slope = each(0.0, 0.3, 1.0)
+  peak = each(20.0, 2e4)
+  var image = empty_sky(64, 64)
+  for k in 0..80 {
+    along = 0.5 * F64(k)
+    add_star(edit image, Star { x: 10.0 + along, y: 12.0 + slope * along, peak, fwhm })
+  }
+
+  expect flagged(expose(image, 1), fwhm) == []
+}
+
+test "a star is kept beside the Moon's limb, or beside a dead column" {
+  var image = empty_sky(64, 64)
+  add_block(edit image, 0, 0, 40, 64, 30_000.0)
+  add_star(edit image, Star { x: 43.0, y: 20.0, peak: 9000.0, fwhm: 2.5 })
+  add_star(edit image, Star { x: 53.0 - each(0.0, 1.0, 2.0), y: 44.0, peak: 5e5, fwhm: 2.5 })
+  image = expose(image, 1)
+  for y in 0..64 { image.pixels[image.shape.index(54, y)] = -5000.0 }
+  expect flagged(image, 2.5) == []
+}
+
+test "the fine structure protects stars even if their width is overstated" {
+  expect flagged(expose(star_field(2.0), 1), 6.0) == []
+}
+
+test "a hit is found on a galaxy, and on a star's core" {
+  var image = empty_sky(128, 64)
+  add_star(edit image, Star { x: 32.0, y: 32.0, peak: 2000.0, fwhm: 16.0 })
+  add_star(edit image, Star { x: 96.0, y: 32.0, peak: 2000.0, fwhm: 3.0 })
+  image = expose(image, 1)
+  add(edit image, 35, 30, 1500.0)
+  add(edit image, 96, 32, 2500.0)
+  expect flagged(image, 3.0) == [(35, 30), (96, 32)]
+}
+
+test "a higher threshold leaves a faint hit alone" {
+  var image = expose(empty_sky(64, 64), 1)
+  add(edit image, 5, 1, 120.0)
+  expect with_judge(image, 3.0, judge => find_seeds(judge, 5.0)) == [69]
+  expect with_judge(image, 3.0, judge => find_seeds(judge, 15.0)) == []
+}

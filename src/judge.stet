@@ -1,0 +1,103 @@
+// Decides whether one pixel is sharper than the telescope could have made it. Apart from the
+// noise, every test here compares ratios of light, so brightness alone never condemns a pixel.
+import ./image { Image, blank }
+import ./noise { Noise }
+import ./profile { Axis, Profile, Spot }
+import ./ranks
+import ./stars { Fwhm }
+
+// A hit has to be sharper than a star of this share of the measured width, since focus varies
+// across a frame and real stars have sharper cores than Gaussians.
+const sharpest_star_share: F32 = 0.7
+
+// The stars' measured width may be this much too high.
+const width_error: F32 = 0.1
+
+// How many times the fine structure a seed's sharpness has to be.
+const min_contrast: F32 = 2.0
+
+// How much evidence a verdict needs, in standard deviations of the noise.
+table Evidence | rise: F32 | margin: F32 {
+  to_start     | 3.0       | 2.0
+  to_continue  | 3.0       | 0.5
+}
+
+// A pixel that's this many deviations below the background is faulty, and isn't a mark's edge.
+const dead_pixel_deviations: F32 = 4.0
+
+pub data Judge { image: read Image, smooth: read Image, noise: read Noise, fwhm: Fwhm }
+
+// A spot of this many pixels across counts as being as wide as the stars.
+pub fn Judge.star_width(self) -> Size {
+  (@fwhm * (1.0 - width_error)).ceil().to_int(1, 100) else panic("a Fwhm is in that range")
+}
+
+// A star's light is nearly gone at this distance from its center.
+fn Judge.reach(self) -> Size { @star_width() + 1 }
+
+// Whether a hit starts here. `sharpness` is already known to stand out from the noise.
+pub fn Judge.is_seed(self, index: Size, sharpness: F32) -> Bool {
+  @is_narrow_and_steep(index, :to_start) and sharpness > min_contrast * @fine_structure(index)
+}
+
+fn Judge.is_narrow_and_steep(self, index: Size, evidence: Evidence) -> Bool {
+  spot = @spot_at(index)
+  Axis.all.any(
+    axis => @steep_profile(spot, axis, evidence) is some(cut) and cut.width() < @star_width()
+  )
+}
+
+// Returns the profile through the spot if it falls faster on both sides than focused light can.
+fn Judge.steep_profile(self, spot: Spot, axis: Axis, evidence: Evidence) -> Profile? {
+  if not spot.floor < spot.level < blank { return none }
+
+  cut = try profile.along(@image, spot, axis, @reach())
+  noise = @noise.at(spot.x, spot.y, spot.floor + cut.higher_edge())
+  if cut.lower_edge() < -dead_pixel_deviations * noise { return none }
+
+  rise = cut.peak - 0.5 * (cut.lower_edge() + cut.higher_edge())
+  shortfall = cut.lowest_focused_edge(sharpest_star_share * @fwhm) - cut.higher_edge()
+  if rise > evidence.rise * noise and shortfall > evidence.margin * noise { cut } else { none }
+}
+
+const rays = [(1, 0), (1, 1), (0, 1), (-1, 1), (-1, 0), (-1, -1), (0, -1), (1, -1)]
+
+// The floor is the darkest median within a star's reach. A floor that was too high would make a
+// star seem narrow, so this errs low.
+fn Judge.spot_at(self, index: Size) -> Spot {
+  (x, y) = @image.shape.position(index)
+
+  // Medians run high along the frame and beside blanks, so there the pixels themselves count too.
+  is_on_border = rays.any(((dx, dy)) => @image.at(x + dx, y + dy) == blank)
+  var floor = darkest_on_rays(@smooth, x, y, @reach())
+  if is_on_border { floor = min(floor, darkest_on_rays(@image, x, y, @reach())) }
+
+  Spot { x, y, level: @image.pixels[index], floor }
+}
+
+fn darkest_on_rays(image: Image, x: Int, y: Int, reach: Size) -> F32 {
+  var darkest = blank
+  for distance in 1..=reach {
+    for (dx, dy) in rays {
+      darkest = min(darkest, image.at(x + distance * dx, y + distance * dy))
+    }
+  }
+
+  darkest
+}
+
+// How far the 3x3 median stands above the 7x7 median of those medians, as in L.A.Cosmic (van
+// Dokkum 2001). It's large on a compact source, and about zero on a thin mark.
+fn Judge.fine_structure(self, index: Size) -> F32 {
+  (x, y) = @image.shape.position(index)
+  var window = [blank; 49], count = 0
+  for k in 0..49 {
+    level = @smooth.at(x + k % 7 - 3, y + k / 7 - 3)
+    if level < blank {
+      window[count] = level
+      count += 1
+    }
+  }
+
+  if count == 0 { blank } else { @smooth.pixels[index] - ranks.median(edit window[..count]) }
+}
