@@ -9,9 +9,43 @@ pub type Threshold = F32 where 0.0 < it < F32.infinity(), "has to be above 0"
 // A pixel minus the mean of two others has the square root of 1.5 times one pixel's noise.
 const sharpness_noise: F32 = 1.2247449
 
+// Returns a mask that's true for each pixel of a hit.
+pub fn find_mask(judge: Judge, threshold: Threshold) -> List<Bool> {
+  var mask = List.filled(judge.image.pixels.size, false)
+  for index in trace_hits(judge, find_seeds(judge, threshold)) {
+    mask[index] = true
+    for neighbor in judge.image.shape.ring(index, 1) {
+      if not mask[neighbor] and judge.is_fringe(neighbor) { mask[neighbor] = true }
+    }
+  }
+
+  mask
+}
+
+// Follows each hit from its seeds, for as long as it stays narrow and steep. Returns all of those
+// pixels, with the seeds.
+fn trace_hits(judge: Judge, take seeds: List<Size>) -> List<Size> {
+  var is_traced = List.filled(judge.image.pixels.size, false)
+  for seed in seeds { is_traced[seed] = true }
+
+  var traced = seeds, next = 0
+  while next < traced.size {
+    for neighbor in judge.image.shape.ring(traced[next], 1) {
+      if not is_traced[neighbor] and judge.continues_hit(neighbor) {
+        is_traced[neighbor] = true
+        traced.push(neighbor)
+      }
+    }
+
+    next += 1
+  }
+
+  traced
+}
+
 // Vector filters pass over the whole image, and only the few pixels that stand out from the noise
 // are judged one by one.
-pub fn find_seeds(judge: Judge, threshold: Threshold) -> List<Size> {
+fn find_seeds(judge: Judge, threshold: Threshold) -> List<Size> {
   parallel
     .filled_by(judge.image.shape.height, y => seeds_in_row(judge, threshold, y))
     .flat_map(row => row)

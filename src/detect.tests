@@ -9,8 +9,26 @@ fn with_judge<T: Owned>(image: Image, fwhm: F64, use: fn(Judge) -> T) -> T {
   use(Judge { image, smooth, noise: measured, fwhm: F32(fwhm) })
 }
 
+fn positions_where(image: Image, holds: fn(Size) -> Bool) -> List<(Size, Size)> {
+  List
+    .filled_by(image.pixels.size, index => index)
+    .filter(holds)
+    .map(index => image.shape.position(index))
+}
+
 fn flagged(image: Image, fwhm: F64) -> List<(Size, Size)> {
-  with_judge(image, fwhm, judge => find_seeds(judge, 5.0)).map(index => image.shape.position(index))
+  mask = with_judge(image, fwhm, judge => find_mask(judge, 5.0))
+  positions_where(image, index => mask[index])
+}
+
+// Expects the mask to cover just what `draw` adds. The noise is kept low, since a spike that's
+// beside a hit would rightly be masked with it.
+fn expect_exact_mask(scene: Image, fwhm: F64, draw: fn(edit Image)) {
+  clean = expose(scene, 1, limit: 1.3)
+  var image = copy clean
+  draw(edit image)
+  expect flagged(image, fwhm)
+    == positions_where(image, index => image.pixels[index] != clean.pixels[index])
 }
 
 test "lone pixels are found among stars, at the frame's edge and beside a blank" {
@@ -114,4 +132,38 @@ test "a higher threshold leaves a faint hit alone" {
   add(edit image, 5, 1, 120.0)
   expect with_judge(image, 3.0, judge => find_seeds(judge, 5.0)) == [69]
   expect with_judge(image, 3.0, judge => find_seeds(judge, 15.0)) == []
+}
+
+test "a track is traced to its ends" {
+  (dx, dy) = each((2, 0), (0, 2), (2, 2), (2, -1))
+  expect_exact_mask(empty_sky(64, 64), each(2.0, 3.0, 5.0), (edit image) => {
+    for k in 0..20 { add(edit image, 20 + k * dx / 2, 30 + k * dy / 2, 900.0) }
+  })
+}
+
+test "a thick track is traced if it's narrower than the stars" {
+  (thickness, fwhm) = each((2, 2.5), (2, 4.0), (3, 4.0))
+  expect_exact_mask(empty_sky(64, 64), fwhm, (edit image) => {
+    add_block(edit image, 20, 30, 15, thickness, 2000.0)
+  })
+}
+
+test "a tail is traced where it's too faint to start a hit" {
+  expect_exact_mask(empty_sky(64, 64), 3.0, (edit image) => {
+    add_block(edit image, 20, 30, 8, 1, 55.0)
+    add(edit image, 20, 30, 2000.0)
+  })
+}
+
+test "the charge that leaks around a hit is masked with it" {
+  expect_exact_mask(empty_sky(64, 64), 3.0, (edit image) => {
+    add_block(edit image, 20, 29, 10, 3, 400.0)
+    add_block(edit image, 20, 30, 10, 1, 4000.0)
+  })
+}
+
+test "tracing doesn't spread from a hit into the star under it" {
+  var scene = empty_sky(64, 64)
+  add_star(edit scene, Star { x: 30.2, y: 30.0 + each(0.0, 1.4, 3.0), peak: 1000.0, fwhm: 3.0 })
+  expect_exact_mask(scene, 3.0, (edit image) => add_block(edit image, 20, 30, 20, 1, 5000.0))
 }

@@ -20,16 +20,19 @@ pub fn Shape.index(self, x: Int, y: Int) -> Size {
 
 pub fn Shape.position(self, index: Size) -> (Size, Size) { (index % @width, index / @width) }
 
-// Calls `visit` with the index of each pixel that is exactly `radius` king's moves from `center`.
-pub fn Shape.each_in_ring(self, center: Size, radius: Size, visit: fn(Size)) {
+// The index of each pixel that is exactly `radius` king's moves from `center`.
+pub fn Shape.ring(self, center: Size, radius: Size) -> List<Size> {
   require radius >= 1
 
   (x, y) = @position(center)
+  var ring = List<Size>()
   for step in -radius..radius {
     for (dx, dy) in [(step, -radius), (radius, step), (-step, radius), (-radius, -step)] {
-      if @has(x + dx, y + dy) { visit(@index(x + dx, y + dy)) }
+      if @has(x + dx, y + dy) { ring.push(@index(x + dx, y + dy)) }
     }
   }
+
+  ring
 }
 
 // Each pixel is either finite or `blank`.

@@ -2,10 +2,7 @@ test "a ring has each pixel at its distance once, and stops at the frame" {
   shape = Shape { width: 5, height: 4 }
   center = each(0..20)
   radius = each(1..6)
-  var ring = List<Int>()
-  shape.each_in_ring(center, radius, index => ring.push(index))
-
-  expect ring.sorted() == List.filled_by(20, index => index).filter(index => {
+  expect shape.ring(center, radius).sorted() == List.filled_by(20, index => index).filter(index => {
     max((index % 5 - center % 5).abs(), (index / 5 - center / 5).abs()) == radius
   })
 }

@@ -16,10 +16,13 @@ const width_error: F32 = 0.1
 // How many times the fine structure a seed's sharpness has to be.
 const min_contrast: F32 = 2.0
 
-// How much evidence a verdict needs, in standard deviations of the noise.
-table Evidence | rise: F32 | margin: F32 {
-  to_start     | 3.0       | 2.0
-  to_continue  | 3.0       | 0.5
+// How far a pixel has to rise above its edges, in standard deviations of the noise.
+const min_rise: F32 = 3.0
+
+// How many deviations lower than a star's its edges have to be.
+table Evidence | margin: F32 {
+  to_start     | 2.0
+  to_continue  | 0.5
 }
 
 // A pixel that's this many deviations below the background is faulty, and isn't a mark's edge.
@@ -40,6 +43,17 @@ pub fn Judge.is_seed(self, index: Size, sharpness: F32) -> Bool {
   @is_narrow_and_steep(index, :to_start) and sharpness > min_contrast * @fine_structure(index)
 }
 
+// Whether a hit that has reached a neighbor runs on through this pixel. The fine structure isn't
+// asked, because inside a thick track it's the track's own.
+pub fn Judge.continues_hit(self, index: Size) -> Bool { @is_narrow_and_steep(index, :to_continue) }
+
+// Whether charge has leaked into this pixel from a hit beside it. The hit adds to its width, so
+// only the steepness counts.
+pub fn Judge.is_fringe(self, index: Size) -> Bool {
+  spot = @spot_at(index)
+  Axis.all.any(axis => @steep_profile(spot, axis, :to_continue) is not none)
+}
+
 fn Judge.is_narrow_and_steep(self, index: Size, evidence: Evidence) -> Bool {
   spot = @spot_at(index)
   Axis.all.any(
@@ -57,7 +71,7 @@ fn Judge.steep_profile(self, spot: Spot, axis: Axis, evidence: Evidence) -> Prof
 
   rise = cut.peak - 0.5 * (cut.lower_edge() + cut.higher_edge())
   shortfall = cut.lowest_focused_edge(sharpest_star_share * @fwhm) - cut.higher_edge()
-  if rise > evidence.rise * noise and shortfall > evidence.margin * noise { cut } else { none }
+  if rise > min_rise * noise and shortfall > evidence.margin * noise { cut } else { none }
 }
 
 const rays = [(1, 0), (1, 1), (0, 1), (-1, 1), (-1, 0), (-1, -1), (0, -1), (1, -1)]

@@ -74,13 +74,10 @@ fn star_at(image: Image, spot: Spot, body: F32) -> Widths? {
 fn is_brightest(image: Image, spot: Spot, reach: Size) -> Bool {
   center = image.shape.index(spot.x, spot.y)
   for radius in 1..=reach {
-    var is_outshone = false
-    image.shape.each_in_ring(center, radius, other => {
+    for other in image.shape.ring(center, radius) {
       level = image.pixels[other]
-      if level > spot.level or (level == spot.level and other < center) { is_outshone = true }
-    })
-
-    if is_outshone { return false }
+      if level > spot.level or (level == spot.level and other < center) { return false }
+    }
   }
 
   true
