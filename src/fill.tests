@@ -1,0 +1,42 @@
+import random
+import ./image { Shape }
+
+// Fills a grid of bytes in which 99 marks a hit, and 0 a blank.
+fn filled(width: Int, take file: List<u8>) -> List<u8> {
+  pixels = file.map(byte => if byte == 0 { blank } else { F32(byte) })
+  image = Image { shape: Shape { width, height: file.size / width }, pixels }
+  mask = file.map(byte => byte == 99)
+  fill(edit file, Layout { start: 0, sample_bytes: 1 }, image, mask)
+  file
+}
+
+test "a pixel gets the median of its clean neighbors" {
+  expect filled(3, [8, 2, 7, 4, 99, 5, 6, 3, 1]) == [8, 2, 7, 4, 5, 5, 6, 3, 1]
+  expect filled(3, [0, 0, 0, 0, 99, 0, 6, 3, 1]) == [0, 0, 0, 0, 3, 0, 6, 3, 1]
+}
+
+test "the search widens past other hits, and doesn't use their new values" {
+  expect filled(8, [1, 2, 99, 99, 99, 7, 8, 9]) == [1, 2, 2, 7, 8, 7, 8, 9]
+  expect filled(4, [99, 99, 99, 5]) == [5, 5, 5, 5]
+}
+
+test "what the masked pixels held has no effect on the result" (seed: u32) {
+  var rng = random.new(seed)
+  layout = Layout { start: 5, sample_bytes: each(1, 2, 4, 8) }
+  shape = Shape { width: 6, height: 5 }
+  density = rng.float()
+  mask = List.filled_by(30, index => index != 17 and rng.chance(density))
+  var pixels = List.filled_by(30, _ => F32(rng.below(10)))
+  var first = rng.bytes(30 * layout.sample_bytes + 9)
+  var second = copy first
+  fill(edit first, layout, Image { shape, pixels }, mask)
+
+  for index, is_masked in mask {
+    if not is_masked { continue }
+    pixels[index] = F32(rng.below(10))
+    for k in 0..layout.sample_bytes { second[5 + index * layout.sample_bytes + k] ^= 0xff }
+  }
+
+  fill(edit second, layout, Image { shape, pixels }, mask)
+  expect first == second
+}
