@@ -1,5 +1,6 @@
 // Synthetic exposures for the tests. Brightness is in electrons.
 import random
+import ./header
 import ./image { Image, Shape, Side }
 
 pub const sky_level: F32 = 100.0  // Its noise is 10.
@@ -61,4 +62,29 @@ pub fn star_field(fwhm: F64, optics: Optics = :gaussian) -> Image {
 // Adds a rectangle with hard edges.
 pub fn add_block(edit image: Image, left: Int, top: Int, width: Int, height: Int, light: F64) {
   for k in 0..width * height { add(edit image, left + k % width, top + k / width, light) }
+}
+
+// The star field with two hits: the pixel at FITS position (33, 11), and (61, 65) to (65, 65).
+pub fn struck_field() -> Image {
+  var image = expose(star_field(3.0), 1)
+  image.pixels[image.shape.index(32, 10)] = 900.0
+  for k in 0..5 { image.pixels[image.shape.index(60 + k, 64)] = F32(2000 + k) }
+  image
+}
+
+// A file of unsigned 16-bit samples, as most cameras write.
+pub fn camera_file(image: Image, extra_cards: List<(Text, Text)> = []) -> List<u8> {
+  cards: List<(Text, Text)> = [
+    ("SIMPLE", "T"),
+    ("BITPIX", "16"),
+    ("NAXIS", "2"),
+    ("NAXIS1", "{image.shape.width}"),
+    ("NAXIS2", "{image.shape.height}"),
+    ("BZERO", "32768"),
+  ]
+
+  var file = header.encode(cards + extra_cards)
+  for level in image.pixels { file.put_be16(u16(level.to_int_clamped(0, 65535)) ^ 0x8000) }
+  file.grow_to(file.size.round_up(2880), 0)
+  file
 }

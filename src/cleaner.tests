@@ -1,0 +1,53 @@
+import random
+import ./header
+import ./scenes { camera_file, empty_sky, struck_field }
+
+const usual = Settings { threshold: 5.0 }
+
+test "hits are filled with sky, and a second cleaning changes nothing" {
+  var file = camera_file(struck_field())
+  findings = clean(edit file, usual)
+  expect findings.hits.map(hit => hit.pixels.size) == [1, 5]
+
+  for index, level in fits.decode(file).image.pixels {
+    if findings.mask[index] {
+      expect level.is_near(100.0, 15.0)
+    } else {
+      expect level == findings.exposure.image.pixels[index]
+    }
+  }
+
+  once = copy file
+  expect clean(edit file, usual).hits == []
+  expect file == once
+}
+
+test "an image with no room for a 3x3 window is refused" {
+  var file = camera_file(empty_sky(2, 2))
+  expect clean(edit file, usual) fails Refusal.no_sky
+}
+
+const odd_levels: [F32; 8] = [0.0, 1.0, -1.0, 1e-44, 1e30, 3.4e38, -3.4e38, F32.nan()]
+
+test "no pixel values or settings make it panic" (seed: u32, fwhm: Fwhm?) {
+  var rng = random.new(seed)
+  (width, height) = (1 + rng.below(14), 1 + rng.below(14))
+  var file = header.encode([
+    ("SIMPLE", "T"),
+    ("BITPIX", "-32"),
+    ("NAXIS", "2"),
+    ("NAXIS1", "{width}"),
+    ("NAXIS2", "{height}"),
+  ])
+
+  oddness = rng.float().powi(2)
+  for _ in 0..width * height {
+    level = if rng.chance(oddness) { odd_levels[rng.below(8)] } else { F32(rng.normal()) }
+    file.put_be32(level.bits())
+  }
+
+  findings = clean(edit file, Settings { fwhm, threshold: each(1e-9, 5.0) }) catch _ { return }
+  for hit in findings.hits {
+    expect hit.pixels.all(pixel => findings.exposure.image.pixels[pixel].is_finite())
+  }
+}

@@ -1,0 +1,78 @@
+// Puts the findings into words. Positions count from 1, as they do in FITS viewers.
+import ./cleaner { Findings, Settings }
+import ./hits { Hit }
+import ./image { Image, blank }
+import ./targets { Target }
+
+// Everything but the list of hits.
+pub fn summary(findings: Findings, settings: Settings) -> Text {
+  image = findings.exposure.image
+  typical = findings.noise.typical
+  blanks = image.pixels.count(level => level == blank)
+  source = if findings.star_width is :measured(stars) {
+    "from {stars.count} stars"
+  } else {
+    "as given"
+  }
+
+  masked = findings.hits.sum(hit => hit.pixels.size)
+
+  var text = "Image:      {image.shape.width} x {image.shape.height} pixels, {blanks} blank\n"
+  text += "Sky:        {rounded(typical.sky)}, with a noise of {rounded(typical.deviation)}\n"
+  text += "Star FWHM:  {findings.star_width.fwhm().to_fixed(2)} pixels, {source}\n"
+  text += "Threshold:  {settings.threshold} sigma\n"
+  text += "Masked:     {pixels_in_hits(masked, findings.hits.size)}\n"
+  if findings.noise.is_sky_clipped {
+    text += "Warning:    the sky is clipped or shows no noise, so noise may be taken for hits\n"
+  }
+
+  if findings.exposure.has_checksum and masked > 0 {
+    text += "Warning:    the header's checksum is the original's, and no longer matches\n"
+  }
+
+  for target in settings.targets { text += "\n{target_section(findings, target)}" }
+  text
+}
+
+fn target_section(findings: Findings, target: Target) -> Text {
+  touches = target.touches(findings.exposure.image.shape, findings.hits)
+  if touches.is_empty() { return "Target {target}: no hits found\n" }
+
+  masked = touches.sum(touch => touch.pixel_count)
+  var text = "Target {target}: {pixels_in_hits(masked, touches.size)}\n"
+  for touch in touches {
+    size = findings.hits[touch.hit].pixels.size
+    text += "  hit {touch.hit + 1}: {pixels(touch.pixel_count)} on the target, of {size} in all\n"
+  }
+
+  text
+}
+
+// A line for each hit, with the position and the original value of its brightest pixel.
+pub fn hit_list(findings: Findings) -> Text {
+  var text = table_row(["hit", "x", "y", "pixels", "peak"])
+  for index, hit in findings.hits { text += hit_row(findings.exposure.image, index + 1, hit) }
+  text
+}
+
+fn hit_row(image: Image, number: Int, hit: Hit) -> Text {
+  peak = hit.pixels.max_by(pixel => image.pixels[pixel]) else panic("a hit has pixels")
+  (x, y) = image.shape.position(peak)
+  table_row(["{number}", "{x + 1}", "{y + 1}", "{hit.pixels.size}", "{image.pixels[peak]}"])
+}
+
+fn table_row(cells: [Text]) -> Text { cells.map(cell => cell.pad_start(7)).join(" ") + "\n" }
+
+fn pixels(count: Int) -> Text {
+  if count == 1 { "1 pixel" } else { "{count} pixels" }
+}
+
+fn pixels_in_hits(pixel_count: Int, hit_count: Int) -> Text {
+  "{pixels(pixel_count)} in {hit_count} {if hit_count == 1 { "hit" } else { "hits" }}"
+}
+
+// Keeps three significant digits, or all of the whole part. Images come in any units.
+fn rounded(value: F64) -> Text {
+  if value == 0.0 { return "0" }
+  value.to_fixed((2.0 - value.abs().log10().floor()).to_int_clamped(0, 50))
+}

@@ -1,0 +1,49 @@
+import ./scenes { camera_file, struck_field }
+
+fn target(text: Str) -> Target { Target.read(text) else panic("that's a target") }
+
+test "the report has the measures, each target and each hit" {
+  settings = Settings {
+    threshold: 5.0,
+    targets: [target("comet=60,65,3"), target("nova=17,17,5"), target("all=48,48,99")],
+  }
+
+  var file = camera_file(struck_field())
+  findings = cleaner.clean(edit file, settings)
+  expect summary(findings, settings) == """
+    Image:      96 x 96 pixels, 0 blank
+    Sky:        101, with a noise of 10.6
+    Star FWHM:  2.98 pixels, from 9 stars
+    Threshold:  5 sigma
+    Masked:     6 pixels in 2 hits
+
+    Target comet=60,65,3: 3 pixels in 1 hit
+      hit 2: 3 pixels on the target, of 5 in all
+
+    Target nova=17,17,5: no hits found
+
+    Target all=48,48,99: 6 pixels in 2 hits
+      hit 1: 1 pixel on the target, of 1 in all
+      hit 2: 5 pixels on the target, of 5 in all
+
+    """
+
+  expect hit_list(findings).lines() == [
+    "    hit       x       y  pixels    peak",
+    "      1      33      11       1     900",
+    "      2      65      65       5    2004",
+  ]
+}
+
+test "it warns of a clipped sky and a stale checksum" {
+  var image = struck_field()
+  for edit level in image.pixels { level -= 105.0 }
+  var file = camera_file(image, [("DATASUM", "'1'")])
+  settings = Settings { fwhm: 3.0, threshold: 5.0 }
+  text = summary(cleaner.clean(edit file, settings), settings)
+  expect text.contains("3.00 pixels, as given")
+  expect text.contains("the sky is clipped")
+  expect text.contains("checksum")
+}
+
+expect [0.0, 1234.56, -12.345, 0.00012345].map(rounded) == ["0", "1235", "-12.3", "0.000123"]
