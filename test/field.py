@@ -1,0 +1,131 @@
+#!/usr/bin/env python3
+"""Runs the built program, $PROGRAM, on a synthetic field, and checks what it writes.
+
+This shares no code with the program. Its stars are integrated over each pixel, and its tracks
+share their charge between the pixels that they cross. Run with --demo, it only writes field.fits.
+"""
+import array
+import math
+import os
+import random
+import subprocess
+import sys
+from pathlib import Path
+
+SIDE = 600
+FWHM = 2.8
+COMET = (300, 280, 40)  # x, y and radius, as the program counts them
+
+
+def add_star(light, x, y, flux, fwhm=FWHM):
+    scale = fwhm / (2 * math.sqrt(math.log(2)))
+
+    def shares(center):
+        for at in range(max(0, int(center - 3 * fwhm)), min(SIDE, int(center + 3 * fwhm) + 2)):
+            offset = at - center
+            yield at, (math.erf((offset + 0.5) / scale) - math.erf((offset - 0.5) / scale)) / 2
+
+    columns = list(shares(x))
+    for row, down in shares(y):
+        for column, across in columns:
+            light[row * SIDE + column] += flux * down * across
+
+
+def sky(rng):
+    """Stars, some of them saturated, with a comet and a meteor on a gradient."""
+    light = [200 + 0.2 * (index % SIDE) for index in range(SIDE * SIDE)]
+    for _ in range(400):
+        add_star(light, rng.uniform(0, SIDE), rng.uniform(0, SIDE), 400 / rng.uniform(0.01, 1) ** 2)
+    add_star(light, COMET[0] - 1, COMET[1] - 1, 9e5, 30)
+    add_star(light, COMET[0] - 1, COMET[1] - 1, 2e4)
+    for step in range(900):
+        add_star(light, 60 + step * 0.5, 520 - step * 0.13, 2500)
+    return light
+
+
+def particle_charge(rng):
+    charge = {}
+    for _ in range(250):
+        x, y = rng.uniform(20, SIDE - 20), rng.uniform(20, SIDE - 20)
+        angle = rng.uniform(0, math.tau)
+        steps = rng.choice([4, 4, 8, 20, 60])
+        rate = rng.uniform(150, 900)
+        for step in range(steps):
+            row, column = y + step / 4 * math.sin(angle), x + step / 4 * math.cos(angle)
+            index = round(row) * SIDE + round(column)
+            charge[index] = charge.get(index, 0) + rate * rng.uniform(0.6, 1.4)
+    return charge
+
+
+def write_fits(name, pixels, copies=1):
+    """Writes the field as unsigned 16-bit samples, repeated `copies` times along each axis."""
+    side = SIDE * copies
+    cards = dict(SIMPLE="T", BITPIX=16, NAXIS=2, NAXIS1=side, NAXIS2=side, BZERO=32768)
+    header = "".join(f"{key:8}= {value:>20}".ljust(80) for key, value in cards.items()) + "END"
+    samples = array.array("h", [pixel - 32768 for pixel in pixels])
+    if sys.byteorder == "little":
+        samples.byteswap()
+    rows = [samples[at:at + SIDE].tobytes() * copies for at in range(0, len(samples), SIDE)]
+    data = b"".join(rows) * copies
+    Path(name).write_bytes(header.ljust(2880).encode() + data + bytes(-len(data) % 2880))
+
+
+def run(*arguments):
+    return subprocess.check_output([os.environ["PROGRAM"], *arguments], text=True, timeout=120)
+
+
+def check_field(light, charge):
+    summary = run("field.fits", "out", "--target", "comet=%d,%d,%d" % COMET)
+    mask = Path("out/mask.fits").read_bytes()[2880:]
+    masked = {index for index, flag in enumerate(mask) if flag}
+    before, after = Path("field.fits").read_bytes(), Path("out/cleaned.fits").read_bytes()
+    assert len(before) == len(after)
+    assert all(before[at] == after[at] or (at - 2880) // 2 in masked for at in range(len(before)))
+
+    x, y, radius = COMET
+    on_comet = sum(
+        max(2 * abs(index % SIDE + 1 - x) - 1, 0) ** 2
+        + max(2 * abs(index // SIDE + 1 - y) - 1, 0) ** 2 <= (2 * radius) ** 2
+        for index in masked
+    )
+    assert on_comet > 1 and f"Target comet={x},{y},{radius}: {on_comet} pixels in" in summary
+
+    def deviations(file, index):
+        at = 2880 + 2 * index
+        level = int.from_bytes(file[at:at + 2], "big", signed=True) + 32768
+        return (level - light[index]) / math.sqrt(light[index])
+
+    found = sum(charge[index] for index in masked & charge.keys()) / sum(charge.values())
+    extra = masked - charge.keys()
+    well_filled = sum(abs(deviations(after, index)) < 3 for index in masked) / len(masked)
+    print(f"{found:.1%} of the charge found, {len(extra)} of {len(masked)} masked pixels not hit")
+    print(f"{well_filled:.1%} filled to within 3 sigma")
+    assert found > 0.97 and well_filled > 0.97
+
+    # What's masked without having been hit is a little noise, and never a star's own light.
+    assert len(extra) < 0.03 * len(masked)
+    assert all(deviations(before, index) > 1 for index in extra)
+
+
+def check_full_frame(pixels):
+    """A 61-megapixel frame, as large as a full-frame camera's, gives its tiles' results."""
+    write_fits("large.fits", pixels, copies=13)
+    run("large.fits", "large")
+    small, large = (Path(out, "mask.fits").read_bytes().count(1) for out in ["out", "large"])
+    assert abs(large / 13**2 / small - 1) < 0.02
+
+
+def main():
+    rng = random.Random(1)
+    light, charge = sky(rng), particle_charge(rng)
+    pixels = [
+        min(round(rng.gauss(level, math.sqrt(level)) + charge.get(index, 0)), 65535)
+        for index, level in enumerate(light)
+    ]
+    write_fits("field.fits", pixels)
+    if sys.argv[1:] != ["--demo"]:
+        check_field(light, charge)
+        check_full_frame(pixels)
+
+
+main()
