@@ -9,38 +9,27 @@ pub type Threshold = F32 where 0.0 < it < F32.infinity(), "has to be above 0"
 // A pixel minus the mean of two others has the square root of 1.5 times one pixel's noise.
 const sharpness_noise: F32 = 1.2247449
 
-// Returns a mask that's true for each pixel of a hit.
+// Returns a mask that's true for each pixel of a hit. A hit is traced from its seeds for as long as
+// it stays narrow. The fine structure isn't asked again, since inside a thick track it's the
+// track's own. A steep neighbor holds leaked charge, so it's masked too, but the trace stops there.
 pub fn find_mask(judge: Judge, threshold: Threshold) -> List<Bool> {
+  var pending = find_seeds(judge, threshold)
   var mask = List.filled(judge.image.pixels.size, false)
-  for index in trace_hits(judge, find_seeds(judge, threshold)) {
-    mask[index] = true
-    for neighbor in judge.image.shape.ring(index, 1) {
-      if not mask[neighbor] and judge.is_fringe(neighbor) { mask[neighbor] = true }
+  for seed in pending { mask[seed] = true }
+
+  var is_judged = copy mask
+  while pending.pop() is some(pixel) {
+    for neighbor in judge.image.shape.ring(pixel, 1) {
+      if is_judged[neighbor] { continue }
+      is_judged[neighbor] = true
+
+      verdict = judge.verdict(neighbor, :to_continue)
+      if verdict is not :focused { mask[neighbor] = true }
+      if verdict is :narrow { pending.push(neighbor) }
     }
   }
 
   mask
-}
-
-// Follows each hit from its seeds, for as long as it stays narrow and steep. Returns all of those
-// pixels, with the seeds.
-fn trace_hits(judge: Judge, take seeds: List<Size>) -> List<Size> {
-  var is_traced = List.filled(judge.image.pixels.size, false)
-  for seed in seeds { is_traced[seed] = true }
-
-  var traced = seeds, next = 0
-  while next < traced.size {
-    for neighbor in judge.image.shape.ring(traced[next], 1) {
-      if not is_traced[neighbor] and judge.continues_hit(neighbor) {
-        is_traced[neighbor] = true
-        traced.push(neighbor)
-      }
-    }
-
-    next += 1
-  }
-
-  traced
 }
 
 // Vector filters pass over the whole image, and only the few pixels that stand out from the noise

@@ -20,9 +20,9 @@ const min_contrast: F32 = 2.0
 const min_rise: F32 = 3.0
 
 // How many deviations lower than a star's its edges have to be.
-table Evidence | margin: F32 {
-  to_start     | 2.0
-  to_continue  | 0.5
+pub table Evidence | margin: F32 {
+  to_start         | 2.0
+  to_continue      | 0.5
 }
 
 // A pixel that's this many deviations below the background is faulty, and isn't a mark's edge.
@@ -38,27 +38,26 @@ pub fn Judge.star_width(self) -> Size {
 // A star's light is nearly gone at this distance from its center.
 fn Judge.reach(self) -> Size { @star_width() + 1 }
 
+pub type Verdict =
+  | focused  // The telescope could have made it.
+  | steep    // It falls away too fast on both sides, but its mark is as wide as a star.
+  | narrow   // It's steep, and its mark is narrower than the stars.
+
 // Whether a hit starts here. `sharpness` is already known to stand out from the noise.
 pub fn Judge.is_seed(self, index: Size, sharpness: F32) -> Bool {
-  @is_narrow_and_steep(index, :to_start) and sharpness > min_contrast * @fine_structure(index)
+  @verdict(index, :to_start) is :narrow and sharpness > min_contrast * @fine_structure(index)
 }
 
-// Whether a hit that has reached a neighbor runs on through this pixel. The fine structure isn't
-// asked, because inside a thick track it's the track's own.
-pub fn Judge.continues_hit(self, index: Size) -> Bool { @is_narrow_and_steep(index, :to_continue) }
-
-// Whether charge has leaked into this pixel from a hit beside it. The hit adds to its width, so
-// only the steepness counts.
-pub fn Judge.is_fringe(self, index: Size) -> Bool {
+pub fn Judge.verdict(self, index: Size, evidence: Evidence) -> Verdict {
   spot = @spot_at(index)
-  Axis.all.any(axis => @steep_profile(spot, axis, :to_continue) is not none)
-}
+  var verdict = Verdict.focused
+  for axis in Axis.all {
+    cut = @steep_profile(spot, axis, evidence) else continue
+    if cut.width() < @star_width() { return :narrow }
+    verdict = :steep
+  }
 
-fn Judge.is_narrow_and_steep(self, index: Size, evidence: Evidence) -> Bool {
-  spot = @spot_at(index)
-  Axis.all.any(
-    axis => @steep_profile(spot, axis, evidence) is some(cut) and cut.width() < @star_width()
-  )
+  verdict
 }
 
 // Returns the profile through the spot if it falls faster on both sides than focused light can.
