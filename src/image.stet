@@ -20,9 +20,15 @@ pub fn Shape.index(self, x: Int, y: Int) -> Size {
 
 pub fn Shape.position(self, index: Size) -> (Size, Size) { (index % @width, index / @width) }
 
+pub spec fn Shape.kings_moves(self, from: Int, to: Int) -> Int {
+  max((from % @width - to % @width).abs(), (from / @width - to / @width).abs())
+}
+
 // The index of each pixel that is exactly `radius` king's moves from `center`.
 pub fn Shape.ring(self, center: Size, radius: Size) -> List<Size> {
   require radius >= 1
+
+  claim every index in result { @kings_moves(center, index) == radius }
 
   (x, y) = @position(center)
   var ring = List<Size>()

@@ -38,6 +38,18 @@ pub fn Judge.star_width(self) -> Size {
 // A star's light is nearly gone at this distance from its center.
 fn Judge.reach(self) -> Size { @star_width() + 1 }
 
+// Along its row or its column, the light falls below half of this pixel's height on both sides,
+// with fewer pixels between those points than a star is wide.
+pub spec fn Judge.is_narrower_than_stars(self, index: Size) -> Bool {
+  index < @image.pixels.size and any axis: Axis, before: Size, after: Size {
+    before > 0
+      and after > 0
+      and before + after - 1 < @star_width()
+      and profile.is_dim(@image, @spot_at(index), axis, -before)
+      and profile.is_dim(@image, @spot_at(index), axis, after)
+  }
+}
+
 pub type Verdict =
   | focused  // The telescope could have made it.
   | steep    // It falls away too fast on both sides, but its mark is as wide as a star.
@@ -49,6 +61,8 @@ pub fn Judge.is_seed(self, index: Size, sharpness: F32) -> Bool {
 }
 
 pub fn Judge.verdict(self, index: Size, evidence: Evidence) -> Verdict {
+  claim if result is :narrow { @is_narrower_than_stars(index) }
+
   spot = @spot_at(index)
   var verdict = Verdict.focused
   for axis in Axis.all {

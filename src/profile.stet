@@ -12,8 +12,6 @@ pub data Spot { x: Int, y: Int, level: F32, floor: F32 }
 
 pub fn Spot.height(self) -> F32 { @level - @floor }
 
-pub fn Spot.half_level(self) -> F32 { 0.5 * (@level + @floor) }
-
 // The nearest pixel on one side that is below half of the spot's height.
 pub data Edge { distance: Int, height: F32 }
 
@@ -22,19 +20,37 @@ pub data Profile { peak: F32, before: Edge, after: Edge }
 // The number of pixels between the edges.
 pub fn Profile.width(self) -> Int { @before.distance + @after.distance - 1 }
 
+fn level_at(image: Image, spot: Spot, axis: Axis, offset: Int) -> F32 {
+  image.at(spot.x + offset * axis.dx, spot.y + offset * axis.dy)
+}
+
+// Whether the pixel that is `offset` steps along the axis has less than half of the spot's height.
+pub fn is_dim(image: Image, spot: Spot, axis: Axis, offset: Int) -> Bool {
+  level_at(image, spot, axis, offset) < 0.5 * (spot.level + spot.floor)
+}
+
 // Returns none if an edge is further than `reach`, or is hidden by the frame.
 pub fn along(image: Image, spot: Spot, axis: Axis, reach: Size) -> Profile? {
+  claim if result is some(cut) {
+    cut.before.distance > 0
+      and is_dim(image, spot, axis, -cut.before.distance)
+      and cut.after.distance > 0
+      and is_dim(image, spot, axis, cut.after.distance)
+  }
+
   Profile {
     peak: spot.height(),
-    before: try find_edge(image, spot, -axis.dx, -axis.dy, reach),
-    after: try find_edge(image, spot, axis.dx, axis.dy, reach),
+    before: try find_edge(image, spot, axis, -1, reach),
+    after: try find_edge(image, spot, axis, 1, reach),
   }
 }
 
-fn find_edge(image: Image, spot: Spot, dx: Int, dy: Int, reach: Size) -> Edge? {
+fn find_edge(image: Image, spot: Spot, axis: Axis, direction: Int, reach: Size) -> Edge? {
   for distance in 1..reach + 1 {
-    level = image.at(spot.x + distance * dx, spot.y + distance * dy)
-    if level < spot.half_level() { return Edge { distance, height: level - spot.floor } }
+    offset = direction * distance
+    if is_dim(image, spot, axis, offset) {
+      return Edge { distance, height: level_at(image, spot, axis, offset) - spot.floor }
+    }
   }
 
   none
