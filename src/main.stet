@@ -48,7 +48,7 @@ fn run(options: Options) {
   summary = report.summary(findings, settings)
   mask = fits.encode_mask(findings.exposure.image.shape, findings.mask)
   save(options.folder.path(), file, mask, "{summary}\n{report.hit_list(findings)}") catch e {
-    fail Failure { exit_code: cannot_save, message: "can't save the results: {e}" }
+    fail Failure { exit_code: cannot_save, message: "can't create {options.folder.text()}: {e}" }
   }
 
   Console.print(summary.trim_end())

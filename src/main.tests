@@ -86,7 +86,8 @@ test "neither the exposure nor earlier results are overwritten" with scenarios {
 
     expect run_command("starless.fits out --fwhm 3").exit_code == 0
     first = contents("out/report.txt")
-    expect run_command("out/cleaned.fits out --fwhm 4").exit_code == 3
+    expect run_command("out/cleaned.fits out --fwhm 4")
+      == refusal(3, "can't create out: it already exists")
     expect contents("out/report.txt") == first
   })
 }
