@@ -22,6 +22,10 @@ pub fn summary(findings: Findings, settings: Settings) -> Text {
   text += "Star FWHM:  {findings.star_width.fwhm().to_fixed(2)} pixels, {source}\n"
   text += "Threshold:  {settings.threshold} sigma\n"
   text += "Masked:     {pixels_in_hits(masked, findings.hits.size)}\n"
+  if findings.star_width is :measured(stars) and stars.rival_fwhm is some(rival) {
+    text += "Warning:    those stars could be hits, and if so, try --fwhm {rival.to_fixed(1)}\n"
+  }
+
   if findings.noise.is_sky_clipped {
     text += "Warning:    the sky is clipped or shows no noise, so noise may be taken for hits\n"
   }

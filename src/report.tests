@@ -1,4 +1,4 @@
-import ./scenes { camera_file, struck_field }
+import ./scenes { Star, add_star, camera_file, struck_field }
 
 fn target(text: Str) -> Target { Target.read(text) else panic("that's a target") }
 
@@ -44,6 +44,27 @@ test "it warns of a clipped sky and a stale checksum" {
   expect text.contains("3.00 pixels, as given")
   expect text.contains("the sky is clipped")
   expect text.contains("checksum")
+}
+
+test "spots that could be stars or hits are kept, with a warning" {
+  var image = struck_field()
+  for k in 0..22 {
+    add_star(edit image, Star {
+      x: F64(4 + k % 11 * 8),
+      y: F64(3 + k / 11 * 30),
+      peak: 2000.0,
+      fwhm: 1.3,
+    })
+  }
+
+  var file = camera_file(image)
+  settings = Settings { threshold: 5.0 }
+  findings = cleaner.clean(edit file, settings)
+  expect not findings.mask[image.shape.index(4, 3)]
+  expect summary(findings, settings).contains("could be hits, and if so, try --fwhm 3.0")
+
+  file = camera_file(image)
+  expect cleaner.clean(edit file, Settings { ..settings, fwhm: 3.0 }).hits.size == 24
 }
 
 expect [0.0, 1234.56, -12.345, 0.00012345].map(rounded) == ["0", "1235", "-12.3", "0.000123"]

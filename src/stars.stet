@@ -11,7 +11,14 @@ pub type Fwhm = F32 where 1.2 <= it <= 100.0, "has to be from 1.2 to 100 pixels"
 
 pub const min_stars = 3  // One or two could be a comet and a galaxy.
 
-pub data Stars { fwhm: Fwhm, count: Size }
+pub data Stars {
+  fwhm: Fwhm,
+  count: Size,
+  // Hits whose charge has spread look just like very sharp stars. If they outnumber the real ones,
+  // `fwhm` is theirs. The pixels can't settle that, so this is the other width that it could be.
+  rival_fwhm: Fwhm?,
+}
+
 pub data TooFewStars { count: Size }
 
 // How far a star's peak, and the median around it, have to rise above the sky's noise.
@@ -19,6 +26,14 @@ const min_peak_deviations = 15.0
 const min_body_deviations = 5.0
 
 const max_half_width = 50
+
+// This allows for a star of 2.5 pixels that's trailed along a diagonal to twice its width.
+const max_slant = 4.0
+
+const max_hit_fwhm: F32 = 2.0
+
+// Focus doesn't vary by this factor across a frame, so such a spot is of another kind.
+const other_kind: F32 = 1.6
 
 // A star's width along each axis.
 type Widths { row: Fwhm, column: Fwhm }
@@ -31,7 +46,16 @@ pub fn measure(image: Image, smooth: Image, noise: Noise) -> Stars {
   if stars.size < min_stars { fail TooFewStars { count: stars.size } }
 
   var rows = stars.map(star => star.row), columns = stars.map(star => star.column)
-  Stars { fwhm: min(ranks.median(edit rows), ranks.median(edit columns)), count: stars.size }
+  fwhm = min(ranks.median(edit rows), ranks.median(edit columns))
+  Stars { fwhm, count: stars.size, rival_fwhm: rival_of(fwhm, stars) }
+}
+
+fn rival_of(fwhm: Fwhm, stars: [Widths]) -> Fwhm? {
+  if fwhm > max_hit_fwhm { return none }
+
+  var wider =
+    stars.map(star => min(star.row, star.column)).filter(width => width > other_kind * fwhm)
+  if wider.size < min_stars { none } else { ranks.median(edit wider) }
 }
 
 fn stars_in_row(image: Image, smooth: Image, noise: Noise, y: Int) -> List<Widths> {
@@ -46,15 +70,15 @@ fn stars_in_row(image: Image, smooth: Image, noise: Noise, y: Int) -> List<Width
     if not F64(body) > tile.sky + min_body_deviations * tile.deviation { continue }
 
     spot = Spot { x, y, level, floor: F32(tile.sky) }
-    if star_at(image, spot, body) is some(widths) { stars.push(widths) }
+    if star_at(image, spot, body, F32(tile.deviation)) is some(widths) { stars.push(widths) }
   }
 
   stars
 }
 
 // `body` is the median of the spot's 3x3 window.
-fn star_at(image: Image, spot: Spot, body: F32) -> Widths? {
-  if not is_brightest(image, spot, 1) { return none }
+fn star_at(image: Image, spot: Spot, body: F32, deviation: F32) -> Widths? {
+  if not is_brightest(image, spot, 1) or is_streak(image, spot, deviation) { return none }
 
   across = try profile.along(image, spot, :row, max_half_width)
   down = try profile.along(image, spot, :column, max_half_width)
@@ -68,6 +92,17 @@ fn star_at(image: Image, spot: Spot, body: F32) -> Widths? {
   if spot.level - body < 0.5 * expected_drop { return none }
 
   Widths { row, column }
+}
+
+// A slanting track can be as wide as a star along both axes, but it's thin along one diagonal. For
+// a round star, both pairs of opposite corners have the same product, wherever it's centered.
+fn is_streak(image: Image, spot: Spot, deviation: F32) -> Bool {
+  corners = [(-1, -1), (1, 1), (-1, 1), (1, -1)].map(((dx, dy)) => {
+    F64(max(image.at(spot.x + dx, spot.y + dy) - spot.floor, deviation))
+  })
+
+  (rising, falling) = (corners[0] * corners[1], corners[2] * corners[3])
+  max(rising, falling) > max_slant * min(rising, falling)
 }
 
 // A tie goes to the earlier pixel, so that no star counts twice.

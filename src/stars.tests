@@ -26,6 +26,20 @@ test "hits aren't taken for stars, even if they outnumber them" {
   expect stars.fwhm.is_near(3.0, 0.1)
 }
 
+test "slanting tracks aren't taken for stars" {
+  var image = star_field(3.0)
+  for k in 0..22 {
+    for step, peak in [1500.0, 2000.0, 2500.0, 2000.0, 1500.0] {
+      (x, y) = (F64(3 + k % 11 * 8), F64(31 + k / 11 * 32))
+      add_star(edit image, Star { x: x + 0.5 * F64(step), y: y + 0.5 * F64(step), peak, fwhm: 1.2 })
+    }
+  }
+
+  stars = stars_of(expose(image, 1))
+  expect stars.count == 9
+  expect stars.rival_fwhm is none
+}
+
 test "saturated stars don't widen the measure" {
   var image = expose(star_field(3.0), 1)
   for edit pixel in image.pixels { pixel = min(pixel, 1500.0) }
