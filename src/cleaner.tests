@@ -1,6 +1,6 @@
 import random
 import ./header
-import ./scenes { camera_file, empty_sky, struck_field }
+import ./scenes { Star, add, add_star, camera_file, empty_sky, expose, struck_field }
 
 const usual = Settings { threshold: 5.0 }
 
@@ -20,6 +20,32 @@ test "hits are filled with sky, and a second cleaning changes nothing" {
   once = copy file
   expect clean(edit file, usual).hits == []
   expect file == once
+}
+
+test "a tracked asteroid is kept, though it's sharper than the trailed stars" {
+  (dx, dy) = each((1.0, 0.0), (0.7, 0.7))
+  var image = empty_sky(128, 64)
+  for k in 0..40 {
+    (start, along) = (F64(10 + k / 8 * 24), F64(k % 8))
+    add_star(edit image, Star {
+      x: start + dx * along,
+      y: 12.0 + dy * along,
+      peak: 900.0,
+      fwhm: 3.0,
+    })
+  }
+
+  add_star(edit image, Star {
+    x: 64.0 + each(0.0, 0.5),
+    y: 44.5,
+    peak: 5e4,
+    fwhm: 3.0,
+    optics: :moffat,
+  })
+
+  add(edit image, 20, 44, 900.0)
+  var file = camera_file(expose(image, 1, limit: 1.5))
+  expect clean(edit file, usual).hits == [Hit { pixels: [image.shape.index(20, 44)] }]
 }
 
 test "an image with no room for a 3x3 window is refused" {
