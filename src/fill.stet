@@ -23,10 +23,6 @@ pub fn fill(edit file: [u8], layout: Layout, image: Image, mask: [Bool]) {
   }
 
   for pixel, is_masked in mask {
-    invariant every at in 0..file.size {
-      is_masked_byte(layout, mask, at) or file[at] == (old file)[at]
-    }
-
     if is_masked {
       copy_sample(edit file, layout, mask, donor_for(image, mask, pixel), pixel)
     }

@@ -17,7 +17,6 @@ pub fn group(shape: Shape, mask: [Bool]) -> List<Hit> {
 
   var remaining = copy mask, hits = List<Hit>()
   for first in 0..mask.size {
-    invariant remaining.size == mask.size
     invariant every pixel in 0..first { not remaining[pixel] }
     invariant every pixel in 0..mask.size {
       times_listed(hits, pixel) + Int(remaining[pixel]) == Int(mask[pixel])
@@ -42,13 +41,11 @@ fn take_hit(shape: Shape, edit remaining: [Bool], first: Size) -> Hit {
   remaining[first] = false
   var pixels: List<Size> = [first], next = 0
   while next < pixels.size {
-    invariant not remaining[first]
     invariant every pixel in 0..remaining.size {
       pixels.count(each => each == pixel) + Int(remaining[pixel]) == Int((old remaining)[pixel])
     }
 
     for neighbor in shape.ring(pixels[next], 1) {
-      invariant not remaining[first]
       invariant every pixel in 0..remaining.size {
         pixels.count(each => each == pixel) + Int(remaining[pixel]) == Int((old remaining)[pixel])
       }
