@@ -1,5 +1,5 @@
 import random
-import ./image { Image, blank }
+import ./image { Image, Shape, blank }
 import ./noise
 import ./scenes { Optics, Star, add, add_block, add_star, empty_sky, expose, star_field }
 
@@ -90,6 +90,33 @@ test "a spot with hard edges is kept if it's as wide as the stars" {
   expect flagged(image, F64(width)) == []
 }
 
+fn sky_with_disk(x: F64, y: F64, diameter: F64, light: F64) -> Image {
+  var image = expose(empty_sky(40, 40), 1, limit: 2.5)
+  for index, edit pixel in image.pixels {
+    (dx, dy) = (F64(index % 40) - x, F64(index / 40) - y)
+    if 4.0 * (dx * dx + dy * dy) <= diameter * diameter { pixel += F32(light) }
+  }
+
+  image
+}
+
+test "a round spot with hard edges is kept, though its rim is narrow" {
+  fwhm = each(2.0, 3.0, 4.0, 5.0, 6.0)
+  expect flagged(sky_with_disk(20.0, 20.0, fwhm, each(200.0, 6e4, 1e9)), fwhm) == []
+}
+
+// The extra pixel makes sure that as many whole pixels are lit as the stars are wide.
+test "such a spot is kept wherever it lies among the pixels" (seed: u32) {
+  var rng = random.new(seed)
+  fwhm = F64(2 + rng.below(5))
+  diameter = fwhm + 1.0 + 3.0 * rng.float().powi(2)
+  expect flagged(sky_with_disk(20.0 + rng.float(), 20.0 + rng.float(), diameter, 6e4), fwhm) == []
+}
+
+test "a round spot with hard edges is masked if it's narrower than the stars" {
+  expect flagged(sky_with_disk(20.0, 20.0, 4.0, 6e4), 6.0).size == 13
+}
+
 test "a meteor's trail is kept" {
   fwhm = each(1.5, 2.5, 4.0)
   slope = each(0.0, 0.3, 1.0)
@@ -111,6 +138,34 @@ test "a star is kept beside the Moon's limb, or beside a dead column" {
   image = expose(image, 1)
   for y in 0..64 { image.pixels[image.shape.index(54, y)] = -5000.0 }
   expect flagged(image, 2.5) == []
+}
+
+fn with_dead_column(scene: Image) -> Image {
+  var image = expose(scene, 1, limit: 2.5)
+  for y in 0..image.shape.height { image.pixels[image.shape.index(20, y)] = 0.0 }
+  image
+}
+
+test "a star is kept though a column that reads zero runs through it" {
+  fwhm = each(1.5, 2.5, 3.4, 5.0)
+  var image = Image.filled(Shape { width: 40, height: 40 }, each(10.0, 100.0, 1000.0))
+  add_star(edit image, Star { x: 20.0 - each(0.0, 1.0, 2.3), y: 20.0, peak: each(2e3, 5e4), fwhm })
+  expect flagged(with_dead_column(image), fwhm) == []
+}
+
+test "that holds wherever the column cuts the star" (seed: u32, optics: Optics) {
+  var rng = random.new(seed)
+  fwhm = 1.2 + 5.0 * rng.float().powi(2)
+  var image = Image.filled(Shape { width: 40, height: 40 }, F32(10.0 * (7.0 * rng.float()).exp2()))
+  add_star(edit image, Star {
+    x: 16.0 + 4.0 * rng.float(),
+    y: 20.0 + rng.float(),
+    peak: 300.0 * (8.0 * rng.float()).exp2(),
+    fwhm,
+    optics,
+  })
+
+  expect flagged(with_dead_column(image), fwhm) == []
 }
 
 test "the fine structure protects stars even if their width is overstated" {
@@ -138,6 +193,12 @@ test "a track is traced to its ends" {
   (dx, dy) = each((2, 0), (0, 2), (2, 2), (2, -1))
   expect_exact_mask(empty_sky(64, 64), each(2.0, 3.0, 5.0), (edit image) => {
     for k in 0..20 { add(edit image, 20 + k * dx / 2, 30 + k * dy / 2, 900.0) }
+  })
+}
+
+test "the sky in the corners of a stepped track isn't taken for dead pixels" {
+  expect_exact_mask(empty_sky(64, 64), 3.0, (edit image) => {
+    for k in 0..20 { add(edit image, 20 + (k + 1) / 2, 30 + k / 2, 900.0) }
   })
 }
 

@@ -25,8 +25,11 @@ pub table Evidence | margin: F32 {
   to_continue      | 0.5
 }
 
-// A pixel that's this many deviations below the background is faulty, and isn't a mark's edge.
+// A pixel that's this many deviations too dark is faulty, and isn't a mark's edge.
 const dead_pixel_deviations: F32 = 4.0
+
+// The background errs low, so a pixel that got no light can be this many deviations above it.
+const unlit_deviations: F32 = 2.0
 
 pub data Judge { image: read Image, smooth: read Image, noise: read Noise, fwhm: Fwhm }
 
@@ -57,7 +60,27 @@ pub type Verdict =
 
 // Whether a hit starts here. `sharpness` is already known to stand out from the noise.
 pub fn Judge.is_seed(self, index: Size, sharpness: F32) -> Bool {
-  @verdict(index, :to_start) is :narrow and sharpness > min_contrast * @fine_structure(index)
+  @verdict(index, :to_start) is :narrow
+    and sharpness > min_contrast * @fine_structure(index)
+    and not @is_rim_of_wide_spot(index)
+}
+
+// A round spot is narrow at its rim, however wide it is, so this measures it at its middle. That's
+// halfway along the pixel's row, and halfway along its column.
+fn Judge.is_rim_of_wide_spot(self, index: Size) -> Bool {
+  spot = @spot_at(index)
+  across = profile.along(@image, spot, :row, 4 * @reach()) else return false
+  down = profile.along(@image, spot, :column, 4 * @reach()) else return false
+  across.middle().all(dx => {
+    down.middle().all(dy => @is_wide(Spot { ..spot, x: spot.x + dx, y: spot.y + dy }))
+  })
+}
+
+fn Judge.is_wide(self, spot: Spot) -> Bool {
+  not profile.is_dim(@image, spot, :row, 0) and Axis.all.all(axis => {
+    cut = profile.along(@image, spot, axis, @reach()) else return true
+    cut.width() >= @star_width()
+  })
 }
 
 pub fn Judge.verdict(self, index: Size, evidence: Evidence) -> Verdict {
@@ -79,12 +102,24 @@ fn Judge.steep_profile(self, spot: Spot, axis: Axis, evidence: Evidence) -> Prof
   if not spot.floor < spot.level < blank { return none }
 
   cut = try profile.along(@image, spot, axis, @reach())
-  noise = @noise.at(spot.x, spot.y, spot.floor + cut.higher_edge())
-  if cut.lower_edge() < -dead_pixel_deviations * noise { return none }
+  if @is_dead(spot, axis, -cut.before.distance) or @is_dead(spot, axis, cut.after.distance) {
+    return none
+  }
 
+  noise = @noise.at(spot.x, spot.y, spot.floor + cut.higher_edge())
   rise = cut.peak - 0.5 * (cut.lower_edge() + cut.higher_edge())
   shortfall = cut.lowest_focused_edge(sharpest_star_share * @fwhm) - cut.higher_edge()
   if rise > min_rise * noise and shortfall > evidence.margin * noise { cut } else { none }
+}
+
+// A dead column cuts a star into pieces that are narrow and steep. Its pixels are unlit, and are
+// far darker than either the background or the light that's around and beyond them.
+fn Judge.is_dead(self, spot: Spot, axis: Axis, offset: Int) -> Bool {
+  height = profile.level_at(@image, spot, axis, offset) - spot.floor
+  beyond = profile.level_at(@image, spot, axis, offset + offset.sign())
+  expected = min(profile.level_at(@smooth, spot, axis, offset), beyond) - spot.floor
+  noise = @noise.at(spot.x, spot.y, spot.floor)
+  height < unlit_deviations * noise and max(expected, 0.0) - height > dead_pixel_deviations * noise
 }
 
 const rays = [(1, 0), (1, 1), (0, 1), (-1, 1), (-1, 0), (-1, -1), (0, -1), (1, -1)]

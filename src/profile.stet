@@ -20,7 +20,13 @@ pub data Profile { peak: F32, before: Edge, after: Edge }
 // The number of pixels between the edges.
 pub fn Profile.width(self) -> Int { @before.distance + @after.distance - 1 }
 
-fn level_at(image: Image, spot: Spot, axis: Axis, offset: Int) -> F32 {
+// The offsets of the two pixels that are halfway between the edges. They may be the same one.
+pub fn Profile.middle(self) -> [Int; 2] {
+  shift = @after.distance - @before.distance
+  [shift.floor_div(2), shift.ceil_div(2)]
+}
+
+pub fn level_at(image: Image, spot: Spot, axis: Axis, offset: Int) -> F32 {
   image.at(spot.x + offset * axis.dx, spot.y + offset * axis.dy)
 }
 
