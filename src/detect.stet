@@ -9,9 +9,21 @@ pub type Threshold = F32 where 0.0 < it < F32.infinity(), "has to be above 0"
 // A pixel minus the mean of two others has the square root of 1.5 times one pixel's noise.
 const sharpness_noise: F32 = 1.2247449
 
-pub spec fn is_at_narrow_mark(judge: Judge, pixel: Int) -> Bool {
+// However bright a pixel is, it's only masked if its own light falls away faster than a star's can,
+// and it's either narrower than the stars too, or is beside a masked pixel that's both.
+pub spec fn has_only_sharp_marks(judge: Judge, mask: [Bool]) -> Bool {
+  mask.size == judge.image.pixels.size and every pixel in 0..mask.size {
+    if mask[pixel] {
+      judge.is_steep(pixel) and is_at_narrow_mark(judge, mask, pixel)
+    }
+  }
+}
+
+spec fn is_at_narrow_mark(judge: Judge, mask: [Bool], pixel: Int) -> Bool {
   any narrow: Size {
-    judge.is_narrower_than_stars(narrow) and judge.image.shape.kings_moves(narrow, pixel) <= 1
+    mask.get(narrow) == true
+      and judge.is_narrow_and_steep(narrow)
+      and judge.image.shape.kings_moves(narrow, pixel) <= 1
   }
 }
 
@@ -19,41 +31,40 @@ pub spec fn is_at_narrow_mark(judge: Judge, pixel: Int) -> Bool {
 // it stays narrow. The fine structure isn't asked again, since inside a thick track it's the
 // track's own. A steep neighbor holds leaked charge, so it's masked too, but the trace stops there.
 pub fn find_mask(judge: Judge, threshold: Threshold) -> List<Bool> {
-  // However bright a pixel is, it's only masked if it or a neighbor is narrower than the stars.
-  claim every index, is_masked in result {
-    if is_masked { is_at_narrow_mark(judge, index) }
-  }
+  claim has_only_sharp_marks(judge, result)
 
   var pending = find_seeds(judge, threshold)
   var mask = List.filled(judge.image.pixels.size, false)
-  for seed in pending {
-    invariant every index, is_masked in mask {
-      if is_masked { is_at_narrow_mark(judge, index) }
-    }
+  for number, seed in pending {
+    invariant has_only_sharp_marks(judge, mask)
+    invariant every done in 0..number { mask.get(pending[done]) == true }
 
+    proof may_mask(judge, mask, seed, seed)
     mask[seed] = true
   }
 
   var is_judged = copy mask
   while pending.pop() is some(pixel) {
-    invariant every index, is_masked in mask {
-      if is_masked { is_at_narrow_mark(judge, index) }
+    invariant has_only_sharp_marks(judge, mask)
+    invariant every index in pending {
+      mask.get(index) == true and judge.is_narrow_and_steep(index)
     }
 
-    invariant every index in pending { judge.is_narrower_than_stars(index) }
-
     for neighbor in judge.image.shape.ring(pixel, 1) {
-      invariant every index, is_masked in mask {
-        if is_masked { is_at_narrow_mark(judge, index) }
+      invariant has_only_sharp_marks(judge, mask) and mask.get(pixel) == true
+      invariant every index in pending {
+        mask.get(index) == true and judge.is_narrow_and_steep(index)
       }
-
-      invariant every index in pending { judge.is_narrower_than_stars(index) }
 
       if is_judged[neighbor] { continue }
       is_judged[neighbor] = true
 
       verdict = judge.verdict(neighbor, :to_continue)
-      if verdict is not :focused { mask[neighbor] = true }
+      if verdict is not :focused {
+        proof may_mask(judge, mask, neighbor, pixel)
+        mask[neighbor] = true
+      }
+
       if verdict is :narrow { pending.push(neighbor) }
     }
   }
@@ -61,10 +72,24 @@ pub fn find_mask(judge: Judge, threshold: Threshold) -> List<Bool> {
   mask
 }
 
+proof fn may_mask(judge: Judge, mask: [Bool], pixel: Size, narrow: Size) {
+  require has_only_sharp_marks(judge, mask), pixel < mask.size, judge.is_steep(pixel)
+  require judge.is_narrow_and_steep(narrow), narrow == pixel or mask.get(narrow) == true
+  require judge.image.shape.kings_moves(narrow, pixel) <= 1
+
+  claim has_only_sharp_marks(judge, mask.with_item_at(pixel, true))
+
+  larger = mask.with_item_at(pixel, true)
+  prove is_at_narrow_mark(judge, larger, pixel)
+  prove every other in 0..mask.size {
+    if is_at_narrow_mark(judge, mask, other) { is_at_narrow_mark(judge, larger, other) }
+  }
+}
+
 // Vector filters pass over the whole image, and only the few pixels that stand out from the noise
 // are judged one by one.
 fn find_seeds(judge: Judge, threshold: Threshold) -> List<Size> {
-  claim every seed in result { judge.is_narrower_than_stars(seed) }
+  claim every seed in result { judge.is_narrow_and_steep(seed) }
 
   parallel
     .filled_by(judge.image.shape.height, y => seeds_in_row(judge, threshold, y))
@@ -72,7 +97,7 @@ fn find_seeds(judge: Judge, threshold: Threshold) -> List<Size> {
 }
 
 fn seeds_in_row(judge: Judge, threshold: Threshold, y: Int) -> List<Size> {
-  claim every seed in result { judge.is_narrower_than_stars(seed) }
+  claim every seed in result { judge.is_narrow_and_steep(seed) }
 
   shape = judge.image.shape
   var sharpness = List.filled(shape.width, F32(0)), noise = List.filled(shape.width, F32(0))

@@ -60,6 +60,18 @@ test "a star is kept however bright it is, saturated or not" (seed: u32, optics:
   expect flagged(image, fwhm) == []
 }
 
+// The claims only keep a star if none of its pixels counts as steep.
+test "the claims don't permit any pixel of a star to be masked" {
+  fwhm = each(1.2, 2.5, 3.4, 3.5, 4.5)
+  (x, y) = each((12.0, 12.0), (12.25, 12.1), (12.5, 12.0), (12.5, 12.5))
+  var image = empty_sky(24, 24)
+  add_star(edit image, Star { x, y, peak: each(300.0, 1e6), fwhm, optics: each(Optics.all) })
+  smooth = filters.smoothed(image)
+  measured = noise.measure(image, smooth, 1.0) else panic("the image has known pixels")
+  judge = Judge { image, smooth, noise: measured, fwhm: F32(fwhm) }
+  claim every pixel in 0..image.pixels.size { not judge.is_steep(pixel) }
+}
+
 test "a bright star's wing is kept where the frame cuts it" {
   var image = empty_sky(48, 48)
   add_star(edit image, Star { x: 8.1, y: 3.8, peak: 1.86e7, fwhm: 5.62, optics: :moffat })

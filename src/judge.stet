@@ -35,22 +35,73 @@ pub data Judge { image: read Image, smooth: read Image, noise: read Noise, fwhm:
 
 // A spot of this many pixels across counts as being as wide as the stars.
 pub fn Judge.star_width(self) -> Size {
+  claim (0.9 * @fwhm).ceil().to_int(1, 100) == result
+  claim 1 <= result <= 100
+  claim never panics
+
+  prove identical(@fwhm * (1.0 - width_error), 0.9 * @fwhm)
+  prove 1.2 <= @fwhm <= 100.0
+  prove 1.0 <= 0.9 * @fwhm <= 91.0
+  prove 1.0 <= (0.9 * @fwhm).ceil() <= 100.0
   (@fwhm * (1.0 - width_error)).ceil().to_int(1, 100) else panic("a Fwhm is in that range")
 }
 
 // A star's light is nearly gone at this distance from its center.
 fn Judge.reach(self) -> Size { @star_width() + 1 }
 
-// Along its row or its column, the light falls below half of this pixel's height on both sides,
-// with fewer pixels between those points than a star is wide.
-pub spec fn Judge.is_narrower_than_stars(self, index: Size) -> Bool {
-  index < @image.pixels.size and any axis: Axis, before: Size, after: Size {
-    before > 0
-      and after > 0
-      and before + after - 1 < @star_width()
-      and profile.is_dim(@image, @spot_at(index), axis, -before)
-      and profile.is_dim(@image, @spot_at(index), axis, after)
+// The pixel's mark ends `before` and `after` steps from it. The pixel rises above those edges by
+// three times the noise, and both are darker than a Gaussian of 0.7 times the stars' width allows.
+// The numbers are written out, so that a change to a constant can't loosen the rule unnoticed.
+spec fn Judge.is_steep_between(self, spot: Spot, axis: Axis, before: Size, after: Size) -> Bool {
+  opaque
+  first = profile.level_at(@image, spot, axis, -before) - spot.floor
+  second = profile.level_at(@image, spot, axis, after) - spot.floor
+  (peak, lower, higher) = (spot.level - spot.floor, min(first, second), max(first, second))
+  width = 0.7 * @fwhm
+
+  profile.is_edge(@image, spot, axis, -1, before)
+    and profile.is_edge(@image, spot, axis, 1, after)
+    and @noise.at(spot.x, spot.y, spot.floor + higher) returns _
+    and peak - 0.5 * (lower + higher) > 3.0 * @noise.at(spot.x, spot.y, spot.floor + higher)
+    and higher < peak * (-4.0 * F32(before * after) / (width * width)).exp2()
+}
+
+// It's that steep along this axis, with fewer than `limit` pixels between the edges.
+spec fn Judge.is_steep_along(self, spot: Spot, axis: Axis, limit: Size) -> Bool {
+  opaque
+  any before in 1..limit {
+    any after in 1..limit + 1 - before { @is_steep_between(spot, axis, before, after) }
   }
+}
+
+spec fn Judge.is_steep_within(self, index: Size, limit: Size) -> Bool {
+  opaque
+  @spot_at(index) returns _
+    and (@is_steep_along(@spot_at(index), :row, limit)
+      or @is_steep_along(@spot_at(index), :column, limit))
+}
+
+// Along its row or its column, the light falls away faster than a star's can.
+pub spec fn Judge.is_steep(self, index: Size) -> Bool {
+  index < @image.pixels.size
+    and @image.pixels[index] < blank
+    and @is_steep_within(index, 2 * @reach())
+}
+
+// It does so in a mark that's narrower than the stars. Narrowness alone wouldn't do, since many
+// real stars have fewer whole pixels above half their height than `star_width`.
+pub spec fn Judge.is_narrow_and_steep(self, index: Size) -> Bool {
+  @is_steep(index) and @is_steep_within(index, @star_width())
+}
+
+// A pixel in a corner of the frame could be the edge of a star that's outside it.
+pub proof fn corners_are_never_steep(judge: Judge, index: Size) {
+  spec shape = judge.image.shape
+
+  require index % shape.width == 0 or index % shape.width == shape.width - 1
+  require index / shape.width == 0 or index / shape.width == shape.height - 1
+
+  claim not judge.is_steep(index)
 }
 
 pub type Verdict =
@@ -60,6 +111,8 @@ pub type Verdict =
 
 // Whether a hit starts here. `sharpness` is already known to stand out from the noise.
 pub fn Judge.is_seed(self, index: Size, sharpness: F32) -> Bool {
+  claim if result { @is_narrow_and_steep(index) }
+
   @verdict(index, :to_start) is :narrow
     and sharpness > min_contrast * @fine_structure(index)
     and not @is_rim_of_wide_spot(index)
@@ -84,12 +137,17 @@ fn Judge.is_wide(self, spot: Spot) -> Bool {
 }
 
 pub fn Judge.verdict(self, index: Size, evidence: Evidence) -> Verdict {
-  claim if result is :narrow { @is_narrower_than_stars(index) }
+  claim if result is not :focused { @is_steep(index) }
+  claim if result is :narrow { @is_narrow_and_steep(index) }
 
   spot = @spot_at(index)
   var verdict = Verdict.focused
   for axis in Axis.all {
+    invariant verdict is :focused or (verdict is :steep and @is_steep(index))
+
     cut = @steep_profile(spot, axis, evidence) else continue
+    prove @is_steep_along(spot, axis, 2 * @reach())
+    prove if cut.width() < @star_width() { @is_steep_along(spot, axis, @star_width()) }
     if cut.width() < @star_width() { return :narrow }
     verdict = :steep
   }
@@ -99,6 +157,12 @@ pub fn Judge.verdict(self, index: Size, evidence: Evidence) -> Verdict {
 
 // Returns the profile through the spot if it falls faster on both sides than focused light can.
 fn Judge.steep_profile(self, spot: Spot, axis: Axis, evidence: Evidence) -> Profile? {
+  claim if result is some(cut) {
+    spot.level < blank
+      and max(cut.before.distance, cut.after.distance) <= @reach()
+      and @is_steep_between(spot, axis, cut.before.distance, cut.after.distance)
+  }
+
   if not spot.floor < spot.level < blank { return none }
 
   cut = try profile.along(@image, spot, axis, @reach())
@@ -108,8 +172,16 @@ fn Judge.steep_profile(self, spot: Spot, axis: Axis, evidence: Evidence) -> Prof
 
   noise = @noise.at(spot.x, spot.y, spot.floor + cut.higher_edge())
   rise = cut.peak - 0.5 * (cut.lower_edge() + cut.higher_edge())
-  shortfall = cut.lowest_focused_edge(sharpest_star_share * @fwhm) - cut.higher_edge()
+  lowest = cut.lowest_focused_edge(sharpest_star_share * @fwhm)
+  shortfall = lowest - cut.higher_edge()
+  proof is_below_by_margin(cut.higher_edge(), lowest, noise, evidence)
   if rise > min_rise * noise and shortfall > evidence.margin * noise { cut } else { none }
+}
+
+proof fn is_below_by_margin(edge: F32, lowest: F32, noise: F32, evidence: Evidence) {
+  require not noise < 0.0
+
+  claim if lowest - edge > evidence.margin * noise { edge < lowest }
 }
 
 // A dead column cuts a star into pieces that are narrow and steep. Its pixels are unlit, and are

@@ -44,6 +44,8 @@ pub fn Noise.tile_at(self, x: Int, y: Int) -> Tile {
 
 // The standard deviation of the pixel at (x, y), if its true brightness is `level`.
 pub fn Noise.at(self, x: Int, y: Int, level: F32) -> F32 {
+  claim not result < 0.0
+
   @tile_at(x, y).noise(level, @photon_variance)
 }
 

@@ -7,13 +7,15 @@ pub table Axis | dx: Int | dy: Int {
   column       | 0       | 1
 }
 
+pub type Direction = Int where -1 <= it <= 1
+
 // A pixel, with its brightness and that of the background that it stands on.
-pub data Spot { x: Int, y: Int, level: F32, floor: F32 }
+pub data Spot { x: Size, y: Size, level: F32, floor: F32 }
 
 pub fn Spot.height(self) -> F32 { @level - @floor }
 
 // The nearest pixel on one side that is below half of the spot's height.
-pub data Edge { distance: Int, height: F32 }
+pub data Edge { distance: Size, height: F32 }
 
 pub data Profile { peak: F32, before: Edge, after: Edge }
 
@@ -35,13 +37,31 @@ pub fn is_dim(image: Image, spot: Spot, axis: Axis, offset: Int) -> Bool {
   level_at(image, spot, axis, offset) < 0.5 * (spot.level + spot.floor)
 }
 
+// Whether the nearest dim pixel in this direction is `distance` steps away.
+pub spec fn is_edge(
+  image: Image,
+  spot: Spot,
+  axis: Axis,
+  direction: Direction,
+  distance: Size,
+) -> Bool {
+  distance > 0
+    and is_dim(image, spot, axis, direction * distance)
+    and every nearer in 1..distance { not is_dim(image, spot, axis, direction * nearer) }
+}
+
+spec fn Edge.is_of(self, image: Image, spot: Spot, axis: Axis, direction: Direction) -> Bool {
+  is_edge(image, spot, axis, direction, @distance)
+    and identical(@height, level_at(image, spot, axis, direction * @distance) - spot.floor)
+}
+
 // Returns none if an edge is further than `reach`, or is hidden by the frame.
 pub fn along(image: Image, spot: Spot, axis: Axis, reach: Size) -> Profile? {
   claim if result is some(cut) {
-    cut.before.distance > 0
-      and is_dim(image, spot, axis, -cut.before.distance)
-      and cut.after.distance > 0
-      and is_dim(image, spot, axis, cut.after.distance)
+    identical(cut.peak, spot.level - spot.floor)
+      and cut.before.is_of(image, spot, axis, -1)
+      and cut.after.is_of(image, spot, axis, 1)
+      and max(cut.before.distance, cut.after.distance) <= reach
   }
 
   Profile {
@@ -51,8 +71,14 @@ pub fn along(image: Image, spot: Spot, axis: Axis, reach: Size) -> Profile? {
   }
 }
 
-fn find_edge(image: Image, spot: Spot, axis: Axis, direction: Int, reach: Size) -> Edge? {
+fn find_edge(image: Image, spot: Spot, axis: Axis, direction: Direction, reach: Size) -> Edge? {
+  claim if result is some(edge) {
+    edge.is_of(image, spot, axis, direction) and edge.distance <= reach
+  }
+
   for distance in 1..reach + 1 {
+    invariant every nearer in 1..distance { not is_dim(image, spot, axis, direction * nearer) }
+
     offset = direction * distance
     if is_dim(image, spot, axis, offset) {
       return Edge { distance, height: level_at(image, spot, axis, offset) - spot.floor }
