@@ -8,12 +8,45 @@ pub spec fn times_listed(hits: [Hit], pixel: Int) -> Int {
   hits.sum(hit => hit.pixels.count(each => each == pixel))
 }
 
+// Each masked pixel is in exactly one hit, once, and no other pixel is in any.
+pub spec fn is_partition(hits: [Hit], mask: [Bool]) -> Bool {
+  (every hit in hits {
+    every pixel in hit.pixels { pixel < mask.size }
+  }) and every pixel in 0..mask.size { times_listed(hits, pixel) == Int(mask[pixel]) }
+}
+
+// Each pixel touches an earlier one, so they're all in one piece.
+spec fn is_joined(shape: Shape, pixels: [Size]) -> Bool {
+  every later in 1..pixels.size {
+    any earlier in 0..later { are_touching(shape, pixels[earlier], pixels[later]) }
+  }
+}
+
+// No masked pixel that touches the hit is left out of it.
+spec fn is_whole(shape: Shape, mask: [Bool], hit: Hit) -> Bool {
+  every pixel in hit.pixels {
+    every other in 0..mask.size {
+      if mask[other] and are_touching(shape, pixel, other) { hit.pixels.has(other) }
+    }
+  }
+}
+
+spec fn are_touching(shape: Shape, pixel: Int, other: Int) -> Bool {
+  opaque
+  shape.kings_moves(pixel, other) == 1
+}
+
+// The hits are the mask's separate pieces.
+pub spec fn are_pieces_of(hits: [Hit], shape: Shape, mask: [Bool]) -> Bool {
+  is_partition(hits, mask)
+    and every hit in hits { is_joined(shape, hit.pixels) and is_whole(shape, mask, hit) }
+}
+
 // The hits come in the order of their first pixels.
 pub fn group(shape: Shape, mask: [Bool]) -> List<Hit> {
   require mask.size == shape.area()
 
-  // Each masked pixel is in exactly one hit, once, and no other pixel is in any.
-  claim every pixel in 0..mask.size { times_listed(result, pixel) == Int(mask[pixel]) }
+  claim are_pieces_of(result, shape, mask)
 
   var remaining = copy mask, hits = List<Hit>()
   for first in 0..mask.size {
@@ -22,17 +55,69 @@ pub fn group(shape: Shape, mask: [Bool]) -> List<Hit> {
       times_listed(hits, pixel) + Int(remaining[pixel]) == Int(mask[pixel])
     }
 
-    if remaining[first] { hits.push(take_hit(shape, edit remaining, first)) }
+    invariant every hit in hits {
+      every pixel in hit.pixels { pixel < mask.size }
+    }
+
+    invariant every hit in hits { is_joined(shape, hit.pixels) and is_whole(shape, mask, hit) }
+    invariant is_apart(shape, mask, remaining)
+
+    if remaining[first] {
+      spec before = remaining
+      hit = take_hit(shape, edit remaining, first)
+      proof takes_whole_hit(shape, mask, before, remaining, hit)
+      hits.push(hit)
+    }
   }
 
   hits
 }
 
+spec fn is_cleared_around(shape: Shape, remaining: [Bool], pixel: Int) -> Bool {
+  every other in 0..remaining.size {
+    if are_touching(shape, pixel, other) { not remaining[other] }
+  }
+}
+
+// No remaining pixel touches one that has been taken.
+spec fn is_apart(shape: Shape, mask: [Bool], remaining: [Bool]) -> Bool {
+  remaining.size == mask.size and every pixel in 0..mask.size {
+    if mask[pixel] and not remaining[pixel] { is_cleared_around(shape, remaining, pixel) }
+  }
+}
+
+proof fn takes_whole_hit(shape: Shape, mask: [Bool], before: [Bool], after: [Bool], hit: Hit) {
+  require is_apart(shape, mask, before), after.size == before.size
+  require every pixel in hit.pixels {
+    pixel < after.size and is_cleared_around(shape, after, pixel)
+  }
+
+  require every pixel in 0..after.size {
+    hit.pixels.count(each => each == pixel) + Int(after[pixel]) == Int(before[pixel])
+  }
+
+  claim is_whole(shape, mask, hit) and is_apart(shape, mask, after)
+
+  prove every pixel in 0..after.size {
+    hit.pixels.has(pixel) == (before[pixel] and not after[pixel])
+  }
+
+  prove every pixel in hit.pixels {
+    every other in 0..mask.size {
+      are_touching(shape, pixel, other) == are_touching(shape, other, pixel)
+    }
+  }
+}
+
 // Clears the hit that has the pixel `first`, and returns it.
 fn take_hit(shape: Shape, edit remaining: [Bool], first: Size) -> Hit {
-  require first < remaining.size, remaining[first]
+  require remaining.size == shape.area(), first < remaining.size, remaining[first]
 
-  claim not remaining[first]
+  claim not remaining[first] and is_joined(shape, result.pixels)
+  claim every pixel in result.pixels {
+    pixel < remaining.size and is_cleared_around(shape, remaining, pixel)
+  }
+
   claim every pixel in 0..remaining.size {
     result.pixels.count(each => each == pixel) + Int(remaining[pixel])
       == Int((old remaining)[pixel])
@@ -45,13 +130,23 @@ fn take_hit(shape: Shape, edit remaining: [Bool], first: Size) -> Hit {
       pixels.count(each => each == pixel) + Int(remaining[pixel]) == Int((old remaining)[pixel])
     }
 
-    for neighbor in shape.ring(pixels[next], 1) {
+    invariant is_joined(shape, pixels) and every pixel in pixels { pixel < remaining.size }
+    invariant every done in 0..next { is_cleared_around(shape, remaining, pixels[done]) }
+
+    center = pixels[next]
+    neighbors = shape.ring(center, 1)
+    for number, neighbor in neighbors {
+      invariant next < pixels.size and pixels[next] == center
+      invariant is_joined(shape, pixels) and every pixel in pixels { pixel < remaining.size }
+      invariant every done in 0..next { is_cleared_around(shape, remaining, pixels[done]) }
+      invariant every done in 0..number { remaining.get(neighbors[done]) == false }
       invariant every pixel in 0..remaining.size {
         pixels.count(each => each == pixel) + Int(remaining[pixel]) == Int((old remaining)[pixel])
       }
 
       if remaining[neighbor] {
         remaining[neighbor] = false
+        prove are_touching(shape, pixels[next], neighbor)
         pixels.push(neighbor)
       }
     }

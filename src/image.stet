@@ -29,16 +29,31 @@ pub fn Shape.ring(self, center: Size, radius: Size) -> List<Size> {
   require radius >= 1
 
   claim every index in result { @kings_moves(center, index) == radius }
+  claim every index in 0..@area() {
+    if @kings_moves(center, index) == radius { result.has(index) }
+  }
 
   (x, y) = @position(center)
   var ring = List<Size>()
   for step in -radius..radius {
+    invariant every index in 0..@area() {
+      if is_ring_done(index % @width - x, index / @width - y, radius, step) { ring.has(index) }
+    }
+
     for (dx, dy) in [(step, -radius), (radius, step), (-step, radius), (-radius, -step)] {
       if @has(x + dx, y + dy) { ring.push(@index(x + dx, y + dy)) }
     }
   }
 
   ring
+}
+
+// Whether `ring` has passed this offset when it comes to `step` on each of its four sides.
+spec fn is_ring_done(dx: Int, dy: Int, radius: Int, step: Int) -> Bool {
+  (dy == -radius and -radius <= dx < step)
+    or (dx == radius and -radius <= dy < step)
+    or (dy == radius and -radius <= -dx < step)
+    or (dx == -radius and -radius <= -dy < step)
 }
 
 // Each pixel is either finite or `blank`.
