@@ -21,20 +21,66 @@ table Format | bitpix: Int | sample_bytes: Int {
 }
 
 // How a stored sample turns into a brightness.
-data Encoding { format: Format, scale: F64, zero: F64, blank_sample: Int? }
+pub type Encoding { format: Format, scale: F64, zero: F64, blank_sample: Int? }
 
 // Where the pixels are in the file.
 pub data Layout { start: Size, sample_bytes: Int } where 1 <= sample_bytes <= 8
 
+pub spec fn Layout.has_room(self, file: [u8], pixel_count: Int) -> Bool {
+  @start + pixel_count * @sample_bytes <= file.size
+}
+
+// The bytes that hold one pixel.
+pub spec fn Layout.sample(self, file: [u8], pixel: Int) -> [u8] {
+  at = @start + pixel * @sample_bytes
+  if 0 <= at and at + @sample_bytes <= file.size { file[at..at + @sample_bytes] } else { [] }
+}
+
 pub data Exposure {
   image: Image,
   layout: Layout,
+  encoding: ProofOnly<Encoding>,
   step: F32,  // the difference between consecutive integer samples, or 0 for floats
   has_checksum: Bool,
 }
 
+// Each pixel is the brightness of the bytes that the layout gives for it.
+pub spec fn Exposure.is_held_in(self, file: [u8]) -> Bool {
+  @layout.has_room(file, @image.pixels.size) and every pixel, level in @image.pixels {
+    @encoding.stands_for(@layout.sample(file, pixel), level)
+  }
+}
+
+spec fn Encoding.stands_for(self, sample: [u8], level: F32) -> Bool {
+  opaque
+  8 * sample.size == @format.bitpix.abs() and identical(level, match @format {
+    :uint8 => @integer(sample[0])
+    :int16 => @integer(i16.wrap(sample.load_be16(0)))
+    :int32 => @integer(i32.wrap(sample.load_be32(0)))
+    :int64 => @long_integer(Int.wrap(sample.load_be64(0)))
+    :float32 => @real(F32.from_bits(sample.load_be32(0)))
+    :float64 => @real(F64.from_bits(sample.load_be64(0)))
+  })
+}
+
+// The pixels begin where this header ends, and have the shape and the format that it gives.
+spec fn Exposure.follows(self, cards: Header, header_end: Int) -> Bool {
+  @layout.start == header_end
+    and shape_of(cards) returns shape
+    and shape == @image.shape
+    and encoding_of(cards) returns encoding
+    and identical(encoding, @encoding)
+}
+
 // Reads the primary image, or if there's none, the first image extension.
 pub fn decode(file: [u8]) -> Exposure {
+  claim if succeeds { result.is_held_in(file) }
+  claim if succeeds {
+    any at in 0..file.size {
+      header.parse(file[at..]) returns cards and result.follows(cards, at + cards.size)
+    }
+  }
+
   if not file.starts_with("SIMPLE  =") { fail FitsError.not_fits }
 
   var at: Size = 0
@@ -55,20 +101,32 @@ pub fn decode(file: [u8]) -> Exposure {
 }
 
 fn decode_image(cards: Header, file: [u8], start: Size) -> Exposure {
+  claim if succeeds { result.is_held_in(file) and result.follows(cards, start) }
+
   shape = shape_of(cards)
   if is_mosaic(cards) { fail FitsError.mosaic }
 
   encoding = encoding_of(cards)
   sample_bytes = encoding.format.sample_bytes
+  layout = Layout { start, sample_bytes }
   samples = file.slice(start, start + shape.area() * sample_bytes) else fail FitsError.cut_short
   var pixels = List.filled(shape.area(), F32(0))
   pixels.parallel_chunks(1 << 16, (first, edit part) => {
-    decode_samples(encoding, samples[first * sample_bytes..], edit part)
+    invariant every pixel, level in pixels {
+      if pixel < first { encoding.stands_for(layout.sample(file, pixel), level) }
+    }
+
+    chunk = samples[first * sample_bytes..]
+    decode_samples(encoding, chunk, edit part)
+    prove every pixel in first..first + part.size {
+      layout.sample(file, pixel) == Layout { start: 0, sample_bytes }.sample(chunk, pixel - first)
+    }
   })
 
   Exposure {
     image: Image { shape, pixels },
-    layout: Layout { start, sample_bytes },
+    layout,
+    encoding: proof_only(encoding),
     step: if encoding.format.bitpix > 0 { F32(encoding.scale.abs()) } else { 0.0 },
     has_checksum: cards.has("CHECKSUM") or cards.has("DATASUM"),
   }
@@ -133,6 +191,9 @@ fn encoding_of(cards: Header) -> Encoding {
 
 simd fn decode_samples(encoding: Encoding, samples: [u8], edit pixels: [F32]) {
   require samples.size >= pixels.size * encoding.format.sample_bytes
+
+  spec layout = Layout { start: 0, sample_bytes: encoding.format.sample_bytes }
+  claim every pixel, level in pixels { encoding.stands_for(layout.sample(samples, pixel), level) }
 
   match encoding.format {
     :uint8 => for i, edit pixel in pixels { pixel = encoding.integer(samples[i]) }
