@@ -12,6 +12,45 @@ pub spec fn is_masked_byte(layout: Layout, mask: [Bool], at: Int) -> Bool {
   at >= layout.start and mask.get((at - layout.start) / layout.sample_bytes) == true
 }
 
+pub spec fn is_clean(image: Image, mask: [Bool], pixel: Int) -> Bool {
+  mask.get(pixel) == false and image.pixels.get(pixel) is some(level) and level < blank
+}
+
+spec fn is_clean_within(image: Image, mask: [Bool], center: Int, radius: Int, pixel: Int) -> Bool {
+  is_clean(image, mask, pixel) and 0 < image.shape.kings_moves(center, pixel) < radius
+}
+
+// There aren't three clean pixels that are nearer than `radius`.
+spec fn has_too_few_within(image: Image, mask: [Bool], center: Int, radius: Int) -> Bool {
+  opaque
+  any first: Int, second: Int {
+    every pixel in 0..mask.size {
+      if is_clean_within(image, mask, center, radius, pixel) { pixel == first or pixel == second }
+    }
+  }
+}
+
+// A donor is neither flagged nor blank, and is no further away than it takes to find three such.
+spec fn is_donor(image: Image, mask: [Bool], pixel: Int, donor: Int) -> Bool {
+  is_clean(image, mask, donor)
+    and has_too_few_within(image, mask, pixel, image.shape.kings_moves(pixel, donor))
+}
+
+// The pixel now has the bytes that a donor had in the original file.
+pub spec fn is_filled(
+  file: [u8],
+  original: [u8],
+  layout: Layout,
+  image: Image,
+  mask: [Bool],
+  pixel: Int,
+) -> Bool {
+  any donor in 0..mask.size {
+    is_donor(image, mask, pixel, donor)
+      and layout.sample(file, pixel) == layout.sample(original, donor)
+  }
+}
+
 // `image` is what `file` holds. It has to have a pixel that's neither masked nor blank.
 pub fn fill(edit file: [u8], layout: Layout, image: Image, mask: [Bool]) {
   require mask.size == image.pixels.size
@@ -22,9 +61,26 @@ pub fn fill(edit file: [u8], layout: Layout, image: Image, mask: [Bool]) {
     is_masked_byte(layout, mask, at) or file[at] == (old file)[at]
   }
 
+  claim every pixel, is_masked in mask {
+    if is_masked {
+      is_filled(file, old file, layout, image, mask, pixel)
+    } else {
+      layout.sample(file, pixel) == layout.sample(old file, pixel)
+    }
+  }
+
   for pixel, is_masked in mask {
+    invariant every other in 0..mask.size {
+      if not mask[other] { layout.sample(file, other) == layout.sample(old file, other) }
+    }
+
+    invariant every done in 0..pixel {
+      if mask[done] { is_filled(file, old file, layout, image, mask, done) }
+    }
+
     if is_masked {
       copy_sample(edit file, layout, mask, donor_for(image, mask, pixel), pixel)
+      prove is_filled(file, old file, layout, image, mask, pixel)
     }
   }
 }
@@ -39,13 +95,18 @@ fn copy_sample(edit file: [u8], layout: Layout, mask: [Bool], donor: Size, pixel
     is_masked_byte(layout, mask, at) or file[at] == (old file)[at]
   }
 
+  claim layout.sample(file, pixel) == layout.sample(old file, donor)
+  claim every other in 0..mask.size {
+    other == pixel or layout.sample(file, other) == layout.sample(old file, other)
+  }
+
   size = layout.sample_bytes
   file.copy_items(layout.start + donor * size, layout.start + pixel * size, size)
 }
 
 // The clean neighbor of median brightness.
 fn donor_for(image: Image, mask: [Bool], pixel: Size) -> Size {
-  claim mask.get(result) == false
+  claim is_donor(image, mask, pixel, result)
 
   var ranked = clean_neighbors(image, mask, pixel).map(index => (image.pixels[index], index))
   ranks.median(edit ranked).1
@@ -53,15 +114,26 @@ fn donor_for(image: Image, mask: [Bool], pixel: Size) -> Size {
 
 // Searches outward, a ring at a time, until it has enough.
 fn clean_neighbors(image: Image, mask: [Bool], pixel: Size) -> List<Size> {
-  // No flagged pixel has a say in the median.
-  claim every index in result { mask.get(index) == false }
+  // No flagged or blank pixel has a say in the median.
+  claim every index in result { is_donor(image, mask, pixel, index) }
 
   var neighbors = List<Size>()
   for radius in 1..max(image.shape.width, image.shape.height) {
-    for index in image.shape.ring(pixel, radius) {
-      if not mask[index] and image.pixels[index] < blank { neighbors.push(index) }
+    invariant neighbors.size < 3
+      and every index in neighbors { is_donor(image, mask, pixel, index) }
+    invariant every other in 0..mask.size {
+      if is_clean_within(image, mask, pixel, radius, other) { neighbors.has(other) }
     }
 
+    spec (first, second) = (neighbors.get(0) else 0, neighbors.get(1) else 0)
+    prove every other in 0..mask.size {
+      if is_clean_within(image, mask, pixel, radius, other) { other == first or other == second }
+    }
+
+    prove has_too_few_within(image, mask, pixel, radius)
+    var ring = image.shape.ring(pixel, radius)
+    ring.retain(index => not mask[index] and image.pixels[index] < blank)
+    neighbors.append(ring)
     if neighbors.size >= min_neighbors { break }
   }
 

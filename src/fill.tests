@@ -40,3 +40,40 @@ test "what the masked pixels held has no effect on the result" (seed: u32) {
   fill(edit second, layout, Image { shape, pixels }, mask)
   expect first == second
 }
+
+// The plain version sorts all the clean pixels by distance, and takes those as near as the third.
+test "each hit gets the median of the nearest clean pixels" (seed: u32) {
+  var rng = random.new(seed)
+  (width, height) = (1 + rng.below(7), 1 + rng.below(7))
+  (hit_share, blank_share) = (rng.float(), rng.float().powi(2))
+  var grid = List.filled_by(width * height, _ => {
+    u8(
+      if rng.chance(hit_share) {
+        99
+      } else if rng.chance(blank_share) {
+        0
+      } else {
+        1 + rng.below(20)
+      }
+    )
+  })
+
+  grid[rng.below(grid.size)] = 7
+  clean = List.filled_by(grid.size, index => index).filter(index => grid[index] is not 0 | 99)
+  expect filled(width, grid) == List.filled_by(grid.size, pixel => {
+    if grid[pixel] != 99 { return grid[pixel] }
+
+    by_distance = clean
+      .map(index => {
+        (
+          max((index % width - pixel % width).abs(), (index / width - pixel / width).abs()),
+          grid[index],
+        )
+      })
+      .sorted()
+
+    radius = by_distance[min(2, clean.size - 1)].0
+    levels = by_distance.filter(pair => pair.0 <= radius).map(pair => pair.1).sorted()
+    levels[levels.size / 2]
+  })
+}
