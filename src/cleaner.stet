@@ -4,6 +4,7 @@ import ./fill
 import ./filters
 import ./fits { Exposure }
 import ./hits { Hit }
+import ./image { blank }
 import ./judge { Judge }
 import ./noise { Noise }
 import ./stars { Fwhm, Stars }
@@ -26,28 +27,59 @@ pub fn StarWidth.fwhm(self) -> Fwhm {
   }
 }
 
-pub data Findings {
-  exposure: Exposure,  // as it was before cleaning
-  noise: Noise,
-  star_width: StarWidth,
-  mask: List<Bool>,
-  hits: List<Hit>,
+pub type Findings {
+  pub readonly exposure: Exposure,  // as it was before cleaning
+  pub readonly noise: Noise,
+  pub readonly star_width: StarWidth,
+  pub readonly mask: List<Bool>,
+  pub readonly hits: List<Hit>,
+}
+  // The hits and the mask agree.
+  claim @mask.size == @exposure.image.pixels.size
+  claim hits.are_pieces_of(@hits, @exposure.image.shape, @mask)
+
+// The mask has only marks that are too sharp for the width and the noise that the report gives.
+spec fn Findings.spares_stars(self) -> Bool {
+  image = @exposure.image
+  filters.smoothed(image) returns _
+    and detect.has_only_sharp_marks(
+      Judge { image, smooth: filters.smoothed(image), noise: @noise, fwhm: @star_width.fwhm() },
+      @mask,
+    )
+}
+
+// Everything that cleaning promises, for the command to pass on to the files that it saves.
+pub spec fn Findings.account_for(self, original: [u8], cleaned: [u8]) -> Bool {
+  opaque
+  @exposure.is_held_in(original)
+    and @spares_stars()
+    and fill.changes_only_masked(cleaned, original, @exposure.layout, @mask)
+    and every pixel, is_masked in @mask {
+      if is_masked {
+        fill.is_filled(cleaned, original, @exposure.layout, @exposure.image, @mask, pixel)
+      }
+    }
+}
+
+spec fn Settings.allows(self, width: StarWidth) -> Bool {
+  match width {
+    :given(fwhm) => @fwhm is some(asked) and identical(asked, fwhm)
+    :measured(_) => @fwhm is none
+  }
 }
 
 pub fn clean(edit file: [u8], settings: Settings) -> Findings {
-  // Only masked pixels change.
   claim if succeeds {
-    every at in 0..file.size {
-      fill.is_masked_byte(result.exposure.layout, result.mask, at) or file[at] == (old file)[at]
-    }
+    result.account_for(old file, file) and settings.allows(result.star_width)
   }
 
-  // The hits and the mask agree.
+  // A blank pixel is never masked.
   claim if succeeds {
-    every pixel, is_masked in result.mask {
-      hits.times_listed(result.hits, pixel) == Int(is_masked)
-    }
+    every pixel, level in result.exposure.image.pixels { level < blank or not result.mask[pixel] }
   }
+
+  // If no hit is reported, the file comes back exactly as it was.
+  claim if fails or result.hits.is_empty() { file == old file }
 
   findings = examine(fits.decode(file), settings)
   fill.fill(edit file, findings.exposure.layout, findings.exposure.image, findings.mask)
@@ -55,6 +87,9 @@ pub fn clean(edit file: [u8], settings: Settings) -> Findings {
 }
 
 fn examine(take exposure: Exposure, settings: Settings) -> Findings {
+  claim if succeeds { identical(result.exposure, old exposure) }
+  claim if succeeds { result.spares_stars() and settings.allows(result.star_width) }
+
   image = exposure.image
   for target in settings.targets {
     // A mistyped position mustn't be reported as a target that no hit touched.

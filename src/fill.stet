@@ -8,11 +8,16 @@ import ./ranks
 const min_neighbors = 3
 
 // Whether this byte of the file is part of a masked pixel.
-pub spec fn is_masked_byte(layout: Layout, mask: [Bool], at: Int) -> Bool {
+spec fn is_masked_byte(layout: Layout, mask: [Bool], at: Int) -> Bool {
   at >= layout.start and mask.get((at - layout.start) / layout.sample_bytes) == true
 }
 
-pub spec fn is_clean(image: Image, mask: [Bool], pixel: Int) -> Bool {
+pub spec fn changes_only_masked(file: [u8], original: [u8], layout: Layout, mask: [Bool]) -> Bool {
+  file.size == original.size
+    and every at in 0..file.size { is_masked_byte(layout, mask, at) or file[at] == original[at] }
+}
+
+spec fn is_clean(image: Image, mask: [Bool], pixel: Int) -> Bool {
   mask.get(pixel) == false and image.pixels.get(pixel) is some(level) and level < blank
 }
 
@@ -56,10 +61,7 @@ pub fn fill(edit file: [u8], layout: Layout, image: Image, mask: [Bool]) {
   require mask.size == image.pixels.size
   require layout.start + mask.size * layout.sample_bytes <= file.size
 
-  // Only masked pixels change.
-  claim every at in 0..file.size {
-    is_masked_byte(layout, mask, at) or file[at] == (old file)[at]
-  }
+  claim changes_only_masked(file, old file, layout, mask)
 
   claim every pixel, is_masked in mask {
     if is_masked {
@@ -91,9 +93,7 @@ fn copy_sample(edit file: [u8], layout: Layout, mask: [Bool], donor: Size, pixel
   proved require mask.get(donor) == false
   proved require mask.get(pixel) == true
 
-  claim every at in 0..file.size {
-    is_masked_byte(layout, mask, at) or file[at] == (old file)[at]
-  }
+  claim changes_only_masked(file, old file, layout, mask)
 
   claim layout.sample(file, pixel) == layout.sample(old file, donor)
   claim every other in 0..mask.size {
