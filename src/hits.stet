@@ -15,6 +15,41 @@ pub spec fn is_partition(hits: [Hit], mask: [Bool]) -> Bool {
   }) and every pixel in 0..mask.size { times_listed(hits, pixel) == Int(mask[pixel]) }
 }
 
+// Counting some kind of pixel hit by hit gives the same as counting it in the mask.
+pub proof fn counts_agree(hits: [Hit], mask: [Bool], is_counted: fn(Int) -> Bool) {
+  require is_partition(hits, mask)
+
+  claim hits.sum(hit => hit.pixels.count(pixel => is_counted(pixel)))
+    == range_list(0, mask.size).count(pixel => mask.get(pixel) == true and is_counted(pixel))
+
+  counts_agree_below(hits, mask, is_counted, mask.size)
+  prove every hit in hits {
+    hit.pixels.count(pixel => is_counted(pixel))
+      == hit.pixels.count(pixel => pixel < mask.size and is_counted(pixel))
+  }
+}
+
+proof fn counts_agree_below(hits: [Hit], mask: [Bool], is_counted: fn(Int) -> Bool, end: Int) {
+  require is_partition(hits, mask), 0 <= end <= mask.size
+
+  claim hits.sum(hit => hit.pixels.count(pixel => pixel < end and is_counted(pixel)))
+    == range_list(0, end).count(pixel => mask.get(pixel) == true and is_counted(pixel))
+
+  if end > 0 {
+    last = end - 1
+    counts_agree_below(hits, mask, is_counted, last)
+    prove every hit in hits {
+      hit.pixels.count(pixel => pixel < end and is_counted(pixel))
+        == hit.pixels.count(pixel => pixel < last and is_counted(pixel))
+          + if is_counted(last) { hit.pixels.count(each => each == last) } else { 0 }
+    }
+
+    prove hits.sum(hit => hit.pixels.count(pixel => pixel < end and is_counted(pixel)))
+      == hits.sum(hit => hit.pixels.count(pixel => pixel < last and is_counted(pixel)))
+        + if is_counted(last) { times_listed(hits, last) } else { 0 }
+  }
+}
+
 // Each pixel touches an earlier one, so they're all in one piece.
 spec fn is_joined(shape: Shape, pixels: [Size]) -> Bool {
   every later in 1..pixels.size {

@@ -34,22 +34,71 @@ pub fn summary(findings: Findings, settings: Settings) -> Text {
     text += "Warning:    the header's checksum is the original's, and no longer matches\n"
   }
 
-  for target in settings.targets { text += "\n{target_section(findings, target)}" }
+  for target in settings.targets { text += "\nTarget {target}: {account_of(findings, target)}" }
   text
 }
 
-fn target_section(findings: Findings, target: Target) -> Text {
-  touches = target.touches(findings.exposure.image.shape, findings.hits)
-  if touches.is_empty() { return "Target {target}: no hits found\n" }
+spec fn counted(count: Int, noun: [u8]) -> [u8] {
+  opaque
+  signed_decimal(count) + " " + noun + if count == 1 { "" } else { "s" }
+}
+
+spec fn touch_line(findings: Findings, target: Target, number: Int) -> [u8] {
+  opaque
+  hit = findings.hits.get(number) else return []
+  on_target = target.pixels_of(findings.exposure.image.shape, hit)
+  "  hit ".bytes
+    + signed_decimal(number + 1)
+    + ": "
+    + counted(on_target, "pixel")
+    + " on the target, of "
+    + signed_decimal(hit.pixels.size)
+    + " in all\n"
+}
+
+// What the report has to say of a target. Its total is counted in the mask, and not in the hits.
+spec fn true_account(findings: Findings, target: Target) -> [u8] {
+  opaque
+  (shape, mask) = (findings.exposure.image.shape, findings.mask)
+  masked = range_list(0, mask.size)
+    .count(pixel => mask.get(pixel) == true and targets.is_on(target, shape, pixel))
+  if masked == 0 { return "no hits found\n" }
+
+  numbers = target.touched_by(shape, findings.hits, findings.hits.size)
+  counted(masked, "pixel")
+    + " in "
+    + counted(numbers.size, "hit")
+    + "\n"
+    + numbers.flat_map(number => touch_line(findings, target, number))
+}
+
+fn account_of(findings: Findings, target: Target) -> Text {
+  claim result == true_account(findings, target)
+
+  shape = findings.exposure.image.shape
+  proof hits.counts_agree(
+    findings.hits,
+    findings.mask,
+    pixel => targets.is_on(target, shape, pixel),
+  )
+  touches = target.touches(shape, findings.hits)
+  if touches.is_empty() { return "no hits found\n" }
 
   masked = touches.sum(touch => touch.pixel_count)
-  var text = "Target {target}: {pixels_in_hits(masked, touches.size)}\n"
-  for touch in touches {
+  prove masked > 0
+  spec numbers = target.touched_by(shape, findings.hits, findings.hits.size)
+  var lines = ""
+  for done, touch in touches {
+    invariant lines == numbers[..done].flat_map(number => touch_line(findings, target, number))
+
     size = findings.hits[touch.hit].pixels.size
-    text += "  hit {touch.hit + 1}: {pixels(touch.pixel_count)} on the target, of {size} in all\n"
+    line = "  hit {touch.hit + 1}: {pixels(touch.pixel_count)} on the target, of {size} in all\n"
+    prove numbers[done] == touch.hit
+    prove line == touch_line(findings, target, touch.hit)
+    lines += line
   }
 
-  text
+  "{pixels_in_hits(masked, touches.size)}\n{lines}"
 }
 
 // A line for each hit, with the position and the original value of its brightest pixel.
@@ -68,10 +117,14 @@ fn hit_row(image: Image, number: Int, hit: Hit) -> Text {
 fn table_row(cells: [Text]) -> Text { cells.map(cell => cell.pad_start(7)).join(" ") + "\n" }
 
 fn pixels(count: Int) -> Text {
+  claim result == counted(count, "pixel")
+
   if count == 1 { "1 pixel" } else { "{count} pixels" }
 }
 
 fn pixels_in_hits(pixel_count: Int, hit_count: Int) -> Text {
+  claim result == counted(pixel_count, "pixel") + " in " + counted(hit_count, "hit")
+
   "{pixels(pixel_count)} in {hit_count} {if hit_count == 1 { "hit" } else { "hits" }}"
 }
 

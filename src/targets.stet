@@ -70,6 +70,15 @@ pub fn Target.reaches(self, shape: Shape) -> Bool {
 // A hit, by its position in the list of hits, and how many of its pixels are on the target.
 pub data Touch { hit: Size, pixel_count: Size }
 
+pub spec fn Target.pixels_of(self, shape: Shape, hit: Hit) -> Int {
+  hit.pixels.count(pixel => is_on(self, shape, pixel))
+}
+
+// The positions of the hits that have a pixel on the target.
+pub spec fn Target.touched_by(self, shape: Shape, hits: [Hit], end: Int) -> [Int] {
+  range_list(0, end).filter(number => hits.get(number) is some(hit) and @pixels_of(shape, hit) > 0)
+}
+
 pub fn Target.touches(self, shape: Shape, hits: [Hit]) -> List<Touch> {
   // No hit that has a pixel on the target goes unreported.
   claim every number in 0..hits.size {
@@ -85,9 +94,15 @@ pub fn Target.touches(self, shape: Shape, hits: [Hit]) -> List<Touch> {
       and touch.pixel_count == hits[touch.hit].pixels.count(pixel => is_on(self, shape, pixel))
   }
 
+  claim result.map(touch => Int(touch.hit)) == @touched_by(shape, hits, hits.size)
+  claim result.sum(touch => touch.pixel_count) == hits.sum(hit => @pixels_of(shape, hit))
+
   var touches = List<Touch>()
   for number, hit in hits {
     invariant every touch in touches { touch.hit < number }
+    invariant touches.map(touch => Int(touch.hit)) == @touched_by(shape, hits, number)
+    invariant touches.sum(touch => touch.pixel_count)
+      == hits[..number].sum(each => @pixels_of(shape, each))
     invariant every done in 0..number {
       if hits[done].pixels.any(pixel => is_on(self, shape, pixel)) {
         touches.count(touch => touch.hit == done) == 1
