@@ -4,8 +4,23 @@ import ./hits { Hit }
 import ./image { Image, blank }
 import ./targets { Target }
 
+// The text gives the width that the hits were judged by, the mask's totals, and each target's hits.
+pub spec fn is_true_summary(text: [u8], findings: Findings, marked: [Target]) -> Bool {
+  opaque
+  says(text, width_phrase(findings.star_width.fwhm()))
+    and says(text, true_totals(findings))
+    and every target in marked { says(text, heading(target) + true_account(findings, target)) }
+}
+
+spec fn says(text: [u8], part: [u8]) -> Bool {
+  opaque
+  text.contains(part)
+}
+
 // Everything but the list of hits.
 pub fn summary(findings: Findings, settings: Settings) -> Text {
+  claim is_true_summary(result, findings, settings.targets)
+
   image = findings.exposure.image
   typical = findings.noise.typical
   blanks = image.pixels.count(level => level == blank)
@@ -15,13 +30,72 @@ pub fn summary(findings: Findings, settings: Settings) -> Text {
     "as given"
   }
 
-  masked = findings.hits.sum(hit => hit.pixels.size)
+  parts: List<Text> = [
+    "Image:      {image.shape.width} x {image.shape.height} pixels, {blanks} blank\n",
+    "Sky:        {rounded(typical.sky)}, with a noise of {rounded(typical.deviation)}\n",
+    width_phrase(findings.star_width.fwhm()),
+    ", {source}\n",
+    "Threshold:  {settings.threshold} sigma\n",
+    totals(findings),
+    warnings(findings),
+  ]
 
-  var text = "Image:      {image.shape.width} x {image.shape.height} pixels, {blanks} blank\n"
-  text += "Sky:        {rounded(typical.sky)}, with a noise of {rounded(typical.deviation)}\n"
-  text += "Star FWHM:  {findings.star_width.fwhm().to_fixed(2)} pixels, {source}\n"
-  text += "Threshold:  {settings.threshold} sigma\n"
-  text += "Masked:     {pixels_in_hits(masked, findings.hits.size)}\n"
+  sections = settings.targets.map(target => heading(target) + account_of(findings, target))
+  joined(parts + sections)
+}
+
+fn joined(parts: [Text]) -> Text {
+  claim every part in parts { says(result, part) }
+
+  var text = ""
+  for number, part in parts {
+    invariant every done in 0..number { says(text, parts[done]) }
+
+    prove every done in 0..number { says(text + part, parts[done]) } by {
+      still_says(text, part, parts[done])
+    }
+
+    prove appears_at(text + part, part, text.size)
+    prove says(text + part, part)
+    text += part
+  }
+
+  text
+}
+
+proof fn still_says(text: [u8], more: [u8], part: [u8]) {
+  claim if says(text, part) { says(text + more, part) }
+
+  prove every at in 0..text.size + 1 {
+    if appears_at(text, part, at) { appears_at(text + more, part, at) }
+  }
+}
+
+fn width_phrase(fwhm: F32) -> Text { "Star FWHM:  {fwhm.to_fixed(2)} pixels" }
+
+fn heading(target: Target) -> Text { "\nTarget {target}: " }
+
+spec fn true_totals(findings: Findings) -> [u8] {
+  opaque
+  masked = range_list(0, findings.mask.size).count(pixel => findings.mask.get(pixel) == true)
+  "Masked:     ".bytes
+    + counted(masked, "pixel")
+    + " in "
+    + counted(findings.hits.size, "hit")
+    + "\n"
+}
+
+fn totals(findings: Findings) -> Text {
+  claim result == true_totals(findings)
+
+  proof hits.counts_agree(findings.hits, findings.mask, _ => true)
+  masked = findings.hits.sum(hit => hit.pixels.size)
+  prove masked == range_list(0, findings.mask.size).count(pixel => findings.mask.get(pixel) == true)
+  "Masked:     {pixels_in_hits(masked, findings.hits.size)}\n"
+}
+
+fn warnings(findings: Findings) -> Text {
+  var text = ""
   if findings.star_width is :measured(stars) and stars.rival_fwhm is some(rival) {
     text += "Warning:    those stars could be hits, and if so, try --fwhm {rival.to_fixed(1)}\n"
   }
@@ -30,11 +104,10 @@ pub fn summary(findings: Findings, settings: Settings) -> Text {
     text += "Warning:    the sky is clipped or shows no noise, so noise may be taken for hits\n"
   }
 
-  if findings.exposure.has_checksum and masked > 0 {
+  if findings.exposure.has_checksum and not findings.hits.is_empty() {
     text += "Warning:    the header's checksum is the original's, and no longer matches\n"
   }
 
-  for target in settings.targets { text += "\nTarget {target}: {account_of(findings, target)}" }
   text
 }
 
@@ -103,9 +176,24 @@ fn account_of(findings: Findings, target: Target) -> Text {
 
 // A line for each hit, with the position and the original value of its brightest pixel.
 pub fn hit_list(findings: Findings) -> Text {
-  var text = table_row(["hit", "x", "y", "pixels", "peak"])
-  for index, hit in findings.hits { text += hit_row(findings.exposure.image, index + 1, hit) }
-  text
+  claim lists_every_hit(result, findings)
+
+  var rows: List<Text> = [table_row(["hit", "x", "y", "pixels", "peak"])]
+  for index, hit in findings.hits {
+    invariant rows.size == index + 1
+    invariant every done in 0..index {
+      rows[done + 1] == hit_row(findings.exposure.image, done + 1, findings.hits[done])
+    }
+
+    rows.push(hit_row(findings.exposure.image, index + 1, hit))
+  }
+
+  joined(rows)
+}
+
+pub spec fn lists_every_hit(text: [u8], findings: Findings) -> Bool {
+  opaque
+  every index, hit in findings.hits { says(text, hit_row(findings.exposure.image, index + 1, hit)) }
 }
 
 fn hit_row(image: Image, number: Int, hit: Hit) -> Text {
