@@ -232,22 +232,36 @@ fn Encoding.long_integer(self, sample: Int) -> F32 {
   finite_or_blank(F64(sample - low) * @scale + @zero + F64(low) * @scale)
 }
 
-// Writes an 8-bit image that has 1 for each masked pixel, and 0 for the others.
+// After its header, the file has 1 for each masked pixel and 0 for the others, and then padding.
+pub spec fn is_mask_file(file: [u8], shape: Shape, mask: [Bool]) -> Bool {
+  opaque
+  start = mask_header(shape).size
+  file.size == (start + mask.size).ceil_div(2880) * 2880
+    and file.starts_with(mask_header(shape))
+    and every at in start..file.size { Int(file[at]) == Int(mask.get(at - start) == true) }
+}
+
+// Writes the mask as an 8-bit image.
 pub fn encode_mask(shape: Shape, mask: [Bool]) -> List<u8> {
   require mask.size == shape.area()
 
-  var file = header.encode([
-    ("SIMPLE", "T"),
-    ("BITPIX", "8"),
-    ("NAXIS", "2"),
-    ("NAXIS1", "{shape.width}"),
-    ("NAXIS2", "{shape.height}"),
-  ])
+  claim is_mask_file(result, shape, mask)
 
+  var file = mask_header(shape)
   for is_masked in mask {
     file.push(if is_masked { 1 } else { 0 })
   }
 
   file.grow_to(file.size.round_up(block_bytes), 0)
   file
+}
+
+fn mask_header(shape: Shape) -> List<u8> {
+  header.encode([
+    ("SIMPLE", "T"),
+    ("BITPIX", "8"),
+    ("NAXIS", "2"),
+    ("NAXIS1", "{shape.width}"),
+    ("NAXIS2", "{shape.height}"),
+  ])
 }
