@@ -27,6 +27,15 @@ pub fn StarWidth.fwhm(self) -> Fwhm {
   }
 }
 
+// A width that was given is the one that's used.
+pub spec fn StarWidth.follows(self, setting: Fwhm?) -> Bool {
+  if setting is some(fwhm) {
+    self is :given(used) and identical(used, fwhm)
+  } else {
+    self is :measured(_)
+  }
+}
+
 pub type Findings {
   pub readonly exposure: Exposure,  // as it was before cleaning
   pub readonly noise: Noise,
@@ -61,16 +70,9 @@ pub spec fn Findings.account_for(self, original: [u8], cleaned: [u8]) -> Bool {
     }
 }
 
-spec fn Settings.allows(self, width: StarWidth) -> Bool {
-  match width {
-    :given(fwhm) => @fwhm is some(asked) and identical(asked, fwhm)
-    :measured(_) => @fwhm is none
-  }
-}
-
 pub fn clean(edit file: [u8], settings: Settings) -> Findings {
   claim if succeeds {
-    result.account_for(old file, file) and settings.allows(result.star_width)
+    result.account_for(old file, file) and result.star_width.follows(settings.fwhm)
   }
 
   // A blank pixel is never masked.
@@ -88,7 +90,9 @@ pub fn clean(edit file: [u8], settings: Settings) -> Findings {
 
 fn examine(take exposure: Exposure, settings: Settings) -> Findings {
   claim if succeeds { identical(result.exposure, old exposure) }
-  claim if succeeds { result.spares_stars() and settings.allows(result.star_width) }
+  claim if succeeds {
+    result.spares_stars() and result.star_width.follows(settings.fwhm)
+  }
 
   image = exposure.image
   for target in settings.targets {

@@ -38,6 +38,22 @@ fn run(options: Options) {
   // The only way that anything is written is as a new folder.
   claim never uses files except [io.read, file_trees.save_tree_with, file_trees.TreeWriter.add_file]
   claim before file_trees.save_tree_with(_, how, _) { not how.replace_target }
+  claim never uses files except [io.read, save]
+
+  // All three results come from one cleaning of the file that was named.
+  claim before save(_, cleaned, mask_file, report_text) {
+    last io.read(path, _) returned original
+      and path == options.exposure.path()
+      and last cleaner.clean returned found
+      and found.account_for(original, cleaned)
+      and found.star_width.follows(options.fwhm)
+      and fits.is_mask_file(mask_file, found.exposure.image.shape, found.mask)
+      and last report.summary returned top
+      and report.is_true_summary(top, found, options.targets)
+      and last report.hit_list returned rows
+      and report.lists_every_hit(rows, found)
+      and report_text == "{top}\n{rows}"
+  }
 
   settings = Settings { fwhm: options.fwhm, threshold: options.sigma, targets: options.targets }
   var file = io.read(options.exposure.path()) catch e {
