@@ -152,9 +152,12 @@ test "a star is kept beside the Moon's limb, or beside a dead column" {
   expect flagged(image, 2.5) == []
 }
 
-fn with_dead_column(scene: Image) -> Image {
+fn with_dead_columns(scene: Image, count: Int) -> Image {
   var image = expose(scene, 1, limit: 2.5)
-  for y in 0..image.shape.height { image.pixels[image.shape.index(20, y)] = 0.0 }
+  for y in 0..image.shape.height {
+    for x in 20..20 + count { image.pixels[image.shape.index(x, y)] = 0.0 }
+  }
+
   image
 }
 
@@ -162,10 +165,10 @@ test "a star is kept though a column that reads zero runs through it" {
   fwhm = each(1.5, 2.5, 3.4, 5.0)
   var image = Image.filled(Shape { width: 40, height: 40 }, each(10.0, 100.0, 1000.0))
   add_star(edit image, Star { x: 20.0 - each(0.0, 1.0, 2.3), y: 20.0, peak: each(2e3, 5e4), fwhm })
-  expect flagged(with_dead_column(image), fwhm) == []
+  expect flagged(with_dead_columns(image, 1), fwhm) == []
 }
 
-test "that holds wherever the column cuts the star" (seed: u32, optics: Optics) {
+test "a star is kept wherever such a column cuts it" (seed: u32, optics: Optics) {
   var rng = random.new(seed)
   fwhm = 1.2 + 5.0 * rng.float().powi(2)
   var image = Image.filled(Shape { width: 40, height: 40 }, F32(10.0 * (7.0 * rng.float()).exp2()))
@@ -177,7 +180,20 @@ test "that holds wherever the column cuts the star" (seed: u32, optics: Optics) 
     optics,
   })
 
-  expect flagged(with_dead_column(image), fwhm) == []
+  expect flagged(with_dead_columns(image, 1), fwhm) == []
+}
+
+test "a star is kept though a band that's darker than the sky cuts it" {
+  fwhm = each(1.5, 2.5, 3.4, 5.0)
+  var image = Image.filled(Shape { width: 64, height: 40 }, each(100.0, 1000.0))
+  add_star(edit image, Star { x: 20.0 - each(0.0, 1.3), y: 20.0, peak: each(2e3, 5e4), fwhm })
+  expect flagged(with_dead_columns(image, each(2, 12)), fwhm) == []
+}
+
+test "hits are found in the dark half of a steep gradient" {
+  var scene = empty_sky(64, 64)
+  for index, edit pixel in scene.pixels { pixel += F32(5 * (index % 64)) }
+  expect_exact_mask(scene, 3.0, (edit image) => add_block(edit image, 5, 30, 20, 1, 900.0))
 }
 
 test "the fine structure protects stars even if their width is overstated" {

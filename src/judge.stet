@@ -166,16 +166,13 @@ fn Judge.steep_profile(self, spot: Spot, axis: Axis, evidence: Evidence) -> Prof
   if not spot.floor < spot.level < blank { return none }
 
   cut = try profile.along(@image, spot, axis, @reach())
-  if @is_dead(spot, axis, -cut.before.distance) or @is_dead(spot, axis, cut.after.distance) {
-    return none
-  }
-
   noise = @noise.at(spot.x, spot.y, spot.floor + cut.higher_edge())
   rise = cut.peak - 0.5 * (cut.lower_edge() + cut.higher_edge())
   lowest = cut.lowest_focused_edge(sharpest_star_share * @fwhm)
   shortfall = lowest - cut.higher_edge()
   proof is_below_by_margin(cut.higher_edge(), lowest, noise, evidence)
-  if rise > min_rise * noise and shortfall > evidence.margin * noise { cut } else { none }
+  is_steep = rise > min_rise * noise and shortfall > evidence.margin * noise
+  if is_steep and not @has_dead_edge(spot, axis, cut) { cut } else { none }
 }
 
 proof fn is_below_by_margin(edge: F32, lowest: F32, noise: F32, evidence: Evidence) {
@@ -184,14 +181,22 @@ proof fn is_below_by_margin(edge: F32, lowest: F32, noise: F32, evidence: Eviden
   claim if lowest - edge > evidence.margin * noise { edge < lowest }
 }
 
-// A dead column cuts a star into pieces that are narrow and steep. Its pixels are unlit, and are
+// Dead columns cut a star into pieces that are narrow and steep. Their pixels are unlit, and are
 // far darker than either the background or the light that's around and beyond them.
-fn Judge.is_dead(self, spot: Spot, axis: Axis, offset: Int) -> Bool {
-  height = profile.level_at(@image, spot, axis, offset) - spot.floor
-  beyond = profile.level_at(@image, spot, axis, offset + offset.sign())
-  expected = min(profile.level_at(@smooth, spot, axis, offset), beyond) - spot.floor
+fn Judge.has_dead_edge(self, spot: Spot, axis: Axis, cut: Profile) -> Bool {
   noise = @noise.at(spot.x, spot.y, spot.floor)
-  height < unlit_deviations * noise and max(expected, 0.0) - height > dead_pixel_deviations * noise
+
+  // Two such columns pull the floor down, so the sky counts too, if the other edge is as bright.
+  sky = F32(@noise.tile_at(spot.x, spot.y).sky) - spot.floor
+  background = max(min(sky, cut.higher_edge()), 0.0)
+
+  [-cut.before.distance, cut.after.distance].any(offset => {
+    height = profile.level_at(@image, spot, axis, offset) - spot.floor
+    around = profile.level_at(@smooth, spot, axis, offset)
+    beyond = profile.level_at(@image, spot, axis, offset + offset.sign())
+    expected = max(min(around, beyond) - spot.floor, background)
+    height < unlit_deviations * noise and expected - height > dead_pixel_deviations * noise
+  })
 }
 
 const rays = [(1, 0), (1, 1), (0, 1), (-1, 1), (-1, 0), (-1, -1), (0, -1), (1, -1)]

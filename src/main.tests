@@ -92,6 +92,18 @@ test "neither the exposure nor earlier results are overwritten" with scenarios {
   })
 }
 
+test "a folder is refused if it has other files, or if the one above it is missing" with scenarios {
+  with_tool(() => {
+    write_file("night/in.fits", starless())
+    expect run_command("night/in.fits night --fwhm 3").exit_code == 3
+    expect contents("night/in.fits") == starless()
+    expect read_file("night/report.txt") is none
+
+    expect run_command("starless.fits missing/out --fwhm 3").exit_code == 3
+    expect read_file("missing/out/report.txt") is none
+  })
+}
+
 test "whatever fails, there are all of the results or none" with scenarios {
   with_tool(() => check_all_or_nothing("starless.fits out --fwhm 3"))
 }

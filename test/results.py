@@ -123,6 +123,7 @@ def check_report(report, levels, masked):
 def check_format(bitpix):
     levels, folder = struck_sky(random.Random(str(bitpix))), Path(f"out{bitpix}")
     Path("in.fits").write_bytes(exposure(levels, bitpix))
+    folder.mkdir()  # An empty folder is as good as a new one.
     targets = ["--target=%s=%d,%d,%d" % (name, *circle) for name, circle in TARGETS.items()]
     command = [os.environ["PROGRAM"], "in.fits", folder, "--fwhm", "3.4", *targets]
     subprocess.check_output(command, timeout=60)
