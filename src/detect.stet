@@ -39,13 +39,11 @@ pub fn find_mask(judge: Judge, threshold: Threshold) -> List<Bool> {
     invariant has_only_sharp_marks(judge, mask)
     invariant every done in 0..number { mask.get(pending[done]) == true }
 
-    proof may_mask(judge, mask, seed, seed)
     mask[seed] = true
   }
 
   var is_judged = copy mask
   while pending.pop() is some(pixel) {
-    invariant has_only_sharp_marks(judge, mask)
     invariant every index in pending {
       mask.get(index) == true and judge.is_narrow_and_steep(index)
     }
@@ -78,12 +76,6 @@ proof fn may_mask(judge: Judge, mask: [Bool], pixel: Size, narrow: Size) {
   require judge.image.shape.kings_moves(narrow, pixel) <= 1
 
   claim has_only_sharp_marks(judge, mask.with_item_at(pixel, true))
-
-  larger = mask.with_item_at(pixel, true)
-  prove is_at_narrow_mark(judge, larger, pixel)
-  prove every other in 0..mask.size {
-    if is_at_narrow_mark(judge, mask, other) { is_at_narrow_mark(judge, larger, other) }
-  }
 }
 
 // Vector filters pass over the whole image, and only the few pixels that stand out from the noise

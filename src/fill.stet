@@ -76,13 +76,8 @@ pub fn fill(edit file: [u8], layout: Layout, image: Image, mask: [Bool]) {
       if not mask[other] { layout.sample(file, other) == layout.sample(old file, other) }
     }
 
-    invariant every done in 0..pixel {
-      if mask[done] { is_filled(file, old file, layout, image, mask, done) }
-    }
-
     if is_masked {
       copy_sample(edit file, layout, mask, donor_for(image, mask, pixel), pixel)
-      prove is_filled(file, old file, layout, image, mask, pixel)
     }
   }
 }
@@ -119,8 +114,6 @@ fn clean_neighbors(image: Image, mask: [Bool], pixel: Size) -> List<Size> {
 
   var neighbors = List<Size>()
   for radius in 1..max(image.shape.width, image.shape.height) {
-    invariant neighbors.size < 3
-      and every index in neighbors { is_donor(image, mask, pixel, index) }
     invariant every other in 0..mask.size {
       if is_clean_within(image, mask, pixel, radius, other) { neighbors.has(other) }
     }

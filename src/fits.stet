@@ -118,9 +118,6 @@ fn decode_image(cards: Header, file: [u8], start: Size) -> Exposure {
 
     chunk = samples[first * sample_bytes..]
     decode_samples(encoding, chunk, edit part)
-    prove every pixel in first..first + part.size {
-      layout.sample(file, pixel) == Layout { start: 0, sample_bytes }.sample(chunk, pixel - first)
-    }
   })
 
   Exposure {

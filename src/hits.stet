@@ -23,10 +23,6 @@ pub proof fn counts_agree(hits: [Hit], mask: [Bool], is_counted: fn(Int) -> Bool
     == range_list(0, mask.size).count(pixel => mask.get(pixel) == true and is_counted(pixel))
 
   counts_agree_below(hits, mask, is_counted, mask.size)
-  prove every hit in hits {
-    hit.pixels.count(pixel => is_counted(pixel))
-      == hit.pixels.count(pixel => pixel < mask.size and is_counted(pixel))
-  }
 }
 
 proof fn counts_agree_below(hits: [Hit], mask: [Bool], is_counted: fn(Int) -> Bool, end: Int) {
@@ -85,7 +81,6 @@ pub fn group(shape: Shape, mask: [Bool]) -> List<Hit> {
 
   var remaining = copy mask, hits = List<Hit>()
   for first in 0..mask.size {
-    invariant every pixel in 0..first { not remaining[pixel] }
     invariant every pixel in 0..mask.size {
       times_listed(hits, pixel) + Int(remaining[pixel]) == Int(mask[pixel])
     }
@@ -95,6 +90,8 @@ pub fn group(shape: Shape, mask: [Bool]) -> List<Hit> {
     }
 
     invariant every hit in hits { is_joined(shape, hit.pixels) and is_whole(shape, mask, hit) }
+
+    // This is why a masked neighbor of the next hit can't already be in an earlier one.
     invariant is_apart(shape, mask, remaining)
 
     if remaining[first] {
@@ -133,10 +130,6 @@ proof fn takes_whole_hit(shape: Shape, mask: [Bool], before: [Bool], after: [Boo
 
   claim is_whole(shape, mask, hit) and is_apart(shape, mask, after)
 
-  prove every pixel in 0..after.size {
-    hit.pixels.has(pixel) == (before[pixel] and not after[pixel])
-  }
-
   prove every pixel in hit.pixels {
     every other in 0..mask.size {
       are_touching(shape, pixel, other) == are_touching(shape, other, pixel)
@@ -161,17 +154,9 @@ fn take_hit(shape: Shape, edit remaining: [Bool], first: Size) -> Hit {
   remaining[first] = false
   var pixels: List<Size> = [first], next = 0
   while next < pixels.size {
-    invariant every pixel in 0..remaining.size {
-      pixels.count(each => each == pixel) + Int(remaining[pixel]) == Int((old remaining)[pixel])
-    }
-
-    invariant is_joined(shape, pixels) and every pixel in pixels { pixel < remaining.size }
-    invariant every done in 0..next { is_cleared_around(shape, remaining, pixels[done]) }
-
     center = pixels[next]
     neighbors = shape.ring(center, 1)
     for number, neighbor in neighbors {
-      invariant next < pixels.size and pixels[next] == center
       invariant is_joined(shape, pixels) and every pixel in pixels { pixel < remaining.size }
       invariant every done in 0..next { is_cleared_around(shape, remaining, pixels[done]) }
       invariant every done in 0..number { remaining.get(neighbors[done]) == false }
@@ -181,7 +166,6 @@ fn take_hit(shape: Shape, edit remaining: [Bool], first: Size) -> Hit {
 
       if remaining[neighbor] {
         remaining[neighbor] = false
-        prove are_touching(shape, pixels[next], neighbor)
         pixels.push(neighbor)
       }
     }

@@ -42,7 +42,6 @@ pub fn Judge.star_width(self) -> Size {
   prove identical(@fwhm * (1.0 - width_error), 0.9 * @fwhm)
   prove 1.2 <= @fwhm <= 100.0
   prove 1.0 <= 0.9 * @fwhm <= 91.0
-  prove 1.0 <= (0.9 * @fwhm).ceil() <= 100.0
   (@fwhm * (1.0 - width_error)).ceil().to_int(1, 100) else panic("a Fwhm is in that range")
 }
 

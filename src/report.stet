@@ -48,27 +48,12 @@ fn joined(parts: [Text]) -> Text {
   claim every part in parts { says(result, part) }
 
   var text = ""
-  for number, part in parts {
-    invariant every done in 0..number { says(text, parts[done]) }
-
-    prove every done in 0..number { says(text + part, parts[done]) } by {
-      still_says(text, part, parts[done])
-    }
-
+  for part in parts {
     prove appears_at(text + part, part, text.size)
-    prove says(text + part, part)
     text += part
   }
 
   text
-}
-
-proof fn still_says(text: [u8], more: [u8], part: [u8]) {
-  claim if says(text, part) { says(text + more, part) }
-
-  prove every at in 0..text.size + 1 {
-    if appears_at(text, part, at) { appears_at(text + more, part, at) }
-  }
 }
 
 fn width_phrase(fwhm: F32) -> Text { "Star FWHM:  {fwhm.to_fixed(2)} pixels" }
@@ -90,7 +75,6 @@ fn totals(findings: Findings) -> Text {
 
   proof hits.counts_agree(findings.hits, findings.mask, _ => true)
   masked = findings.hits.sum(hit => hit.pixels.size)
-  prove masked == range_list(0, findings.mask.size).count(pixel => findings.mask.get(pixel) == true)
   "Masked:     {pixels_in_hits(masked, findings.hits.size)}\n"
 }
 
@@ -181,9 +165,6 @@ pub fn hit_list(findings: Findings) -> Text {
   var rows: List<Text> = [table_row(["hit", "x", "y", "pixels", "peak"])]
   for index, hit in findings.hits {
     invariant rows.size == index + 1
-    invariant every done in 0..index {
-      rows[done + 1] == hit_row(findings.exposure.image, done + 1, findings.hits[done])
-    }
 
     rows.push(hit_row(findings.exposure.image, index + 1, hit))
   }
