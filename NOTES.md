@@ -1,6 +1,14 @@
 # Notes
 
 ## Open questions
+- **How should rule 3 measure a spot with hard edges?** The program counts whole pixels across its
+  middle. A disk of just the stars' width can light too few, depending on where it lies, and is then
+  removed. No telescope makes such edges. One that's a pixel wider is kept wherever it lies, though
+  a very large one can lose a pixel or two that stick out of each side.
+- **Should dead columns be marked by the observer?** The program recognizes one by itself, and a band
+  that's over four times the noise below the sky. A band that reads the same as the sky can't be told
+  from it, so what's left of a star that it cuts can be removed, against rule 3. Blank pixels are
+  never taken for an edge, so making the band blank avoids that.
 - **Should color exposures be cleaned?** SPEC.md names no file format. The program reads monochrome
   FITS. It refuses RGB cubes and raw Bayer mosaics, whose pixel-sized pattern would pass for hits.
 - **What if the exposure has too few stars to measure?** The program stops and asks for their width.
@@ -20,6 +28,7 @@
 - Hits on a target are cleaned like any others. A target that covers no pixel is refused.
 - Masked pixels that share a side or a corner are one hit. Its listed position is its brightest pixel.
 - Hot pixels, hot columns and thin blooming spikes are too sharp to be stars, so they count as hits.
+- A lone dark line between two bright ones may be taken for a dead column, and then both are kept.
 - The stars' width is the median of at least three unsaturated stars, along their narrower axis. A
   mark of nine tenths of that width counts as being as wide as they are.
 - If the measured stars could be hits whose charge has spread, they're kept, and the report suggests

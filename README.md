@@ -18,7 +18,7 @@ Image:      600 x 600 pixels, 0 blank
 Sky:        270, with a noise of 17.1
 Star FWHM:  2.88 pixels, from 156 stars
 Threshold:  5 sigma
-Masked:     1664 pixels in 246 hits
+Masked:     1658 pixels in 248 hits
 
 Target comet=300,280,40: 33 pixels in 6 hits
   hit 87: 2 pixels on the target, of 6 in all
@@ -44,27 +44,56 @@ Vector filters work out each pixel's sharpness and its 3x3 median. A hit starts 
 stands out from both the noise and the fine structure around it, whose mark is narrower than the
 stars, and whose light falls away on both sides faster than a star's can. It's traced through
 neighbors that are as steep. Each of its pixels then takes the median of its nearest clean neighbors.
+No hit starts on the rim of a wide spot, and a dead column doesn't count as the edge of a mark.
 
 When in doubt, it leaves a pixel alone. So it misses a hit that's fainter than the star beneath it,
 or as wide as a star, and **a hit that it misses isn't in a target's count**. On synthetic fields it
-finds over 99% of the charge of thin tracks if the stars are 3 pixels wide or more, 95% at 2 pixels,
+finds over 99% of the charge of thin tracks if the stars are 3 pixels wide or more, 94% at 2 pixels,
 and about half at 1.2. Don't use it on sharper stars than that. Charge that has spread is harder
 to find: 97% at 4 pixels, and half at 2. It hasn't been tried on a real camera's files.
 
 ## What's proved
-- Cleaning changes no byte of the file but those of masked pixels. Finding where the pixels lie in
-  the file is only tested.
-- A pixel is only ever filled from an unmasked one, and only unmasked ones enter its median.
-- However bright a pixel is, it's only masked if it or a pixel beside it is narrower than the stars,
-  at half its height above the background. Measuring the stars and the background is only tested.
-- Each masked pixel belongs to exactly one hit, and no other pixel does.
-- Every hit that was found and has a pixel on a target is listed once, with its exact number of
-  pixels there. Writing that list into the report, and the mask into its file, is only tested.
+These hold for any run that gets as far as saving. They're about the bytes that it hands over to be
+saved, which all come from one cleaning of the file that you named.
+
+**The cleaned file**
+- It's as long as yours, and differs only in the bytes of masked pixels. Those are the very bytes
+  that the pixels were decoded from. Reading the header's cards, choosing the image and scaling its
+  samples are only tested.
+- Every masked pixel ends up with the original bytes of a pixel that's neither masked nor blank, and
+  no further away than it takes to find three such. That it's their median is only tested.
+
+**The mask**
+- However bright a pixel is, it's only masked if it's steep. That means that along its row or its
+  column, the nearest pixels below half its height are both darker than a Gaussian of 0.7 times the
+  stars' width allows, and it rises above their mean by more than three times the noise.
+- It also has to be narrower than the stars there, or be beside a masked pixel that's both steep and
+  narrow. A blank pixel is never masked, and nor is a corner of the frame.
+- The width that it's judged by is the one in the report, which is your `--fwhm` if you gave one.
+- **That a real star is never steep is only tested,** as is measuring the stars, the background and
+  the noise. No proof says that any hit is found.
+- After its header, `mask.fits` has just that mask, and padding. The header's text is only tested.
+
+**The report**
+- Each masked pixel belongs to exactly one hit, and no other pixel does. Each hit is in one piece,
+  and no two touch.
+- It gives the exact numbers of masked pixels and of hits, and has a row for every hit. What a row
+  says is only tested.
+- It has a section for every target. Its total is the number of masked pixels on the target, and it
+  lists just the hits that have a pixel there, each once and with its exact count. Reading and
+  printing a target's circle are only tested, as are the report's order and its other lines.
+
+**Your other files**
 - The only thing that's written is the results folder, by a call that's never told to replace one.
+  Which result gets which name in it is only tested.
 
 ## What's only tested
 - Stars of any brightness are kept, saturated or not, and so are meteors, comets and asteroids.
+- So are stars that dead columns cut, and hard-edged spots as wide as the stars. NOTES.md has an
+  open question on the limits of each.
 - Hits are found and traced, and are filled to within the noise.
+- In every sample format, the three saved files agree with a script that shares none of the code.
 - The vector filters agree with plain versions.
-- Damaged headers and extreme pixel values don't crash it.
+- Damaged headers and extreme pixel values don't crash it. Indexes and sums that the compiler can't
+  prove safe are checked at run time.
 - After a kill, a power cut or two runs at once, the folder is whole or isn't there.
