@@ -1,9 +1,11 @@
 // These tests run the real main on a simulated machine.
+import random
 import server/scenarios {
   CommandResult, check_all_or_nothing, check_concurrent, read_file, read_file_bytes, run_command,
   write_file,
 }
-import ./scenes { add, camera_file, empty_sky, expose, struck_field }
+import ./image { Image, Shape }
+import ./scenes { Star, add, add_block, add_star, camera_file, empty_sky, expose, struck_field }
 
 // A small frame with no stars, and a hit at FITS position (4, 6).
 fn starless() -> List<u8> {
@@ -113,5 +115,110 @@ test "two runs at once don't mix their results" with scenarios {
     check_concurrent("starless.fits out --fwhm 3", "starless.fits out --fwhm 3 --sigma 500", busy: [
       "busy",
     ])
+  })
+}
+
+// A frame like a low-noise camera's: a sky of 39 to 41, with a nova at FITS position (24, 24).
+fn nova_frame(peak: F64, fwhm: F64) -> Image {
+  var image = Image.filled(Shape { width: 48, height: 48 }, 0.0), rng = random.new(1)
+  add_star(edit image, Star { x: 23.0, y: 23.0, peak, fwhm })
+  for edit pixel in image.pixels { pixel = pixel.round() + F32(39 + rng.below(3)) }
+  image
+}
+
+// Expects the summary to end with `ending`, and nothing but what `draw` adds to be masked or
+// changed.
+fn expect_cleaning(scene: Image, options: Str, ending: Str, draw: fn(edit Image)) {
+  var image = copy scene
+  draw(edit image)
+  with_tool(() => {
+    write_file("frame.fits", camera_file(image))
+    expect run_command("frame.fits out {options}").stdout.cut_text("Masked:     ").1 == ending
+
+    mask = fits.decode(contents("out/mask.fits")).image.pixels
+    cleaned = fits.decode(contents("out/cleaned.fits")).image.pixels
+    for index, level in fits.decode(contents("frame.fits")).image.pixels {
+      if image.pixels[index] == scene.pixels[index] {
+        expect mask[index] == 0.0 and cleaned[index] == level
+      }
+    }
+  })
+}
+
+const four_on_nova = """
+  4 pixels in 1 hit
+
+  Target nova=24,24,6: 4 pixels in 1 hit
+    hit 1: 4 pixels on the target, of 4 in all
+
+  """
+
+test "a track that touches a brighter nova is reported" with scenarios {
+  expect_cleaning(nova_frame(80.0, 3.0), "-t nova=24,24,6 --fwhm 3", four_on_nova, (edit image) => {
+    add_block(edit image, 26, 23, 4, 1, 24.0)
+  })
+}
+
+test "a track that runs down a column into a wider nova is reported" with scenarios {
+  ending = """
+    4 pixels in 1 hit
+
+    Target nova=24,24,5: 2 pixels in 1 hit
+      hit 1: 2 pixels on the target, of 4 in all
+
+    """
+  expect_cleaning(nova_frame(80.0, 4.0), "-t nova=24,24,5 --fwhm 4", ending, (edit image) => {
+    add_block(edit image, 23, 16, 1, 4, 24.0)
+  })
+}
+
+test "a track right through a nova is two hits" with scenarios {
+  ending = """
+    10 pixels in 2 hits
+
+    Target nova=24,24,4: 6 pixels in 2 hits
+      hit 1: 3 pixels on the target, of 5 in all
+      hit 2: 3 pixels on the target, of 5 in all
+
+    """
+  expect_cleaning(nova_frame(64.0, 3.0), "-t nova=24,24,4 --fwhm 3", ending, (edit image) => {
+    add_block(edit image, 17, 23, 13, 1, 18.0)
+  })
+}
+
+test "a track on a nova is reported when the stars are measured" with scenarios {
+  var scene = nova_frame(80.0, 3.0)
+  for (x, y, peak) in [(8.0, 8.0, 70.0), (38.0, 9.0, 60.0), (9.0, 38.0, 65.0), (38.0, 37.0, 75.0)] {
+    add_star(edit scene, Star { x, y, peak, fwhm: 3.0 })
+  }
+
+  ending = """
+    3 pixels in 1 hit
+
+    Target nova=24,24,6: 3 pixels in 1 hit
+      hit 1: 3 pixels on the target, of 3 in all
+
+    Target check=9,9,6: no hits found
+
+    """
+  expect_cleaning(scene, "-t nova=24,24,6 -t check=9,9,6", ending, (edit image) => {
+    add_block(edit image, 26, 23, 3, 1, 24.0)
+  })
+}
+
+test "a nova with no track has no hits" with scenarios {
+  ending = "0 pixels in 0 hits\n\nTarget nova=24,24,6: no hits found\n"
+  expect_cleaning(nova_frame(80.0, 3.0), "-t nova=24,24,6 --fwhm 3", ending, (edit _image) => {})
+}
+
+test "a disk is kept while a track on a nova is reported" with scenarios {
+  var scene = nova_frame(80.0, 3.0)
+  for row, width in [1, 3, 5, 3, 1] {
+    add_block(edit scene, 9 - width / 2, 35 + row, width, 1, 70.0)
+  }
+
+  ending = "{four_on_nova}\nTarget disk=10,38,5: no hits found\n"
+  expect_cleaning(scene, "-t nova=24,24,6 -t disk=10,38,5 --fwhm 3", ending, (edit image) => {
+    add_block(edit image, 26, 23, 4, 1, 24.0)
   })
 }
