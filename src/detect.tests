@@ -1,7 +1,7 @@
 import random
 import ./image { Image, Shape, blank }
 import ./noise
-import ./scenes { Optics, Star, add, add_block, add_star, empty_sky, expose, star_field }
+import ./scenes { Optics, Star, add, add_block, add_star, empty_sky, expose, sky_level, star_field }
 
 fn with_judge<T: Owned>(image: Image, fwhm: F64, use: fn(Judge) -> T) -> T {
   smooth = filters.smoothed(image)
@@ -255,4 +255,84 @@ test "tracing doesn't spread from a hit into the star under it" {
   var scene = empty_sky(64, 64)
   add_star(edit scene, Star { x: 30.2, y: 30.0 + each(0.0, 1.4, 3.0), peak: 1000.0, fwhm: 3.0 })
   expect_exact_mask(scene, 3.0, (edit image) => add_block(edit image, 20, 30, 20, 1, 5000.0))
+}
+
+// A straight track, one pixel thick, that runs from `first` steps past (x, y) to `last` steps.
+fn track_through(x: F64, y: F64, angle: F64, first: Int, last: Int) -> List<(Size, Size)> {
+  step = 1.0 / max(angle.cos().abs(), angle.sin().abs())
+  List.filled_by(last - first + 1, k => {
+    along = step * F64(first + k)
+    (nearest_pixel(x + along * angle.cos()), nearest_pixel(y + along * angle.sin()))
+  })
+}
+
+fn nearest_pixel(at: F64) -> Size { at.round().to_int(0, 99) else panic("it's in the frame") }
+
+// Half of these are along a row, a column or a diagonal.
+fn any_angle(edit rng: random.Rng) -> F64 {
+  (if rng.chance(0.5) { F64(45 * rng.below(8)) } else { 360.0 * rng.float() }).to_radians()
+}
+
+test "a thin track is masked wherever it's on bare sky, whatever star it touches" (seed: u32) {
+  var rng = random.new(seed), scene = empty_sky(64, 64)
+  fwhm = 2.5 + 2.5 * rng.float()
+  light = 250.0 * (4.0 * rng.float()).exp2()
+  peak = light * (12.0 * rng.float().powi(2) - 1.0).exp2()
+  star = Star { x: 32.0 + rng.float(), y: 32.0 + rng.float(), peak, fwhm }
+  add_star(edit scene, star)
+
+  // The track crosses the circle where the star fades into the noise, head on or at any slant.
+  (radius, bearing) = (0.5 * fwhm * (peak / 10.0).log2().sqrt(), any_angle(edit rng))
+  track = track_through(
+    star.x + radius * bearing.cos(),
+    star.y + radius * bearing.sin(),
+    if rng.chance(0.5) { bearing } else { any_angle(edit rng) },
+    -3 - rng.below(12),
+    3 + rng.below(3),
+  )
+
+  // A spike of noise would rightly be masked if it were beside the track. This noise makes none, as
+  // long as the star's own curve doesn't add to it.
+  var image = copy scene
+  for edit pixel in image.pixels {
+    if pixel < sky_level + 10.0 { pixel += F32(20 * rng.below(2) - 10) }
+  }
+
+  for (x, y) in track { add(edit image, x, y, light) }
+  for edit pixel in image.pixels { pixel = min(pixel, 65_535.0) }
+
+  // There the star's light is lost in the noise, and the track stands clear of what's beside it.
+  bare = track.filter(((x, y)) => {
+    neighbors = scene.shape.ring(scene.shape.index(x, y), 1)
+    scene.at(x, y) < sky_level + 10.0
+      and neighbors.all(index => F64(scene.pixels[index] - sky_level) < 0.25 * light)
+  })
+
+  masked = flagged(image, fwhm)
+  expect bare.filter(pixel => not masked.has(pixel)) == []
+  expect masked.filter(pixel => not track.has(pixel)) == []
+}
+
+test "a track that's two pixels thick is found though it runs into a star" {
+  (peak, left) = each((900.0, 37), (4500.0, 38), (1e6, 40))
+  var scene = empty_sky(64, 64)
+  add_star(edit scene, Star { x: 32.0, y: 32.0, peak, fwhm: 4.0 })
+  var image = expose(scene, 1, limit: 1.3)
+  add_block(edit image, 32, 32, left - 32 + 3, 2, 900.0)
+  for edit pixel in image.pixels { pixel = min(pixel, 65_535.0) }
+  expect flagged(image, 4.0).count(((x, _)) => x >= left) == 6
+}
+
+test "a short track across a star is found by its two ends" {
+  var image = empty_sky(64, 64)
+  add_star(edit image, Star { x: 32.0, y: 32.0, peak: 4250.0, fwhm: 2.5 })
+  image = expose(image, 1, limit: 1.3)
+  add_block(edit image, 29, 32, 7, 1, 850.0)
+  expect flagged(image, 2.5) == [(29, 32), (30, 32), (34, 32), (35, 32)]
+}
+
+test "the sky between a track and a very bright star isn't taken for a dead column" {
+  var scene = empty_sky(64, 64)
+  add_star(edit scene, Star { x: 32.0, y: 32.0, peak: 4e5, fwhm: 2.5 })
+  expect_exact_mask(scene, 2.5, (edit image) => add_block(edit image, 38, 30, 1, 5, 900.0))
 }
