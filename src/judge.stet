@@ -1,5 +1,7 @@
 // Decides whether one pixel is sharper than the telescope could have made it. Apart from the
 // noise, every test here compares ratios of light, so brightness alone never condemns a pixel.
+part wide_spots
+
 import ./image { Image, blank }
 import ./noise { Noise }
 import ./profile { Axis, Profile, Spot }
@@ -115,24 +117,6 @@ pub fn Judge.is_seed(self, index: Size, sharpness: F32) -> Bool {
   @verdict(index, :to_start) is :narrow
     and sharpness > min_contrast * @fine_structure(index)
     and not @is_rim_of_wide_spot(index)
-}
-
-// A round spot is narrow at its rim, however wide it is, so this measures it at its middle. That's
-// halfway along the pixel's row, and halfway along its column.
-fn Judge.is_rim_of_wide_spot(self, index: Size) -> Bool {
-  spot = @spot_at(index)
-  across = profile.along(@image, spot, :row, 4 * @reach()) else return false
-  down = profile.along(@image, spot, :column, 4 * @reach()) else return false
-  across.middle().all(dx => {
-    down.middle().all(dy => @is_wide(Spot { ..spot, x: spot.x + dx, y: spot.y + dy }))
-  })
-}
-
-fn Judge.is_wide(self, spot: Spot) -> Bool {
-  not profile.is_dim(@image, spot, :row, 0) and Axis.all.all(axis => {
-    cut = profile.along(@image, spot, axis, @reach()) else return true
-    cut.width() >= @star_width()
-  })
 }
 
 pub fn Judge.verdict(self, index: Size, evidence: Evidence) -> Verdict {

@@ -14,6 +14,14 @@ pub data Spot { x: Size, y: Size, level: F32, floor: F32 }
 
 pub fn Spot.height(self) -> F32 { @level - @floor }
 
+// The same level and floor at another pixel, to measure the mark there by this one's height.
+pub fn Spot.moved(self, dx: Int, dy: Int) -> Spot { Spot { ..self, x: @x + dx, y: @y + dy } }
+
+// Another pixel's height, as a share of this one's.
+pub fn Spot.share_at(self, image: Image, dx: Int, dy: Int) -> F32 {
+  (image.at(@x + dx, @y + dy) - @floor) / @height()
+}
+
 // The nearest pixel on one side that is below half of the spot's height.
 pub data Edge { distance: Size, height: F32 }
 
