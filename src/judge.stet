@@ -106,7 +106,7 @@ pub proof fn corners_are_never_steep(judge: Judge, index: Size) {
 }
 
 pub type Verdict =
-  | focused  // The telescope could have made it.
+  | focused  // The telescope could have made it, or it's in a spot as wide as the stars.
   | steep    // It falls away too fast on both sides, but its mark is as wide as a star.
   | narrow   // It's steep, and its mark is narrower than the stars.
 
@@ -173,13 +173,25 @@ fn Judge.has_dead_edge(self, spot: Spot, axis: Axis, cut: Profile) -> Bool {
   sky = F32(@noise.tile_at(spot.x, spot.y).sky) - spot.floor
   background = max(min(sky, cut.higher_edge()), 0.0)
 
+  // A star that lit this pixel would have more light than this one step beyond the edge.
+  falloff = cut.lowest_focused_edge(sharpest_star_share * @fwhm) / cut.peak
+  negligible = cut.peak * falloff * min(falloff, 0.5)
+
   [-cut.before.distance, cut.after.distance].any(offset => {
     height = profile.level_at(@image, spot, axis, offset) - spot.floor
-    around = profile.level_at(@smooth, spot, axis, offset)
-    beyond = profile.level_at(@image, spot, axis, offset + offset.sign())
-    expected = max(min(around, beyond) - spot.floor, background)
+    around = profile.level_at(@smooth, spot, axis, offset) - spot.floor
+    beyond = profile.level_at(@image, spot, axis, offset + offset.sign()) - spot.floor
+    further = profile.level_at(@image, spot, axis, offset + 2 * offset.sign()) - spot.floor
+    missing = if beyond > negligible { min(around, carried_on(further, beyond)) } else { 0.0 }
+    expected = max(missing, background)
     height < unlit_deviations * noise and expected - height > dead_pixel_deviations * noise
   })
+}
+
+// The height to expect after two others. A bright star's wing falls so fast that the sky right
+// beside it would seem dead, if that fall weren't carried on.
+fn carried_on(first: F32, second: F32) -> F32 {
+  if 0.0 < second < first < blank { second * (second / first) } else { second }
 }
 
 const rays = [(1, 0), (1, 1), (0, 1), (-1, 1), (-1, 0), (-1, -1), (0, -1), (1, -1)]
