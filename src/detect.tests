@@ -336,3 +336,9 @@ test "the sky between a track and a very bright star isn't taken for a dead colu
   add_star(edit scene, Star { x: 32.0, y: 32.0, peak: 4e5, fwhm: 2.5 })
   expect_exact_mask(scene, 2.5, (edit image) => add_block(edit image, 38, 30, 1, 5, 900.0))
 }
+
+test "a hard-edged spot is kept though a track touches it" {
+  var image = sky_with_disk(20.0, 20.0, 4.0, 3000.0)
+  add_block(edit image, 23, 20, 8, 1, each(1000.0, 2000.0, 30_000.0))
+  expect flagged(image, each(3.0, 4.0)) == track_through(23.0, 20.0, 0.0, 0, 7)
+}
