@@ -129,6 +129,8 @@ pub fn Judge.verdict(self, index: Size, evidence: Evidence) -> Verdict {
     invariant verdict is :focused or (verdict is :steep and @is_steep(index))
 
     cut = @steep_profile(spot, axis, evidence) else continue
+    if verdict is :focused and @is_in_wide_spot(spot) { return :focused }
+
     prove @is_steep_along(spot, axis, 2 * @reach())
     prove if cut.width() < @star_width() { @is_steep_along(spot, axis, @star_width()) }
     if cut.width() < @star_width() { return :narrow }

@@ -64,3 +64,160 @@ fn Judge.fades_softly(self, middle: Spot, dx: Int, dy: Int) -> Bool {
 
   false
 }
+
+// Two pixels are about as bright if each has this share of the other's height.
+const similar_share: F32 = 0.75
+
+fn is_similar(share: F32) -> Bool { similar_share <= share <= 1.0 / similar_share }
+
+// A hit is over this many times as bright as the charge that it leaks.
+const leak_ratio: F32 = 2.5
+
+// A place where a spot could lie, counted from the pixel in question, which is inside it.
+type Patch { left: Int, top: Int, width: Size, height: Size }
+
+fn Patch.has(self, dx: Int, dy: Int) -> Bool {
+  0 <= dx - @left < @width and 0 <= dy - @top < @height
+}
+
+// If the middle is between pixels, this is the nearest of them.
+fn Patch.middle(self) -> (Int, Int) { ((2 * @left + @width - 1) / 2, (2 * @top + @height - 1) / 2) }
+
+// A spot that spans the patch covers the diamond between the middles of its sides. This is how
+// many pixels that leaves out at each end of a row.
+fn Patch.inset(self, dy: Int) -> Int {
+  max(((2 * (dy - @top) + 1 - @height).abs() + @width - max(@width, @height)) / 2, 0)
+}
+
+fn Patch.has_in_diamond(self, dx: Int, dy: Int) -> Bool {
+  @has(dx, dy) and @inset(dy) <= dx - @left < @width - @inset(dy)
+}
+
+fn Patch.find_in_diamond(self, matches: fn(Int, Int) -> Bool) -> (Int, Int)? {
+  for dy in @top..@top + @height {
+    for dx in @left + @inset(dy)..@left + @width - @inset(dy) {
+      if matches(dx, dy) { return (dx, dy) }
+    }
+  }
+
+  none
+}
+
+// Whether all is lit between the pixel and the middle, as it is from any pixel of a round spot.
+fn Patch.is_lit_to_middle(self, image: Image, spot: Spot) -> Bool {
+  (x, y) = @middle()
+  for dy in min(y, 0)..=max(y, 0) {
+    for dx in min(x, 0)..=max(x, 0) {
+      if not is_lit_at(image, spot, dx, dy) { return false }
+    }
+  }
+
+  true
+}
+
+// Blanks don't count, or a hit beside them would pass for the tip of a spot.
+fn is_lit_at(image: Image, spot: Spot, dx: Int, dy: Int) -> Bool {
+  0.5 <= spot.share_at(image, dx, dy) < blank
+}
+
+// Whether the pixel belongs to a hard-edged spot that's as wide as the stars. A track that touches
+// the spot lengthens its rows and columns, which hides its middle, so this tries every place.
+fn Judge.is_in_wide_spot(self, spot: Spot) -> Bool {
+  if not @has_room_for_spot(spot) { return false }
+
+  // A spot's middle is on a pixel or between two, so both an odd and an even size are needed.
+  sizes = [@star_width(), @star_width() + 1]
+  sizes.any(width => sizes.any(height => {
+    var gap: (Int, Int)? = none  // One unlit pixel rules out many places.
+    for top in 1 - height..=0 {
+      for left in 1 - width..=0 {
+        patch = Patch { left, top, width, height }
+        if gap is some((dx, dy)) and patch.has_in_diamond(dx, dy) { continue }
+
+        gap = patch.find_in_diamond((dx, dy) => not is_lit_at(@image, spot, dx, dy))
+        if gap is none and @belongs_to(spot, patch) { return true }
+      }
+    }
+
+    false
+  }))
+}
+
+// Any pixel of a lit patch has three lit neighbors, and both its row and its column lead to where
+// the patch is widest. This spares nearly every hit the search, which is slow for wide stars.
+fn Judge.has_room_for_spot(self, spot: Spot) -> Bool {
+  rays.count(((dx, dy)) => is_lit_at(@image, spot, dx, dy)) >= 3
+    and Axis.all.all(axis => [-1, 1].any(side => @widens_along(spot, axis, side)))
+}
+
+// Whether the mark gets as wide as the stars along `axis`, on moving sideways over lit pixels.
+fn Judge.widens_along(self, spot: Spot, axis: Axis, side: Int) -> Bool {
+  for step in 0..=@star_width() / 2 {
+    (dx, dy) = (side * step * axis.dy, side * step * axis.dx)
+    if not is_lit_at(@image, spot, dx, dy) { return false }
+
+    cut = profile.along(@image, spot.moved(dx, dy), axis, @reach()) else return true
+    if cut.width() >= @star_width() { return true }
+  }
+
+  false
+}
+
+// Whether a patch with a lit diamond is a hard-edged spot, and the pixel is part of it. A soft one
+// is a star, whose own pixels are never steep, so a track is traced on into it.
+fn Judge.belongs_to(self, spot: Spot, patch: Patch) -> Bool {
+  (dx, dy) = patch.middle()
+  patch.is_lit_to_middle(@image, spot)
+    and not @has_soft_edges(spot.moved(dx, dy))
+    and not @is_track_entering(spot, patch)
+    and not @is_bulge_in_track(spot, patch)
+    and not @is_fringe(spot, patch)
+}
+
+// The pixel is one thick, and carries on a line from outside the patch that's about as bright.
+fn Judge.is_track_entering(self, spot: Spot, patch: Patch) -> Bool {
+  @width_at(spot) == 1
+    and rays.any(((dx, dy)) => not patch.has(dx, dy) and is_similar(spot.share_at(@image, dx, dy)))
+}
+
+// A slanting track that's two pixels thick is three across in places. But it doesn't fill a square
+// of three, and it goes on beyond the patch.
+fn Judge.is_bulge_in_track(self, spot: Spot, patch: Patch) -> Bool {
+  (x, y) = patch.middle()
+  min(patch.width, patch.height) == 3
+    and not rays.all(((dx, dy)) => is_lit_at(@image, spot, x + dx, y + dy))
+    and @surroundings(spot, patch).any(other => {
+      is_similar(other.share_at(@smooth, 0, 0)) and 1 < @width_at(other) < @star_width()
+    })
+}
+
+// The patch only fringes something far brighter, as the charge that leaks from a hit does. That's
+// not so if its light spreads further, or if a bright track comes out of it with no such fringe.
+fn Judge.is_fringe(self, spot: Spot, patch: Patch) -> Bool {
+  patch.find_in_diamond((dx, dy) => not @is_outshone(spot.moved(dx, dy))) is none
+    and not @surroundings(spot, patch).any(other => {
+      @is_bare_bright_track(other)
+        or (is_similar(other.share_at(@smooth, 0, 0)) and not @is_outshone(other))
+    })
+}
+
+fn Judge.is_outshone(self, spot: Spot) -> Bool {
+  leak_ratio < spot.share_at(@image, 0, 0)
+    or rays.any(((dx, dy)) => leak_ratio < spot.share_at(@image, dx, dy) < blank)
+}
+
+fn Judge.is_bare_bright_track(self, spot: Spot) -> Bool {
+  1.0 / similar_share < spot.share_at(@image, 0, 0) < blank and Axis.all.any(axis => {
+    [-1, 1].all(side => spot.share_at(@image, side * axis.dx, side * axis.dy) < faded_share)
+  })
+}
+
+// The ring of pixels that's about two steps outside a lit patch.
+fn Judge.surroundings(self, spot: Spot, patch: Patch) -> List<Spot> {
+  (dx, dy) = patch.middle()
+  middle = @image.shape.index(spot.x + dx, spot.y + dy)
+  @image.shape.ring(middle, max(patch.width, patch.height) / 2 + 2).map(index => {
+    (x, y) = @image.shape.position(index)
+    Spot { ..spot, x, y }
+  })
+}
