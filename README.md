@@ -18,7 +18,7 @@ Image:      600 x 600 pixels, 0 blank
 Sky:        270, with a noise of 17.1
 Star FWHM:  2.88 pixels, from 156 stars
 Threshold:  5 sigma
-Masked:     1658 pixels in 248 hits
+Masked:     1663 pixels in 247 hits
 
 Target comet=300,280,40: 33 pixels in 6 hits
   hit 87: 2 pixels on the target, of 6 in all
@@ -44,13 +44,31 @@ Vector filters work out each pixel's sharpness and its 3x3 median. A hit starts 
 stands out from both the noise and the fine structure around it, whose mark is narrower than the
 stars, and whose light falls away on both sides faster than a star's can. It's traced through
 neighbors that are as steep. Each of its pixels then takes the median of its nearest clean neighbors.
-No hit starts on the rim of a wide spot, and a dead column doesn't count as the edge of a mark.
+A dead column doesn't count as the edge of a mark.
+
+A track that touches a star is found where it's thin and stands clear of the star's light. The part
+that the star hides may stay, so a track right through one can be two hits. No hit starts on the rim
+of a hard-edged spot that's as wide as the stars, and a track is only traced up to it.
 
 When in doubt, it leaves a pixel alone. So it misses a hit that's fainter than the star beneath it,
 or as wide as a star, and **a hit that it misses isn't in a target's count**. On synthetic fields it
 finds over 99% of the charge of thin tracks if the stars are 3 pixels wide or more, 94% at 2 pixels,
 and about half at 1.2. Don't use it on sharper stars than that. Charge that has spread is harder
 to find: 97% at 4 pixels, and half at 2. It hasn't been tried on a real camera's files.
+
+## Limits
+- **Hard-edged spots** are measured by counting whole pixels across the middle, along the row and the
+  column. If the middle is between two, both count. A spot that's as wide as the stars by that count
+  is kept, though pixels that stick out of its rim may go. A disk of just the stars' width can light
+  too few, depending on where it lies, and is then removed.
+- **Dead columns** can't be marked, except by making them blank. One is recognized by itself, and so
+  is a band that's over four times the noise below the sky. A band that reads the same as the sky can
+  cost a star that it cuts.
+- **A weak column can cost a star too.** One with 30% of the normal response cost stars up to 16% of
+  their light, and up to 28% in a second trial. Making the column blank avoids that.
+- **Too few stars:** if fewer than three can be measured, it refuses the exposure and asks for
+  `--fwhm`, since a wrong guess could remove the event itself.
+- **Color** exposures are refused, both RGB cubes and raw Bayer mosaics.
 
 ## What's proved
 These hold for any run that gets as far as saving. They're about the bytes that it hands over to be
@@ -89,9 +107,13 @@ saved, which all come from one cleaning of the file that you named.
 
 ## What's only tested
 - Stars of any brightness are kept, saturated or not, and so are meteors, comets and asteroids.
-- So are stars that dead columns cut, and hard-edged spots as wide as the stars. NOTES.md has an
-  open question on the limits of each.
+- So are stars that dead columns cut, and hard-edged spots as wide as the stars, within the limits
+  above.
+- Stars and such spots are kept when a track touches or crosses them. NOTES.md has an open question
+  on the very smallest spots.
 - Hits are found and traced, and are filled to within the noise.
+- A thin track is masked wherever it's on bare sky and clear of a star that it touches, in any
+  direction and however bright the star. That's tested on stars from 2.5 to 5 pixels wide.
 - In every sample format, the three saved files agree with a script that shares none of the code.
 - The vector filters agree with plain versions.
 - Damaged headers and extreme pixel values don't crash it. Indexes and sums that the compiler can't
