@@ -183,6 +183,12 @@ test "a star is kept wherever such a column cuts it" (seed: u32, optics: Optics)
   expect flagged(with_dead_columns(image, 1), fwhm) == []
 }
 
+test "a star's faint wing is kept beside such a column on a dark sky" {
+  var image = Image.filled(Shape { width: 40, height: 40 }, 10.58)
+  add_star(edit image, Star { x: 19.92, y: 20.63, peak: 70_170.0, fwhm: 1.8 })
+  expect flagged(with_dead_columns(image, 1), 1.8) == []
+}
+
 test "a star is kept though a band that's darker than the sky cuts it" {
   fwhm = each(1.5, 2.5, 3.4, 5.0)
   var image = Image.filled(Shape { width: 64, height: 40 }, each(100.0, 1000.0))
