@@ -189,6 +189,24 @@ test "a star's faint wing is kept beside such a column on a dark sky" {
   expect flagged(with_dead_columns(image, 1), 1.8) == []
 }
 
+// On a dark sky the column reads much as the sky does, so only the star's light gives it away.
+test "every star along such a column is kept, however dark the sky is" (seed: u32, optics: Optics) {
+  var rng = random.new(seed)
+  fwhm = 1.2 + 2.0 * rng.float()
+  var image = Image.filled(Shape { width: 40, height: 400 }, F32(4.0 + 16.0 * rng.float()))
+  for y in 10..400 by 20 {
+    add_star(edit image, Star {
+      x: 19.5 + rng.float(),
+      y: F64(y) + rng.float(),
+      peak: 300.0 * (8.0 * rng.float()).exp2(),
+      fwhm,
+      optics,
+    })
+  }
+
+  expect flagged(with_dead_columns(image, 1), fwhm) == []
+}
+
 test "a star is kept though a band that's darker than the sky cuts it" {
   fwhm = each(1.5, 2.5, 3.4, 5.0)
   var image = Image.filled(Shape { width: 64, height: 40 }, each(100.0, 1000.0))
