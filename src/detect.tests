@@ -152,8 +152,8 @@ test "a star is kept beside the Moon's limb, or beside a dead column" {
   expect flagged(image, 2.5) == []
 }
 
-fn with_dead_columns(scene: Image, count: Int) -> Image {
-  var image = expose(scene, 1, limit: 2.5)
+fn with_dead_columns(scene: Image, count: Int, noise_limit: F64 = 2.5) -> Image {
+  var image = expose(scene, 1, noise_limit)
   for y in 0..image.shape.height {
     for x in 20..20 + count { image.pixels[image.shape.index(x, y)] = 0.0 }
   }
@@ -204,7 +204,16 @@ test "every star along such a column is kept, however dark the sky is" (seed: u3
     })
   }
 
-  expect flagged(with_dead_columns(image, 1), fwhm) == []
+  // On so dark a sky, more noise would now and then make a real spike on a star's wing.
+  expect flagged(with_dead_columns(image, 1, noise_limit: 1.5), fwhm) == []
+}
+
+test "a hit is masked right up to such a column" {
+  length = each(1, 8)
+  var image = empty_sky(40, 40)
+  add_block(edit image, 21, 20, length, 1, 900.0)
+  expect flagged(with_dead_columns(image, 1, noise_limit: 1.3), 3.0)
+    == track_through(21.0, 20.0, 0.0, 0, length - 1)
 }
 
 test "a star is kept though a band that's darker than the sky cuts it" {

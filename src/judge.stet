@@ -2,6 +2,7 @@
 // noise, every test here compares ratios of light, so brightness alone never condemns a pixel.
 part wide_spots
 
+import arrays
 import ./image { Image, blank }
 import ./noise { Noise }
 import ./profile { Axis, Profile, Spot }
@@ -180,14 +181,46 @@ fn Judge.has_dead_edge(self, spot: Spot, axis: Axis, cut: Profile) -> Bool {
   negligible = cut.peak * falloff * min(falloff, 0.5)
 
   [-cut.before.distance, cut.after.distance].any(offset => {
-    height = profile.level_at(@image, spot, axis, offset) - spot.floor
-    around = profile.level_at(@smooth, spot, axis, offset) - spot.floor
-    beyond = profile.level_at(@image, spot, axis, offset + offset.sign()) - spot.floor
-    further = profile.level_at(@image, spot, axis, offset + 2 * offset.sign()) - spot.floor
-    missing = if beyond > negligible { min(around, carried_on(further, beyond)) } else { 0.0 }
-    expected = max(missing, background)
-    height < unlit_deviations * noise and expected - height > dead_pixel_deviations * noise
+    (edge, side) = (spot.stepped(axis, offset), offset.sign())
+    if not @is_unlit(edge, axis, 0, noise) { return false }
+    if background - profile.height_at(@image, edge, axis, 0) > dead_pixel_deviations * noise {
+      return true
+    }
+
+    // A star's faint wing shows too little to give a dead column away. But if the mark gets
+    // brighter along an unlit line, the line is judged there too.
+    line = axis.other()
+    [0, -1, 1].any(step => {
+      @is_unlit(edge, line, step, noise)
+        and profile.level_at(@image, spot, line, step) >= spot.level
+        and @lacks_light(edge.stepped(line, step), axis, side, negligible, noise)
+    })
   })
+}
+
+fn Judge.is_unlit(self, spot: Spot, axis: Axis, offset: Int, noise: F32) -> Bool {
+  profile.height_at(@image, spot, axis, offset) < unlit_deviations * noise
+}
+
+// Whether an unlit pixel is far darker than the light that's beyond it and around it.
+fn Judge.lacks_light(self, edge: Spot, axis: Axis, side: Int, negligible: F32, noise: F32) -> Bool {
+  beyond = profile.height_at(@image, edge, axis, side)
+  if not beyond > negligible { return false }
+
+  further = profile.height_at(@image, edge, axis, 2 * side)
+  is_in_line = beyond < blank and [-1, 1].all(step => @is_unlit(edge, axis.other(), step, noise))
+  around = if is_in_line { @median_beside(edge, axis) } else { @smooth.at(edge.x, edge.y) }
+  expected = min(around - edge.floor, carried_on(further, beyond))
+  expected - profile.height_at(@image, edge, axis, 0) > dead_pixel_deviations * noise
+}
+
+// The median of the three pixels on each side of an unlit line, which would darken a 3x3 median.
+fn Judge.median_beside(self, edge: Spot, axis: Axis) -> F32 {
+  var levels = arrays.map([(-1, -1), (-1, 0), (-1, 1), (1, -1), (1, 0), (1, 1)], ((side, step)) => {
+    profile.level_at(@image, edge.stepped(axis, side), axis.other(), step)
+  })
+
+  ranks.median(edit levels)
 }
 
 // The height to expect after two others. A bright star's wing falls so fast that the sky right

@@ -7,6 +7,10 @@ pub table Axis | dx: Int | dy: Int {
   column       | 0       | 1
 }
 
+pub fn Axis.other(self) -> Axis {
+  if self is :row { :column } else { :row }
+}
+
 pub type Direction = Int where -1 <= it <= 1
 
 // A pixel, with its brightness and that of the background that it stands on.
@@ -16,6 +20,10 @@ pub fn Spot.height(self) -> F32 { @level - @floor }
 
 // The same level and floor at another pixel, to measure the mark there by this one's height.
 pub fn Spot.moved(self, dx: Int, dy: Int) -> Spot { Spot { ..self, x: @x + dx, y: @y + dy } }
+
+pub fn Spot.stepped(self, axis: Axis, offset: Int) -> Spot {
+  @moved(offset * axis.dx, offset * axis.dy)
+}
 
 // Another pixel's height, as a share of this one's.
 pub fn Spot.share_at(self, image: Image, dx: Int, dy: Int) -> F32 {
@@ -38,6 +46,10 @@ pub fn Profile.middle(self) -> [Int; 2] {
 
 pub fn level_at(image: Image, spot: Spot, axis: Axis, offset: Int) -> F32 {
   image.at(spot.x + offset * axis.dx, spot.y + offset * axis.dy)
+}
+
+pub fn height_at(image: Image, spot: Spot, axis: Axis, offset: Int) -> F32 {
+  level_at(image, spot, axis, offset) - spot.floor
 }
 
 // Whether the pixel that is `offset` steps along the axis has less than half of the spot's height.
