@@ -432,3 +432,17 @@ test "the bulge where a thick track steps aside isn't taken for a spot" {
     for k in 0..2 { add_block(edit image, 20 + 5 * k, 30 + k, 6, 2, 2000.0) }
   })
 }
+
+test "a track is found one pixel in from the frame's edge" {
+  expect_exact_mask(
+    empty_sky(64, 64),
+    3.0,
+    (edit image) => add_block(edit image, 1, 20, 1, 15, 900.0),
+  )
+}
+
+test "two tracks are found though there's only one line of sky between them" {
+  expect_exact_mask(empty_sky(64, 64), 3.0, (edit image) => {
+    for x in [30, 32] { add_block(edit image, x, 20, 1, 15, 900.0) }
+  })
+}
