@@ -446,3 +446,32 @@ test "two tracks are found though there's only one line of sky between them" {
     for x in [30, 32] { add_block(edit image, x, 20, 1, 15, 900.0) }
   })
 }
+
+type Neighbor = frame_edge | blank_line | other_track
+
+test "a thin track is found whatever lies beyond the sky beside it" (seed: u32, beyond: Neighbor) {
+  var rng = random.new(seed), scene = empty_sky(48, 48)
+  (fwhm, light) = (2.5 + 3.0 * rng.float(), 600.0 * (5.0 * rng.float()).exp2())
+  (gap, length) = (1 + rng.below(3), 4 + rng.below(25))
+  line = if beyond is :frame_edge { gap } else { 20 }
+
+  // Places are counted across the track and along it, so that it can face any side of the frame.
+  (is_mirrored, is_turned) = (rng.chance(0.5), rng.chance(0.5))
+  pixels = List.filled_by(48 * 48, place => {
+    across = if is_mirrored { 47 - place / 48 } else { place / 48 }
+    if is_turned { 48 * across + place % 48 } else { 48 * (place % 48) + across }
+  })
+
+  if beyond is :blank_line {
+    for along in 0..48 { scene.pixels[pixels[48 * (line - gap - 1) + along]] = blank }
+  }
+
+  expect_exact_mask(scene, fwhm, (edit image) => {
+    for along in 10..10 + length {
+      image.pixels[pixels[48 * line + along]] += F32(light)
+      if beyond is :other_track {
+        image.pixels[pixels[48 * (line - gap - 1) + along]] += F32(light)
+      }
+    }
+  })
+}
