@@ -189,8 +189,14 @@ test "a star's faint wing is kept beside such a column on a dark sky" {
   expect flagged(with_dead_columns(image, 1), 1.8) == []
 }
 
+test "the wing that such a column cuts from a wide star isn't taken for a track" {
+  var image = Image.filled(Shape { width: 40, height: 40 }, 10.292214)
+  add_star(edit image, Star { x: 16.14018, y: 20.8672, peak: 558.7768, fwhm: 6.010625 })
+  expect flagged(with_dead_columns(image, 1), 6.010625) == []
+}
+
 // On a dark sky the column reads much as the sky does, so only the star's light gives it away.
-test "every star along such a column is kept, however dark the sky is" (seed: u32, optics: Optics) {
+fn expect_stars_along_column_kept(seed: Int, optics: Optics) {
   var rng = random.new(seed)
   fwhm = 1.2 + 2.0 * rng.float()
   var image = Image.filled(Shape { width: 40, height: 400 }, F32(4.0 + 16.0 * rng.float()))
@@ -205,7 +211,18 @@ test "every star along such a column is kept, however dark the sky is" (seed: u3
   }
 
   // On so dark a sky, more noise would now and then make a real spike on a star's wing.
-  expect flagged(with_dead_columns(image, 1, noise_limit: 1.5), fwhm) == []
+  image = with_dead_columns(image, 1, noise_limit: 1.5)
+  expect flagged(image, fwhm) == []
+  for edit pixel in image.pixels { pixel = min(pixel, 255.0) }
+  expect flagged(image, fwhm) == []
+}
+
+test "every star along such a column is kept, however dark the sky is" (seed: u32, optics: Optics) {
+  expect_stars_along_column_kept(seed, optics)
+}
+
+test "the rim that such a column cuts from a saturated star isn't taken for a track" {
+  expect_stars_along_column_kept(each(566, 794_679_265), :gaussian)
 }
 
 test "a hit is masked right up to such a column" {
@@ -450,7 +467,7 @@ test "two tracks are found though there's only one line of sky between them" {
 type Neighbor = frame_edge | blank_line | other_track
 
 test "a thin track is found whatever lies beyond the sky beside it" (seed: u32, beyond: Neighbor) {
-  var rng = random.new(seed), scene = empty_sky(48, 48)
+  var rng = random.new(seed), image = empty_sky(48, 48)
   (fwhm, light) = (2.5 + 3.0 * rng.float(), 600.0 * (5.0 * rng.float()).exp2())
   (gap, length) = (1 + rng.below(3), 4 + rng.below(25))
   line = if beyond is :frame_edge { gap } else { 20 }
@@ -462,16 +479,24 @@ test "a thin track is found whatever lies beyond the sky beside it" (seed: u32, 
     if is_turned { 48 * across + place % 48 } else { 48 * (place % 48) + across }
   })
 
-  if beyond is :blank_line {
-    for along in 0..48 { scene.pixels[pixels[48 * (line - gap - 1) + along]] = blank }
+  // This noise makes no spikes, which would rightly be masked beside the track.
+  for edit pixel in image.pixels { pixel += F32(20 * rng.below(2) - 10) }
+  for along in 0..48 {
+    (own, other) = (pixels[48 * line + along], pixels[48 * max(line - gap - 1, 0) + along])
+    if beyond is :blank_line { image.pixels[other] = blank }
+    if 10 <= along < 10 + length {
+      image.pixels[own] += F32(light)
+      if beyond is :other_track { image.pixels[other] += F32(light) }
+    }
   }
 
-  expect_exact_mask(scene, fwhm, (edit image) => {
-    for along in 10..10 + length {
-      image.pixels[pixels[48 * line + along]] += F32(light)
-      if beyond is :other_track {
-        image.pixels[pixels[48 * (line - gap - 1) + along]] += F32(light)
-      }
-    }
-  })
+  expect flagged(image, fwhm)
+    == positions_where(image, index => 500.0 < image.pixels[index] < blank)
+}
+
+test "the pieces of a hard-edged spot aren't taken for tracks that run side by side" {
+  (width, height) = each((3, 3), (4, 4), (5, 9))
+  var image = Image.filled(Shape { width: 40, height: 40 }, 4.0)
+  add_block(edit image, 19, 15, width, height, 3000.0)
+  expect flagged(with_dead_columns(image, 1, noise_limit: 1.3), 3.0) == []
 }

@@ -34,6 +34,9 @@ const dead_pixel_deviations: F32 = 4.0
 // The background errs low, so a pixel that got no light can be this many deviations above it.
 const unlit_deviations: F32 = 2.0
 
+// How far a mark is followed along a row or a column, to see how it ends.
+const longest_run = 100
+
 pub data Judge { image: read Image, smooth: read Image, noise: read Noise, fwhm: Fwhm }
 
 // A spot of this many pixels across counts as being as wide as the stars.
@@ -190,12 +193,54 @@ fn Judge.has_dead_edge(self, spot: Spot, axis: Axis, cut: Profile) -> Bool {
     // A star's faint wing shows too little to give a dead column away. But if the mark gets
     // brighter along an unlit line, the line is judged there too.
     line = axis.other()
-    [0, -1, 1].any(step => {
+    seems_dead = [0, -1, 1].any(step => {
       @is_unlit(edge, line, step, noise)
         and profile.level_at(@image, spot, line, step) >= spot.level
         and @lacks_light(edge.stepped(line, step), axis, side, negligible, noise)
     })
+
+    seems_dead and not @is_track_beside(spot, axis, cut, offset, noise)
   })
+}
+
+// Whether the mark is a track that runs beside its edge at `offset`, and no piece of what's beyond.
+fn Judge.is_track_beside(
+  self,
+  spot: Spot,
+  axis: Axis,
+  cut: Profile,
+  offset: Int,
+  noise: F32,
+) -> Bool {
+  line = axis.other()
+  run = profile.along(@image, spot, line, longest_run) else return false
+  ends = [-run.before.distance, run.after.distance]
+  if not ends.all(end => @is_blunt(spot, line, end, noise)) { return false }
+
+  // Saturated stars and hard-edged spots can end so too. But their pieces widen toward the middle,
+  // or are short or thick.
+  middle = spot.stepped(line, run.middle()[0])
+  [beyond, further] = arrays.map([1, 2], steps => {
+    across = offset + steps * offset.sign()
+    is_lit_at(@image, middle, across * axis.dx, across * axis.dy)
+  })
+
+  [-cut.before.distance, cut.after.distance].all(edge => profile.is_dim(@image, middle, axis, edge))
+    and (not beyond or (run.width() > 3 and cut.width() == 1 and not further))
+}
+
+// Whether the light drops to the sky at `end`, more abruptly than focused light can.
+fn Judge.is_blunt(self, spot: Spot, line: Axis, end: Int, noise: F32) -> Bool {
+  [outer, last, inner] = arrays.map([0, 1, 2], steps => {
+    profile.height_at(@image, spot, line, end - steps * end.sign())
+  })
+
+  // Wide stars fall so slowly that noise could beat their limit, so the end has to be hard too.
+  share = min(profile.falloff(sharpest_star_share * @fwhm, 2), hard_edge_share)
+  lowest = share * carried_on(inner, last)
+  max(inner, last) < blank
+    and outer < min_rise * noise
+    and lowest - outer > Evidence.to_start.margin * noise
 }
 
 fn Judge.is_unlit(self, spot: Spot, axis: Axis, offset: Int, noise: F32) -> Bool {
