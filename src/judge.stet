@@ -1,6 +1,6 @@
 // Decides whether one pixel is sharper than the telescope could have made it. Apart from the
 // noise, every test here compares ratios of light, so brightness alone never condemns a pixel.
-part wide_spots
+part dead_columns, wide_spots
 
 import arrays
 import ./image { Image, blank }
@@ -27,15 +27,6 @@ pub table Evidence | margin: F32 {
   to_start         | 2.0
   to_continue      | 0.5
 }
-
-// A pixel that's this many deviations too dark is faulty, and isn't a mark's edge.
-const dead_pixel_deviations: F32 = 4.0
-
-// The background errs low, so a pixel that got no light can be this many deviations above it.
-const unlit_deviations: F32 = 2.0
-
-// How far a mark is followed along a row or a column, to see how it ends.
-const longest_run = 100
 
 pub data Judge { image: read Image, smooth: read Image, noise: read Noise, fwhm: Fwhm }
 
@@ -168,110 +159,6 @@ proof fn is_below_by_margin(edge: F32, lowest: F32, noise: F32, evidence: Eviden
   require not noise < 0.0
 
   claim if lowest - edge > evidence.margin * noise { edge < lowest }
-}
-
-// Dead columns cut a star into pieces that are narrow and steep. Their pixels are unlit, and are
-// far darker than either the background or the light that's around and beyond them.
-fn Judge.has_dead_edge(self, spot: Spot, axis: Axis, cut: Profile) -> Bool {
-  noise = @noise.at(spot.x, spot.y, spot.floor)
-
-  // Two such columns pull the floor down, so the sky counts too, if the other edge is as bright.
-  sky = F32(@noise.tile_at(spot.x, spot.y).sky) - spot.floor
-  background = max(min(sky, cut.higher_edge()), 0.0)
-
-  // A star that lit this pixel would have more light than this one step beyond the edge.
-  falloff = cut.lowest_focused_edge(sharpest_star_share * @fwhm) / cut.peak
-  negligible = cut.peak * falloff * min(falloff, 0.5)
-
-  [-cut.before.distance, cut.after.distance].any(offset => {
-    (edge, side) = (spot.stepped(axis, offset), offset.sign())
-    if not @is_unlit(edge, axis, 0, noise) { return false }
-    if background - profile.height_at(@image, edge, axis, 0) > dead_pixel_deviations * noise {
-      return true
-    }
-
-    // A star's faint wing shows too little to give a dead column away. But if the mark gets
-    // brighter along an unlit line, the line is judged there too.
-    line = axis.other()
-    seems_dead = [0, -1, 1].any(step => {
-      @is_unlit(edge, line, step, noise)
-        and profile.level_at(@image, spot, line, step) >= spot.level
-        and @lacks_light(edge.stepped(line, step), axis, side, negligible, noise)
-    })
-
-    seems_dead and not @is_track_beside(spot, axis, cut, offset, noise)
-  })
-}
-
-// Whether the mark is a track that runs beside its edge at `offset`, and no piece of what's beyond.
-fn Judge.is_track_beside(
-  self,
-  spot: Spot,
-  axis: Axis,
-  cut: Profile,
-  offset: Int,
-  noise: F32,
-) -> Bool {
-  line = axis.other()
-  run = profile.along(@image, spot, line, longest_run) else return false
-  ends = [-run.before.distance, run.after.distance]
-  if not ends.all(end => @is_blunt(spot, line, end, noise)) { return false }
-
-  // Saturated stars and hard-edged spots can end so too. But their pieces widen toward the middle,
-  // or are short or thick.
-  middle = spot.stepped(line, run.middle()[0])
-  [beyond, further] = arrays.map([1, 2], steps => {
-    across = offset + steps * offset.sign()
-    is_lit_at(@image, middle, across * axis.dx, across * axis.dy)
-  })
-
-  [-cut.before.distance, cut.after.distance].all(edge => profile.is_dim(@image, middle, axis, edge))
-    and (not beyond or (run.width() > 3 and cut.width() == 1 and not further))
-}
-
-// Whether the light drops to the sky at `end`, more abruptly than focused light can.
-fn Judge.is_blunt(self, spot: Spot, line: Axis, end: Int, noise: F32) -> Bool {
-  [outer, last, inner] = arrays.map([0, 1, 2], steps => {
-    profile.height_at(@image, spot, line, end - steps * end.sign())
-  })
-
-  // Wide stars fall so slowly that noise could beat their limit, so the end has to be hard too.
-  share = min(profile.falloff(sharpest_star_share * @fwhm, 2), hard_edge_share)
-  lowest = share * carried_on(inner, last)
-  max(inner, last) < blank
-    and outer < min_rise * noise
-    and lowest - outer > Evidence.to_start.margin * noise
-}
-
-fn Judge.is_unlit(self, spot: Spot, axis: Axis, offset: Int, noise: F32) -> Bool {
-  profile.height_at(@image, spot, axis, offset) < unlit_deviations * noise
-}
-
-// Whether an unlit pixel is far darker than the light that's beyond it and around it.
-fn Judge.lacks_light(self, edge: Spot, axis: Axis, side: Int, negligible: F32, noise: F32) -> Bool {
-  beyond = profile.height_at(@image, edge, axis, side)
-  if not beyond > negligible { return false }
-
-  further = profile.height_at(@image, edge, axis, 2 * side)
-  is_in_line = beyond < blank and [-1, 1].all(step => @is_unlit(edge, axis.other(), step, noise))
-  around = if is_in_line { @median_beside(edge, axis) } else { @smooth.at(edge.x, edge.y) }
-  expected = min(around - edge.floor, carried_on(further, beyond))
-  expected - profile.height_at(@image, edge, axis, 0) > dead_pixel_deviations * noise
-}
-
-// The median of the three pixels on each side of an unlit line, which would darken a 3x3 median.
-fn Judge.median_beside(self, edge: Spot, axis: Axis) -> F32 {
-  var levels = arrays.map([(-1, -1), (-1, 0), (-1, 1), (1, -1), (1, 0), (1, 1)], ((side, step)) => {
-    profile.level_at(@image, edge.stepped(axis, side), axis.other(), step)
-  })
-
-  ranks.median(edit levels)
-}
-
-// The height to expect after two others. A bright star's wing falls so fast that the sky right
-// beside it would seem dead, if that fall weren't carried on.
-fn carried_on(first: F32, second: F32) -> F32 {
-  if 0.0 < second < first < blank { second * (second / first) } else { second }
 }
 
 const rays = [(1, 0), (1, 1), (0, 1), (-1, 1), (-1, 0), (-1, -1), (0, -1), (1, -1)]
