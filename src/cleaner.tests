@@ -1,6 +1,6 @@
 import random
 import ./header
-import ./scenes { Star, add, add_star, camera_file, empty_sky, expose, struck_field }
+import ./scenes { Star, add, add_star, add_trail, camera_file, empty_sky, expose, struck_field }
 
 const usual = Settings { threshold: 5.0 }
 
@@ -46,6 +46,17 @@ test "a tracked asteroid is kept, though it's sharper than the trailed stars" {
   add(edit image, 20, 44, 900.0)
   var file = camera_file(expose(image, 1, limit: 1.5))
   expect clean(edit file, usual).hits == [Hit { pixels: [image.shape.index(20, 44)] }]
+}
+
+test "sharp stars are kept though a wider meteor crosses the frame" {
+  var image = empty_sky(160, 160)
+  for k in 0..5 {
+    add_star(edit image, Star { x: F64(70 + 16 * k), y: 12.0, peak: 3000.0, fwhm: 1.5 })
+  }
+
+  add_trail(edit image, Star { x: 80.0, y: 80.0, peak: 3000.0, fwhm: 4.0 }, 0.8)
+  var file = camera_file(expose(image, 1))
+  expect clean(edit file, usual).hits.size == 0
 }
 
 test "an image with no room for a 3x3 window is refused" {

@@ -88,3 +88,12 @@ pub fn camera_file(image: Image, extra_cards: List<(Text, Text)> = []) -> List<u
   file.grow_to(file.size.round_up(2880), 0)
   file
 }
+
+// Adds a straight trail across the whole frame, through the star's place and with its profile.
+pub fn add_trail(edit image: Image, star: Star, angle: F64) {
+  for index, edit pixel in image.pixels {
+    (x, y) = image.shape.position(index)
+    distance = (F64(x) - star.x) * angle.sin() - (F64(y) - star.y) * angle.cos()
+    pixel += F32(star.peak * (-4.0 * (distance / star.fwhm).powi(2)).exp2())
+  }
+}
