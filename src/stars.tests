@@ -1,5 +1,6 @@
+import random
 import ./filters
-import ./scenes { Optics, Star, add, add_block, add_star, empty_sky, expose, star_field }
+import ./scenes { Optics, Star, add, add_block, add_star, add_trail, empty_sky, expose, star_field }
 
 fn stars_of(image: Image) -> Stars {
   smooth = filters.smoothed(image)
@@ -59,4 +60,24 @@ test "a lone comet isn't enough to go by" {
   var image = empty_sky(128, 128)
   add_star(edit image, Star { x: 64.0, y: 64.0, peak: 500.0, fwhm: 16.0 })
   expect stars_of(expose(image, 1)) fails TooFewStars { count: 1 }
+}
+
+test "a trail counts as one star at most, so it can't set the width" (seed: u32) {
+  var rng = random.new(seed), image = empty_sky(192, 192)
+  (fwhm, count) = (1.5 + 2.5 * rng.float(), rng.below(5))
+  for k in 0..count {
+    (x, y) = (F64(100 + 20 * k) + rng.float(), 12.0 + rng.float())
+    add_star(edit image, Star { x, y, peak: 5000.0, fwhm })
+  }
+
+  peak = 200.0 * (8.0 * rng.float()).exp2()
+  trail = Star { x: 70.0, y: 120.0, peak, fwhm: fwhm * (1.0 + 2.0 * rng.float()) }
+  add_trail(edit image, trail, 1.5 * rng.float())
+  stars = stars_of(expose(image, seed)) catch TooFewStars(_) {
+    expect count < min_stars
+    return
+  }
+
+  expect count <= stars.count <= count + 1
+  expect F64(stars.fwhm).is_near(fwhm, 0.15 * fwhm)
 }
