@@ -91,7 +91,7 @@ fn star_at(image: Image, spot: Spot, body: F32, deviation: F32) -> Widths? {
   expected_drop = spot.height() * (1.0 - profile.falloff(max(row, column), 1))
   if spot.level - body < 0.5 * expected_drop { return none }
 
-  Widths { row, column }
+  if is_brightest_of_mark(image, spot) { Widths { row, column } } else { none }
 }
 
 // A slanting track can be as wide as a star along both axes, but it's thin along one diagonal. For
@@ -105,15 +105,39 @@ fn is_streak(image: Image, spot: Spot, deviation: F32) -> Bool {
   max(rising, falling) > max_slant * min(rising, falling)
 }
 
-// A tie goes to the earlier pixel, so that no star counts twice.
 fn is_brightest(image: Image, spot: Spot, reach: Size) -> Bool {
   center = image.shape.index(spot.x, spot.y)
   for radius in 1..=reach {
-    for other in image.shape.ring(center, radius) {
-      level = image.pixels[other]
-      if level > spot.level or (level == spot.level and other < center) { return false }
+    if image.shape.ring(center, radius).any(other => outshines(image, other, center)) {
+      return false
     }
   }
 
   true
+}
+
+// Whether nothing that's joined to the spot above half its height is brighter. A meteor's trail has
+// bright spots all along it, which would outvote the stars if each counted.
+fn is_brightest_of_mark(image: Image, spot: Spot) -> Bool {
+  center = image.shape.index(spot.x, spot.y)
+  var mark: List<Size> = [center], seen = Set.of(mark), next = 0
+  while next < mark.size {
+    for other in image.shape.ring(mark[next], 1) {
+      if outshines(image, other, center) { return false }
+      if image.pixels[other] - spot.floor >= 0.5 * spot.height() and not seen.has(other) {
+        seen.add(other)
+        mark.push(other)
+      }
+    }
+
+    next += 1
+  }
+
+  true
+}
+
+// A tie goes to the earlier pixel, so that no star counts twice.
+fn outshines(image: Image, other: Size, center: Size) -> Bool {
+  (level, own) = (image.pixels[other], image.pixels[center])
+  level > own or (level == own and other < center)
 }
