@@ -47,6 +47,26 @@ test "saturated stars don't widen the measure" {
   expect stars_of(image).fwhm.is_near(3.0, 0.2)
 }
 
+// Dividing by a flat field leaves each pixel off by `unevenness`, even if it was saturated.
+fn calibrated(scene: Image, seed: Int, unevenness: F64) -> Image {
+  var image = expose(scene, seed), rng = random.new(seed + 1)
+  for edit pixel in image.pixels {
+    pixel = min(pixel, 4095.0) * F32(1.0 + unevenness * rng.normal())
+  }
+
+  image
+}
+
+test "a calibrated frame is refused if all of its stars are saturated" {
+  var image = empty_sky(96, 96)
+  for k in 0..9 {
+    (x, y) = (F64(16 + k % 3 * 32), F64(16 + k / 3 * 32))
+    add_star(edit image, Star { x, y, peak: 2e5, fwhm: 4.0 })
+  }
+
+  expect stars_of(calibrated(image, 1, 0.02)) fails TooFewStars { count: 0 }
+}
+
 test "trailed stars are measured across their trails" {
   var image = empty_sky(96, 64)
   for k in 0..18 {
