@@ -67,6 +67,27 @@ test "a calibrated frame is refused if all of its stars are saturated" {
   expect stars_of(calibrated(image, 1, 0.02)) fails TooFewStars { count: 0 }
 }
 
+test "saturated stars can't set the width, however many there are" (seed: u32) {
+  var rng = random.new(seed), image = empty_sky(192, 160)
+  (fwhm, optics) =
+    (1.5 + 3.5 * rng.float(), if rng.chance(0.5) { Optics.moffat } else { :gaussian })
+  (unsaturated, excess) = (3 * rng.below(2), (8.0 * rng.float()).exp2())
+  for k in 0..30 {
+    (x, y) = (F64(16 + k % 6 * 32) + rng.float(), F64(16 + k / 6 * 32) + rng.float())
+    peak = if k < unsaturated { 2500.0 } else { 4000.0 * excess }
+    add_star(edit image, Star { x, y, peak, fwhm, optics })
+  }
+
+  stars = stars_of(calibrated(image, seed, 0.02 * F64(rng.below(2)))) catch TooFewStars(_) {
+    expect unsaturated == 0
+    return
+  }
+
+  // A flat top of only a few pixels can look like that of a wider star.
+  has_wide_top = fwhm * excess.log2().sqrt() > 5.5
+  expect F64(stars.fwhm) < if has_wide_top { 1.2 * fwhm } else { fwhm + 2.0 }
+}
+
 test "trailed stars are measured across their trails" {
   var image = empty_sky(96, 64)
   for k in 0..18 {
