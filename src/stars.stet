@@ -30,6 +30,9 @@ const max_half_width = 50
 // This allows for a star of 2.5 pixels that's trailed along a diagonal to twice its width.
 const max_slant = 4.0
 
+// A saturated star's pixels are all above this share of its brightest, even after calibration.
+const plateau_share: F32 = 0.9
+
 const max_hit_fwhm: F32 = 2.0
 
 // Focus doesn't vary by this factor across a frame, so such a spot is of another kind.
@@ -91,7 +94,20 @@ fn star_at(image: Image, spot: Spot, body: F32, deviation: F32) -> Widths? {
   expected_drop = spot.height() * (1.0 - profile.falloff(max(row, column), 1))
   if spot.level - body < 0.5 * expected_drop { return none }
 
-  if is_brightest_of_mark(image, spot) { Widths { row, column } } else { none }
+  mark = try mark_under(image, spot)
+  if has_plateau(image, spot, mark, min(row, column)) { none } else { Widths { row, column } }
+}
+
+// The brightest pixel of a plateau can be at its rim, or be raised by a flat field's noise, so the
+// drop around that pixel isn't enough to go by. A star is below 85% at a quarter of its width.
+fn has_plateau(image: Image, spot: Spot, mark: [Size], fwhm: Fwhm) -> Bool {
+  arm = (0.25 * fwhm).ceil().to_int(1, 25) else panic("a Fwhm is in that range")
+  mark.any(index => {
+    (x, y) = image.shape.position(index)
+    [(0, 0), (arm, 0), (-arm, 0), (0, arm), (0, -arm)].all(((dx, dy)) => {
+      plateau_share * spot.height() <= image.at(x + dx, y + dy) - spot.floor < blank
+    })
+  })
 }
 
 // A slanting track can be as wide as a star along both axes, but it's thin along one diagonal. For
@@ -116,14 +132,14 @@ fn is_brightest(image: Image, spot: Spot, reach: Size) -> Bool {
   true
 }
 
-// Whether nothing that's joined to the spot above half its height is brighter. A meteor's trail has
-// bright spots all along it, which would outvote the stars if each counted.
-fn is_brightest_of_mark(image: Image, spot: Spot) -> Bool {
+// The pixels that are joined to the spot above half its height, or none if any is brighter. A
+// meteor's trail has bright spots all along it, which would outvote the stars if each counted.
+fn mark_under(image: Image, spot: Spot) -> List<Size>? {
   center = image.shape.index(spot.x, spot.y)
   var mark: List<Size> = [center], seen = Set.of(mark), next = 0
   while next < mark.size {
     for other in image.shape.ring(mark[next], 1) {
-      if outshines(image, other, center) { return false }
+      if outshines(image, other, center) { return none }
       if image.pixels[other] - spot.floor >= 0.5 * spot.height() and not seen.has(other) {
         seen.add(other)
         mark.push(other)
@@ -133,7 +149,7 @@ fn is_brightest_of_mark(image: Image, spot: Spot) -> Bool {
     next += 1
   }
 
-  true
+  mark
 }
 
 // A tie goes to the earlier pixel, so that no star counts twice.
