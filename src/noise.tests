@@ -54,6 +54,17 @@ test "padding doesn't hide the noise beside it" {
   expect noise_of(image).tile_at(252, 10).deviation.is_near(10.0, 1.5)
 }
 
+test "padding doesn't hide the photon noise of a galaxy" {
+  var image = empty_sky(192, 384)
+  add_star(edit image, Star { x: 160.0, y: 96.0, peak: 2400.0, fwhm: 12.0 })
+  image = expose(image, 1)
+  for index, edit pixel in image.pixels {
+    if index % 192 < 40 { pixel = 0.0 }
+  }
+
+  expect noise_of(image).at(160, 96, 2500.0) > 35.0  // It's really 50.
+}
+
 test "a sky without noise is noticed, and still has its rounding error" {
   noise = noise_of(empty_sky(20, 20))
   expect noise.is_sky_clipped
