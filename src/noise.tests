@@ -1,3 +1,4 @@
+import random
 import ./filters
 import ./scenes { Star, add, add_star, empty_sky, expose, star_field }
 
@@ -63,6 +64,20 @@ test "padding doesn't hide the photon noise of a galaxy" {
   }
 
   expect noise_of(image).at(160, 96, 2500.0) > 35.0  // It's really 50.
+}
+
+test "no dark border makes a bright object seem quiet" (seed: u32) {
+  var rng = random.new(seed), image = empty_sky(256, 256)
+  add_star(edit image, Star { x: 160.0, y: 160.0, peak: 2400.0, fwhm: 8.0 + 8.0 * rng.float() })
+  without_border = noise_of(expose(image, seed)).at(160, 160, 2500.0)
+  (depth, darkness) = (rng.below(100), if rng.chance(0.5) { 0.0 } else { 0.5 * rng.float() })
+  (is_left, is_top) = (rng.chance(0.7), rng.chance(0.7))
+  for index, edit pixel in image.pixels {
+    (x, y) = image.shape.position(index)
+    if (is_left and x < depth) or (is_top and y < depth) { pixel *= F32(darkness) }
+  }
+
+  expect noise_of(expose(image, seed)).at(160, 160, 2500.0) > 0.7 * without_border
 }
 
 test "a sky without noise is noticed, and still has its rounding error" {
