@@ -1,7 +1,7 @@
 // The noise to expect at each pixel. It's measured from the exposure itself, because the gain in an
 // amateur camera's header is often missing, or is a setting and not a number of electrons.
 import parallel
-import ./image { Image, blank }
+import ./image { Image, Shape, blank }
 import ./ranks
 
 const tile_side = 64
@@ -38,9 +38,9 @@ pub type Noise {
   pub readonly is_sky_clipped: Bool,  // If so, the noise can't be measured well.
 }
 
-pub fn Noise.tile_at(self, x: Int, y: Int) -> Tile {
-  @tiles[y / tile_side * @tiles_per_row + x / tile_side]
-}
+fn Noise.tile_number(self, x: Int, y: Int) -> Int { y / tile_side * @tiles_per_row + x / tile_side }
+
+pub fn Noise.tile_at(self, x: Int, y: Int) -> Tile { @tiles[@tile_number(x, y)] }
 
 // The standard deviation of the pixel at (x, y), if its true brightness is `level`.
 pub fn Noise.at(self, x: Int, y: Int, level: F32) -> F32 {
@@ -151,11 +151,12 @@ fn typical_tile(readings: [Reading], step: F32) -> Tile? {
 // Finds the value for which half of the bright pixels are rougher than expected. The curve of a
 // star adds to its roughness, so this errs toward too much noise, and so toward removing less.
 fn Noise.measure_photon_variance(self, image: Image, smooth: Image) -> F64 {
+  backgrounds = List.filled_by(@tiles.size, number => @background_of(number))
   var estimates = List<F64>()
   for y in 1..image.shape.height - 1 by sample_stride {
     levels = smooth.row(y)
     for x in 1..levels.size - 1 by sample_stride {
-      tile = @tile_at(x, y)
+      tile = backgrounds[@tile_number(x, y)]
       light = tile.object_light(levels[x])
       if not light > 3.0 * tile.deviation { continue }
 
@@ -170,6 +171,15 @@ fn Noise.measure_photon_variance(self, image: Image, smooth: Image) -> F64 {
   ceiling = @typical.deviation
   if estimates.size < min_bright_samples { return ceiling }
   ranks.median(edit estimates).clamp(0.0, ceiling)
+}
+
+// The tile, with the brightest sky of it and its neighbors. Where a tile is mostly padding or a
+// dark horizon, its strip of sky would pass for an object that has no photon noise.
+fn Noise.background_of(self, number: Size) -> Tile {
+  grid = Shape { width: @tiles_per_row, height: @tiles.size / @tiles_per_row }
+  var tile = @tiles[number]
+  for other in grid.ring(number, 1) { tile.sky = max(tile.sky, @tiles[other].sky) }
+  tile
 }
 
 // The second difference across of the second differences down. It's blind to slopes and to most
