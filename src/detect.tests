@@ -500,3 +500,9 @@ test "the pieces of a hard-edged spot aren't taken for tracks that run side by s
   add_block(edit image, 19, 15, width, height, 3000.0)
   expect flagged(with_dead_columns(image, 1, noise_limit: 1.3), 3.0) == []
 }
+
+test "a hard-edged spot is kept though its middle pixel is blank" {
+  var image = sky_with_disk(20.0, 20.4, 3.3, 5000.0)
+  image.pixels[image.shape.index(20, each(20, 21))] = blank
+  expect flagged(image, 2.0) == []
+}
