@@ -506,3 +506,15 @@ test "a hard-edged spot is kept though its middle pixel is blank" {
   image.pixels[image.shape.index(20, each(20, 21))] = blank
   expect flagged(image, 2.0) == []
 }
+
+test "no blank pixel costs a spot as wide as the stars any of its light" (seed: u32) {
+  var rng = random.new(seed)
+  fwhm = F64(2 + rng.below(4))
+  diameter = fwhm + 1.0 + 2.0 * rng.float().powi(2)
+  whole = sky_with_disk(20.0 + rng.float(), 20.0 + rng.float(), diameter, 6e4)
+  for (x, y) in positions_where(whole, index => whole.pixels[index] > 2000.0) {
+    var image = copy whole
+    image.pixels[image.shape.index(x, y)] = blank
+    expect flagged(image, fwhm) == []
+  }
+}
