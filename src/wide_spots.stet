@@ -58,7 +58,8 @@ fn Judge.fades_softly(self, middle: Spot, dx: Int, dy: Int) -> Bool {
     inner = middle.share_at(@image, (step - 1) * dx, (step - 1) * dy)
     own = middle.share_at(@image, step * dx, step * dy)
     outer = middle.share_at(@image, (step + 1) * dx, (step + 1) * dy)
-    if own < faded_share or outer < hard_edge_share * own * (own / inner) { return false }
+    trend = if inner < blank { own / inner } else { 1.0 }  // A blank shows no fall.
+    if own < faded_share or outer < hard_edge_share * own * trend { return false }
     if outer < faded_share { return true }
   }
 
