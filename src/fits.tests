@@ -67,6 +67,12 @@ test "files that can't be cleaned are refused" {
   expect decode(pair("BSCALE=0")) fails HeaderError.invalid("BSCALE")
 }
 
+test "a mosaic is refused if only the primary header says that it is one" {
+  file = unit("SIMPLE=T BITPIX=8 NAXIS=0 BAYERPAT='RGGB'")
+    + unit("XTENSION='IMAGE' BITPIX=8 NAXIS=2 NAXIS1=2 NAXIS2=1", "0102")
+  expect decode(file) fails FitsError.mosaic
+}
+
 test "the habits of some camera programs are accepted" {
   expect pixels("BAYERPAT='NONE'", "0102") == [1.0, 2.0]
   expect decode(pair("")[..2882]).image.pixels == [1.0, 2.0]  // The last block isn't padded.
