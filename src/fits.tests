@@ -73,6 +73,27 @@ test "a mosaic is refused if only the primary header says that it is one" {
   expect decode(file) fails FitsError.mosaic
 }
 
+test "an image is refused just when a header that applies to it names a color pattern" {
+  (card, is_color) = each(
+    ("BAYERPAT='GBRG'", true),
+    ("BAYERPAT='rggb'", true),
+    ("BAYERPAT='VALID'", true),
+    ("COLORTYP='RGGB'", true),
+    ("BAYERPAT='INVALID'", false),
+    ("COLORTYP='MONO'", false),
+    ("COLORTYP=0", false),
+  )
+
+  image = "BITPIX=8 NAXIS=2 NAXIS1=2 NAXIS2=1"
+  file = each(
+    unit("SIMPLE=T {image} {card}", "0102"),
+    unit("SIMPLE=T BITPIX=8 NAXIS=0 {card}") + unit("XTENSION='IMAGE' {image}", "0102"),
+    unit("SIMPLE=T BITPIX=8 NAXIS=0") + unit("XTENSION='IMAGE' {image} {card}", "0102"),
+  )
+
+  if is_color { expect decode(file) fails FitsError.mosaic } else { expect decode(file) succeeds }
+}
+
 test "the habits of some camera programs are accepted" {
   expect pixels("BAYERPAT='NONE'", "0102") == [1.0, 2.0]
   expect decode(pair("")[..2882]).image.pixels == [1.0, 2.0]  // The last block isn't padded.
