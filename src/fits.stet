@@ -90,9 +90,11 @@ pub fn decode(file: [u8]) -> Exposure {
     size = data_size(cards)
     if size > file.size - start { fail FitsError.cut_short }
     if cards.text("ZIMAGE") == "T" { fail FitsError.compressed }
-    if size > 0 and (at == 0 or cards.text("XTENSION") == "IMAGE") {
-      return decode_image(cards, file, start)
-    }
+
+    // The primary header describes the camera, even if the image is in an extension.
+    is_image = size > 0 and (at == 0 or cards.text("XTENSION") == "IMAGE")
+    if (at == 0 or is_image) and is_mosaic(cards) { fail FitsError.mosaic }
+    if is_image { return decode_image(cards, file, start) }
 
     at = start + size.round_up(block_bytes)
   }
@@ -104,8 +106,6 @@ fn decode_image(cards: Header, file: [u8], start: Size) -> Exposure {
   claim if succeeds { result.is_held_in(file) and result.follows(cards, start) }
 
   shape = shape_of(cards)
-  if is_mosaic(cards) { fail FitsError.mosaic }
-
   encoding = encoding_of(cards)
   sample_bytes = encoding.format.sample_bytes
   layout = Layout { start, sample_bytes }
@@ -170,10 +170,13 @@ fn shape_of(cards: Header) -> Shape {
   }
 }
 
-// Some monochrome cameras write a BAYERPAT too, with a value such as NONE.
+// Some programs only say that the pattern is VALID. Some monochrome cameras write these cards too,
+// with a value such as NONE.
 fn is_mosaic(cards: Header) -> Bool {
-  pattern = cards.text("BAYERPAT") else return false
-  pattern.size >= 4 and pattern.bytes.all(letter => "RGBCMY".has(letter))
+  ["BAYERPAT", "COLORTYP"].any(keyword => {
+    pattern = (cards.text(keyword) else return false).upper_ascii()
+    pattern == "VALID" or (pattern.size >= 4 and pattern.bytes.all(letter => "RGBCMY".has(letter)))
+  })
 }
 
 fn encoding_of(cards: Header) -> Encoding {
