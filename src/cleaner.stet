@@ -27,12 +27,12 @@ pub fn StarWidth.fwhm(self) -> Fwhm {
   }
 }
 
-// A width that was given is the one that's used.
+// The width that's used is the one that was given, or else the one that was measured.
 pub spec fn StarWidth.follows(self, setting: Fwhm?) -> Bool {
   if setting is some(fwhm) {
-    self is :given(used) and identical(used, fwhm)
+    self is :given(_) and identical(@fwhm(), fwhm)
   } else {
-    self is :measured(_)
+    self is :measured(found) and identical(@fwhm(), found.fwhm)
   }
 }
 

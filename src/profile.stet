@@ -57,6 +57,11 @@ pub fn is_dim(image: Image, spot: Spot, axis: Axis, offset: Int) -> Bool {
   level_at(image, spot, axis, offset) < 0.5 * (spot.level + spot.floor)
 }
 
+// This is written out again, so that a change to `is_dim` can't loosen the claims unnoticed.
+spec fn is_below_half(image: Image, spot: Spot, axis: Axis, offset: Int) -> Bool {
+  level_at(image, spot, axis, offset) < 0.5 * (spot.level + spot.floor)
+}
+
 // Whether the nearest dim pixel in this direction is `distance` steps away.
 pub spec fn is_edge(
   image: Image,
@@ -66,8 +71,8 @@ pub spec fn is_edge(
   distance: Size,
 ) -> Bool {
   distance > 0
-    and is_dim(image, spot, axis, direction * distance)
-    and every nearer in 1..distance { not is_dim(image, spot, axis, direction * nearer) }
+    and is_below_half(image, spot, axis, direction * distance)
+    and every nearer in 1..distance { not is_below_half(image, spot, axis, direction * nearer) }
 }
 
 spec fn Edge.is_of(self, image: Image, spot: Spot, axis: Axis, direction: Direction) -> Bool {
@@ -97,7 +102,9 @@ fn find_edge(image: Image, spot: Spot, axis: Axis, direction: Direction, reach: 
   }
 
   for distance in 1..reach + 1 {
-    invariant every nearer in 1..distance { not is_dim(image, spot, axis, direction * nearer) }
+    invariant every nearer in 1..distance {
+      not is_below_half(image, spot, axis, direction * nearer)
+    }
 
     offset = direction * distance
     if is_dim(image, spot, axis, offset) {
