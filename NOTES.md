@@ -5,6 +5,13 @@
   the program takes it for the hit's, though rule 3 would keep it. One is a spot that only fringes a
   far brighter hit, as leaked charge does. The other is a round spot three pixels across on a track
   that's two thick and just as bright, since a slanting track bulges like that. Real stars are kept.
+- **Should a track be removed where something could hide the rest of a star?** A track that runs
+  right along the frame's outermost pixels, a blank line or a dead column stays, though rule 7 would
+  remove it. So does one that's fainter than the sky and close to padding or a dead band. Removing
+  them would put stars and meteors there at risk, so rule 3 wins for now.
+- **Should a raw color mosaic be recognized from its pixels?** Only its header is asked, so one that
+  isn't labeled is cleaned. Looking for the pattern could refuse a monochrome camera whose odd and
+  even columns differ.
 
 ## Rules that must always hold
 1. Only masked pixels change. Every other byte of my file comes back as it was.
@@ -24,9 +31,10 @@
 - Hot pixels, hot columns and thin blooming spikes are too sharp to be stars, so they count as hits.
 - Where rules 3 and 7 clash, rule 3 wins: a track's pixel stays if it fills out the rim of a
   hard-edged spot, or if crossing tracks make such a spot.
-- A lone dark line between two bright ones may be taken for a dead column, and then both are kept.
+- A lone dark line between two bright ones is taken for a dead column, and both are kept, unless
+  they're one pixel thick, over three long and end sharply. Then they're two tracks.
 - The stars' width is the median of at least three unsaturated stars, along their narrower axis. A
-  mark of nine tenths of that width counts as being as wide as they are.
+  trail counts as one star at most. A mark of nine tenths of that width is as wide as they are.
 - If the measured stars could be hits whose charge has spread, they're kept, and the report suggests
   another `--fwhm`.
 - A pixel is blank if it's NaN, equals BLANK, or is beyond a 32-bit float's range. Blank pixels are

@@ -16,7 +16,7 @@ That creates the folder `results`, with:
 ```
 Image:      600 x 600 pixels, 0 blank
 Sky:        270, with a noise of 17.1
-Star FWHM:  2.88 pixels, from 156 stars
+Star FWHM:  2.87 pixels, from 143 stars
 Threshold:  5 sigma
 Masked:     1663 pixels in 247 hits
 
@@ -32,7 +32,7 @@ Target comet=300,280,40: 33 pixels in 6 hits
 | Option | |
 |-|-|
 | `--target NAME=X,Y,RADIUS` | Marks a circle whose hits you want listed, and can be repeated. The center of the file's first pixel is 1,1, as in DS9. |
-| `--fwhm PIXELS` | Gives the stars' width, from 1.2 to 100, in place of measuring it. A lower one removes less. |
+| `--fwhm PIXELS` | Gives the stars' width, from 1.2 to 100, in place of measuring it. A lower one removes less, and one that's far too high can remove stars. |
 | `--sigma N` | Sets how far above the noise a hit has to be. It's 5 by default. |
 
 The exposure has to be a monochrome FITS image that hasn't been stretched, sharpened or resampled.
@@ -65,10 +65,21 @@ to find: 97% at 4 pixels, and half at 2. It hasn't been tried on a real camera's
   is a band that's over four times the noise below the sky. A band that reads the same as the sky can
   cost a star that it cuts.
 - **A weak column can cost a star too.** One with 30% of the normal response cost stars up to 16% of
-  their light, and up to 28% in a second trial. Making the column blank avoids that.
+  their light, and up to 28% in a second trial. In a third, on stars 3 and 5 pixels wide, the masked
+  pixels held up to half of it. A single weak pixel can cost a wide star a few pixels too, and a dead
+  column can cost a hard-edged spot some of its rim. Making the column or the pixel blank avoids that.
+- **A track can be missed if it runs right along** the frame's outermost pixels, a blank line or a dead
+  column, which could hide the rest of a star. So can a track that's fainter than the sky, within
+  about a star's width of padding or a dead band.
+- **With one line of sky** between a track and such an edge, a blank line or another track, it's found
+  if both of its ends are sharp and it's up to 100 pixels long. It has to be about 25 times the noise
+  for stars of 3 pixels, and 100 times for stars of 2.
 - **Too few stars:** if fewer than three can be measured, it refuses the exposure and asks for
   `--fwhm`, since a wrong guess could remove the event itself.
-- **Color** exposures are refused, both RGB cubes and raw Bayer mosaics.
+- **Saturated stars** aren't measured, but a flat top of only a few pixels can go unnoticed. If most
+  stars are like that, the width can come out up to 1.8 times too high.
+- **Color** exposures are refused, both RGB cubes and raw Bayer mosaics. A mosaic is only known by
+  BAYERPAT or COLORTYP in its header. One with neither is cleaned, and its stars may be damaged.
 
 ## What's proved
 These hold for any run that gets as far as saving. They're about the bytes that it hands over to be
@@ -89,7 +100,7 @@ saved, which all come from one cleaning of the file that you named.
   narrow. A blank pixel is never masked, and nor is a corner of the frame.
 - The width that it's judged by is the one in the report, which is your `--fwhm` if you gave one.
 - **That a real star is never steep is only tested,** as is measuring the stars, the background and
-  the noise. No proof says that any hit is found.
+  the noise, and looking up a pixel's neighbors. No proof says that any hit is found.
 - After its header, `mask.fits` has just that mask, and padding. The header's text is only tested.
 
 **The report**
@@ -115,6 +126,9 @@ saved, which all come from one cleaning of the file that you named.
 - A thin track is masked wherever it's on bare sky and clear of a star that it touches, in any
   direction and however bright the star. That's tested on stars from 2.5 to 5 pixels wide.
 - In every sample format, the three saved files agree with a script that shares none of the code.
+- So is one that runs a line of sky away from the frame's edge, a blank line or another track.
+- Neither a meteor's trail nor well-saturated stars set the stars' width, and a dark border doesn't
+  lower the noise that's expected on a bright object.
 - The vector filters agree with plain versions.
 - Damaged headers and extreme pixel values don't crash it. Indexes and sums that the compiler can't
   prove safe are checked at run time.
