@@ -44,10 +44,6 @@ pub fn find_mask(judge: Judge, threshold: Threshold) -> List<Bool> {
 
   var is_judged = copy mask
   while pending.pop() is some(pixel) {
-    invariant every index in pending {
-      mask.get(index) == true and judge.is_narrow_and_steep(index)
-    }
-
     for neighbor in judge.image.shape.ring(pixel, 1) {
       invariant has_only_sharp_marks(judge, mask) and mask.get(pixel) == true
       invariant every index in pending {

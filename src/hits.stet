@@ -85,10 +85,6 @@ pub fn group(shape: Shape, mask: [Bool]) -> List<Hit> {
       times_listed(hits, pixel) + Int(remaining[pixel]) == Int(mask[pixel])
     }
 
-    invariant every hit in hits {
-      every pixel in hit.pixels { pixel < mask.size }
-    }
-
     invariant every hit in hits { is_joined(shape, hit.pixels) and is_whole(shape, mask, hit) }
 
     // This is why a masked neighbor of the next hit can't already be in an earlier one.
@@ -130,6 +126,7 @@ proof fn takes_whole_hit(shape: Shape, mask: [Bool], before: [Bool], after: [Boo
 
   claim is_whole(shape, mask, hit) and is_apart(shape, mask, after)
 
+  // Touching goes both ways, so a pixel that was taken earlier can't touch this hit.
   prove every pixel in hit.pixels {
     every other in 0..mask.size {
       are_touching(shape, pixel, other) == are_touching(shape, other, pixel)
