@@ -24,10 +24,11 @@
    touches a star.
 
 ## Other rules
-- A pixel is on a target if any part of its square is in the circle or on its rim. A target's numbers
-  are rounded to a millionth of a pixel, and can't be negative.
+- A pixel is on a target if any part of its square is in the circle or on its rim. A target's
+  numbers are rounded to a millionth of a pixel, and can't be negative.
 - Hits on a target are cleaned like any others. A target that covers no pixel is refused.
-- Masked pixels that share a side or a corner are one hit. Its listed position is its brightest pixel.
+- Masked pixels that share a side or a corner are one hit. Its listed position is its brightest
+  pixel.
 - Hot pixels, hot columns and thin blooming spikes are too sharp to be stars, so they count as hits.
 - Where rules 3 and 7 clash, rule 3 wins: a track's pixel stays if it fills out the rim of a
   hard-edged spot, or if crossing tracks make such a spot.

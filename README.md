@@ -57,23 +57,24 @@ and about half at 1.2. Don't use it on sharper stars than that. Charge that has 
 to find: 97% at 4 pixels, and half at 2. It hasn't been tried on a real camera's files.
 
 ## Limits
-- **Hard-edged spots** are measured by counting whole pixels across the middle, along the row and the
-  column. If the middle is between two, both count. A spot that's as wide as the stars by that count
-  is kept, though pixels that stick out of its rim may go. A disk of just the stars' width can light
-  too few, depending on where it lies, and is then removed.
+- **Hard-edged spots** are measured by counting whole pixels across the middle, along the row and
+  the column. If the middle is between two, both count. A spot that's as wide as the stars by that
+  count is kept, though pixels that stick out of its rim may go. A disk of just the stars' width can
+  light too few, depending on where it lies, and is then removed.
 - **Dead columns** can't be marked, except by making them blank. One is recognized by itself, and so
-  is a band that's over four times the noise below the sky. A band that reads the same as the sky can
-  cost a star that it cuts.
+  is a band that's over four times the noise below the sky. A band that reads the same as the sky
+  can cost a star that it cuts.
 - **A weak column can cost a star too.** One with 30% of the normal response cost stars up to 16% of
   their light, and up to 28% in a second trial. In a third, on stars 3 and 5 pixels wide, the masked
-  pixels held up to half of it. A single weak pixel can cost a wide star a few pixels too, and a dead
-  column can cost a hard-edged spot some of its rim. Making the column or the pixel blank avoids that.
-- **A track can be missed if it runs right along** the frame's outermost pixels, a blank line or a dead
-  column, which could hide the rest of a star. So can a track that's fainter than the sky, within
-  about a star's width of padding or a dead band.
-- **With one line of sky** between a track and such an edge, a blank line or another track, it's found
-  if both of its ends are sharp and it's up to 100 pixels long. It has to be about 25 times the noise
-  for stars of 3 pixels, and 100 times for stars of 2.
+  pixels held up to half of it. A single weak pixel can cost a wide star a few pixels too, and a
+  dead column can cost a hard-edged spot some of its rim. Making the column or the pixel blank
+  avoids that.
+- **A track can be missed if it runs right along** the frame's outermost pixels, a blank line or a
+  dead column, which could hide the rest of a star. So can a track that's fainter than the sky,
+  within about a star's width of padding or a dead band.
+- **With one line of sky** between a track and such an edge, a blank line or another track, it's
+  found if both of its ends are sharp and it's up to 100 pixels long. It has to be about 25 times
+  the noise for stars of 3 pixels, and 100 times for stars of 2.
 - **Too few stars:** if fewer than three can be measured, it refuses the exposure and asks for
   `--fwhm`, since a wrong guess could remove the event itself.
 - **Saturated stars** aren't measured, but a flat top of only a few pixels can go unnoticed. If most
@@ -125,8 +126,8 @@ saved, which all come from one cleaning of the file that you named.
 - Hits are found and traced, and are filled to within the noise.
 - A thin track is masked wherever it's on bare sky and clear of a star that it touches, in any
   direction and however bright the star. That's tested on stars from 2.5 to 5 pixels wide.
-- In every sample format, the three saved files agree with a script that shares none of the code.
 - So is one that runs a line of sky away from the frame's edge, a blank line or another track.
+- In every sample format, the three saved files agree with a script that shares none of the code.
 - Neither a meteor's trail nor well-saturated stars set the stars' width, and a dark border doesn't
   lower the noise that's expected on a bright object.
 - The vector filters agree with plain versions.
