@@ -61,20 +61,17 @@ fn Judge.is_track_beside(
   // Saturated stars and hard-edged spots can end so too. But their pieces widen toward the middle,
   // or are short or thick.
   middle = spot.stepped(line, run.middle()[0])
-  [beyond, further] = arrays.map([1, 2], steps => {
-    across = offset + steps * offset.sign()
-    is_lit_at(@image, middle, across * axis.dx, across * axis.dy)
-  })
-
-  [-cut.before.distance, cut.after.distance].all(edge => profile.is_dim(@image, middle, axis, edge))
+  (edge, dx, dy) = (middle.stepped(axis, offset), offset.sign() * axis.dx, offset.sign() * axis.dy)
+  (beyond, further) = (is_lit_at(@image, edge, dx, dy), is_lit_at(@image, edge, 2 * dx, 2 * dy))
+  [-cut.before.distance, cut.after.distance].all(side => profile.is_dim(@image, middle, axis, side))
     and (not beyond or (run.width() > 3 and cut.width() == 1 and not further))
 }
 
 // Whether the light drops to the sky at `end`, more abruptly than focused light can.
 fn Judge.is_blunt(self, spot: Spot, line: Axis, end: Int, noise: F32) -> Bool {
-  [outer, last, inner] = arrays.map([0, 1, 2], steps => {
-    profile.height_at(@image, spot, line, end - steps * end.sign())
-  })
+  outer = profile.height_at(@image, spot, line, end)
+  last = profile.height_at(@image, spot, line, end - end.sign())
+  inner = profile.height_at(@image, spot, line, end - 2 * end.sign())
 
   // Wide stars fall so slowly that noise could beat their limit, so the end has to be hard too.
   share = min(profile.falloff(sharpest_star_share * @fwhm, 2), hard_edge_share)
@@ -102,8 +99,8 @@ fn Judge.lacks_light(self, edge: Spot, axis: Axis, side: Int, negligible: F32, n
 
 // The median of the three pixels on each side of an unlit line, which would darken a 3x3 median.
 fn Judge.median_beside(self, edge: Spot, axis: Axis) -> F32 {
-  var levels = arrays.map([(-1, -1), (-1, 0), (-1, 1), (1, -1), (1, 0), (1, 1)], ((side, step)) => {
-    profile.level_at(@image, edge.stepped(axis, side), axis.other(), step)
+  var levels = [-1, 1].flat_map(side => {
+    [-1, 0, 1].map(step => profile.level_at(@image, edge.stepped(axis, side), axis.other(), step))
   })
 
   ranks.median(edit levels)

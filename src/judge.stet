@@ -2,7 +2,6 @@
 // noise, every test here compares ratios of light, so brightness alone never condemns a pixel.
 part dead_columns, wide_spots
 
-import arrays
 import ./image { Image, blank }
 import ./noise { Noise }
 import ./profile { Axis, Profile, Spot }
