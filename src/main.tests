@@ -5,7 +5,10 @@ import server/scenarios {
   write_file,
 }
 import ./image { Image, Shape }
-import ./scenes { Star, add, add_block, add_star, camera_file, empty_sky, expose, struck_field }
+import ./profile { Axis }
+import ./scenes {
+  Star, add, add_block, add_star, camera_file, empty_sky, expose, struck_field, weaken,
+}
 
 // A small frame with no stars, and a hit at FITS position (4, 6).
 fn starless() -> List<u8> {
@@ -221,4 +224,49 @@ test "a disk is kept while a track on a nova is reported" with scenarios {
   expect_cleaning(scene, "-t nova=24,24,6 -t disk=10,38,5 --fwhm 3", ending, (edit image) => {
     add_block(edit image, 26, 23, 4, 1, 24.0)
   })
+}
+
+// A sky of 43 to 45 over a bias of 32. The weak lines start at the 24th, as FITS counts.
+fn weak_frame(novas: [Star], axis: Axis = :column, count: Int = 1, share: F64 = 0.3) -> Image {
+  var image = Image.filled(Shape { width: 48, height: 48 }, 44.0), rng = random.new(1)
+  for nova in novas { add_star(edit image, nova) }
+  for line in 23..23 + count { weaken(edit image, axis, line, share, bias: 32.0) }
+  for edit pixel in image.pixels { pixel = pixel.round() + F32(rng.below(3) - 1) }
+  image
+}
+
+test "a nova that a weak column, row or band cuts has no hits" with scenarios {
+  (x, y, fwhm, axis, count, share) = each(
+    (23.0, 23.0, 4.0, Axis.column, 1, 0.3),
+    (23.0, 23.5, 3.0, Axis.row, 1, 0.3),
+    (23.5, 23.0, 3.0, Axis.column, 2, 0.1),
+    (24.0, 23.0, 5.0, Axis.column, 1, 0.3),
+  )
+
+  scene = weak_frame([Star { x, y, peak: 80.0, fwhm }], axis, count, share)
+  ending = "0 pixels in 0 hits\n\nTarget nova=24,24,6: no hits found\n"
+  expect_cleaning(scene, "-t nova=24,24,6 --fwhm {fwhm}", ending, (edit _image) => {})
+}
+
+// One runs up to the weak column, and the other runs parallel to it.
+fn add_two_tracks(edit image: Image) {
+  add_block(edit image, 18, 8, 5, 1, 40.0)
+  add_block(edit image, 27, 35, 1, 6, 40.0)
+}
+
+const three_on_sky = """
+  Target sky=24,9,3: 3 pixels in 1 hit
+    hit 1: 3 pixels on the target, of 5 in all
+
+  """
+
+test "tracks are reported while a nova on a weak column is kept" with scenarios {
+  scene = weak_frame([Star { x: 23.3, y: 23.0, peak: 80.0, fwhm: 4.0 }])
+  ending = "11 pixels in 2 hits\n\nTarget nova=24,24,6: no hits found\n\n{three_on_sky}"
+  expect_cleaning(scene, "-t nova=24,24,6 -t sky=24,9,3 --fwhm 4", ending, add_two_tracks)
+}
+
+test "a weak column adds nothing to the report of the tracks near it" with scenarios {
+  ending = "11 pixels in 2 hits\n\n{three_on_sky}"
+  expect_cleaning(weak_frame([]), "-t sky=24,9,3 --fwhm 3", ending, add_two_tracks)
 }

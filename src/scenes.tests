@@ -2,6 +2,7 @@
 import random
 import ./header
 import ./image { Image, Shape, Side }
+import ./profile { Axis }
 
 pub const sky_level: F32 = 100.0  // Its noise is 10.
 
@@ -95,5 +96,13 @@ pub fn add_trail(edit image: Image, star: Star, angle: F64) {
     (x, y) = image.shape.position(index)
     distance = (F64(x) - star.x) * angle.sin() - (F64(y) - star.y) * angle.cos()
     pixel += F32(star.peak * (-4.0 * (distance / star.fwhm).powi(2)).exp2())
+  }
+}
+
+// Makes a row or a column record only a share of its light. With no light, a pixel reads `bias`.
+pub fn weaken(edit image: Image, axis: Axis, line: Int, share: F64, bias: F32 = 0.0) {
+  for index, edit pixel in image.pixels {
+    (x, y) = image.shape.position(index)
+    if x * axis.dy + y * axis.dx == line { pixel = bias + F32(share) * (pixel - bias) }
   }
 }
