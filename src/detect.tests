@@ -1,7 +1,10 @@
 import random
 import ./image { Image, Shape, blank }
 import ./noise
-import ./scenes { Optics, Star, add, add_block, add_star, empty_sky, expose, sky_level, star_field }
+import ./profile { Axis }
+import ./scenes {
+  Optics, Star, add, add_block, add_star, empty_sky, expose, sky_level, star_field, weaken,
+}
 
 fn with_judge<T: Owned>(image: Image, fwhm: F64, use: fn(Judge) -> T) -> T {
   smooth = filters.smoothed(image)
@@ -102,13 +105,16 @@ test "a spot with hard edges is kept if it's as wide as the stars" {
   expect flagged(image, F64(width)) == []
 }
 
-fn sky_with_disk(x: F64, y: F64, diameter: F64, light: F64) -> Image {
-  var image = expose(empty_sky(40, 40), 1, limit: 2.5)
+fn add_disk(edit image: Image, x: F64, y: F64, diameter: F64, light: F64) {
   for index, edit pixel in image.pixels {
-    (dx, dy) = (F64(index % 40) - x, F64(index / 40) - y)
+    (dx, dy) = (F64(index % image.shape.width) - x, F64(index / image.shape.width) - y)
     if 4.0 * (dx * dx + dy * dy) <= diameter * diameter { pixel += F32(light) }
   }
+}
 
+fn sky_with_disk(x: F64, y: F64, diameter: F64, light: F64) -> Image {
+  var image = expose(empty_sky(40, 40), 1, limit: 2.5)
+  add_disk(edit image, x, y, diameter, light)
   image
 }
 
@@ -517,4 +523,99 @@ test "no blank pixel costs a spot as wide as the stars any of its light" (seed: 
     image.pixels[image.shape.index(x, y)] = blank
     expect flagged(image, fwhm) == []
   }
+}
+
+// Up to four weak lines side by side, from line 30 on, with the share of light that each records.
+type WeakBand { axis: Axis, shares: List<F64> }
+
+fn any_band(edit rng: random.Rng, least_share: F64 = 0.0) -> WeakBand {
+  var shares = List<F64>()
+  for _ in 0..=rng.below(4) { shares.push(max(0.9 * rng.float() - 0.1, least_share)) }
+  if rng.chance(0.5) { shares = List.filled(shares.size, shares[0]) }
+  WeakBand { axis: Axis.all[rng.below(2)], shares }
+}
+
+// A sky on which the strongest of the lines is from 6 to 24 times the noise too dark.
+fn WeakBand.any_sky(self, edit rng: random.Rng, length: Int = 64) -> Image {
+  noise = 6.0 * (2.0 * rng.float()).exp2() / (1.0 - @shares.sorted()[@shares.size - 1])
+  (width, height) = @place(64, length)
+  Image.filled(Shape { width, height }, F32(noise * noise))
+}
+
+fn WeakBand.place<T: Copy>(self, across: T, along: T) -> (T, T) {
+  if @axis is :column { (across, along) } else { (along, across) }
+}
+
+fn WeakBand.has(self, x: Int, y: Int) -> Bool { 30 <= @place(x, y).0 < 30 + @shares.size }
+
+// The middle of a spot of this radius that's in the band or touches it.
+fn WeakBand.any_place(self, edit rng: random.Rng, radius: F64, along: Int) -> (F64, F64) {
+  across = 29.5 - radius + (F64(@shares.size) + 2.0 * radius) * rng.float()
+  @place(across, F64(along) + rng.float())
+}
+
+fn WeakBand.dimmed(self, take image: Image) -> Image {
+  for number, share in @shares { weaken(edit image, @axis, 30 + number, share) }
+  image
+}
+
+test "every star along weak lines is kept, whatever they record" (seed: u32, optics: Optics) {
+  var rng = random.new(seed)
+  (band, fwhm) = (any_band(edit rng), 1.2 + 5.0 * rng.float().powi(2))
+  var image = band.any_sky(edit rng, length: 160)
+  for along in 31..160 by 32 {
+    (x, y) = band.any_place(edit rng, fwhm, along)
+    peak = F64(image.pixels[0].sqrt()) * (3.0 + 9.0 * rng.float()).exp2()
+    add_star(edit image, Star { x, y, peak, fwhm, optics })
+  }
+
+  // Half of the time, the first star is where two bands cross.
+  if rng.chance(0.5) {
+    image = WeakBand { ..band, axis: band.axis.other() }.dimmed(image)
+  }
+
+  image = expose(band.dimmed(image), seed, limit: 2.0)
+  expect flagged(image, fwhm) == []
+
+  full_well = 10.0 * image.pixels[0]
+  for edit pixel in image.pixels { pixel = min(pixel, full_well) }
+  expect flagged(image, fwhm) == []
+}
+
+// If the lines record nothing, a tip that sticks out of them is just like a hit.
+test "a hard-edged spot is kept wherever weak lines cut it" (seed: u32) {
+  var rng = random.new(seed)
+  (band, width) = (any_band(edit rng, least_share: 0.05), 2 + rng.below(5))
+  var image = band.any_sky(edit rng)
+  light = 200.0 * F64(image.pixels[0].sqrt()) * (6.0 * rng.float()).exp2()
+  (x, y) = band.any_place(edit rng, 0.5 * F64(width), 30)
+  (left, top) = (nearest_pixel(x) - width / 2, nearest_pixel(y) - width / 2)
+  match rng.below(3) {
+    0 => add_block(edit image, left, top, width, width, light)
+    1 => add_disk(edit image, x.round(), y.round(), F64(width), light)
+    else => add_disk(edit image, x, y, F64(width + 1) + 3.0 * rng.float(), light)
+  }
+
+  expect flagged(expose(band.dimmed(image), seed, limit: 2.0), F64(width)) == []
+}
+
+test "a thin track is masked right up to weak lines, and they aren't" (seed: u32) {
+  var rng = random.new(seed)
+  (band, fwhm) = (any_band(edit rng), 2.5 + 3.0 * rng.float())
+  var image = band.any_sky(edit rng)
+  deviation = image.pixels[0].sqrt()
+  light = 15.0 * F64(deviation) * (6.0 * rng.float().powi(2)).exp2()
+
+  // It comes from either side, at up to 60 degrees from head on, and ends in the band or crosses.
+  (x, y) = band.any_place(edit rng, 0.0, 30)
+  heading = (120.0 * rng.float() - 60.0 + F64(180 * rng.below(2))).to_radians()
+  (dx, dy) = band.place(heading.cos(), heading.sin())
+  track = track_through(x, y, dy.atan2(dx), -14, 14 * rng.below(2))
+  for (column, row) in track { add(edit image, column, row, light) }
+
+  // This noise makes no spikes, which would rightly be masked beside the track.
+  image = band.dimmed(image)
+  for edit pixel in image.pixels { pixel += deviation * F32(2 * rng.below(2) - 1) }
+  expect flagged(image, fwhm).sorted()
+    == track.filter(((column, row)) => not band.has(column, row)).sorted()
 }
