@@ -9,6 +9,7 @@ import ./judge { Judge }
 import ./noise { Noise }
 import ./stars { Fwhm, Stars }
 import ./targets { Target }
+import ./weak_lines { WeakLines }
 
 pub data Settings {
   fwhm: Fwhm? = none,  // If it's none, the stars are measured.
@@ -39,6 +40,7 @@ pub spec fn StarWidth.follows(self, setting: Fwhm?) -> Bool {
 pub type Findings {
   pub readonly exposure: Exposure,  // as it was before cleaning
   pub readonly noise: Noise,
+  pub readonly weak: WeakLines,
   pub readonly star_width: StarWidth,
   pub readonly mask: List<Bool>,
   pub readonly hits: List<Hit>,
@@ -51,8 +53,14 @@ pub type Findings {
 spec fn Findings.spares_stars(self) -> Bool {
   image = @exposure.image
   filters.smoothed(image) returns _
-    and detect.has_only_sharp_marks(
-      Judge { image, smooth: filters.smoothed(image), noise: @noise, fwhm: @star_width.fwhm() },
+    and detect.spares_stars(
+      Judge {
+        image,
+        smooth: filters.smoothed(image),
+        noise: @noise,
+        weak: @weak,
+        fwhm: @star_width.fwhm(),
+      },
       @mask,
     )
 }
@@ -78,6 +86,13 @@ pub fn clean(edit file: [u8], settings: Settings) -> Findings {
   // A blank pixel is never masked.
   claim if succeeds {
     every pixel, level in result.exposure.image.pixels { level < blank or not result.mask[pixel] }
+  }
+
+  // Nor is a pixel of a weak line.
+  claim if succeeds {
+    every pixel, is_masked in result.mask {
+      not (is_masked and result.weak.has_pixel(result.exposure.image.shape, pixel))
+    }
   }
 
   // If no hit is reported, the file comes back exactly as it was.
@@ -107,8 +122,9 @@ fn examine(take exposure: Exposure, settings: Settings) -> Findings {
     none => :measured(stars.measure(image, smooth, sky_noise))
   }
 
-  judge = Judge { image, smooth, noise: sky_noise, fwhm: width.fwhm() }
+  weak = weak_lines.find(image, sky_noise)
+  judge = Judge { image, smooth, noise: sky_noise, weak, fwhm: width.fwhm() }
   mask = detect.find_mask(judge, settings.threshold)
   found = hits.group(image.shape, mask)
-  Findings { exposure, noise: sky_noise, star_width: width, mask, hits: found }
+  Findings { exposure, noise: sky_noise, weak, star_width: width, mask, hits: found }
 }

@@ -66,17 +66,20 @@ test "an image with no room for a 3x3 window is refused" {
 
 const odd_levels: [F32; 8] = [0.0, 1.0, -1.0, 1e-44, 1e30, 3.4e38, -3.4e38, F32.nan()]
 
-test "no pixel values or settings make it panic" (seed: u32, fwhm: Fwhm?) {
-  var rng = random.new(seed)
-  (width, height) = (1 + rng.below(14), 1 + rng.below(14))
-  var file = header.encode([
+fn float_header(width: Int, height: Int) -> List<u8> {
+  header.encode([
     ("SIMPLE", "T"),
     ("BITPIX", "-32"),
     ("NAXIS", "2"),
     ("NAXIS1", "{width}"),
     ("NAXIS2", "{height}"),
   ])
+}
 
+test "no pixel values or settings make it panic" (seed: u32, fwhm: Fwhm?) {
+  var rng = random.new(seed)
+  (width, height) = (1 + rng.below(14), 1 + rng.below(14))
+  var file = float_header(width, height)
   oddness = rng.float().powi(2)
   for _ in 0..width * height {
     level = if rng.chance(oddness) { odd_levels[rng.below(8)] } else { F32(rng.normal()) }
@@ -84,6 +87,21 @@ test "no pixel values or settings make it panic" (seed: u32, fwhm: Fwhm?) {
   }
 
   findings = clean(edit file, Settings { fwhm, threshold: each(1e-9, 5.0) }) catch _ { return }
+  for hit in findings.hits {
+    expect hit.pixels.all(pixel => findings.exposure.image.pixels[pixel].is_finite())
+  }
+}
+
+test "no pixel values make it panic where weak lines cross" (seed: u32, fwhm: Fwhm) {
+  var rng = random.new(seed), file = float_header(32, 24)
+  (column, row) = (rng.below(32), rng.below(24))
+  for index in 0..32 * 24 {
+    sky = if index % 32 == column or index / 32 == row { 30.0 } else { 100.0 }
+    level = if rng.chance(0.02) { odd_levels[rng.below(8)] } else { F32(sky + rng.normal()) }
+    file.put_be32(level.bits())
+  }
+
+  findings = clean(edit file, Settings { ..usual, fwhm })
   for hit in findings.hits {
     expect hit.pixels.all(pixel => findings.exposure.image.pixels[pixel].is_finite())
   }

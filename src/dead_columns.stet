@@ -87,6 +87,8 @@ fn Judge.is_unlit(self, spot: Spot, axis: Axis, offset: Int, noise: F32) -> Bool
 
 // Whether an unlit pixel is far darker than the light that's beyond it and around it.
 fn Judge.lacks_light(self, edge: Spot, axis: Axis, side: Int, negligible: F32, noise: F32) -> Bool {
+  if @weak.has(edge.x, edge.y) { return false }  // The light on a weak line was carried there.
+
   beyond = profile.height_at(@image, edge, axis, side)
   if not beyond > negligible { return false }
 

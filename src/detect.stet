@@ -1,5 +1,6 @@
 // Finds the pixels that particles have hit.
 import parallel
+import ./bridges
 import ./filters
 import ./judge { Judge }
 
@@ -27,10 +28,35 @@ spec fn is_at_narrow_mark(judge: Judge, mask: [Bool], pixel: Int) -> Bool {
   }
 }
 
-// Returns a mask that's true for each pixel of a hit. A hit is traced from its seeds for as long as
-// it stays narrow. The fine structure isn't asked again, since inside a thick track it's the
-// track's own. A steep neighbor holds leaked charge, so it's masked too, but the trace stops there.
+// The marks are that sharp once any weak lines have been bridged.
+pub spec fn spares_stars(judge: Judge, mask: [Bool]) -> Bool {
+  if judge.weak.is_empty() { return has_only_sharp_marks(judge, mask) }
+  if not bridges.bridged(judge.image, judge.noise, judge.weak) returns _ { return false }
+
+  image = bridges.bridged(judge.image, judge.noise, judge.weak)
+  if not (filters.smoothed(image) returns _ and judge.noise.with_tiles_of(image) returns _) {
+    return false
+  }
+
+  (smooth, noise) = (filters.smoothed(image), judge.noise.with_tiles_of(image))
+  has_only_sharp_marks(Judge { ..judge, image, smooth, noise }, mask)
+}
+
+// Returns a mask that's true for each pixel of a hit.
 pub fn find_mask(judge: Judge, threshold: Threshold) -> List<Bool> {
+  claim spares_stars(judge, result)
+
+  if judge.weak.is_empty() { return trace_hits(judge, threshold) }
+
+  image = bridges.bridged(judge.image, judge.noise, judge.weak)
+  (smooth, noise) = (filters.smoothed(image), judge.noise.with_tiles_of(image))
+  trace_hits(Judge { ..judge, image, smooth, noise }, threshold)
+}
+
+// A hit is traced from its seeds for as long as it stays narrow. The fine structure isn't asked
+// again, since inside a thick track it's the track's own. A steep neighbor holds leaked charge, so
+// it's masked too, but the trace stops there.
+fn trace_hits(judge: Judge, threshold: Threshold) -> List<Bool> {
   claim has_only_sharp_marks(judge, result)
 
   var pending = find_seeds(judge, threshold)

@@ -5,11 +5,13 @@ import ./profile { Axis }
 import ./scenes {
   Optics, Star, add, add_block, add_star, empty_sky, expose, sky_level, star_field, weaken,
 }
+import ./weak_lines
 
 fn with_judge<T: Owned>(image: Image, fwhm: F64, use: fn(Judge) -> T) -> T {
   smooth = filters.smoothed(image)
   measured = noise.measure(image, smooth, 1.0) else panic("the image has known pixels")
-  use(Judge { image, smooth, noise: measured, fwhm: F32(fwhm) })
+  weak = weak_lines.find(image, measured)
+  use(Judge { image, smooth, noise: measured, weak, fwhm: F32(fwhm) })
 }
 
 fn positions_where(image: Image, holds: fn(Size) -> Bool) -> List<(Size, Size)> {
@@ -71,7 +73,8 @@ test "the claims don't permit any pixel of a star to be masked" {
   add_star(edit image, Star { x, y, peak: each(300.0, 1e6), fwhm, optics: each(Optics.all) })
   smooth = filters.smoothed(image)
   measured = noise.measure(image, smooth, 1.0) else panic("the image has known pixels")
-  judge = Judge { image, smooth, noise: measured, fwhm: F32(fwhm) }
+  weak = weak_lines.find(image, measured)
+  judge = Judge { image, smooth, noise: measured, weak, fwhm: F32(fwhm) }
   claim every pixel in 0..image.pixels.size { not judge.is_steep(pixel) }
 }
 
@@ -618,4 +621,26 @@ test "a thin track is masked right up to weak lines, and they aren't" (seed: u32
   for edit pixel in image.pixels { pixel += deviation * F32(2 * rng.below(2) - 1) }
   expect flagged(image, fwhm).sorted()
     == track.filter(((column, row)) => not band.has(column, row)).sorted()
+}
+
+test "a track is masked on both sides of a weak band that it crosses at a slant" {
+  var scene = Image.filled(Shape { width: 64, height: 64 }, 1000.0)
+  for x in 30..33 { weaken(edit scene, :column, x, 0.7) }
+  track = track_through(30.0, 30.0, each(30.0, 45.0, 53.0).to_radians(), -9, 9)
+  var image = expose(scene, 1, limit: 1.0)
+  for (x, y) in track { add(edit image, x, y, 5000.0) }
+  expect flagged(image, 3.0) == track.filter(((x, _)) => not 30 <= x < 33)
+}
+
+test "a track is found among weak bands, though they pass for noise in its tile" {
+  var scene = Image.filled(Shape { width: 192, height: 64 }, 10_000.0)
+  for x in [10, 11, 12, 30, 31, 32, 50, 51, 52] { weaken(edit scene, :column, x, 0.1) }
+  expect_exact_mask(scene, 3.0, (edit image) => add_block(edit image, 25, 20, 5, 1, 2000.0))
+}
+
+test "tracing doesn't spread from a track into a star on a weak column" {
+  var scene = empty_sky(64, 64)
+  add_star(edit scene, Star { x: 32.0, y: 32.0, peak: 3000.0, fwhm: 4.0 })
+  weaken(edit scene, :column, each(31, 32, 33), 0.3)
+  expect_exact_mask(scene, 4.0, (edit image) => add_block(edit image, 36, 32, 8, 1, 3000.0))
 }

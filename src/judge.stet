@@ -7,6 +7,7 @@ import ./noise { Noise }
 import ./profile { Axis, Profile, Spot }
 import ./ranks
 import ./stars { Fwhm }
+import ./weak_lines { WeakLines }
 
 // A hit has to be sharper than a star of this share of the measured width, since focus varies
 // across a frame and real stars have sharper cores than Gaussians.
@@ -27,7 +28,13 @@ pub table Evidence | margin: F32 {
   to_continue      | 0.5
 }
 
-pub data Judge { image: read Image, smooth: read Image, noise: read Noise, fwhm: Fwhm }
+pub data Judge {
+  image: read Image,
+  smooth: read Image,
+  noise: read Noise,
+  weak: read WeakLines,
+  fwhm: Fwhm,
+}
 
 // A spot of this many pixels across counts as being as wide as the stars.
 pub fn Judge.star_width(self) -> Size {
@@ -76,10 +83,11 @@ spec fn Judge.is_steep_within(self, index: Size, limit: Size) -> Bool {
       or @is_steep_along(@spot_at(index), :column, limit))
 }
 
-// Along its row or its column, the light falls away faster than a star's can.
+// The pixel is sound, and along its row or its column, its light falls away faster than a star's.
 pub spec fn Judge.is_steep(self, index: Size) -> Bool {
   index < @image.pixels.size
     and @image.pixels[index] < blank
+    and not @weak.has_pixel(@image.shape, index)
     and @is_steep_within(index, 2 * @reach())
 }
 
@@ -100,7 +108,7 @@ pub proof fn corners_are_never_steep(judge: Judge, index: Size) {
 }
 
 pub type Verdict =
-  | focused  // The telescope could have made it, or it's in a spot as wide as the stars.
+  | focused  // The telescope could have made it, or it's in a wide spot or on a weak line.
   | steep    // It falls away too fast on both sides, but its mark is as wide as a star.
   | narrow   // It's steep, and its mark is narrower than the stars.
 
@@ -116,6 +124,8 @@ pub fn Judge.is_seed(self, index: Size, sharpness: F32) -> Bool {
 pub fn Judge.verdict(self, index: Size, evidence: Evidence) -> Verdict {
   claim if result is not :focused { @is_steep(index) }
   claim if result is :narrow { @is_narrow_and_steep(index) }
+
+  if @weak.has_pixel(@image.shape, index) { return :focused }
 
   spot = @spot_at(index)
   var verdict = Verdict.focused

@@ -49,6 +49,12 @@ pub fn Noise.at(self, x: Int, y: Int, level: F32) -> F32 {
   @tile_at(x, y).noise(level, @photon_variance)
 }
 
+// Faulty lines pass for noise in the tiles that they cross. This is what `at` gives, but no more
+// than a typical tile would have at that level.
+pub fn Noise.usual_at(self, x: Int, y: Int, level: F32) -> F32 {
+  min(@at(x, y, level), @typical.noise(level, @photon_variance))
+}
+
 // Does what `at` does, for a whole row.
 pub fn Noise.of_row(self, y: Int, levels: [F32], edit out: [F32]) {
   for start in 0..levels.size by tile_side {
@@ -67,18 +73,10 @@ simd fn noise_in_tile(tile: Tile, photon_variance: F64, levels: [F32], edit out:
 // four known neighbors.
 pub fn measure(image: Image, smooth: Image, step: F32) -> Noise? {
   tiles_per_row = image.shape.width.ceil_div(tile_side)
-  readings = parallel.filled_by(tiles_per_row * image.shape.height.ceil_div(tile_side), tile => {
-    read_tile(image, tile % tiles_per_row * tile_side, tile / tiles_per_row * tile_side)
-  })
-
+  readings = read_tiles(image, tiles_per_row)
   known = readings.filter_map(reading => reading)
   typical = try typical_tile(known, step)
-
-  // A tile that seems quieter than most is usually so by chance, or is partly padding.
-  tiles = readings.map(reading => {
-    own = reading?.tile else typical
-    Tile { sky: own.sky, deviation: max(own.deviation, typical.deviation) }
-  })
+  tiles = tiles_from(readings, typical)
 
   is_sky_clipped = 2 * known.count(reading => reading.is_clipped) > known.size
   var noise = Noise { tiles, tiles_per_row, photon_variance: 0.0, typical, is_sky_clipped }
@@ -86,7 +84,26 @@ pub fn measure(image: Image, smooth: Image, step: F32) -> Noise? {
   noise
 }
 
+// Reads the tiles again, from a copy of the image that doesn't show its faulty lines.
+pub fn Noise.with_tiles_of(self, image: Image) -> Noise {
+  Noise { ..self, tiles: tiles_from(read_tiles(image, @tiles_per_row), @typical) }
+}
+
 type Reading { tile: Tile, is_clipped: Bool }
+
+fn read_tiles(image: Image, tiles_per_row: Size) -> List<Reading?> {
+  parallel.filled_by(tiles_per_row * image.shape.height.ceil_div(tile_side), tile => {
+    read_tile(image, tile % tiles_per_row * tile_side, tile / tiles_per_row * tile_side)
+  })
+}
+
+// A tile that seems quieter than most is usually so by chance, or is partly padding.
+fn tiles_from(readings: [Reading?], typical: Tile) -> List<Tile> {
+  readings.map(reading => {
+    own = reading?.tile else typical
+    Tile { sky: own.sky, deviation: max(own.deviation, typical.deviation) }
+  })
+}
 
 // A pixel, and how far it is from the mean of its four neighbors.
 type Sample { level: F32, jump: F32 }

@@ -115,6 +115,29 @@ def check_full_frame(pixels):
     assert abs(large / 13**2 / small - 1) < 0.02
 
 
+def check_weak_lines(pixels, charge):
+    """Weak lines through the comet and the meteor cost no light and hide no hits beside them."""
+    def is_weak(index):
+        return index % SIDE in (299, 300) or index // SIDE == 490
+
+    dimmed = [round(0.3 * pixel) if is_weak(index) else pixel for index, pixel in enumerate(pixels)]
+    write_fits("weak.fits", dimmed, copies=13)
+    run("weak.fits", "weak")
+
+    def first_tile(out):
+        mask = Path(out, "mask.fits").read_bytes()[2880:]
+        return {at for at in range(SIDE * SIDE) if mask[at // SIDE * 13 * SIDE + at % SIDE]}
+
+    masked, usual = first_tile("weak"), first_tile("large")
+    missed = {index for index in (usual - masked) & charge.keys() if not is_weak(index)}
+    extra = masked - usual - charge.keys()
+    print(f"with weak lines, {len(missed)} more pixels missed, and {len(extra)} more masked")
+    assert not any(is_weak(index) for index in masked)
+
+    # The lines shift the measured noise and width a little, which tips a few doubtful pixels.
+    assert len(missed) + len(extra) < 0.005 * len(usual)
+
+
 def main():
     rng = random.Random(1)
     light, charge = sky(rng), particle_charge(rng)
@@ -126,6 +149,7 @@ def main():
     if sys.argv[1:] != ["--demo"]:
         check_field(light, charge)
         check_full_frame(pixels)
+        check_weak_lines(pixels, charge)
 
 
 main()
