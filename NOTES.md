@@ -1,27 +1,20 @@
 # Notes
 
 ## Open questions
-- **Is a tiny hard-edged spot on a track part of the hit?** In two cases the pixels can't tell, and
-  the program takes it for the hit's, though rule 3 would keep it. One is a spot that only fringes a
-  far brighter hit, as leaked charge does. The other is a round spot three pixels across on a track
-  that's two thick and just as bright, since a slanting track bulges like that. Real stars are kept.
-- **Should a track be removed where something could hide the rest of a star?** A track that runs
-  right along the frame's outermost pixels, a blank line or a dead column stays, though rule 7 would
-  remove it. So does one that's fainter than the sky and close to padding or a dead band. Removing
-  them would put stars and meteors there at risk, so rule 3 wins for now.
-- **Should a raw color mosaic be recognized from its pixels?** Only its header is asked, so one that
-  isn't labeled is cleaned. Looking for the pattern could refuse a monochrome camera whose odd and
-  even columns differ.
+- **Should a hit's pixel be masked where it lies on a weak line?** The ticket says that the line
+  isn't masked or filled, so that pixel stays and isn't in a target's count, and a track that crosses
+  the line is two hits. A fill from sound neighbors would be too bright after the flat field.
 
 ## Rules that must always hold
 1. Only masked pixels change. Every other byte of my file comes back as it was.
 2. A flagged pixel is never used to fill another.
-3. A spot as wide as my stars is never removed, however bright it is, even if a track touches it.
+3. A spot as wide as my stars is never removed, however bright it is, even if a track touches it,
+   or it's cut by a weak column or row that shows on the sky.
 4. Every hit that touches one of my targets is in the report, with its exact number of pixels there.
 5. The mask and the report agree: each masked pixel belongs to exactly one reported hit.
 6. My exposure and my earlier results are never overwritten, and I never get half a set of results.
 7. A thin track that's well above the noise where it lies on bare sky is found there, even if it
-   touches a star.
+   touches a star or runs up to a weak line.
 
 ## Other rules
 - A pixel is on a target if any part of its square is in the circle or on its rim. A target's
@@ -32,6 +25,9 @@
 - Hot pixels, hot columns and thin blooming spikes are too sharp to be stars, so they count as hits.
 - Where rules 3 and 7 clash, rule 3 wins: a track's pixel stays if it fills out the rim of a
   hard-edged spot, or if crossing tracks make such a spot.
+- A line is weak if any stretch of 64 pixels shows it. It's then weak all along, except where three
+  stretches on end are under twice the noise below the sky. The middle one is cleaned as usual.
+- A dead column that shows on the sky is a weak one that records nothing.
 - A lone dark line between two bright ones is taken for a dead column, and both are kept, unless
   they're one pixel thick, over three long and end sharply. Then they're two tracks.
 - The stars' width is the median of at least three unsaturated stars, along their narrower axis. A

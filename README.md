@@ -37,7 +37,8 @@ Target comet=300,280,40: 33 pixels in 6 hits
 
 The exposure has to be a monochrome FITS image that hasn't been stretched, sharpened or resampled.
 The exit code is 1 if it can't be read or cleaned, 2 for a wrong argument, and 3 if the folder can't
-be created. A 61-megapixel frame takes just over a second on four cores, and 700 MB.
+be created. A 61-megapixel frame takes about a second and a half on four cores, and 700 MB. With a
+few weak lines, it takes two seconds and 1.2 GB.
 
 ## How it decides
 Vector filters work out each pixel's sharpness and its 3x3 median. A hit starts at a pixel that
@@ -45,6 +46,11 @@ stands out from both the noise and the fine structure around it, whose mark is n
 stars, and whose light falls away on both sides faster than a star's can. It's traced through
 neighbors that are as steep. Each of its pixels then takes the median of its nearest clean neighbors.
 A dead column doesn't count as the edge of a mark.
+
+Nor does a weak line. That's a column, a row or a band of up to four that, where it crosses bare sky,
+reads over four times the noise below the sky on both sides. A star that it cuts is kept, whatever
+share of the light it records, and a track is masked right up to it. The line itself isn't masked,
+filled or reported, so your flat field can still put it right.
 
 A track that touches a star is found where it's thin and stands clear of the star's light. The part
 that the star hides may stay, so a track right through one can be two hits. No hit starts on the rim
@@ -61,17 +67,23 @@ to find: 97% at 4 pixels, and half at 2. It hasn't been tried on a real camera's
   the column. If the middle is between two, both count. A spot that's as wide as the stars by that
   count is kept, though pixels that stick out of its rim may go. A disk of just the stars' width can
   light too few, depending on where it lies, and is then removed.
+- **A tiny hard-edged spot on a hit** is part of the hit if it looks just like its leaked charge, or
+  like the bulge of an equally bright track. No telescope makes such a spot.
 - **Dead columns** can't be marked, except by making them blank. One is recognized by itself, and so
   is a band that's over four times the noise below the sky. A band that reads the same as the sky
-  can cost a star that it cuts.
-- **A weak column can cost a star too.** One with 30% of the normal response cost stars up to 16% of
-  their light, and up to 28% in a second trial. In a third, on stars 3 and 5 pixels wide, the masked
-  pixels held up to half of it. A single weak pixel can cost a wide star a few pixels too, and a
-  dead column can cost a hard-edged spot some of its rim. Making the column or the pixel blank
-  avoids that.
-- **A track can be missed if it runs right along** the frame's outermost pixels, a blank line or a
-  dead column, which could hide the rest of a star. So can a track that's fainter than the sky,
-  within about a star's width of padding or a dead band.
+  can cost a star that it cuts. Lines that record next to none of a hard-edged spot can cost it the
+  rim that sticks out of them.
+- **A weak line that doesn't show on the sky can still cost a star,** up to half of its light. That's
+  one that's within four times the noise of the sky, is in a band of over four, is at the frame's
+  edge, or crosses fewer than about ten pixels of bare sky. Weak lines that are packed across the
+  whole frame raise the reported noise, and can hide themselves that way.
+- **So can a single weak pixel.** One with 10% of the normal response cost stars 2.5 pixels wide up
+  to 19% of their light. Making such a pixel or line blank avoids that.
+- **A hit's pixels on a weak line stay,** so a track that crosses one is two hits.
+- **A track may stay where something could hide the rest of a star,** since keeping the star comes
+  first. That's one that runs right along the frame's outermost pixels, a blank line, a weak line or
+  a dead column. It's also one that's fainter than the sky, within about a star's width of padding
+  or a dead band of over four lines.
 - **With one line of sky** between a track and such an edge, a blank line or another track, it's
   found if both of its ends are sharp and it's up to 100 pixels long. It has to be about 25 times
   the noise for stars of 3 pixels, and 100 times for stars of 2.
@@ -79,8 +91,10 @@ to find: 97% at 4 pixels, and half at 2. It hasn't been tried on a real camera's
   `--fwhm`, since a wrong guess could remove the event itself.
 - **Saturated stars** aren't measured, but a flat top of only a few pixels can go unnoticed. If most
   stars are like that, the width can come out up to 1.8 times too high.
+- **Stars on weak lines** measure too narrow. If most of yours are on them, give `--fwhm`.
 - **Color** exposures are refused, both RGB cubes and raw Bayer mosaics. A mosaic is only known by
-  BAYERPAT or COLORTYP in its header. One with neither is cleaned, and its stars may be damaged.
+  BAYERPAT or COLORTYP in its header, and isn't guessed from its pixels. One with neither is
+  cleaned, and its stars may be damaged.
 
 ## What's proved
 These hold for any run that gets as far as saving. They're about the bytes that it hands over to be
@@ -99,6 +113,9 @@ saved, which all come from one cleaning of the file that you named.
   stars' width allows, and it rises above their mean by more than three times the noise.
 - It also has to be narrower than the stars there, or be beside a masked pixel that's both steep and
   narrow. A blank pixel is never masked, and nor is a corner of the frame.
+- No pixel that was found to be on a weak line is masked. If there are any, the two rules above hold
+  for a copy of the image that differs only in those pixels, and for that copy's noise. Finding the
+  lines, and what the copy has in their place, are only tested.
 - The width that it's judged by is the one in the report, which is your `--fwhm` if you gave one.
 - **That a real star is never steep is only tested,** as is measuring the stars, the background and
   the noise, and looking up a pixel's neighbors. No proof says that any hit is found.
@@ -121,12 +138,13 @@ saved, which all come from one cleaning of the file that you named.
 - Stars of any brightness are kept, saturated or not, and so are meteors, comets and asteroids.
 - So are stars that dead columns cut, and hard-edged spots as wide as the stars, within the limits
   above.
-- Stars and such spots are kept when a track touches or crosses them. NOTES.md has an open question
-  on the very smallest spots.
+- Stars and such spots are kept when a track touches or crosses them, or weak lines cut them, within
+  the same limits.
 - Hits are found and traced, and are filled to within the noise.
 - A thin track is masked wherever it's on bare sky and clear of a star that it touches, in any
   direction and however bright the star. That's tested on stars from 2.5 to 5 pixels wide.
-- So is one that runs a line of sky away from the frame's edge, a blank line or another track.
+- So is one that runs a line of sky away from the frame's edge, a blank line or another track, and
+  one that runs up to a weak line, at up to 60 degrees from head on.
 - In every sample format, the three saved files agree with a script that shares none of the code.
 - Neither a meteor's trail nor well-saturated stars set the stars' width, and a dark border doesn't
   lower the noise that's expected on a bright object.
