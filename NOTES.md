@@ -2,8 +2,9 @@
 
 ## Open questions
 - **Should a hit's pixel be masked where it lies on a weak line?** The ticket says that the line
-  isn't masked or filled, so that pixel stays and isn't in a target's count, and a track that crosses
-  the line is two hits. A fill from sound neighbors would be too bright after the flat field.
+  isn't masked or filled, so that pixel stays and isn't in a target's count, and a track that
+  crosses the line is two hits. A fill from sound neighbors would be too bright after the flat
+  field.
 
 ## Rules that must always hold
 1. Only masked pixels change. Every other byte of my file comes back as it was.

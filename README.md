@@ -47,10 +47,10 @@ stars, and whose light falls away on both sides faster than a star's can. It's t
 neighbors that are as steep. Each of its pixels then takes the median of its nearest clean neighbors.
 A dead column doesn't count as the edge of a mark.
 
-Nor does a weak line. That's a column, a row or a band of up to four that, where it crosses bare sky,
-reads over four times the noise below the sky on both sides. A star that it cuts is kept, whatever
-share of the light it records, and a track is masked right up to it. The line itself isn't masked,
-filled or reported, so your flat field can still put it right.
+Nor does a weak line. That's a column, a row or a band of up to four that, where it crosses bare
+sky, reads over four times the noise below the sky on both sides. A star that it cuts is kept,
+whatever share of the light it records, and a track is masked right up to it. The line itself isn't
+masked, filled or reported, so your flat field can still put it right.
 
 A track that touches a star is found where it's thin and stands clear of the star's light. The part
 that the star hides may stay, so a track right through one can be two hits. No hit starts on the rim
@@ -73,10 +73,11 @@ to find: 97% at 4 pixels, and half at 2. It hasn't been tried on a real camera's
   is a band that's over four times the noise below the sky. A band that reads the same as the sky
   can cost a star that it cuts. Lines that record next to none of a hard-edged spot can cost it the
   rim that sticks out of them.
-- **A weak line that doesn't show on the sky can still cost a star,** up to half of its light. That's
-  one that's within four times the noise of the sky, is in a band of over four, is at the frame's
-  edge, or crosses fewer than about ten pixels of bare sky. Weak lines that are packed across the
-  whole frame raise the reported noise, and can hide themselves that way.
+- **A weak line that doesn't show on the sky can still cost a star,** up to half of its light.
+  That's one that's within four times the noise of the sky, is in a band of over four, is at the
+  frame's edge, or crosses fewer than about ten pixels of bare sky. The noise is the one in the
+  report, which runs high if weak lines are packed across the frame, or a bright star fills a tiny
+  one.
 - **So can a single weak pixel.** One with 10% of the normal response cost stars 2.5 pixels wide up
   to 19% of their light. Making such a pixel or line blank avoids that.
 - **A hit's pixels on a weak line stay,** so a track that crosses one is two hits.
