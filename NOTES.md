@@ -1,10 +1,9 @@
 # Notes
 
 ## Open questions
-- **Should a hit's pixel be masked where it lies on a weak line?** The ticket says that the line
-  isn't masked or filled, so that pixel stays and isn't in a target's count, and a track that
-  crosses the line is two hits. A fill from sound neighbors would be too bright after the flat
-  field.
+- **Is a hard-edged spot a hit if a mosaic shows only a pixel or two of it?** A pure red square of
+  three pixels can light a single red one, just as a hit does. Keeping those would keep every small
+  hit, so they're masked. A star always lights more, since its edges are soft.
 
 ## Rules that must always hold
 1. Only masked pixels change. Every other byte of my file comes back as it was.
@@ -16,6 +15,9 @@
 6. My exposure and my earlier results are never overwritten, and I never get half a set of results.
 7. A thin track that's well above the noise where it lies on bare sky is found there, even if it
    touches a star or runs up to a weak line.
+8. A mosaic's pixel is only ever filled from a clean pixel of its own color.
+9. A spot as wide as my stars is never removed from a mosaic, whatever its color or brightness.
+10. Cleaning mosaics changes nothing in a monochrome exposure's results.
 
 ## Other rules
 - A pixel is on a target if any part of its square is in the circle or on its rim. A target's
@@ -42,3 +44,11 @@
 - The header isn't changed. If it has a checksum, the report warns that it no longer matches.
 - The report warns if the sky is clipped or has no noise.
 - The results folder has to be new or empty, and the folder above it has to exist.
+- A mosaic's cards are read from the primary header and the image's own, taken together. VALID
+  beside a pattern doesn't disagree with it, and nor does a value that marks no mosaic, such as
+  NONE. Offsets disagree if one is odd and one is even. One that isn't a whole number needs `--bayer`.
+- `--bayer none` can be in capitals too. A `--fwhm` under 1.2 is a wrong argument, even for a mosaic.
+- A mosaic's line is weak in both of its colors if either shows it. Its stretches and bands are
+  counted in pixels of one color, so they're twice as long and as wide.
+- A mosaic's hit is only traced through pixels that touch, whatever their colors.
+- A mosaic's star is measured in the color of its brightest pixel.
