@@ -1,4 +1,5 @@
 // Cleans one exposure, from the bytes of its file to what was found in it.
+import ./bayer { Sensor }
 import ./detect { Threshold }
 import ./fill
 import ./filters
@@ -15,9 +16,10 @@ pub data Settings {
   fwhm: Fwhm? = none,  // If it's none, the stars are measured.
   threshold: Threshold,
   targets: List<Target> = [],
+  sensor: Sensor? = none,  // If it's none, the header says.
 }
 
-pub type Refusal = no_sky | target_outside(Target)
+pub type Refusal = no_sky | target_outside(Target) | unknown_pattern | mosaic
 
 pub type StarWidth = given(Fwhm) | measured(Stars)
 
@@ -108,6 +110,9 @@ fn examine(take exposure: Exposure, settings: Settings) -> Findings {
   claim if succeeds {
     result.spares_stars() and result.star_width.follows(settings.fwhm)
   }
+
+  sensor = settings.sensor else exposure.sensor else fail Refusal.unknown_pattern
+  if sensor is :color(_) { fail Refusal.mosaic }
 
   image = exposure.image
   for target in settings.targets {

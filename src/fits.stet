@@ -1,4 +1,5 @@
 // Finds and decodes the image in a FITS file.
+import ./bayer { Sensor }
 import ./header { Header, HeaderError, block_bytes }
 import ./image { Image, Shape, Side, blank }
 
@@ -8,7 +9,6 @@ pub table FitsError | message: Str {
   no_image          | "it has no two-dimensional image"
   compressed        | "its image is compressed, so run funpack on it first"
   several_planes    | "its image has several planes, so save one of them by itself"
-  mosaic            | "it's a raw color mosaic, so split it into its channels first"
 }
 
 table Format | bitpix: Int | sample_bytes: Int {
@@ -42,6 +42,7 @@ pub data Exposure {
   encoding: ProofOnly<Encoding>,
   step: F32,  // the difference between consecutive integer samples, or 0 for floats
   has_checksum: Bool,
+  sensor: Sensor?,  // none for a mosaic whose pattern the header doesn't settle
 }
 
 // Each pixel is the brightness of the bytes that the layout gives for it.
@@ -84,6 +85,7 @@ pub fn decode(file: [u8]) -> Exposure {
   if not file.starts_with("SIMPLE  =") { fail FitsError.not_fits }
 
   var at: Size = 0
+  var headers = List<Header>()
   while at < file.size {
     cards = header.parse(file[at..])
     start = at + cards.size
@@ -93,8 +95,10 @@ pub fn decode(file: [u8]) -> Exposure {
 
     // The primary header describes the camera, even if the image is in an extension.
     is_image = size > 0 and (at == 0 or cards.text("XTENSION") == "IMAGE")
-    if (at == 0 or is_image) and is_mosaic(cards) { fail FitsError.mosaic }
-    if is_image { return decode_image(cards, file, start) }
+    if at == 0 or is_image { headers.push(cards) }
+    if is_image {
+      return decode_image(cards, file, start, bayer.sensor_in(headers))
+    }
 
     at = start + size.round_up(block_bytes)
   }
@@ -102,7 +106,7 @@ pub fn decode(file: [u8]) -> Exposure {
   fail FitsError.no_image
 }
 
-fn decode_image(cards: Header, file: [u8], start: Size) -> Exposure {
+fn decode_image(cards: Header, file: [u8], start: Size, sensor: Sensor?) -> Exposure {
   claim if succeeds { result.is_held_in(file) and result.follows(cards, start) }
 
   shape = shape_of(cards)
@@ -126,6 +130,7 @@ fn decode_image(cards: Header, file: [u8], start: Size) -> Exposure {
     encoding: proof_only(encoding),
     step: if encoding.format.bitpix > 0 { F32(encoding.scale.abs()) } else { 0.0 },
     has_checksum: cards.has("CHECKSUM") or cards.has("DATASUM"),
+    sensor,
   }
 }
 
@@ -168,15 +173,6 @@ fn shape_of(cards: Header) -> Shape {
     width: Side.of(width) else fail HeaderError.invalid("NAXIS1"),
     height: Side.of(height) else fail HeaderError.invalid("NAXIS2"),
   }
-}
-
-// Some programs only say that the pattern is VALID. Some monochrome cameras write these cards too,
-// with a value such as NONE.
-fn is_mosaic(cards: Header) -> Bool {
-  ["BAYERPAT", "COLORTYP"].any(keyword => {
-    pattern = (cards.text(keyword) else return false).upper_ascii()
-    pattern == "VALID" or (pattern.size >= 4 and pattern.bytes.all(letter => "RGBCMY".has(letter)))
-  })
 }
 
 fn encoding_of(cards: Header) -> Encoding {

@@ -61,19 +61,19 @@ test "files that can't be cleaned are refused" {
   expect decode(pair("NAXIS=1")) fails FitsError.no_image
   expect decode(pair("ZIMAGE=T")) fails FitsError.compressed
   expect decode(pair("NAXIS=3 NAXIS3=3")) fails FitsError.several_planes
-  expect decode(pair("BAYERPAT='RGGB'")) fails FitsError.mosaic
+  expect decode(pair("NAXIS=3 NAXIS3=3 BAYERPAT='RGGB'")) fails FitsError.several_planes
   expect decode(pair("BITPIX=12")) fails HeaderError.invalid("BITPIX")
   expect decode(pair("NAXIS1=-2")) fails HeaderError.invalid("NAXIS1")
   expect decode(pair("BSCALE=0")) fails HeaderError.invalid("BSCALE")
 }
 
-test "a mosaic is refused if only the primary header says that it is one" {
+test "a mosaic is known if only the primary header says that it is one" {
   file = unit("SIMPLE=T BITPIX=8 NAXIS=0 BAYERPAT='RGGB'")
     + unit("XTENSION='IMAGE' BITPIX=8 NAXIS=2 NAXIS1=2 NAXIS2=1", "0102")
-  expect decode(file) fails FitsError.mosaic
+  expect decode(file).sensor == Sensor.color(:rggb)
 }
 
-test "an image is refused just when a header that applies to it names a color pattern" {
+test "an image is a mosaic just when a header that applies to it names a color pattern" {
   (card, is_color) = each(
     ("BAYERPAT='GBRG'", true),
     ("BAYERPAT='rggb'", true),
@@ -91,7 +91,7 @@ test "an image is refused just when a header that applies to it names a color pa
     unit("SIMPLE=T BITPIX=8 NAXIS=0") + unit("XTENSION='IMAGE' {image} {card}", "0102"),
   )
 
-  if is_color { expect decode(file) fails FitsError.mosaic } else { expect decode(file) succeeds }
+  expect (decode(file).sensor != Sensor.monochrome) == is_color
 }
 
 test "the habits of some camera programs are accepted" {

@@ -3,6 +3,7 @@ import cli
 import file_trees
 import io
 import system
+import ./bayer { Sensor }
 import ./cleaner { Findings, Refusal, Settings }
 import ./detect { Threshold }
 import ./fits { FitsError }
@@ -19,13 +20,15 @@ data Options {
   targets: List<Target>,   // report the hits in the circle NAME=X,Y,RADIUS; the first pixel is 1,1
   fwhm: Fwhm?,             // the stars' width, if it shouldn't be measured
   sigma: Threshold = 5.0,  // how far above the noise a hit has to be
+  bayer: Sensor?,          // RGGB, BGGR, GRBG, GBRG or none, in place of what the header says
 }
 
 Options is cli.Cli {
   exposure as "EXPOSURE",
   folder as "FOLDER",
   targets as "-t --target CIRCLE",
-  fwhm as "--fwhm PIXELS"
+  fwhm as "--fwhm PIXELS",
+  bayer as "--bayer PATTERN"
 }
 
 const cannot_clean: u8 = 1
@@ -55,7 +58,13 @@ fn run(options: Options) {
       and report_text == "{top}\n{rows}"
   }
 
-  settings = Settings { fwhm: options.fwhm, threshold: options.sigma, targets: options.targets }
+  settings = Settings {
+    fwhm: options.fwhm,
+    threshold: options.sigma,
+    targets: options.targets,
+    sensor: options.bayer,
+  }
+
   var file = io.read(options.exposure.path()) catch e {
     fail Failure { exit_code: cannot_clean, message: "{e}" }
   }
@@ -77,6 +86,9 @@ fn clean_or_explain(edit file: [u8], settings: Settings) -> Findings {
       HeaderError(problem) => problem.message()
       TooFewStars(_) => "fewer than {stars.min_stars} of its stars can be measured, so give --fwhm"
       Refusal(:no_sky) => "it has too few pixels to measure its noise"
+      Refusal(:unknown_pattern) =>
+        "its header doesn't give one known color pattern, so give --bayer"
+      Refusal(:mosaic) => "it's a raw color mosaic, so split it into its channels first"
       Refusal(:target_outside(target)) => fail Failure {
         exit_code: bad_usage,
         message: "the target {target} is outside the image",

@@ -11,10 +11,10 @@ import ./scenes {
 }
 
 // A small frame with no stars, and a hit at FITS position (4, 6).
-fn starless() -> List<u8> {
+fn starless(cards: List<(Text, Text)> = []) -> List<u8> {
   var image = expose(empty_sky(16, 16), 1)
   add(edit image, 3, 5, 900.0)
-  camera_file(image)
+  camera_file(image, cards)
 }
 
 fn with_tool(scene: fn()) {
@@ -269,4 +269,28 @@ test "tracks are reported while a nova on a weak column is kept" with scenarios 
 test "a weak column adds nothing to the report of the tracks near it" with scenarios {
   ending = "11 pixels in 2 hits\n\n{three_on_sky}"
   expect_cleaning(weak_frame([]), "-t sky=24,9,3 --fwhm 3", ending, add_two_tracks)
+}
+
+test "a mosaic of no known pattern needs --bayer, which takes no other" with scenarios {
+  with_tool(() => {
+    write_file("valid.fits", starless([("BAYERPAT", "'VALID'")]))
+    expect run_command("valid.fits out --fwhm 4") == refusal(
+      1,
+      "can't clean the exposure: its header doesn't give one known color pattern, so give --bayer",
+    )
+
+    outcome = run_command("valid.fits out --fwhm 4 --bayer RGBG")
+    expect outcome.exit_code == 2 and outcome.stderr.contains("--bayer")
+    expect read_file("out/report.txt") is none
+  })
+}
+
+test "with --bayer none, a frame is cleaned as if its header marked no mosaic" with scenarios {
+  with_tool(() => {
+    write_file("binned.fits", starless([("BAYERPAT", each("'RGGB'", "'VALID'"))]))
+    expect run_command("binned.fits a --fwhm 4 --bayer none")
+      == run_command("starless.fits b --fwhm 4")
+    expect contents("a/mask.fits") == contents("b/mask.fits")
+    expect contents("a/cleaned.fits")[2880..] == contents("b/cleaned.fits")[2880..]
+  })
 }
