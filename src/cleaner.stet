@@ -75,7 +75,9 @@ pub spec fn Findings.account_for(self, original: [u8], cleaned: [u8]) -> Bool {
     and fill.changes_only_masked(cleaned, original, @exposure.layout, @mask)
     and every pixel, is_masked in @mask {
       if is_masked {
-        fill.is_filled(cleaned, original, @exposure.layout, @exposure.image, @mask, pixel)
+        fill.is_filled(
+          cleaned, original, @exposure.layout, @exposure.image, :monochrome, @mask, pixel,
+        )
       }
     }
 }
@@ -101,7 +103,13 @@ pub fn clean(edit file: [u8], settings: Settings) -> Findings {
   claim if fails or result.hits.is_empty() { file == old file }
 
   findings = examine(fits.decode(file), settings)
-  fill.fill(edit file, findings.exposure.layout, findings.exposure.image, findings.mask)
+  fill.fill(
+    edit file,
+    findings.exposure.layout,
+    findings.exposure.image,
+    :monochrome,
+    findings.mask,
+  )
   findings
 }
 

@@ -1,5 +1,6 @@
 // Fills masked pixels from their clean neighbors. It copies a neighbor's stored bytes within the
 // original file, so nothing is rounded, rescaled or encoded again.
+import ./bayer { Sensor }
 import ./fits { Layout }
 import ./image { Image, blank }
 import ./ranks
@@ -21,24 +22,50 @@ spec fn is_clean(image: Image, mask: [Bool], pixel: Int) -> Bool {
   mask.get(pixel) == false and image.pixels.get(pixel) is some(level) and level < blank
 }
 
-spec fn is_clean_within(image: Image, mask: [Bool], center: Int, radius: Int, pixel: Int) -> Bool {
-  is_clean(image, mask, pixel) and 0 < image.shape.kings_moves(center, pixel) < radius
+// On a color sensor, it also has to be at the same place in its cell as `center`.
+spec fn may_fill(image: Image, sensor: Sensor, mask: [Bool], center: Int, pixel: Int) -> Bool {
+  opaque
+  width = image.shape.width
+  is_clean(image, mask, pixel)
+    and (sensor is :monochrome
+      or (pixel % width % 2 == center % width % 2 and pixel / width % 2 == center / width % 2))
 }
 
-// There aren't three clean pixels that are nearer than `radius`.
-spec fn has_too_few_within(image: Image, mask: [Bool], center: Int, radius: Int) -> Bool {
+spec fn may_fill_within(
+  image: Image,
+  sensor: Sensor,
+  mask: [Bool],
+  center: Int,
+  radius: Int,
+  pixel: Int,
+) -> Bool {
+  may_fill(image, sensor, mask, center, pixel)
+    and 0 < image.shape.kings_moves(center, pixel) < radius
+}
+
+// There aren't three such pixels that are nearer than `radius`.
+spec fn has_too_few_within(
+  image: Image,
+  sensor: Sensor,
+  mask: [Bool],
+  center: Int,
+  radius: Int,
+) -> Bool {
   opaque
   any first: Int, second: Int {
     every pixel in 0..mask.size {
-      if is_clean_within(image, mask, center, radius, pixel) { pixel == first or pixel == second }
+      if may_fill_within(image, sensor, mask, center, radius, pixel) {
+        pixel == first or pixel == second
+      }
     }
   }
 }
 
-// A donor is neither flagged nor blank, and is no further away than it takes to find three such.
-spec fn is_donor(image: Image, mask: [Bool], pixel: Int, donor: Int) -> Bool {
-  is_clean(image, mask, donor)
-    and has_too_few_within(image, mask, pixel, image.shape.kings_moves(pixel, donor))
+// A donor is neither flagged nor blank, has the pixel's own color, and is no further away than it
+// takes to find three such.
+spec fn is_donor(image: Image, sensor: Sensor, mask: [Bool], pixel: Int, donor: Int) -> Bool {
+  may_fill(image, sensor, mask, pixel, donor)
+    and has_too_few_within(image, sensor, mask, pixel, image.shape.kings_moves(pixel, donor))
 }
 
 // The pixel now has the bytes that a donor had in the original file.
@@ -47,17 +74,18 @@ pub spec fn is_filled(
   original: [u8],
   layout: Layout,
   image: Image,
+  sensor: Sensor,
   mask: [Bool],
   pixel: Int,
 ) -> Bool {
   any donor in 0..mask.size {
-    is_donor(image, mask, pixel, donor)
+    is_donor(image, sensor, mask, pixel, donor)
       and layout.sample(file, pixel) == layout.sample(original, donor)
   }
 }
 
 // `image` is what `file` holds. It has to have a pixel that's neither masked nor blank.
-pub fn fill(edit file: [u8], layout: Layout, image: Image, mask: [Bool]) {
+pub fn fill(edit file: [u8], layout: Layout, image: Image, sensor: Sensor, mask: [Bool]) {
   require mask.size == image.pixels.size
   require layout.start + mask.size * layout.sample_bytes <= file.size
 
@@ -65,7 +93,7 @@ pub fn fill(edit file: [u8], layout: Layout, image: Image, mask: [Bool]) {
 
   claim every pixel, is_masked in mask {
     if is_masked {
-      is_filled(file, old file, layout, image, mask, pixel)
+      is_filled(file, old file, layout, image, sensor, mask, pixel)
     } else {
       layout.sample(file, pixel) == layout.sample(old file, pixel)
     }
@@ -77,7 +105,7 @@ pub fn fill(edit file: [u8], layout: Layout, image: Image, mask: [Bool]) {
     }
 
     if is_masked {
-      copy_sample(edit file, layout, mask, donor_for(image, mask, pixel), pixel)
+      copy_sample(edit file, layout, mask, donor_for(image, sensor, mask, pixel), pixel)
     }
   }
 }
@@ -100,35 +128,46 @@ fn copy_sample(edit file: [u8], layout: Layout, mask: [Bool], donor: Size, pixel
 }
 
 // The clean neighbor of median brightness.
-fn donor_for(image: Image, mask: [Bool], pixel: Size) -> Size {
-  claim is_donor(image, mask, pixel, result)
+fn donor_for(image: Image, sensor: Sensor, mask: [Bool], pixel: Size) -> Size {
+  claim is_donor(image, sensor, mask, pixel, result)
 
-  var ranked = clean_neighbors(image, mask, pixel).map(index => (image.pixels[index], index))
+  var ranked =
+    clean_neighbors(image, sensor, mask, pixel).map(index => (image.pixels[index], index))
   ranks.median(edit ranked).1
 }
 
 // Searches outward, a ring at a time, until it has enough.
-fn clean_neighbors(image: Image, mask: [Bool], pixel: Size) -> List<Size> {
-  // No flagged or blank pixel has a say in the median.
-  claim every index in result { is_donor(image, mask, pixel, index) }
+fn clean_neighbors(image: Image, sensor: Sensor, mask: [Bool], pixel: Size) -> List<Size> {
+  // No flagged or blank pixel has a say in the median, and nor has one of another color.
+  claim every index in result { is_donor(image, sensor, mask, pixel, index) }
 
   var neighbors = List<Size>()
   for radius in 1..max(image.shape.width, image.shape.height) {
     invariant every other in 0..mask.size {
-      if is_clean_within(image, mask, pixel, radius, other) { neighbors.has(other) }
+      if may_fill_within(image, sensor, mask, pixel, radius, other) { neighbors.has(other) }
     }
 
     spec (first, second) = (neighbors.get(0) else 0, neighbors.get(1) else 0)
     prove every other in 0..mask.size {
-      if is_clean_within(image, mask, pixel, radius, other) { other == first or other == second }
+      if may_fill_within(image, sensor, mask, pixel, radius, other) {
+        other == first or other == second
+      }
     }
 
-    prove has_too_few_within(image, mask, pixel, radius)
+    prove has_too_few_within(image, sensor, mask, pixel, radius)
     var ring = image.shape.ring(pixel, radius)
-    ring.retain(index => not mask[index] and image.pixels[index] < blank)
+    ring.retain(index => can_fill(image, sensor, mask, pixel, index))
     neighbors.append(ring)
     if neighbors.size >= min_neighbors { break }
   }
 
   neighbors
+}
+
+fn can_fill(image: Image, sensor: Sensor, mask: [Bool], pixel: Size, other: Size) -> Bool {
+  claim result == may_fill(image, sensor, mask, pixel, other)
+
+  not mask[other]
+    and image.pixels[other] < blank
+    and (sensor is :monochrome or image.shape.place(other) == image.shape.place(pixel))
 }

@@ -2,11 +2,11 @@ import random
 import ./image { Shape }
 
 // Fills a grid of bytes in which 99 marks a hit, and 0 a blank.
-fn filled(width: Int, take file: List<u8>) -> List<u8> {
+fn filled(width: Int, take file: List<u8>, sensor: Sensor = :monochrome) -> List<u8> {
   pixels = file.map(byte => if byte == 0 { blank } else { F32(byte) })
   image = Image { shape: Shape { width, height: file.size / width }, pixels }
   mask = file.map(byte => byte == 99)
-  fill(edit file, Layout { start: 0, sample_bytes: 1 }, image, mask)
+  fill(edit file, Layout { start: 0, sample_bytes: 1 }, image, sensor, mask)
   file
 }
 
@@ -20,16 +20,17 @@ test "the search widens past other hits, and doesn't use their new values" {
   expect filled(4, [99, 99, 99, 5]) == [5, 5, 5, 5]
 }
 
-test "what the masked pixels held has no effect on the result" (seed: u32) {
+test "what the masked pixels held has no effect on the result" (seed: u32, sensor: Sensor) {
   var rng = random.new(seed)
   layout = Layout { start: 5, sample_bytes: each(1, 2, 4, 8) }
   shape = Shape { width: 6, height: 5 }
   density = rng.float()
-  mask = List.filled_by(30, index => index != 17 and rng.chance(density))
+  spared: List<Int> = if sensor is :monochrome { [17] } else { [16, 17, 22, 23] }
+  mask = List.filled_by(30, index => not spared.has(index) and rng.chance(density))
   var pixels = List.filled_by(30, _ => F32(rng.below(10)))
   var first = rng.bytes(30 * layout.sample_bytes + 9)
   var second = copy first
-  fill(edit first, layout, Image { shape, pixels }, mask)
+  fill(edit first, layout, Image { shape, pixels }, sensor, mask)
 
   for index, is_masked in mask {
     if not is_masked { continue }
@@ -37,7 +38,7 @@ test "what the masked pixels held has no effect on the result" (seed: u32) {
     for k in 0..layout.sample_bytes { second[5 + index * layout.sample_bytes + k] ^= 0xff }
   }
 
-  fill(edit second, layout, Image { shape, pixels }, mask)
+  fill(edit second, layout, Image { shape, pixels }, sensor, mask)
   expect first == second
 }
 
@@ -76,4 +77,22 @@ test "each hit gets the median of the nearest clean pixels" (seed: u32) {
     levels = by_distance.filter(pair => pair.0 <= radius).map(pair => pair.1).sorted()
     levels[levels.size / 2]
   })
+}
+
+test "a mosaic is filled as its four quarters would be by themselves" (seed: u32) {
+  var rng = random.new(seed)
+  (width, height, hit_share) = (2 + rng.below(9), 2 + rng.below(9), rng.float())
+  var grid = List.filled_by(width * height, _ => {
+    u8(if rng.chance(hit_share) { 99 } else { rng.below(20) })
+  })
+
+  for index in [0, 1, width, width + 1] { grid[index] = u8(30 + index) }
+
+  (left, top) = (each(0, 1), each(0, 1))
+  quarter = List
+    .filled_by(grid.size, index => index)
+    .filter(index => index % width % 2 == left and index / width % 2 == top)
+  whole = filled(width, grid, :color(:rggb))
+  expect quarter.map(index => whole[index])
+    == filled((width - left).ceil_div(2), quarter.map(index => grid[index]))
 }

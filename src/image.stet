@@ -20,6 +20,20 @@ pub fn Shape.index(self, x: Int, y: Int) -> Size {
 
 pub fn Shape.position(self, index: Size) -> (Size, Size) { (index % @width, index / @width) }
 
+// Where a pixel is in its 2x2 cell, counted a row at a time. In a mosaic, that sets its color.
+pub type Place = Int where 0 <= it < 4
+
+pub const places: [Place; 4] = [0, 1, 2, 3]
+
+pub fn place_at(x: Int, y: Int) -> Place { x.floor_mod(2) + 2 * y.floor_mod(2) }
+
+pub fn Shape.place(self, index: Size) -> Place {
+  claim result == index % @width % 2 + 2 * (index / @width % 2)
+
+  (x, y) = @position(index)
+  place_at(x, y)
+}
+
 pub spec fn Shape.kings_moves(self, from: Int, to: Int) -> Int {
   max((from % @width - to % @width).abs(), (from / @width - to / @width).abs())
 }
