@@ -10,6 +10,16 @@ pub fn empty_sky(width: Side, height: Side) -> Image {
   Image.filled(Shape { width, height }, sky_level)
 }
 
+// A mosaic, with a sky for each place in the cell.
+pub fn color_sky(
+  width: Side,
+  height: Side,
+  skies: [F32; 4] = [100.0, 196.0, 225.0, 64.0],
+) -> Image {
+  shape = Shape { width, height }
+  Image { shape, pixels: List.filled_by(shape.area(), index => skies[shape.place(index)]) }
+}
+
 pub fn add(edit image: Image, x: Int, y: Int, light: F64) {
   if image.shape.has(x, y) { image.pixels[image.shape.index(x, y)] += F32(light) }
 }

@@ -61,6 +61,16 @@ pub fn WeakLines.has(self, x: Int, y: Int) -> Bool {
   @covers(Line { axis: :column, number: x }, y) or @covers(Line { axis: :row, number: y }, x)
 }
 
+// Adds the other's rows or columns, which can be a pixel longer or shorter than those of `shape`.
+pub fn WeakLines.include(edit self, other: WeakLines, axis: Axis, shape: Shape) {
+  for line, theirs in other.stretches {
+    if line.axis != axis { continue }
+
+    edit own = @stretches.get_or_insert(line, List.filled(line.stretch_count(shape), false))
+    for number, edit is_weak in own { is_weak = is_weak or theirs[min(number, theirs.size - 1)] }
+  }
+}
+
 pub fn find(image: Image, noise: Noise) -> WeakLines {
   var stretches = Map<Line, List<Bool>>()
   for axis in Axis.all {
