@@ -1,8 +1,10 @@
 // Finds the pixels that particles have hit.
 import parallel
 import ./bridges
+import ./color_judge { ColorJudge }
 import ./filters
-import ./judge { Judge }
+import ./image { Shape, places }
+import ./judge { Judge, Verdict }
 
 // How many standard deviations a pixel's sharpness has to reach for a hit to start there.
 pub type Threshold = F32 where 0.0 < it < F32.infinity(), "has to be above 0"
@@ -53,51 +55,64 @@ pub fn find_mask(judge: Judge, threshold: Threshold) -> List<Bool> {
   trace_hits(Judge { ..judge, image, smooth, noise }, threshold)
 }
 
-// A hit is traced from its seeds for as long as it stays narrow. The fine structure isn't asked
-// again, since inside a thick track it's the track's own. A steep neighbor holds leaked charge, so
-// it's masked too, but the trace stops there.
 fn trace_hits(judge: Judge, threshold: Threshold) -> List<Bool> {
   claim has_only_sharp_marks(judge, result)
 
-  var pending = find_seeds(judge, threshold)
-  var mask = List.filled(judge.image.pixels.size, false)
-  for number, seed in pending {
-    invariant has_only_sharp_marks(judge, mask)
-    invariant every done in 0..number { mask.get(pending[done]) == true }
+  traced_from(
+    judge.image.shape,
+    find_seeds(judge, threshold),
+    pixel => judge.verdict(pixel, :to_continue),
+  )
+}
 
-    mask[seed] = true
-  }
-
-  var is_judged = copy mask
-  while pending.pop() is some(pixel) {
-    for neighbor in judge.image.shape.ring(pixel, 1) {
-      invariant has_only_sharp_marks(judge, mask) and mask.get(pixel) == true
-      invariant every index in pending {
-        mask.get(index) == true and judge.is_narrow_and_steep(index)
+// A mosaic's pixel is steep or narrow among those of its own quarter. But the narrow one that it's
+// beside has to touch it in the frame, and may have any color.
+pub spec fn spares_colored_stars(judge: ColorJudge, mask: [Bool]) -> Bool {
+  mask.size == judge.mosaic.shape.area() and every pixel in 0..mask.size {
+    if mask[pixel] {
+      judge.is_steep(pixel) and any narrow: Size {
+        mask.get(narrow) == true
+          and judge.is_narrow_and_steep(narrow)
+          and judge.mosaic.shape.kings_moves(narrow, pixel) <= 1
       }
+    }
+  }
+}
 
+// Hits start in each quarter, but are traced in the whole frame. A trace within a quarter would
+// step over a pixel, and pick up noise that the hit doesn't touch.
+pub fn find_mosaic_mask(judge: ColorJudge, threshold: Threshold) -> List<Bool> {
+  claim spares_colored_stars(judge, result)
+
+  candidates = places.flat_map(place => {
+    find_seeds(judge.of_quarter(place), threshold)
+      .map(seed => judge.mosaic.frame_index(place, seed))
+  })
+
+  seeds = parallel.filter(candidates, pixel => judge.verdict(pixel, :to_start) is :narrow)
+  traced_from(judge.mosaic.shape, seeds, pixel => judge.verdict(pixel, :to_continue))
+}
+
+// A hit is traced from its seeds for as long as it stays narrow. The fine structure isn't asked
+// again, since inside a thick track it's the track's own. A steep neighbor holds leaked charge, so
+// it's masked too, but the trace stops there.
+fn traced_from(shape: Shape, seeds: [Size], verdict_at: pure fn(Size) -> Verdict) -> List<Bool> {
+  var mask = List.filled(shape.area(), false)
+  for seed in seeds { mask[seed] = true }
+
+  var pending = copy seeds, is_judged = copy mask
+  while pending.pop() is some(pixel) {
+    for neighbor in shape.ring(pixel, 1) {
       if is_judged[neighbor] { continue }
       is_judged[neighbor] = true
 
-      verdict = judge.verdict(neighbor, :to_continue)
-      if verdict is not :focused {
-        proof may_mask(judge, mask, neighbor, pixel)
-        mask[neighbor] = true
-      }
-
+      verdict = verdict_at(neighbor)
+      if verdict is not :focused { mask[neighbor] = true }
       if verdict is :narrow { pending.push(neighbor) }
     }
   }
 
   mask
-}
-
-proof fn may_mask(judge: Judge, mask: [Bool], pixel: Size, narrow: Size) {
-  require has_only_sharp_marks(judge, mask), pixel < mask.size, judge.is_steep(pixel)
-  require judge.is_narrow_and_steep(narrow), narrow == pixel or mask.get(narrow) == true
-  require judge.image.shape.kings_moves(narrow, pixel) <= 1
-
-  claim has_only_sharp_marks(judge, mask.with_item_at(pixel, true))
 }
 
 // Vector filters pass over the whole image, and only the few pixels that stand out from the noise

@@ -1,9 +1,10 @@
 import random
-import ./image { Image, Shape, blank }
+import ./image { Image, blank }
 import ./noise
 import ./profile { Axis }
 import ./scenes {
-  Optics, Star, add, add_block, add_star, empty_sky, expose, sky_level, star_field, weaken,
+  Optics, Star, add, add_block, add_disk, add_star, any_angle, empty_sky, expose, nearest_pixel,
+  positions_where, sky_level, star_field, track_through, weaken,
 }
 import ./weak_lines
 
@@ -12,13 +13,6 @@ fn with_judge<T: Owned>(image: Image, fwhm: F64, use: fn(Judge) -> T) -> T {
   measured = noise.measure(image, smooth, 1.0) else panic("the image has known pixels")
   weak = weak_lines.find(image, measured)
   use(Judge { image, smooth, noise: measured, weak, fwhm: F32(fwhm) })
-}
-
-fn positions_where(image: Image, holds: fn(Size) -> Bool) -> List<(Size, Size)> {
-  List
-    .filled_by(image.pixels.size, index => index)
-    .filter(holds)
-    .map(index => image.shape.position(index))
 }
 
 fn flagged(image: Image, fwhm: F64) -> List<(Size, Size)> {
@@ -106,13 +100,6 @@ test "a spot with hard edges is kept if it's as wide as the stars" {
   var image = expose(empty_sky(48, 48), 1)
   add_block(edit image, 20, 20, width, width + each(0, 5), each(200.0, 6e4, 1e9))
   expect flagged(image, F64(width)) == []
-}
-
-fn add_disk(edit image: Image, x: F64, y: F64, diameter: F64, light: F64) {
-  for index, edit pixel in image.pixels {
-    (dx, dy) = (F64(index % image.shape.width) - x, F64(index / image.shape.width) - y)
-    if 4.0 * (dx * dx + dy * dy) <= diameter * diameter { pixel += F32(light) }
-  }
 }
 
 fn sky_with_disk(x: F64, y: F64, diameter: F64, light: F64) -> Image {
@@ -314,22 +301,6 @@ test "tracing doesn't spread from a hit into the star under it" {
   var scene = empty_sky(64, 64)
   add_star(edit scene, Star { x: 30.2, y: 30.0 + each(0.0, 1.4, 3.0), peak: 1000.0, fwhm: 3.0 })
   expect_exact_mask(scene, 3.0, (edit image) => add_block(edit image, 20, 30, 20, 1, 5000.0))
-}
-
-// A straight track, one pixel thick, that runs from `first` steps past (x, y) to `last` steps.
-fn track_through(x: F64, y: F64, angle: F64, first: Int, last: Int) -> List<(Size, Size)> {
-  step = 1.0 / max(angle.cos().abs(), angle.sin().abs())
-  List.filled_by(last - first + 1, k => {
-    along = step * F64(first + k)
-    (nearest_pixel(x + along * angle.cos()), nearest_pixel(y + along * angle.sin()))
-  })
-}
-
-fn nearest_pixel(at: F64) -> Size { at.round().to_int(0, 99) else panic("it's in the frame") }
-
-// Half of these are along a row, a column or a diagonal.
-fn any_angle(edit rng: random.Rng) -> F64 {
-  (if rng.chance(0.5) { F64(45 * rng.below(8)) } else { 360.0 * rng.float() }).to_radians()
 }
 
 test "a thin track is masked wherever it's on bare sky, whatever star it touches" (seed: u32) {

@@ -86,6 +86,18 @@ pub fn Mosaic.bridge(edit self) {
   }
 }
 
+// Where a pixel of the frame is in its own quarter.
+pub fn Mosaic.quarter_index(self, index: Size) -> Size {
+  (x, y) = @shape.position(index)
+  y / 2 * ((@shape.width + 1 - x % 2) / 2) + x / 2
+}
+
+// Where a pixel of one quarter is in the frame.
+pub fn Mosaic.frame_index(self, place: Place, index: Size) -> Size {
+  (x, y) = @quarters[place].image.shape.position(index)
+  @shape.index(2 * x + place % 2, 2 * y + place / 2)
+}
+
 pub fn Mosaic.is_weak(self, x: Size, y: Size) -> Bool {
   @quarters[place_at(x, y)].weak.has(x / 2, y / 2)
 }

@@ -5,11 +5,13 @@ fn mosaic_of(frame: Image) -> Mosaic { split(frame, 1.0) else panic("each color 
 
 test "each pixel is in one quarter, whether the sides are even or odd" {
   frame = expose(color_sky(each(6, 7), each(8, 9)), 1)
-  quarters = mosaic_of(frame).quarters
+  mosaic = mosaic_of(frame)
+  quarters = mosaic.quarters
   expect quarters.sum(quarter => quarter.image.pixels.size) == frame.pixels.size
   for index, level in frame.pixels {
     (x, y) = frame.shape.position(index)
     expect quarters[x % 2 + y % 2 * 2].image.at(x / 2, y / 2) == level
+    expect mosaic.frame_index(frame.shape.place(index), mosaic.quarter_index(index)) == index
   }
 }
 

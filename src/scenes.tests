@@ -116,3 +116,54 @@ pub fn weaken(edit image: Image, axis: Axis, line: Int, share: F64, bias: F32 = 
     if x * axis.dy + y * axis.dx == line { pixel = bias + F32(share) * (pixel - bias) }
   }
 }
+
+pub fn positions_where(image: Image, holds: fn(Size) -> Bool) -> List<(Size, Size)> {
+  List
+    .filled_by(image.pixels.size, index => index)
+    .filter(holds)
+    .map(index => image.shape.position(index))
+}
+
+pub fn add_disk(edit image: Image, x: F64, y: F64, diameter: F64, light: F64) {
+  for index, edit pixel in image.pixels {
+    (dx, dy) = (F64(index % image.shape.width) - x, F64(index / image.shape.width) - y)
+    if 4.0 * (dx * dx + dy * dy) <= diameter * diameter { pixel += F32(light) }
+  }
+}
+
+// A straight track, one pixel thick, that runs from `first` steps past (x, y) to `last` steps.
+pub fn track_through(x: F64, y: F64, angle: F64, first: Int, last: Int) -> List<(Size, Size)> {
+  step = 1.0 / max(angle.cos().abs(), angle.sin().abs())
+  List.filled_by(last - first + 1, k => {
+    along = step * F64(first + k)
+    (nearest_pixel(x + along * angle.cos()), nearest_pixel(y + along * angle.sin()))
+  })
+}
+
+pub fn nearest_pixel(at: F64) -> Size { at.round().to_int(0, 99) else panic("it's in the frame") }
+
+// Half of these are along a row, a column or a diagonal.
+pub fn any_angle(edit rng: random.Rng) -> F64 {
+  (if rng.chance(0.5) { F64(45 * rng.below(8)) } else { 360.0 * rng.float() }).to_radians()
+}
+
+// How much of an object's light each place in the cell records.
+pub type Tint = [F32; 4]
+
+// The brightest color records all of it. The others often record none, or all of it too.
+pub fn any_tint(edit rng: random.Rng) -> Tint {
+  var shares = List<F32>()
+  for _ in 0..3 { shares.push(F32((1.5 * rng.float() - 0.3).clamp(0.0, 1.0))) }
+  shares[rng.below(3)] = 1.0
+  (red, green, blue) = (shares[0], shares[1], shares[2])
+  if rng.chance(0.5) { [red, green, green, blue] } else { [green, red, blue, green] }
+}
+
+// Adds what `draw` does, as a color camera would record it.
+pub fn add_tinted(edit image: Image, tint: Tint, draw: fn(edit Image)) {
+  var light = Image.filled(image.shape, 0.0)
+  draw(edit light)
+  for index, level in light.pixels {
+    image.pixels[index] += tint[light.shape.place(index)] * level
+  }
+}

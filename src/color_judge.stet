@@ -1,0 +1,41 @@
+// Judges a mosaic's pixel among those of its own quarter. A star may shine in one color alone, so
+// the darkness of the others is never held against it. Indexes here are those of the whole frame.
+import ./image { Place }
+import ./judge { Evidence, Judge, Verdict }
+import ./mosaic { Mosaic }
+import ./stars { Fwhm }
+
+pub data ColorJudge {
+  mosaic: read Mosaic,
+  quarter_fwhm: Fwhm,  // in a quarter's pixels, so it's half of the stars' width
+}
+
+pub fn ColorJudge.of_quarter(self, place: Place) -> Judge {
+  quarter = @mosaic.quarters[place]
+  Judge {
+    image: quarter.image,
+    smooth: quarter.smooth,
+    noise: quarter.noise,
+    weak: quarter.weak,
+    fwhm: @quarter_fwhm,
+  }
+}
+
+fn ColorJudge.of_pixel(self, index: Size) -> Judge { @of_quarter(@mosaic.shape.place(index)) }
+
+pub spec fn ColorJudge.is_steep(self, index: Size) -> Bool {
+  opaque
+  @of_pixel(index).is_steep(@mosaic.quarter_index(index))
+}
+
+pub spec fn ColorJudge.is_narrow_and_steep(self, index: Size) -> Bool {
+  opaque
+  @of_pixel(index).is_narrow_and_steep(@mosaic.quarter_index(index))
+}
+
+pub fn ColorJudge.verdict(self, index: Size, evidence: Evidence) -> Verdict {
+  claim if result is not :focused { @is_steep(index) }
+  claim if result is :narrow { @is_narrow_and_steep(index) }
+
+  @of_pixel(index).verdict(@mosaic.quarter_index(index), evidence)
+}

@@ -1,0 +1,107 @@
+import random
+import ./detect
+import ./image { Image }
+import ./profile { Axis }
+import ./scenes {
+  Optics, Star, add, add_block, add_star, add_tinted, any_angle, any_tint, color_sky, expose,
+  positions_where, track_through, weaken,
+}
+
+fn flagged(frame: Image, fwhm: F64) -> List<(Size, Size)> {
+  var split = mosaic.split(frame, 1.0) else panic("each color has a sky")
+  split.bridge()
+  mask = detect.find_mosaic_mask(ColorJudge { mosaic: split, quarter_fwhm: F32(0.5 * fwhm) }, 5.0)
+  positions_where(frame, index => mask[index])
+}
+
+// This noise makes no spikes, which would rightly be masked beside a track.
+fn with_even_noise(take image: Image, seed: Int) -> Image {
+  var rng = random.new(seed)
+  for edit pixel in image.pixels { pixel += F32(20 * rng.below(2) - 10) }
+  image
+}
+
+test "a star is kept whatever its color or brightness" (seed: u32, optics: Optics) {
+  var rng = random.new(seed), image = color_sky(64 + rng.below(2), 64 + rng.below(2))
+  fwhm = 2.4 + 6.0 * rng.float().powi(2)
+  star = Star {
+    x: -2.0 + 24.0 * rng.float(),
+    y: -2.0 + 24.0 * rng.float(),
+    peak: 30.0 * (20.0 * rng.float()).exp2(),
+    fwhm: fwhm * (0.9 + 0.4 * rng.float()),
+    optics,
+  }
+
+  add_tinted(edit image, any_tint(edit rng), (edit light) => add_star(edit light, star))
+  image = expose(image, seed, limit: 2.5)
+  expect flagged(image, fwhm) == []
+  for edit pixel in image.pixels { pixel = min(pixel, 4095.0) }
+  expect flagged(image, fwhm) == []
+}
+
+test "a star of any color is kept on weak lines that only green shows" (seed: u32, axis: Axis) {
+  var rng = random.new(seed), image = color_sky(96, 96, [16.0, 400.0, 400.0, 16.0])
+  (fwhm, first, share) = (2.4 + 4.0 * rng.float(), 40 + rng.below(2), 0.5 * rng.float())
+  star = Star {
+    x: 39.0 + 6.0 * rng.float(),
+    y: 39.0 + 6.0 * rng.float(),
+    peak: 100.0 * (9.0 * rng.float()).exp2(),
+    fwhm,
+  }
+
+  add_tinted(edit image, any_tint(edit rng), (edit light) => add_star(edit light, star))
+  for line in first..=first + rng.below(4) { weaken(edit image, axis, line, share) }
+  expect flagged(expose(image, seed, limit: 2.0), fwhm) == []
+}
+
+test "a thin track is masked in every color, in any direction" (seed: u32) {
+  var rng = random.new(seed), image = with_even_noise(color_sky(63, 65), seed)
+  (fwhm, light) = (3.0 + 5.0 * rng.float().powi(2), 1200.0 * (5.0 * rng.float()).exp2())
+  (x, y) = (30.0 + 2.0 * rng.float(), 30.0 + 2.0 * rng.float())
+  track = track_through(x, y, any_angle(edit rng), 0, rng.below(20))
+  for (column, row) in track { add(edit image, column, row, light) }
+  expect flagged(image, fwhm).sorted() == track.sorted()
+}
+
+test "a hit is judged by its own color's noise" {
+  var image = expose(color_sky(64, 64, [9.0, 2500.0, 2500.0, 9.0]), 1, limit: 1.3)
+  for x in [20, 41] { add(edit image, x, 20, 80.0) }
+  expect flagged(image, 6.0) == [(20, 20)]
+}
+
+test "a faint pixel is traced if it touches a hit, but not if it's two pixels away" {
+  var image = with_even_noise(color_sky(64, 64), 1)
+  add(edit image, 30, 30, 2000.0)
+  image.pixels[image.shape.index(31, 30)] = 196.0 + 50.0
+  image.pixels[image.shape.index(30, 32)] = 100.0 + 50.0
+  expect flagged(image, 8.0) == [(30, 30), (31, 30)]
+}
+
+test "a thin track is masked on bare sky, whatever colored star it touches" (seed: u32) {
+  var rng = random.new(seed), image = with_even_noise(color_sky(80, 80), seed)
+  (fwhm, light) = (4.0 + 3.0 * rng.float(), 1000.0 * (4.0 * rng.float()).exp2())
+  peak = light * (8.0 * rng.float().powi(2) - 1.0).exp2()
+  star = Star { x: 40.0 + 2.0 * rng.float(), y: 40.0 + 2.0 * rng.float(), peak, fwhm }
+  add_tinted(edit image, any_tint(edit rng), (edit layer) => add_star(edit layer, star))
+
+  track = track_through(star.x, star.y, any_angle(edit rng), -20 * rng.below(2), 20)
+  for (x, y) in track { add(edit image, x, y, light) }
+
+  // Beyond this, the star's light is lost in the noise.
+  radius = 0.5 * fwhm * (peak / 10.0).log2().sqrt()
+  bare = track.filter(((x, y)) => (F64(x) - star.x).hypot(F64(y) - star.y) > radius)
+  masked = flagged(image, fwhm)
+  expect bare.filter(pixel => not masked.has(pixel)) == []
+  expect masked.filter(pixel => not track.has(pixel)) == []
+}
+
+test "a thin track is masked right up to a weak line, where its pixels stay" (seed: u32) {
+  var rng = random.new(seed), image = color_sky(96, 96, [400.0, 900.0, 900.0, 300.0])
+  (fwhm, line) = (3.0 + 4.0 * rng.float(), 40 + rng.below(2))
+  heading = (120.0 * rng.float() - 60.0 + F64(180 * rng.below(2))).to_radians()
+  track = track_through(F64(line), 40.0 + 2.0 * rng.float(), heading, -14, 14 * rng.below(2))
+  for (x, y) in track { add(edit image, x, y, 3000.0) }
+  weaken(edit image, :column, line, 0.3)
+  expect flagged(with_even_noise(image, seed), fwhm).sorted()
+    == track.filter(((x, _)) => x != line).sorted()
+}
