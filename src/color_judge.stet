@@ -1,7 +1,9 @@
 // Judges a mosaic's pixel among those of its own quarter. A star may shine in one color alone, so
 // the darkness of the others is never held against it. Indexes here are those of the whole frame.
-import ./image { Place }
-import ./judge { Evidence, Judge, Verdict }
+part colored_spots
+
+import ./image { Place, blank, place_at, places }
+import ./judge { Evidence, Judge, Patch, Verdict }
 import ./mosaic { Mosaic }
 import ./stars { Fwhm }
 
@@ -37,5 +39,6 @@ pub fn ColorJudge.verdict(self, index: Size, evidence: Evidence) -> Verdict {
   claim if result is not :focused { @is_steep(index) }
   claim if result is :narrow { @is_narrow_and_steep(index) }
 
-  @of_pixel(index).verdict(@mosaic.quarter_index(index), evidence)
+  verdict = @of_pixel(index).verdict(@mosaic.quarter_index(index), evidence)
+  if verdict is :focused or @is_in_wide_spot(index) { :focused } else { verdict }
 }

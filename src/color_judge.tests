@@ -1,10 +1,10 @@
 import random
 import ./detect
-import ./image { Image }
+import ./image { Image, blank }
 import ./profile { Axis }
 import ./scenes {
-  Optics, Star, add, add_block, add_star, add_tinted, any_angle, any_tint, color_sky, expose,
-  positions_where, track_through, weaken,
+  Optics, Star, add, add_block, add_disk, add_star, add_tinted, any_angle, any_tint, color_sky,
+  expose, positions_where, track_through, weaken,
 }
 
 fn flagged(frame: Image, fwhm: F64) -> List<(Size, Size)> {
@@ -104,4 +104,92 @@ test "a thin track is masked right up to a weak line, where its pixels stay" (se
   weaken(edit image, :column, line, 0.3)
   expect flagged(with_even_noise(image, seed), fwhm).sorted()
     == track.filter(((x, _)) => x != line).sorted()
+}
+
+// A square or a disk that's as wide as the stars, or a wider disk that lies anywhere.
+fn add_wide_spot(edit image: Image, edit rng: random.Rng, width: Int, light: F64) {
+  (x, y) = (30 + rng.below(2), 30 + rng.below(2))
+  match rng.below(3) {
+    0 => add_block(edit image, x - width / 2, y - width / 2, width, width, light)
+    1 => add_disk(edit image, F64(x), F64(y), F64(width), light)
+    else => {
+      diameter = F64(width + 1) + 6.0 * rng.float().powi(2)
+      add_disk(edit image, F64(x) + rng.float(), F64(y) + rng.float(), diameter, light)
+    }
+  }
+}
+
+// A spot of under five pixels may light only one or two of a pure color, and is then just like
+// hits.
+fn sky_with_wide_spot(edit rng: random.Rng, width: Int, light: F64) -> Image {
+  var image = color_sky(64, 64), tint = any_tint(edit rng)
+  if width < 5 {
+    for edit share in tint { share = max(share, 0.2) }
+  }
+
+  add_tinted(edit image, tint, (edit layer) => add_wide_spot(edit layer, edit rng, width, light))
+  image
+}
+
+test "a hard-edged spot is kept whatever its color or brightness" (seed: u32) {
+  var rng = random.new(seed)
+  width = each(3..=9)
+  scene = sky_with_wide_spot(edit rng, width, 200.0 * (12.0 * rng.float()).exp2())
+  expect flagged(with_even_noise(scene, seed), F64(width)) == []
+}
+
+test "a small square of one color is kept if it lights more than a line" {
+  (tint, width, left, top) = each(
+    ([F32(1), 0.0, 0.0, 0.0], 4, 30, 31),
+    ([F32(1), 0.0, 0.0, 0.0], 3, 30, 30),
+    ([F32(0), 1.0, 1.0, 0.0], 3, 30, 30),
+    ([F32(0), 1.0, 1.0, 0.0], 3, 30, 31),
+  )
+
+  var image = with_even_noise(color_sky(64, 64), 1)
+  add_tinted(edit image, tint, (edit layer) => add_block(edit layer, left, top, width, width, 6e4))
+  expect flagged(image, F64(width)) == []
+}
+
+test "a hard-edged spot of any color is kept though a track crosses it" (seed: u32) {
+  var rng = random.new(seed)
+  (width, light) = (3 + rng.below(6), 4000.0 * (6.0 * rng.float()).exp2())
+  var image = with_even_noise(sky_with_wide_spot(edit rng, width, light), seed)
+  (x, y) = (31.0 + F64(width) * (rng.float() - 0.5), 31.0 + F64(width) * (rng.float() - 0.5))
+  track = track_through(x, y, any_angle(edit rng), -rng.below(20), 20)
+  charge = light * (5.0 * rng.float() - 1.0).exp2()
+  for (column, row) in track { add(edit image, column, row, charge) }
+
+  masked = flagged(image, F64(width))
+  expect masked.filter(pixel => not track.has(pixel)) == []
+  expect masked.has(track[track.size - 1])
+}
+
+test "a hard-edged spot of any color is kept though a weak or a blank line cuts it" (seed: u32) {
+  var rng = random.new(seed)
+  (width, line) = (3 + rng.below(6), 29 + rng.below(4))
+  var scene = sky_with_wide_spot(edit rng, width, 4000.0 * (6.0 * rng.float()).exp2())
+  if each(true, false) {
+    weaken(edit scene, :column, line, 0.1 + 0.4 * rng.float())
+  } else {
+    add_block(edit scene, line, 0, 1, 64, blank)
+  }
+
+  expect flagged(with_even_noise(scene, seed), F64(width)) == []
+}
+
+test "a thick hit is masked if it's narrower than the stars" {
+  (width, height, fwhm) = each((2, 2, 3.0), (15, 2, 3.0), (15, 2, 4.0), (3, 3, 5.0), (15, 4, 6.0))
+  var image = with_even_noise(color_sky(64, 64), 1)
+  add_block(edit image, each(20, 21), each(30, 31), width, height, 3000.0)
+  expect flagged(image, fwhm) == positions_where(image, index => image.pixels[index] > 1000.0)
+}
+
+test "a hit's leaked charge doesn't make it a colored spot" {
+  length = each(1, 10)
+  var image = with_even_noise(color_sky(64, 64), 1)
+  add_block(edit image, 19, 29, length + 2, 3, 400.0)
+  add_block(edit image, 20, 30, length, 1, 4000.0)
+  masked = flagged(image, each(3.0, 4.0, 6.0))
+  for x in 20..20 + length { expect masked.has((x, 30)) }
 }

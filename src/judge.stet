@@ -37,16 +37,18 @@ pub data Judge {
 }
 
 // A spot of this many pixels across counts as being as wide as the stars.
-pub fn Judge.star_width(self) -> Size {
-  claim (0.9 * @fwhm).ceil().to_int(1, 100) == result
+pub fn pixels_across(fwhm: Fwhm) -> Size {
+  claim (0.9 * fwhm).ceil().to_int(1, 100) == result
   claim 1 <= result <= 100
   claim never panics
 
-  prove identical(@fwhm * (1.0 - width_error), 0.9 * @fwhm)
-  prove 1.2 <= @fwhm <= 100.0
-  prove 1.0 <= 0.9 * @fwhm <= 91.0
-  (@fwhm * (1.0 - width_error)).ceil().to_int(1, 100) else panic("a Fwhm is in that range")
+  prove identical(fwhm * (1.0 - width_error), 0.9 * fwhm)
+  prove 1.2 <= fwhm <= 100.0
+  prove 1.0 <= 0.9 * fwhm <= 91.0
+  (fwhm * (1.0 - width_error)).ceil().to_int(1, 100) else panic("a Fwhm is in that range")
 }
+
+pub fn Judge.star_width(self) -> Size { pixels_across(@fwhm) }
 
 // A star's light is nearly gone at this distance from its center.
 fn Judge.reach(self) -> Size { @star_width() + 1 }
@@ -174,7 +176,7 @@ const rays = [(1, 0), (1, 1), (0, 1), (-1, 1), (-1, 0), (-1, -1), (0, -1), (1, -
 
 // The floor is the darkest median within a star's reach. A floor that was too high would make a
 // star seem narrow, so this errs low.
-fn Judge.spot_at(self, index: Size) -> Spot {
+pub fn Judge.spot_at(self, index: Size) -> Spot {
   (x, y) = @image.shape.position(index)
 
   // Medians run high along the frame and beside blanks, so there the pixels themselves count too.

@@ -98,6 +98,11 @@ pub fn Mosaic.frame_index(self, place: Place, index: Size) -> Size {
   @shape.index(2 * x + place % 2, 2 * y + place / 2)
 }
 
+// Everything outside the frame is blank.
+pub fn Mosaic.at(self, x: Int, y: Int) -> F32 {
+  @quarters[place_at(x, y)].image.at(x.floor_div(2), y.floor_div(2))
+}
+
 pub fn Mosaic.is_weak(self, x: Size, y: Size) -> Bool {
   @quarters[place_at(x, y)].weak.has(x / 2, y / 2)
 }

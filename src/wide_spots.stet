@@ -75,7 +75,7 @@ fn is_similar(share: F32) -> Bool { similar_share <= share <= 1.0 / similar_shar
 const leak_ratio: F32 = 2.5
 
 // A place where a spot could lie, counted from the pixel in question, which is inside it.
-type Patch { left: Int, top: Int, width: Size, height: Size }
+pub type Patch { left: Int, top: Int, width: Size, height: Size }
 
 fn Patch.has(self, dx: Int, dy: Int) -> Bool {
   0 <= dx - @left < @width and 0 <= dy - @top < @height
@@ -90,7 +90,7 @@ fn Patch.inset(self, dy: Int) -> Int {
   max(((2 * (dy - @top) + 1 - @height).abs() + @width - max(@width, @height)) / 2, 0)
 }
 
-fn Patch.has_in_diamond(self, dx: Int, dy: Int) -> Bool {
+pub fn Patch.has_in_diamond(self, dx: Int, dy: Int) -> Bool {
   @has(dx, dy) and @inset(dy) <= dx - @left < @width - @inset(dy)
 }
 
@@ -104,12 +104,16 @@ fn Patch.find_in_diamond(self, matches: fn(Int, Int) -> Bool) -> (Int, Int)? {
   none
 }
 
+pub fn Patch.pixels(self) -> List<(Int, Int)> {
+  List.filled_by(@width * @height, k => (@left + k % @width, @top + k / @width))
+}
+
 // Whether all is lit between the pixel and the middle, as it is from any pixel of a round spot.
-fn Patch.is_lit_to_middle(self, image: Image, spot: Spot) -> Bool {
+pub fn Patch.is_lit_to_middle(self, is_lit: fn(Int, Int) -> Bool) -> Bool {
   (x, y) = @middle()
   for dy in min(y, 0)..=max(y, 0) {
     for dx in min(x, 0)..=max(x, 0) {
-      if not is_lit_at(image, spot, dx, dy) { return false }
+      if not is_lit(dx, dy) { return false }
     }
   }
 
@@ -124,10 +128,22 @@ fn is_lit_at(image: Image, spot: Spot, dx: Int, dy: Int) -> Bool {
 // Whether the pixel belongs to a hard-edged spot that's as wide as the stars. A track that touches
 // the spot lengthens its rows and columns, which hides its middle, so this tries every place.
 fn Judge.is_in_wide_spot(self, spot: Spot) -> Bool {
-  if not @has_room_for_spot(spot) { return false }
+  @has_room_for_spot(spot)
+    and any_lit_patch(
+      @star_width(),
+      (dx, dy) => is_lit_at(@image, spot, dx, dy),
+      patch => @belongs_to(spot, patch),
+    )
+}
 
+// Tries each patch around the pixel that's as wide as the stars, and whose diamond is lit.
+pub fn any_lit_patch(
+  star_width: Size,
+  is_lit: fn(Int, Int) -> Bool,
+  is_spot: fn(Patch) -> Bool,
+) -> Bool {
   // A spot's middle is on a pixel or between two, so both an odd and an even size are needed.
-  sizes = [@star_width(), @star_width() + 1]
+  sizes = [star_width, star_width + 1]
   sizes.any(width => sizes.any(height => {
     var gap: (Int, Int)? = none  // One unlit pixel rules out many places.
     for top in 1 - height..=0 {
@@ -135,8 +151,8 @@ fn Judge.is_in_wide_spot(self, spot: Spot) -> Bool {
         patch = Patch { left, top, width, height }
         if gap is some((dx, dy)) and patch.has_in_diamond(dx, dy) { continue }
 
-        gap = patch.find_in_diamond((dx, dy) => not is_lit_at(@image, spot, dx, dy))
-        if gap is none and @belongs_to(spot, patch) { return true }
+        gap = patch.find_in_diamond((dx, dy) => not is_lit(dx, dy))
+        if gap is none and is_spot(patch) { return true }
       }
     }
 
@@ -168,7 +184,7 @@ fn Judge.widens_along(self, spot: Spot, axis: Axis, side: Int) -> Bool {
 // is a star, whose own pixels are never steep, so a track is traced on into it.
 fn Judge.belongs_to(self, spot: Spot, patch: Patch) -> Bool {
   (dx, dy) = patch.middle()
-  patch.is_lit_to_middle(@image, spot)
+  patch.is_lit_to_middle((x, y) => is_lit_at(@image, spot, x, y))
     and not @has_soft_edges(spot.moved(dx, dy))
     and not @is_track_entering(spot, patch)
     and not @is_bulge_in_track(spot, patch)

@@ -1,0 +1,85 @@
+// A hard-edged spot that's as wide as the stars can be narrower than they are in one quarter, and
+// have any brightness in the others. So such spots are also looked for in the whole frame.
+part of color_judge
+
+// With less of the pixel's height than this, another color is dark, or holds only leaked charge.
+const shining_share: F32 = 0.15
+
+// This is higher, so that noise can't leave a color neither shining nor a gap.
+const gap_share: F32 = 0.3
+
+const directions = [(1, 0), (0, 1), (1, 1), (1, -1)]
+
+// The frame around the pixel in question, with each color's own floor there.
+type Surroundings { mosaic: read Mosaic, x: Size, y: Size, height: F32, floors: List<F32> }
+
+fn Surroundings.place(self, dx: Int, dy: Int) -> Place { place_at(@x + dx, @y + dy) }
+
+// Another pixel's height, as a share of this one's. The light on a weak line was only carried
+// there, so it counts as blank.
+fn Surroundings.share_at(self, dx: Int, dy: Int) -> F32 {
+  level = @mosaic.at(@x + dx, @y + dy)
+  if level == blank or @mosaic.is_weak(@x + dx, @y + dy) { return blank }
+  (level - @floors[@place(dx, dy)]) / @height
+}
+
+fn Surroundings.is_dark(self, dx: Int, dy: Int) -> Bool {
+  @share_at(dx, dy) < if @place(dx, dy) == @place(0, 0) { 0.5 } else { shining_share }
+}
+
+fn ColorJudge.is_in_wide_spot(self, index: Size) -> Bool {
+  around = @surroundings(index)
+  judge.any_lit_patch(
+    judge.pixels_across(2.0 * @quarter_fwhm),
+    (dx, dy) => around.place(dx, dy) != around.place(0, 0) or not around.is_dark(dx, dy),
+    patch => around.is_spot(patch),
+  )
+}
+
+fn ColorJudge.surroundings(self, index: Size) -> Surroundings {
+  (x, y) = @mosaic.shape.position(index)
+  floors = places.map(place => {
+    // The last cell of a frame with an odd side lacks some colors.
+    quarter = @of_quarter(place)
+    shape = quarter.image.shape
+    quarter.spot_at(shape.index(min(x / 2, shape.width - 1), min(y / 2, shape.height - 1))).floor
+  })
+
+  Surroundings { mosaic: @mosaic, x, y, height: @mosaic.at(x, y) - floors[place_at(x, y)], floors }
+}
+
+// Whether the pixel is part of a spot in the patch, whose diamond is lit in the pixel's own color.
+// If another color doesn't shine all over it, the mark could just be a narrower hit. But a particle
+// ignores the filters, so it leaves no gaps.
+fn Surroundings.is_spot(self, patch: Patch) -> Bool {
+  core = core_of(patch)
+  var shines = [true; 4]
+  for (dx, dy) in core {
+    if @is_dark(dx, dy) { shines[@place(dx, dy)] = false }
+  }
+
+  shining = core.filter(((dx, dy)) => shines[@place(dx, dy)])
+  seen = shining.filter(((dx, dy)) => @share_at(dx, dy) < blank)
+  is_full = core.all(((dx, dy)) => shines[@place(dx, dy)] or not patch.has_in_diamond(dx, dy))
+  2 * seen.size >= shining.size
+    and patch.is_lit_to_middle((dx, dy) => not (shines[@place(dx, dy)] and @is_dark(dx, dy)))
+    and (is_full or (not is_line(shining) and @has_gap(seen)))
+}
+
+// The patch's diamond. The smallest one lacks a color, so it gets its corners too.
+fn core_of(patch: Patch) -> List<(Int, Int)> {
+  pixels = patch.pixels()
+  if pixels.size == 9 { pixels } else { pixels.filter(((dx, dy)) => patch.has_in_diamond(dx, dy)) }
+}
+
+fn is_line(pixels: [(Int, Int)]) -> Bool {
+  (first_x, first_y) = pixels.first() else return true
+  pixels.all(((x, _)) => x == first_x) or pixels.all(((_, y)) => y == first_y)
+}
+
+// Whether a pixel is dim though it's between two of these.
+fn Surroundings.has_gap(self, pixels: [(Int, Int)]) -> Bool {
+  pixels.any(((x, y)) => directions.any(((dx, dy)) => {
+    @share_at(x + dx, y + dy) < gap_share and pixels.has((x + 2 * dx, y + 2 * dy))
+  }))
+}
