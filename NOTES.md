@@ -51,4 +51,4 @@
 - A mosaic's line is weak in both of its colors if either shows it. Its stretches and bands are
   counted in pixels of one color, so they're twice as long and as wide.
 - A mosaic's hit is only traced through pixels that touch, whatever their colors.
-- A mosaic's star is measured in the color of its brightest pixel.
+- A mosaic's star is measured in each quarter that it's bright in, and its width is their median.

@@ -4,7 +4,7 @@ import parallel
 import ./bridges
 import ./filters
 import ./image { Image, Place, Shape, place_at, places }
-import ./noise { Noise }
+import ./noise { Noise, Tile }
 import ./weak_lines { WeakLines }
 
 // The pixels at one place in the cell. Pixel (x, y) of the frame is at (x / 2, y / 2) in its own.
@@ -101,6 +101,21 @@ pub fn Mosaic.frame_index(self, place: Place, index: Size) -> Size {
 // Everything outside the frame is blank.
 pub fn Mosaic.at(self, x: Int, y: Int) -> F32 {
   @quarters[place_at(x, y)].image.at(x.floor_div(2), y.floor_div(2))
+}
+
+pub fn Mosaic.tile_at(self, x: Size, y: Size) -> Tile {
+  @quarters[place_at(x, y)].noise.tile_at(x / 2, y / 2)
+}
+
+// The whole frame, less each color's own sky.
+pub fn Mosaic.above_sky(self) -> Image {
+  var light = Image.filled(@shape, 0.0)
+  light.pixels.parallel_chunks(@shape.width, (start, edit row) => {
+    y = start / @shape.width
+    for x, edit level in row { level = @at(x, y) - F32(@tile_at(x, y).sky) }
+  })
+
+  light
 }
 
 pub fn Mosaic.is_weak(self, x: Size, y: Size) -> Bool {

@@ -1,8 +1,11 @@
 // Measures how wide this exposure's stars are.
+part colored_stars
+
 import parallel
-import ./image { Image, blank }
+import ./image { Image, blank, place_at, places }
+import ./mosaic { Mosaic }
 import ./noise { Noise }
-import ./profile { Spot }
+import ./profile { Axis, Edge, Profile, Spot }
 import ./ranks
 
 // A full width at half maximum, in pixels. A narrower star can't be told from a hit whose charge
@@ -41,11 +44,16 @@ const other_kind: F32 = 1.6
 // A star's width along each axis.
 type Widths { row: Fwhm, column: Fwhm }
 
-// If the mount drifted, the stars' narrower axis is the one that shows how sharp the optics are.
 pub fn measure(image: Image, smooth: Image, noise: Noise) -> Stars {
-  stars = parallel
-    .filled_by(image.shape.height, y => stars_in_row(image, smooth, noise, y))
-    .flat_map(row => row)
+  typical_of(
+    parallel
+      .filled_by(image.shape.height, y => stars_in_row(image, smooth, noise, y))
+      .flat_map(row => row)
+  )
+}
+
+// If the mount drifted, the stars' narrower axis is the one that shows how sharp the optics are.
+fn typical_of(stars: [Widths]) -> Stars {
   if stars.size < min_stars { fail TooFewStars { count: stars.size } }
 
   var rows = stars.map(star => star.row), columns = stars.map(star => star.column)
@@ -90,18 +98,24 @@ fn star_at(image: Image, spot: Spot, body: F32, deviation: F32) -> Widths? {
   row = try Fwhm.of(try across.fitted_fwhm())
   column = try Fwhm.of(try down.fitted_fwhm())
 
-  // A saturated star seems wider than it is. Its flat top gives it away.
-  expected_drop = spot.height() * (1.0 - profile.falloff(max(row, column), 1))
-  if spot.level - body < 0.5 * expected_drop { return none }
+  if drops_too_little(spot, body, max(row, column)) { return none }
 
   mark = try mark_under(image, spot)
   if has_plateau(image, spot, mark, min(row, column)) { none } else { Widths { row, column } }
 }
 
+// A saturated star seems wider than it is. Its flat top gives it away.
+fn drops_too_little(spot: Spot, body: F32, fwhm: F32) -> Bool {
+  expected_drop = spot.height() * (1.0 - profile.falloff(fwhm, 1))
+  spot.level - body < 0.5 * expected_drop
+}
+
 // The brightest pixel of a plateau can be at its rim, or be raised by a flat field's noise, so the
 // drop around that pixel isn't enough to go by. A star is below 85% at a quarter of its width.
-fn has_plateau(image: Image, spot: Spot, mark: [Size], fwhm: Fwhm) -> Bool {
-  arm = (0.25 * fwhm).ceil().to_int(1, 25) else panic("a Fwhm is in that range")
+// Pixels of one color are `spacing` apart.
+fn has_plateau(image: Image, spot: Spot, mark: [Size], fwhm: Fwhm, spacing: Int = 1) -> Bool {
+  least = (0.25 * fwhm).ceil().to_int(1, 25) else panic("a Fwhm is in that range")
+  arm = least.round_up(spacing)
   mark.any(index => {
     (x, y) = image.shape.position(index)
     [(0, 0), (arm, 0), (-arm, 0), (0, arm), (0, -arm)].all(((dx, dy)) => {

@@ -1,6 +1,10 @@
 import random
 import ./filters
-import ./scenes { Optics, Star, add, add_block, add_star, add_trail, empty_sky, expose, star_field }
+import ./mosaic
+import ./scenes {
+  Optics, Star, Tint, add, add_block, add_star, add_tinted, add_trail, any_tint, color_sky,
+  empty_sky, expose, star_field,
+}
 
 fn stars_of(image: Image) -> Stars {
   smooth = filters.smoothed(image)
@@ -121,4 +125,102 @@ test "a trail counts as one star at most, so it can't set the width" (seed: u32)
 
   expect count <= stars.count <= count + 1
   expect F64(stars.fwhm).is_near(fwhm, 0.15 * fwhm)
+}
+
+fn colored_stars_of(frame: Image) -> Stars {
+  measure_mosaic(mosaic.split(frame, 1.0) else panic("each color has a sky"))
+}
+
+// Sixteen stars, 32 pixels apart, with peaks from `faintest` to eight times that.
+fn any_stars(
+  edit rng: random.Rng,
+  fwhm: F64,
+  faintest: F64,
+  optics: Optics = :gaussian,
+) -> List<Star> {
+  var stars = List<Star>()
+  for k in 0..16 {
+    (x, y) = (F64(15 + k % 4 * 32) + 2.0 * rng.float(), F64(15 + k / 4 * 32) + 2.0 * rng.float())
+    stars.push(Star { x, y, peak: faintest * (3.0 * rng.float()).exp2(), fwhm, optics })
+  }
+
+  stars
+}
+
+fn color_field(stars: [Star], tint: Tint) -> Image {
+  var image = color_sky(128, 128)
+  add_tinted(edit image, tint, (edit light) => {
+    for star in stars { add_star(edit light, star) }
+  })
+
+  image
+}
+
+test "a mosaic's stars count once, and measure as in monochrome" (seed: u32, optics: Optics) {
+  var rng = random.new(seed), plain = empty_sky(128, 128)
+  stars = any_stars(edit rng, 2.4 + 6.0 * rng.float().powi(2), 1000.0, optics)
+  for star in stars { add_star(edit plain, star) }
+  expected = stars_of(expose(plain, seed))
+  found = colored_stars_of(expose(color_field(stars, any_tint(edit rng)), seed))
+  expect found.fwhm.is_near(expected.fwhm, 0.2 * expected.fwhm)
+  expect 10 <= found.count <= 16
+}
+
+test "each star counts, though no two beside each other have the same color" {
+  var rng = random.new(1), image = color_sky(127, 129)
+  for star in any_stars(edit rng, each(3.0, 4.0, 6.0), 1000.0) {
+    add_tinted(edit image, any_tint(edit rng), (edit light) => add_star(edit light, star))
+  }
+
+  expect colored_stars_of(expose(image, 1)).count == 16
+}
+
+test "a mosaic's sharp stars aren't outvoted by a few galaxies" {
+  var rng = random.new(1)
+  var stars = any_stars(edit rng, each(1.5, 1.8, 2.1), 1000.0)
+  for x in [32.0, 64.0, 96.0] { stars.push(Star { x, y: 64.0, peak: 900.0, fwhm: 6.0 }) }
+  tint: Tint = each([1.0, 1.0, 1.0, 1.0], [0.6, 1.0, 1.0, 0.4], [1.0, 0.0, 0.0, 0.0])
+  expect colored_stars_of(expose(color_field(stars, tint), 1)).fwhm < 2.4
+}
+
+test "a mosaic's hits aren't taken for stars, even on a nebula" {
+  var rng = random.new(1)
+  var image = color_field(any_stars(edit rng, 4.0, 1000.0)[..4], [0.6, 1.0, 1.0, 0.4])
+  add_block(edit image, 0, 100, 128, 20, 100.0)
+  for x in 5..120 by 11 {
+    add_block(edit image, x, 40, 2, 3, 3000.0)
+    add_block(edit image, x, 55, 5, 1, 3000.0)
+    for step in 0..5 { add(edit image, x + step, 70 + step, 3000.0) }
+    for y in [85, 110] { add(edit image, x, y, 3000.0) }
+  }
+
+  expect colored_stars_of(expose(image, 1)).count == 4
+}
+
+test "a trail counts as one star at most, whatever its colors" (seed: u32) {
+  var rng = random.new(seed), image = color_sky(192, 192)
+  trail = Star {
+    x: 70.0,
+    y: 120.0,
+    peak: 200.0 * (8.0 * rng.float()).exp2(),
+    fwhm: 2.4 + 6.0 * rng.float(),
+  }
+
+  add_tinted(
+    edit image,
+    any_tint(edit rng),
+    (edit light) => add_trail(edit light, trail, 1.5 * rng.float()),
+  )
+  count = colored_stars_of(expose(image, seed)).count catch too_few { too_few.count }
+  expect count <= 1
+}
+
+test "well-saturated stars can't set a mosaic's width" (seed: u32, optics: Optics) {
+  var rng = random.new(seed)
+  fwhm = 2.6 + 3.0 * rng.float()
+  var stars = any_stars(edit rng, fwhm, 2e5, optics)
+  for edit star in stars[..5] { star.peak = 3000.0 }
+  image = calibrated(color_field(stars, any_tint(edit rng)), seed, 0.02 * F64(rng.below(2)))
+  found = colored_stars_of(image)
+  expect F64(found.fwhm) < 1.2 * fwhm
 }

@@ -1,0 +1,167 @@
+// Measures a mosaic's stars. Each is found in the whole frame, so that it counts once. It's
+// measured within the quarters, so that its color doesn't matter.
+part of stars
+
+// A width in a quarter's pixels, or none if such stars are too sharp to be told from hits there.
+pub fn in_quarter(fwhm: Fwhm) -> Fwhm? {
+  claim (result is none) == (fwhm < 2.4)
+
+  Fwhm.of(0.5 * fwhm)
+}
+
+pub fn measure_mosaic(mosaic: Mosaic) -> Stars {
+  light = mosaic.above_sky()
+  typical_of(
+    parallel
+      .filled_by(light.shape.height, y => colored_stars_in_row(mosaic, light, y))
+      .flat_map(row => row)
+  )
+}
+
+fn colored_stars_in_row(mosaic: Mosaic, light: Image, y: Int) -> List<Widths> {
+  var stars = List<Widths>()
+  for x, level in light.row(y) {
+    if not stands_out(mosaic, x, y, level) { continue }
+
+    peak = Spot { x, y, level, floor: 0.0 }
+    if colored_star_at(mosaic, light, peak) is some(widths) { stars.push(widths) }
+  }
+
+  stars
+}
+
+fn stands_out(mosaic: Mosaic, x: Size, y: Size, height: F32) -> Bool {
+  F64(height) > min_peak_deviations * mosaic.tile_at(x, y).deviation and height < blank
+}
+
+// A pixel of the frame, in its own quarter.
+fn quarter_spot(mosaic: Mosaic, x: Size, y: Size) -> Spot {
+  Spot { x: x / 2, y: y / 2, level: mosaic.at(x, y), floor: F32(mosaic.tile_at(x, y).sky) }
+}
+
+fn colored_star_at(mosaic: Mosaic, light: Image, peak: Spot) -> Widths? {
+  // A pixel's four corners are all of one color.
+  corner_deviation = F32(mosaic.quarters[place_at(peak.x + 1, peak.y + 1)].noise.typical.deviation)
+  if not is_brightest(light, peak, 1) or is_streak(light, peak, corner_deviation) { return none }
+
+  place = place_at(peak.x, peak.y)
+  quarter = mosaic.quarters[place]
+  own = quarter_spot(mosaic, peak.x, peak.y)
+  across = try profile.along(quarter.image, own, :row, max_half_width)
+  down = try profile.along(quarter.image, own, :column, max_half_width)
+  reach = max(across.width(), down.width())
+  if not is_brightest(light, peak, 2 * reach) { return none }
+
+  // A sharp star looks like a hit in its quarter, so the other colors have to tell them apart. It
+  // has to count, or a few galaxies could set the width.
+  widths = try widths_in_colors(mosaic, light, peak)
+  (narrower, wider) = (min(widths.row, widths.column), max(widths.row, widths.column))
+  deviation = mosaic.tile_at(peak.x, peak.y).deviation
+  is_colored_star = spreads(quarter.image, own, reach, deviation)
+    and (in_quarter(narrower) is not none or shows_filters(light, peak, deviation))
+  if not (is_colored_star or is_white_star(light, peak, deviation)) { return none }
+
+  // A trail has a brightest pixel in each color, and only one of those may count.
+  center = light.shape.index(peak.x, peak.y)
+  mark = (try mark_under(quarter.image, own)).flat_map(index => {
+    window_at(light, mosaic.frame_index(place, index))
+  })
+
+  if mark.any(other => outshines(light, other, center)) { return none }
+
+  is_saturated = drops_too_little(own, quarter.smooth.at(own.x, own.y), 0.5 * wider)
+    or has_plateau(light, peak, mark, narrower, spacing: 2)
+    or has_plateau_across_colors(light, peak, mark, narrower)
+  if is_saturated { none } else { widths }
+}
+
+fn window_at(image: Image, center: Size) -> List<Size> { image.shape.ring(center, 1) + [center] }
+
+// The median over the colors that it shines in. Any of them may be saturated, so this errs low.
+fn widths_in_colors(mosaic: Mosaic, light: Image, peak: Spot) -> Widths? {
+  window = window_at(light, light.shape.index(peak.x, peak.y))
+  measured = places.filter_map(place => {
+    pixels = window.filter(index => light.shape.place(index) == place)
+    (x, y) = light.shape.position(try pixels.max_by(index => light.pixels[index]))
+    if not stands_out(mosaic, x, y, light.at(x, y)) { return none }
+
+    some(Widths {
+      row: try width_in_frame(mosaic, x, y, :row),
+      column: try width_in_frame(mosaic, x, y, :column),
+    })
+  })
+
+  if measured.is_empty() { return none }
+
+  var rows = measured.map(color => color.row), columns = measured.map(color => color.column)
+  Widths { row: ranks.percentile(edit rows, 49), column: ranks.percentile(edit columns, 49) }
+}
+
+fn width_in_frame(mosaic: Mosaic, x: Size, y: Size, axis: Axis) -> Fwhm? {
+  image = mosaic.quarters[place_at(x, y)].image
+  spot = quarter_spot(mosaic, x, y)
+  cut = try profile.along(image, spot, axis, max_half_width)
+
+  // A small star's edges are out in its wings, which are wider than its core, or else lost in the
+  // noise. So it's fitted to the pixel's neighbors, and even those may read below the sky.
+  faintest = F32(0.25 * mosaic.tile_at(x, y).deviation)
+  offsets = if cut.width() <= 2 { [-1, 1] } else { [-cut.before.distance, cut.after.distance] }
+  edges = offsets.map(offset => {
+    Edge {
+      distance: offset.abs(),
+      height: max(profile.height_at(image, spot, axis, offset), faintest),
+    }
+  })
+
+  Fwhm.of(2.0 * (try Profile { ..cut, before: edges[0], after: edges[1] }.fitted_fwhm()))
+}
+
+// Whether the spot lights a neighbor along each axis. That's judged against the light further out,
+// and not the sky, or any hit on a nebula would pass.
+fn spreads(image: Image, spot: Spot, reach: Size, deviation: F64) -> Bool {
+  ring = image.shape.ring(image.shape.index(spot.x, spot.y), reach + 1)
+  var levels = ring.map(index => image.pixels[index])
+  if levels.is_empty() { return false }
+
+  limit = F64(ranks.median(edit levels)) + min_body_deviations * deviation
+  Axis.all.all(axis => [-1, 1].any(side => F64(profile.level_at(image, spot, axis, side)) > limit))
+}
+
+// Whether the light dips at a neighbor and rises again beyond it, as a particle's charge doesn't.
+fn shows_filters(light: Image, peak: Spot, deviation: F64) -> Bool {
+  Axis.all.any(axis => [-1, 1].any(side => {
+    rise = profile.level_at(light, peak, axis, 2 * side) - profile.level_at(light, peak, axis, side)
+    F64(rise) > min_body_deviations * deviation
+  }))
+}
+
+// Whether the spot would count as a star if the camera had no filters.
+fn is_white_star(light: Image, peak: Spot, deviation: F64) -> Bool {
+  var window = List.filled_by(9, k => light.at(peak.x + k % 3 - 1, peak.y + k / 3 - 1))
+  body = ranks.median(edit window)
+  F64(body) > min_body_deviations * deviation
+    and star_at(light, peak, body, F32(deviation)) is not none
+}
+
+// A small flat top hardly shows in one quarter. A star's color can level three pixels in a line,
+// but not four, nor over half of its width.
+fn has_plateau_across_colors(light: Image, peak: Spot, mark: [Size], fwhm: Fwhm) -> Bool {
+  length = max((0.5 * fwhm).ceil().to_int(1, 50) else panic("a Fwhm is in that range"), 3) + 1
+  mark.any(index => {
+    (x, y) = light.shape.position(index)
+    spot = Spot { ..peak, x, y }
+    Axis.all.all(axis => {
+      level_run(light, spot, axis, -1) + level_run(light, spot, axis, 1) > length
+    })
+  })
+}
+
+// How many pixels on end, starting with the spot's own, are nearly as bright as its level.
+fn level_run(light: Image, spot: Spot, axis: Axis, side: Int) -> Size {
+  var count = 0
+  while plateau_share * spot.level <= profile.level_at(light, spot, axis, side * count) < blank {
+    count += 1
+  }
+
+  count
+}
