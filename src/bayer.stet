@@ -1,8 +1,14 @@
 // The pattern of a color camera's filters, and what a header says of it.
 import ./header { Header }
+import ./image { Place }
 
 // The letters are the colors of a 2x2 cell, a row at a time.
-pub type Pattern = rggb | grbg | gbrg | bggr
+pub table Pattern | red_place: Place {
+  rggb            | 0
+  grbg            | 1
+  gbrg            | 2
+  bggr            | 3
+}
 
 table Pattern.with_columns_swapped(self) -> Pattern {
   :rggb => :grbg
@@ -17,6 +23,16 @@ table Pattern.with_rows_swapped(self) -> Pattern {
   :gbrg => :rggb
   :bggr => :grbg
 }
+
+// G1 is the green on the red's rows. These are in the order of an RGGB cell.
+pub table Channel | label: Str {
+  red             | "R"
+  first_green     | "G1"
+  second_green    | "G2"
+  blue            | "B"
+}
+
+pub fn Pattern.place_of(self, channel: Channel) -> Place { @red_place ^ Int(channel) }
 
 pub type Sensor = monochrome | color(Pattern)
 

@@ -1,5 +1,6 @@
 // Cleans one exposure, from the bytes of its file to what was found in it.
-import ./bayer { Sensor }
+import ./bayer { Pattern, Sensor }
+import ./color_judge { ColorJudge }
 import ./detect { Threshold }
 import ./fill
 import ./filters
@@ -7,6 +8,7 @@ import ./fits { Exposure }
 import ./hits { Hit }
 import ./image { blank }
 import ./judge { Judge }
+import ./mosaic { Mosaic }
 import ./noise { Noise }
 import ./stars { Fwhm, Stars }
 import ./targets { Target }
@@ -19,7 +21,7 @@ pub data Settings {
   sensor: Sensor? = none,  // If it's none, the header says.
 }
 
-pub type Refusal = no_sky | target_outside(Target) | unknown_pattern | mosaic
+pub type Refusal = no_sky | target_outside(Target) | unknown_pattern | too_sharp(rival: Fwhm?)
 
 pub type StarWidth = given(Fwhm) | measured(Stars)
 
@@ -28,6 +30,11 @@ pub fn StarWidth.fwhm(self) -> Fwhm {
     :given(fwhm) => fwhm
     :measured(found) => found.fwhm
   }
+}
+
+// The stars' true width, if those that were measured could be hits.
+pub fn StarWidth.rival(self) -> Fwhm? {
+  if self is :measured(found) { found.rival_fwhm } else { none }
 }
 
 // The width that's used is the one that was given, or else the one that was measured.
@@ -39,10 +46,12 @@ pub spec fn StarWidth.follows(self, setting: Fwhm?) -> Bool {
   }
 }
 
+// What the hits were judged against. A mosaic's weak lines have been bridged.
+pub type Background = monochrome(Noise, WeakLines) | color(Pattern, Mosaic)
+
 pub type Findings {
   pub readonly exposure: Exposure,  // as it was before cleaning
-  pub readonly noise: Noise,
-  pub readonly weak: WeakLines,
+  pub readonly background: Background,
   pub readonly star_width: StarWidth,
   pub readonly mask: List<Bool>,
   pub readonly hits: List<Hit>,
@@ -51,20 +60,39 @@ pub type Findings {
   claim @mask.size == @exposure.image.pixels.size
   claim hits.are_pieces_of(@hits, @exposure.image.shape, @mask)
 
+pub fn Findings.sensor(self) -> Sensor {
+  match @background {
+    :monochrome(_, _) => :monochrome
+    :color(pattern, _) => :color(pattern)
+  }
+}
+
+// The sensor is the one that was given, or else the one that the header describes.
+pub spec fn Findings.sensor_follows(self, setting: Sensor?) -> Bool {
+  (setting else @exposure.sensor) == @sensor()
+}
+
+spec fn Findings.is_weak(self, pixel: Size) -> Bool {
+  match @background {
+    :monochrome(_, weak) => weak.has_pixel(@exposure.image.shape, pixel)
+    :color(_, split) => split.has_weak_pixel(pixel)
+  }
+}
+
 // The mask has only marks that are too sharp for the width and the noise that the report gives.
 spec fn Findings.spares_stars(self) -> Bool {
-  image = @exposure.image
-  filters.smoothed(image) returns _
-    and detect.spares_stars(
-      Judge {
-        image,
-        smooth: filters.smoothed(image),
-        noise: @noise,
-        weak: @weak,
-        fwhm: @star_width.fwhm(),
-      },
-      @mask,
-    )
+  (image, fwhm) = (@exposure.image, @star_width.fwhm())
+  match @background {
+    :monochrome(sky_noise, weak) => filters.smoothed(image) returns _
+      and detect.spares_stars(
+        Judge { image, smooth: filters.smoothed(image), noise: sky_noise, weak, fwhm },
+        @mask,
+      )
+    :color(_, split) => split.is_from(image)
+      and fwhm >= 2.4
+      and Fwhm.of(0.5 * fwhm) is some(quarter_fwhm)
+      and detect.spares_colored_stars(ColorJudge { mosaic: split, quarter_fwhm }, @mask)
+  }
 }
 
 // Everything that cleaning promises, for the command to pass on to the files that it saves.
@@ -76,7 +104,13 @@ pub spec fn Findings.account_for(self, original: [u8], cleaned: [u8]) -> Bool {
     and every pixel, is_masked in @mask {
       if is_masked {
         fill.is_filled(
-          cleaned, original, @exposure.layout, @exposure.image, :monochrome, @mask, pixel,
+          cleaned,
+          original,
+          @exposure.layout,
+          @exposure.image,
+          @sensor(),
+          @mask,
+          pixel,
         )
       }
     }
@@ -84,7 +118,9 @@ pub spec fn Findings.account_for(self, original: [u8], cleaned: [u8]) -> Bool {
 
 pub fn clean(edit file: [u8], settings: Settings) -> Findings {
   claim if succeeds {
-    result.account_for(old file, file) and result.star_width.follows(settings.fwhm)
+    result.account_for(old file, file)
+      and result.star_width.follows(settings.fwhm)
+      and result.sensor_follows(settings.sensor)
   }
 
   // A blank pixel is never masked.
@@ -94,9 +130,7 @@ pub fn clean(edit file: [u8], settings: Settings) -> Findings {
 
   // Nor is a pixel of a weak line.
   claim if succeeds {
-    every pixel, is_masked in result.mask {
-      not (is_masked and result.weak.has_pixel(result.exposure.image.shape, pixel))
-    }
+    every pixel, is_masked in result.mask { not (is_masked and result.is_weak(pixel)) }
   }
 
   // If no hit is reported, the file comes back exactly as it was.
@@ -107,7 +141,7 @@ pub fn clean(edit file: [u8], settings: Settings) -> Findings {
     edit file,
     findings.exposure.layout,
     findings.exposure.image,
-    :monochrome,
+    findings.sensor(),
     findings.mask,
   )
   findings
@@ -116,18 +150,25 @@ pub fn clean(edit file: [u8], settings: Settings) -> Findings {
 fn examine(take exposure: Exposure, settings: Settings) -> Findings {
   claim if succeeds { identical(result.exposure, old exposure) }
   claim if succeeds {
-    result.spares_stars() and result.star_width.follows(settings.fwhm)
+    result.spares_stars()
+      and result.star_width.follows(settings.fwhm)
+      and result.sensor_follows(settings.sensor)
   }
 
   sensor = settings.sensor else exposure.sensor else fail Refusal.unknown_pattern
-  if sensor is :color(_) { fail Refusal.mosaic }
-
-  image = exposure.image
   for target in settings.targets {
     // A mistyped position mustn't be reported as a target that no hit touched.
-    if not target.reaches(image.shape) { fail Refusal.target_outside(target) }
+    if not target.reaches(exposure.image.shape) { fail Refusal.target_outside(target) }
   }
 
+  match sensor {
+    :monochrome => examine_monochrome(exposure, settings)
+    :color(pattern) => examine_mosaic(exposure, pattern, settings)
+  }
+}
+
+fn examine_monochrome(take exposure: Exposure, settings: Settings) -> Findings {
+  image = exposure.image
   smooth = filters.smoothed(image)
   sky_noise = noise.measure(image, smooth, exposure.step) else fail Refusal.no_sky
   width: StarWidth = match settings.fwhm {
@@ -139,5 +180,20 @@ fn examine(take exposure: Exposure, settings: Settings) -> Findings {
   judge = Judge { image, smooth, noise: sky_noise, weak, fwhm: width.fwhm() }
   mask = detect.find_mask(judge, settings.threshold)
   found = hits.group(image.shape, mask)
-  Findings { exposure, noise: sky_noise, weak, star_width: width, mask, hits: found }
+  background = Background.monochrome(sky_noise, weak)
+  Findings { exposure, background, star_width: width, mask, hits: found }
+}
+
+fn examine_mosaic(take exposure: Exposure, pattern: Pattern, settings: Settings) -> Findings {
+  var split = mosaic.split(exposure.image, exposure.step) else fail Refusal.no_sky
+  width: StarWidth = match settings.fwhm {
+    some(fwhm) => :given(fwhm)
+    none => :measured(stars.measure_mosaic(split))
+  }
+
+  quarter_fwhm = stars.in_quarter(width.fwhm()) else fail Refusal.too_sharp(width.rival())
+  split.bridge()
+  mask = detect.find_mosaic_mask(ColorJudge { mosaic: split, quarter_fwhm }, settings.threshold)
+  found = hits.group(exposure.image.shape, mask)
+  Findings { exposure, background: :color(pattern, split), star_width: width, mask, hits: found }
 }

@@ -1,6 +1,8 @@
 import random
 import ./header
-import ./scenes { Star, add, add_star, add_trail, camera_file, empty_sky, expose, struck_field }
+import ./scenes {
+  Star, add, add_star, add_trail, camera_file, empty_sky, expose, struck_field, struck_mosaic,
+}
 
 const usual = Settings { threshold: 5.0 }
 
@@ -59,6 +61,29 @@ test "sharp stars are kept though a wider meteor crosses the frame" {
   expect clean(edit file, usual).hits.size == 0
 }
 
+test "a mosaic's hits are filled with their own color's sky, whichever pattern is named" {
+  original = camera_file(struck_mosaic(4.0))
+  var file = copy original, other = copy original
+  findings = clean(edit file, Settings { ..usual, sensor: :color(:rggb) })
+  expect findings.hits.map(hit => hit.pixels.size) == [10]
+  for index, level in fits.decode(file).image.pixels {
+    sky = scenes.color_skies[findings.exposure.image.shape.place(index)]
+    if findings.mask[index] { expect level.is_near(sky, 14.0) }
+  }
+
+  expect clean(edit other, Settings { ..usual, sensor: :color(each(Pattern.all)) }).mask
+    == findings.mask
+  expect other == file
+}
+
+test "a mosaic is refused if its stars are measured at under 2.4 pixels" {
+  settings = Settings { ..usual, sensor: :color(:rggb) }
+  var sharp = camera_file(struck_mosaic(each(1.5, 2.0, 2.3)))
+  var wide = camera_file(struck_mosaic(2.5))
+  expect clean(edit sharp, settings) fails Refusal.too_sharp(none)
+  expect clean(edit wide, settings) succeeds
+}
+
 test "an image with no room for a 3x3 window is refused" {
   var file = camera_file(empty_sky(2, 2))
   expect clean(edit file, usual) fails Refusal.no_sky
@@ -102,6 +127,24 @@ test "no pixel values make it panic where weak lines cross" (seed: u32, fwhm: Fw
   }
 
   findings = clean(edit file, Settings { ..usual, fwhm })
+  for hit in findings.hits {
+    expect hit.pixels.all(pixel => findings.exposure.image.pixels[pixel].is_finite())
+  }
+}
+
+test "no pixel values or settings make it panic on a mosaic" (seed: u32, fwhm: Fwhm?) {
+  var rng = random.new(seed)
+  (width, height) = (1 + rng.below(40), 1 + rng.below(40))
+  (column, row, oddness) = (rng.below(40), rng.below(40), rng.float().powi(3))
+  var file = float_header(width, height)
+  for index in 0..width * height {
+    sky = if index % width == column or index / width == row { 30.0 } else { 100.0 }
+    level = if rng.chance(oddness) { odd_levels[rng.below(8)] } else { F32(sky + rng.normal()) }
+    file.put_be32(level.bits())
+  }
+
+  settings = Settings { fwhm, threshold: each(1e-9, 5.0), sensor: :color(:rggb) }
+  findings = clean(edit file, settings) catch _ { return }
   for hit in findings.hits {
     expect hit.pixels.all(pixel => findings.exposure.image.pixels[pixel].is_finite())
   }

@@ -12,8 +12,8 @@ import ./report
 import ./stars { Fwhm, TooFewStars }
 import ./targets { Target }
 
-// Removes particle hits from a monochrome FITS exposure. Creates FOLDER, with cleaned.fits,
-// mask.fits and report.txt in it.
+// Removes particle hits from a FITS exposure, either monochrome or a color camera's raw mosaic.
+// Creates FOLDER, with cleaned.fits, mask.fits and report.txt in it.
 data Options {
   exposure: cli.File,
   folder: cli.File,
@@ -35,6 +35,8 @@ const cannot_clean: u8 = 1
 const bad_usage: u8 = 2
 const cannot_save: u8 = 3
 
+const too_sharp = "at under 2.4 pixels wide, the stars are too sharp for a mosaic"
+
 type Failure { exit_code: u8, message: Text }
 
 fn run(options: Options) {
@@ -50,6 +52,7 @@ fn run(options: Options) {
       and last cleaner.clean returned found
       and found.account_for(original, cleaned)
       and found.star_width.follows(options.fwhm)
+      and found.sensor_follows(options.bayer)
       and fits.is_mask_file(mask_file, found.exposure.image.shape, found.mask)
       and last report.summary returned top
       and report.is_true_summary(top, found, options.targets)
@@ -88,7 +91,9 @@ fn clean_or_explain(edit file: [u8], settings: Settings) -> Findings {
       Refusal(:no_sky) => "it has too few pixels to measure its noise"
       Refusal(:unknown_pattern) =>
         "its header doesn't give one known color pattern, so give --bayer"
-      Refusal(:mosaic) => "it's a raw color mosaic, so split it into its channels first"
+      Refusal(:too_sharp(none)) => too_sharp
+      Refusal(:too_sharp(some(rival))) =>
+        "{too_sharp}, but if they're hits, try --fwhm {rival.to_fixed(1)}"
       Refusal(:target_outside(target)) => fail Failure {
         exit_code: bad_usage,
         message: "the target {target} is outside the image",

@@ -294,3 +294,15 @@ test "with --bayer none, a frame is cleaned as if its header marked no mosaic" w
     expect contents("a/cleaned.fits")[2880..] == contents("b/cleaned.fits")[2880..]
   })
 }
+
+test "a mosaic is refused if --fwhm is under 2.4" with scenarios {
+  with_tool(() => {
+    write_file("raw.fits", starless([("BAYERPAT", "'RGGB'")]))
+    expect run_command("raw.fits out --fwhm 2.3") == refusal(
+      1,
+      "can't clean the exposure: at under 2.4 pixels wide, the stars are too sharp for a mosaic",
+    )
+    expect read_file("out/report.txt") is none
+    expect run_command("raw.fits out --fwhm 2.4").exit_code == 0
+  })
+}

@@ -1,7 +1,9 @@
 // Puts the findings into words. Positions count from 1, as they do in FITS viewers.
+import ./bayer { Channel }
 import ./cleaner { Findings, Settings }
 import ./hits { Hit }
 import ./image { Image, blank }
+import ./noise { Tile }
 import ./targets { Target }
 
 // The text gives the width that the hits were judged by, the mask's totals, and each target's hits.
@@ -22,7 +24,6 @@ pub fn summary(findings: Findings, settings: Settings) -> Text {
   claim is_true_summary(result, findings, settings.targets)
 
   image = findings.exposure.image
-  typical = findings.noise.typical
   blanks = image.pixels.count(level => level == blank)
   source = if findings.star_width is :measured(stars) {
     "from {stars.count} stars"
@@ -32,7 +33,7 @@ pub fn summary(findings: Findings, settings: Settings) -> Text {
 
   parts: List<Text> = [
     "Image:      {image.shape.width} x {image.shape.height} pixels, {blanks} blank\n",
-    "Sky:        {rounded(typical.sky)}, with a noise of {rounded(typical.deviation)}\n",
+    sky_lines(findings, settings),
     width_phrase(findings.star_width.fwhm()),
     ", {source}\n",
     "Threshold:  {settings.threshold} sigma\n",
@@ -51,6 +52,26 @@ fn joined(parts: [Text]) -> Text {
   for part in parts { text += part }
 
   text
+}
+
+fn sky_lines(findings: Findings, settings: Settings) -> Text {
+  match findings.background {
+    :monochrome(sky_noise, _) => sky_line("Sky:", sky_noise.typical)
+    :color(pattern, split) => {
+      source = if settings.sensor is none { "from the header" } else { "as given" }
+      var text = "Color:      {findings.sensor()} mosaic, {source}\n"
+      for channel in Channel.all {
+        quarter = split.quarters[pattern.place_of(channel)]
+        text += sky_line("Sky {channel.label}:", quarter.noise.typical)
+      }
+
+      text
+    }
+  }
+}
+
+fn sky_line(label: Str, typical: Tile) -> Text {
+  "{label.pad_end(12)}{rounded(typical.sky)}, with a noise of {rounded(typical.deviation)}\n"
 }
 
 fn width_phrase(fwhm: F32) -> Text { "Star FWHM:  {fwhm.to_fixed(2)} pixels" }
@@ -77,11 +98,16 @@ fn totals(findings: Findings) -> Text {
 
 fn warnings(findings: Findings) -> Text {
   var text = ""
-  if findings.star_width is :measured(stars) and stars.rival_fwhm is some(rival) {
+  if findings.star_width.rival() is some(rival) {
     text += "Warning:    those stars could be hits, and if so, try --fwhm {rival.to_fixed(1)}\n"
   }
 
-  if findings.noise.is_sky_clipped {
+  is_sky_clipped = match findings.background {
+    :monochrome(sky_noise, _) => sky_noise.is_sky_clipped
+    :color(_, split) => split.quarters.any(quarter => quarter.noise.is_sky_clipped)
+  }
+
+  if is_sky_clipped {
     text += "Warning:    the sky is clipped or shows no noise, so noise may be taken for hits\n"
   }
 

@@ -1,4 +1,4 @@
-import ./scenes { Star, add_star, camera_file, struck_field }
+import ./scenes { Star, add_star, camera_file, struck_field, struck_mosaic }
 
 fn target(text: Str) -> Target { Target.read(text) else panic("that's a target") }
 
@@ -44,6 +44,18 @@ test "it warns of a clipped sky and a stale checksum" {
   expect text.contains("3.00 pixels, as given")
   expect text.contains("the sky is clipped")
   expect text.contains("checksum")
+}
+
+test "it warns once if the sky is clipped in any of a mosaic's colors" {
+  clipped = each([0, 0], [3, 3], [1, 2])
+  var image = struck_mosaic(4.0)
+  for index, edit level in image.pixels {
+    if clipped.has(image.shape.place(index)) { level -= 240.0 }
+  }
+
+  var file = camera_file(image, [("BAYERPAT", "'RGGB'")])
+  settings = Settings { fwhm: 4.0, threshold: 5.0 }
+  expect summary(cleaner.clean(edit file, settings), settings).count("the sky is clipped") == 1
 }
 
 test "spots that could be stars or hits are kept, with a warning" {

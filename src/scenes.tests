@@ -10,12 +10,10 @@ pub fn empty_sky(width: Side, height: Side) -> Image {
   Image.filled(Shape { width, height }, sky_level)
 }
 
+pub const color_skies: [F32; 4] = [100.0, 196.0, 225.0, 64.0]
+
 // A mosaic, with a sky for each place in the cell.
-pub fn color_sky(
-  width: Side,
-  height: Side,
-  skies: [F32; 4] = [100.0, 196.0, 225.0, 64.0],
-) -> Image {
+pub fn color_sky(width: Side, height: Side, skies: [F32; 4] = color_skies) -> Image {
   shape = Shape { width, height }
   Image { shape, pixels: List.filled_by(shape.area(), index => skies[shape.place(index)]) }
 }
@@ -166,4 +164,16 @@ pub fn add_tinted(edit image: Image, tint: Tint, draw: fn(edit Image)) {
   for index, level in light.pixels {
     image.pixels[index] += tint[light.shape.place(index)] * level
   }
+}
+
+// The star field on a color camera, with a hit from FITS position (61, 65) to (65, 66).
+pub fn struck_mosaic(fwhm: F64) -> Image {
+  var image = color_sky(96, 96)
+  add_tinted(edit image, [0.7, 1.0, 1.0, 0.5], (edit light) => {
+    light = star_field(fwhm)
+    for edit level in light.pixels { level -= sky_level }
+  })
+
+  add_block(edit image, 60, 64, 5, 2, 2000.0)
+  expose(image, 1, limit: 1.3)
 }
