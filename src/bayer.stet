@@ -34,6 +34,26 @@ pub table Channel | label: Str {
 
 pub fn Pattern.place_of(self, channel: Channel) -> Place { @red_place ^ Int(channel) }
 
+pub type Color = red | green | blue
+
+pub fn Pattern.color_at(self, place: Place) -> Color {
+  claim result == @spelled_color(place)
+
+  if place == @place_of(:red) { :red } else if place == @place_of(:blue) { :blue } else { :green }
+}
+
+// The pattern's letters are written out, so that a slip in the tables above can't go unnoticed.
+pub spec fn Pattern.spelled_color(self, place: Place) -> Color {
+  letters: [Color; 4] = match self {
+    :rggb => [:red, :green, :green, :blue]
+    :grbg => [:green, :red, :blue, :green]
+    :gbrg => [:green, :blue, :red, :green]
+    :bggr => [:blue, :green, :green, :red]
+  }
+
+  letters[place]
+}
+
 pub type Sensor = monochrome | color(Pattern)
 
 pub Sensor is Shown {

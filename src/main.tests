@@ -7,7 +7,8 @@ import server/scenarios {
 import ./image { Image, Shape }
 import ./profile { Axis }
 import ./scenes {
-  Star, add, add_block, add_star, camera_file, empty_sky, expose, struck_field, weaken,
+  Star, Tint, add, add_block, add_star, add_tinted, camera_file, color_sky, empty_sky, expose,
+  struck_field, weaken,
 }
 
 // A small frame with no stars, and a hit at FITS position (4, 6).
@@ -305,4 +306,152 @@ test "a mosaic is refused if --fwhm is under 2.4" with scenarios {
     expect read_file("out/report.txt") is none
     expect run_command("raw.fits out --fwhm 2.4").exit_code == 0
   })
+}
+
+// A low-noise color camera's frame, with one star. Each sky varies by one either way.
+fn color_frame(take image: Image, tint: Tint, star: Star) -> Image {
+  var rng = random.new(1)
+  add_tinted(edit image, tint, (edit light) => add_star(edit light, star))
+  for edit pixel in image.pixels { pixel = pixel.round() + F32(rng.below(3) - 1) }
+  image
+}
+
+// What the summary says of the sky, if the pixels at one place in the cell are cleaned alone.
+fn sky_of_quarter(frame: Image, place: Int) -> Text {
+  shape = Shape {
+    width: (frame.shape.width - place % 2).ceil_div(2),
+    height: (frame.shape.height - place / 2).ceil_div(2),
+  }
+
+  pixels = List
+    .filled_by(frame.pixels.size, index => index)
+    .filter(index => frame.shape.place(index) == place)
+    .map(index => frame.pixels[index])
+  write_file("quarter.fits", camera_file(Image { shape, pixels }))
+  run_command("quarter.fits out{place} --fwhm 2").stdout.lines()[1].trim_prefix("Sky:").trim()
+}
+
+data MosaicCase {
+  scene: Image,
+  hits: List<(Int, Int)>,  // as FITS counts
+  cards: List<(Text, Text)> = [],
+  options: Text,
+  color: Text,
+  sky_places: [Int; 4],  // where R, G1, G2 and B are in the cell
+  ending: Text,
+}
+
+// Expects the whole summary, and that just the hits are masked and changed.
+fn MosaicCase.check(self) {
+  var image = copy @scene
+  for (x, y) in @hits { add(edit image, x - 1, y - 1, 65.0) }
+  with_tool(() => {
+    write_file("frame.fits", camera_file(image, @cards))
+    skies = @sky_places.map(place => sky_of_quarter(image, place))
+    stdout = """
+      Image:      {image.shape.width} x {image.shape.height} pixels, 0 blank
+      Color:      {@color}
+      Sky R:      {skies[0]}
+      Sky G1:     {skies[1]}
+      Sky G2:     {skies[2]}
+      Sky B:      {skies[3]}
+      {@ending}
+
+      """
+    expect run_command("frame.fits out {@options}") == CommandResult { exit_code: 0, stdout }
+
+    mask = fits.decode(contents("out/mask.fits")).image.pixels
+    cleaned = fits.decode(contents("out/cleaned.fits")).image.pixels
+    for index, level in fits.decode(contents("frame.fits")).image.pixels {
+      is_hit = image.pixels[index] != @scene.pixels[index]
+      expect (mask[index] == 1.0) == is_hit and (cleaned[index] != level) == is_hit
+    }
+  })
+}
+
+test "a red nova is kept, and a track's pixels are divided by the pattern" with scenarios {
+  nova = Star { x: 48.0, y: 48.0, peak: 75.0, fwhm: 5.0 }
+  from_header = MosaicCase {
+    scene: color_frame(color_sky(96, 96, [44.0, 52.0, 54.0, 41.0]), [1.0, 0.0, 0.0, 0.0], nova),
+    hits: List.filled_by(8, step => (20 + step, 15)),
+    cards: [("BAYERPAT", "'RGGB'")],
+    options: "-t nova=49,49,8 -t sky=23,15,2 --fwhm 5",
+    color: "RGGB mosaic, from the header",
+    sky_places: [0, 1, 2, 3],
+    ending: """
+      Star FWHM:  5.00 pixels, as given
+      Threshold:  5 sigma
+      Masked:     8 pixels in 1 hit
+
+      Target nova=49,49,8: no hits found
+
+      Target sky=23,15,2: 5 pixels in 1 hit
+        hit 1: 5 pixels on the target, of 8 in all
+        by color: 3 red, 2 green, 0 blue
+      """,
+  }
+
+  overridden = MosaicCase {
+    ..from_header,
+    cards: [("BAYERPAT", "'VALID'"), ("XBAYROFF", "1")],
+    options: "{from_header.options} --bayer BGGR",
+    color: "BGGR mosaic, as given",
+    sky_places: [3, 2, 1, 0],
+    ending: from_header.ending.replace("3 red, 2 green, 0 blue", "0 red, 2 green, 3 blue"),
+  }
+
+  if each(false, true) { overridden.check() } else { from_header.check() }
+}
+
+test "a green comet is kept in a mosaic with odd sides and no cards" with scenarios {
+  comet = Star { x: 39.3, y: 59.0, peak: 65.0, fwhm: 4.0 }
+  MosaicCase {
+    scene: color_frame(color_sky(95, 97, [54.0, 41.0, 44.0, 52.0]), [1.0, 0.0, 0.0, 1.0], comet),
+    hits: List.filled_by(6, step => (60 + step, 10 + step)) + [(70, 13)],
+    options: "-t comet=40,60,6 -t sky=67,14,4 --fwhm 4 --bayer gbrg",
+    color: "GBRG mosaic, as given",
+    sky_places: [2, 3, 0, 1],
+    ending: """
+      Star FWHM:  4.00 pixels, as given
+      Threshold:  5 sigma
+      Masked:     7 pixels in 2 hits
+
+      Target comet=40,60,6: no hits found
+
+      Target sky=67,14,4: 4 pixels in 2 hits
+        hit 1: 3 pixels on the target, of 6 in all
+        hit 2: 1 pixel on the target, of 1 in all
+        by color: 0 red, 3 green, 1 blue
+      """,
+  }.check()
+}
+
+test "a nova on a weak column is kept in a mosaic whose pattern is offset" with scenarios {
+  nova = Star { x: 39.0, y: 39.0, peak: 75.0, fwhm: 6.0 }
+  var scene = color_frame(color_sky(96, 96, [52.0, 44.0, 41.0, 54.0]), [0.6, 0.2, 1.0, 0.6], nova)
+  weaken(edit scene, :column, 39, 0.3, bias: 32.0)
+  MosaicCase {
+    scene,
+    hits: List.filled_by(6, step => (70, 70 + step)),
+    cards: [
+      ("BAYERPAT", "'RGGB'"),
+      ("XBAYROFF", "1"),
+      ("YBAYROFF", "2"),
+      ("ROWORDER", "'BOTTOM-UP'"),
+    ],
+    options: "-t nova=40,40,9 -t sky=70,70,2 --fwhm 6",
+    color: "GRBG mosaic, from the header",
+    sky_places: [1, 0, 3, 2],
+    ending: """
+      Star FWHM:  6.00 pixels, as given
+      Threshold:  5 sigma
+      Masked:     6 pixels in 1 hit
+
+      Target nova=40,40,9: no hits found
+
+      Target sky=70,70,2: 3 pixels in 1 hit
+        hit 1: 3 pixels on the target, of 6 in all
+        by color: 1 red, 2 green, 0 blue
+      """,
+  }.check()
 }

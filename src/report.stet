@@ -1,8 +1,8 @@
 // Puts the findings into words. Positions count from 1, as they do in FITS viewers.
-import ./bayer { Channel }
+import ./bayer { Channel, Color, Pattern }
 import ./cleaner { Findings, Settings }
 import ./hits { Hit }
-import ./image { Image, blank }
+import ./image { Image, Shape, blank }
 import ./noise { Tile }
 import ./targets { Target }
 
@@ -150,6 +150,69 @@ spec fn true_account(findings: Findings, target: Target) -> [u8] {
     + counted(numbers.size, "hit")
     + "\n"
     + numbers.flat_map(number => touch_line(findings, target, number))
+    + true_color_line(findings, target)
+}
+
+spec fn true_color_line(findings: Findings, target: Target) -> [u8] {
+  opaque
+  :color(pattern) = findings.sensor() else return []
+  "  by color: ".bytes
+    + signed_decimal(true_color_count(findings, target, pattern, :red))
+    + " red, "
+    + signed_decimal(true_color_count(findings, target, pattern, :green))
+    + " green, "
+    + signed_decimal(true_color_count(findings, target, pattern, :blue))
+    + " blue\n"
+}
+
+spec fn true_color_count(
+  findings: Findings,
+  target: Target,
+  pattern: Pattern,
+  color: Color,
+) -> Int {
+  opaque
+  (shape, mask) = (findings.exposure.image.shape, findings.mask)
+  range_list(0, mask.size).count(
+    pixel => mask.get(pixel) == true and is_on_in_color(target, shape, pattern, color, pixel)
+  )
+}
+
+spec fn is_on_in_color(
+  target: Target,
+  shape: Shape,
+  pattern: Pattern,
+  color: Color,
+  pixel: Int,
+) -> Bool {
+  targets.is_on(target, shape, pixel)
+    and Size.of(pixel) is some(index)
+    and pattern.spelled_color(shape.place(index)) == color
+}
+
+// Only a mosaic has this line.
+fn color_line(findings: Findings, target: Target) -> Text {
+  claim result == true_color_line(findings, target)
+
+  :color(pattern) = findings.sensor() else return ""
+  red = color_count(findings, target, pattern, :red)
+  green = color_count(findings, target, pattern, :green)
+  blue = color_count(findings, target, pattern, :blue)
+  "  by color: {red} red, {green} green, {blue} blue\n"
+}
+
+fn color_count(findings: Findings, target: Target, pattern: Pattern, color: Color) -> Int {
+  claim result == true_color_count(findings, target, pattern, color)
+
+  shape = findings.exposure.image.shape
+  proof hits.counts_agree(
+    findings.hits,
+    findings.mask,
+    pixel => is_on_in_color(target, shape, pattern, color, pixel),
+  )
+  findings.hits.sum(hit => hit.pixels.count(pixel => {
+    target.covers(shape, pixel) and pattern.color_at(shape.place(pixel)) == color
+  }))
 }
 
 fn account_of(findings: Findings, target: Target) -> Text {
@@ -178,7 +241,7 @@ fn account_of(findings: Findings, target: Target) -> Text {
     lines += line
   }
 
-  "{pixels_in_hits(masked, touches.size)}\n{lines}"
+  "{pixels_in_hits(masked, touches.size)}\n{lines}{color_line(findings, target)}"
 }
 
 // A line for each hit, with the position and the original value of its brightest pixel.

@@ -52,7 +52,7 @@ pub spec fn is_on(target: Target, shape: Shape, pixel: Int) -> Bool {
   dx * dx + dy * dy <= target.radius.units * target.radius.units
 }
 
-fn Target.covers(self, shape: Shape, pixel: Size) -> Bool {
+pub fn Target.covers(self, shape: Shape, pixel: Size) -> Bool {
   claim result == is_on(self, shape, pixel)
 
   (x, y) = shape.position(pixel)
