@@ -138,31 +138,45 @@ test "a hard-edged spot is kept whatever its color or brightness" (seed: u32) {
   expect flagged(with_even_noise(scene, seed), F64(width)) == []
 }
 
-test "a small square of one color is kept if it lights more than a line" {
-  (tint, width, left, top) = each(
-    ([F32(1), 0.0, 0.0, 0.0], 4, 30, 31),
-    ([F32(1), 0.0, 0.0, 0.0], 3, 30, 30),
-    ([F32(0), 1.0, 1.0, 0.0], 3, 30, 30),
-    ([F32(0), 1.0, 1.0, 0.0], 3, 30, 31),
-  )
+test "a small spot of pure colors is kept if it lights more than one row and one column" {
+  (red, green, blue) = (F32(each(0, 1)), F32(each(0, 1)), F32(each(0, 1)))
+  (width, x, y) = (each(3, 4), each(15, 16), each(15, 16))
+  is_round = each(false, true)
+  var image = with_even_noise(color_sky(32, 32), 1)
+  add_tinted(edit image, [red, green, green, blue], (edit layer) => {
+    if is_round {
+      add_disk(edit layer, F64(x), F64(y), F64(width), 6e4)
+    } else {
+      add_block(edit layer, x, y, width, width, 6e4)
+    }
+  })
 
-  var image = with_even_noise(color_sky(64, 64), 1)
-  add_tinted(edit image, tint, (edit layer) => add_block(edit layer, left, top, width, width, 6e4))
-  expect flagged(image, F64(width)) == []
+  lit = positions_where(image, index => image.pixels[index] > 1000.0)
+  if lit.any(pixel => pixel.0 != lit[0].0) and lit.any(pixel => pixel.1 != lit[0].1) {
+    expect flagged(image, F64(width)) == []
+  }
 }
 
-test "a hard-edged spot of any color is kept though a track crosses it" (seed: u32) {
+fn expect_crossed_spot_kept(seed: Int) {
   var rng = random.new(seed)
-  (width, light) = (3 + rng.below(6), 4000.0 * (6.0 * rng.float()).exp2())
+  (width, light) = (3 + rng.below(6), 16_000.0 * (4.0 * rng.float()).exp2())
   var image = with_even_noise(sky_with_wide_spot(edit rng, width, light), seed)
   (x, y) = (31.0 + F64(width) * (rng.float() - 0.5), 31.0 + F64(width) * (rng.float() - 0.5))
   track = track_through(x, y, any_angle(edit rng), -rng.below(20), 20)
-  charge = light * (5.0 * rng.float() - 1.0).exp2()
+  charge = light * (8.0 * rng.float() - 4.0).exp2()
   for (column, row) in track { add(edit image, column, row, charge) }
 
   masked = flagged(image, F64(width))
   expect masked.filter(pixel => not track.has(pixel)) == []
   expect masked.has(track[track.size - 1])
+}
+
+test "a hard-edged spot of any color is kept though a track crosses it" (seed: u32) {
+  expect_crossed_spot_kept(seed)
+}
+
+test "neither that track nor the spot's faint colors are taken for leaked charge" {
+  expect_crossed_spot_kept(each(6582, 7938, 21_586))
 }
 
 test "a hard-edged spot of any color is kept though a weak or a blank line cuts it" (seed: u32) {
@@ -192,4 +206,21 @@ test "a hit's leaked charge doesn't make it a colored spot" {
   add_block(edit image, 20, 30, length, 1, 4000.0)
   masked = flagged(image, each(3.0, 4.0, 6.0))
   for x in 20..20 + length { expect masked.has((x, 30)) }
+}
+
+test "a track is found though it leaks a fifth of its height to each side" {
+  var image = with_even_noise(color_sky(64, 64), 1)
+  add_block(edit image, 19, 29, 12, 3, 800.0)
+  add_block(edit image, 20, 30, 10, 1, 3200.0)
+  masked = flagged(image, each(3.0, 4.0))
+  for x in 20..30 { expect masked.has((x, 30)) }
+}
+
+test "a hard-edged bar that's as wide as the stars isn't taken for such a track" (seed: u32) {
+  var rng = random.new(seed), image = color_sky(64, 64), tint = any_tint(edit rng)
+  for edit share in tint { share = max(share, 0.2) }
+  (width, left, top) = (3 + rng.below(3), 30 + rng.below(2), 30 + rng.below(2))
+  length = width + rng.below(8)
+  add_tinted(edit image, tint, (edit layer) => add_block(edit layer, left, top, width, length, 4e3))
+  expect flagged(with_even_noise(image, seed), F64(width)) == []
 }

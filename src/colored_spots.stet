@@ -5,8 +5,11 @@ part of color_judge
 // With less of the pixel's height than this, another color is dark, or holds only leaked charge.
 const shining_share: F32 = 0.15
 
-// This is higher, so that noise can't leave a color neither shining nor a gap.
-const gap_share: F32 = 0.3
+// A track may leak this much.
+const leaked_share: F32 = 0.3
+
+// This is higher than both, so that noise can't leave a color neither shining nor a gap.
+const gap_share: F32 = 0.4
 
 const directions = [(1, 0), (0, 1), (1, 1), (1, -1)]
 
@@ -23,15 +26,18 @@ fn Surroundings.share_at(self, dx: Int, dy: Int) -> F32 {
   (level - @floors[@place(dx, dy)]) / @height
 }
 
-fn Surroundings.is_dark(self, dx: Int, dy: Int) -> Bool {
-  @share_at(dx, dy) < if @place(dx, dy) == @place(0, 0) { 0.5 } else { shining_share }
+fn Surroundings.is_lit(self, dx: Int, dy: Int) -> Bool { 0.5 <= @share_at(dx, dy) < blank }
+
+// The pixel's own color needs half of its height, and any other needs `least_share`.
+fn Surroundings.is_dark(self, dx: Int, dy: Int, least_share: F32) -> Bool {
+  @share_at(dx, dy) < if @place(dx, dy) == @place(0, 0) { 0.5 } else { least_share }
 }
 
 fn ColorJudge.is_in_wide_spot(self, index: Size) -> Bool {
   around = @surroundings(index)
   judge.any_lit_patch(
     judge.pixels_across(2.0 * @quarter_fwhm),
-    (dx, dy) => around.place(dx, dy) != around.place(0, 0) or not around.is_dark(dx, dy),
+    (dx, dy) => around.place(dx, dy) != around.place(0, 0) or around.share_at(dx, dy) >= 0.5,
     patch => around.is_spot(patch),
   )
 }
@@ -53,17 +59,29 @@ fn ColorJudge.surroundings(self, index: Size) -> Surroundings {
 // ignores the filters, so it leaves no gaps.
 fn Surroundings.is_spot(self, patch: Patch) -> Bool {
   core = core_of(patch)
+  least_share = if @may_be_leaking_track(patch) { leaked_share } else { shining_share }
   var shines = [true; 4]
   for (dx, dy) in core {
-    if @is_dark(dx, dy) { shines[@place(dx, dy)] = false }
+    if @is_dark(dx, dy, least_share) { shines[@place(dx, dy)] = false }
   }
 
   shining = core.filter(((dx, dy)) => shines[@place(dx, dy)])
   seen = shining.filter(((dx, dy)) => @share_at(dx, dy) < blank)
   is_full = core.all(((dx, dy)) => shines[@place(dx, dy)] or not patch.has_in_diamond(dx, dy))
   2 * seen.size >= shining.size
-    and patch.is_lit_to_middle((dx, dy) => not (shines[@place(dx, dy)] and @is_dark(dx, dy)))
+    and patch.is_lit_to_middle(
+      (dx, dy) => not (shines[@place(dx, dy)] and @is_dark(dx, dy, least_share))
+    )
     and (is_full or (not is_line(shining) and @has_gap(seen)))
+}
+
+// The pixel touches another that's lit, and both lit and faint pixels go on well beyond the patch.
+fn Surroundings.may_be_leaking_track(self, patch: Patch) -> Bool {
+  if not directions.any(((dx, dy)) => @is_lit(dx, dy) or @is_lit(-dx, -dy)) { return false }
+
+  outskirts = patch.outskirts()
+  outskirts.any(((dx, dy)) => @is_lit(dx, dy))
+    and outskirts.any(((dx, dy)) => shining_share <= @share_at(dx, dy) < leaked_share)
 }
 
 // The patch's diamond. The smallest one lacks a color, so it gets its corners too.

@@ -108,6 +108,16 @@ pub fn Patch.pixels(self) -> List<(Int, Int)> {
   List.filled_by(@width * @height, k => (@left + k % @width, @top + k / @width))
 }
 
+fn Patch.grown(self) -> Patch {
+  Patch { left: @left - 1, top: @top - 1, width: @width + 2, height: @height + 2 }
+}
+
+// The pixels that are two steps outside it.
+pub fn Patch.outskirts(self) -> List<(Int, Int)> {
+  inner = @grown()
+  inner.grown().pixels().filter(((dx, dy)) => not inner.has(dx, dy))
+}
+
 // Whether all is lit between the pixel and the middle, as it is from any pixel of a round spot.
 pub fn Patch.is_lit_to_middle(self, is_lit: fn(Int, Int) -> Bool) -> Bool {
   (x, y) = @middle()
