@@ -5,6 +5,7 @@ part colored_spots
 import ./image { Place, blank, place_at, places }
 import ./judge { Evidence, Judge, Patch, Verdict }
 import ./mosaic { Mosaic }
+import ./profile { Axis }
 import ./stars { Fwhm }
 
 pub data ColorJudge {

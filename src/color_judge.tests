@@ -1,7 +1,6 @@
 import random
 import ./detect
 import ./image { Image, blank }
-import ./profile { Axis }
 import ./scenes {
   Optics, Star, add, add_block, add_disk, add_star, add_tinted, any_angle, any_tint, color_sky,
   expose, positions_where, track_through, weaken,
@@ -133,7 +132,7 @@ fn sky_with_wide_spot(edit rng: random.Rng, width: Int, light: F64) -> Image {
 
 test "a hard-edged spot is kept whatever its color or brightness" (seed: u32) {
   var rng = random.new(seed)
-  width = each(3..=9)
+  width = 3 + each(0, 1, 2, 3, 4 + rng.below(14))
   scene = sky_with_wide_spot(edit rng, width, 200.0 * (12.0 * rng.float()).exp2())
   expect flagged(with_even_noise(scene, seed), F64(width)) == []
 }

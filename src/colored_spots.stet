@@ -35,11 +35,13 @@ fn Surroundings.is_dark(self, dx: Int, dy: Int, least_share: F32) -> Bool {
 
 fn ColorJudge.is_in_wide_spot(self, index: Size) -> Bool {
   around = @surroundings(index)
-  judge.any_lit_patch(
-    judge.pixels_across(2.0 * @quarter_fwhm),
-    (dx, dy) => around.place(dx, dy) != around.place(0, 0) or around.share_at(dx, dy) >= 0.5,
-    patch => around.is_spot(patch),
-  )
+  star_width = judge.pixels_across(2.0 * @quarter_fwhm)
+  around.has_room_for_spot(star_width)
+    and judge.any_lit_patch(
+      star_width,
+      (dx, dy) => around.place(dx, dy) != around.place(0, 0) or around.share_at(dx, dy) >= 0.5,
+      patch => around.is_spot(patch),
+    )
 }
 
 fn ColorJudge.surroundings(self, index: Size) -> Surroundings {
@@ -52,6 +54,31 @@ fn ColorJudge.surroundings(self, index: Size) -> Surroundings {
   })
 
   Surroundings { mosaic: @mosaic, x, y, height: @mosaic.at(x, y) - floors[place_at(x, y)], floors }
+}
+
+// From any pixel of a spot, its own color leads sideways to a line that's nearly as wide as the
+// spot. This spares nearly every hit the search, which is slow for wide stars.
+fn Surroundings.has_room_for_spot(self, star_width: Size) -> Bool {
+  least = star_width / 2 - 1
+  Axis.all.all(axis => [-2, 2].any(side => {
+    for step in 0..=star_width / 4 {
+      (x, y) = (side * step * axis.dy, side * step * axis.dx)
+      if @share_at(x, y) < 0.5 { return false }
+      if @run(x, y, axis, -2, least) + @run(x, y, axis, 2, least) + 1 >= least { return true }
+    }
+
+    false
+  }))
+}
+
+// How many strides from (x, y) end on a pixel that's lit or blank, counted up to `limit`.
+fn Surroundings.run(self, x: Int, y: Int, axis: Axis, stride: Int, limit: Int) -> Int {
+  for count in 0..limit {
+    offset = stride * (count + 1)
+    if @share_at(x + offset * axis.dx, y + offset * axis.dy) < 0.5 { return count }
+  }
+
+  limit
 }
 
 // Whether the pixel is part of a spot in the patch, whose diamond is lit in the pixel's own color.
