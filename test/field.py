@@ -8,6 +8,7 @@ import array
 import math
 import os
 import random
+import re
 import subprocess
 import sys
 from pathlib import Path
@@ -15,9 +16,10 @@ from pathlib import Path
 SIDE = 600
 FWHM = 2.8
 COMET = (300, 280, 40)  # x, y and radius, as the program counts them
+FILTERS = (0.6, 1, 1, 0.45)  # the share of the light at each place in a mosaic's cell
 
 
-def add_star(light, x, y, flux, fwhm=FWHM):
+def add_star(light, x, y, flux, fwhm):
     scale = fwhm / (2 * math.sqrt(math.log(2)))
 
     def shares(center):
@@ -31,15 +33,16 @@ def add_star(light, x, y, flux, fwhm=FWHM):
             light[row * SIDE + column] += flux * down * across
 
 
-def sky(rng):
+def sky(rng, fwhm=FWHM):
     """Stars, some of them saturated, with a comet and a meteor on a gradient."""
     light = [200 + 0.2 * (index % SIDE) for index in range(SIDE * SIDE)]
     for _ in range(400):
-        add_star(light, rng.uniform(0, SIDE), rng.uniform(0, SIDE), 400 / rng.uniform(0.01, 1) ** 2)
+        x, y = rng.uniform(0, SIDE), rng.uniform(0, SIDE)
+        add_star(light, x, y, 400 / rng.uniform(0.01, 1) ** 2, fwhm)
     add_star(light, COMET[0] - 1, COMET[1] - 1, 9e5, 30)
-    add_star(light, COMET[0] - 1, COMET[1] - 1, 2e4)
+    add_star(light, COMET[0] - 1, COMET[1] - 1, 2e4, fwhm)
     for step in range(900):
-        add_star(light, 60 + step * 0.5, 520 - step * 0.13, 2500)
+        add_star(light, 60 + step * 0.5, 520 - step * 0.13, 2500, fwhm)
     return light
 
 
@@ -57,15 +60,24 @@ def particle_charge(rng):
     return charge
 
 
-def write_fits(name, pixels, copies=1):
+def expose(rng, light, charge):
+    return [
+        min(round(rng.gauss(level, math.sqrt(level)) + charge.get(index, 0)), 65535)
+        for index, level in enumerate(light)
+    ]
+
+
+def write_fits(name, pixels, copies=1, **more_cards):
     """Writes the field as unsigned 16-bit samples, repeated `copies` times along each axis."""
-    side = SIDE * copies
+    width = math.isqrt(len(pixels))
+    side = width * copies
     cards = dict(SIMPLE="T", BITPIX=16, NAXIS=2, NAXIS1=side, NAXIS2=side, BZERO=32768)
+    cards.update(more_cards)
     header = "".join(f"{key:8}= {value:>20}".ljust(80) for key, value in cards.items()) + "END"
     samples = array.array("h", [pixel - 32768 for pixel in pixels])
     if sys.byteorder == "little":
         samples.byteswap()
-    rows = [samples[at:at + SIDE].tobytes() * copies for at in range(0, len(samples), SIDE)]
+    rows = [samples[at:at + width].tobytes() * copies for at in range(0, len(samples), width)]
     data = b"".join(rows) * copies
     Path(name).write_bytes(header.ljust(2880).encode() + data + bytes(-len(data) % 2880))
 
@@ -138,18 +150,71 @@ def check_weak_lines(pixels, charge):
     assert len(missed) + len(extra) < 0.005 * len(usual)
 
 
+def masked_in(folder):
+    mask = Path(folder, "mask.fits").read_bytes()[2880:]
+    return {index for index, flag in enumerate(mask) if flag}
+
+
+def place_of(index):
+    return index % 2 + index // SIDE % 2 * 2
+
+
+def split_by_hand(pixels, fwhm):
+    """What's masked if each quarter of a mosaic is cleaned as an exposure by itself."""
+    masked = set()
+    for place in range(4):
+        quarter = [index for index in range(len(pixels)) if place_of(index) == place]
+        write_fits("quarter.fits", [pixels[index] for index in quarter])
+        run("quarter.fits", f"quarter{place}-{fwhm}", f"--fwhm={fwhm / 2}")
+        masked |= {quarter[index] for index in masked_in(f"quarter{place}-{fwhm}")}
+    return masked
+
+
+def check_mosaic(fwhm, least_found):
+    """A mosaic has a monochrome frame's stars, and the hits that its quarters would show."""
+    def stars_in(summary):
+        return map(float, re.search(r"([0-9.]+) pixels, from ([0-9]+) stars", summary).groups())
+
+    rng = random.Random(fwhm)
+    light, charge = sky(rng, fwhm), particle_charge(rng)
+    filtered = [level * FILTERS[place_of(index)] for index, level in enumerate(light)]
+    pixels = expose(rng, filtered, charge)
+    write_fits("plain.fits", expose(rng, light, charge))
+    write_fits("color.fits", pixels, BAYERPAT="'RGGB'")
+    plain_width, plain_count = stars_in(run("plain.fits", f"plain{fwhm}"))
+    width, count = stars_in(run("color.fits", f"color{fwhm}"))
+    assert abs(width / plain_width - 1) < 0.05 and abs(count / plain_count - 1) < 0.15
+
+    def found_by(masked):
+        return sum(charge.get(index, 0) for index in masked) / sum(charge.values())
+
+    masked, by_hand = masked_in(f"color{fwhm}"), split_by_hand(pixels, width)
+    touched = {index + dy * SIDE + dx for index in charge for dy in (-1, 0, 1) for dx in (-1, 0, 1)}
+    for way, mask in [("in one run", masked), ("by hand", by_hand)]:
+        print(f"mosaic of {fwhm}, {way}: {found_by(mask):.1%} found, {len(mask - touched)} specks")
+    assert found_by(masked) > max(least_found, found_by(by_hand) - 0.01)
+    assert masked <= touched
+    return pixels
+
+
+def check_full_mosaic(pixels, small_folder):
+    write_fits("large.fits", pixels, copies=13, BAYERPAT="'RGGB'")
+    run("large.fits", "large-color")
+    large = Path("large-color", "mask.fits").read_bytes().count(1)
+    assert abs(large / 13**2 / len(masked_in(small_folder)) - 1) < 0.02
+
+
 def main():
     rng = random.Random(1)
     light, charge = sky(rng), particle_charge(rng)
-    pixels = [
-        min(round(rng.gauss(level, math.sqrt(level)) + charge.get(index, 0)), 65535)
-        for index, level in enumerate(light)
-    ]
+    pixels = expose(rng, light, charge)
     write_fits("field.fits", pixels)
     if sys.argv[1:] != ["--demo"]:
         check_field(light, charge)
         check_full_frame(pixels)
         check_weak_lines(pixels, charge)
+        check_mosaic(4, least_found=0.96)
+        check_full_mosaic(check_mosaic(3, least_found=0.88), "color3")
 
 
 main()
