@@ -95,6 +95,16 @@ spec fn Findings.spares_stars(self) -> Bool {
   }
 }
 
+proof fn masks_only_sound(findings: Findings, pixel: Size) {
+  require findings.spares_stars(), findings.mask.get(pixel) == true
+
+  claim findings.exposure.image.pixels[pixel] < blank and not findings.is_weak(pixel)
+
+  if findings.background is :color(_, split) {
+    mosaic.keeps_level(split, findings.exposure.image, pixel)
+  }
+}
+
 // Everything that cleaning promises, for the command to pass on to the files that it saves.
 pub spec fn Findings.account_for(self, original: [u8], cleaned: [u8]) -> Bool {
   opaque
@@ -137,6 +147,14 @@ pub fn clean(edit file: [u8], settings: Settings) -> Findings {
   claim if fails or result.hits.is_empty() { file == old file }
 
   findings = examine(fits.decode(file), settings)
+  prove every pixel, is_masked in findings.mask {
+    if is_masked {
+      findings.exposure.image.pixels[pixel] < blank and not findings.is_weak(pixel)
+    }
+  } by {
+    masks_only_sound(findings, pixel)
+  }
+
   fill.fill(
     edit file,
     findings.exposure.layout,

@@ -97,12 +97,24 @@ pub fn find_mosaic_mask(judge: ColorJudge, threshold: Threshold) -> List<Bool> {
 // again, since inside a thick track it's the track's own. A steep neighbor holds leaked charge, so
 // it's masked too, but the trace stops there.
 fn traced_from(shape: Shape, seeds: [Size], verdict_at: pure fn(Size) -> Verdict) -> List<Bool> {
+  claim is_traced(shape, seeds, verdict_at, result)
+
   var mask = List.filled(shape.area(), false)
-  for seed in seeds { mask[seed] = true }
+  for number, seed in seeds {
+    invariant is_traced(shape, seeds, verdict_at, mask)
+    invariant every done in 0..number { mask.get(seeds[done]) == true }
+
+    mask[seed] = true
+  }
 
   var pending = copy seeds, is_judged = copy mask
   while pending.pop() is some(pixel) {
     for neighbor in shape.ring(pixel, 1) {
+      invariant is_traced(shape, seeds, verdict_at, mask) and mask.get(pixel) == true
+      invariant every index in pending {
+        mask.get(index) == true and leads_on(seeds, verdict_at, index)
+      }
+
       if is_judged[neighbor] { continue }
       is_judged[neighbor] = true
 
@@ -113,6 +125,28 @@ fn traced_from(shape: Shape, seeds: [Size], verdict_at: pure fn(Size) -> Verdict
   }
 
   mask
+}
+
+spec fn leads_on(seeds: [Size], verdict_at: pure fn(Size) -> Verdict, pixel: Size) -> Bool {
+  seeds.has(pixel) or verdict_at(pixel) is :narrow
+}
+
+// Each masked pixel is a seed or isn't focused, and is at or beside a masked one that leads on.
+spec fn is_traced(
+  shape: Shape,
+  seeds: [Size],
+  verdict_at: pure fn(Size) -> Verdict,
+  mask: [Bool],
+) -> Bool {
+  mask.size == shape.area() and every pixel in 0..mask.size {
+    if mask[pixel] {
+      (seeds.has(pixel) or verdict_at(pixel) is not :focused) and any narrow: Size {
+        mask.get(narrow) == true
+          and leads_on(seeds, verdict_at, narrow)
+          and shape.kings_moves(narrow, pixel) <= 1
+      }
+    }
+  }
 }
 
 // Vector filters pass over the whole image, and only the few pixels that stand out from the noise

@@ -3,7 +3,7 @@
 import parallel
 import ./bridges
 import ./filters
-import ./image { Image, Place, Shape, place_at, places }
+import ./image { Image, Place, Shape, place_at }
 import ./noise { Noise, Tile }
 import ./weak_lines { WeakLines }
 
@@ -12,18 +12,36 @@ pub data Quarter { image: Image, smooth: Image, noise: Noise, weak: WeakLines }
 
 pub data Mosaic { shape: Shape, quarters: List<Quarter> } where quarters.size == 4
 
-// Apart from its weak lines, the quarter has the frame's own pixels.
-spec fn Quarter.is_from(self, frame: Image, place: Int) -> Bool {
+spec fn has_quarter_shape(image: Image, frame: Image, place: Int) -> Bool {
+  image.shape.width == (frame.shape.width + 1 - place % 2) / 2
+    and image.shape.height == (frame.shape.height + 1 - place / 2) / 2
+}
+
+spec fn has_own_pixel(image: Image, frame: Image, place: Place, index: Size) -> Bool {
   opaque
-  (shape, left, top) = (@image.shape, place % 2, place / 2)
-  0 <= place < 4
-    and shape.width == (frame.shape.width + 1 - left) / 2
-    and shape.height == (frame.shape.height + 1 - top) / 2
-    and filters.smoothed(@image) returns _
-    and identical(filters.smoothed(@image), @smooth)
-    and every index, level in @image.pixels {
-      @weak.has_pixel(shape, index)
-        or identical(level, frame.at(index % shape.width * 2 + left, index / shape.width * 2 + top))
+  (x, y) = (index % image.shape.width, index / image.shape.width)
+  image.pixels.get(index) is some(level)
+    and identical(level, frame.at(2 * x + place % 2, 2 * y + place / 2))
+}
+
+spec fn is_smoothed(smooth: Image, image: Image) -> Bool {
+  opaque
+  filters.smoothed(image) returns _ and identical(filters.smoothed(image), smooth)
+}
+
+spec fn Quarter.is_exactly_from(self, frame: Image, place: Place) -> Bool {
+  has_quarter_shape(@image, frame, place)
+    and is_smoothed(@smooth, @image)
+    and every index in 0..@image.pixels.size { has_own_pixel(@image, frame, place, index) }
+}
+
+// Apart from its weak lines, the quarter has the frame's own pixels.
+spec fn Quarter.is_from(self, frame: Image, place: Place) -> Bool {
+  opaque
+  has_quarter_shape(@image, frame, place)
+    and is_smoothed(@smooth, @image)
+    and every index in 0..@image.pixels.size {
+      @weak.has_pixel(@image.shape, index) or has_own_pixel(@image, frame, place, index)
     }
 }
 
@@ -38,17 +56,18 @@ pub fn split(frame: Image, step: F32) -> Mosaic? {
   if min(frame.shape.width, frame.shape.height) < 2 { return none }
 
   var quarters = List<Quarter>()
-  for place in places {
-    image = pixels_at(frame, place)
-    smooth = filters.smoothed(image)
-    measured = try noise.measure(image, smooth, step)
-    weak = weak_lines.find(image, measured)
-    quarters.push(Quarter { image, smooth, noise: measured, weak })
+  for place in 0..4 {
+    invariant quarters.size == place
+    invariant every done, quarter in quarters { quarter.is_exactly_from(frame, done) }
+
+    quarters.push(try quarter_at(frame, place, step))
   }
 
   // Each of the frame's lines has two colors, and the darker one's sky may not show that it's weak.
   found = quarters.map(quarter => quarter.weak)
   for place, edit quarter in quarters {
+    invariant every own, other in quarters { other.is_exactly_from(frame, own) }
+
     quarter.weak.include(found[place ^ 1], :row, quarter.image.shape)
     quarter.weak.include(found[place ^ 2], :column, quarter.image.shape)
   }
@@ -56,7 +75,20 @@ pub fn split(frame: Image, step: F32) -> Mosaic? {
   Mosaic { shape: frame.shape, quarters }
 }
 
+fn quarter_at(frame: Image, place: Place, step: F32) -> Quarter? {
+  claim if result is some(quarter) { quarter.is_exactly_from(frame, place) }
+
+  image = pixels_at(frame, place)
+  smooth = filters.smoothed(image)
+  measured = try noise.measure(image, smooth, step)
+  weak = weak_lines.find(image, measured)
+  Quarter { image, smooth, noise: measured, weak }
+}
+
 fn pixels_at(frame: Image, place: Place) -> Image {
+  claim has_quarter_shape(result, frame, place)
+  claim every index in 0..result.pixels.size { has_own_pixel(result, frame, place, index) }
+
   (left, top) = (place % 2, place / 2)
   shape = Shape {
     width: (frame.shape.width + 1 - left) / 2,
@@ -125,4 +157,20 @@ pub fn Mosaic.is_weak(self, x: Size, y: Size) -> Bool {
 pub spec fn Mosaic.has_weak_pixel(self, index: Size) -> Bool {
   quarter = @quarters[@shape.place(index)]
   quarter.weak.has_pixel(quarter.image.shape, @quarter_index(index))
+}
+
+// Unless it's on a weak line, a pixel is judged by its own level.
+pub proof fn keeps_level(mosaic: Mosaic, frame: Image, index: Size) {
+  require mosaic.is_from(frame), index < frame.pixels.size, not mosaic.has_weak_pixel(index)
+
+  spec quarter = mosaic.quarters[mosaic.shape.place(index)]
+  spec inner = mosaic.quarter_index(index)
+  claim quarter.image.pixels.get(inner) is some(level) and identical(level, frame.pixels[index])
+
+  (x, y) = frame.shape.position(index)
+  shape = quarter.image.shape
+  prove quarter.is_from(frame, mosaic.shape.place(index))
+  prove shape.has(x / 2, y / 2) and inner == y / 2 * shape.width + x / 2
+  prove inner < shape.area() and inner % shape.width == x / 2 and inner / shape.width == y / 2
+  prove has_own_pixel(quarter.image, frame, mosaic.shape.place(index), inner)
 }
