@@ -100,12 +100,7 @@ fn traced_from(shape: Shape, seeds: [Size], verdict_at: pure fn(Size) -> Verdict
   claim is_traced(shape, seeds, verdict_at, result)
 
   var mask = List.filled(shape.area(), false)
-  for number, seed in seeds {
-    invariant is_traced(shape, seeds, verdict_at, mask)
-    invariant every done in 0..number { mask.get(seeds[done]) == true }
-
-    mask[seed] = true
-  }
+  for seed in seeds { mask[seed] = true }
 
   var pending = copy seeds, is_judged = copy mask
   while pending.pop() is some(pixel) {

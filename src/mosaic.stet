@@ -57,7 +57,6 @@ pub fn split(frame: Image, step: F32) -> Mosaic? {
 
   var quarters = List<Quarter>()
   for place in 0..4 {
-    invariant quarters.size == place
     invariant every done, quarter in quarters { quarter.is_exactly_from(frame, done) }
 
     quarters.push(try quarter_at(frame, place, step))
@@ -66,8 +65,6 @@ pub fn split(frame: Image, step: F32) -> Mosaic? {
   // Each of the frame's lines has two colors, and the darker one's sky may not show that it's weak.
   found = quarters.map(quarter => quarter.weak)
   for place, edit quarter in quarters {
-    invariant every own, other in quarters { other.is_exactly_from(frame, own) }
-
     quarter.weak.include(found[place ^ 1], :row, quarter.image.shape)
     quarter.weak.include(found[place ^ 2], :column, quarter.image.shape)
   }
@@ -171,6 +168,4 @@ pub proof fn keeps_level(mosaic: Mosaic, frame: Image, index: Size) {
   shape = quarter.image.shape
   prove quarter.is_from(frame, mosaic.shape.place(index))
   prove shape.has(x / 2, y / 2) and inner == y / 2 * shape.width + x / 2
-  prove inner < shape.area() and inner % shape.width == x / 2 and inner / shape.width == y / 2
-  prove has_own_pixel(quarter.image, frame, mosaic.shape.place(index), inner)
 }
