@@ -48,7 +48,13 @@ pub fn pixels_across(fwhm: Fwhm) -> Size {
   (fwhm * (1.0 - width_error)).ceil().to_int(1, 100) else panic("a Fwhm is in that range")
 }
 
-pub fn Judge.star_width(self) -> Size { pixels_across(@fwhm) }
+pub fn Judge.star_width(self) -> Size {
+  claim (0.9 * @fwhm).ceil().to_int(1, 100) == result
+  claim 1 <= result <= 100
+  claim never panics
+
+  pixels_across(@fwhm)
+}
 
 // A star's light is nearly gone at this distance from its center.
 fn Judge.reach(self) -> Size { @star_width() + 1 }
