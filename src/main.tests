@@ -8,7 +8,7 @@ import ./image { Image, Shape }
 import ./profile { Axis }
 import ./scenes {
   Star, Tint, add, add_block, add_star, add_tinted, camera_file, color_sky, empty_sky, expose,
-  struck_field, weaken,
+  struck_field, struck_mosaic, weaken,
 }
 
 // A small frame with no stars, and a hit at FITS position (4, 6).
@@ -305,6 +305,21 @@ test "a mosaic is refused if --fwhm is under 2.4" with scenarios {
     )
     expect read_file("out/report.txt") is none
     expect run_command("raw.fits out --fwhm 2.4").exit_code == 0
+  })
+}
+
+test "a refused mosaic's stars could be hits, so another --fwhm is suggested" with scenarios {
+  var image = struck_mosaic(4.0)
+  for k in 0..22 {
+    (x, y) = (F64(4 + k % 11 * 8), F64(3 + k / 11 * 30))
+    add_star(edit image, Star { x, y, peak: 2000.0, fwhm: 1.4 })
+  }
+
+  with_tool(() => {
+    write_file("raw.fits", camera_file(image))
+    outcome = run_command("raw.fits out --bayer rggb")
+    expect outcome.exit_code == 1
+    expect outcome.stderr.ends_with("too sharp for a mosaic, but if they're hits, try --fwhm 4.0\n")
   })
 }
 
