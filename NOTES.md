@@ -30,6 +30,7 @@
   hard-edged spot, or if crossing tracks make such a spot.
 - A line is weak if any stretch of 64 pixels shows it. It's then weak all along, except where three
   stretches on end are under twice the noise below the sky. The middle one is cleaned as usual.
+- A hit's pixel on a weak line stays, and isn't in a target's count.
 - A dead column that shows on the sky is a weak one that records nothing.
 - A lone dark line between two bright ones is taken for a dead column, and both are kept, unless
   they're one pixel thick, over three long and end sharply. Then they're two tracks.
@@ -47,6 +48,7 @@
 - A mosaic's cards are read from the primary header and the image's own, taken together. VALID
   beside a pattern doesn't disagree with it, and nor does a value that marks no mosaic, such as
   NONE. Offsets disagree if one is odd and one is even. One that isn't a whole number needs `--bayer`.
+- If a mosaic's stars are too sharp but could be hits, the refusal suggests another `--fwhm`.
 - `--bayer none` can be in capitals too. A `--fwhm` under 1.2 is a wrong argument, even for a mosaic.
 - A mosaic's line is weak in both of its colors if either shows it. Its stretches and bands are
   counted in pixels of one color, so they're twice as long and as wide.

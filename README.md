@@ -34,11 +34,13 @@ Target comet=300,280,40: 33 pixels in 6 hits
 | `--target NAME=X,Y,RADIUS` | Marks a circle whose hits you want listed, and can be repeated. The center of the file's first pixel is 1,1, as in DS9. |
 | `--fwhm PIXELS` | Gives the stars' width, from 1.2 to 100, in place of measuring it. A lower one removes less, and one that's far too high can remove stars. |
 | `--sigma N` | Sets how far above the noise a hit has to be. It's 5 by default. |
+| `--bayer PATTERN` | Gives a mosaic's pattern in place of the header's: RGGB, BGGR, GRBG or GBRG. `none` cleans the exposure as monochrome, as a binned frame needs. |
 
-The exposure has to be a monochrome FITS image that hasn't been stretched, sharpened or resampled.
-The exit code is 1 if it can't be read or cleaned, 2 for a wrong argument, and 3 if the folder can't
-be created. A 61-megapixel frame takes about a second and a half on four cores, and 700 MB. With a
-few weak lines, it takes two seconds and 1.2 GB.
+The exposure has to be a FITS image, monochrome or a raw mosaic, that hasn't been stretched,
+sharpened or resampled. The exit code is 1 if it can't be read or cleaned, 2 for a wrong argument,
+and 3 if the folder can't be created. A 61-megapixel frame takes about a second and a half on four
+cores, and 700 MB. With a few weak lines, it takes two seconds and 1.2 GB. A mosaic takes three
+seconds and 1.1 GB.
 
 ## How it decides
 Vector filters work out each pixel's sharpness and its 3x3 median. A hit starts at a pixel that
@@ -61,6 +63,48 @@ or as wide as a star, and **a hit that it misses isn't in a target's count**. On
 finds over 99% of the charge of thin tracks if the stars are 3 pixels wide or more, 94% at 2 pixels,
 and about half at 1.2. Don't use it on sharper stars than that. Charge that has spread is harder
 to find: 97% at 4 pixels, and half at 2. It hasn't been tried on a real camera's files.
+
+## Color cameras
+A raw mosaic is cleaned in one run, at full size. Its pattern comes from BAYERPAT or COLORTYP, and
+gives the colors of pixels 1,1, then 2,1, then 1,2, then 2,2. An odd XBAYROFF swaps its columns, an
+odd YBAYROFF its rows, and ROWORDER is ignored. If the cards give another pattern, say only VALID or
+disagree, it asks for `--bayer`. Naming the wrong one of the four changes only the report's colors.
+
+    Color:      RGGB mosaic, from the header
+    Sky R:      44.0, with a noise of 0.698
+    Sky G1:     52.0, with a noise of 0.698
+    Sky G2:     54.0, with a noise of 0.698
+    Sky B:      41.0, with a noise of 0.872
+
+Those lines replace `Sky:`, and G1 is the green on the red's rows. A target with hits ends with a
+line such as `by color: 3 red, 2 green, 0 blue`. Positions and widths are in the whole frame's pixels.
+
+The pixels at one place in the 2x2 cell are a *quarter*. Each pixel is judged and filled within its
+own, so a star may shine in one color alone. But hits are traced through pixels that touch in the
+whole frame, so noise two pixels away isn't picked up. A line is weak if either of its colors shows it.
+
+On the synthetic fields of `test/field.py`, with 250 thin tracks:
+
+| Stars' width | Charge found | Splitting by hand | Specks of noise | Splitting by hand |
+|-|-|-|-|-|
+| 3 pixels | 95.3% | 94.9% | 0 | 18 |
+| 4 pixels | 98.9% | 98.6% | 0 | 21 |
+
+A mosaic has these limits, as well as those in the next section:
+- **Stars under 2.4 pixels wide** are refused, whether that's measured or given. At 2.4, it finds
+  about 70% of the charge.
+- **Charge that has spread** is harder to find. If 8% leaks to each side, it finds 87% with stars of
+  4 pixels and 65% at 3, much as splitting does. With 20%, it finds 73% and 21%, where splitting
+  finds 76% and 43%, because such a hit can look just like a small colored spot.
+- **A hard-edged spot under five pixels wide can be taken for hits** if it lights only one row or
+  column. A pure red one may light just a pixel or two. A color with under 15% of the brightest's
+  light doesn't count. No telescope makes such a spot.
+- **The distances below are doubled,** since a pixel's own color is two away. So a track may stay
+  where it runs along the outermost two pixels, or within two of a star's light or of a blank or weak
+  line. So may two tracks with one line between them, if the stars are under 4.5 pixels. A weak line
+  in the outermost two isn't found, and the 2x2 pixels in each corner are never masked.
+- **If most stars are just saturated,** in red or blue alone, small ones can measure over a fifth
+  wider than in monochrome. Give `--fwhm` then.
 
 ## Limits
 - **Hard-edged spots** are measured by counting whole pixels across the middle, along the row and
@@ -93,9 +137,8 @@ to find: 97% at 4 pixels, and half at 2. It hasn't been tried on a real camera's
 - **Saturated stars** aren't measured, but a flat top of only a few pixels can go unnoticed. If most
   stars are like that, the width can come out up to 1.8 times too high.
 - **Stars on weak lines** measure too narrow. If most of yours are on them, give `--fwhm`.
-- **Color** exposures are refused, both RGB cubes and raw Bayer mosaics. A mosaic is only known by
-  BAYERPAT or COLORTYP in its header, and isn't guessed from its pixels. One with neither is
-  cleaned, and its stars may be damaged.
+- **RGB cubes** are refused. A mosaic is only known by its header or `--bayer`, and isn't guessed
+  from its pixels. One with neither is cleaned as monochrome, and its stars may be damaged.
 
 ## What's proved
 These hold for any run that gets as far as saving. They're about the bytes that it hands over to be
@@ -107,6 +150,9 @@ saved, which all come from one cleaning of the file that you named.
   samples are only tested.
 - Every masked pixel ends up with the original bytes of a pixel that's neither masked nor blank, and
   no further away than it takes to find three such. That it's their median is only tested.
+- In a mosaic, only pixels at the same place in the 2x2 cell count for that, so a pixel is only
+  filled from its own color. `--bayer` decides whether it's a mosaic, if you gave it. Reading the
+  pattern from the header is only tested.
 
 **The mask**
 - However bright a pixel is, it's only masked if it's steep. That means that along its row or its
@@ -117,6 +163,9 @@ saved, which all come from one cleaning of the file that you named.
 - No pixel that was found to be on a weak line is masked. If there are any, the two rules above hold
   for a copy of the image that differs only in those pixels, and for that copy's noise. Finding the
   lines, and what the copy has in their place, are only tested.
+- In a mosaic, all of that holds within the pixel's own quarter, for half of the stars' width, except
+  that the narrow pixel beside it is one that it touches in the whole frame. Off their weak lines,
+  the quarters have the frame's own pixels. No mosaic is cleaned with a width under 2.4.
 - The width that it's judged by is the one in the report, which is your `--fwhm` if you gave one.
 - **That a real star is never steep is only tested,** as is measuring the stars, the background and
   the noise, and looking up a pixel's neighbors. No proof says that any hit is found.
@@ -130,6 +179,7 @@ saved, which all come from one cleaning of the file that you named.
 - It has a section for every target. Its total is the number of masked pixels on the target, and it
   lists just the hits that have a pixel there, each once and with its exact count. Reading and
   printing a target's circle are only tested, as are the report's order and its other lines.
+- In a mosaic, a target with hits also has its exact numbers of red, green and blue masked pixels.
 
 **Your other files**
 - The only thing that's written is the results folder, by a call that's never told to replace one.
@@ -146,6 +196,11 @@ saved, which all come from one cleaning of the file that you named.
   direction and however bright the star. That's tested on stars from 2.5 to 5 pixels wide.
 - So is one that runs a line of sky away from the frame's edge, a blank line or another track, and
   one that runs up to a weak line, at up to 60 degrees from head on.
+- In a mosaic, stars and hard-edged spots of any color are kept, also on tracks and weak lines, and
+  thin tracks are found in every color, within the limits above. Its stars count once each, and
+  measure within a fifth of a monochrome frame's.
+- A mosaic's sky lines are those of its quarters by themselves, and the pattern's name changes
+  neither the mask nor the cleaned file.
 - In every sample format, the three saved files agree with a script that shares none of the code.
 - Neither a meteor's trail nor well-saturated stars set the stars' width, and a dark border doesn't
   lower the noise that's expected on a bright object.
