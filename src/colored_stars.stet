@@ -2,6 +2,9 @@
 // measured within the quarters, so that its color doesn't matter.
 part of stars
 
+// A star's other colors are only measured this far above their noise, or they'd blur its brightest.
+const min_color_deviations = 50.0
+
 // A width in a quarter's pixels, or none if such stars are too sharp to be told from hits there.
 pub fn in_quarter(fwhm: Fwhm) -> Fwhm? {
   claim (result is none) == (fwhm < 2.4)
@@ -40,9 +43,9 @@ fn quarter_spot(mosaic: Mosaic, x: Size, y: Size) -> Spot {
 }
 
 fn colored_star_at(mosaic: Mosaic, light: Image, peak: Spot) -> Widths? {
-  // A pixel's four corners are all of one color.
-  corner_deviation = F32(mosaic.quarters[place_at(peak.x + 1, peak.y + 1)].noise.typical.deviation)
-  if not is_brightest(light, peak, 1) or is_streak(light, peak, corner_deviation) { return none }
+  // A pixel's four corners are all of one color, which may be so faint that noise would slant them.
+  corner_noise = F32(mosaic.quarters[place_at(peak.x + 1, peak.y + 1)].noise.typical.deviation)
+  if not is_brightest(light, peak, 1) or is_streak(light, peak, 3.0 * corner_noise) { return none }
 
   place = place_at(peak.x, peak.y)
   quarter = mosaic.quarters[place]
@@ -83,7 +86,8 @@ fn widths_in_colors(mosaic: Mosaic, light: Image, peak: Spot) -> Widths? {
   measured = places.filter_map(place => {
     pixels = window.filter(index => light.shape.place(index) == place)
     (x, y) = light.shape.position(try pixels.max_by(index => light.pixels[index]))
-    if not stands_out(mosaic, x, y, light.at(x, y)) { return none }
+    is_faint = not F64(light.at(x, y)) > min_color_deviations * mosaic.tile_at(x, y).deviation
+    if is_faint and (x, y) != (peak.x, peak.y) { return none }
 
     some(Widths {
       row: try width_in_frame(mosaic, x, y, :row),

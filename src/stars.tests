@@ -175,6 +175,14 @@ test "each star counts, though no two beside each other have the same color" {
   expect colored_stars_of(expose(image, 1)).count == 16
 }
 
+test "a star's faint colors don't blur its width" {
+  var rng = random.new(each(1..=3))
+  var stars = any_stars(edit rng, 3.0, 1000.0)
+  for edit star in stars { star.peak = 1200.0 }
+  found = colored_stars_of(expose(color_field(stars, [1.0, 0.3, 0.3, 0.1]), 1))
+  expect found.count == 16 and found.fwhm.is_near(3.0, 0.1)
+}
+
 test "a mosaic's sharp stars aren't outvoted by a few galaxies" {
   var rng = random.new(1)
   var stars = any_stars(edit rng, each(1.5, 1.8, 2.1), 1000.0)
