@@ -47,9 +47,11 @@
 - The results folder has to be new or empty, and the folder above it has to exist.
 - A mosaic's cards are read from the primary header and the image's own, taken together. VALID
   beside a pattern doesn't disagree with it, and nor does a value that marks no mosaic, such as
-  NONE. Offsets disagree if one is odd and one is even. One that isn't a whole number needs `--bayer`.
+  NONE. Offsets disagree if one is odd and one is even. One that isn't a whole number needs
+  `--bayer`.
 - If a mosaic's stars are too sharp but could be hits, the refusal suggests another `--fwhm`.
-- `--bayer none` can be in capitals too. A `--fwhm` under 1.2 is a wrong argument, even for a mosaic.
+- `--bayer none` can be in capitals too. A `--fwhm` under 1.2 is a wrong argument, even for a
+  mosaic.
 - A mosaic's line is weak in both of its colors if either shows it. Its stretches and bands are
   counted in pixels of one color, so they're twice as long and as wide.
 - A mosaic's hit is only traced through pixels that touch, whatever their colors.

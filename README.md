@@ -40,7 +40,7 @@ The exposure has to be a FITS image, monochrome or a raw mosaic, that hasn't bee
 sharpened or resampled. The exit code is 1 if it can't be read or cleaned, 2 for a wrong argument,
 and 3 if the folder can't be created. A 61-megapixel frame takes about a second and a half on four
 cores, and 700 MB. With a few weak lines, it takes two seconds and 1.2 GB. A mosaic takes three
-seconds and 1.1 GB.
+to four seconds and 1.1 GB.
 
 ## How it decides
 Vector filters work out each pixel's sharpness and its 3x3 median. A hit starts at a pixel that
@@ -77,17 +77,19 @@ disagree, it asks for `--bayer`. Naming the wrong one of the four changes only t
     Sky B:      41.0, with a noise of 0.872
 
 Those lines replace `Sky:`, and G1 is the green on the red's rows. A target with hits ends with a
-line such as `by color: 3 red, 2 green, 0 blue`. Positions and widths are in the whole frame's pixels.
+line such as `by color: 3 red, 2 green, 0 blue`. Positions and widths are in the whole frame's
+pixels.
 
 The pixels at one place in the 2x2 cell are a *quarter*. Each pixel is judged and filled within its
 own, so a star may shine in one color alone. But hits are traced through pixels that touch in the
-whole frame, so noise two pixels away isn't picked up. A line is weak if either of its colors shows it.
+whole frame, so noise two pixels away isn't picked up. A line is weak if either of its colors
+shows it.
 
 On the synthetic fields of `test/field.py`, with 250 thin tracks:
 
 | Stars' width | Charge found | Splitting by hand | Specks of noise | Splitting by hand |
 |-|-|-|-|-|
-| 3 pixels | 95.3% | 94.9% | 0 | 18 |
+| 3 pixels | 95.2% | 94.9% | 0 | 18 |
 | 4 pixels | 98.9% | 98.6% | 0 | 21 |
 
 A mosaic has these limits, as well as those in the next section:
@@ -100,9 +102,9 @@ A mosaic has these limits, as well as those in the next section:
   column. A pure red one may light just a pixel or two. A color with under 15% of the brightest's
   light doesn't count. No telescope makes such a spot.
 - **The distances below are doubled,** since a pixel's own color is two away. So a track may stay
-  where it runs along the outermost two pixels, or within two of a star's light or of a blank or weak
-  line. So may two tracks with one line between them, if the stars are under 4.5 pixels. A weak line
-  in the outermost two isn't found, and the 2x2 pixels in each corner are never masked.
+  where it runs along the outermost two pixels, or within two of a star's light or of a blank or
+  weak line. So may two tracks with one line between them, if the stars are under 4.5 pixels. A weak
+  line in the outermost two isn't found, and the 2x2 pixels in each corner are never masked.
 - **If most stars are just saturated,** in red or blue alone, small ones can measure over a fifth
   wider than in monochrome. Give `--fwhm` then.
 
@@ -163,9 +165,9 @@ saved, which all come from one cleaning of the file that you named.
 - No pixel that was found to be on a weak line is masked. If there are any, the two rules above hold
   for a copy of the image that differs only in those pixels, and for that copy's noise. Finding the
   lines, and what the copy has in their place, are only tested.
-- In a mosaic, all of that holds within the pixel's own quarter, for half of the stars' width, except
-  that the narrow pixel beside it is one that it touches in the whole frame. Off their weak lines,
-  the quarters have the frame's own pixels. No mosaic is cleaned with a width under 2.4.
+- In a mosaic, all of that holds within the pixel's own quarter, for half of the stars' width,
+  except that the narrow pixel beside it is one that it touches in the whole frame. Off their weak
+  lines, the quarters have the frame's own pixels. No mosaic is cleaned with a width under 2.4.
 - The width that it's judged by is the one in the report, which is your `--fwhm` if you gave one.
 - **That a real star is never steep is only tested,** as is measuring the stars, the background and
   the noise, and looking up a pixel's neighbors. No proof says that any hit is found.
