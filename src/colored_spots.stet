@@ -85,6 +85,10 @@ fn Surroundings.run(self, x: Int, y: Int, axis: Axis, stride: Int, limit: Int) -
 // If another color doesn't shine all over it, the mark could just be a narrower hit. But a particle
 // ignores the filters, so it leaves no gaps.
 fn Surroundings.is_spot(self, patch: Patch) -> Bool {
+  // Half of the spot has to be seen. This finds out quickly that it can't be.
+  (middle_x, middle_y) = patch.middle()
+  if not @mosaic.shape.has(@x + middle_x, @y + middle_y) { return false }
+
   core = core_of(patch)
   least_share = if @may_be_leaking_track(patch) { leaked_share } else { shining_share }
   var shines = [true; 4]

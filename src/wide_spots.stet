@@ -82,7 +82,9 @@ fn Patch.has(self, dx: Int, dy: Int) -> Bool {
 }
 
 // If the middle is between pixels, this is the nearest of them.
-fn Patch.middle(self) -> (Int, Int) { ((2 * @left + @width - 1) / 2, (2 * @top + @height - 1) / 2) }
+pub fn Patch.middle(self) -> (Int, Int) {
+  ((2 * @left + @width - 1) / 2, (2 * @top + @height - 1) / 2)
+}
 
 // A spot that spans the patch covers the diamond between the middles of its sides. This is how
 // many pixels that leaves out at each end of a row.
