@@ -1,13 +1,14 @@
 # Notes
 
 ## Open questions
-- **Is a hard-edged spot a hit if a mosaic shows only a pixel or two of it?** A pure red square of
-  three pixels can light a single red one, just as a hit does. Keeping those would keep every small
-  hit, so they're masked. A star always lights more, since its edges are soft.
+- **Should a hit that `--min-pixels` leaves alone still be reported if it touches a target?** The
+  ticket says that the report leaves small hits out, but SPEC.md and rule 4 say that every hit on a
+  target is reported. Rule 4 wins there. The hit isn't masked, filled or numbered, but the target's
+  section lists it as "left alone" and counts its pixels.
 
 ## Rules that must always hold
 1. Only masked pixels change. Every other byte of my file comes back as it was.
-2. A flagged pixel is never used to fill another.
+2. A flagged pixel is never used to fill another, even if its hit is left alone.
 3. A spot as wide as my stars is never removed, however bright it is, even if a track touches it,
    or it's cut by a weak column or row that shows on the sky.
 4. Every hit that touches one of my targets is in the report, with its exact number of pixels there.
@@ -18,6 +19,9 @@
 8. A mosaic's pixel is only ever filled from a clean pixel of its own color.
 9. A spot as wide as my stars is never removed from a mosaic, whatever its color or brightness.
 10. Cleaning mosaics changes nothing in a monochrome exposure's results.
+11. A hit of `--min-pixels` or more is masked whole, and the option never masks a pixel that wouldn't
+    be masked without it.
+12. Without `--min-pixels`, or with 1, I get exactly the results that I did before there was one.
 
 ## Other rules
 - A pixel is on a target if any part of its square is in the circle or on its rim. A target's
@@ -26,6 +30,10 @@
 - Masked pixels that share a side or a corner are one hit. Its listed position is its brightest
   pixel.
 - Hot pixels, hot columns and thin blooming spikes are too sharp to be stars, so they count as hits.
+- A hard-edged spot that lights only a pixel or two of a mosaic is a hit, despite rule 9.
+- `--min-pixels` is a whole number from 1 to 1000. It doesn't change which hits are found. One with
+  fewer pixels in all keeps its values, is 0 in the mask, and has no number or row in the report.
+- If `--min-pixels` is over 1, the summary counts the hits that were left alone, even if it's none.
 - Where rules 3 and 7 clash, rule 3 wins: a track's pixel stays if it fills out the rim of a
   hard-edged spot, or if crossing tracks make such a spot.
 - A line is weak if any stretch of 64 pixels shows it. It's then weak all along, except where three
@@ -42,7 +50,8 @@
   never masked or used as fill. A corner pixel is never masked, since it could be a star's edge.
 - The primary image is cleaned, or if there's none, the first image extension. Any others are copied
   as they are. Compressed images are refused.
-- The header isn't changed. If it has a checksum, the report warns that it no longer matches.
+- The header isn't changed. If it has a checksum and anything is masked, the report warns that it no
+  longer matches.
 - The report warns if the sky is clipped or has no noise.
 - The results folder has to be new or empty, and the folder above it has to exist.
 - A mosaic's cards are read from the primary header and the image's own, taken together. VALID
