@@ -161,6 +161,7 @@ pub fn clean(edit file: [u8], settings: Settings) -> Findings {
     findings.exposure.image,
     findings.sensor(),
     findings.mask,
+    findings.mask,
   )
   findings
 }

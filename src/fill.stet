@@ -18,15 +18,15 @@ pub spec fn changes_only_masked(file: [u8], original: [u8], layout: Layout, mask
     and every at in 0..file.size { is_masked_byte(layout, mask, at) or file[at] == original[at] }
 }
 
-spec fn is_clean(image: Image, mask: [Bool], pixel: Int) -> Bool {
-  mask.get(pixel) == false and image.pixels.get(pixel) is some(level) and level < blank
+spec fn is_clean(image: Image, flagged: [Bool], pixel: Int) -> Bool {
+  flagged.get(pixel) == false and image.pixels.get(pixel) is some(level) and level < blank
 }
 
 // On a color sensor, it also has to be at the same place in its cell as `center`.
-spec fn may_fill(image: Image, sensor: Sensor, mask: [Bool], center: Int, pixel: Int) -> Bool {
+spec fn may_fill(image: Image, sensor: Sensor, flagged: [Bool], center: Int, pixel: Int) -> Bool {
   opaque
   width = image.shape.width
-  is_clean(image, mask, pixel)
+  is_clean(image, flagged, pixel)
     and (sensor is :monochrome
       or (pixel % width % 2 == center % width % 2 and pixel / width % 2 == center / width % 2))
 }
@@ -34,12 +34,12 @@ spec fn may_fill(image: Image, sensor: Sensor, mask: [Bool], center: Int, pixel:
 spec fn may_fill_within(
   image: Image,
   sensor: Sensor,
-  mask: [Bool],
+  flagged: [Bool],
   center: Int,
   radius: Int,
   pixel: Int,
 ) -> Bool {
-  may_fill(image, sensor, mask, center, pixel)
+  may_fill(image, sensor, flagged, center, pixel)
     and 0 < image.shape.kings_moves(center, pixel) < radius
 }
 
@@ -47,14 +47,14 @@ spec fn may_fill_within(
 spec fn has_too_few_within(
   image: Image,
   sensor: Sensor,
-  mask: [Bool],
+  flagged: [Bool],
   center: Int,
   radius: Int,
 ) -> Bool {
   opaque
   any first: Int, second: Int {
-    every pixel in 0..mask.size {
-      if may_fill_within(image, sensor, mask, center, radius, pixel) {
+    every pixel in 0..flagged.size {
+      if may_fill_within(image, sensor, flagged, center, radius, pixel) {
         pixel == first or pixel == second
       }
     }
@@ -63,9 +63,9 @@ spec fn has_too_few_within(
 
 // A donor is neither flagged nor blank, has the pixel's own color, and is no further away than it
 // takes to find three such.
-spec fn is_donor(image: Image, sensor: Sensor, mask: [Bool], pixel: Int, donor: Int) -> Bool {
-  may_fill(image, sensor, mask, pixel, donor)
-    and has_too_few_within(image, sensor, mask, pixel, image.shape.kings_moves(pixel, donor))
+spec fn is_donor(image: Image, sensor: Sensor, flagged: [Bool], pixel: Int, donor: Int) -> Bool {
+  may_fill(image, sensor, flagged, pixel, donor)
+    and has_too_few_within(image, sensor, flagged, pixel, image.shape.kings_moves(pixel, donor))
 }
 
 // The pixel now has the bytes that a donor had in the original file.
@@ -75,25 +75,37 @@ pub spec fn is_filled(
   layout: Layout,
   image: Image,
   sensor: Sensor,
-  mask: [Bool],
+  flagged: [Bool],
   pixel: Int,
 ) -> Bool {
-  any donor in 0..mask.size {
-    is_donor(image, sensor, mask, pixel, donor)
+  any donor in 0..flagged.size {
+    is_donor(image, sensor, flagged, pixel, donor)
       and layout.sample(file, pixel) == layout.sample(original, donor)
   }
 }
 
-// `image` is what `file` holds. It has to have a pixel that's neither masked nor blank.
-pub fn fill(edit file: [u8], layout: Layout, image: Image, sensor: Sensor, mask: [Bool]) {
-  require mask.size == image.pixels.size
+// `image` is what `file` holds. It has to have a pixel that's neither flagged nor blank. A pixel
+// that's flagged but not masked stays as it is, and isn't used as fill.
+pub fn fill(
+  edit file: [u8],
+  layout: Layout,
+  image: Image,
+  sensor: Sensor,
+  flagged: [Bool],
+  mask: [Bool],
+) {
+  require mask.size == image.pixels.size, flagged.size == mask.size
+  proved require every pixel in 0..mask.size {
+    if mask[pixel] { flagged[pixel] }
+  }
+
   require layout.start + mask.size * layout.sample_bytes <= file.size
 
   claim changes_only_masked(file, old file, layout, mask)
 
   claim every pixel, is_masked in mask {
     if is_masked {
-      is_filled(file, old file, layout, image, sensor, mask, pixel)
+      is_filled(file, old file, layout, image, sensor, flagged, pixel)
     } else {
       layout.sample(file, pixel) == layout.sample(old file, pixel)
     }
@@ -105,14 +117,14 @@ pub fn fill(edit file: [u8], layout: Layout, image: Image, sensor: Sensor, mask:
     }
 
     if is_masked {
-      copy_sample(edit file, layout, mask, donor_for(image, sensor, mask, pixel), pixel)
+      copy_sample(edit file, layout, mask, donor_for(image, sensor, flagged, pixel), pixel)
     }
   }
 }
 
 // This is the only function that changes the file.
 fn copy_sample(edit file: [u8], layout: Layout, mask: [Bool], donor: Size, pixel: Size) {
-  // A flagged pixel is never used to fill another.
+  // A masked pixel is never used to fill another.
   proved require mask.get(donor) == false
   proved require mask.get(pixel) == true
 
@@ -128,35 +140,35 @@ fn copy_sample(edit file: [u8], layout: Layout, mask: [Bool], donor: Size, pixel
 }
 
 // The clean neighbor of median brightness.
-fn donor_for(image: Image, sensor: Sensor, mask: [Bool], pixel: Size) -> Size {
-  claim is_donor(image, sensor, mask, pixel, result)
+fn donor_for(image: Image, sensor: Sensor, flagged: [Bool], pixel: Size) -> Size {
+  claim is_donor(image, sensor, flagged, pixel, result)
 
   var ranked =
-    clean_neighbors(image, sensor, mask, pixel).map(index => (image.pixels[index], index))
+    clean_neighbors(image, sensor, flagged, pixel).map(index => (image.pixels[index], index))
   ranks.median(edit ranked).1
 }
 
 // Searches outward, a ring at a time, until it has enough.
-fn clean_neighbors(image: Image, sensor: Sensor, mask: [Bool], pixel: Size) -> List<Size> {
+fn clean_neighbors(image: Image, sensor: Sensor, flagged: [Bool], pixel: Size) -> List<Size> {
   // No flagged or blank pixel has a say in the median, and nor has one of another color.
-  claim every index in result { is_donor(image, sensor, mask, pixel, index) }
+  claim every index in result { is_donor(image, sensor, flagged, pixel, index) }
 
   var neighbors = List<Size>()
   for radius in 1..max(image.shape.width, image.shape.height) {
-    invariant every other in 0..mask.size {
-      if may_fill_within(image, sensor, mask, pixel, radius, other) { neighbors.has(other) }
+    invariant every other in 0..flagged.size {
+      if may_fill_within(image, sensor, flagged, pixel, radius, other) { neighbors.has(other) }
     }
 
     spec (first, second) = (neighbors.get(0) else 0, neighbors.get(1) else 0)
-    prove every other in 0..mask.size {
-      if may_fill_within(image, sensor, mask, pixel, radius, other) {
+    prove every other in 0..flagged.size {
+      if may_fill_within(image, sensor, flagged, pixel, radius, other) {
         other == first or other == second
       }
     }
 
-    prove has_too_few_within(image, sensor, mask, pixel, radius)
+    prove has_too_few_within(image, sensor, flagged, pixel, radius)
     var ring = image.shape.ring(pixel, radius)
-    ring.retain(index => can_fill(image, sensor, mask, pixel, index))
+    ring.retain(index => can_fill(image, sensor, flagged, pixel, index))
     neighbors.append(ring)
     if neighbors.size >= min_neighbors { break }
   }
@@ -164,10 +176,10 @@ fn clean_neighbors(image: Image, sensor: Sensor, mask: [Bool], pixel: Size) -> L
   neighbors
 }
 
-fn can_fill(image: Image, sensor: Sensor, mask: [Bool], pixel: Size, other: Size) -> Bool {
-  claim result == may_fill(image, sensor, mask, pixel, other)
+fn can_fill(image: Image, sensor: Sensor, flagged: [Bool], pixel: Size, other: Size) -> Bool {
+  claim result == may_fill(image, sensor, flagged, pixel, other)
 
-  not mask[other]
+  not flagged[other]
     and image.pixels[other] < blank
     and (sensor is :monochrome or image.shape.place(other) == image.shape.place(pixel))
 }

@@ -1,12 +1,12 @@
 import random
 import ./image { Shape }
 
-// Fills a grid of bytes in which 99 marks a hit, and 0 a blank.
+// Fills a grid of bytes in which 99 marks a hit, 98 one that's left alone, and 0 a blank.
 fn filled(width: Int, take file: List<u8>, sensor: Sensor = :monochrome) -> List<u8> {
   pixels = file.map(byte => if byte == 0 { blank } else { F32(byte) })
   image = Image { shape: Shape { width, height: file.size / width }, pixels }
-  mask = file.map(byte => byte == 99)
-  fill(edit file, Layout { start: 0, sample_bytes: 1 }, image, sensor, mask)
+  (flagged, mask) = (file.map(byte => byte >= 98), file.map(byte => byte == 99))
+  fill(edit file, Layout { start: 0, sample_bytes: 1 }, image, sensor, flagged, mask)
   file
 }
 
@@ -20,6 +20,11 @@ test "the search widens past other hits, and doesn't use their new values" {
   expect filled(4, [99, 99, 99, 5]) == [5, 5, 5, 5]
 }
 
+test "a hit that's left alone stays, and is passed over as fill" {
+  expect filled(3, [98, 98, 98, 98, 99, 98, 6, 3, 1]) == [98, 98, 98, 98, 3, 98, 6, 3, 1]
+  expect filled(7, [98, 1, 99, 2, 98, 3, 4], :color(:rggb)) == [98, 1, 4, 2, 98, 3, 4]
+}
+
 test "what the masked pixels held has no effect on the result" (seed: u32, sensor: Sensor) {
   var rng = random.new(seed)
   layout = Layout { start: 5, sample_bytes: each(1, 2, 4, 8) }
@@ -30,7 +35,7 @@ test "what the masked pixels held has no effect on the result" (seed: u32, senso
   var pixels = List.filled_by(30, _ => F32(rng.below(10)))
   var first = rng.bytes(30 * layout.sample_bytes + 9)
   var second = copy first
-  fill(edit first, layout, Image { shape, pixels }, sensor, mask)
+  fill(edit first, layout, Image { shape, pixels }, sensor, mask, mask)
 
   for index, is_masked in mask {
     if not is_masked { continue }
@@ -38,7 +43,7 @@ test "what the masked pixels held has no effect on the result" (seed: u32, senso
     for k in 0..layout.sample_bytes { second[5 + index * layout.sample_bytes + k] ^= 0xff }
   }
 
-  fill(edit second, layout, Image { shape, pixels }, sensor, mask)
+  fill(edit second, layout, Image { shape, pixels }, sensor, mask, mask)
   expect first == second
 }
 
