@@ -5,7 +5,7 @@ import ./detect { Threshold }
 import ./fill
 import ./filters
 import ./fits { Exposure }
-import ./hits { Hit }
+import ./hits { Hit, MinPixels }
 import ./image { blank }
 import ./judge { Judge }
 import ./mosaic { Mosaic }
@@ -19,6 +19,7 @@ pub data Settings {
   threshold: Threshold,
   targets: List<Target> = [],
   sensor: Sensor? = none,  // If it's none, the header says.
+  min_pixels: MinPixels = 1,
 }
 
 pub type Refusal = no_sky | target_outside(Target) | unknown_pattern | too_sharp(rival: Fwhm?)
@@ -53,12 +54,27 @@ pub type Findings {
   pub readonly exposure: Exposure,  // as it was before cleaning
   pub readonly background: Background,
   pub readonly star_width: StarWidth,
+  pub readonly flagged: List<Bool>,  // the pixels of every hit that was found
   pub readonly mask: List<Bool>,
-  pub readonly hits: List<Hit>,
+  pub readonly hits: List<Hit>,  // those that are masked
+  pub readonly left_alone: List<Hit>,
 }
   // The hits and the mask agree.
   claim @mask.size == @exposure.image.pixels.size
   claim hits.are_pieces_of(@hits, @exposure.image.shape, @mask)
+
+fn Findings.new(
+  take exposure: Exposure,
+  take background: Background,
+  star_width: StarWidth,
+  take flagged: List<Bool>,
+  min_pixels: MinPixels,
+) -> Findings {
+  shape = exposure.image.shape
+  (large, left_alone) = hits.split_by_size(hits.group(shape, flagged), min_pixels)
+  mask = hits.mask_of(shape, large)
+  Findings { exposure, background, star_width, flagged, mask, hits: large, left_alone }
+}
 
 pub fn Findings.sensor(self) -> Sensor {
   match @background {
@@ -119,7 +135,7 @@ pub spec fn Findings.account_for(self, original: [u8], cleaned: [u8]) -> Bool {
           @exposure.layout,
           @exposure.image,
           @sensor(),
-          @mask,
+          @flagged,
           pixel,
         )
       }
@@ -143,7 +159,7 @@ pub fn clean(edit file: [u8], settings: Settings) -> Findings {
     every pixel, is_masked in result.mask { not (is_masked and result.is_weak(pixel)) }
   }
 
-  // If no hit is reported, the file comes back exactly as it was.
+  // If no hit is masked, the file comes back exactly as it was.
   claim if fails or result.hits.is_empty() { file == old file }
 
   findings = examine(fits.decode(file), settings)
@@ -160,7 +176,7 @@ pub fn clean(edit file: [u8], settings: Settings) -> Findings {
     findings.exposure.layout,
     findings.exposure.image,
     findings.sensor(),
-    findings.mask,
+    findings.flagged,
     findings.mask,
   )
   findings
@@ -197,10 +213,8 @@ fn examine_monochrome(take exposure: Exposure, settings: Settings) -> Findings {
 
   weak = weak_lines.find(image, sky_noise)
   judge = Judge { image, smooth, noise: sky_noise, weak, fwhm: width.fwhm() }
-  mask = detect.find_mask(judge, settings.threshold)
-  found = hits.group(image.shape, mask)
-  background = Background.monochrome(sky_noise, weak)
-  Findings { exposure, background, star_width: width, mask, hits: found }
+  flagged = detect.find_mask(judge, settings.threshold)
+  Findings(exposure, :monochrome(sky_noise, weak), width, flagged, settings.min_pixels)
 }
 
 fn examine_mosaic(take exposure: Exposure, pattern: Pattern, settings: Settings) -> Findings {
@@ -212,7 +226,6 @@ fn examine_mosaic(take exposure: Exposure, pattern: Pattern, settings: Settings)
 
   quarter_fwhm = stars.in_quarter(width.fwhm()) else fail Refusal.too_sharp(width.rival())
   split.bridge()
-  mask = detect.find_mosaic_mask(ColorJudge { mosaic: split, quarter_fwhm }, settings.threshold)
-  found = hits.group(exposure.image.shape, mask)
-  Findings { exposure, background: :color(pattern, split), star_width: width, mask, hits: found }
+  flagged = detect.find_mosaic_mask(ColorJudge { mosaic: split, quarter_fwhm }, settings.threshold)
+  Findings(exposure, :color(pattern, split), width, flagged, settings.min_pixels)
 }

@@ -84,6 +84,36 @@ test "a mosaic is refused if its stars are measured at under 2.4 pixels" {
   expect clean(edit wide, settings) succeeds
 }
 
+// The tracks are packed, so that small hits are often among the nearest pixels to a larger one.
+test "small hits stay, and the rest are masked and filled just as they would have been" (
+  seed: u32,
+) {
+  var rng = random.new(seed), image = expose(empty_sky(40, 40), seed)
+  for _ in 0..50 {
+    (x, y, dx, dy) = (rng.below(40), rng.below(40), rng.below(2), rng.below(3) - 1)
+    for step in 0..1 + rng.below(4) { add(edit image, x + step * dx, y + step * dy, 3000.0) }
+  }
+
+  original = camera_file(image)
+  settings = Settings { ..usual, fwhm: 5.0, sensor: each(Sensor.monochrome, :color(:rggb)) }
+  var all_filled = copy original
+  found = clean(edit all_filled, settings).hits
+
+  min_pixels = each(2, 3, 6, 1000)
+  var file = copy original
+  findings = clean(edit file, Settings { ..settings, min_pixels })
+  expect findings.hits == found.filter(hit => hit.pixels.size >= min_pixels)
+  expect findings.left_alone == found.filter(hit => hit.pixels.size < min_pixels)
+
+  var expected = copy original, mask = List.filled(40 * 40, false)
+  for pixel in findings.hits.flat_map(hit => hit.pixels) {
+    mask[pixel] = true
+    expected.store_be16(2880 + 2 * pixel, all_filled.load_be16(2880 + 2 * pixel))
+  }
+
+  expect findings.mask == mask and file == expected
+}
+
 test "an image with no room for a 3x3 window is refused" {
   var file = camera_file(empty_sky(2, 2))
   expect clean(edit file, usual) fails Refusal.no_sky

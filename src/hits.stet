@@ -1,8 +1,11 @@
-// Splits a mask into hits.
+// Splits a mask into hits, and sets aside those that are too small to mask.
 import ./image { Shape }
 
 // Masked pixels that are joined by their sides or corners, as indexes into the image.
 pub data Hit { pixels: List<Size> } where pixels.size > 0
+
+// The fewest pixels that a hit can have and be masked.
+pub type MinPixels = Int where 1 <= it <= 1000
 
 pub spec fn times_listed(hits: [Hit], pixel: Int) -> Int {
   hits.sum(hit => hit.pixels.count(each => each == pixel))
@@ -171,4 +174,21 @@ fn take_hit(shape: Shape, edit remaining: [Bool], first: Size) -> Hit {
   }
 
   Hit { pixels }
+}
+
+// Returns the hits that are large enough to mask, and then the rest. Both keep their order.
+pub fn split_by_size(hits: [Hit], min_pixels: MinPixels) -> (List<Hit>, List<Hit>) {
+  (
+    hits.filter(hit => hit.pixels.size >= min_pixels),
+    hits.filter(hit => hit.pixels.size < min_pixels),
+  )
+}
+
+pub fn mask_of(shape: Shape, hits: [Hit]) -> List<Bool> {
+  var mask = List.filled(shape.area(), false)
+  for hit in hits {
+    for pixel in hit.pixels { mask[pixel] = true }
+  }
+
+  mask
 }
