@@ -76,6 +76,9 @@ fn Findings.new(
   Findings { exposure, background, star_width, flagged, mask, hits: large, left_alone }
 }
 
+// The masked hits come first, so each keeps its number.
+pub fn Findings.all_hits(self) -> List<Hit> { @hits + @left_alone }
+
 pub fn Findings.sensor(self) -> Sensor {
   match @background {
     :monochrome(_, _) => :monochrome

@@ -41,7 +41,9 @@ pub fn summary(findings: Findings, settings: Settings) -> Text {
     warnings(findings),
   ]
 
-  sections = settings.targets.map(target => heading(target) + account_of(findings, target))
+  // Every hit on a target is reported, even if it's left alone.
+  found = findings.all_hits()
+  sections = settings.targets.map(target => heading(target) + account_of(findings, found, target))
   joined(parts + sections)
 }
 
@@ -125,10 +127,16 @@ spec fn counted(count: Int, noun: [u8]) -> [u8] {
 
 spec fn touch_line(findings: Findings, target: Target, number: Int) -> [u8] {
   opaque
-  hit = findings.hits.get(number) else return []
+  hit = findings.all_hits().get(number) else return []
   on_target = target.pixels_of(findings.exposure.image.shape, hit)
-  "  hit ".bytes
-    + signed_decimal(number + 1)
+  name = if number < findings.hits.size {
+    "hit ".bytes + signed_decimal(number + 1)
+  } else {
+    "left alone at ".bytes + peak_position(findings.exposure.image, hit)
+  }
+
+  "  ".bytes
+    + name
     + ": "
     + counted(on_target, "pixel")
     + " on the target, of "
@@ -136,16 +144,16 @@ spec fn touch_line(findings: Findings, target: Target, number: Int) -> [u8] {
     + " in all\n"
 }
 
-// What the report has to say of a target. Its total is counted in the mask, and not in the hits.
+// What the report has to say of a target. Its total is counted by pixels, and not by hits.
 spec fn true_account(findings: Findings, target: Target) -> [u8] {
   opaque
-  (shape, mask) = (findings.exposure.image.shape, findings.mask)
-  masked = range_list(0, mask.size)
-    .count(pixel => mask.get(pixel) == true and targets.is_on(target, shape, pixel))
-  if masked == 0 { return "no hits found\n" }
+  (shape, flagged, found) = (findings.exposure.image.shape, findings.flagged, findings.all_hits())
+  struck = range_list(0, flagged.size)
+    .count(pixel => flagged.get(pixel) == true and targets.is_on(target, shape, pixel))
+  if struck == 0 { return "no hits found\n" }
 
-  numbers = target.touched_by(shape, findings.hits, findings.hits.size)
-  counted(masked, "pixel")
+  numbers = target.touched_by(shape, found, found.size)
+  counted(struck, "pixel")
     + " in "
     + counted(numbers.size, "hit")
     + "\n"
@@ -172,9 +180,9 @@ spec fn true_color_count(
   color: Color,
 ) -> Int {
   opaque
-  (shape, mask) = (findings.exposure.image.shape, findings.mask)
-  range_list(0, mask.size).count(
-    pixel => mask.get(pixel) == true and is_on_in_color(target, shape, pattern, color, pixel)
+  (shape, flagged) = (findings.exposure.image.shape, findings.flagged)
+  range_list(0, flagged.size).count(
+    pixel => flagged.get(pixel) == true and is_on_in_color(target, shape, pattern, color, pixel)
   )
 }
 
@@ -191,60 +199,74 @@ spec fn is_on_in_color(
 }
 
 // Only a mosaic has this line.
-fn color_line(findings: Findings, target: Target) -> Text {
+fn color_line(findings: Findings, found: [Hit], target: Target) -> Text {
+  proved require found == findings.all_hits()
+
   claim result == true_color_line(findings, target)
 
   :color(pattern) = findings.sensor() else return ""
-  red = color_count(findings, target, pattern, :red)
-  green = color_count(findings, target, pattern, :green)
-  blue = color_count(findings, target, pattern, :blue)
+  red = color_count(findings, found, target, pattern, :red)
+  green = color_count(findings, found, target, pattern, :green)
+  blue = color_count(findings, found, target, pattern, :blue)
   "  by color: {red} red, {green} green, {blue} blue\n"
 }
 
-fn color_count(findings: Findings, target: Target, pattern: Pattern, color: Color) -> Int {
+fn color_count(
+  findings: Findings,
+  found: [Hit],
+  target: Target,
+  pattern: Pattern,
+  color: Color,
+) -> Int {
+  proved require found == findings.all_hits()
+
   claim result == true_color_count(findings, target, pattern, color)
 
   shape = findings.exposure.image.shape
   proof hits.counts_agree(
-    findings.hits,
-    findings.mask,
+    found,
+    findings.flagged,
     pixel => is_on_in_color(target, shape, pattern, color, pixel),
   )
-  findings.hits.sum(hit => hit.pixels.count(pixel => {
+  found.sum(hit => hit.pixels.count(pixel => {
     target.covers(shape, pixel) and pattern.color_at(shape.place(pixel)) == color
   }))
 }
 
-fn account_of(findings: Findings, target: Target) -> Text {
+fn account_of(findings: Findings, found: [Hit], target: Target) -> Text {
+  proved require found == findings.all_hits()
+
   claim result == true_account(findings, target)
 
   shape = findings.exposure.image.shape
-  proof hits.counts_agree(
-    findings.hits,
-    findings.mask,
-    pixel => targets.is_on(target, shape, pixel),
-  )
-  touches = target.touches(shape, findings.hits)
+  proof hits.counts_agree(found, findings.flagged, pixel => targets.is_on(target, shape, pixel))
+  touches = target.touches(shape, found)
   if touches.is_empty() { return "no hits found\n" }
 
-  masked = touches.sum(touch => touch.pixel_count)
-  prove masked > 0
-  spec numbers = target.touched_by(shape, findings.hits, findings.hits.size)
+  struck = touches.sum(touch => touch.pixel_count)
+  prove struck > 0
+  spec numbers = target.touched_by(shape, found, found.size)
   var lines = ""
   for done, touch in touches {
     invariant lines == numbers[..done].flat_map(number => touch_line(findings, target, number))
 
-    size = findings.hits[touch.hit].pixels.size
-    line = "  hit {touch.hit + 1}: {pixels(touch.pixel_count)} on the target, of {size} in all\n"
+    hit = found[touch.hit]
+    name = if touch.hit < findings.hits.size {
+      "hit {touch.hit + 1}"
+    } else {
+      "left alone at {peak_position(findings.exposure.image, hit)}"
+    }
+
+    line = "  {name}: {pixels(touch.pixel_count)} on the target, of {hit.pixels.size} in all\n"
     prove numbers[done] == touch.hit
     prove line == touch_line(findings, target, touch.hit)
     lines += line
   }
 
-  "{pixels_in_hits(masked, touches.size)}\n{lines}{color_line(findings, target)}"
+  "{pixels_in_hits(struck, touches.size)}\n{lines}{color_line(findings, found, target)}"
 }
 
-// A line for each hit, with the position and the original value of its brightest pixel.
+// A line for each masked hit, with the position and the original value of its brightest pixel.
 pub fn hit_list(findings: Findings) -> Text {
   claim lists_every_hit(result, findings)
 
@@ -260,9 +282,18 @@ pub spec fn lists_every_hit(text: [u8], findings: Findings) -> Bool {
 }
 
 fn hit_row(image: Image, number: Int, hit: Hit) -> Text {
-  peak = hit.pixels.max_by(pixel => image.pixels[pixel]) else panic("a hit has pixels")
+  peak = brightest_pixel(image, hit)
   (x, y) = image.shape.position(peak)
   table_row(["{number}", "{x + 1}", "{y + 1}", "{hit.pixels.size}", "{image.pixels[peak]}"])
+}
+
+fn peak_position(image: Image, hit: Hit) -> Text {
+  (x, y) = image.shape.position(brightest_pixel(image, hit))
+  "{x + 1},{y + 1}"
+}
+
+fn brightest_pixel(image: Image, hit: Hit) -> Size {
+  hit.pixels.max_by(pixel => image.pixels[pixel]) else panic("a hit has pixels")
 }
 
 fn table_row(cells: [Text]) -> Text { cells.map(cell => cell.pad_start(7)).join(" ") + "\n" }

@@ -35,6 +35,38 @@ test "the report has the measures, each target and each hit" {
   ]
 }
 
+test "a hit that's left alone has no number or row, but is still reported on a target" {
+  targets = [target("hot=33,11,1"), target("all=48,48,99")]
+  settings = Settings { threshold: 5.0, targets, min_pixels: 2 }
+  var file = camera_file(struck_field())
+  findings = cleaner.clean(edit file, settings)
+  expect summary(findings, settings).ends_with("""
+
+    Target hot=33,11,1: 1 pixel in 1 hit
+      left alone at 33,11: 1 pixel on the target, of 1 in all
+
+    Target all=48,48,99: 6 pixels in 2 hits
+      hit 1: 5 pixels on the target, of 5 in all
+      left alone at 33,11: 1 pixel on the target, of 1 in all
+
+    """)
+
+  expect hit_list(findings).lines()[1..] == ["      1      65      65       5    2004"]
+}
+
+test "a mosaic's target counts the colors of a hit that's left alone" {
+  settings = Settings { threshold: 5.0, targets: [target("end=61,65,0.5")], min_pixels: 11 }
+  var image = struck_mosaic(4.0)
+  scenes.add(edit image, 63, 65, 500.0)
+  var file = camera_file(image, [("BAYERPAT", "'RGGB'")])
+  expect summary(cleaner.clean(edit file, settings), settings).ends_with("""
+    Target end=61,65,0.5: 3 pixels in 1 hit
+      left alone at 64,66: 3 pixels on the target, of 10 in all
+      by color: 1 red, 2 green, 0 blue
+
+    """)
+}
+
 test "it warns of a clipped sky and a stale checksum" {
   var image = struck_field()
   for edit level in image.pixels { level -= 105.0 }
