@@ -54,6 +54,7 @@ pub type Findings {
   pub readonly exposure: Exposure,  // as it was before cleaning
   pub readonly background: Background,
   pub readonly star_width: StarWidth,
+  pub readonly min_pixels: MinPixels,
   pub readonly flagged: List<Bool>,  // the pixels of every hit that was found
   pub readonly mask: List<Bool>,
   pub readonly hits: List<Hit>,  // those that are masked
@@ -73,7 +74,7 @@ fn Findings.new(
   shape = exposure.image.shape
   (large, left_alone) = hits.split_by_size(hits.group(shape, flagged), min_pixels)
   mask = hits.mask_of(shape, large)
-  Findings { exposure, background, star_width, flagged, mask, hits: large, left_alone }
+  Findings { exposure, background, star_width, min_pixels, flagged, mask, hits: large, left_alone }
 }
 
 // The masked hits come first, so each keeps its number.

@@ -8,6 +8,7 @@ import ./cleaner { Findings, Refusal, Settings }
 import ./detect { Threshold }
 import ./fits { FitsError }
 import ./header { HeaderError }
+import ./hits { MinPixels }
 import ./report
 import ./stars { Fwhm, TooFewStars }
 import ./targets { Target }
@@ -17,10 +18,11 @@ import ./targets { Target }
 data Options {
   exposure: cli.File,
   folder: cli.File,
-  targets: List<Target>,   // report the hits in the circle NAME=X,Y,RADIUS; the first pixel is 1,1
-  fwhm: Fwhm?,             // the stars' width, if it shouldn't be measured
+  targets: List<Target>,  // report the hits in the circle NAME=X,Y,RADIUS; the first pixel is 1,1
+  fwhm: Fwhm?,  // the stars' width, if it shouldn't be measured
   sigma: Threshold = 5.0,  // how far above the noise a hit has to be
-  bayer: Sensor?,          // RGGB, BGGR, GRBG, GBRG or none, in place of what the header says
+  bayer: Sensor?,  // RGGB, BGGR, GRBG, GBRG or none, in place of what the header says
+  min_pixels: MinPixels = 1,  // leave a hit alone if it has fewer pixels
 }
 
 Options is cli.Cli {
@@ -28,7 +30,8 @@ Options is cli.Cli {
   folder as "FOLDER",
   targets as "-t --target CIRCLE",
   fwhm as "--fwhm PIXELS",
-  bayer as "--bayer PATTERN"
+  bayer as "--bayer PATTERN",
+  min_pixels as "--min-pixels N"
 }
 
 const cannot_clean: u8 = 1
@@ -66,6 +69,7 @@ fn run(options: Options) {
     threshold: options.sigma,
     targets: options.targets,
     sensor: options.bayer,
+    min_pixels: options.min_pixels,
   }
 
   var file = io.read(options.exposure.path()) catch e {

@@ -349,6 +349,7 @@ fn sky_of_quarter(frame: Image, place: Int) -> Text {
 data MosaicCase {
   scene: Image,
   hits: List<(Int, Int)>,  // as FITS counts
+  left_alone: List<(Int, Int)> = [],
   cards: List<(Text, Text)> = [],
   options: Text,
   color: Text,
@@ -359,7 +360,7 @@ data MosaicCase {
 // Expects the whole summary, and that just the hits are masked and changed.
 fn MosaicCase.check(self) {
   var image = copy @scene
-  for (x, y) in @hits { add(edit image, x - 1, y - 1, 65.0) }
+  for (x, y) in @hits + @left_alone { add(edit image, x - 1, y - 1, 65.0) }
   with_tool(() => {
     write_file("frame.fits", camera_file(image, @cards))
     skies = @sky_places.map(place => sky_of_quarter(image, place))
@@ -378,7 +379,8 @@ fn MosaicCase.check(self) {
     mask = fits.decode(contents("out/mask.fits")).image.pixels
     cleaned = fits.decode(contents("out/cleaned.fits")).image.pixels
     for index, level in fits.decode(contents("frame.fits")).image.pixels {
-      is_hit = image.pixels[index] != @scene.pixels[index]
+      (x, y) = image.shape.position(index)
+      is_hit = @hits.has((x + 1, y + 1))
       expect (mask[index] == 1.0) == is_hit and (cleaned[index] != level) == is_hit
     }
   })
@@ -469,4 +471,154 @@ test "a nova on a weak column is kept in a mosaic whose pattern is offset" with 
         by color: 1 red, 2 green, 0 blue
       """,
   }.check()
+}
+
+// These positions are as FITS counts.
+const long_track: List<(Int, Int)> = List.filled_by(8, step => (20 + step, 20))
+const short_track: List<(Int, Int)> = [(40, 12), (41, 13), (42, 14)]
+const specks: List<(Int, Int)> = [(10, 6), (30, 8), (31, 9), (8, 40)]
+
+const checksum: List<(Text, Text)> = [("CHECKSUM", "'9aEaAZCY9aCaAYCY'")]
+
+data SmallHitsCase {
+  masked: List<(Int, Int)>,
+  left_alone: List<(Int, Int)> = [],
+  cards: List<(Text, Text)> = [],
+  options: Text,
+  ending: Text,
+}
+
+// Expects the end of the summary, and that just the masked pixels' bytes change.
+fn SmallHitsCase.check(self) {
+  var image = Image.filled(Shape { width: 48, height: 48 }, 52.0)
+  image = color_frame(image, [1.0; 4], Star { x: 29.0, y: 35.0, peak: 65.0, fwhm: 4.0 })
+  for (x, y) in @masked + @left_alone { add(edit image, x - 1, y - 1, 65.0) }
+  with_tool(() => {
+    original = camera_file(image, @cards)
+    write_file("frame.fits", original)
+    outcome = run_command("frame.fits out --fwhm 4 {@options}")
+    expect outcome.exit_code == 0 and outcome.stdout.cut_text("5 sigma\n").1 == "{@ending}\n"
+
+    var restored = contents("out/cleaned.fits")
+    for index, flag in fits.decode(contents("out/mask.fits")).image.pixels {
+      (x, y) = image.shape.position(index)
+      expect (flag == 1.0) == @masked.has((x + 1, y + 1))
+      if flag == 0.0 { continue }
+
+      at = 2880 + 2 * index
+      expect restored.load_be16(at) != original.load_be16(at)
+      restored.store_be16(at, original.load_be16(at))
+    }
+
+    expect restored == original
+  })
+}
+
+test "hits of under --min-pixels are left alone, and the rest are renumbered" with scenarios {
+  SmallHitsCase {
+    masked: short_track + long_track,
+    left_alone: specks,
+    options: "-t nova=30,36,6 -t sky=18,20,3 --min-pixels 3",
+    ending: """
+      Masked:     11 pixels in 2 hits
+      Left alone: 4 pixels in 3 hits of under 3 pixels
+
+      Target nova=30,36,6: no hits found
+
+      Target sky=18,20,3: 2 pixels in 1 hit
+        hit 2: 2 pixels on the target, of 8 in all
+      """,
+  }.check()
+}
+
+test "--min-pixels 1 is the same as none" with scenarios {
+  SmallHitsCase {
+    masked: short_track + long_track + specks,
+    options: "-t nova=30,36,6 -t sky=18,20,3" + each(" --min-pixels 1", ""),
+    ending: """
+      Masked:     15 pixels in 5 hits
+
+      Target nova=30,36,6: no hits found
+
+      Target sky=18,20,3: 2 pixels in 1 hit
+        hit 4: 2 pixels on the target, of 8 in all
+      """,
+  }.check()
+}
+
+test "if every hit is left alone, the file and its checksum stay as they were" with scenarios {
+  min_pixels = each(9, 1000)
+  SmallHitsCase {
+    masked: [],
+    left_alone: short_track + long_track + specks,
+    cards: checksum,
+    options: "--min-pixels {min_pixels}",
+    ending: """
+      Masked:     0 pixels in 0 hits
+      Left alone: 15 pixels in 5 hits of under {min_pixels} pixels
+      """,
+  }.check()
+}
+
+test "a hit of just --min-pixels is masked, and the summary says that none is left" with scenarios {
+  SmallHitsCase {
+    masked: long_track,
+    cards: checksum,
+    options: "--min-pixels 8",
+    ending: """
+      Masked:     8 pixels in 1 hit
+      Left alone: 0 pixels in 0 hits of under 8 pixels
+      Warning:    the header's checksum is the original's, and no longer matches
+      """,
+  }.check()
+}
+
+test "a hot pixel on a nova is left alone, but is reported" with scenarios {
+  SmallHitsCase {
+    masked: long_track,
+    left_alone: [(35, 36)],
+    options: "-t nova=30,36,6 --min-pixels 2",
+    ending: """
+      Masked:     8 pixels in 1 hit
+      Left alone: 1 pixel in 1 hit of under 2 pixels
+
+      Target nova=30,36,6: 1 pixel in 1 hit
+        left alone at 35,36: 1 pixel on the target, of 1 in all
+      """,
+  }.check()
+}
+
+test "a mosaic's hit is sized by the pixels that touch, whatever their colors" with scenarios {
+  star = Star { x: 48.0, y: 59.0, peak: 65.0, fwhm: 4.0 }
+  MosaicCase {
+    scene: color_frame(color_sky(96, 96, [44.0, 52.0, 54.0, 41.0]), [0.4, 0.2, 1.0, 1.0], star),
+    hits: long_track + [(60, 10), (61, 10)],
+    left_alone: [(11, 7), (70, 40), (72, 40)],
+    cards: [("BAYERPAT", "'RGGB'")],
+    options: "-t sky=23,20,2 --fwhm 4 --min-pixels 2",
+    color: "RGGB mosaic, from the header",
+    sky_places: [0, 1, 2, 3],
+    ending: """
+      Star FWHM:  4.00 pixels, as given
+      Threshold:  5 sigma
+      Masked:     10 pixels in 2 hits
+      Left alone: 3 pixels in 3 hits of under 2 pixels
+
+      Target sky=23,20,2: 5 pixels in 1 hit
+        hit 2: 5 pixels on the target, of 8 in all
+        by color: 0 red, 3 green, 2 blue
+      """,
+  }.check()
+}
+
+test "--min-pixels has to be a whole number from 1 to 1000" with scenarios {
+  with_tool(() => {
+    for wrong in ["0", "2.5", "1001", "-1", "two", "99999999999999999999"] {
+      outcome = run_command("starless.fits out --fwhm 4 --min-pixels {wrong}")
+      expect outcome.exit_code == 2 and outcome.stdout == ""
+      expect outcome.stderr.contains("--min-pixels")
+    }
+
+    expect read_file("out/report.txt") is none
+  })
 }

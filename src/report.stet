@@ -88,6 +88,22 @@ spec fn true_totals(findings: Findings) -> [u8] {
     + " in "
     + counted(findings.hits.size, "hit")
     + "\n"
+    + true_left_alone_line(findings)
+}
+
+spec fn true_left_alone_line(findings: Findings) -> [u8] {
+  opaque
+  if findings.min_pixels == 1 { return [] }
+
+  unmasked = range_list(0, findings.flagged.size)
+    .count(pixel => findings.flagged.get(pixel) == true and findings.mask.get(pixel) == false)
+  "Left alone: ".bytes
+    + counted(unmasked, "pixel")
+    + " in "
+    + counted(findings.left_alone.size, "hit")
+    + " of under "
+    + signed_decimal(findings.min_pixels)
+    + " pixels\n"
 }
 
 fn totals(findings: Findings) -> Text {
@@ -95,7 +111,17 @@ fn totals(findings: Findings) -> Text {
 
   proof hits.counts_agree(findings.hits, findings.mask, _ => true)
   masked = findings.hits.sum(hit => hit.pixels.size)
-  "Masked:     {pixels_in_hits(masked, findings.hits.size)}\n"
+  "Masked:     {pixels_in_hits(masked, findings.hits.size)}\n{left_alone_line(findings)}"
+}
+
+fn left_alone_line(findings: Findings) -> Text {
+  claim result == true_left_alone_line(findings)
+
+  if findings.min_pixels == 1 { return "" }
+
+  unmasked = findings.left_alone.sum(hit => hit.pixels.size)
+  amount = pixels_in_hits(unmasked, findings.left_alone.size)
+  "Left alone: {amount} of under {findings.min_pixels} pixels\n"
 }
 
 fn warnings(findings: Findings) -> Text {
