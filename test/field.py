@@ -127,6 +127,18 @@ def check_full_frame(pixels):
     assert abs(large / 13**2 / small - 1) < 0.02
 
 
+def check_min_pixels():
+    """In the full frame, --min-pixels keeps just the rows of the hits that are large enough."""
+    def rows_in(out):
+        table = Path(out, "report.txt").read_text().split("\n\n")[-1]
+        return [line.split()[1:] for line in table.splitlines()[1:]]
+
+    run("large.fits", "long", "--min-pixels=5")
+    rows = [row for row in rows_in("large") if int(row[2]) >= 5]
+    assert rows and rows == rows_in("long")
+    assert Path("long/mask.fits").read_bytes().count(1) == sum(int(row[2]) for row in rows)
+
+
 def check_weak_lines(pixels, charge):
     """Weak lines through the comet and the meteor cost no light and hide no hits beside them."""
     def is_weak(index):
@@ -212,6 +224,7 @@ def main():
     if sys.argv[1:] != ["--demo"]:
         check_field(light, charge)
         check_full_frame(pixels)
+        check_min_pixels()
         check_weak_lines(pixels, charge)
         check_mosaic(4, least_found=0.96)
         check_full_mosaic(check_mosaic(3, least_found=0.88), "color3")

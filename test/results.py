@@ -72,9 +72,9 @@ def read_mask(file):
     return masked
 
 
-def fill_level(levels, masked, pixel):
+def fill_level(levels, flagged, pixel):
     for radius in range(1, WIDTH):
-        near = [levels.get(other) for other in around(pixel, radius) if other not in masked]
+        near = [levels.get(other) for other in around(pixel, radius) if other not in flagged]
         clean = sorted(level for level in near if level is not None)
         if len(clean) >= 3:
             return clean[len(clean) // 2]
@@ -89,29 +89,39 @@ def pieces(masked):
     return sorted(found, key=lambda piece: min((y, x) for x, y in piece))
 
 
-def target_section(name, hits):
+def target_section(name, labeled_hits):
     x, y, radius = TARGETS[name]
 
     def is_on(pixel):
         gaps = [max(abs(pixel[0] - x) - 0.5, 0), max(abs(pixel[1] - y) - 0.5, 0)]
         return gaps[0] ** 2 + gaps[1] ** 2 <= radius**2
 
-    counts = [sum(map(is_on, hit)) for hit in hits]
+    counts = [sum(map(is_on, hit)) for _, hit in labeled_hits]
     lines = [
-        f"  hit {number}: {count} pixel{'s' * (count > 1)} on the target, of {len(hit)} in all"
-        for number, (hit, count) in enumerate(zip(hits, counts), 1)
+        f"  {label}: {count} pixel{'s' * (count > 1)} on the target, of {len(hit)} in all"
+        for (label, hit), count in zip(labeled_hits, counts)
         if count > 0
     ]
     heading = f"Target {name}={x},{y},{radius}: {sum(counts)} pixels in {len(lines)} hits"
     return "\n".join([heading, *lines])
 
 
-def check_report(report, levels, masked):
+def check_report(report, levels, masked, small_hits=(), min_pixels=1):
     hits = pieces(masked)
     measures, *sections, table = report.split("\n\n")
     assert "\nStar FWHM:  3.40 pixels, as given\n" in measures
-    assert measures.endswith(f"\nMasked:     {len(masked)} pixels in {len(hits)} hits")
-    assert sections == [target_section(name, hits) for name in TARGETS]
+    totals = f"\nMasked:     {len(masked)} pixels in {len(hits)} hits"
+    if min_pixels > 1:
+        totals += f"\nLeft alone: {sum(map(len, small_hits))} pixels in {len(small_hits)} hits"
+        totals += f" of under {min_pixels} pixels"
+    assert measures.endswith(totals)
+
+    def peak_of(hit):
+        return min(hit, key=lambda pixel: (-levels[pixel], pixel[1], pixel[0]))
+
+    labeled = [(f"hit {number}", hit) for number, hit in enumerate(hits, 1)]
+    labeled += [("left alone at %d,%d" % peak_of(hit), hit) for hit in small_hits]
+    assert sections == [target_section(name, labeled) for name in TARGETS]
 
     rows = [[int(cell) for cell in line.split()] for line in table.splitlines()[1:]]
     assert [row[0] for row in rows] == list(range(1, len(hits) + 1))
@@ -120,13 +130,30 @@ def check_report(report, levels, masked):
         assert peak == levels[x, y] == max(levels[pixel] for pixel in hit)
 
 
+def run(folder, *options):
+    targets = ["--target=%s=%d,%d,%d" % (name, *circle) for name, circle in TARGETS.items()]
+    command = [os.environ["PROGRAM"], "in.fits", folder, "--fwhm", "3.4", *targets, *options]
+    subprocess.check_output(command, timeout=60)
+
+
+def check_small_hits(bitpix, levels, flagged, min_pixels):
+    """Of the pixels that are masked without --min-pixels, it only masks those of large hits."""
+    folder = Path(f"large{bitpix}")
+    run(folder, f"--min-pixels={min_pixels}")
+    small_hits = [hit for hit in pieces(flagged) if len(hit) < min_pixels]
+    masked = read_mask((folder / "mask.fits").read_bytes())
+    assert len(small_hits) > 50 and masked == flagged.difference(*small_hits)
+
+    filled = levels | {pixel: fill_level(levels, flagged, pixel) for pixel in masked}
+    assert (folder / "cleaned.fits").read_bytes() == exposure(filled, bitpix)
+    check_report((folder / "report.txt").read_text(), levels, masked, small_hits, min_pixels)
+
+
 def check_format(bitpix):
     levels, folder = struck_sky(random.Random(str(bitpix))), Path(f"out{bitpix}")
     Path("in.fits").write_bytes(exposure(levels, bitpix))
     folder.mkdir()  # An empty folder is as good as a new one.
-    targets = ["--target=%s=%d,%d,%d" % (name, *circle) for name, circle in TARGETS.items()]
-    command = [os.environ["PROGRAM"], "in.fits", folder, "--fwhm", "3.4", *targets]
-    subprocess.check_output(command, timeout=60)
+    run(folder)
 
     masked = read_mask((folder / "mask.fits").read_bytes())
     assert len(masked) > 1000 and all(levels[pixel] is not None for pixel in masked)
@@ -134,6 +161,7 @@ def check_format(bitpix):
     filled = levels | {pixel: fill_level(levels, masked, pixel) for pixel in masked}
     assert (folder / "cleaned.fits").read_bytes() == exposure(filled, bitpix)
     check_report((folder / "report.txt").read_text(), levels, masked)
+    check_small_hits(bitpix, levels, masked, min_pixels=4)
 
 
 for each in FORMATS:
