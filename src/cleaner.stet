@@ -64,6 +64,16 @@ pub type Findings {
   claim @mask.size == @exposure.image.pixels.size
   claim hits.are_pieces_of(@hits, @exposure.image.shape, @mask)
 
+  // Each piece of what was flagged is either masked whole or left alone, by its size.
+  claim @flagged.size == @mask.size
+  claim hits.are_pieces_of(@hits + @left_alone, @exposure.image.shape, @flagged)
+  claim every hit in @hits { hit.pixels.size >= @min_pixels }
+  claim every hit in @left_alone { hit.pixels.size < @min_pixels }
+
+  // Nothing else is masked, and with a limit of 1, nothing is left alone.
+  claim every pixel, is_masked in @mask { @flagged[pixel] or not is_masked }
+  claim if @min_pixels == 1 { @mask == @flagged and @left_alone.is_empty() }
+
 fn Findings.new(
   take exposure: Exposure,
   take background: Background,
@@ -74,11 +84,12 @@ fn Findings.new(
   shape = exposure.image.shape
   (large, left_alone) = hits.split_by_size(hits.group(shape, flagged), min_pixels)
   mask = hits.mask_of(shape, large)
+  proof hits.some_pieces(shape, large, left_alone, flagged, mask)
   Findings { exposure, background, star_width, min_pixels, flagged, mask, hits: large, left_alone }
 }
 
 // The masked hits come first, so each keeps its number.
-pub fn Findings.all_hits(self) -> List<Hit> { @hits + @left_alone }
+pub spec fn Findings.all_hits(self) -> [Hit] { @hits + @left_alone }
 
 pub fn Findings.sensor(self) -> Sensor {
   match @background {
@@ -99,24 +110,24 @@ spec fn Findings.is_weak(self, pixel: Size) -> Bool {
   }
 }
 
-// The mask has only marks that are too sharp for the width and the noise that the report gives.
+// Only marks that are too sharp for the width and the noise that the report gives are flagged.
 spec fn Findings.spares_stars(self) -> Bool {
   (image, fwhm) = (@exposure.image, @star_width.fwhm())
   match @background {
     :monochrome(sky_noise, weak) => filters.smoothed(image) returns _
       and detect.spares_stars(
         Judge { image, smooth: filters.smoothed(image), noise: sky_noise, weak, fwhm },
-        @mask,
+        @flagged,
       )
     :color(_, split) => split.is_from(image)
       and fwhm >= 2.4
       and Fwhm.of(0.5 * fwhm) is some(quarter_fwhm)
-      and detect.spares_colored_stars(ColorJudge { mosaic: split, quarter_fwhm }, @mask)
+      and detect.spares_colored_stars(ColorJudge { mosaic: split, quarter_fwhm }, @flagged)
   }
 }
 
 proof fn masks_only_sound(findings: Findings, pixel: Size) {
-  require findings.spares_stars(), findings.mask.get(pixel) == true
+  require findings.spares_stars(), findings.flagged.get(pixel) == true
 
   claim findings.exposure.image.pixels[pixel] < blank and not findings.is_weak(pixel)
 
@@ -151,6 +162,7 @@ pub fn clean(edit file: [u8], settings: Settings) -> Findings {
     result.account_for(old file, file)
       and result.star_width.follows(settings.fwhm)
       and result.sensor_follows(settings.sensor)
+      and result.min_pixels == settings.min_pixels
   }
 
   // A blank pixel is never masked.
@@ -192,6 +204,7 @@ fn examine(take exposure: Exposure, settings: Settings) -> Findings {
     result.spares_stars()
       and result.star_width.follows(settings.fwhm)
       and result.sensor_follows(settings.sensor)
+      and result.min_pixels == settings.min_pixels
   }
 
   sensor = settings.sensor else exposure.sensor else fail Refusal.unknown_pattern

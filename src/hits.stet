@@ -178,6 +178,13 @@ fn take_hit(shape: Shape, edit remaining: [Bool], first: Size) -> Hit {
 
 // Returns the hits that are large enough to mask, and then the rest. Both keep their order.
 pub fn split_by_size(hits: [Hit], min_pixels: MinPixels) -> (List<Hit>, List<Hit>) {
+  claim every pixel: Int {
+    times_listed(result.0, pixel) + times_listed(result.1, pixel) == times_listed(hits, pixel)
+  }
+
+  claim every hit in result.0 { hits.has(hit) and hit.pixels.size >= min_pixels }
+  claim every hit in result.1 { hits.has(hit) and hit.pixels.size < min_pixels }
+
   (
     hits.filter(hit => hit.pixels.size >= min_pixels),
     hits.filter(hit => hit.pixels.size < min_pixels),
@@ -185,10 +192,55 @@ pub fn split_by_size(hits: [Hit], min_pixels: MinPixels) -> (List<Hit>, List<Hit
 }
 
 pub fn mask_of(shape: Shape, hits: [Hit]) -> List<Bool> {
+  claim result.size == shape.area()
+  claim every pixel in 0..result.size { result[pixel] == (times_listed(hits, pixel) > 0) }
+
   var mask = List.filled(shape.area(), false)
   for hit in hits {
     for pixel in hit.pixels { mask[pixel] = true }
   }
 
   mask
+}
+
+// Some of a mask's pieces are also the pieces of their own mask.
+pub proof fn some_pieces(shape: Shape, chosen: [Hit], rest: [Hit], flagged: [Bool], mask: [Bool]) {
+  require are_pieces_of(chosen + rest, shape, flagged), mask.size == flagged.size
+  require every pixel in 0..mask.size { mask[pixel] == (times_listed(chosen, pixel) > 0) }
+
+  claim are_pieces_of(chosen, shape, mask)
+  claim every pixel, is_masked in mask { flagged[pixel] or not is_masked }
+
+  prove every pixel in 0..mask.size {
+    times_listed(chosen, pixel) + times_listed(rest, pixel) == Int(flagged[pixel])
+  }
+
+  prove every pixel in 0..mask.size { flagged[pixel] or not mask[pixel] }
+  prove every hit in chosen { (chosen + rest).has(hit) }
+  prove is_partition(chosen, mask)
+  prove every hit in chosen {
+    is_joined(shape, hit.pixels) and is_whole(shape, flagged, hit)
+  }
+}
+
+// The pixels that are flagged but not masked are those of the other hits.
+pub proof fn counts_the_rest(chosen: [Hit], rest: [Hit], flagged: [Bool], mask: [Bool]) {
+  require is_partition(chosen + rest, flagged),
+    is_partition(chosen, mask),
+    mask.size == flagged.size
+
+  claim rest.sum(hit => hit.pixels.size) == range_list(0, flagged.size)
+    .count(pixel => flagged.get(pixel) == true and mask.get(pixel) == false)
+
+  counts_agree(chosen + rest, flagged, _ => true)
+  counts_agree(chosen, mask, _ => true)
+  prove every pixel in 0..mask.size {
+    times_listed(chosen, pixel) + times_listed(rest, pixel) == Int(flagged[pixel])
+  }
+
+  prove every pixel in 0..mask.size { flagged[pixel] or not mask[pixel] }
+  prove range_list(0, flagged.size).count(pixel => flagged.get(pixel) == true)
+    == range_list(0, flagged.size).count(pixel => mask.get(pixel) == true)
+      + range_list(0, flagged.size)
+        .count(pixel => flagged.get(pixel) == true and mask.get(pixel) == false)
 }

@@ -56,6 +56,7 @@ fn run(options: Options) {
       and found.account_for(original, cleaned)
       and found.star_width.follows(options.fwhm)
       and found.sensor_follows(options.bayer)
+      and found.min_pixels == options.min_pixels
       and fits.is_mask_file(mask_file, found.exposure.image.shape, found.mask)
       and last report.summary returned top
       and report.is_true_summary(top, found, options.targets)

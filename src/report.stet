@@ -42,7 +42,7 @@ pub fn summary(findings: Findings, settings: Settings) -> Text {
   ]
 
   // Every hit on a target is reported, even if it's left alone.
-  found = findings.all_hits()
+  found = findings.hits + findings.left_alone
   sections = settings.targets.map(target => heading(target) + account_of(findings, found, target))
   joined(parts + sections)
 }
@@ -119,6 +119,7 @@ fn left_alone_line(findings: Findings) -> Text {
 
   if findings.min_pixels == 1 { return "" }
 
+  proof hits.counts_the_rest(findings.hits, findings.left_alone, findings.flagged, findings.mask)
   unmasked = findings.left_alone.sum(hit => hit.pixels.size)
   amount = pixels_in_hits(unmasked, findings.left_alone.size)
   "Left alone: {amount} of under {findings.min_pixels} pixels\n"
