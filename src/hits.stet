@@ -214,13 +214,6 @@ pub proof fn some_pieces(shape: Shape, chosen: [Hit], rest: [Hit], flagged: [Boo
   prove every pixel in 0..mask.size {
     times_listed(chosen, pixel) + times_listed(rest, pixel) == Int(flagged[pixel])
   }
-
-  prove every pixel in 0..mask.size { flagged[pixel] or not mask[pixel] }
-  prove every hit in chosen { (chosen + rest).has(hit) }
-  prove is_partition(chosen, mask)
-  prove every hit in chosen {
-    is_joined(shape, hit.pixels) and is_whole(shape, flagged, hit)
-  }
 }
 
 // The pixels that are flagged but not masked are those of the other hits.
@@ -234,9 +227,6 @@ pub proof fn counts_the_rest(chosen: [Hit], rest: [Hit], flagged: [Bool], mask: 
 
   counts_agree(chosen + rest, flagged, _ => true)
   counts_agree(chosen, mask, _ => true)
-  prove every pixel in 0..mask.size {
-    times_listed(chosen, pixel) + times_listed(rest, pixel) == Int(flagged[pixel])
-  }
 
   prove every pixel in 0..mask.size { flagged[pixel] or not mask[pixel] }
   prove range_list(0, flagged.size).count(pixel => flagged.get(pixel) == true)
