@@ -19,8 +19,8 @@
 8. A mosaic's pixel is only ever filled from a clean pixel of its own color.
 9. A spot as wide as my stars is never removed from a mosaic, whatever its color or brightness.
 10. Cleaning mosaics changes nothing in a monochrome exposure's results.
-11. A hit of `--min-pixels` or more is masked whole, and the option never masks a pixel that wouldn't
-    be masked without it.
+11. A hit of `--min-pixels` or more is masked whole, and the option never masks a pixel that
+    wouldn't be masked without it.
 12. Without `--min-pixels`, or with 1, I get exactly the results that I did before there was one.
 
 ## Other rules

@@ -10,8 +10,8 @@ stars. It measures the noise and the stars from the exposure itself, so it needs
 
 That creates the folder `results`, with:
 - `cleaned.fits`, which is your file with the hits filled in
-- `mask.fits`, which has 1 for each pixel of a hit and 0 elsewhere
-- `report.txt`, which has the summary that the command prints, and then a line for each hit
+- `mask.fits`, which has 1 for each pixel of a masked hit and 0 elsewhere
+- `report.txt`, which has the summary that the command prints, and then a line for each masked hit
 
 ```
 Image:      600 x 600 pixels, 0 blank
@@ -35,6 +35,7 @@ Target comet=300,280,40: 33 pixels in 6 hits
 | `--fwhm PIXELS` | Gives the stars' width, from 1.2 to 100, in place of measuring it. A lower one removes less, and one that's far too high can remove stars. |
 | `--sigma N` | Sets how far above the noise a hit has to be. It's 5 by default. |
 | `--bayer PATTERN` | Gives a mosaic's pattern in place of the header's: RGGB, BGGR, GRBG or GBRG. `none` cleans the exposure as monochrome, as a binned frame needs. |
+| `--min-pixels N` | Leaves a hit alone if it has fewer than N pixels in all. N is a whole number from 1 to 1000, and is 1 by default. |
 
 The exposure has to be a FITS image, monochrome or a raw mosaic, that hasn't been stretched,
 sharpened or resampled. The exit code is 1 if it can't be read or cleaned, 2 for a wrong argument,
@@ -63,6 +64,24 @@ or as wide as a star, and **a hit that it misses isn't in a target's count**. On
 finds over 99% of the charge of thin tracks if the stars are 3 pixels wide or more, 94% at 2 pixels,
 and about half at 1.2. Don't use it on sharper stars than that. Charge that has spread is harder
 to find: 97% at 4 pixels, and half at 2. It hasn't been tried on a real camera's files.
+
+## Leaving small hits alone
+If your dark frame takes care of hot pixels, filling them first would leave holes. With
+`--min-pixels`, hits are found as usual, but the smaller ones keep their values and are 0 in the
+mask. They get no number, and are never used as fill. The summary counts them:
+
+    Masked:     11 pixels in 2 hits
+    Left alone: 4 pixels in 3 hits of under 3 pixels
+
+**A small hit on a target is left alone too, but is still reported there,** by its brightest pixel.
+So a target's totals and colors are the same with the option as without it.
+
+    Target nova=30,36,6: 1 pixel in 1 hit
+      left alone at 35,36: 1 pixel on the target, of 1 in all
+
+Only size decides. A particle's hit stays if it's that small, and so does a short piece of a track
+that a star or a weak line cuts. A hot column is still filled, as is a hot pixel that touches a
+track.
 
 ## Color cameras
 A raw mosaic is cleaned in one run, at full size. Its pattern comes from BAYERPAT or COLORTYP, and
@@ -99,8 +118,8 @@ A mosaic has these limits, as well as those in the next section:
   4 pixels and 65% at 3, much as splitting does. With 20%, it finds 73% and 21%, where splitting
   finds 76% and 43%, because such a hit can look just like a small colored spot.
 - **A hard-edged spot under five pixels wide can be taken for hits** if it lights only one row or
-  column. A pure red one may light just a pixel or two. A color with under 15% of the brightest's
-  light doesn't count. No telescope makes such a spot.
+  column. A pure red one may light just a pixel or two, and is then a hit. A color with under 15% of
+  the brightest's light doesn't count. No telescope makes such a spot.
 - **The distances below are doubled,** since a pixel's own color is two away. So a track may stay
   where it runs along the outermost two pixels, or within two of a star's light or of a blank or
   weak line. So may two tracks with one line between them, if the stars are under 4.5 pixels. A weak
@@ -144,14 +163,15 @@ A mosaic has these limits, as well as those in the next section:
 
 ## What's proved
 These hold for any run that gets as far as saving. They're about the bytes that it hands over to be
-saved, which all come from one cleaning of the file that you named.
+saved, which all come from one cleaning of the file that you named. A pixel is *flagged* if it's in
+a hit that was found, whether that's masked or left alone.
 
 **The cleaned file**
 - It's as long as yours, and differs only in the bytes of masked pixels. Those are the very bytes
   that the pixels were decoded from. Reading the header's cards, choosing the image and scaling its
   samples are only tested.
-- Every masked pixel ends up with the original bytes of a pixel that's neither masked nor blank, and
-  no further away than it takes to find three such. That it's their median is only tested.
+- Every masked pixel ends up with the original bytes of a pixel that's neither flagged nor blank,
+  and no further away than it takes to find three such. That it's their median is only tested.
 - In a mosaic, only pixels at the same place in the 2x2 cell count for that, so a pixel is only
   filled from its own color. `--bayer` decides whether it's a mosaic, if you gave it. Reading the
   pattern from the header is only tested.
@@ -171,17 +191,22 @@ saved, which all come from one cleaning of the file that you named.
 - The width that it's judged by is the one in the report, which is your `--fwhm` if you gave one.
 - **That a real star is never steep is only tested,** as is measuring the stars, the background and
   the noise, and looking up a pixel's neighbors. No proof says that any hit is found.
+- A hit of `--min-pixels` or more is masked whole, no pixel of a smaller one is, and nothing else
+  is. With 1, every flagged pixel is masked. That the option doesn't change what's flagged, or what
+  a masked pixel is filled with, is only tested.
 - After its header, `mask.fits` has just that mask, and padding. The header's text is only tested.
 
 **The report**
-- Each masked pixel belongs to exactly one hit, and no other pixel does. Each hit is in one piece,
-  and no two touch.
-- It gives the exact numbers of masked pixels and of hits, and has a row for every hit. What a row
-  says is only tested.
-- It has a section for every target. Its total is the number of masked pixels on the target, and it
-  lists just the hits that have a pixel there, each once and with its exact count. Reading and
-  printing a target's circle are only tested, as are the report's order and its other lines.
-- In a mosaic, a target with hits also has its exact numbers of red, green and blue masked pixels.
+- Each masked pixel belongs to exactly one numbered hit, and no other pixel does. Each hit is in one
+  piece, and no two touch.
+- It gives the exact numbers of masked pixels and hits, and has a row for every masked hit. What a
+  row says is only tested, as is that no other hit has one.
+- If `--min-pixels` is over 1, the next line has the exact numbers that were left alone.
+- It has a section for every target. Its total is the number of flagged pixels on the target, and it
+  lists just the hits that have a pixel there, masked or not, each once and with its exact count.
+  Reading and printing a target's circle are only tested, as are the position of a hit that's left
+  alone, the report's order and its other lines.
+- In a mosaic, a target with hits also has its exact numbers of red, green and blue flagged pixels.
 
 **Your other files**
 - The only thing that's written is the results folder, by a call that's never told to replace one.
