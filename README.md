@@ -162,55 +162,62 @@ A mosaic has these limits, as well as those in the next section:
   from its pixels. One with neither is cleaned as monochrome, and its stars may be damaged.
 
 ## What's proved
-These hold for any run that gets as far as saving. They're about the bytes that it hands over to be
-saved, which all come from one cleaning of the file that you named. A pixel is *flagged* if it's in
-a hit that was found, whether that's masked or left alone.
+These rules hold for the three results of any run that gets as far as saving them. A pixel is
+*flagged* if it's in a hit that was found, whether that's masked or left alone.
+
+**No proof says that any hit is found, or that every star is kept.** The proofs limit what can be
+masked, and make the results agree with the mask. They also take some things as given, which are
+only tested:
+- reading your options and the header, choosing the image, and telling each pixel's brightness or
+  that it's blank
+- measuring the stars, the background and the noise, finding weak lines, and looking up a pixel's
+  neighbors
 
 **The cleaned file**
-- It's as long as yours, and differs only in the bytes of masked pixels. Those are the very bytes
-  that the pixels were decoded from. Reading the header's cards, choosing the image and scaling its
-  samples are only tested.
-- Every masked pixel ends up with the original bytes of a pixel that's neither flagged nor blank,
-  and no further away than it takes to find three such. That it's their median is only tested.
+- It's as long as yours, and differs only in the bytes of masked pixels.
+- Every masked pixel gets the original value of a pixel that's neither flagged nor blank, and is no
+  further away than it takes to find three such. That it's their median is only tested. **It may be
+  a pixel of a weak line, or of a hit that was missed.**
 - In a mosaic, only pixels at the same place in the 2x2 cell count for that, so a pixel is only
-  filled from its own color. `--bayer` decides whether it's a mosaic, if you gave it. Reading the
-  pattern from the header is only tested.
+  filled from its own color. If you gave `--bayer`, that decides whether it's a mosaic.
 
 **The mask**
-- However bright a pixel is, it's only masked if it's steep. That means that along its row or its
-  column, the nearest pixels below half its height are both darker than a Gaussian of 0.7 times the
-  stars' width allows, and it rises above their mean by more than three times the noise.
-- It also has to be narrower than the stars there, or be beside a masked pixel that's both steep and
-  narrow. A blank pixel is never masked, and nor is a corner of the frame.
-- No pixel that was found to be on a weak line is masked. If there are any, the two rules above hold
-  for a copy of the image that differs only in those pixels, and for that copy's noise. Finding the
-  lines, and what the copy has in their place, are only tested.
-- In a mosaic, all of that holds within the pixel's own quarter, for half of the stars' width,
-  except that the narrow pixel beside it is one that it touches in the whole frame. Off their weak
-  lines, the quarters have the frame's own pixels. No mosaic is cleaned with a width under 2.4.
-- The width that it's judged by is the one in the report, which is your `--fwhm` if you gave one.
-- **That a real star is never steep is only tested,** as is measuring the stars, the background and
-  the noise, and looking up a pixel's neighbors. No proof says that any hit is found.
-- A hit of `--min-pixels` or more is masked whole, no pixel of a smaller one is, and nothing else
-  is. With 1, every flagged pixel is masked. That the option doesn't change what's flagged, or what
-  a masked pixel is filled with, is only tested.
+- However bright a pixel is, it's only masked if it's *steep*. That means that along its row or its
+  column, its light falls away on both sides faster than that of a Gaussian 0.7 times as wide as the
+  stars. The fall is measured at the nearest pixels below half its height, and has to average over
+  three times the noise.
+- Its mark also has to be narrower than the stars there, or it has to touch a masked pixel that's
+  both steep and narrow.
+- Those two rules alone don't keep a hard-edged spot, or a star that a dark pixel or line cuts,
+  since both can have steep and narrow parts. Keeping them is only tested, and has the limits above.
+- The stars' width in those rules is the one in the report, which is your `--fwhm` if you gave one.
+  The effect of `--sigma` is only tested.
+- No blank pixel, corner of the frame or pixel of a line that was found to be weak is masked. If
+  there are such lines, steepness and noise are judged in a copy of the image that differs only on
+  them. What the copy has there is only tested.
+- A mosaic's pixel is judged in the same way within its own quarter, by half of the stars' width.
+  The narrow pixel that it touches may be of any color. No mosaic is cleaned with a width under 2.4.
+- A hit that's found is masked whole if it has `--min-pixels` or more, and not at all if it has
+  fewer. Nothing else is masked. That the option doesn't change what's flagged, or what a masked
+  pixel is filled with, is only tested.
 - After its header, `mask.fits` has just that mask, and padding. The header's text is only tested.
 
 **The report**
 - Each masked pixel belongs to exactly one numbered hit, and no other pixel does. Each hit is in one
   piece, and no two touch.
-- It gives the exact numbers of masked pixels and hits, and has a row for every masked hit. What a
-  row says is only tested, as is that no other hit has one.
-- If `--min-pixels` is over 1, the next line has the exact numbers that were left alone.
-- It has a section for every target. Its total is the number of flagged pixels on the target, and it
-  lists just the hits that have a pixel there, masked or not, each once and with its exact count.
-  Reading and printing a target's circle are only tested, as are the position of a hit that's left
-  alone, the report's order and its other lines.
+- It gives the exact numbers of masked pixels and hits. If `--min-pixels` is over 1, it also gives
+  the exact numbers that were left alone.
+- It has a row for every masked hit. What a row says is only tested.
+- It has a section for every target, with the exact number of flagged pixels on it. Each hit that
+  was found there is listed, masked or not, with its exact count. The circle in the heading and the
+  position of a hit that's left alone are only tested.
 - In a mosaic, a target with hits also has its exact numbers of red, green and blue flagged pixels.
+- The order of those parts is only tested, as are the report's other lines, that it lists no further
+  hits, and that the same summary is printed.
 
 **Your other files**
-- The only thing that's written is the results folder, by a call that's never told to replace one.
-  Which result gets which name in it is only tested.
+- The only thing that's written is the results folder, and the program never asks to replace one
+  that has anything in it. That each result is saved there under the right name is only tested.
 
 ## What's only tested
 - Stars of any brightness are kept, saturated or not, and so are meteors, comets and asteroids.
