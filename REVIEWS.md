@@ -70,3 +70,78 @@ gives any warning.
   masked pixels came out far brighter than they went in.
 - **The `--fwhm` that's suggested can be a galaxy's.** For stars of 1.2 pixels and five galaxies, it
   suggested 6.9.
+
+## 2027-01-08, of 67d8f8b
+The code is the same as in the review above, so I looked elsewhere. I tried other optics
+(diffraction rings, defocus, a curved field, colors that focus differently and slanting trails), the
+Moon, saturated glows, clustered hot columns, showers, curved tracks, faint stars beside hits, blank
+and dark cores, and coarse or clipped samples. I also tried flipped and transposed frames, ways of
+writing a header's numbers, odd folder and target names, widths up to 100, and a file of 2.2 GB,
+which took 12 seconds. No input crashed it or was slow. There are four more bugs, and none of them
+gives a warning.
+
+The frames are as above, but unless it says otherwise, the noise's variance is 100 plus the pixel's
+light above the sky.
+
+### Bug 4: a mosaic's stars lose their red cores if red focuses more sharply than green
+- **Input:** 256 x 256, with `BAYERPAT = 'RGGB'`. Every star has a width of 3 in the red pixels and
+  5 in the others, as a lens that's focused for red gives. Six are at y = 21 and x = 21, 62, … 226,
+  with peaks of 8000 in red and 3000 in the others. A nova is at 129,129, with peaks of 20000 and
+  7000. There are no hits. Run with `--target nova=129,129,8`.
+- **Right:** nothing is masked, as when all the widths are 3. The nova has the shape of the stars
+  that were measured, and rule 9 keeps such a spot whatever its color.
+- **Seen:** a width of 4.9 from 7 stars, and `4 pixels in 4 hits`, one of them on the target. The
+  nova's center goes from about 21000 to 6700, which is 28% of its red light.
+- With widths of 2.6 and 4, it loses 42% of its red light. With 3 and 6, ten pixels are masked.
+  Stars were kept when green was the sharpest color.
+
+### Bug 5: a bright track on bare sky is missed near the Moon
+- **Input:** 512 x 512. Ten stars of width 4 and peak 9000 are at y = 490 and x = 20, 70, … 470. The
+  Moon adds `30000 / (1 + e^(r - 85))` around 150,160. Add a track of 700 from 250,160 to 250,179,
+  which is 15 pixels clear of it, where the sky is still 1000. Run with `--target s=250,170,12`.
+- **Right:** the track's 20 pixels are on the target, as they are without the Moon. It's 70 times
+  the noise, and rule 7 finds a thin track on bare sky. An occultation's target is just there.
+- **Seen:** none of the track is masked, and the target has `no hits found`, in six draws of the
+  noise out of six. A mosaic does the same with a Moon of radius 100 at 130,192.
+- It depends on the place. Around a Moon of radius 300, I put 60 tracks of 800 at each of 15, 30, 45
+  and 70 pixels from the limb. Monochrome missed 8, 1, 0 and 0, and a mosaic 19, 12, 9 and 0.
+
+### Bug 6: a few hot columns near each other hide a bright track
+- **Input:** 256 x 256, with a noise of 10 everywhere. Stars of width 4 and peak 9000 are at y = 200
+  and x = 150, 180, 210 and 240. Add 3000 to all of columns 70, 79, 93 and 104. Add a track of 3000
+  from 121,95 to 121,114. Run with `--target a=121,105,12`.
+- **Right:** the track's 20 pixels are on the target, by rule 7, as they are without the columns.
+  It's on bare sky, 17 pixels from the nearest one, and is 300 times the noise that's reported.
+- **Seen:** only the columns are masked, and the target has `no hits found`. With columns 66, 72,
+  78, 84 and 90 instead, it says `0 pixels in 0 hits`, though NOTES.md counts hot columns as hits.
+- It's less regular with photon noise. With four to six columns at random from 65 to 105, a track
+  of 1000 was missed in 18 of 60 frames. With three, it never was.
+
+### Bug 7: a bright star's diffraction rings are removed and reported as hits
+- **Input:** 128 x 128. Each star adds `peak * (2 J1(v) / v)²`, where v is 0.65 r and J1 is the
+  Bessel function. That's a small telescope's image in steady air, and is 5 pixels wide. Four of
+  peak 5000 are at y = 12 and x = 20, 50, 80 and 110. A nova of peak 50000 is at 64,64. There are no
+  hits. Run with `--target nova=64,64,15`.
+- **Right:** `no hits found`. SPEC.md's hits are sharper than anything the telescope can focus, and
+  this is what it focuses. None of the README's limits covers it.
+- **Seen:** in five draws of the noise out of six, 24 to 237 pixels on the target are masked and
+  reported. The nova loses up to 2.4% of its light.
+- A saturated star of width 4 and peak 300000 lost 10%. It still lost 3% when its light was averaged
+  over each pixel and over a band of wavelengths. Mosaics do it too, but lose less.
+
+### For the owner to decide
+None of these gives a warning.
+- **The sharpest stars of a badly curved field are removed.** With widths from 1.6 in the middle to
+  4 at the edge, it measured 2.8, and 6 of 144 stars lost up to 97% of their light. From 2 to 6, all
+  were kept. The README's Limits don't mention uneven focus.
+- **A saturated star whose core reads the same as the sky is removed.** Some sensors turn such a
+  core black. One of width 4 with 21 such pixels lost 87% of what was recorded. It was kept if the
+  core was blank, or ten times the noise below the sky.
+- **Slanting trails measure too wide.** Stars of width 3 that are trailed along a diagonal gave 4.2,
+  or 4.9 with broad wings, though NOTES.md speaks of their narrower axis. No star was lost by it.
+- **Many hot pixels hide tracks.** With 5% of the pixels hot, a noise of 10 was reported as 30, and
+  a track of 500 was missed. With 4% it was found.
+- **Noise is taken for hits if the sky is nearly clipped, or the samples are coarse.** A sky of 1
+  with a noise of 10, cut off at 0, gave 82 false hits in 640 x 640. Samples in steps of 16 with a
+  noise of 0.3 steps gave 388 in 256 x 256.
+- **A second image in the file isn't cleaned.** NOTES.md says so, but the report doesn't.
