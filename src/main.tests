@@ -8,7 +8,7 @@ import ./image { Image, Shape }
 import ./profile { Axis }
 import ./scenes {
   Star, Tint, add, add_block, add_star, add_tinted, camera_file, color_sky, empty_sky, expose,
-  struck_field, struck_mosaic, weaken,
+  struck_field, struck_mosaic, weaken, weaken_part,
 }
 
 // A small frame with no stars, and a hit at FITS position (4, 6).
@@ -229,11 +229,10 @@ test "a disk is kept while a track on a nova is reported" with scenarios {
 
 // A sky of 43 to 45 over a bias of 32. The weak lines start at the 24th, as FITS counts.
 fn weak_frame(novas: [Star], axis: Axis = :column, count: Int = 1, share: F64 = 0.3) -> Image {
-  var image = Image.filled(Shape { width: 48, height: 48 }, 44.0), rng = random.new(1)
+  var image = Image.filled(Shape { width: 48, height: 48 }, 44.0)
   for nova in novas { add_star(edit image, nova) }
   for line in 23..23 + count { weaken(edit image, axis, line, share, bias: 32.0) }
-  for edit pixel in image.pixels { pixel = pixel.round() + F32(rng.below(3) - 1) }
-  image
+  with_low_noise(image)
 }
 
 test "a nova that a weak column, row or band cuts has no hits" with scenarios {
@@ -270,6 +269,35 @@ test "tracks are reported while a nova on a weak column is kept" with scenarios 
 test "a weak column adds nothing to the report of the tracks near it" with scenarios {
   ending = "11 pixels in 2 hits\n\n{three_on_sky}"
   expect_cleaning(weak_frame([]), "-t sky=24,9,3 --fwhm 3", ending, add_two_tracks)
+}
+
+// Makes each pixel read one less, one more or just what it should.
+fn with_low_noise(take image: Image) -> Image {
+  var rng = random.new(1)
+  for edit pixel in image.pixels { pixel = pixel.round() + F32(rng.below(3) - 1) }
+  image
+}
+
+// A nova on column 24, which is weak from one row to another. These are as FITS counts.
+fn partly_weak_frame(nova_row: Int, first_row: Int, last_row: Int) -> Image {
+  var image = Image.filled(Shape { width: 48, height: 256 }, 44.0)
+  add_star(edit image, Star { x: 23.0, y: F64(nova_row - 1), peak: 80.0, fwhm: 4.0 })
+  weaken_part(edit image, :column, 23, first_row - 1, last_row, 0.25, bias: 32.0)
+  with_low_noise(image)
+}
+
+test "a nova is kept on a column that's weak for part of its length" with scenarios {
+  ending = "0 pixels in 0 hits\n\nTarget nova=24,128,6: no hits found\n"
+  scene = partly_weak_frame(128, 85, 172)
+  expect_cleaning(scene, "-t nova=24,128,6 --fwhm 4", ending, (edit _image) => {})
+}
+
+test "a nova is kept on a column that's weak from near the frame's edge" with scenarios {
+  ending = "8 pixels in 1 hit\n\nTarget nova=24,236,6: no hits found\n"
+  scene = partly_weak_frame(236, 217, 256)
+  expect_cleaning(scene, "-t nova=24,236,6 --fwhm 4", ending, (edit image) => {
+    add_block(edit image, 29, 39, 8, 1, 40.0)
+  })
 }
 
 test "a mosaic of no known pattern needs --bayer, which takes no other" with scenarios {
@@ -325,10 +353,8 @@ test "a refused mosaic's stars could be hits, so another --fwhm is suggested" wi
 
 // A low-noise color camera's frame, with one star. Each sky varies by one either way.
 fn color_frame(take image: Image, tint: Tint, star: Star) -> Image {
-  var rng = random.new(1)
   add_tinted(edit image, tint, (edit light) => add_star(edit light, star))
-  for edit pixel in image.pixels { pixel = pixel.round() + F32(rng.below(3) - 1) }
-  image
+  with_low_noise(image)
 }
 
 // What the summary says of the sky, if the pixels at one place in the cell are cleaned alone.

@@ -109,9 +109,25 @@ pub fn add_trail(edit image: Image, star: Star, angle: F64) {
 
 // Makes a row or a column record only a share of its light. With no light, a pixel reads `bias`.
 pub fn weaken(edit image: Image, axis: Axis, line: Int, share: F64, bias: F32 = 0.0) {
-  for index, edit pixel in image.pixels {
-    (x, y) = image.shape.position(index)
-    if x * axis.dy + y * axis.dx == line { pixel = bias + F32(share) * (pixel - bias) }
+  weaken_part(edit image, axis, line, 0, max(image.shape.width, image.shape.height), share, bias)
+}
+
+// Does that to the line's pixels from `start` up to `end`.
+pub fn weaken_part(
+  edit image: Image,
+  axis: Axis,
+  line: Int,
+  start: Int,
+  end: Int,
+  share: F64,
+  bias: F32 = 0.0,
+) {
+  for along in start..end {
+    (x, y) = if axis is :row { (along, line) } else { (line, along) }
+    if not image.shape.has(x, y) { continue }
+
+    edit pixel = image.pixels[image.shape.index(x, y)]
+    pixel = bias + F32(share) * (pixel - bias)
   }
 }
 
