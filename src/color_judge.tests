@@ -3,7 +3,7 @@ import ./detect
 import ./image { Image, blank }
 import ./scenes {
   Optics, Star, add, add_block, add_disk, add_star, add_tinted, any_angle, any_tint, color_sky,
-  expose, positions_where, track_through, weaken,
+  any_part_around, expose, positions_where, track_through, weaken, weaken_part,
 }
 
 fn flagged(frame: Image, fwhm: F64) -> List<(Size, Size)> {
@@ -50,6 +50,25 @@ test "a star of any color is kept on weak lines that only green shows" (seed: u3
 
   add_tinted(edit image, any_tint(edit rng), (edit light) => add_star(edit light, star))
   for line in first..=first + rng.below(4) { weaken(edit image, axis, line, share) }
+  expect flagged(expose(image, seed, limit: 2.0), fwhm) == []
+}
+
+test "a star of any color is kept wherever its lines' weak part starts and ends" (
+  seed: u32,
+  axis: Axis,
+) {
+  var rng = random.new(seed), image = color_sky(200, 200, [16.0, 400.0, 400.0, 16.0])
+  (fwhm, first, share) = (2.4 + 4.0 * rng.float(), 40 + rng.below(2), 0.5 * rng.float())
+  (across, along) = (39.0 + 6.0 * rng.float(), rng.below(200))
+  (x, y) = if axis is :column { (across, F64(along)) } else { (F64(along), across) }
+  star = Star { x, y, peak: 100.0 * (9.0 * rng.float()).exp2(), fwhm }
+  add_tinted(edit image, any_tint(edit rng), (edit light) => add_star(edit light, star))
+
+  (start, end) = any_part_around(edit rng, along, star.radius_above(400.0), 48, 200)
+  for line in first..=first + rng.below(4) {
+    weaken_part(edit image, axis, line, start, end, share)
+  }
+
   expect flagged(expose(image, seed, limit: 2.0), fwhm) == []
 }
 

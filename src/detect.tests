@@ -4,9 +4,9 @@ import ./noise
 import ./profile { Axis }
 import ./scenes {
   Optics, Star, add, add_block, add_disk, add_star, any_angle, empty_sky, expose, nearest_pixel,
-  positions_where, sky_level, star_field, track_through, weaken,
+  any_part_around, positions_where, sky_level, star_field, track_through, weaken, weaken_part,
 }
-import ./weak_lines
+import ./weak_lines { length_along }
 
 fn with_judge<T: Owned>(image: Image, fwhm: F64, use: fn(Judge) -> T) -> T {
   smooth = filters.smoothed(image)
@@ -614,4 +614,91 @@ test "tracing doesn't spread from a track into a star on a weak column" {
   add_star(edit scene, Star { x: 32.0, y: 32.0, peak: 3000.0, fwhm: 4.0 })
   weaken(edit scene, :column, each(31, 32, 33), 0.3)
   expect_exact_mask(scene, 4.0, (edit image) => add_block(edit image, 36, 32, 8, 1, 3000.0))
+}
+
+// The band is only weak on the object, which is `radius` around `along`, and on some bare sky.
+fn WeakBand.dimmed_near(
+  self,
+  edit rng: random.Rng,
+  take image: Image,
+  along: Int,
+  radius: Int,
+) -> Image {
+  (start, end) = any_part_around(edit rng, along, radius, 24, length_along(image.shape, @axis))
+  for number, share in @shares {
+    weaken_part(edit image, @axis, 30 + number, start, end, share)
+  }
+
+  image
+}
+
+test "a star is kept wherever its lines' weak part starts and ends" (seed: u32, optics: Optics) {
+  var rng = random.new(4 * Int(seed) + each(0..4))
+  (band, fwhm) = (any_band(edit rng), 1.2 + 5.0 * rng.float())
+  var image = band.any_sky(edit rng, length: 200)
+  along = rng.below(200)
+  (x, y) = band.any_place(edit rng, 0.5 * fwhm, along)
+  peak = F64(image.pixels[0].sqrt()) * (3.0 + 9.0 * rng.float()).exp2()
+  star = Star { x, y, peak, fwhm, optics }
+  add_star(edit image, star)
+
+  image = band.dimmed_near(edit rng, image, along, star.radius_above(image.pixels.min() else 0.0))
+  expect flagged(expose(image, seed, limit: 2.0), fwhm) == []
+}
+
+fn expect_spot_kept_on_weak_part(seed: Int) {
+  var rng = random.new(seed)
+  (band, width) = (any_band(edit rng, least_share: 0.05), 2 + rng.below(5))
+  var image = band.any_sky(edit rng, length: 200)
+  light = 200.0 * F64(image.pixels[0].sqrt()) * (6.0 * rng.float()).exp2()
+  along = 10 + rng.below(180)
+  (x, y) = band.any_place(edit rng, 0.5 * F64(width), along)
+  add_disk(edit image, x, y, F64(width + 1) + 3.0 * rng.float(), light)
+
+  image = band.dimmed_near(edit rng, image, along, width / 2 + 3)
+  expect flagged(expose(image, seed, limit: 2.0), F64(width)) == []
+}
+
+test "a hard-edged spot is kept wherever its lines' weak part starts and ends" (seed: u32) {
+  expect_spot_kept_on_weak_part(seed)
+}
+
+test "a weak part is found though a spot to one side lights it up to the sky's level" {
+  expect_spot_kept_on_weak_part(3574)
+}
+
+test "a spot's tip is kept though the band only shows its light as dimly as the sound sky" {
+  expect_spot_kept_on_weak_part(8346)
+}
+
+test "a thin track is masked right up to a short weak part" (seed: u32) {
+  var rng = random.new(seed)
+  (band, fwhm) = (any_band(edit rng), 2.5 + 3.0 * rng.float())
+  var image = band.any_sky(edit rng, length: 128)
+  deviation = image.pixels[0].sqrt()
+  light = 15.0 * F64(deviation) * (6.0 * rng.float().powi(2)).exp2()
+
+  (x, y) = band.any_place(edit rng, 0.0, 20 + rng.below(60))
+  heading = (120.0 * rng.float() - 60.0 + F64(180 * rng.below(2))).to_radians()
+  (dx, dy) = band.place(heading.cos(), heading.sin())
+  track = track_through(x, y, dy.atan2(dx), -14, 14 * rng.below(2))
+  for (column, row) in track { add(edit image, column, row, light) }
+
+  for number, share in band.shares {
+    weaken_part(edit image, band.axis, 30 + number, 40, 70, share)
+  }
+
+  for edit pixel in image.pixels { pixel += deviation * F32(2 * rng.below(2) - 1) }
+  masked = flagged(image, fwhm)
+
+  // Beside an end of the weak part, the track could be the tip of a spot.
+  clear = track.filter(((column, row)) => {
+    (across, along) = band.place(column, row)
+    is_by_end =
+      28 <= across < 32 + band.shares.size and [40, 70].any(end => (along - end).abs() < 8)
+    not (is_by_end or band.has(column, row))
+  })
+
+  expect clear.filter(pixel => not masked.has(pixel)) == []
+  expect masked.filter(pixel => not track.has(pixel)) == []
 }

@@ -45,6 +45,17 @@ pub fn add_star(edit image: Image, star: Star) {
   }
 }
 
+// Beyond this, the star's light is lost in the noise of such a sky.
+pub fn Star.radius_above(self, sky: F32) -> Int {
+  deviations = max(@peak / F64(sky.sqrt()), 1.0)
+  spread = match @optics {
+    :gaussian => deviations.log2()
+    :moffat => (deviations.pow(1.0 / 3.0) - 1.0) / 0.259921
+  }
+
+  (0.5 * @fwhm * spread.sqrt()).ceil().to_int_clamped(0, 1000) + 1
+}
+
 // Adds photon noise, of at most `limit` standard deviations.
 pub fn expose(take image: Image, seed: Int, limit: F64 = 99.0) -> Image {
   var rng = random.new(seed)
@@ -129,6 +140,25 @@ pub fn weaken_part(
     edit pixel = image.pixels[image.shape.index(x, y)]
     pixel = bias + F32(share) * (pixel - bias)
   }
+}
+
+// The start and the end of a part of a line, with an object on it that's `radius` around `along`.
+// It has `bare` or more other pixels, on one side or both, and may end inside the object.
+pub fn any_part_around(
+  edit rng: random.Rng,
+  along: Int,
+  radius: Int,
+  bare: Int,
+  length: Int,
+) -> (Int, Int) {
+  (first, last) = (max(along - radius, 0), min(along + radius, length - 1))
+  room_after = length - 1 - last
+  total = min(bare + if rng.chance(0.5) { 0 } else { rng.below(60) }, first + room_after)
+  before = (rng.below(2 * total) - total / 2).clamp(max(total - room_after, 0), min(total, first))
+  (
+    if before == 0 { first + rng.below(along - first + 1) } else { first - before },
+    1 + if before == total { last - rng.below(last - along + 1) } else { last + total - before },
+  )
 }
 
 pub fn positions_where(image: Image, holds: fn(Size) -> Bool) -> List<(Size, Size)> {

@@ -1,6 +1,9 @@
 import random
 import ./filters
-import ./scenes { Star, add_block, add_star, add_trail, empty_sky, expose, weaken }
+import ./scenes {
+  Star, add_block, add_disk, add_star, add_trail, any_part_around, empty_sky, expose, weaken,
+  weaken_part,
+}
 
 fn noise_of(image: Image) -> Noise {
   noise.measure(image, filters.smoothed(image), 1.0) else panic("the image has known pixels")
@@ -58,6 +61,37 @@ test "a fault that begins partway down a column leaves the far end sound" {
   weak = found_in(scene)
   for y in start..400 { expect weak.has(20, y) }
   for y in 0..start - 128 { expect not weak.has(20, y) }
+}
+
+test "24 pixels of bare sky show a weak part, wherever it is" (seed: u32, axis: Axis) {
+  var rng = random.new(seed), scene = empty_sky(200, 200)
+  slope = F32(3.0 * rng.float())
+  for index, edit pixel in scene.pixels { pixel += 900.0 + slope * F32(index % 200 + index / 200) }
+
+  // An object of any size may divide those pixels.
+  (first, count, along, radius) =
+    (20 + rng.below(160), 1 + rng.below(4), rng.below(200), rng.below(40))
+  (x, y) = Line { axis, number: first }.position(along)
+  add_disk(edit scene, F64(x), F64(y), F64(2 * radius), 5000.0)
+  (start, end) = any_part_around(edit rng, along, radius, 24, 200)
+  share = 0.75 * rng.float()
+  for number in first..first + count { weaken_part(edit scene, axis, number, start, end, share) }
+
+  weak = found_in(scene)
+  lines = List.filled_by(count, offset => Line { axis, number: first + offset })
+  expect Set.of(weak.lines()) == Set.of(lines)
+  for line in lines {
+    for pixel in start..end { expect weak.covers(line, pixel) }
+  }
+}
+
+test "a short weak part leaves the rest of its line sound" {
+  start = each(0, 50, 116, 232)
+  var scene = empty_sky(48, 256)
+  weaken_part(edit scene, :column, 20, start, start + 24, 0.3)
+  weak = found_in(scene)
+  for y in start..start + 24 { expect weak.has(20, y) }
+  for y in 0..256 { expect start - 8 <= y < start + 32 or not weak.has(20, y) }
 }
 
 test "dark pixels, padding and the sky between bright lines aren't weak lines" {
