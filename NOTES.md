@@ -1,16 +1,13 @@
 # Notes
 
 ## Open questions
-- **Should a hit that `--min-pixels` leaves alone still be reported if it touches a target?** The
-  ticket says that the report leaves small hits out, but SPEC.md and rule 4 say that every hit on a
-  target is reported. Rule 4 wins there. The hit isn't masked, filled or numbered, but the target's
-  section lists it as "left alone" and counts its pixels.
+None.
 
 ## Rules that must always hold
 1. Only masked pixels change. Every other byte of my file comes back as it was.
 2. A flagged pixel is never used to fill another, even if its hit is left alone.
 3. A spot as wide as my stars is never removed, however bright it is, even if a track touches it,
-   or it's cut by a weak column or row that shows on the sky.
+   or it's cut by a column or row that's weak, even in part, and shows on the sky.
 4. Every hit that touches one of my targets is in the report, with its exact number of pixels there.
 5. The mask and the report agree: each masked pixel belongs to exactly one reported hit.
 6. My exposure and my earlier results are never overwritten, and I never get half a set of results.
@@ -33,11 +30,14 @@
 - A hard-edged spot that lights only a pixel or two of a mosaic is a hit, despite rule 9.
 - `--min-pixels` is a whole number from 1 to 1000. It doesn't change which hits are found. One with
   fewer pixels in all keeps its values, is 0 in the mask, and has no number or row in the report.
+- A hit that's left alone is still listed and counted under each target that it touches.
 - If `--min-pixels` is over 1, the summary counts the hits that were left alone, even if it's none.
 - Where rules 3 and 7 clash, rule 3 wins: a track's pixel stays if it fills out the rim of a
   hard-edged spot, or if crossing tracks make such a spot.
 - A line is weak if any stretch of 64 pixels shows it. It's then weak all along, except where three
   stretches on end are under twice the noise below the sky. The middle one is cleaned as usual.
+- A line is also weak where 24 pixels of bare sky on end show it, whatever lies between them. If no
+  stretch shows that part, it only reaches a few pixels beyond the fault, and the rest is sound.
 - A hit's pixel on a weak line stays, and isn't in a target's count.
 - A dead column that shows on the sky is a weak one that records nothing.
 - A lone dark line between two bright ones is taken for a dead column, and both are kept, unless

@@ -51,9 +51,10 @@ neighbors that are as steep. Each of its pixels then takes the median of its nea
 A dead column doesn't count as the edge of a mark.
 
 Nor does a weak line. That's a column, a row or a band of up to four that, where it crosses bare
-sky, reads over four times the noise below the sky on both sides. A star that it cuts is kept,
-whatever share of the light it records, and a track is masked right up to it. The line itself isn't
-masked, filled or reported, so your flat field can still put it right.
+sky, reads over four times the noise below the sky on both sides. It may be weak for only part of
+its length, as long as that shows on 24 pixels of bare sky, or 48 in a mosaic. A star that it cuts
+is kept, whatever share of the light it records, and a track is masked right up to it. The line
+itself isn't masked, filled or reported, so your flat field can still put it right.
 
 A track that touches a star is found where it's thin and stands clear of the star's light. The part
 that the star hides may stay, so a track right through one can be two hits. No hit starts on the rim
@@ -139,13 +140,15 @@ A mosaic has these limits, as well as those in the next section:
   can cost a star that it cuts. Lines that record next to none of a hard-edged spot can cost it the
   rim that sticks out of them.
 - **A weak line that doesn't show on the sky can still cost a star,** up to half of its light.
-  That's one that's within four times the noise of the sky, is in a band of over four, is at the
-  frame's edge, or crosses fewer than about ten pixels of bare sky. The noise is the one in the
-  report, which runs high if weak lines are packed across the frame, or a bright star fills a tiny
-  one.
+  That's one that's within four times the noise of the sky, is in a band of over four, or is at the
+  frame's edge. The noise is the one in the report, which runs high if weak lines are packed across
+  the frame, or a bright star fills a tiny one.
+- **So can a weak part that shows on under 24 pixels of bare sky,** or 48 in a mosaic. One that's
+  only just that long and only just that dark may be hidden by the noise too.
 - **So can a single weak pixel.** One with 10% of the normal response cost stars 2.5 pixels wide up
   to 19% of their light. Making such a pixel or line blank avoids that.
-- **A hit's pixels on a weak line stay,** so a track that crosses one is two hits.
+- **A hit's pixels on a weak line stay,** so a track that crosses one is two hits. That goes for a
+  little of the line beyond its weak part too, and there a pixel or two beside the line may stay.
 - **A track may stay where something could hide the rest of a star,** since keeping the star comes
   first. That's one that runs right along the frame's outermost pixels, a blank line, a weak line or
   a dead column. It's also one that's fainter than the sky, within about a star's width of padding
@@ -224,7 +227,7 @@ only tested:
 - So are stars that dead columns cut, and hard-edged spots as wide as the stars, within the limits
   above.
 - Stars and such spots are kept when a track touches or crosses them, or weak lines cut them, within
-  the same limits.
+  the same limits. That holds wherever a line's weak part starts and ends.
 - Hits are found and traced, and are filled to within the noise.
 - A thin track is masked wherever it's on bare sky and clear of a star that it touches, in any
   direction and however bright the star. That's tested on stars from 2.5 to 5 pixels wide.

@@ -6,7 +6,8 @@ import ./noise { Noise }
 import ./ranks
 import ./weak_lines { Line, WeakLines, lit_deviations }
 
-// A line's own background is the median of its pixels that are within this distance.
+// A line's own background is the median of its pixels that are within this distance. Near the end
+// of a weak part, most of those may be sound, so there it's the level of the darker ones.
 const background_reach = 16
 
 pub fn bridged(image: Image, noise: Noise, weak: WeakLines) -> Image {
@@ -70,8 +71,13 @@ fn shows_light(image: Image, noise: Noise, line: Line, along: Int) -> Bool {
   levels.retain(level => level < blank)
   if levels.is_empty() { return false }
 
-  background = ranks.median(edit levels)
   (x, y) = line.position(along)
-  limit = background + lit_deviations * noise.at(x, y, background)
+  (darker, median) = (ranks.percentile(edit levels, 25), ranks.median(edit levels))
+  background = if median > lit_level(noise, x, y, darker) { darker } else { median }
+  limit = lit_level(noise, x, y, background)
   [-1, 0, 1].any(step => dimmest_of_three(image, line, along + step) > limit)
+}
+
+fn lit_level(noise: Noise, x: Int, y: Int, background: F32) -> F32 {
+  background + lit_deviations * noise.at(x, y, background)
 }

@@ -1,4 +1,6 @@
 // Finds the rows and columns that record too little light, by how dark they are on bare sky.
+part weak_parts
+
 import parallel
 import ./image { Image, Shape, blank }
 import ./noise { Noise }
@@ -19,6 +21,9 @@ const widest_band = 4
 // Lines are read in stretches of this many pixels, over which the sky is about even.
 const stretch_length = 64
 const min_bare_pixels = 8
+
+// A weak line has this many dips or more, even if only every third pixel is looked at.
+const min_sampled_dips = 3
 
 // The sky is read this far to each side of a line, and evenly, so that a gradient cancels out.
 const sky_reach = 16
@@ -41,15 +46,15 @@ pub fn length_along(shape: Shape, axis: Axis) -> Size {
   if axis is :row { shape.width } else { shape.height }
 }
 
-// For each weak line, this says which of its stretches are weak.
-pub type WeakLines { stretches: Map<Line, List<Bool>> }
+// For each weak line, this says which of its pixels are weak.
+pub type WeakLines { pixels: Map<Line, List<Bool>> }
 
-pub fn WeakLines.is_empty(self) -> Bool { @stretches.is_empty() }
+pub fn WeakLines.is_empty(self) -> Bool { @pixels.is_empty() }
 
-pub fn WeakLines.lines(self) -> List<Line> { @stretches.keys() }
+pub fn WeakLines.lines(self) -> List<Line> { @pixels.keys() }
 
 pub fn WeakLines.covers(self, line: Line, along: Int) -> Bool {
-  @stretches.get(line)?.get(along / stretch_length) == true
+  @pixels.get(line)?.get(along) == true
 }
 
 pub fn WeakLines.has_pixel(self, shape: Shape, index: Size) -> Bool {
@@ -63,28 +68,39 @@ pub fn WeakLines.has(self, x: Int, y: Int) -> Bool {
 
 // Adds the other's rows or columns, which can be a pixel longer or shorter than those of `shape`.
 pub fn WeakLines.include(edit self, other: WeakLines, axis: Axis, shape: Shape) {
-  for line, theirs in other.stretches {
+  for line, theirs in other.pixels {
     if line.axis != axis { continue }
 
-    edit own = @stretches.get_or_insert(line, List.filled(line.stretch_count(shape), false))
-    for number, edit is_weak in own { is_weak = is_weak or theirs[min(number, theirs.size - 1)] }
+    edit own = @pixels.get_or_insert(line, List.filled(length_along(shape, axis), false))
+    for along, edit is_weak in own { is_weak = is_weak or theirs[min(along, theirs.size - 1)] }
   }
 }
 
 pub fn find(image: Image, noise: Noise) -> WeakLines {
-  var stretches = Map<Line, List<Bool>>()
+  var pixels = Map<Line, List<Bool>>()
   for axis in Axis.all {
     // The first line has no sky before it.
-    showing = parallel.filled_by(length_along(image.shape, axis.other()) - 1, before => {
-      lines_showing_from(image, noise, Line { axis, number: before + 1 })
+    signs = parallel.filled_by(length_along(image.shape, axis.other()) - 1, before => {
+      first = Line { axis, number: before + 1 }
+      dips = List.filled_by(first.stretch_count(image.shape), number => {
+        first.stretch(image.shape, number).sampled_dips(image, noise)
+      })
+
+      (lines_showing_from(image, noise, first, dips), parts_showing_from(image, noise, first, dips))
     })
 
-    for line in Set.of(showing.flat_map(lines => lines)) {
-      stretches[line] = weak_stretches(image, noise, line)
+    for line in Set.of(signs.flat_map(((lines, _)) => lines)) {
+      pixels[line] = weak_pixels(image, noise, line)
+    }
+
+    for part in signs.flat_map(((_, parts)) => parts) {
+      edit own =
+        pixels.get_or_insert(part.line, List.filled(length_along(image.shape, axis), false))
+      own[part.start..part.end].fill(true)
     }
   }
 
-  WeakLines { stretches }
+  WeakLines { pixels }
 }
 
 // A part of a line, from `start` up to `end`.
@@ -100,14 +116,19 @@ fn Line.stretch_count(self, shape: Shape) -> Size {
   length_along(shape, @axis).ceil_div(stretch_length)
 }
 
-// The lines that show on the sky in a band that starts at `first`.
-fn lines_showing_from(image: Image, noise: Noise, first: Line) -> List<Line> {
-  var lines = List<Line>()
-  width = min(widest_band, length_along(image.shape, first.axis.other()) - first.number)
-  for number in 0..first.stretch_count(image.shape) {
-    if not first.stretch(image.shape, number).may_start_band(image, noise) { continue }
+// How many lines there's room for in a band that starts at this one.
+fn Line.band_width(self, shape: Shape) -> Int {
+  min(widest_band, length_along(shape, @axis.other()) - @number)
+}
 
-    for offset in 0..width {
+// The lines that show over a whole stretch, in a band that starts at `first`. `dips` has a count
+// for each of its stretches.
+fn lines_showing_from(image: Image, noise: Noise, first: Line, dips: [Size]) -> List<Line> {
+  var lines = List<Line>()
+  for number, count in dips {
+    if count < min_sampled_dips { continue }
+
+    for offset in 0..first.band_width(image.shape) {
       line = first.beside(offset)
       if lines.has(line) { continue }
 
@@ -121,41 +142,51 @@ fn lines_showing_from(image: Image, noise: Noise, first: Line) -> List<Line> {
 
 // A line that shows anywhere is weak wherever the sky doesn't show it to be sound. The fault may
 // begin inside a stretch that's mostly sound, so the stretches on both sides have to be sound too.
-fn weak_stretches(image: Image, noise: Noise, line: Line) -> List<Bool> {
+fn weak_pixels(image: Image, noise: Noise, line: Line) -> List<Bool> {
   count = line.stretch_count(image.shape)
   is_sound = parallel.filled_by(count, number => {
     line.stretch(image.shape, number).depth(image, noise) is some(depth)
       and depth < sound_deviations
   })
 
-  List.filled_by(count, number => is_sound[max(number - 1, 0)..min(number + 2, count)].has(false))
+  List.filled_by(length_along(image.shape, line.axis), along => {
+    with_neighbors(is_sound, along / stretch_length).has(false)
+  })
 }
 
-// Looks for a few places where the light steps down to this line and soon comes up again. That
-// spares nearly every line the measuring of its depth, which is slow.
-fn Stretch.may_start_band(self, image: Image, noise: Noise) -> Bool {
-  require @line.number > 0
+fn with_neighbors<T>(items: [T], index: Size) -> [T] {
+  items[max(index - 1, 0)..min(index + 2, items.size)]
+}
 
-  (x, y) = @line.position(@end - 1)
-  step = (weak_deviations - 1.0) * noise.usual_at(x, y, F32(noise.tile_at(x, y).sky))
-  (forward, back) = if @line.axis is :row { (1, image.shape.width) } else { (image.shape.width, 1) }
-  last = image.shape.index(x, y)
+// Counting these spares nearly every line the measuring of its depth, which is slow.
+fn Stretch.sampled_dips(self, image: Image, noise: Noise) -> Size {
+  step = @least_step(noise)
   var dips = 0
   for distance in 0..@end - @start by 3 {
-    index = last - distance * forward
-    rim = image.pixels[index] + step
-    if not image.pixels[index - back] > rim { continue }
-
-    along = @end - 1 - distance
-    for offset in 1..=widest_band {
-      if @line.beside(offset).level(image, along) > rim {
-        dips += 1
-        break
-      }
-    }
+    if @line.dips_at(image, @end - 1 - distance, step) { dips += 1 }
   }
 
-  dips >= 3
+  dips
+}
+
+fn Stretch.least_step(self, noise: Noise) -> F32 {
+  (x, y) = @line.position(@end - 1)
+  (weak_deviations - 1.0) * noise.usual_at(x, y, F32(noise.tile_at(x, y).sky))
+}
+
+// Whether the light steps down to this line and soon comes up again.
+inline fn Line.dips_at(self, image: Image, along: Int, step: F32) -> Bool {
+  rim = @level(image, along) + step
+  @beside(-1).level(image, along) > rim and @rises_above(image, along, rim)
+}
+
+// Whether any line that could end a band which starts here is above `level`.
+fn Line.rises_above(self, image: Image, along: Int, level: F32) -> Bool {
+  for offset in 1..=widest_band {
+    if @beside(offset).level(image, along) > level { return true }
+  }
+
+  false
 }
 
 // How many deviations the line is below the sky on both sides of some band that it could be in.
@@ -189,15 +220,20 @@ fn Stretch.sky(self, image: Image) -> F32? {
   if levels.is_empty() { none } else { ranks.median(edit levels) }
 }
 
-// How many deviations this line usually is below the one at `offset`, where both are on bare sky.
+// How far this line is below the one at `offset`, or none unless both are on bare sky there.
 // Between the trails of two stars the light goes on rising past that one, so it isn't sky.
-fn Stretch.drop_from(self, image: Image, offset: Int, sky: F32, deviation: F32) -> F32? {
+fn Line.bare_drop(self, image: Image, along: Int, offset: Int, sky: F32, deviation: F32) -> F32? {
   margin = lit_deviations * deviation
+  (own, other) = (@level(image, along), @beside(offset).level(image, along))
+  is_rising = other + margin < @beside(offset + offset.sign()).level(image, along) < blank
+  if max(own, other) < sky + margin and not is_rising { other - own } else { none }
+}
+
+// How many deviations this line usually is below the one at `offset`, on bare sky.
+fn Stretch.drop_from(self, image: Image, offset: Int, sky: F32, deviation: F32) -> F32? {
   var drops = List<F32>()
   for along in @start..@end {
-    (own, other) = (@line.level(image, along), @line.beside(offset).level(image, along))
-    is_rising = other + margin < @line.beside(offset + offset.sign()).level(image, along) < blank
-    if max(own, other) < sky + margin and not is_rising { drops.push(other - own) }
+    if @line.bare_drop(image, along, offset, sky, deviation) is some(drop) { drops.push(drop) }
   }
 
   if drops.size < min_bare_pixels { return none }
