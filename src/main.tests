@@ -7,8 +7,8 @@ import server/scenarios {
 import ./image { Image, Shape }
 import ./profile { Axis }
 import ./scenes {
-  Star, Tint, add, add_block, add_star, add_tinted, camera_file, color_sky, empty_sky, expose,
-  struck_field, struck_mosaic, weaken, weaken_part,
+  Star, Tint, add, add_block, add_soft_disk, add_star, add_tinted, camera_file, color_sky,
+  empty_sky, expose, struck_field, struck_mosaic, weaken, weaken_part,
 }
 
 // A small frame with no stars, and a hit at FITS position (4, 6).
@@ -497,6 +497,62 @@ test "a nova on a weak column is kept in a mosaic whose pattern is offset" with 
         by color: 1 red, 2 green, 0 blue
       """,
   }.check()
+}
+
+// Expects the summary from the stars' width on, and that just what `draw` adds is masked.
+fn expect_measuring(
+  scene: Image,
+  cards: List<(Text, Text)>,
+  options: Str,
+  ending: Str,
+  draw: fn(edit Image),
+) {
+  var image = copy scene
+  draw(edit image)
+  with_tool(() => {
+    write_file("frame.fits", camera_file(image, cards))
+    expect run_command("frame.fits out {options}").stdout.cut_text("Star FWHM:  ").1 == ending
+
+    mask = fits.decode(contents("out/mask.fits")).image.pixels
+    for index, level in fits.decode(contents("out/cleaned.fits")).image.pixels {
+      is_hit = image.pixels[index] != scene.pixels[index]
+      expect (mask[index] == 1.0) == is_hit and (level != image.pixels[index]) == is_hit
+    }
+  })
+}
+
+const rggb: List<(Text, Text)> = [("BAYERPAT", "'RGGB'")]
+
+test "hot pixels on a nebula aren't measured as stars" with scenarios {
+  var scene = Image.filled(Shape { width: 128, height: 192 }, 0.0)
+  add_soft_disk(edit scene, 63.0, 127.0, 22.5, 3.0, 25.0)
+  for edit pixel in scene.pixels { pixel += 44.0 }
+  scene = with_low_noise(scene)
+
+  // The stars have no noise, so that they measure just what the ticket's do.
+  for x in [20, 48, 76, 104] {
+    for k in 0..25 {
+      scene.pixels[scene.shape.index(x - 2 + k % 5, 18 + k / 5)] = 44.0
+    }
+
+    add_star(edit scene, Star { x: F64(x), y: 20.0, peak: 76.0, fwhm: 4.0 })
+  }
+
+  for edit pixel in scene.pixels { pixel = pixel.round() }
+  ending = """
+    4.00 pixels, from 4 stars
+    Threshold:  5 sigma
+    Masked:     17 pixels in 10 hits
+
+    Target sky=44,50,6: 8 pixels in 1 hit
+      hit 1: 8 pixels on the target, of 8 in all
+
+    """
+  (cards, colors) = each((rggb, "  by color: 0 red, 4 green, 4 blue\n"), ([], ""))
+  expect_measuring(scene, cards, "-t sky=44,50,6", ending + colors, (edit image) => {
+    add_block(edit image, 39, 49, 8, 1, 40.0)
+    for k in 0..9 { add(edit image, 52 + k % 3 * 11, 116 + k / 3 * 11, 55.0) }
+  })
 }
 
 // These positions are as FITS counts.

@@ -175,6 +175,15 @@ pub fn add_disk(edit image: Image, x: F64, y: F64, diameter: F64, light: F64) {
   }
 }
 
+// A nebula or the Moon. Its light is halved at `radius`, and fades by e in each `softness` beyond.
+pub fn add_soft_disk(edit image: Image, x: F64, y: F64, radius: F64, softness: F64, light: F64) {
+  for index, edit pixel in image.pixels {
+    (column, row) = image.shape.position(index)
+    distance = (F64(column) - x).hypot(F64(row) - y)
+    pixel += F32(light / (1.0 + ((distance - radius) / softness).exp()))
+  }
+}
+
 // A straight track, one pixel thick, that runs from `first` steps past (x, y) to `last` steps.
 pub fn track_through(x: F64, y: F64, angle: F64, first: Int, last: Int) -> List<(Size, Size)> {
   step = 1.0 / max(angle.cos().abs(), angle.sin().abs())
