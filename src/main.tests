@@ -525,7 +525,7 @@ const rggb: List<(Text, Text)> = [("BAYERPAT", "'RGGB'")]
 
 test "hot pixels on a nebula aren't measured as stars" with scenarios {
   var scene = Image.filled(Shape { width: 128, height: 192 }, 0.0)
-  add_soft_disk(edit scene, 63.0, 127.0, 22.5, 3.0, 25.0)
+  add_soft_disk(edit scene, 63.0, 127.0, 24.0, 3.0, 25.0)
   for edit pixel in scene.pixels { pixel += 44.0 }
   scene = with_low_noise(scene)
 

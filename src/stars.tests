@@ -2,8 +2,8 @@ import random
 import ./filters
 import ./mosaic
 import ./scenes {
-  Optics, Star, Tint, add, add_block, add_star, add_tinted, add_trail, any_tint, color_sky,
-  empty_sky, expose, star_field,
+  Optics, Star, Tint, add, add_block, add_soft_disk, add_star, add_tinted, add_trail, any_tint,
+  color_sky, empty_sky, expose, star_field,
 }
 
 fn stars_of(image: Image) -> Stars {
@@ -231,4 +231,82 @@ test "well-saturated stars can't set a mosaic's width" (seed: u32, optics: Optic
   image = calibrated(color_field(stars, any_tint(edit rng)), seed, 0.02 * F64(rng.below(2)))
   found = colored_stars_of(image)
   expect F64(found.fwhm) < 1.2 * fwhm
+}
+
+// Four stars on bare sky, and a round or a flat nebula at (64, 90), which may have any color.
+fn glowing_field(
+  edit rng: random.Rng,
+  is_mosaic: Bool,
+  fwhm: F64,
+  radius: F64,
+  glow: F64,
+) -> Image {
+  var image = if is_mosaic { color_sky(128, 192) } else { empty_sky(128, 192) }
+  for x in 20..128 by 28 {
+    add_star(edit image, Star {
+      x: F64(x) + rng.float(),
+      y: 12.0 + rng.float(),
+      peak: 3000.0,
+      fwhm,
+    })
+  }
+
+  tint: Tint = if is_mosaic and rng.chance(0.7) { any_tint(edit rng) } else { [1.0; 4] }
+  add_tinted(edit image, tint, (edit light) => {
+    if rng.chance(0.5) {
+      add_soft_disk(edit light, 64.0, 90.0, radius, 1.0 + 4.0 * rng.float(), glow)
+    } else {
+      add_star(edit light, Star { x: 64.0, y: 90.0, peak: glow, fwhm: 2.0 * radius })
+    }
+  })
+
+  image
+}
+
+fn measured_in(image: Image, is_mosaic: Bool) -> Stars {
+  if is_mosaic { colored_stars_of(image) } else { stars_of(image) }
+}
+
+test "lone hot pixels are never stars, whatever they lie on" (seed: u32, is_mosaic: Bool) {
+  var rng = random.new(seed)
+  (fwhm, radius) = (3.0 + 3.0 * rng.float(), 6 + rng.below(20))
+  glow = 60.0 * (5.0 * rng.float()).exp2()
+  var image = expose(glowing_field(edit rng, is_mosaic, fwhm, F64(radius), glow), seed, limit: 2.5)
+  without = measured_in(image, is_mosaic)
+
+  // They're all over the glow, its slopes and the sky around it.
+  (spacing, heat) = (7 + rng.below(8), 200.0 + glow * each(0.5, 2.0, 20.0))
+  for y in 90 - 2 * radius..90 + 2 * radius by spacing {
+    for x in 64 - 2 * radius..64 + 2 * radius by spacing {
+      add(edit image, x + rng.below(2), y + rng.below(2), heat * (1.0 + rng.float()))
+    }
+  }
+
+  // The glow itself may have counted as one.
+  found = measured_in(image, is_mosaic)
+  expect 4 <= found.count <= without.count
+  expect F64(found.fwhm).is_near(fwhm, 0.1 * fwhm)
+}
+
+test "stars on a nebula still count" (seed: u32, is_mosaic: Bool, optics: Optics) {
+  var rng = random.new(seed)
+  var image = if is_mosaic { color_sky(256, 256) } else { empty_sky(256, 256) }
+  glow = 100.0 * (3.0 * rng.float()).exp2()
+  add_soft_disk(edit image, 128.0, 128.0, 38.0, 2.0, glow)
+
+  fwhm = (if is_mosaic { 2.4 } else { 1.5 }) + 3.0 * rng.float().powi(2)
+  for k in 0..9 {
+    (x, y) = (F64(110 + k % 3 * 18) + rng.float(), F64(110 + k / 3 * 18) + rng.float())
+    peak = (1000.0 + 3.0 * glow) * (3.0 * rng.float()).exp2()
+    tint: Tint = if is_mosaic { any_tint(edit rng) } else { [1.0; 4] }
+    add_tinted(edit image, tint, (edit light) => add_star(edit light, Star {
+      x,
+      y,
+      peak,
+      fwhm,
+      optics,
+    }))
+  }
+
+  expect measured_in(expose(image, seed), is_mosaic).count >= 8
 }
