@@ -19,6 +19,7 @@ None.
 11. A hit of `--min-pixels` or more is masked whole, and the option never masks a pixel that
     wouldn't be masked without it.
 12. Without `--min-pixels`, or with 1, I get exactly the results that I did before there was one.
+13. Lone hot pixels never set my stars' width, on a glow or on bare sky.
 
 ## Other rules
 - A pixel is on a target if any part of its square is in the circle or on its rim. A target's

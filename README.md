@@ -160,6 +160,8 @@ A mosaic has these limits, as well as those in the next section:
   `--fwhm`, since a wrong guess could remove the event itself.
 - **Saturated stars** aren't measured, but a flat top of only a few pixels can go unnoticed. If most
   stars are like that, the width can come out up to 1.8 times too high.
+- **On a nebula,** a lone hot pixel isn't measured, and nor is a faint star of under two pixels that
+  looks just like one. But a hit of several pixels there can still count as a star.
 - **Stars on weak lines** measure too narrow. If most of yours are on them, give `--fwhm`.
 - **RGB cubes** are refused. A mosaic is only known by its header or `--bayer`, and isn't guessed
   from its pixels. One with neither is cleaned as monochrome, and its stars may be damaged.
@@ -241,6 +243,7 @@ only tested:
 - In every sample format, the three saved files agree with a script that shares none of the code.
 - Neither a meteor's trail nor well-saturated stars set the stars' width, and a dark border doesn't
   lower the noise that's expected on a bright object.
+- Lone hot pixels aren't measured as stars, on a glow or on bare sky, and stars on a nebula are.
 - The vector filters agree with plain versions.
 - Damaged headers and extreme pixel values don't crash it. Indexes and sums that the compiler can't
   prove safe are checked at run time.

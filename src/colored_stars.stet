@@ -64,6 +64,8 @@ fn colored_star_at(mosaic: Mosaic, light: Image, peak: Spot) -> Widths? {
     and (in_quarter(narrower) is not none or shows_filters(light, peak, deviation))
   if not (is_colored_star or is_white_star(light, peak, deviation)) { return none }
 
+  if is_colored_hot_pixel(mosaic, peak) { return none }
+
   // A trail has a brightest pixel in each color, and only one of those may count.
   center = light.shape.index(peak.x, peak.y)
   mark = (try mark_under(quarter.image, own)).flat_map(index => {

@@ -1,5 +1,5 @@
 // Measures how wide this exposure's stars are.
-part colored_stars
+part colored_stars, hot_pixels
 
 import parallel
 import ./image { Image, blank, place_at, places }
@@ -81,7 +81,8 @@ fn stars_in_row(image: Image, smooth: Image, noise: Noise, y: Int) -> List<Width
     if not F64(body) > tile.sky + min_body_deviations * tile.deviation { continue }
 
     spot = Spot { x, y, level, floor: F32(tile.sky) }
-    if star_at(image, spot, body, F32(tile.deviation)) is some(widths) { stars.push(widths) }
+    widths = star_at(image, spot, body, F32(tile.deviation)) else continue
+    if not is_hot_pixel(image, noise, spot) { stars.push(widths) }
   }
 
   stars
