@@ -7,8 +7,8 @@ import server/scenarios {
 import ./image { Image, Shape }
 import ./profile { Axis }
 import ./scenes {
-  Star, Tint, add, add_block, add_soft_disk, add_star, add_tinted, camera_file, color_sky,
-  empty_sky, expose, struck_field, struck_mosaic, weaken, weaken_part,
+  Star, Tint, add, add_block, add_sharper_in, add_soft_disk, add_star, add_tinted, camera_file,
+  color_sky, empty_sky, expose, struck_field, struck_mosaic, weaken, weaken_part,
 }
 
 // A small frame with no stars, and a hit at FITS position (4, 6).
@@ -553,6 +553,26 @@ test "hot pixels on a nebula aren't measured as stars" with scenarios {
     add_block(edit image, 39, 49, 8, 1, 40.0)
     for k in 0..9 { add(edit image, 52 + k % 3 * 11, 116 + k / 3 * 11, 55.0) }
   })
+}
+
+test "stars that are sharpest in red or in blue keep their cores" with scenarios {
+  (place, nova) = each((0, "nova=47,21,8"), (3, "nova=48,22,8"))
+  var scene = with_low_noise(Image.filled(Shape { width: 96, height: 96 }, 8256.0))
+  for (column, row) in [(20, 20), (46, 20), (72, 20), (20, 72), (46, 72)] {
+    star = Star { x: F64(column + place % 2), y: F64(row + place / 2), peak: 2048.0, fwhm: 5.0 }
+    add_sharper_in(edit scene, [place], star, Star { ..star, peak: 5348.0, fwhm: 3.0 })
+  }
+
+  for edit pixel in scene.pixels { pixel = pixel.round() }
+  ending = """
+    3.00 pixels, from 5 stars
+    Threshold:  5 sigma
+    Masked:     0 pixels in 0 hits
+
+    Target {nova}: no hits found
+
+    """
+  expect_measuring(scene, rggb, "-t {nova}", ending, (edit _image) => {})
 }
 
 // These positions are as FITS counts.
