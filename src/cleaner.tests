@@ -1,7 +1,8 @@
 import random
 import ./header
 import ./scenes {
-  Star, add, add_star, add_trail, camera_file, empty_sky, expose, struck_field, struck_mosaic,
+  Optics, Star, add, add_sharper_in, add_star, add_trail, camera_file, color_sky, empty_sky, expose,
+  struck_field, struck_mosaic,
 }
 
 const usual = Settings { threshold: 5.0 }
@@ -178,4 +179,36 @@ test "no pixel values or settings make it panic on a mosaic" (seed: u32, fwhm: F
   for hit in findings.hits {
     expect hit.pixels.all(pixel => findings.exposure.image.pixels[pixel].is_finite())
   }
+}
+
+test "no star loses any light, whichever color focuses best" (seed: u32, optics: Optics) {
+  var rng = random.new(seed), image = color_sky(128, 96)
+  places: List<Int> = each([0], [1], [2], [3], [0, 3], [1, 2])
+  fwhm = 2.7 + 2.0 * rng.float()
+  (blur, color) = (1.0 + rng.float(), (2.0 * rng.float() - 1.0).exp2())
+  for k in 0..12 {
+    (x, y) = (F64(15 + k % 4 * 32) + 2.0 * rng.float(), F64(15 + k / 4 * 32) + 2.0 * rng.float())
+    sharper = Star { x, y, peak: 3000.0 * (3.0 * rng.float()).exp2(), fwhm, optics }
+    star = Star { ..sharper, peak: color * sharper.peak / (blur * blur), fwhm: blur * fwhm }
+    add_sharper_in(edit image, places, star, sharper)
+  }
+
+  var file = camera_file(expose(image, seed, limit: 2.0))
+  findings = clean(edit file, Settings { ..usual, sensor: :color(:rggb) })
+  expect findings.hits == []
+  expect F64(findings.star_width.fwhm()).is_near(fwhm, 0.25 * fwhm)
+}
+
+test "a mosaic is refused if its sharpest color is under 2.4 pixels, unless --fwhm is given" {
+  var image = color_sky(96, 96)
+  (place, fwhm) = (each(0, 3), each(1.6, 2.2))
+  for k in 0..4 {
+    star = Star { x: 16.0 + 21.0 * F64(k), y: 48.0, peak: 8000.0, fwhm: 4.0 }
+    add_sharper_in(edit image, [place], star, Star { ..star, peak: 30_000.0, fwhm })
+  }
+
+  settings = Settings { ..usual, sensor: :color(:rggb) }
+  var file = camera_file(expose(image, 1))
+  expect clean(edit file, settings) fails Refusal.too_sharp(none)
+  expect clean(edit file, Settings { ..settings, fwhm: 4.0 }).star_width == :given(4.0)
 }

@@ -310,3 +310,50 @@ test "stars on a nebula still count" (seed: u32, is_mosaic: Bool, optics: Optics
 
   expect measured_in(expose(image, seed), is_mosaic).count >= 8
 }
+
+// Six stars that are 5 pixels wide in green. The first few shine in red and blue too.
+fn stars_with_widths(count: Int, red: F64, blue: F64) -> Stars {
+  var image = color_sky(192, 64)
+  for k in 0..6 {
+    star = Star { x: F64(16 + 32 * k), y: 32.0, peak: 5e4, fwhm: 5.0 }
+    add_tinted(edit image, [0.0, 1.0, 1.0, 0.0], (edit light) => add_star(edit light, star))
+    if k >= count { continue }
+
+    add_tinted(edit image, [1.0, 0.0, 0.0, 0.0], (edit light) => add_star(edit light, Star {
+      ..star,
+      fwhm: red,
+    }))
+
+    add_tinted(edit image, [0.0, 0.0, 0.0, 1.0], (edit light) => add_star(edit light, Star {
+      ..star,
+      fwhm: blue,
+    }))
+  }
+
+  colored_stars_of(expose(image, 1))
+}
+
+test "the narrowest color of three stars or more sets the width, if it's under nine tenths" {
+  (count, red, blue, fwhm, from) = each(
+    (6, 4.6, 5.0, 5.0, 6),
+    (6, 4.4, 5.0, 4.4, 6),
+    (3, 5.0, 3.0, 3.0, 3),
+    (2, 5.0, 3.0, 5.0, 6),
+    (3, 3.0, 4.0, 3.0, 3),
+  )
+
+  found = stars_with_widths(count, red, blue)
+  expect F64(found.fwhm).is_near(fwhm, 0.1) and found.count == from
+}
+
+test "hot pixels beside stars don't pass for a sharper color" {
+  var image = color_sky(192, 64)
+  struck = each(3, 6)
+  for k in 0..6 {
+    star = Star { x: F64(16 + 32 * k), y: 32.0, peak: 9000.0, fwhm: 5.0 }
+    add_tinted(edit image, [1.0, 0.0, 0.0, 0.0], (edit light) => add_star(edit light, star))
+    if k < struck { add(edit image, 17 + 32 * k, 32, 3000.0) }
+  }
+
+  expect colored_stars_of(expose(image, 1)).fwhm.is_near(5.0, 0.2)
+}
