@@ -14,7 +14,8 @@ None.
 7. A thin track that's well above the noise where it lies on bare sky is found there, even if it
    touches a star or runs up to a weak line.
 8. A mosaic's pixel is only ever filled from a clean pixel of its own color.
-9. A spot as wide as my stars is never removed from a mosaic, whatever its color or brightness.
+9. A spot as wide as my stars is never removed from a mosaic, whatever its color or brightness,
+   even if my colors focus differently.
 10. Cleaning mosaics changes nothing in a monochrome exposure's results.
 11. A hit of `--min-pixels` or more is masked whole, and the option never masks a pixel that
     wouldn't be masked without it.
@@ -66,3 +67,6 @@ None.
   counted in pixels of one color, so they're twice as long and as wide.
 - A mosaic's hit is only traced through pixels that touch, whatever their colors.
 - A mosaic's star is measured in each quarter that it's bright in, and its width is their median.
+  A lone pixel in a quarter isn't measured, unless the star's brightest is lone too.
+- If a color sets the stars' width, the report counts the stars that were measured in it. The two
+  greens count as two colors for that, so the pattern's name still changes nothing.

@@ -32,7 +32,7 @@ Target comet=300,280,40: 33 pixels in 6 hits
 | Option | |
 |-|-|
 | `--target NAME=X,Y,RADIUS` | Marks a circle whose hits you want listed, and can be repeated. The center of the file's first pixel is 1,1, as in DS9. |
-| `--fwhm PIXELS` | Gives the stars' width, from 1.2 to 100, in place of measuring it. A lower one removes less, and one that's far too high can remove stars. |
+| `--fwhm PIXELS` | Gives the stars' width, from 1.2 to 100, in place of measuring it. A lower one removes less, and one that's far too high can remove stars. For a mosaic, give the sharpest color's. |
 | `--sigma N` | Sets how far above the noise a hit has to be. It's 5 by default. |
 | `--bayer PATTERN` | Gives a mosaic's pattern in place of the header's: RGGB, BGGR, GRBG or GBRG. `none` cleans the exposure as monochrome, as a binned frame needs. |
 | `--min-pixels N` | Leaves a hit alone if it has fewer than N pixels in all. N is a whole number from 1 to 1000, and is 1 by default. |
@@ -105,6 +105,10 @@ own, so a star may shine in one color alone. But hits are traced through pixels 
 whole frame, so noise two pixels away isn't picked up. A line is weak if either of its colors
 shows it.
 
+Your colors may focus differently. If three or more stars can be measured in a color, and are under
+nine tenths as wide there as over all colors, the narrowest such color sets the stars' width. The
+report then counts those stars. `--fwhm` is used as given, so **give the sharpest color's.**
+
 On the synthetic fields of `test/field.py`, with 250 thin tracks:
 
 | Stars' width | Charge found | Splitting by hand | Specks of noise | Splitting by hand |
@@ -113,8 +117,11 @@ On the synthetic fields of `test/field.py`, with 250 thin tracks:
 | 4 pixels | 98.9% | 98.6% | 0 | 21 |
 
 A mosaic has these limits, as well as those in the next section:
-- **Stars under 2.4 pixels wide** are refused, whether that's measured or given. At 2.4, it finds
-  about 70% of the charge.
+- **Stars under 2.4 pixels wide** are refused, whether that's measured or given, and even if it's
+  in just one color. At 2.4, it finds about 70% of the charge.
+- **A sharper color goes unnoticed** unless three stars are brightest in it, or are 50 times its
+  noise. Under 2 pixels they have to be brighter still, or they look like hot pixels. Give `--fwhm`
+  then, or a bright star may lose its core.
 - **Charge that has spread** is harder to find. If 8% leaks to each side, it finds 87% with stars of
   4 pixels and 65% at 3, much as splitting does. With 20%, it finds 73% and 21%, where splitting
   finds 76% and 43%, because such a hit can look just like a small colored spot.
@@ -237,7 +244,7 @@ only tested:
   one that runs up to a weak line, at up to 60 degrees from head on.
 - In a mosaic, stars and hard-edged spots of any color are kept, also on tracks and weak lines, and
   thin tracks are found in every color, within the limits above. Its stars count once each, and
-  measure within a fifth of a monochrome frame's.
+  measure within a fifth of a monochrome frame's. They're kept whichever color focuses best.
 - A mosaic's sky lines are those of its quarters by themselves, and the pattern's name changes
   neither the mask nor the cleaned file.
 - In every sample format, the three saved files agree with a script that shares none of the code.

@@ -5,6 +5,9 @@ part of stars
 // A star's other colors are only measured this far above their noise, or they'd blur its brightest.
 const min_color_deviations = 50.0
 
+// A color sets the stars' width if they're under this share of their usual width in it.
+const sharper_share: F32 = 0.9
+
 // A width in a quarter's pixels, or none if such stars are too sharp to be told from hits there.
 pub fn in_quarter(fwhm: Fwhm) -> Fwhm? {
   claim (result is none) == (fwhm < 2.4)
@@ -12,22 +15,31 @@ pub fn in_quarter(fwhm: Fwhm) -> Fwhm? {
   Fwhm.of(0.5 * fwhm)
 }
 
+// A star's widths in all, and at each place in the cell where it can be measured by itself.
+type ColoredStar { widths: Widths, by_place: List<Widths?> }
+
+// A lens may focus one color better than the rest. Judged by their width, its cores would be hits.
 pub fn measure_mosaic(mosaic: Mosaic) -> Stars {
   light = mosaic.above_sky()
-  typical_of(
-    parallel
-      .filled_by(light.shape.height, y => colored_stars_in_row(mosaic, light, y))
-      .flat_map(row => row)
-  )
+  stars = parallel
+    .filled_by(light.shape.height, y => colored_stars_in_row(mosaic, light, y))
+    .flat_map(row => row)
+  overall = typical_of(stars.map(star => star.widths))
+  sharper = places
+    .map(place => stars.filter_map(star => star.by_place[place]))
+    .filter(widths => widths.size >= min_stars)
+    .map(widths => typical_of(widths))
+    .filter(color => color.fwhm < sharper_share * overall.fwhm)
+  sharper.min_by(color => color.fwhm) else overall
 }
 
-fn colored_stars_in_row(mosaic: Mosaic, light: Image, y: Int) -> List<Widths> {
-  var stars = List<Widths>()
+fn colored_stars_in_row(mosaic: Mosaic, light: Image, y: Int) -> List<ColoredStar> {
+  var stars = List<ColoredStar>()
   for x, level in light.row(y) {
     if not stands_out(mosaic, x, y, level) { continue }
 
     peak = Spot { x, y, level, floor: 0.0 }
-    if colored_star_at(mosaic, light, peak) is some(widths) { stars.push(widths) }
+    if colored_star_at(mosaic, light, peak) is some(star) { stars.push(star) }
   }
 
   stars
@@ -42,7 +54,7 @@ fn quarter_spot(mosaic: Mosaic, x: Size, y: Size) -> Spot {
   Spot { x: x / 2, y: y / 2, level: mosaic.at(x, y), floor: F32(mosaic.tile_at(x, y).sky) }
 }
 
-fn colored_star_at(mosaic: Mosaic, light: Image, peak: Spot) -> Widths? {
+fn colored_star_at(mosaic: Mosaic, light: Image, peak: Spot) -> ColoredStar? {
   // A pixel's four corners are all of one color, which may be so faint that noise would slant them.
   corner_noise = F32(mosaic.quarters[place_at(peak.x + 1, peak.y + 1)].noise.typical.deviation)
   if not is_brightest(light, peak, 1) or is_streak(light, peak, 3.0 * corner_noise) { return none }
@@ -57,8 +69,9 @@ fn colored_star_at(mosaic: Mosaic, light: Image, peak: Spot) -> Widths? {
 
   // A sharp star looks like a hit in its quarter, so the other colors have to tell them apart. It
   // has to count, or a few galaxies could set the width.
-  widths = try widths_in_colors(mosaic, light, peak)
-  (narrower, wider) = (min(widths.row, widths.column), max(widths.row, widths.column))
+  star = try measured_in_colors(mosaic, light, peak)
+  (narrower, wider) =
+    (min(star.widths.row, star.widths.column), max(star.widths.row, star.widths.column))
   deviation = mosaic.tile_at(peak.x, peak.y).deviation
   is_colored_star = spreads(quarter.image, own, reach, deviation)
     and (in_quarter(narrower) is not none or shows_filters(light, peak, deviation))
@@ -77,30 +90,41 @@ fn colored_star_at(mosaic: Mosaic, light: Image, peak: Spot) -> Widths? {
   is_saturated = drops_too_little(own, quarter.smooth.at(own.x, own.y), 0.5 * wider)
     or has_plateau(light, peak, mark, narrower, spacing: 2)
     or has_plateau_across_colors(light, peak, mark, narrower)
-  if is_saturated { none } else { widths }
+  if is_saturated { none } else { star }
 }
 
 fn window_at(image: Image, center: Size) -> List<Size> { image.shape.ring(center, 1) + [center] }
 
-// The median over the colors that it shines in. Any of them may be saturated, so this errs low.
-fn widths_in_colors(mosaic: Mosaic, light: Image, peak: Spot) -> Widths? {
+// Its widths are the median over the colors that it shines in. Any of them may be saturated, so
+// this errs low.
+fn measured_in_colors(mosaic: Mosaic, light: Image, peak: Spot) -> ColoredStar? {
   window = window_at(light, light.shape.index(peak.x, peak.y))
-  measured = places.filter_map(place => {
+  var measured = List<Widths>(), by_place: List<Widths?> = [none, none, none, none]
+  for place in places {
     pixels = window.filter(index => light.shape.place(index) == place)
-    (x, y) = light.shape.position(try pixels.max_by(index => light.pixels[index]))
+    (x, y) = light.shape.position(pixels.max_by(index => light.pixels[index]) else continue)
     is_faint = not F64(light.at(x, y)) > min_color_deviations * mosaic.tile_at(x, y).deviation
-    if is_faint and (x, y) != (peak.x, peak.y) { return none }
+    if is_faint and (x, y) != (peak.x, peak.y) { continue }
 
-    some(Widths {
-      row: try width_in_frame(mosaic, x, y, :row),
-      column: try width_in_frame(mosaic, x, y, :column),
-    })
-  })
+    // A lone pixel may be a hot one, unless the star is so sharp that its peak is lone too.
+    is_lone = spike_in_quarter(mosaic, x, y) is not none
+    if is_lone and spike_in_quarter(mosaic, peak.x, peak.y) is none { continue }
+
+    row = width_in_frame(mosaic, x, y, :row) else continue
+    column = width_in_frame(mosaic, x, y, :column) else continue
+    measured.push(Widths { row, column })
+    if not is_lone { by_place[place] = Widths { row, column } }
+  }
 
   if measured.is_empty() { return none }
 
   var rows = measured.map(color => color.row), columns = measured.map(color => color.column)
-  Widths { row: ranks.percentile(edit rows, 49), column: ranks.percentile(edit columns, 49) }
+  widths = Widths {
+    row: ranks.percentile(edit rows, 49),
+    column: ranks.percentile(edit columns, 49),
+  }
+
+  ColoredStar { widths, by_place }
 }
 
 fn width_in_frame(mosaic: Mosaic, x: Size, y: Size, axis: Axis) -> Fwhm? {

@@ -29,9 +29,8 @@ fn is_hot_pixel(image: Image, noise: Noise, spot: Spot) -> Bool {
 
 // A small star can be a lone spike in its own quarter, but then it lifts the other colors.
 fn is_colored_hot_pixel(mosaic: Mosaic, peak: Spot) -> Bool {
-  own = mosaic.quarters[place_at(peak.x, peak.y)]
-  spike = lone_spike(own.image, own.noise, quarter_spot(mosaic, peak.x, peak.y)) else return false
-  var is_on_glow = is_glow(own.noise, spike.base)
+  spike = spike_in_quarter(mosaic, peak.x, peak.y) else return false
+  var is_on_glow = is_glow(mosaic.quarters[place_at(peak.x, peak.y)].noise, spike.base)
   for index in mosaic.shape.ring(mosaic.shape.index(peak.x, peak.y), 1) {
     (x, y) = mosaic.shape.position(index)
     other = mosaic.quarters[place_at(x, y)]
@@ -44,6 +43,11 @@ fn is_colored_hot_pixel(mosaic: Mosaic, peak: Spot) -> Bool {
   }
 
   is_on_glow
+}
+
+fn spike_in_quarter(mosaic: Mosaic, x: Size, y: Size) -> Spike? {
+  quarter = mosaic.quarters[place_at(x, y)]
+  lone_spike(quarter.image, quarter.noise, quarter_spot(mosaic, x, y))
 }
 
 fn is_glow(noise: Noise, spot: Spot) -> Bool {
