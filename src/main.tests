@@ -7,8 +7,8 @@ import server/scenarios {
 import ./image { Image, Shape }
 import ./profile { Axis }
 import ./scenes {
-  Star, Tint, add, add_block, add_sharper_in, add_soft_disk, add_star, add_tinted, camera_file,
-  color_sky, empty_sky, expose, struck_field, struck_mosaic, weaken, weaken_part,
+  Moon, Star, Tint, add, add_block, add_moon, add_sharper_in, add_soft_disk, add_star, add_tinted,
+  camera_file, color_sky, empty_sky, expose, struck_field, struck_mosaic, weaken, weaken_part,
 }
 
 // A small frame with no stars, and a hit at FITS position (4, 6).
@@ -573,6 +573,30 @@ test "stars that are sharpest in red or in blue keep their cores" with scenarios
 
     """
   expect_measuring(scene, rggb, "-t {nova}", ending, (edit _image) => {})
+}
+
+test "a track is found 11 pixels from the Moon's limb" with scenarios {
+  var scene = Image.filled(Shape { width: 192, height: 128 }, 44.0), rng = random.new(2)
+  add_moon(edit scene, edit rng, Moon {
+    x: 9.0,
+    y: 31.0,
+    radius: 42.0,
+    light: 56.0,
+    texture: 0.125,
+  })
+
+  ending = """
+    16 pixels in 1 hit
+
+    Target star=63,32,10: 16 pixels in 1 hit
+      hit 1: 16 pixels on the target, of 16 in all
+
+    """
+  expect_cleaning(with_low_noise(scene), "-t star=63,32,10 --fwhm 4", ending, (edit image) => {
+    for k, light in [33, 24, 28, 33, 36, 35, 25, 20, 21, 17, 23, 31, 33, 31, 26, 28] {
+      add(edit image, 62, 23 + k, F64(light))
+    }
+  })
 }
 
 // These positions are as FITS counts.

@@ -185,6 +185,17 @@ pub fn add_soft_disk(edit image: Image, x: F64, y: F64, radius: F64, softness: F
   }
 }
 
+// `texture` is the share of its light by which each pixel of its surface varies.
+pub data Moon { x: F64, y: F64, radius: F64, light: F64, texture: F64, softness: F64 = 0.7 }
+
+pub fn add_moon(edit image: Image, edit rng: random.Rng, moon: Moon) {
+  var disk = Image.filled(image.shape, 0.0)
+  add_soft_disk(edit disk, moon.x, moon.y, moon.radius, moon.softness, moon.light)
+  for index, light in disk.pixels {
+    image.pixels[index] += light * F32(1.0 + moon.texture * rng.normal().clamp(-2.0, 2.0))
+  }
+}
+
 // A straight track, one pixel thick, that runs from `first` steps past (x, y) to `last` steps.
 pub fn track_through(x: F64, y: F64, angle: F64, first: Int, last: Int) -> List<(Size, Size)> {
   step = 1.0 / max(angle.cos().abs(), angle.sin().abs())
