@@ -2,8 +2,8 @@ import random
 import ./detect
 import ./image { Image, blank }
 import ./scenes {
-  Optics, Star, add, add_block, add_disk, add_star, add_tinted, any_angle, any_tint, color_sky,
-  any_part_around, expose, positions_where, track_through, weaken, weaken_part,
+  Optics, Star, add, add_block, add_disk, add_moon_and_track, add_star, add_tinted, any_angle,
+  any_tint, color_sky, any_part_around, expose, positions_where, track_through, weaken, weaken_part,
 }
 
 fn flagged(frame: Image, fwhm: F64) -> List<(Size, Size)> {
@@ -79,6 +79,12 @@ test "a thin track is masked in every color, in any direction" (seed: u32) {
   track = track_through(x, y, any_angle(edit rng), 0, rng.below(20))
   for (column, row) in track { add(edit image, column, row, light) }
   expect flagged(image, fwhm).sorted() == track.sorted()
+}
+
+test "a thin track is found twenty pixels or more from any Moon, which is untouched" (seed: u32) {
+  var rng = random.new(seed), image = color_sky(128 + rng.below(192), 128 + rng.below(192))
+  track = add_moon_and_track(edit image, edit rng, 20.0)
+  expect flagged(image, 4.0 + 2.0 * rng.float()).sorted() == track.sorted()
 }
 
 test "a hit is judged by its own color's noise" {

@@ -3,8 +3,9 @@ import ./image { Image, blank }
 import ./noise
 import ./profile { Axis }
 import ./scenes {
-  Optics, Star, add, add_block, add_disk, add_star, any_angle, empty_sky, expose, nearest_pixel,
-  any_part_around, positions_where, sky_level, star_field, track_through, weaken, weaken_part,
+  Optics, Star, add, add_block, add_disk, add_moon_and_track, add_star, any_angle, empty_sky,
+  expose, nearest_pixel, any_part_around, positions_where, sky_level, star_field, track_through,
+  weaken, weaken_part,
 }
 import ./weak_lines { length_along }
 
@@ -240,6 +241,13 @@ test "hits are found in the dark half of a steep gradient" {
   var scene = empty_sky(64, 64)
   for index, edit pixel in scene.pixels { pixel += F32(5 * (index % 64)) }
   expect_exact_mask(scene, 3.0, (edit image) => add_block(edit image, 5, 30, 20, 1, 900.0))
+}
+
+test "a thin track is found ten pixels or more from any Moon, which is untouched" (seed: u32) {
+  var rng = random.new(2 * Int(seed) + each(0, 1))
+  var image = empty_sky(64 + rng.below(128), 64 + rng.below(128))
+  track = add_moon_and_track(edit image, edit rng, 10.0)
+  expect flagged(image, 3.0 + 2.0 * rng.float()).sorted() == track.sorted()
 }
 
 test "the fine structure protects stars even if their width is overstated" {

@@ -1,6 +1,6 @@
 import random
 import ./filters
-import ./scenes { Star, add, add_star, empty_sky, expose, star_field }
+import ./scenes { Moon, Star, add, add_block, add_moon, add_star, empty_sky, expose, star_field }
 
 fn noise_of(image: Image) -> Noise {
   measure(image, filters.smoothed(image), 1.0) else panic("the image has known pixels")
@@ -78,6 +78,34 @@ test "no dark border makes a bright object seem quiet" (seed: u32) {
   }
 
   expect noise_of(expose(image, seed)).at(160, 160, 2500.0) > 0.7 * without_border
+}
+
+fn expect_quiet_sky_by_moon(seed: Int) {
+  var rng = random.new(seed), image = empty_sky(128 + rng.below(128), 128 + rng.below(64))
+  (x, y) = (40.0 + 48.0 * rng.float(), 40.0 + 48.0 * rng.float())
+  (radius, light) = (20.0 + 40.0 * rng.float(), 500.0 * (6.0 * rng.float()).exp2())
+  add_moon(edit image, edit rng, Moon { x, y, radius, light, texture: 0.0 })
+  noise = noise_of(expose(image, seed))
+  for index in 0..image.pixels.size by 7 {
+    (column, row) = image.shape.position(index)
+    if (F64(column) - x).hypot(F64(row) - y) >= radius + 10.0 {
+      expect 7.0 < noise.at(column, row, 100.0) < 22.0  // It's really 10.
+    }
+  }
+}
+
+test "no Moon makes the bare sky seem noisy, ten pixels or more from its limb" (seed: u32) {
+  expect_quiet_sky_by_moon(seed)
+}
+
+test "that holds in a corner that the Moon cuts off, and where its limb fades slowly" {
+  expect_quiet_sky_by_moon(each(167, 601, 1661, 2063, 2879))
+}
+
+test "the sky doesn't make the Moon seem quiet where they share a tile" {
+  var image = empty_sky(192, 64)
+  add_block(edit image, 0, 0, each(36, 40), 64, 2400.0)
+  expect noise_of(expose(image, 1)).at(10, 10, 2500.0) > 45.0  // It's really 50.
 }
 
 test "a sky without noise is noticed, and still has its rounding error" {

@@ -185,15 +185,45 @@ pub fn add_soft_disk(edit image: Image, x: F64, y: F64, radius: F64, softness: F
   }
 }
 
-// `texture` is the share of its light by which each pixel of its surface varies.
+// `texture` is the share of its light by which each pixel varies. Like photon noise, that fades at
+// the limb as the square root of the light.
 pub data Moon { x: F64, y: F64, radius: F64, light: F64, texture: F64, softness: F64 = 0.7 }
 
 pub fn add_moon(edit image: Image, edit rng: random.Rng, moon: Moon) {
   var disk = Image.filled(image.shape, 0.0)
   add_soft_disk(edit disk, moon.x, moon.y, moon.radius, moon.softness, moon.light)
   for index, light in disk.pixels {
-    image.pixels[index] += light * F32(1.0 + moon.texture * rng.normal().clamp(-2.0, 2.0))
+    // Where the limb fades into the sky, more than this would make spikes, which count as hits.
+    deviation = min(moon.texture * (moon.light * F64(light)).sqrt(), 0.25 * F64(light))
+    image.pixels[index] += light + F32(deviation * rng.normal().clamp(-2.0, 2.0))
   }
+}
+
+// Adds a Moon of any size, whose limb is `gap` or more from a track of 13 pixels that lies
+// anywhere. It's dim and rough, or bright with its photon noise. The sky's noise makes no spikes,
+// which would rightly be masked beside the track. Returns the track.
+pub fn add_moon_and_track(edit image: Image, edit rng: random.Rng, gap: F64) -> List<(Size, Size)> {
+  (dx, dy) = (12 + rng.below(image.shape.width - 24), 12 + rng.below(image.shape.height - 24))
+  track = track_through(12.0, 12.0, any_angle(edit rng), -6, 6)
+    .map(((x, y)) => (Size(x + dx - 12), Size(y + dy - 12)))
+  (radius, bearing) = (gap * (2.0 + 18.0 * rng.float().powi(2)), any_angle(edit rng))
+  reach =
+    track.map(((x, y)) => F64(x - dx) * bearing.cos() + F64(y - dy) * bearing.sin()).max() else 0.0
+  distance = radius + reach + gap * (1.0 + 2.0 * rng.float().powi(2))
+  light = 500.0 * (6.0 * rng.float()).exp2()
+  add_moon(edit image, edit rng, Moon {
+    x: F64(dx) + distance * bearing.cos(),
+    y: F64(dy) + distance * bearing.sin(),
+    radius,
+    light,
+    texture: (1.0 + 2.0 * rng.float()) / light.sqrt(),
+    softness: 0.1 + 0.9 * rng.float(),
+  })
+
+  for edit pixel in image.pixels { pixel += F32(10 * rng.below(3) - 10) }
+  charge = 250.0 * (3.0 * rng.float()).exp2()
+  for (x, y) in track { add(edit image, x, y, charge) }
+  track
 }
 
 // A straight track, one pixel thick, that runs from `first` steps past (x, y) to `last` steps.

@@ -1,8 +1,8 @@
 import random
 import ./filters
 import ./scenes {
-  Star, add_block, add_disk, add_star, add_trail, any_part_around, empty_sky, expose, weaken,
-  weaken_part,
+  Moon, Star, add_block, add_disk, add_moon, add_star, add_trail, any_part_around, empty_sky,
+  expose, weaken, weaken_part,
 }
 
 fn noise_of(image: Image) -> Noise {
@@ -83,6 +83,14 @@ test "24 pixels of bare sky show a weak part, wherever it is" (seed: u32, axis: 
   for line in lines {
     for pixel in start..end { expect weak.covers(line, pixel) }
   }
+}
+
+test "a short weak part shows on the sky beside the Moon" {
+  var scene = empty_sky(192, 128), rng = random.new(1)
+  add_moon(edit scene, edit rng, Moon { x: 9.0, y: 31.0, radius: 42.0, light: 2e4, texture: 0.007 })
+  weaken_part(edit scene, :column, 62, 20, 44, 0.3)
+  weak = found_in(scene)
+  expect weak.lines() == columns([62]) and weak.has(62, 20) and weak.has(62, 43)
 }
 
 test "a short weak part leaves the rest of its line sound" {
