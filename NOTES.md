@@ -12,7 +12,8 @@ None.
 5. The mask and the report agree: each masked pixel belongs to exactly one reported hit.
 6. My exposure and my earlier results are never overwritten, and I never get half a set of results.
 7. A thin track that's well above the noise where it lies on bare sky is found there, even if it
-   touches a star or runs up to a weak line.
+   touches a star or runs up to a weak line, or is ten pixels from the Moon's limb (twenty in a
+   mosaic).
 8. A mosaic's pixel is only ever filled from a clean pixel of its own color.
 9. A spot as wide as my stars is never removed from a mosaic, whatever its color or brightness,
    even if my colors focus differently.
@@ -54,6 +55,8 @@ None.
   as they are. Compressed images are refused.
 - The header isn't changed. If it has a checksum and anything is masked, the report warns that it no
   longer matches.
+- Near the Moon, or if it fills most of the frame, a hit on bare sky is judged by that sky's own
+  noise. The report's sky and noise are still the whole frame's, so they may be the Moon's.
 - The report warns if the sky is clipped or has no noise.
 - The results folder has to be new or empty, and the folder above it has to exist.
 - A mosaic's cards are read from the primary header and the image's own, taken together. VALID

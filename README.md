@@ -60,6 +60,9 @@ A track that touches a star is found where it's thin and stands clear of the sta
 that the star hides may stay, so a track right through one can be two hits. No hit starts on the rim
 of a hard-edged spot that's as wide as the stars, and a track is only traced up to it.
 
+The Moon is far rougher than the sky, so the noise of the bare sky near it is measured by itself. A
+thin track is found there if it's ten pixels or more from the limb, or twenty in a mosaic.
+
 When in doubt, it leaves a pixel alone. So it misses a hit that's fainter than the star beneath it,
 or as wide as a star, and **a hit that it misses isn't in a target's count**. On synthetic fields it
 finds over 99% of the charge of thin tracks if the stars are 3 pixels wide or more, 94% at 2 pixels,
@@ -163,6 +166,10 @@ A mosaic has these limits, as well as those in the next section:
 - **With one line of sky** between a track and such an edge, a blank line or another track, it's
   found if both of its ends are sharp and it's up to 100 pixels long. It has to be about 25 times
   the noise for stars of 3 pixels, and 100 times for stars of 2.
+- **Near the Moon,** a track may be missed if it's under ten pixels from the limb, or twenty in a
+  mosaic. So may a faint one in strong glare, or in a small corner of a frame that has no other open
+  sky. The Moon itself is kept, unless it varies from pixel to pixel
+  by much more than its photon noise.
 - **Too few stars:** if fewer than three can be measured, it refuses the exposure and asks for
   `--fwhm`, since a wrong guess could remove the event itself.
 - **Saturated stars** aren't measured, but a flat top of only a few pixels can go unnoticed. If most
@@ -242,6 +249,7 @@ only tested:
   direction and however bright the star. That's tested on stars from 2.5 to 5 pixels wide.
 - So is one that runs a line of sky away from the frame's edge, a blank line or another track, and
   one that runs up to a weak line, at up to 60 degrees from head on.
+- So is one that's ten pixels from the Moon's limb, or twenty in a mosaic, and the Moon is kept.
 - In a mosaic, stars and hard-edged spots of any color are kept, also on tracks and weak lines, and
   thin tracks are found in every color, within the limits above. Its stars count once each, and
   measure within a fifth of a monochrome frame's. They're kept whichever color focuses best.

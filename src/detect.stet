@@ -36,11 +36,12 @@ pub spec fn spares_stars(judge: Judge, mask: [Bool]) -> Bool {
   if not bridges.bridged(judge.image, judge.noise, judge.weak) returns _ { return false }
 
   image = bridges.bridged(judge.image, judge.noise, judge.weak)
-  if not (filters.smoothed(image) returns _ and judge.noise.with_tiles_of(image) returns _) {
-    return false
-  }
+  if not filters.smoothed(image) returns _ { return false }
 
-  (smooth, noise) = (filters.smoothed(image), judge.noise.with_tiles_of(image))
+  smooth = filters.smoothed(image)
+  if not judge.noise.with_tiles_of(image, smooth) returns _ { return false }
+
+  noise = judge.noise.with_tiles_of(image, smooth)
   has_only_sharp_marks(Judge { ..judge, image, smooth, noise }, mask)
 }
 
@@ -51,7 +52,8 @@ pub fn find_mask(judge: Judge, threshold: Threshold) -> List<Bool> {
   if judge.weak.is_empty() { return trace_hits(judge, threshold) }
 
   image = bridges.bridged(judge.image, judge.noise, judge.weak)
-  (smooth, noise) = (filters.smoothed(image), judge.noise.with_tiles_of(image))
+  smooth = filters.smoothed(image)
+  noise = judge.noise.with_tiles_of(image, smooth)
   trace_hits(Judge { ..judge, image, smooth, noise }, threshold)
 }
 

@@ -111,7 +111,7 @@ pub fn Mosaic.bridge(edit self) {
 
     quarter.image = bridges.bridged(quarter.image, quarter.noise, quarter.weak)
     quarter.smooth = filters.smoothed(quarter.image)
-    quarter.noise = quarter.noise.with_tiles_of(quarter.image)
+    quarter.noise = quarter.noise.with_tiles_of(quarter.image, quarter.smooth)
   }
 }
 

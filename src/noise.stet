@@ -1,5 +1,7 @@
 // The noise to expect at each pixel. It's measured from the exposure itself, because the gain in an
 // amateur camera's header is often missing, or is a setting and not a number of electrons.
+part clearings
+
 import parallel
 import ./image { Image, Shape, blank }
 import ./ranks
@@ -32,6 +34,7 @@ inline fn Tile.noise(self, level: F32, photon_variance: F64) -> F32 {
 
 pub type Noise {
   tiles: List<Tile>,
+  clearings: List<Clearing?>,  // one for each tile
   tiles_per_row: Size,
   photon_variance: F64,  // the variance that each unit of an object's light adds
   pub readonly typical: Tile,
@@ -46,7 +49,12 @@ pub fn Noise.tile_at(self, x: Int, y: Int) -> Tile { @tiles[@tile_number(x, y)] 
 pub fn Noise.at(self, x: Int, y: Int, level: F32) -> F32 {
   claim not result < 0.0
 
-  @tile_at(x, y).noise(level, @photon_variance)
+  in_tile = @tile_at(x, y).noise(level, @photon_variance)
+  if @clearings[@tile_number(x, y)] is some(clearing) {
+    clearing.corrected(in_tile, level)
+  } else {
+    in_tile
+  }
 }
 
 // Faulty lines pass for noise in the tiles that they cross. This is what `at` gives, but no more
@@ -60,6 +68,9 @@ pub fn Noise.of_row(self, y: Int, levels: [F32], edit out: [F32]) {
   for start in 0..levels.size by tile_side {
     end = min(start + tile_side, levels.size)
     noise_in_tile(@tile_at(start, y), @photon_variance, levels[start..end], edit out[start..end])
+    if @clearings[@tile_number(start, y)] is some(clearing) {
+      for x in start..end { out[x] = clearing.corrected(out[x], levels[x]) }
+    }
   }
 }
 
@@ -77,16 +88,27 @@ pub fn measure(image: Image, smooth: Image, step: F32) -> Noise? {
   known = readings.filter_map(reading => reading)
   typical = try typical_tile(known, step)
   tiles = tiles_from(readings, typical)
+  clearings = find_clearings(image, smooth, readings, tiles)
 
   is_sky_clipped = 2 * known.count(reading => reading.is_clipped) > known.size
-  var noise = Noise { tiles, tiles_per_row, photon_variance: 0.0, typical, is_sky_clipped }
+  var noise = Noise {
+    tiles,
+    clearings,
+    tiles_per_row,
+    photon_variance: 0.0,
+    typical,
+    is_sky_clipped,
+  }
+
   noise.photon_variance = noise.measure_photon_variance(image, smooth)
   noise
 }
 
 // Reads the tiles again, from a copy of the image that doesn't show its faulty lines.
-pub fn Noise.with_tiles_of(self, image: Image) -> Noise {
-  Noise { ..self, tiles: tiles_from(read_tiles(image, @tiles_per_row), @typical) }
+pub fn Noise.with_tiles_of(self, image: Image, smooth: Image) -> Noise {
+  readings = read_tiles(image, @tiles_per_row)
+  tiles = tiles_from(readings, @typical)
+  Noise { ..self, tiles, clearings: find_clearings(image, smooth, readings, tiles) }
 }
 
 type Reading { tile: Tile, is_clipped: Bool }
@@ -134,14 +156,16 @@ fn sample_tile(image: Image, left: Int, top: Int) -> List<Sample> {
   for y in max(bottom - tile_side, 0) + 1..bottom by sample_stride {
     (above, row, below) = (image.row(y - 1), image.row(y), image.row(y + 1))
     for x in max(right - tile_side, 0) + 1..right by sample_stride {
-      laplacian = row[x] - 0.25 * (row[x - 1] + row[x + 1] + above[x] + below[x])
-      if laplacian.is_finite() {
-        samples.push(Sample { level: row[x], jump: laplacian.abs() })
-      }
+      jump = jump_at(above, row, below, x)
+      if jump.is_finite() { samples.push(Sample { level: row[x], jump }) }
     }
   }
 
   samples
+}
+
+inline fn jump_at(above: [F32], row: [F32], below: [F32], x: Int) -> F32 {
+  (row[x] - 0.25 * (row[x - 1] + row[x + 1] + above[x] + below[x])).abs()
 }
 
 fn reading_of(samples: [Sample]) -> Reading? {

@@ -22,6 +22,9 @@ const widest_band = 4
 const stretch_length = 64
 const min_bare_pixels = 8
 
+// Where a line dips, it's this many deviations below both of its sides.
+const step_deviations = weak_deviations - 1.0
+
 // A weak line has this many dips or more, even if only every third pixel is looked at.
 const min_sampled_dips = 3
 
@@ -160,22 +163,33 @@ fn with_neighbors<T>(items: [T], index: Size) -> [T] {
 
 // Counting these spares nearly every line the measuring of its depth, which is slow.
 fn Stretch.sampled_dips(self, image: Image, noise: Noise) -> Size {
-  step = @least_step(noise)
+  require @line.number > 0
+
+  (x, y) = @line.position(@end - 1)
+  least_step = step_deviations * noise.usual_at(x, y, -blank)
+  (forward, back) = if @line.axis is :row { (1, image.shape.width) } else { (image.shape.width, 1) }
+  last = image.shape.index(x, y)
   var dips = 0
   for distance in 0..@end - @start by 3 {
-    if @line.dips_at(image, @end - 1 - distance, step) { dips += 1 }
+    index = last - distance * forward
+    if not image.pixels[index - back] > image.pixels[index] + least_step { continue }
+
+    along = @end - 1 - distance
+    if @line.dips_at(image, along, @line.step_at(image, noise, along)) { dips += 1 }
   }
 
   dips
 }
 
-fn Stretch.least_step(self, noise: Noise) -> F32 {
-  (x, y) = @line.position(@end - 1)
-  (weak_deviations - 1.0) * noise.usual_at(x, y, F32(noise.tile_at(x, y).sky))
+// How deep a dip has to be. Near the Moon, the sky may be far quieter than its tile.
+fn Line.step_at(self, image: Image, noise: Noise, along: Int) -> F32 {
+  (x, y) = @position(along)
+  beside = noise.usual_at(x, y, @beside(-1).level(image, along))
+  step_deviations * min(beside, F32(noise.tile_at(x, y).deviation))
 }
 
 // Whether the light steps down to this line and soon comes up again.
-inline fn Line.dips_at(self, image: Image, along: Int, step: F32) -> Bool {
+fn Line.dips_at(self, image: Image, along: Int, step: F32) -> Bool {
   rim = @level(image, along) + step
   @beside(-1).level(image, along) > rim and @rises_above(image, along, rim)
 }

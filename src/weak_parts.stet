@@ -40,13 +40,10 @@ fn parts_showing_from(image: Image, noise: Noise, first: Line, dips: [Size]) -> 
 // dips with no such place among them, which spares the Moon's craters the slow search.
 fn Stretch.dipping_spans(self, image: Image, noise: Noise) -> List<Stretch> {
   var is_dip = List<Bool>(), is_uneven = List<Bool>()
-  for start in @start..@end by piece_length {
-    piece = Stretch { ..self, start, end: min(start + piece_length, @end) }
-    step = piece.least_step(noise)
-    for along in piece.start..piece.end {
-      is_dip.push(@line.dips_at(image, along, step))
-      is_uneven.push(not @line.is_level_at(image, along, step))
-    }
+  for along in @start..@end {
+    step = @line.step_at(image, noise, along)
+    is_dip.push(@line.dips_at(image, along, step))
+    is_uneven.push(not @line.is_level_at(image, along, step))
   }
 
   runs_in(is_uneven)
