@@ -271,6 +271,23 @@ test "a weak column adds nothing to the report of the tracks near it" with scena
   expect_cleaning(weak_frame([]), "-t sky=24,9,3 --fwhm 3", ending, add_two_tracks)
 }
 
+test "a hit beside a weak column is filled with sky" with scenarios {
+  var image = weak_frame([], share: 0.25)
+  add_block(edit image, 15, 19, 8, 2, 70.0)
+  with_tool(() => {
+    write_file("frame.fits", camera_file(image))
+    outcome = run_command("frame.fits out --fwhm 4")
+    expect outcome.stdout.ends_with("Masked:     16 pixels in 1 hit\n")
+
+    mask = fits.decode(contents("out/mask.fits")).image.pixels
+    for index, level in fits.decode(contents("out/cleaned.fits")).image.pixels {
+      is_hit = image.pixels[index] > 100.0
+      expect (mask[index] == 1.0) == is_hit
+      expect if is_hit { 43.0 <= level <= 45.0 } else { level == image.pixels[index] }
+    }
+  })
+}
+
 // Makes each pixel read one less, one more or just what it should.
 fn with_low_noise(take image: Image) -> Image {
   var rng = random.new(1)
