@@ -1,4 +1,5 @@
 // Cleans one exposure, from the bytes of its file to what was found in it.
+import ./background { Background }
 import ./bayer { Pattern, Sensor }
 import ./color_judge { ColorJudge }
 import ./detect { Threshold }
@@ -8,11 +9,11 @@ import ./fits { Exposure }
 import ./hits { Hit, MinPixels }
 import ./image { blank }
 import ./judge { Judge }
-import ./mosaic { Mosaic }
-import ./noise { Noise }
+import ./mosaic
+import ./noise
 import ./stars { Fwhm, Stars }
 import ./targets { Target }
-import ./weak_lines { WeakLines }
+import ./weak_lines
 
 pub data Settings {
   fwhm: Fwhm? = none,  // If it's none, the stars are measured.
@@ -46,9 +47,6 @@ pub spec fn StarWidth.follows(self, setting: Fwhm?) -> Bool {
     self is :measured(found) and identical(@fwhm(), found.fwhm)
   }
 }
-
-// What the hits were judged against. A mosaic's weak lines have been bridged.
-pub type Background = monochrome(Noise, WeakLines) | color(Pattern, Mosaic)
 
 pub type Findings {
   pub readonly exposure: Exposure,  // as it was before cleaning
@@ -91,12 +89,7 @@ fn Findings.new(
 // The masked hits come first, so each keeps its number.
 pub spec fn Findings.all_hits(self) -> [Hit] { @hits + @left_alone }
 
-pub fn Findings.sensor(self) -> Sensor {
-  match @background {
-    :monochrome(_, _) => :monochrome
-    :color(pattern, _) => :color(pattern)
-  }
-}
+pub fn Findings.sensor(self) -> Sensor { @background.sensor() }
 
 // The sensor is the one that was given, or else the one that the header describes.
 pub spec fn Findings.sensor_follows(self, setting: Sensor?) -> Bool {
@@ -104,10 +97,7 @@ pub spec fn Findings.sensor_follows(self, setting: Sensor?) -> Bool {
 }
 
 spec fn Findings.is_weak(self, pixel: Size) -> Bool {
-  match @background {
-    :monochrome(_, weak) => weak.has_pixel(@exposure.image.shape, pixel)
-    :color(_, split) => split.has_weak_pixel(pixel)
-  }
+  @background.is_weak(@exposure.image.shape, pixel)
 }
 
 // Only marks that are too sharp for the width and the noise that the report gives are flagged.
@@ -145,13 +135,7 @@ pub spec fn Findings.account_for(self, original: [u8], cleaned: [u8]) -> Bool {
     and every pixel, is_masked in @mask {
       if is_masked {
         fill.is_filled(
-          cleaned,
-          original,
-          @exposure.layout,
-          @exposure.image,
-          @sensor(),
-          @flagged,
-          pixel,
+          cleaned, original, @exposure.layout, @exposure.image, @background, @flagged, pixel,
         )
       }
     }
@@ -191,7 +175,7 @@ pub fn clean(edit file: [u8], settings: Settings) -> Findings {
     edit file,
     findings.exposure.layout,
     findings.exposure.image,
-    findings.sensor(),
+    findings.background,
     findings.flagged,
     findings.mask,
   )

@@ -1,8 +1,9 @@
 import random
 import ./header
+import ./profile { Axis }
 import ./scenes {
-  Optics, Star, add, add_sharper_in, add_star, add_trail, camera_file, color_sky, empty_sky, expose,
-  struck_field, struck_mosaic,
+  weaken, Optics, Star, add, add_block, add_sharper_in, add_star, add_trail, camera_file, color_sky,
+  empty_sky, expose, struck_field, struck_mosaic,
 }
 
 const usual = Settings { threshold: 5.0 }
@@ -211,4 +212,29 @@ test "a mosaic is refused if its sharpest color is under 2.4 pixels, unless --fw
   var file = camera_file(expose(image, 1))
   expect clean(edit file, settings) fails Refusal.too_sharp(none)
   expect clean(edit file, Settings { ..settings, fwhm: 4.0 }).star_width == :given(4.0)
+}
+
+test "every hit is filled with sky, whatever weak or dead lines it's among" (seed: u32) {
+  var rng = random.new(seed)
+  sensor = each(Sensor.monochrome, :color(:rggb))
+  skies: [F32; 4] = if sensor is :monochrome { [900.0; 4] } else { [900.0, 1600.0, 1600.0, 625.0] }
+  sky = color_sky(96, 96, skies)
+
+  // Bands cross at (40, 40), with thick hits in the corners that they make and along them.
+  var image = copy sky
+  (count, share) = (1 + rng.below(4), max(rng.float() - 0.5, 0.0))
+  for (x, y) in [(38, 38), (40 + count, 40 + count), (38, 10 + rng.below(9)), (70, 40 + count)] {
+    add_block(edit image, x, y, 2, 2, 9000.0)
+  }
+
+  for axis in Axis.all {
+    for line in 40..40 + count { weaken(edit image, axis, line, share) }
+  }
+
+  var file = camera_file(expose(image, seed, limit: 2.0))
+  findings = clean(edit file, Settings { ..usual, fwhm: 6.0, sensor })
+  expect findings.hits.size >= 2
+  for index, level in fits.decode(file).image.pixels {
+    if findings.mask[index] { expect level.is_near(sky.pixels[index], 81.0) }
+  }
 }

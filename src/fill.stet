@@ -1,6 +1,6 @@
 // Fills masked pixels from their clean neighbors. It copies a neighbor's stored bytes within the
 // original file, so nothing is rounded, rescaled or encoded again.
-import ./bayer { Sensor }
+import ./background { Background }
 import ./fits { Layout }
 import ./image { Image, blank }
 import ./ranks
@@ -22,31 +22,39 @@ spec fn is_clean(image: Image, flagged: [Bool], pixel: Int) -> Bool {
   flagged.get(pixel) == false and image.pixels.get(pixel) is some(level) and level < blank
 }
 
-// On a color sensor, it also has to be at the same place in its cell as `center`.
-spec fn may_fill(image: Image, sensor: Sensor, flagged: [Bool], center: Int, pixel: Int) -> Bool {
+// It also can't be on a weak line. On a color sensor, it has to be at the same place in its cell as
+// `center`.
+spec fn may_fill(
+  image: Image,
+  background: Background,
+  flagged: [Bool],
+  center: Int,
+  pixel: Int,
+) -> Bool {
   opaque
   width = image.shape.width
   is_clean(image, flagged, pixel)
-    and (sensor is :monochrome
+    and not background.is_weak(image.shape, pixel)
+    and (background.sensor() is :monochrome
       or (pixel % width % 2 == center % width % 2 and pixel / width % 2 == center / width % 2))
 }
 
 spec fn may_fill_within(
   image: Image,
-  sensor: Sensor,
+  background: Background,
   flagged: [Bool],
   center: Int,
   radius: Int,
   pixel: Int,
 ) -> Bool {
-  may_fill(image, sensor, flagged, center, pixel)
+  may_fill(image, background, flagged, center, pixel)
     and 0 < image.shape.kings_moves(center, pixel) < radius
 }
 
 // There aren't three such pixels that are nearer than `radius`.
 spec fn has_too_few_within(
   image: Image,
-  sensor: Sensor,
+  background: Background,
   flagged: [Bool],
   center: Int,
   radius: Int,
@@ -54,18 +62,24 @@ spec fn has_too_few_within(
   opaque
   any first: Int, second: Int {
     every pixel in 0..flagged.size {
-      if may_fill_within(image, sensor, flagged, center, radius, pixel) {
+      if may_fill_within(image, background, flagged, center, radius, pixel) {
         pixel == first or pixel == second
       }
     }
   }
 }
 
-// A donor is neither flagged nor blank, has the pixel's own color, and is no further away than it
-// takes to find three such.
-spec fn is_donor(image: Image, sensor: Sensor, flagged: [Bool], pixel: Int, donor: Int) -> Bool {
-  may_fill(image, sensor, flagged, pixel, donor)
-    and has_too_few_within(image, sensor, flagged, pixel, image.shape.kings_moves(pixel, donor))
+// A donor isn't flagged, blank or on a weak line, has the pixel's own color, and is no further away
+// than it takes to find three such.
+spec fn is_donor(
+  image: Image,
+  background: Background,
+  flagged: [Bool],
+  pixel: Int,
+  donor: Int,
+) -> Bool {
+  may_fill(image, background, flagged, pixel, donor)
+    and has_too_few_within(image, background, flagged, pixel, image.shape.kings_moves(pixel, donor))
 }
 
 // The pixel now has the bytes that a donor had in the original file.
@@ -74,23 +88,23 @@ pub spec fn is_filled(
   original: [u8],
   layout: Layout,
   image: Image,
-  sensor: Sensor,
+  background: Background,
   flagged: [Bool],
   pixel: Int,
 ) -> Bool {
   any donor in 0..flagged.size {
-    is_donor(image, sensor, flagged, pixel, donor)
+    is_donor(image, background, flagged, pixel, donor)
       and layout.sample(file, pixel) == layout.sample(original, donor)
   }
 }
 
-// `image` is what `file` holds. It has to have a pixel that's neither flagged nor blank. A pixel
+// `image` is what `file` holds. It has to have a pixel that could be a donor. A pixel
 // that's flagged but not masked stays as it is, and isn't used as fill.
 pub fn fill(
   edit file: [u8],
   layout: Layout,
   image: Image,
-  sensor: Sensor,
+  background: Background,
   flagged: [Bool],
   mask: [Bool],
 ) {
@@ -105,7 +119,7 @@ pub fn fill(
 
   claim every pixel, is_masked in mask {
     if is_masked {
-      is_filled(file, old file, layout, image, sensor, flagged, pixel)
+      is_filled(file, old file, layout, image, background, flagged, pixel)
     } else {
       layout.sample(file, pixel) == layout.sample(old file, pixel)
     }
@@ -117,7 +131,7 @@ pub fn fill(
     }
 
     if is_masked {
-      copy_sample(edit file, layout, mask, donor_for(image, sensor, flagged, pixel), pixel)
+      copy_sample(edit file, layout, mask, donor_for(image, background, flagged, pixel), pixel)
     }
   }
 }
@@ -140,35 +154,40 @@ fn copy_sample(edit file: [u8], layout: Layout, mask: [Bool], donor: Size, pixel
 }
 
 // The clean neighbor of median brightness.
-fn donor_for(image: Image, sensor: Sensor, flagged: [Bool], pixel: Size) -> Size {
-  claim is_donor(image, sensor, flagged, pixel, result)
+fn donor_for(image: Image, background: Background, flagged: [Bool], pixel: Size) -> Size {
+  claim is_donor(image, background, flagged, pixel, result)
 
   var ranked =
-    clean_neighbors(image, sensor, flagged, pixel).map(index => (image.pixels[index], index))
+    clean_neighbors(image, background, flagged, pixel).map(index => (image.pixels[index], index))
   ranks.median(edit ranked).1
 }
 
 // Searches outward, a ring at a time, until it has enough.
-fn clean_neighbors(image: Image, sensor: Sensor, flagged: [Bool], pixel: Size) -> List<Size> {
-  // No flagged or blank pixel has a say in the median, and nor has one of another color.
-  claim every index in result { is_donor(image, sensor, flagged, pixel, index) }
+fn clean_neighbors(
+  image: Image,
+  background: Background,
+  flagged: [Bool],
+  pixel: Size,
+) -> List<Size> {
+  // No flagged, blank or weak pixel has a say in the median, and nor has one of another color.
+  claim every index in result { is_donor(image, background, flagged, pixel, index) }
 
   var neighbors = List<Size>()
   for radius in 1..max(image.shape.width, image.shape.height) {
     invariant every other in 0..flagged.size {
-      if may_fill_within(image, sensor, flagged, pixel, radius, other) { neighbors.has(other) }
+      if may_fill_within(image, background, flagged, pixel, radius, other) { neighbors.has(other) }
     }
 
     spec (first, second) = (neighbors.get(0) else 0, neighbors.get(1) else 0)
     prove every other in 0..flagged.size {
-      if may_fill_within(image, sensor, flagged, pixel, radius, other) {
+      if may_fill_within(image, background, flagged, pixel, radius, other) {
         other == first or other == second
       }
     }
 
-    prove has_too_few_within(image, sensor, flagged, pixel, radius)
+    prove has_too_few_within(image, background, flagged, pixel, radius)
     var ring = image.shape.ring(pixel, radius)
-    ring.retain(index => can_fill(image, sensor, flagged, pixel, index))
+    ring.retain(index => can_fill(image, background, flagged, pixel, index))
     neighbors.append(ring)
     if neighbors.size >= min_neighbors { break }
   }
@@ -176,10 +195,16 @@ fn clean_neighbors(image: Image, sensor: Sensor, flagged: [Bool], pixel: Size) -
   neighbors
 }
 
-fn can_fill(image: Image, sensor: Sensor, flagged: [Bool], pixel: Size, other: Size) -> Bool {
-  claim result == may_fill(image, sensor, flagged, pixel, other)
+fn can_fill(
+  image: Image,
+  background: Background,
+  flagged: [Bool],
+  pixel: Size,
+  other: Size,
+) -> Bool {
+  claim result == may_fill(image, background, flagged, pixel, other)
 
   not flagged[other]
     and image.pixels[other] < blank
-    and (sensor is :monochrome or image.shape.place(other) == image.shape.place(pixel))
+    and (background.sensor() is :monochrome or image.shape.place(other) == image.shape.place(pixel))
 }

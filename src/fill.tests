@@ -1,12 +1,29 @@
 import random
+import ./bayer { Sensor }
+import ./filters
 import ./image { Shape }
+import ./mosaic
+import ./noise
+import ./scenes { empty_sky }
+import ./weak_lines
+
+// A background with no weak lines.
+fn sound(sensor: Sensor) -> Background {
+  sky = empty_sky(12, 12)
+  if sensor is :color(pattern) {
+    return :color(pattern, mosaic.split(sky, 1.0) else panic("each color has a sky"))
+  }
+
+  measured = noise.measure(sky, filters.smoothed(sky), 1.0) else panic("the sky has known pixels")
+  :monochrome(measured, weak_lines.find(sky, measured))
+}
 
 // Fills a grid of bytes in which 99 marks a hit, 98 one that's left alone, and 0 a blank.
 fn filled(width: Int, take file: List<u8>, sensor: Sensor = :monochrome) -> List<u8> {
   pixels = file.map(byte => if byte == 0 { blank } else { F32(byte) })
   image = Image { shape: Shape { width, height: file.size / width }, pixels }
   (flagged, mask) = (file.map(byte => byte >= 98), file.map(byte => byte == 99))
-  fill(edit file, Layout { start: 0, sample_bytes: 1 }, image, sensor, flagged, mask)
+  fill(edit file, Layout { start: 0, sample_bytes: 1 }, image, sound(sensor), flagged, mask)
   file
 }
 
@@ -35,7 +52,7 @@ test "what the masked pixels held has no effect on the result" (seed: u32, senso
   var pixels = List.filled_by(30, _ => F32(rng.below(10)))
   var first = rng.bytes(30 * layout.sample_bytes + 9)
   var second = copy first
-  fill(edit first, layout, Image { shape, pixels }, sensor, mask, mask)
+  fill(edit first, layout, Image { shape, pixels }, sound(sensor), mask, mask)
 
   for index, is_masked in mask {
     if not is_masked { continue }
@@ -43,7 +60,7 @@ test "what the masked pixels held has no effect on the result" (seed: u32, senso
     for k in 0..layout.sample_bytes { second[5 + index * layout.sample_bytes + k] ^= 0xff }
   }
 
-  fill(edit second, layout, Image { shape, pixels }, sensor, mask, mask)
+  fill(edit second, layout, Image { shape, pixels }, sound(sensor), mask, mask)
   expect first == second
 }
 

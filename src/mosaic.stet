@@ -151,7 +151,7 @@ pub fn Mosaic.is_weak(self, x: Size, y: Size) -> Bool {
   @quarters[place_at(x, y)].weak.has(x / 2, y / 2)
 }
 
-pub spec fn Mosaic.has_weak_pixel(self, index: Size) -> Bool {
+pub fn Mosaic.has_weak_pixel(self, index: Size) -> Bool {
   quarter = @quarters[@shape.place(index)]
   quarter.weak.has_pixel(quarter.image.shape, @quarter_index(index))
 }
