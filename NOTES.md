@@ -22,6 +22,7 @@ None.
     wouldn't be masked without it.
 12. Without `--min-pixels`, or with 1, I get exactly the results that I did before there was one.
 13. Lone hot pixels never set my stars' width, on a glow or on bare sky.
+14. No pixel is ever filled from a line that was found to be weak.
 
 ## Other rules
 - A pixel is on a target if any part of its square is in the circle or on its rim. A target's
@@ -41,7 +42,8 @@ None.
   stretches on end are under twice the noise below the sky. The middle one is cleaned as usual.
 - A line is also weak where 24 pixels of bare sky on end show it, whatever lies between them. If no
   stretch shows that part, it only reaches a few pixels beyond the fault, and the rest is sound.
-- A hit's pixel on a weak line stays, and isn't in a target's count.
+- A hit's pixel on a weak line stays, and isn't in a target's count. The part of a line that's sound
+  is masked and used as fill like any other.
 - A dead column that shows on the sky is a weak one that records nothing.
 - A lone dark line between two bright ones is taken for a dead column, and both are kept, unless
   they're one pixel thick, over three long and end sharply. Then they're two tracks.

@@ -54,7 +54,8 @@ Nor does a weak line. That's a column, a row or a band of up to four that, where
 sky, reads over four times the noise below the sky on both sides. It may be weak for only part of
 its length, as long as that shows on 24 pixels of bare sky, or 48 in a mosaic. A star that it cuts
 is kept, whatever share of the light it records, and a track is masked right up to it. The line
-itself isn't masked, filled or reported, so your flat field can still put it right.
+itself isn't masked, filled or reported, so your flat field can still put it right. Nor is it ever
+used as fill.
 
 A track that touches a star is found where it's thin and stands clear of the star's light. The part
 that the star hides may stay, so a track right through one can be two hits. No hit starts on the rim
@@ -194,9 +195,9 @@ only tested:
 
 **The cleaned file**
 - It's as long as yours, and differs only in the bytes of masked pixels.
-- Every masked pixel gets the original value of a pixel that's neither flagged nor blank, and is no
-  further away than it takes to find three such. That it's their median is only tested. **It may be
-  a pixel of a weak line, or of a hit that was missed.**
+- Every masked pixel gets the original value of a pixel that isn't flagged or blank, and isn't on a
+  line where that was found to be weak. It's no further away than it takes to find three such. That
+  it's their median is only tested. **It may be a pixel of a hit or a weak line that was missed.**
 - In a mosaic, only pixels at the same place in the 2x2 cell count for that, so a pixel is only
   filled from its own color. If you gave `--bayer`, that decides whether it's a mosaic.
 
@@ -244,7 +245,7 @@ only tested:
   above.
 - Stars and such spots are kept when a track touches or crosses them, or weak lines cut them, within
   the same limits. That holds wherever a line's weak part starts and ends.
-- Hits are found and traced, and are filled to within the noise.
+- Hits are found and traced, and are filled to within the noise, also beside weak and dead lines.
 - A thin track is masked wherever it's on bare sky and clear of a star that it touches, in any
   direction and however bright the star. That's tested on stars from 2.5 to 5 pixels wide.
 - So is one that runs a line of sky away from the frame's edge, a blank line or another track, and

@@ -207,4 +207,5 @@ fn can_fill(
   not flagged[other]
     and image.pixels[other] < blank
     and (background.sensor() is :monochrome or image.shape.place(other) == image.shape.place(pixel))
+    and not background.is_weak(image.shape, other)
 }
