@@ -25,6 +25,8 @@ type Clearing { sky: Tile, top: F32, object_noise: F32 }
 
 // Corrects the tile's noise at this level. Glare is given as much photon noise as light can have.
 fn Clearing.corrected(self, noise: F32, level: F32) -> F32 {
+  claim noise < 0.0 or not result < 0.0
+
   if level < @top {
     min(noise, @sky.noise(level, @sky.deviation))
   } else {

@@ -29,6 +29,8 @@ inline fn Tile.object_light(self, level: F32) -> F64 {
 }
 
 inline fn Tile.noise(self, level: F32, photon_variance: F64) -> F32 {
+  claim not result < 0.0
+
   F32((@deviation * @deviation + photon_variance * @object_light(level)).sqrt())
 }
 
