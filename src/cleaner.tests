@@ -184,7 +184,8 @@ test "no pixel values or settings make it panic on a mosaic" (seed: u32, fwhm: F
 
 test "no star loses any light, whichever color focuses best" (seed: u32, optics: Optics) {
   var rng = random.new(seed), image = color_sky(128, 96)
-  places: List<Int> = each([0], [1], [2], [3], [0, 3], [1, 2])
+  choices: List<List<Int>> = [[0], [1], [2], [3], [0, 3], [1, 2]]
+  places = choices[rng.below(choices.size)]
   fwhm = 2.7 + 2.0 * rng.float()
   (blur, color) = (1.0 + rng.float(), (2.0 * rng.float() - 1.0).exp2())
   for k in 0..12 {

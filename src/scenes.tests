@@ -1,5 +1,4 @@
 // Synthetic exposures for the tests. Brightness is in electrons.
-import arrays
 import random
 import ./header
 import ./image { Image, Shape, Side }
@@ -265,13 +264,10 @@ pub fn add_tinted(edit image: Image, tint: Tint, draw: fn(edit Image)) {
 
 // Adds a star that's `sharper` at these places in the cell, as if the lens were focused for them.
 pub fn add_sharper_in(edit image: Image, places: [Int], star: Star, sharper: Star) {
-  own: Tint = arrays.map([0, 1, 2, 3], place => F32(if places.has(place) { 1 } else { 0 }))
+  var own: Tint = [0.0; 4], rest: Tint = [1.0; 4]
+  for place in places { swap(edit own[place], edit rest[place]) }
   add_tinted(edit image, own, (edit light) => add_star(edit light, sharper))
-  add_tinted(
-    edit image,
-    arrays.map(own, share => 1.0 - share),
-    (edit light) => add_star(edit light, star),
-  )
+  add_tinted(edit image, rest, (edit light) => add_star(edit light, star))
 }
 
 // The star field on a color camera, with a hit from FITS position (61, 65) to (65, 66).
