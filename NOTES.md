@@ -1,7 +1,9 @@
 # Notes
 
 ## Open questions
-None.
+- **Should a hit of several pixels on a nebula be kept out of the stars' width too?** Rule 13 only
+  names lone hot pixels, so a larger hit there can still count as a star. Ruling it out by its shape
+  would also drop more real stars of under two pixels.
 
 ## Rules that must always hold
 1. Only masked pixels change. Every other byte of my file comes back as it was.
@@ -57,8 +59,9 @@ None.
   as they are. Compressed images are refused.
 - The header isn't changed. If it has a checksum and anything is masked, the report warns that it no
   longer matches.
-- Near the Moon, or if it fills most of the frame, a hit on bare sky is judged by that sky's own
-  noise. The report's sky and noise are still the whole frame's, so they may be the Moon's.
+- Where the Moon, a dense crowd of stars or a bright part of the frame makes a tile much noisier
+  than its darker sky, a hit on that sky is judged by the sky's own noise. The report's sky and
+  noise are the whole frame's, so they may be the Moon's.
 - The report warns if the sky is clipped or has no noise.
 - The results folder has to be new or empty, and the folder above it has to exist.
 - A mosaic's cards are read from the primary header and the image's own, taken together. VALID

@@ -169,8 +169,7 @@ A mosaic has these limits, as well as those in the next section:
   the noise for stars of 3 pixels, and 100 times for stars of 2.
 - **Near the Moon,** a track may be missed if it's under ten pixels from the limb, or twenty in a
   mosaic. So may a faint one in strong glare, or in a small corner of a frame that has no other open
-  sky. The Moon itself is kept, unless it varies from pixel to pixel
-  by much more than its photon noise.
+  sky. The Moon itself is kept, unless it varies from pixel to pixel by more than its photon noise.
 - **Too few stars:** if fewer than three can be measured, it refuses the exposure and asks for
   `--fwhm`, since a wrong guess could remove the event itself.
 - **Saturated stars** aren't measured, but a flat top of only a few pixels can go unnoticed. If most

@@ -11,9 +11,10 @@ const min_excess = 1.5
 // Samples are read in groups of about one level. One is calm if it's nearly as quiet as the
 // quieter ones.
 const calm_ratio = 1.25
-const min_groups = 8
 
-// A corner's sky is looked for among this many tiles, so that a huge frame isn't slow.
+// With fewer groups than this, the sky is also looked for in other tiles. Only so many of those are
+// compared, or a huge frame would be slow.
+const min_groups = 8
 const max_tiles_compared = 100
 
 // Light is an object's from this share of the way up to the brightest parts.
