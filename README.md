@@ -175,7 +175,8 @@ A mosaic has these limits, as well as those in the next section:
 - **Saturated stars** aren't measured, but a flat top of only a few pixels can go unnoticed. If most
   stars are like that, the width can come out up to 1.8 times too high.
 - **On a nebula,** a lone hot pixel isn't measured, and nor is a faint star of under two pixels that
-  looks just like one. But a hit of several pixels there can still count as a star.
+  looks just like one. But a hit of several pixels there can still count as a star, and so can a
+  mosaic's hot pixels that are two apart.
 - **Stars on weak lines** measure too narrow. If most of yours are on them, give `--fwhm`.
 - **RGB cubes** are refused. A mosaic is only known by its header or `--bayer`, and isn't guessed
   from its pixels. One with neither is cleaned as monochrome, and its stars may be damaged.
