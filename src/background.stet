@@ -2,15 +2,14 @@
 import ./bayer { Pattern, Sensor }
 import ./image { Shape }
 import ./mosaic { Mosaic }
-import ./noise { Noise }
-import ./weak_lines { WeakLines }
+import ./plane { Plane }
 
-// A mosaic's weak lines have been bridged.
-pub type Background = monochrome(Noise, WeakLines) | color(Pattern, Mosaic)
+// Its weak lines have been bridged.
+pub type Background = monochrome(Plane) | color(Pattern, Mosaic)
 
 pub fn Background.sensor(self) -> Sensor {
   match self {
-    :monochrome(_, _) => :monochrome
+    :monochrome(_) => :monochrome
     :color(pattern, _) => :color(pattern)
   }
 }
@@ -18,7 +17,7 @@ pub fn Background.sensor(self) -> Sensor {
 // Whether this pixel of the frame is on a line that was found to be weak.
 pub fn Background.is_weak(self, shape: Shape, pixel: Size) -> Bool {
   match self {
-    :monochrome(_, weak) => weak.has_pixel(shape, pixel)
+    :monochrome(plane) => plane.weak.has_pixel(shape, pixel)
     :color(_, split) => split.has_weak_pixel(pixel)
   }
 }

@@ -4,16 +4,14 @@ import ./bayer { Pattern, Sensor }
 import ./color_judge { ColorJudge }
 import ./detect { Threshold }
 import ./fill
-import ./filters
 import ./fits { Exposure }
 import ./hits { Hit, MinPixels }
 import ./image { blank }
 import ./judge { Judge }
 import ./mosaic
-import ./noise
+import ./plane
 import ./stars { Fwhm, Stars }
 import ./targets { Target }
-import ./weak_lines
 
 pub data Settings {
   fwhm: Fwhm? = none,  // If it's none, the stars are measured.
@@ -104,11 +102,10 @@ spec fn Findings.is_weak(self, pixel: Size) -> Bool {
 spec fn Findings.spares_stars(self) -> Bool {
   (image, fwhm) = (@exposure.image, @star_width.fwhm())
   match @background {
-    :monochrome(sky_noise, weak) => filters.smoothed(image) returns _
-      and detect.spares_stars(
-        Judge { image, smooth: filters.smoothed(image), noise: sky_noise, weak, fwhm },
-        @flagged,
-      )
+    :monochrome(judged) => plane.measure(image, @exposure.step) returns _
+      and plane.measure(image, @exposure.step) is some(recorded)
+      and judged.is_bridged_from(recorded)
+      and detect.spares_stars(Judge { plane: judged, fwhm }, @flagged)
     :color(_, split) => split.is_from(image)
       and fwhm >= 2.4
       and Fwhm.of(0.5 * fwhm) is some(quarter_fwhm)
@@ -204,18 +201,14 @@ fn examine(take exposure: Exposure, settings: Settings) -> Findings {
 }
 
 fn examine_monochrome(take exposure: Exposure, settings: Settings) -> Findings {
-  image = exposure.image
-  smooth = filters.smoothed(image)
-  sky_noise = noise.measure(image, smooth, exposure.step) else fail Refusal.no_sky
+  var whole = plane.measure(exposure.image, exposure.step) else fail Refusal.no_sky
   width: StarWidth = match settings.fwhm {
     some(fwhm) => :given(fwhm)
-    none => :measured(stars.measure(image, smooth, sky_noise))
+    none => :measured(stars.measure(whole))
   }
 
-  weak = weak_lines.find(image, sky_noise)
-  judge = Judge { image, smooth, noise: sky_noise, weak, fwhm: width.fwhm() }
-  flagged = detect.find_mask(judge, settings.threshold)
-  Findings(exposure, :monochrome(sky_noise, weak), width, flagged, settings.min_pixels)
+  flagged = detect.find_mask(edit whole, width.fwhm(), settings.threshold)
+  Findings(exposure, :monochrome(whole), width, flagged, settings.min_pixels)
 }
 
 fn examine_mosaic(take exposure: Exposure, pattern: Pattern, settings: Settings) -> Findings {
@@ -226,7 +219,6 @@ fn examine_mosaic(take exposure: Exposure, pattern: Pattern, settings: Settings)
   }
 
   quarter_fwhm = stars.in_quarter(width.fwhm()) else fail Refusal.too_sharp(width.rival())
-  split.bridge()
-  flagged = detect.find_mosaic_mask(ColorJudge { mosaic: split, quarter_fwhm }, settings.threshold)
+  flagged = detect.find_mosaic_mask(edit split, quarter_fwhm, settings.threshold)
   Findings(exposure, :color(pattern, split), width, flagged, settings.min_pixels)
 }

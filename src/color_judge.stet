@@ -14,14 +14,7 @@ pub data ColorJudge {
 }
 
 pub fn ColorJudge.of_quarter(self, place: Place) -> Judge {
-  quarter = @mosaic.quarters[place]
-  Judge {
-    image: quarter.image,
-    smooth: quarter.smooth,
-    noise: quarter.noise,
-    weak: quarter.weak,
-    fwhm: @quarter_fwhm,
-  }
+  Judge { plane: @mosaic.quarters[place], fwhm: @quarter_fwhm }
 }
 
 fn ColorJudge.of_pixel(self, index: Size) -> Judge { @of_quarter(@mosaic.shape.place(index)) }

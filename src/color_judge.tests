@@ -8,8 +8,7 @@ import ./scenes {
 
 fn flagged(frame: Image, fwhm: F64) -> List<(Size, Size)> {
   var split = mosaic.split(frame, 1.0) else panic("each color has a sky")
-  split.bridge()
-  mask = detect.find_mosaic_mask(ColorJudge { mosaic: split, quarter_fwhm: F32(0.5 * fwhm) }, 5.0)
+  mask = detect.find_mosaic_mask(edit split, F32(0.5 * fwhm), 5.0)
   positions_where(frame, index => mask[index])
 }
 

@@ -49,7 +49,7 @@ fn ColorJudge.surroundings(self, index: Size) -> Surroundings {
   floors = places.map(place => {
     // The last cell of a frame with an odd side lacks some colors.
     quarter = @of_quarter(place)
-    shape = quarter.image.shape
+    shape = quarter.plane.image.shape
     quarter.spot_at(shape.index(min(x / 2, shape.width - 1), min(y / 2, shape.height - 1))).floor
   })
 

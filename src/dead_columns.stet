@@ -14,10 +14,10 @@ const longest_run = 100
 // A dead pixel is unlit, and is far darker than either the background or the light that's around
 // and beyond it.
 fn Judge.has_dead_edge(self, spot: Spot, axis: Axis, cut: Profile) -> Bool {
-  noise = @noise.at(spot.x, spot.y, spot.floor)
+  noise = @plane.noise.at(spot.x, spot.y, spot.floor)
 
   // Two such columns pull the floor down, so the sky counts too, if the other edge is as bright.
-  sky = F32(@noise.tile_at(spot.x, spot.y).sky) - spot.floor
+  sky = F32(@plane.noise.tile_at(spot.x, spot.y).sky) - spot.floor
   background = max(min(sky, cut.higher_edge()), 0.0)
 
   // A star that lit this pixel would have more light than this one step beyond the edge.
@@ -27,7 +27,7 @@ fn Judge.has_dead_edge(self, spot: Spot, axis: Axis, cut: Profile) -> Bool {
   [-cut.before.distance, cut.after.distance].any(offset => {
     (edge, side) = (spot.stepped(axis, offset), offset.sign())
     if not @is_unlit(edge, axis, 0, noise) { return false }
-    if background - profile.height_at(@image, edge, axis, 0) > dead_pixel_deviations * noise {
+    if background - profile.height_at(@plane.image, edge, axis, 0) > dead_pixel_deviations * noise {
       return true
     }
 
@@ -36,7 +36,7 @@ fn Judge.has_dead_edge(self, spot: Spot, axis: Axis, cut: Profile) -> Bool {
     line = axis.other()
     seems_dead = [0, -1, 1].any(step => {
       @is_unlit(edge, line, step, noise)
-        and profile.level_at(@image, spot, line, step) >= spot.level
+        and profile.level_at(@plane.image, spot, line, step) >= spot.level
         and @lacks_light(edge.stepped(line, step), axis, side, negligible, noise)
     })
 
@@ -54,7 +54,7 @@ fn Judge.is_track_beside(
   noise: F32,
 ) -> Bool {
   line = axis.other()
-  run = profile.along(@image, spot, line, longest_run) else return false
+  run = profile.along(@plane.image, spot, line, longest_run) else return false
   ends = [-run.before.distance, run.after.distance]
   if not ends.all(end => @is_blunt(spot, line, end, noise)) { return false }
 
@@ -62,16 +62,18 @@ fn Judge.is_track_beside(
   // or are short or thick.
   middle = spot.stepped(line, run.middle()[0])
   (edge, dx, dy) = (middle.stepped(axis, offset), offset.sign() * axis.dx, offset.sign() * axis.dy)
-  (beyond, further) = (is_lit_at(@image, edge, dx, dy), is_lit_at(@image, edge, 2 * dx, 2 * dy))
-  [-cut.before.distance, cut.after.distance].all(side => profile.is_dim(@image, middle, axis, side))
-    and (not beyond or (run.width() > 3 and cut.width() == 1 and not further))
+  (beyond, further) =
+    (is_lit_at(@plane.image, edge, dx, dy), is_lit_at(@plane.image, edge, 2 * dx, 2 * dy))
+  [-cut.before.distance, cut.after.distance].all(
+    side => profile.is_dim(@plane.image, middle, axis, side)
+  ) and (not beyond or (run.width() > 3 and cut.width() == 1 and not further))
 }
 
 // Whether the light drops to the sky at `end`, more abruptly than focused light can.
 fn Judge.is_blunt(self, spot: Spot, line: Axis, end: Int, noise: F32) -> Bool {
-  outer = profile.height_at(@image, spot, line, end)
-  last = profile.height_at(@image, spot, line, end - end.sign())
-  inner = profile.height_at(@image, spot, line, end - 2 * end.sign())
+  outer = profile.height_at(@plane.image, spot, line, end)
+  last = profile.height_at(@plane.image, spot, line, end - end.sign())
+  inner = profile.height_at(@plane.image, spot, line, end - 2 * end.sign())
 
   // Wide stars fall so slowly that noise could beat their limit, so the end has to be hard too.
   share = min(profile.falloff(sharpest_star_share * @fwhm, 2), hard_edge_share)
@@ -82,27 +84,30 @@ fn Judge.is_blunt(self, spot: Spot, line: Axis, end: Int, noise: F32) -> Bool {
 }
 
 fn Judge.is_unlit(self, spot: Spot, axis: Axis, offset: Int, noise: F32) -> Bool {
-  profile.height_at(@image, spot, axis, offset) < unlit_deviations * noise
+  profile.height_at(@plane.image, spot, axis, offset) < unlit_deviations * noise
 }
 
 // Whether an unlit pixel is far darker than the light that's beyond it and around it.
 fn Judge.lacks_light(self, edge: Spot, axis: Axis, side: Int, negligible: F32, noise: F32) -> Bool {
-  if @weak.has(edge.x, edge.y) { return false }  // The light on a weak line was carried there.
+  // The light on a weak line was carried there.
+  if @plane.weak.has(edge.x, edge.y) { return false }
 
-  beyond = profile.height_at(@image, edge, axis, side)
+  beyond = profile.height_at(@plane.image, edge, axis, side)
   if not beyond > negligible { return false }
 
-  further = profile.height_at(@image, edge, axis, 2 * side)
+  further = profile.height_at(@plane.image, edge, axis, 2 * side)
   is_in_line = beyond < blank and [-1, 1].all(step => @is_unlit(edge, axis.other(), step, noise))
-  around = if is_in_line { @median_beside(edge, axis) } else { @smooth.at(edge.x, edge.y) }
+  around = if is_in_line { @median_beside(edge, axis) } else { @plane.smooth.at(edge.x, edge.y) }
   expected = min(around - edge.floor, carried_on(further, beyond))
-  expected - profile.height_at(@image, edge, axis, 0) > dead_pixel_deviations * noise
+  expected - profile.height_at(@plane.image, edge, axis, 0) > dead_pixel_deviations * noise
 }
 
 // The median of the three pixels on each side of an unlit line, which would darken a 3x3 median.
 fn Judge.median_beside(self, edge: Spot, axis: Axis) -> F32 {
   var levels = [-1, 1].flat_map(side => {
-    [-1, 0, 1].map(step => profile.level_at(@image, edge.stepped(axis, side), axis.other(), step))
+    [-1, 0, 1].map(
+      step => profile.level_at(@plane.image, edge.stepped(axis, side), axis.other(), step)
+    )
   })
 
   ranks.median(edit levels)

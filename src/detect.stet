@@ -1,10 +1,12 @@
 // Finds the pixels that particles have hit.
 import parallel
-import ./bridges
 import ./color_judge { ColorJudge }
 import ./filters
-import ./image { Shape, places }
+import ./image { Image, Shape, places }
 import ./judge { Judge, Verdict }
+import ./mosaic { Mosaic }
+import ./plane { Plane }
+import ./stars { Fwhm }
 
 // How many standard deviations a pixel's sharpness has to reach for a hit to start there.
 pub type Threshold = F32 where 0.0 < it < F32.infinity(), "has to be above 0"
@@ -14,8 +16,8 @@ const sharpness_noise: F32 = 1.2247449
 
 // However bright a pixel is, it's only masked if its own light falls away faster than a star's can,
 // and it's either narrower than the stars too, or is beside a masked pixel that's both.
-pub spec fn has_only_sharp_marks(judge: Judge, mask: [Bool]) -> Bool {
-  mask.size == judge.image.pixels.size and every pixel in 0..mask.size {
+pub spec fn spares_stars(judge: Judge, mask: [Bool]) -> Bool {
+  mask.size == judge.plane.image.pixels.size and every pixel in 0..mask.size {
     if mask[pixel] {
       judge.is_steep(pixel) and is_at_narrow_mark(judge, mask, pixel)
     }
@@ -26,45 +28,19 @@ spec fn is_at_narrow_mark(judge: Judge, mask: [Bool], pixel: Int) -> Bool {
   any narrow: Size {
     mask.get(narrow) == true
       and judge.is_narrow_and_steep(narrow)
-      and judge.image.shape.kings_moves(narrow, pixel) <= 1
+      and judge.plane.image.shape.kings_moves(narrow, pixel) <= 1
   }
 }
 
-// The marks are that sharp once any weak lines have been bridged.
-pub spec fn spares_stars(judge: Judge, mask: [Bool]) -> Bool {
-  if judge.weak.is_empty() { return has_only_sharp_marks(judge, mask) }
-  if not bridges.bridged(judge.image, judge.noise, judge.weak) returns _ { return false }
+// Bridges the plane's weak lines, and returns a mask that's true for each pixel of a hit.
+pub fn find_mask(edit plane: Plane, fwhm: Fwhm, threshold: Threshold) -> List<Bool> {
+  claim plane.is_bridged_from(old plane)
+  claim spares_stars(Judge { plane, fwhm }, result)
 
-  image = bridges.bridged(judge.image, judge.noise, judge.weak)
-  if not filters.smoothed(image) returns _ { return false }
-
-  smooth = filters.smoothed(image)
-  if not judge.noise.with_tiles_of(image, smooth) returns _ { return false }
-
-  noise = judge.noise.with_tiles_of(image, smooth)
-  has_only_sharp_marks(Judge { ..judge, image, smooth, noise }, mask)
-}
-
-// Returns a mask that's true for each pixel of a hit.
-pub fn find_mask(judge: Judge, threshold: Threshold) -> List<Bool> {
-  claim spares_stars(judge, result)
-
-  if judge.weak.is_empty() { return trace_hits(judge, threshold) }
-
-  image = bridges.bridged(judge.image, judge.noise, judge.weak)
-  smooth = filters.smoothed(image)
-  noise = judge.noise.with_tiles_of(image, smooth)
-  trace_hits(Judge { ..judge, image, smooth, noise }, threshold)
-}
-
-fn trace_hits(judge: Judge, threshold: Threshold) -> List<Bool> {
-  claim has_only_sharp_marks(judge, result)
-
-  traced_from(
-    judge.image.shape,
-    find_seeds(judge, threshold),
-    pixel => judge.verdict(pixel, :to_continue),
-  )
+  plane.bridge(plane.find_weak_lines())
+  judge = Judge { plane, fwhm }
+  seeds = find_seeds(judge, threshold)
+  traced_from(plane.image.shape, seeds, pixel => judge.verdict(pixel, :to_continue))
 }
 
 // A mosaic's pixel is steep or narrow among those of its own quarter. But the narrow one that it's
@@ -81,18 +57,27 @@ pub spec fn spares_colored_stars(judge: ColorJudge, mask: [Bool]) -> Bool {
   }
 }
 
-// Hits start in each quarter, but are traced in the whole frame. A trace within a quarter would
-// step over a pixel, and pick up noise that the hit doesn't touch.
-pub fn find_mosaic_mask(judge: ColorJudge, threshold: Threshold) -> List<Bool> {
-  claim spares_colored_stars(judge, result)
+// Does the same for a mosaic. Hits start in each quarter, but are traced in the whole frame. A
+// trace within a quarter would step over a pixel, and pick up noise that the hit doesn't touch.
+pub fn find_mosaic_mask(
+  edit mosaic: Mosaic,
+  quarter_fwhm: Fwhm,
+  threshold: Threshold,
+) -> List<Bool> {
+  claim every frame: Image {
+    if (old mosaic).is_exactly_from(frame) { mosaic.is_from(frame) }
+  }
 
+  claim spares_colored_stars(ColorJudge { mosaic, quarter_fwhm }, result)
+
+  mosaic.bridge()
+  judge = ColorJudge { mosaic, quarter_fwhm }
   candidates = places.flat_map(place => {
-    find_seeds(judge.of_quarter(place), threshold)
-      .map(seed => judge.mosaic.frame_index(place, seed))
+    find_seeds(judge.of_quarter(place), threshold).map(seed => mosaic.frame_index(place, seed))
   })
 
   seeds = parallel.filter(candidates, pixel => judge.verdict(pixel, :to_start) is :narrow)
-  traced_from(judge.mosaic.shape, seeds, pixel => judge.verdict(pixel, :to_continue))
+  traced_from(mosaic.shape, seeds, pixel => judge.verdict(pixel, :to_continue))
 }
 
 // A hit is traced from its seeds for as long as it stays narrow. The fine structure isn't asked
@@ -152,20 +137,20 @@ fn find_seeds(judge: Judge, threshold: Threshold) -> List<Size> {
   claim every seed in result { judge.is_narrow_and_steep(seed) }
 
   parallel
-    .filled_by(judge.image.shape.height, y => seeds_in_row(judge, threshold, y))
+    .filled_by(judge.plane.image.shape.height, y => seeds_in_row(judge, threshold, y))
     .flat_map(row => row)
 }
 
 fn seeds_in_row(judge: Judge, threshold: Threshold, y: Int) -> List<Size> {
   claim every seed in result { judge.is_narrow_and_steep(seed) }
 
-  shape = judge.image.shape
+  shape = judge.plane.image.shape
   var sharpness = List.filled(shape.width, F32(0)), noise = List.filled(shape.width, F32(0))
-  filters.sharpness_of_row(judge.image, y, edit sharpness)
-  judge.noise.of_row(y, judge.smooth.row(y), edit noise)
+  filters.sharpness_of_row(judge.plane.image, y, edit sharpness)
+  judge.plane.noise.of_row(y, judge.plane.smooth.row(y), edit noise)
 
   // A pixel also has to stand out from its median, or two dark neighbors could make it seem sharp.
-  (levels, medians) = (judge.image.row(y), judge.smooth.row(y))
+  (levels, medians) = (judge.plane.image.row(y), judge.plane.smooth.row(y))
   var seeds = List<Size>()
   for x in 0..shape.width {
     limit = threshold * noise[x]

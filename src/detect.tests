@@ -1,6 +1,5 @@
 import random
 import ./image { Image, blank }
-import ./noise
 import ./profile { Axis }
 import ./scenes {
   Optics, Star, add, add_block, add_disk, add_moon_and_track, add_star, any_angle, empty_sky,
@@ -9,15 +8,13 @@ import ./scenes {
 }
 import ./weak_lines { length_along }
 
-fn with_judge<T: Owned>(image: Image, fwhm: F64, use: fn(Judge) -> T) -> T {
-  smooth = filters.smoothed(image)
-  measured = noise.measure(image, smooth, 1.0) else panic("the image has known pixels")
-  weak = weak_lines.find(image, measured)
-  use(Judge { image, smooth, noise: measured, weak, fwhm: F32(fwhm) })
+fn plane_of(image: Image) -> Plane {
+  plane.measure(Frozen.of(image), 1.0) else panic("the image has known pixels")
 }
 
 fn flagged(image: Image, fwhm: F64) -> List<(Size, Size)> {
-  mask = with_judge(image, fwhm, judge => find_mask(judge, 5.0))
+  var whole = plane_of(image)
+  mask = find_mask(edit whole, F32(fwhm), 5.0)
   positions_where(image, index => mask[index])
 }
 
@@ -66,10 +63,9 @@ test "the claims don't permit any pixel of a star to be masked" {
   (x, y) = each((12.0, 12.0), (12.25, 12.1), (12.5, 12.0), (12.5, 12.5))
   var image = empty_sky(24, 24)
   add_star(edit image, Star { x, y, peak: each(300.0, 1e6), fwhm, optics: each(Optics.all) })
-  smooth = filters.smoothed(image)
-  measured = noise.measure(image, smooth, 1.0) else panic("the image has known pixels")
-  weak = weak_lines.find(image, measured)
-  judge = Judge { image, smooth, noise: measured, weak, fwhm: F32(fwhm) }
+  var whole = plane_of(image)
+  whole.bridge(whole.find_weak_lines())
+  judge = Judge { plane: whole, fwhm: F32(fwhm) }
   claim every pixel in 0..image.pixels.size { not judge.is_steep(pixel) }
 }
 
@@ -267,8 +263,10 @@ test "a hit is found on a galaxy, and on a star's core" {
 test "a higher threshold leaves a faint hit alone" {
   var image = expose(empty_sky(64, 64), 1)
   add(edit image, 5, 1, 120.0)
-  expect with_judge(image, 3.0, judge => find_seeds(judge, 5.0)) == [69]
-  expect with_judge(image, 3.0, judge => find_seeds(judge, 15.0)) == []
+  whole = plane_of(image)
+  judge = Judge { plane: whole, fwhm: 3.0 }
+  expect find_seeds(judge, 5.0) == [69]
+  expect find_seeds(judge, 15.0) == []
 }
 
 test "a track is traced to its ends" {

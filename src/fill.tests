@@ -1,11 +1,9 @@
 import random
 import ./bayer { Sensor }
-import ./filters
 import ./image { Shape }
 import ./mosaic
-import ./noise
+import ./plane
 import ./scenes { empty_sky }
-import ./weak_lines
 
 // A background with no weak lines.
 fn sound(sensor: Sensor) -> Background {
@@ -14,8 +12,7 @@ fn sound(sensor: Sensor) -> Background {
     return :color(pattern, mosaic.split(sky, 1.0) else panic("each color has a sky"))
   }
 
-  measured = noise.measure(sky, filters.smoothed(sky), 1.0) else panic("the sky has known pixels")
-  :monochrome(measured, weak_lines.find(sky, measured))
+  :monochrome(plane.measure(Frozen.of(sky), 1.0) else panic("the sky has known pixels"))
 }
 
 // Fills a grid of bytes in which 99 marks a hit, 98 one that's left alone, and 0 a blank.

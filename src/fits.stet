@@ -37,7 +37,7 @@ pub spec fn Layout.sample(self, file: [u8], pixel: Int) -> [u8] {
 }
 
 pub data Exposure {
-  image: Image,
+  image: Frozen<Image>,
   layout: Layout,
   encoding: ProofOnly<Encoding>,
   step: F32,  // the difference between consecutive integer samples, or 0 for floats
@@ -125,7 +125,7 @@ fn decode_image(cards: Header, file: [u8], start: Size, sensor: Sensor?) -> Expo
   })
 
   Exposure {
-    image: Image { shape, pixels },
+    image: Frozen.of(Image { shape, pixels }),
     layout,
     encoding: proof_only(encoding),
     step: if encoding.format.bitpix > 0 { F32(encoding.scale.abs()) } else { 0.0 },

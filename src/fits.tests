@@ -49,7 +49,7 @@ fn image_after_table() -> List<u8> {
 
 test "an image is found in an extension" {
   exposure = decode(image_after_table())
-  expect exposure.image == Image { shape: Shape { width: 1, height: 2 }, pixels: [7.0, 9.0] }
+  expect exposure.image.value == Image { shape: Shape { width: 1, height: 2 }, pixels: [7.0, 9.0] }
   expect exposure.layout == Layout { start: 5 * 2880, sample_bytes: 1 }
 }
 
@@ -112,5 +112,6 @@ test "a mask reads back as an image" (top: [Bool; 3], bottom: [Bool; 3]) {
   mask = top[..] + bottom[..]
   file = encode_mask(shape, mask)
   expect file.size == 2 * 2880
-  expect decode(file).image == Image { shape, pixels: mask.map(is_masked => F32(Int(is_masked))) }
+  expect decode(file).image.value
+    == Image { shape, pixels: mask.map(is_masked => F32(Int(is_masked))) }
 }

@@ -23,8 +23,8 @@ const steadier_share: F32 = 0.6
 // A pixel that stands out by `height`, and the light that it stands on.
 type Spike { height: F32, base: Spot }
 
-fn is_hot_pixel(image: Image, noise: Noise, spot: Spot) -> Bool {
-  lone_spike(image, noise, spot) is some(spike) and is_glow(noise, spike.base)
+fn is_hot_pixel(plane: Plane, spot: Spot) -> Bool {
+  lone_spike(plane, spot) is some(spike) and is_glow(plane.noise, spike.base)
 }
 
 // A small star can be a lone spike in its own quarter, but then it lifts the other colors.
@@ -46,8 +46,7 @@ fn is_colored_hot_pixel(mosaic: Mosaic, peak: Spot) -> Bool {
 }
 
 fn spike_in_quarter(mosaic: Mosaic, x: Size, y: Size) -> Spike? {
-  quarter = mosaic.quarters[place_at(x, y)]
-  lone_spike(quarter.image, quarter.noise, quarter_spot(mosaic, x, y))
+  lone_spike(mosaic.quarters[place_at(x, y)], quarter_spot(mosaic, x, y))
 }
 
 fn is_glow(noise: Noise, spot: Spot) -> Bool {
@@ -62,7 +61,9 @@ fn rise_limit(noise: Noise, glow: Spot, spike_height: F32) -> F32 {
 
 // Returns none unless the pixel stands out alone. Opposite neighbors are averaged, so that any
 // slope cancels out. Even the sharpest star lights its sides more than its corners.
-fn lone_spike(image: Image, noise: Noise, spot: Spot) -> Spike? {
+fn lone_spike(plane: Plane, spot: Spot) -> Spike? {
+  image = plane.image.value
+  noise = plane.noise
   means = [(1, 0), (0, 1), (1, 1), (1, -1)].map(((dx, dy)) => {
     0.5 * (image.at(spot.x + dx, spot.y + dy) + image.at(spot.x - dx, spot.y - dy))
   })

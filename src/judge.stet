@@ -3,11 +3,10 @@
 part dead_columns, wide_spots
 
 import ./image { Image, blank }
-import ./noise { Noise }
+import ./plane { Plane }
 import ./profile { Axis, Profile, Spot }
 import ./ranks
 import ./stars { Fwhm }
-import ./weak_lines { WeakLines }
 
 // A hit has to be sharper than a star of this share of the measured width, since focus varies
 // across a frame and real stars have sharper cores than Gaussians.
@@ -28,13 +27,7 @@ pub table Evidence | margin: F32 {
   to_continue      | 0.5
 }
 
-pub data Judge {
-  image: read Image,
-  smooth: read Image,
-  noise: read Noise,
-  weak: read WeakLines,
-  fwhm: Fwhm,
-}
+pub data Judge { plane: read Plane, fwhm: Fwhm }
 
 // A spot of this many pixels across counts as being as wide as the stars.
 pub fn pixels_across(fwhm: Fwhm) -> Size {
@@ -64,15 +57,15 @@ fn Judge.reach(self) -> Size { @star_width() + 1 }
 // The numbers are written out, so that a change to a constant can't loosen the rule unnoticed.
 spec fn Judge.is_steep_between(self, spot: Spot, axis: Axis, before: Size, after: Size) -> Bool {
   opaque
-  first = profile.level_at(@image, spot, axis, -before) - spot.floor
-  second = profile.level_at(@image, spot, axis, after) - spot.floor
+  first = profile.level_at(@plane.image, spot, axis, -before) - spot.floor
+  second = profile.level_at(@plane.image, spot, axis, after) - spot.floor
   (peak, lower, higher) = (spot.level - spot.floor, min(first, second), max(first, second))
   width = 0.7 * @fwhm
 
-  profile.is_edge(@image, spot, axis, -1, before)
-    and profile.is_edge(@image, spot, axis, 1, after)
-    and @noise.at(spot.x, spot.y, spot.floor + higher) returns _
-    and peak - 0.5 * (lower + higher) > 3.0 * @noise.at(spot.x, spot.y, spot.floor + higher)
+  profile.is_edge(@plane.image, spot, axis, -1, before)
+    and profile.is_edge(@plane.image, spot, axis, 1, after)
+    and @plane.noise.at(spot.x, spot.y, spot.floor + higher) returns _
+    and peak - 0.5 * (lower + higher) > 3.0 * @plane.noise.at(spot.x, spot.y, spot.floor + higher)
     and higher < peak * (-4.0 * F32(before * after) / (width * width)).exp2()
 }
 
@@ -93,9 +86,9 @@ spec fn Judge.is_steep_within(self, index: Size, limit: Size) -> Bool {
 
 // The pixel is sound, and along its row or its column, its light falls away faster than a star's.
 pub spec fn Judge.is_steep(self, index: Size) -> Bool {
-  index < @image.pixels.size
-    and @image.pixels[index] < blank
-    and not @weak.has_pixel(@image.shape, index)
+  index < @plane.image.pixels.size
+    and @plane.image.pixels[index] < blank
+    and not @plane.weak.has_pixel(@plane.image.shape, index)
     and @is_steep_within(index, 2 * @reach())
 }
 
@@ -107,7 +100,7 @@ pub spec fn Judge.is_narrow_and_steep(self, index: Size) -> Bool {
 
 // A pixel in a corner of the frame could be the edge of a star that's outside it.
 pub proof fn corners_are_never_steep(judge: Judge, index: Size) {
-  spec shape = judge.image.shape
+  spec shape = judge.plane.image.shape
 
   require index % shape.width == 0 or index % shape.width == shape.width - 1
   require index / shape.width == 0 or index / shape.width == shape.height - 1
@@ -133,7 +126,7 @@ pub fn Judge.verdict(self, index: Size, evidence: Evidence) -> Verdict {
   claim if result is not :focused { @is_steep(index) }
   claim if result is :narrow { @is_narrow_and_steep(index) }
 
-  if @weak.has_pixel(@image.shape, index) { return :focused }
+  if @plane.weak.has_pixel(@plane.image.shape, index) { return :focused }
 
   spot = @spot_at(index)
   var verdict = Verdict.focused
@@ -162,8 +155,8 @@ fn Judge.steep_profile(self, spot: Spot, axis: Axis, evidence: Evidence) -> Prof
 
   if not spot.floor < spot.level < blank { return none }
 
-  cut = try profile.along(@image, spot, axis, @reach())
-  noise = @noise.at(spot.x, spot.y, spot.floor + cut.higher_edge())
+  cut = try profile.along(@plane.image, spot, axis, @reach())
+  noise = @plane.noise.at(spot.x, spot.y, spot.floor + cut.higher_edge())
   rise = cut.peak - 0.5 * (cut.lower_edge() + cut.higher_edge())
   lowest = cut.lowest_focused_edge(sharpest_star_share * @fwhm)
   shortfall = lowest - cut.higher_edge()
@@ -183,14 +176,16 @@ const rays = [(1, 0), (1, 1), (0, 1), (-1, 1), (-1, 0), (-1, -1), (0, -1), (1, -
 // The floor is the darkest median within a star's reach. A floor that was too high would make a
 // star seem narrow, so this errs low.
 pub fn Judge.spot_at(self, index: Size) -> Spot {
-  (x, y) = @image.shape.position(index)
+  (x, y) = @plane.image.shape.position(index)
 
   // Medians run high along the frame and beside blanks, so there the pixels themselves count too.
-  is_on_border = rays.any(((dx, dy)) => @image.at(x + dx, y + dy) == blank)
-  var floor = darkest_on_rays(@smooth, x, y, @reach())
-  if is_on_border { floor = min(floor, darkest_on_rays(@image, x, y, @reach())) }
+  is_on_border = rays.any(((dx, dy)) => @plane.image.at(x + dx, y + dy) == blank)
+  var floor = darkest_on_rays(@plane.smooth, x, y, @reach())
+  if is_on_border {
+    floor = min(floor, darkest_on_rays(@plane.image, x, y, @reach()))
+  }
 
-  Spot { x, y, level: @image.pixels[index], floor }
+  Spot { x, y, level: @plane.image.pixels[index], floor }
 }
 
 fn darkest_on_rays(image: Image, x: Int, y: Int, reach: Size) -> F32 {
@@ -207,15 +202,19 @@ fn darkest_on_rays(image: Image, x: Int, y: Int, reach: Size) -> F32 {
 // How far the 3x3 median stands above the 7x7 median of those medians, as in L.A.Cosmic (van
 // Dokkum 2001). It's large on a compact source, and about zero on a thin mark.
 fn Judge.fine_structure(self, index: Size) -> F32 {
-  (x, y) = @image.shape.position(index)
+  (x, y) = @plane.image.shape.position(index)
   var window = [blank; 49], count = 0
   for k in 0..49 {
-    level = @smooth.at(x + k % 7 - 3, y + k / 7 - 3)
+    level = @plane.smooth.at(x + k % 7 - 3, y + k / 7 - 3)
     if level < blank {
       window[count] = level
       count += 1
     }
   }
 
-  if count == 0 { blank } else { @smooth.pixels[index] - ranks.median(edit window[..count]) }
+  if count == 0 {
+    blank
+  } else {
+    @plane.smooth.pixels[index] - ranks.median(edit window[..count])
+  }
 }

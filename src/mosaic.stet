@@ -1,16 +1,14 @@
 // A color camera's frame, as four exposures: one for each place in the 2x2 cell. Nothing that looks
 // for stars or hits is told which color is where, so a wrong pattern can't change what's found.
 import parallel
-import ./bridges
-import ./filters
-import ./image { Image, Place, Shape, place_at }
-import ./noise { Noise, Tile }
+import ./image { Image, Place, Shape, place_at, places }
+import ./noise { Tile }
+import ./plane { Plane }
 import ./weak_lines { WeakLines }
 
-// The pixels at one place in the cell. Pixel (x, y) of the frame is at (x / 2, y / 2) in its own.
-pub data Quarter { image: Image, smooth: Image, noise: Noise, weak: WeakLines }
-
-pub data Mosaic { shape: Shape, quarters: List<Quarter> } where quarters.size == 4
+// A quarter has the pixels at one place in the cell. Pixel (x, y) of the frame is at (x / 2, y / 2)
+// in its own.
+pub data Mosaic { shape: Shape, quarters: List<Plane> } where quarters.size == 4
 
 spec fn has_quarter_shape(image: Image, frame: Image, place: Int) -> Bool {
   image.shape.width == (frame.shape.width + 1 - place % 2) / 2
@@ -24,62 +22,48 @@ spec fn has_own_pixel(image: Image, frame: Image, place: Place, index: Size) -> 
     and identical(level, frame.at(2 * x + place % 2, 2 * y + place / 2))
 }
 
-spec fn is_smoothed(smooth: Image, image: Image) -> Bool {
-  opaque
-  filters.smoothed(image) returns _ and identical(filters.smoothed(image), smooth)
-}
-
-spec fn Quarter.is_exactly_from(self, frame: Image, place: Place) -> Bool {
-  has_quarter_shape(@image, frame, place)
-    and is_smoothed(@smooth, @image)
-    and every index in 0..@image.pixels.size { has_own_pixel(@image, frame, place, index) }
-}
-
-// Apart from its weak lines, the quarter has the frame's own pixels.
-spec fn Quarter.is_from(self, frame: Image, place: Place) -> Bool {
-  opaque
-  has_quarter_shape(@image, frame, place)
-    and is_smoothed(@smooth, @image)
-    and every index in 0..@image.pixels.size {
-      @weak.has_pixel(@image.shape, index) or has_own_pixel(@image, frame, place, index)
+spec fn is_exact_quarter(quarter: Plane, frame: Image, place: Place) -> Bool {
+  has_quarter_shape(quarter.image, frame, place)
+    and quarter.has_own_medians()
+    and every index in 0..quarter.image.pixels.size {
+      has_own_pixel(quarter.image, frame, place, index)
     }
 }
 
+// Apart from its weak lines, the quarter has the frame's own pixels.
+spec fn is_quarter(quarter: Plane, frame: Image, place: Place) -> Bool {
+  opaque
+  has_quarter_shape(quarter.image, frame, place)
+    and quarter.has_own_medians()
+    and every index in 0..quarter.image.pixels.size {
+      quarter.weak.has_pixel(quarter.image.shape, index)
+        or has_own_pixel(quarter.image, frame, place, index)
+    }
+}
+
+pub spec fn Mosaic.is_exactly_from(self, frame: Image) -> Bool {
+  @shape == frame.shape
+    and every place, quarter in @quarters { is_exact_quarter(quarter, frame, place) }
+}
+
 pub spec fn Mosaic.is_from(self, frame: Image) -> Bool {
-  @shape == frame.shape and every place, quarter in @quarters { quarter.is_from(frame, place) }
+  @shape == frame.shape and every place, quarter in @quarters { is_quarter(quarter, frame, place) }
 }
 
 // Returns none if a quarter has too few pixels to measure its noise.
 pub fn split(frame: Image, step: F32) -> Mosaic? {
-  claim if result is some(mosaic) { mosaic.is_from(frame) }
+  claim if result is some(mosaic) { mosaic.is_exactly_from(frame) }
 
   if min(frame.shape.width, frame.shape.height) < 2 { return none }
 
-  var quarters = List<Quarter>()
+  var quarters = List<Plane>()
   for place in 0..4 {
-    invariant every done, quarter in quarters { quarter.is_exactly_from(frame, done) }
+    invariant every done, quarter in quarters { is_exact_quarter(quarter, frame, done) }
 
-    quarters.push(try quarter_at(frame, place, step))
-  }
-
-  // Each of the frame's lines has two colors, and the darker one's sky may not show that it's weak.
-  found = quarters.map(quarter => quarter.weak)
-  for place, edit quarter in quarters {
-    quarter.weak.include(found[place ^ 1], :row, quarter.image.shape)
-    quarter.weak.include(found[place ^ 2], :column, quarter.image.shape)
+    quarters.push(try plane.measure(Frozen.of(pixels_at(frame, place)), step))
   }
 
   Mosaic { shape: frame.shape, quarters }
-}
-
-fn quarter_at(frame: Image, place: Place, step: F32) -> Quarter? {
-  claim if result is some(quarter) { quarter.is_exactly_from(frame, place) }
-
-  image = pixels_at(frame, place)
-  smooth = filters.smoothed(image)
-  measured = try noise.measure(image, smooth, step)
-  weak = weak_lines.find(image, measured)
-  Quarter { image, smooth, noise: measured, weak }
 }
 
 fn pixels_at(frame: Image, place: Place) -> Image {
@@ -100,19 +84,25 @@ fn pixels_at(frame: Image, place: Place) -> Image {
   Image { shape, pixels }
 }
 
-// Carries the light across the weak lines, as has to be done before hits are looked for.
+// Each of the frame's lines has two colors, and the darker one's sky may not show that it's weak.
+fn Mosaic.find_weak_lines(self) -> List<WeakLines> {
+  found = @quarters.map(quarter => quarter.find_weak_lines())
+  places.map(place => {
+    var weak = copy found[place]
+    weak.include(found[place ^ 1], :row, @quarters[place].image.shape)
+    weak.include(found[place ^ 2], :column, @quarters[place].image.shape)
+    weak
+  })
+}
+
+// Finds the weak lines, and carries the light across them.
 pub fn Mosaic.bridge(edit self) {
   claim every frame: Image {
-    if (old self).is_from(frame) { @is_from(frame) }
+    if (old self).is_exactly_from(frame) { @is_from(frame) }
   }
 
-  for edit quarter in @quarters {
-    if quarter.weak.is_empty() { continue }
-
-    quarter.image = bridges.bridged(quarter.image, quarter.noise, quarter.weak)
-    quarter.smooth = filters.smoothed(quarter.image)
-    quarter.noise = quarter.noise.with_tiles_of(quarter.image, quarter.smooth)
-  }
+  weak = @find_weak_lines()
+  for place, edit quarter in @quarters { quarter.bridge(weak[place]) }
 }
 
 // Where a pixel of the frame is in its own quarter.
@@ -166,6 +156,6 @@ pub proof fn keeps_level(mosaic: Mosaic, frame: Image, index: Size) {
 
   (x, y) = frame.shape.position(index)
   shape = quarter.image.shape
-  prove quarter.is_from(frame, mosaic.shape.place(index))
+  prove is_quarter(quarter, frame, mosaic.shape.place(index))
   prove shape.has(x / 2, y / 2) and inner == y / 2 * shape.width + x / 2
 }

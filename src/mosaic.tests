@@ -21,7 +21,9 @@ test "a frame isn't split if a color has no room for a 3x3 window" {
 }
 
 test "a darker color is no weak line" {
-  expect mosaic_of(expose(color_sky(96, 96), 1)).quarters.all(quarter => quarter.weak.is_empty())
+  var mosaic = mosaic_of(expose(color_sky(96, 96), 1))
+  mosaic.bridge()
+  expect mosaic.quarters.all(quarter => quarter.weak.is_empty())
 }
 
 // With 129 pixels, one of the line's colors has a stretch more than the other.
@@ -29,7 +31,8 @@ test "a line is weak all along, though only one of its colors shows that" {
   (axis, line) = (each(Axis.all), each(40, 41))
   var scene = color_sky(129, 129, [4.0, 400.0, 400.0, 4.0])
   weaken(edit scene, axis, line, 0.3)
-  mosaic = mosaic_of(expose(scene, 1))
+  var mosaic = mosaic_of(expose(scene, 1))
+  mosaic.bridge()
   for index in 0..scene.pixels.size {
     (x, y) = scene.shape.position(index)
     expect mosaic.is_weak(x, y) == (x * axis.dy + y * axis.dx == line)

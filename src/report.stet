@@ -58,7 +58,7 @@ fn joined(parts: [Text]) -> Text {
 
 fn sky_lines(findings: Findings, settings: Settings) -> Text {
   match findings.background {
-    :monochrome(sky_noise, _) => sky_line("Sky:", sky_noise.typical)
+    :monochrome(plane) => sky_line("Sky:", plane.noise.typical)
     :color(pattern, split) => {
       source = if settings.sensor is none { "from the header" } else { "as given" }
       var text = "Color:      {findings.sensor()} mosaic, {source}\n"
@@ -132,7 +132,7 @@ fn warnings(findings: Findings) -> Text {
   }
 
   is_sky_clipped = match findings.background {
-    :monochrome(sky_noise, _) => sky_noise.is_sky_clipped
+    :monochrome(plane) => plane.noise.is_sky_clipped
     :color(_, split) => split.quarters.any(quarter => quarter.noise.is_sky_clipped)
   }
 

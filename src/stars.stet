@@ -5,6 +5,7 @@ import parallel
 import ./image { Image, blank, place_at, places }
 import ./mosaic { Mosaic }
 import ./noise { Noise }
+import ./plane { Plane }
 import ./profile { Axis, Edge, Profile, Spot }
 import ./ranks
 
@@ -44,12 +45,9 @@ const other_kind: F32 = 1.6
 // A star's width along each axis.
 type Widths { row: Fwhm, column: Fwhm }
 
-pub fn measure(image: Image, smooth: Image, noise: Noise) -> Stars {
-  typical_of(
-    parallel
-      .filled_by(image.shape.height, y => stars_in_row(image, smooth, noise, y))
-      .flat_map(row => row)
-  )
+pub fn measure(plane: Plane) -> Stars {
+  rows = parallel.filled_by(plane.image.shape.height, y => stars_in_row(plane, y))
+  typical_of(rows.flat_map(row => row))
 }
 
 // If the mount drifted, the stars' narrower axis is the one that shows how sharp the optics are.
@@ -69,20 +67,20 @@ fn rival_of(fwhm: Fwhm, stars: [Widths]) -> Fwhm? {
   if wider.size < min_stars { none } else { ranks.median(edit wider) }
 }
 
-fn stars_in_row(image: Image, smooth: Image, noise: Noise, y: Int) -> List<Widths> {
+fn stars_in_row(plane: Plane, y: Int) -> List<Widths> {
   var stars = List<Widths>()
-  for x, level in image.row(y) {
-    tile = noise.tile_at(x, y)
+  for x, level in plane.image.row(y) {
+    tile = plane.noise.tile_at(x, y)
     if not F64(level) > tile.sky + min_peak_deviations * tile.deviation or level == blank {
       continue
     }
 
-    body = smooth.at(x, y)
+    body = plane.smooth.at(x, y)
     if not F64(body) > tile.sky + min_body_deviations * tile.deviation { continue }
 
     spot = Spot { x, y, level, floor: F32(tile.sky) }
-    widths = star_at(image, spot, body, F32(tile.deviation)) else continue
-    if not is_hot_pixel(image, noise, spot) { stars.push(widths) }
+    widths = star_at(plane.image, spot, body, F32(tile.deviation)) else continue
+    if not is_hot_pixel(plane, spot) { stars.push(widths) }
   }
 
   stars

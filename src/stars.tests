@@ -1,5 +1,4 @@
 import random
-import ./filters
 import ./mosaic
 import ./scenes {
   Optics, Star, Tint, add, add_block, add_soft_disk, add_star, add_tinted, add_trail, any_tint,
@@ -7,8 +6,7 @@ import ./scenes {
 }
 
 fn stars_of(image: Image) -> Stars {
-  smooth = filters.smoothed(image)
-  measure(image, smooth, noise.measure(image, smooth, 1.0) else panic("the image has known pixels"))
+  measure(plane.measure(Frozen.of(image), 1.0) else panic("the image has known pixels"))
 }
 
 test "the stars' width is measured to within a tenth" {

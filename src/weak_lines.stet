@@ -52,6 +52,8 @@ pub fn length_along(shape: Shape, axis: Axis) -> Size {
 // For each weak line, this says which of its pixels are weak.
 pub type WeakLines { pixels: Map<Line, List<Bool>> }
 
+pub fn WeakLines.new() -> WeakLines { WeakLines { pixels: Map() } }
+
 pub fn WeakLines.is_empty(self) -> Bool { @pixels.is_empty() }
 
 pub fn WeakLines.lines(self) -> List<Line> { @pixels.keys() }

@@ -16,8 +16,8 @@ const faded_share: F32 = 0.2
 // a track can run into a star or a spot, so a wide middle alone doesn't make the pixel a rim.
 fn Judge.is_rim_of_wide_spot(self, index: Size) -> Bool {
   spot = @spot_at(index)
-  across = profile.along(@image, spot, :row, 4 * @reach()) else return false
-  down = profile.along(@image, spot, :column, 4 * @reach()) else return false
+  across = profile.along(@plane.image, spot, :row, 4 * @reach()) else return false
+  down = profile.along(@plane.image, spot, :column, 4 * @reach()) else return false
   narrower = if across.width() < down.width() { across } else { down }
   across.middle().all(dx => {
     down.middle().all(dy => {
@@ -37,11 +37,11 @@ fn Judge.sticks_out(self, spot: Spot, cut: Profile, dx: Int, dy: Int) -> Bool {
 
 // The lit pixels across the mark along its narrower axis, counted up to the stars' width.
 fn Judge.width_at(self, spot: Spot) -> Int {
-  if profile.is_dim(@image, spot, :row, 0) { return 0 }
+  if profile.is_dim(@plane.image, spot, :row, 0) { return 0 }
 
   var width: Int = @star_width()
   for axis in Axis.all {
-    cut = profile.along(@image, spot, axis, @reach()) else continue
+    cut = profile.along(@plane.image, spot, axis, @reach()) else continue
     width = min(width, cut.width())
   }
 
@@ -55,9 +55,9 @@ fn Judge.has_soft_edges(self, middle: Spot) -> Bool {
 
 fn Judge.fades_softly(self, middle: Spot, dx: Int, dy: Int) -> Bool {
   for step in 1..4 * @reach() {
-    inner = middle.share_at(@image, (step - 1) * dx, (step - 1) * dy)
-    own = middle.share_at(@image, step * dx, step * dy)
-    outer = middle.share_at(@image, (step + 1) * dx, (step + 1) * dy)
+    inner = middle.share_at(@plane.image, (step - 1) * dx, (step - 1) * dy)
+    own = middle.share_at(@plane.image, step * dx, step * dy)
+    outer = middle.share_at(@plane.image, (step + 1) * dx, (step + 1) * dy)
     trend = if inner < blank { own / inner } else { 1.0 }  // A blank shows no fall.
     if own < faded_share or outer < hard_edge_share * own * trend { return false }
     if outer < faded_share { return true }
@@ -143,7 +143,7 @@ fn Judge.is_in_wide_spot(self, spot: Spot) -> Bool {
   @has_room_for_spot(spot)
     and any_lit_patch(
       @star_width(),
-      (dx, dy) => is_lit_at(@image, spot, dx, dy),
+      (dx, dy) => is_lit_at(@plane.image, spot, dx, dy),
       patch => @belongs_to(spot, patch),
     )
 }
@@ -175,7 +175,7 @@ pub fn any_lit_patch(
 // Any pixel of a lit patch has three lit neighbors, and both its row and its column lead to where
 // the patch is widest. This spares nearly every hit the search, which is slow for wide stars.
 fn Judge.has_room_for_spot(self, spot: Spot) -> Bool {
-  rays.count(((dx, dy)) => is_lit_at(@image, spot, dx, dy)) >= 3
+  rays.count(((dx, dy)) => is_lit_at(@plane.image, spot, dx, dy)) >= 3
     and Axis.all.all(axis => [-1, 1].any(side => @widens_along(spot, axis, side)))
 }
 
@@ -183,9 +183,9 @@ fn Judge.has_room_for_spot(self, spot: Spot) -> Bool {
 fn Judge.widens_along(self, spot: Spot, axis: Axis, side: Int) -> Bool {
   for step in 0..=@star_width() / 2 {
     (dx, dy) = (side * step * axis.dy, side * step * axis.dx)
-    if not is_lit_at(@image, spot, dx, dy) { return false }
+    if not is_lit_at(@plane.image, spot, dx, dy) { return false }
 
-    cut = profile.along(@image, spot.moved(dx, dy), axis, @reach()) else return true
+    cut = profile.along(@plane.image, spot.moved(dx, dy), axis, @reach()) else return true
     if cut.width() >= @star_width() { return true }
   }
 
@@ -196,7 +196,7 @@ fn Judge.widens_along(self, spot: Spot, axis: Axis, side: Int) -> Bool {
 // is a star, whose own pixels are never steep, so a track is traced on into it.
 fn Judge.belongs_to(self, spot: Spot, patch: Patch) -> Bool {
   (dx, dy) = patch.middle()
-  patch.is_lit_to_middle((x, y) => is_lit_at(@image, spot, x, y))
+  patch.is_lit_to_middle((x, y) => is_lit_at(@plane.image, spot, x, y))
     and not @has_soft_edges(spot.moved(dx, dy))
     and not @is_track_entering(spot, patch)
     and not @is_bulge_in_track(spot, patch)
@@ -206,7 +206,9 @@ fn Judge.belongs_to(self, spot: Spot, patch: Patch) -> Bool {
 // The pixel is one thick, and carries on a line from outside the patch that's about as bright.
 fn Judge.is_track_entering(self, spot: Spot, patch: Patch) -> Bool {
   @width_at(spot) == 1
-    and rays.any(((dx, dy)) => not patch.has(dx, dy) and is_similar(spot.share_at(@image, dx, dy)))
+    and rays.any(
+      ((dx, dy)) => not patch.has(dx, dy) and is_similar(spot.share_at(@plane.image, dx, dy))
+    )
 }
 
 // A slanting track that's two pixels thick is three across in places. But it doesn't fill a square
@@ -214,9 +216,9 @@ fn Judge.is_track_entering(self, spot: Spot, patch: Patch) -> Bool {
 fn Judge.is_bulge_in_track(self, spot: Spot, patch: Patch) -> Bool {
   (x, y) = patch.middle()
   min(patch.width, patch.height) == 3
-    and not rays.all(((dx, dy)) => is_lit_at(@image, spot, x + dx, y + dy))
+    and not rays.all(((dx, dy)) => is_lit_at(@plane.image, spot, x + dx, y + dy))
     and @surroundings(spot, patch).any(other => {
-      is_similar(other.share_at(@smooth, 0, 0)) and 1 < @width_at(other) < @star_width()
+      is_similar(other.share_at(@plane.smooth, 0, 0)) and 1 < @width_at(other) < @star_width()
     })
 }
 
@@ -226,27 +228,27 @@ fn Judge.is_fringe(self, spot: Spot, patch: Patch) -> Bool {
   patch.find_in_diamond((dx, dy) => not @is_outshone(spot.moved(dx, dy))) is none
     and not @surroundings(spot, patch).any(other => {
       @is_bare_bright_track(other)
-        or (is_similar(other.share_at(@smooth, 0, 0)) and not @is_outshone(other))
+        or (is_similar(other.share_at(@plane.smooth, 0, 0)) and not @is_outshone(other))
     })
 }
 
 fn Judge.is_outshone(self, spot: Spot) -> Bool {
-  leak_ratio < spot.share_at(@image, 0, 0)
-    or rays.any(((dx, dy)) => leak_ratio < spot.share_at(@image, dx, dy) < blank)
+  leak_ratio < spot.share_at(@plane.image, 0, 0)
+    or rays.any(((dx, dy)) => leak_ratio < spot.share_at(@plane.image, dx, dy) < blank)
 }
 
 fn Judge.is_bare_bright_track(self, spot: Spot) -> Bool {
-  1.0 / similar_share < spot.share_at(@image, 0, 0) < blank and Axis.all.any(axis => {
-    [-1, 1].all(side => spot.share_at(@image, side * axis.dx, side * axis.dy) < faded_share)
+  1.0 / similar_share < spot.share_at(@plane.image, 0, 0) < blank and Axis.all.any(axis => {
+    [-1, 1].all(side => spot.share_at(@plane.image, side * axis.dx, side * axis.dy) < faded_share)
   })
 }
 
 // The ring of pixels that's about two steps outside a lit patch.
 fn Judge.surroundings(self, spot: Spot, patch: Patch) -> List<Spot> {
   (dx, dy) = patch.middle()
-  middle = @image.shape.index(spot.x + dx, spot.y + dy)
-  @image.shape.ring(middle, max(patch.width, patch.height) / 2 + 2).map(index => {
-    (x, y) = @image.shape.position(index)
+  middle = @plane.image.shape.index(spot.x + dx, spot.y + dy)
+  @plane.image.shape.ring(middle, max(patch.width, patch.height) / 2 + 2).map(index => {
+    (x, y) = @plane.image.shape.position(index)
     Spot { ..spot, x, y }
   })
 }
