@@ -16,8 +16,9 @@ pub fn Background.sensor(self) -> Sensor {
 
 // Whether this pixel of the frame is on a line that was found to be weak.
 pub fn Background.is_weak(self, shape: Shape, pixel: Size) -> Bool {
+  (x, y) = shape.position(pixel)
   match self {
-    :monochrome(plane) => plane.weak.has_pixel(shape, pixel)
-    :color(_, split) => split.has_weak_pixel(pixel)
+    :monochrome(plane) => plane.weak.has(x, y)
+    :color(_, split) => split.is_weak(x, y)
   }
 }

@@ -141,21 +141,20 @@ pub fn Mosaic.is_weak(self, x: Size, y: Size) -> Bool {
   @quarters[place_at(x, y)].weak.has(x / 2, y / 2)
 }
 
-pub fn Mosaic.has_weak_pixel(self, index: Size) -> Bool {
-  quarter = @quarters[@shape.place(index)]
-  quarter.weak.has_pixel(quarter.image.shape, @quarter_index(index))
-}
-
-// Unless it's on a weak line, a pixel is judged by its own level.
+// A pixel is weak in its quarter just if it is in the frame. If not, it has its own level there.
 pub proof fn keeps_level(mosaic: Mosaic, frame: Image, index: Size) {
-  require mosaic.is_from(frame), index < frame.pixels.size, not mosaic.has_weak_pixel(index)
+  require mosaic.is_from(frame), index < frame.pixels.size
 
+  spec (x, y) = (index % frame.shape.width, index / frame.shape.width)
   spec quarter = mosaic.quarters[mosaic.shape.place(index)]
   spec inner = mosaic.quarter_index(index)
-  claim quarter.image.pixels.get(inner) is some(level) and identical(level, frame.pixels[index])
+  claim quarter.weak.has_pixel(quarter.image.shape, inner) == mosaic.is_weak(x, y)
+  claim if not mosaic.is_weak(x, y) {
+    quarter.image.pixels.get(inner) is some(level) and identical(level, frame.pixels[index])
+  }
 
-  (x, y) = frame.shape.position(index)
   shape = quarter.image.shape
   prove is_quarter(quarter, frame, mosaic.shape.place(index))
   prove shape.has(x / 2, y / 2) and inner == y / 2 * shape.width + x / 2
+  prove shape.position(inner) == (x / 2, y / 2)
 }
