@@ -3,7 +3,7 @@ import ./background { Background }
 import ./bayer { Pattern, Sensor }
 import ./color_judge { ColorJudge }
 import ./detect { Threshold }
-import ./fill
+import ./fill { Donors }
 import ./fits { Exposure }
 import ./hits { Hit, MinPixels }
 import ./image { blank }
@@ -89,6 +89,10 @@ pub spec fn Findings.all_hits(self) -> [Hit] { @hits + @left_alone }
 
 pub fn Findings.sensor(self) -> Sensor { @background.sensor() }
 
+fn Findings.donors(self) -> Donors {
+  Donors { image: @exposure.image, background: @background, flagged: @flagged }
+}
+
 // The sensor is the one that was given, or else the one that the header describes.
 pub spec fn Findings.sensor_follows(self, setting: Sensor?) -> Bool {
   (setting else @exposure.sensor) == @sensor()
@@ -131,9 +135,7 @@ pub spec fn Findings.account_for(self, original: [u8], cleaned: [u8]) -> Bool {
     and fill.changes_only_masked(cleaned, original, @exposure.layout, @mask)
     and every pixel, is_masked in @mask {
       if is_masked {
-        fill.is_filled(
-          cleaned, original, @exposure.layout, @exposure.image, @background, @flagged, pixel,
-        )
+        fill.is_filled(cleaned, original, @exposure.layout, @donors(), pixel)
       }
     }
 }
@@ -168,14 +170,7 @@ pub fn clean(edit file: [u8], settings: Settings) -> Findings {
     masks_only_sound(findings, pixel)
   }
 
-  fill.fill(
-    edit file,
-    findings.exposure.layout,
-    findings.exposure.image,
-    findings.background,
-    findings.flagged,
-    findings.mask,
-  )
+  fill.fill(edit file, findings.exposure.layout, findings.donors(), findings.mask)
   findings
 }
 

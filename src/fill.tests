@@ -20,7 +20,8 @@ fn filled(width: Int, take file: List<u8>, sensor: Sensor = :monochrome) -> List
   pixels = file.map(byte => if byte == 0 { blank } else { F32(byte) })
   image = Image { shape: Shape { width, height: file.size / width }, pixels }
   (flagged, mask) = (file.map(byte => byte >= 98), file.map(byte => byte == 99))
-  fill(edit file, Layout { start: 0, sample_bytes: 1 }, image, sound(sensor), flagged, mask)
+  background = sound(sensor)
+  fill(edit file, Layout { start: 0, sample_bytes: 1 }, Donors { image, background, flagged }, mask)
   file
 }
 
@@ -46,18 +47,19 @@ test "what the masked pixels held has no effect on the result" (seed: u32, senso
   density = rng.float()
   spared: List<Int> = if sensor is :monochrome { [17] } else { [16, 17, 22, 23] }
   mask = List.filled_by(30, index => not spared.has(index) and rng.chance(density))
-  var pixels = List.filled_by(30, _ => F32(rng.below(10)))
+  var image = Image { shape, pixels: List.filled_by(30, _ => F32(rng.below(10))) }
   var first = rng.bytes(30 * layout.sample_bytes + 9)
   var second = copy first
-  fill(edit first, layout, Image { shape, pixels }, sound(sensor), mask, mask)
+  background = sound(sensor)
+  fill(edit first, layout, Donors { image, background, flagged: mask }, mask)
 
   for index, is_masked in mask {
     if not is_masked { continue }
-    pixels[index] = F32(rng.below(10))
+    image.pixels[index] = F32(rng.below(10))
     for k in 0..layout.sample_bytes { second[5 + index * layout.sample_bytes + k] ^= 0xff }
   }
 
-  fill(edit second, layout, Image { shape, pixels }, sound(sensor), mask, mask)
+  fill(edit second, layout, Donors { image, background, flagged: mask }, mask)
   expect first == second
 }
 
