@@ -1,12 +1,7 @@
 // Each header's cards are written as "KEY=VALUE KEY=VALUE", with a semicolon before the next one's.
 fn sensor_for(headers: Str) -> Sensor? {
   sensor_in(headers.split(';').map(cards => {
-    bytes = header.encode(cards.words().map(card => {
-      (keyword, value) = card.cut('=')
-      ("{keyword}", "{value else ""}")
-    }))
-
-    header.parse(bytes) catch _ { panic("that's a header") }
+    header.parse(header.encode_words(cards)) catch _ { panic("that's a header") }
   }))
 }
 

@@ -1,15 +1,9 @@
 import random
-import ./detect
 import ./image { Image, blank }
+import ./measures { flagged_in_mosaic }
 import ./scenes {
   Optics, Star, add, add_block, add_disk, add_moon_and_track, add_star, add_tinted, any_angle,
   any_tint, color_sky, any_part_around, expose, positions_where, track_through, weaken, weaken_part,
-}
-
-fn flagged(frame: Image, fwhm: F64) -> List<(Size, Size)> {
-  var split = mosaic.split(frame, 1.0) else panic("each color has a sky")
-  mask = detect.find_mosaic_mask(edit split, F32(0.5 * fwhm), 5.0)
-  positions_where(frame, index => mask[index])
 }
 
 // This noise makes no spikes, which would rightly be masked beside a track.
@@ -32,9 +26,9 @@ test "a star is kept whatever its color or brightness" (seed: u32, optics: Optic
 
   add_tinted(edit image, any_tint(edit rng), (edit light) => add_star(edit light, star))
   image = expose(image, seed, limit: 2.5)
-  expect flagged(image, fwhm) == []
+  expect flagged_in_mosaic(image, fwhm) == []
   for edit pixel in image.pixels { pixel = min(pixel, 4095.0) }
-  expect flagged(image, fwhm) == []
+  expect flagged_in_mosaic(image, fwhm) == []
 }
 
 test "a star of any color is kept on weak lines that only green shows" (seed: u32, axis: Axis) {
@@ -49,7 +43,7 @@ test "a star of any color is kept on weak lines that only green shows" (seed: u3
 
   add_tinted(edit image, any_tint(edit rng), (edit light) => add_star(edit light, star))
   for line in first..=first + rng.below(4) { weaken(edit image, axis, line, share) }
-  expect flagged(expose(image, seed, limit: 2.0), fwhm) == []
+  expect flagged_in_mosaic(expose(image, seed, limit: 2.0), fwhm) == []
 }
 
 test "a star of any color is kept wherever its lines' weak part starts and ends" (
@@ -68,7 +62,7 @@ test "a star of any color is kept wherever its lines' weak part starts and ends"
     weaken_part(edit image, axis, line, start, end, share)
   }
 
-  expect flagged(expose(image, seed, limit: 2.0), fwhm) == []
+  expect flagged_in_mosaic(expose(image, seed, limit: 2.0), fwhm) == []
 }
 
 test "a thin track is masked in every color, in any direction" (seed: u32) {
@@ -77,19 +71,19 @@ test "a thin track is masked in every color, in any direction" (seed: u32) {
   (x, y) = (30.0 + 2.0 * rng.float(), 30.0 + 2.0 * rng.float())
   track = track_through(x, y, any_angle(edit rng), 0, rng.below(20))
   for (column, row) in track { add(edit image, column, row, light) }
-  expect flagged(image, fwhm).sorted() == track.sorted()
+  expect flagged_in_mosaic(image, fwhm).sorted() == track.sorted()
 }
 
 test "a thin track is found twenty pixels or more from any Moon, which is untouched" (seed: u32) {
   var rng = random.new(seed), image = color_sky(128 + rng.below(192), 128 + rng.below(192))
   track = add_moon_and_track(edit image, edit rng, 20.0)
-  expect flagged(image, 4.0 + 2.0 * rng.float()).sorted() == track.sorted()
+  expect flagged_in_mosaic(image, 4.0 + 2.0 * rng.float()).sorted() == track.sorted()
 }
 
 test "a hit is judged by its own color's noise" {
   var image = expose(color_sky(64, 64, [9.0, 2500.0, 2500.0, 9.0]), 1, limit: 1.3)
   for x in [20, 41] { add(edit image, x, 20, 80.0) }
-  expect flagged(image, 6.0) == [(20, 20)]
+  expect flagged_in_mosaic(image, 6.0) == [(20, 20)]
 }
 
 test "a faint pixel is traced if it touches a hit, but not if it's two pixels away" {
@@ -97,7 +91,7 @@ test "a faint pixel is traced if it touches a hit, but not if it's two pixels aw
   add(edit image, 30, 30, 2000.0)
   image.pixels[image.shape.index(31, 30)] = 196.0 + 50.0
   image.pixels[image.shape.index(30, 32)] = 100.0 + 50.0
-  expect flagged(image, 8.0) == [(30, 30), (31, 30)]
+  expect flagged_in_mosaic(image, 8.0) == [(30, 30), (31, 30)]
 }
 
 test "a thin track is masked on bare sky, whatever colored star it touches" (seed: u32) {
@@ -113,7 +107,7 @@ test "a thin track is masked on bare sky, whatever colored star it touches" (see
   // Beyond this, the star's light is lost in the noise.
   radius = 0.5 * fwhm * (peak / 10.0).log2().sqrt()
   bare = track.filter(((x, y)) => (F64(x) - star.x).hypot(F64(y) - star.y) > radius)
-  masked = flagged(image, fwhm)
+  masked = flagged_in_mosaic(image, fwhm)
   expect bare.filter(pixel => not masked.has(pixel)) == []
   expect masked.filter(pixel => not track.has(pixel)) == []
 }
@@ -125,7 +119,7 @@ test "a thin track is masked right up to a weak line, where its pixels stay" (se
   track = track_through(F64(line), 40.0 + 2.0 * rng.float(), heading, -14, 14 * rng.below(2))
   for (x, y) in track { add(edit image, x, y, 3000.0) }
   weaken(edit image, :column, line, 0.3)
-  expect flagged(with_even_noise(image, seed), fwhm).sorted()
+  expect flagged_in_mosaic(with_even_noise(image, seed), fwhm).sorted()
     == track.filter(((x, _)) => x != line).sorted()
 }
 
@@ -158,7 +152,7 @@ test "a hard-edged spot is kept whatever its color or brightness" (seed: u32) {
   var rng = random.new(seed)
   width = 3 + each(0, 1, 2, 3, 4 + rng.below(14))
   scene = sky_with_wide_spot(edit rng, width, 200.0 * (12.0 * rng.float()).exp2())
-  expect flagged(with_even_noise(scene, seed), F64(width)) == []
+  expect flagged_in_mosaic(with_even_noise(scene, seed), F64(width)) == []
 }
 
 test "a small spot of pure colors is kept if it lights more than one row and one column" {
@@ -176,7 +170,7 @@ test "a small spot of pure colors is kept if it lights more than one row and one
 
   lit = positions_where(image, index => image.pixels[index] > 1000.0)
   if lit.any(pixel => pixel.0 != lit[0].0) and lit.any(pixel => pixel.1 != lit[0].1) {
-    expect flagged(image, F64(width)) == []
+    expect flagged_in_mosaic(image, F64(width)) == []
   }
 }
 
@@ -189,7 +183,7 @@ fn expect_crossed_spot_kept(seed: Int) {
   charge = light * (8.0 * rng.float() - 4.0).exp2()
   for (column, row) in track { add(edit image, column, row, charge) }
 
-  masked = flagged(image, F64(width))
+  masked = flagged_in_mosaic(image, F64(width))
   expect masked.filter(pixel => not track.has(pixel)) == []
   expect masked.has(track[track.size - 1])
 }
@@ -212,14 +206,15 @@ test "a hard-edged spot of any color is kept though a weak or a blank line cuts 
     add_block(edit scene, line, 0, 1, 64, blank)
   }
 
-  expect flagged(with_even_noise(scene, seed), F64(width)) == []
+  expect flagged_in_mosaic(with_even_noise(scene, seed), F64(width)) == []
 }
 
 test "a thick hit is masked if it's narrower than the stars" {
   (width, height, fwhm) = each((2, 2, 3.0), (15, 2, 3.0), (15, 2, 4.0), (3, 3, 5.0), (15, 4, 6.0))
   var image = with_even_noise(color_sky(64, 64), 1)
   add_block(edit image, each(20, 21), each(30, 31), width, height, 3000.0)
-  expect flagged(image, fwhm) == positions_where(image, index => image.pixels[index] > 1000.0)
+  expect flagged_in_mosaic(image, fwhm)
+    == positions_where(image, index => image.pixels[index] > 1000.0)
 }
 
 test "a hit's leaked charge doesn't make it a colored spot" {
@@ -227,7 +222,7 @@ test "a hit's leaked charge doesn't make it a colored spot" {
   var image = with_even_noise(color_sky(64, 64), 1)
   add_block(edit image, 19, 29, length + 2, 3, 400.0)
   add_block(edit image, 20, 30, length, 1, 4000.0)
-  masked = flagged(image, each(3.0, 4.0, 6.0))
+  masked = flagged_in_mosaic(image, each(3.0, 4.0, 6.0))
   for x in 20..20 + length { expect masked.has((x, 30)) }
 }
 
@@ -235,7 +230,7 @@ test "a track is found though it leaks a fifth of its height to each side" {
   var image = with_even_noise(color_sky(64, 64), 1)
   add_block(edit image, 19, 29, 12, 3, 800.0)
   add_block(edit image, 20, 30, 10, 1, 3200.0)
-  masked = flagged(image, each(3.0, 4.0))
+  masked = flagged_in_mosaic(image, each(3.0, 4.0))
   for x in 20..30 { expect masked.has((x, 30)) }
 }
 
@@ -245,5 +240,5 @@ test "a hard-edged bar that's as wide as the stars isn't taken for such a track"
   (width, left, top) = (3 + rng.below(3), 30 + rng.below(2), 30 + rng.below(2))
   length = width + rng.below(8)
   add_tinted(edit image, tint, (edit layer) => add_block(edit layer, left, top, width, length, 4e3))
-  expect flagged(with_even_noise(image, seed), F64(width)) == []
+  expect flagged_in_mosaic(with_even_noise(image, seed), F64(width)) == []
 }

@@ -1,5 +1,6 @@
 import random
 import ./image { Image, blank }
+import ./measures { flagged, plane_of }
 import ./profile { Axis }
 import ./scenes {
   Optics, Star, add, add_block, add_disk, add_moon_and_track, add_star, any_angle, empty_sky,
@@ -7,16 +8,6 @@ import ./scenes {
   weaken, weaken_part,
 }
 import ./weak_lines { length_along }
-
-fn plane_of(image: Image) -> Plane {
-  plane.measure(Frozen.of(image), 1.0) else panic("the image has known pixels")
-}
-
-fn flagged(image: Image, fwhm: F64) -> List<(Size, Size)> {
-  var whole = plane_of(image)
-  mask = find_mask(edit whole, F32(fwhm), 5.0)
-  positions_where(image, index => mask[index])
-}
 
 // Expects the mask to cover just what `draw` adds. The noise is kept low, since a spike that's
 // beside a hit would rightly be masked with it.

@@ -1,18 +1,16 @@
 import random
 import ./bayer { Sensor }
 import ./image { Shape }
-import ./mosaic
-import ./plane
+import ./measures { mosaic_of, plane_of }
 import ./scenes { empty_sky }
 
 // A background with no weak lines.
 fn sound(sensor: Sensor) -> Background {
   sky = empty_sky(12, 12)
-  if sensor is :color(pattern) {
-    return :color(pattern, mosaic.split(sky, 1.0) else panic("each color has a sky"))
+  match sensor {
+    :monochrome => :monochrome(plane_of(sky))
+    :color(pattern) => :color(pattern, mosaic_of(sky))
   }
-
-  :monochrome(plane.measure(Frozen.of(sky), 1.0) else panic("the sky has known pixels"))
 }
 
 // Fills a grid of bytes in which 99 marks a hit, 98 one that's left alone, and 0 a blank.

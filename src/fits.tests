@@ -2,11 +2,7 @@ import codec
 
 // Makes a header and its data, from cards that are written as "KEY=VALUE KEY=VALUE".
 fn unit(cards: Str, hex: Str = "") -> List<u8> {
-  var bytes = header.encode(cards.words().map(card => {
-    (keyword, value) = card.cut('=')
-    ("{keyword}", "{value else ""}")
-  }))
-
+  var bytes = header.encode_words(cards)
   bytes.extend(codec.from_hex(hex.replace(" ", "")) else panic("that's hex"))
   bytes.grow_to(bytes.size.round_up(2880), 0)
   bytes

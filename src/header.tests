@@ -1,3 +1,11 @@
+// A header's bytes, from cards that are written as "KEY=VALUE KEY=VALUE".
+pub fn encode_words(cards: Str) -> List<u8> {
+  encode(cards.words().map(card => {
+    (keyword, value) = card.cut('=')
+    ("{keyword}", "{value else ""}")
+  }))
+}
+
 fn header_of(cards: [Str]) -> Header { parse(cards.map(card => card.pad_end(80)).join("")) }
 
 test "values are read without their quotes and comments" {

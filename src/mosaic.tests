@@ -1,7 +1,6 @@
+import ./measures { mosaic_of }
 import ./profile { Axis }
 import ./scenes { color_sky, expose, weaken }
-
-fn mosaic_of(frame: Image) -> Mosaic { split(frame, 1.0) else panic("each color has a sky") }
 
 test "each pixel is in one quarter, whether the sides are even or odd" {
   frame = expose(color_sky(each(6, 7), each(8, 9)), 1)

@@ -1,10 +1,7 @@
 import random
 import ./filters
+import ./measures { noise_of }
 import ./scenes { Moon, Star, add, add_block, add_moon, add_star, empty_sky, expose, star_field }
-
-fn noise_of(image: Image) -> Noise {
-  measure(image, filters.smoothed(image), 1.0) else panic("the image has known pixels")
-}
 
 test "the sky's noise is measured despite hits and blanks" {
   var image = expose(empty_sky(192, 192), each(1..4))
@@ -42,7 +39,7 @@ test "the photon noise of a galaxy is measured, in any units" {
   image = expose(image, 1)
   for edit pixel in image.pixels { pixel *= unit }
 
-  noise = measure(image, filters.smoothed(image), 0.0) else panic("the image has known pixels")
+  noise = noise_of(image, step: 0.0)
   expect (noise.at(96, 96, 2500.0 * unit) / unit).is_near(50.0, 12.0)
 }
 

@@ -1,13 +1,11 @@
 import random
-import ./mosaic
+import ./measures { mosaic_of, plane_of }
 import ./scenes {
   Optics, Star, Tint, add, add_block, add_soft_disk, add_star, add_tinted, add_trail, any_tint,
   color_sky, empty_sky, expose, star_field,
 }
 
-fn stars_of(image: Image) -> Stars {
-  measure(plane.measure(Frozen.of(image), 1.0) else panic("the image has known pixels"))
-}
+fn stars_of(image: Image) -> Stars { measure(plane_of(image)) }
 
 test "the stars' width is measured to within a tenth" {
   fwhm = each(2.0, 3.0, 4.5, 6.0)
@@ -125,9 +123,7 @@ test "a trail counts as one star at most, so it can't set the width" (seed: u32)
   expect F64(stars.fwhm).is_near(fwhm, 0.15 * fwhm)
 }
 
-fn colored_stars_of(frame: Image) -> Stars {
-  measure_mosaic(mosaic.split(frame, 1.0) else panic("each color has a sky"))
-}
+fn colored_stars_of(frame: Image) -> Stars { measure_mosaic(mosaic_of(frame)) }
 
 // Sixteen stars, 32 pixels apart, with peaks from `faintest` to eight times that.
 fn any_stars(

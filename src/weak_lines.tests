@@ -1,12 +1,8 @@
 import random
-import ./filters
+import ./measures { noise_of }
 import ./scenes {
   Moon, Star, add_block, add_disk, add_moon, add_star, add_trail, any_part_around, empty_sky,
   expose, weaken, weaken_part,
-}
-
-fn noise_of(image: Image) -> Noise {
-  noise.measure(image, filters.smoothed(image), 1.0) else panic("the image has known pixels")
 }
 
 fn found_in(scene: Image) -> WeakLines {
