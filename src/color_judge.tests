@@ -3,14 +3,8 @@ import ./image { Image, blank }
 import ./measures { flagged_in_mosaic }
 import ./scenes {
   Optics, Star, add, add_block, add_disk, add_moon_and_track, add_star, add_tinted, any_angle,
-  any_tint, color_sky, any_part_around, expose, positions_where, track_through, weaken, weaken_part,
-}
-
-// This noise makes no spikes, which would rightly be masked beside a track.
-fn with_even_noise(take image: Image, seed: Int) -> Image {
-  var rng = random.new(seed)
-  for edit pixel in image.pixels { pixel += F32(20 * rng.below(2) - 10) }
-  image
+  any_heading_across, any_tint, color_sky, any_part_around, expose, positions_where, track_through,
+  weaken, weaken_part, with_even_noise,
 }
 
 test "a star is kept whatever its color or brightness" (seed: u32, optics: Optics) {
@@ -115,7 +109,7 @@ test "a thin track is masked on bare sky, whatever colored star it touches" (see
 test "a thin track is masked right up to a weak line, where its pixels stay" (seed: u32) {
   var rng = random.new(seed), image = color_sky(96, 96, [400.0, 900.0, 900.0, 300.0])
   (fwhm, line) = (3.0 + 4.0 * rng.float(), 40 + rng.below(2))
-  heading = (120.0 * rng.float() - 60.0 + F64(180 * rng.below(2))).to_radians()
+  heading = any_heading_across(edit rng)
   track = track_through(F64(line), 40.0 + 2.0 * rng.float(), heading, -14, 14 * rng.below(2))
   for (x, y) in track { add(edit image, x, y, 3000.0) }
   weaken(edit image, :column, line, 0.3)

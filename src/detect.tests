@@ -3,9 +3,9 @@ import ./image { Image, blank }
 import ./measures { flagged, plane_of }
 import ./profile { Axis }
 import ./scenes {
-  Optics, Star, add, add_block, add_disk, add_moon_and_track, add_star, any_angle, empty_sky,
-  expose, nearest_pixel, any_part_around, positions_where, sky_level, star_field, track_through,
-  weaken, weaken_part,
+  Optics, Star, add, add_block, add_disk, add_even_noise, add_moon_and_track, add_star, any_angle,
+  any_heading_across, empty_sky, expose, nearest_pixel, any_part_around, positions_where, sky_level,
+  star_field, track_through, weaken, weaken_part,
 }
 import ./weak_lines { length_along }
 
@@ -318,12 +318,9 @@ test "a thin track is masked wherever it's on bare sky, whatever star it touches
     3 + rng.below(3),
   )
 
-  // A spike of noise would rightly be masked if it were beside the track. This noise makes none, as
-  // long as the star's own curve doesn't add to it.
+  // On the star, its own curve would add to the noise, and could make a spike.
   var image = copy scene
-  for edit pixel in image.pixels {
-    if pixel < sky_level + 10.0 { pixel += F32(20 * rng.below(2) - 10) }
-  }
+  add_even_noise(edit image, edit rng, 10.0, below: sky_level + 10.0)
 
   for (x, y) in track { add(edit image, x, y, light) }
   for edit pixel in image.pixels { pixel = min(pixel, 65_535.0) }
@@ -456,8 +453,7 @@ test "a thin track is found whatever lies beyond the sky beside it" (seed: u32, 
     if is_turned { 48 * across + place % 48 } else { 48 * (place % 48) + across }
   })
 
-  // This noise makes no spikes, which would rightly be masked beside the track.
-  for edit pixel in image.pixels { pixel += F32(20 * rng.below(2) - 10) }
+  add_even_noise(edit image, edit rng, 10.0)
   for along in 0..48 {
     (own, other) = (pixels[48 * line + along], pixels[48 * max(line - gap - 1, 0) + along])
     if beyond is :blank_line { image.pixels[other] = blank }
@@ -530,6 +526,14 @@ fn WeakBand.dimmed(self, take image: Image) -> Image {
   image
 }
 
+fn WeakBand.dimmed_between(self, take image: Image, start: Int, end: Int) -> Image {
+  for number, share in @shares {
+    weaken_part(edit image, @axis, 30 + number, start, end, share)
+  }
+
+  image
+}
+
 test "every star along weak lines is kept, whatever they record" (seed: u32, optics: Optics) {
   var rng = random.new(seed)
   (band, fwhm) = (any_band(edit rng), 1.2 + 5.0 * rng.float().powi(2))
@@ -570,25 +574,40 @@ test "a hard-edged spot is kept wherever weak lines cut it" (seed: u32) {
   expect flagged(expose(band.dimmed(image), seed, limit: 2.0), F64(width)) == []
 }
 
-test "a thin track is masked right up to weak lines, and they aren't" (seed: u32) {
+// A thin track that comes from either side, at up to 60 degrees from head on, and ends in the band
+// or crosses it.
+type TrackToBand { band: WeakBand, track: List<(Size, Size)>, found: List<(Size, Size)> }
+
+// The band is weak from `start` up to `end`, and the track meets it where `any_along` says.
+fn any_track_to_band(
+  seed: Int,
+  length: Int,
+  start: Int,
+  end: Int,
+  any_along: fn(edit random.Rng) -> Int,
+) -> TrackToBand {
   var rng = random.new(seed)
   (band, fwhm) = (any_band(edit rng), 2.5 + 3.0 * rng.float())
-  var image = band.any_sky(edit rng)
+  var image = band.any_sky(edit rng, length)
   deviation = image.pixels[0].sqrt()
   light = 15.0 * F64(deviation) * (6.0 * rng.float().powi(2)).exp2()
 
-  // It comes from either side, at up to 60 degrees from head on, and ends in the band or crosses.
-  (x, y) = band.any_place(edit rng, 0.0, 30)
-  heading = (120.0 * rng.float() - 60.0 + F64(180 * rng.below(2))).to_radians()
+  along = any_along(edit rng)
+  (x, y) = band.any_place(edit rng, 0.0, along)
+  heading = any_heading_across(edit rng)
   (dx, dy) = band.place(heading.cos(), heading.sin())
   track = track_through(x, y, dy.atan2(dx), -14, 14 * rng.below(2))
   for (column, row) in track { add(edit image, column, row, light) }
 
-  // This noise makes no spikes, which would rightly be masked beside the track.
-  image = band.dimmed(image)
-  for edit pixel in image.pixels { pixel += deviation * F32(2 * rng.below(2) - 1) }
-  expect flagged(image, fwhm).sorted()
-    == track.filter(((column, row)) => not band.has(column, row)).sorted()
+  image = band.dimmed_between(image, start, end)
+  add_even_noise(edit image, edit rng, deviation)
+  TrackToBand { band, track, found: flagged(image, fwhm) }
+}
+
+test "a thin track is masked right up to weak lines, and they aren't" (seed: u32) {
+  TrackToBand { band, track, found } =
+    any_track_to_band(seed, length: 64, start: 0, end: 64, any_along: (edit _rng) => 30)
+  expect found.sorted() == track.filter(((column, row)) => not band.has(column, row)).sorted()
 }
 
 test "a track is masked on both sides of a weak band that it crosses at a slant" {
@@ -622,11 +641,7 @@ fn WeakBand.dimmed_near(
   radius: Int,
 ) -> Image {
   (start, end) = any_part_around(edit rng, along, radius, 24, length_along(image.shape, @axis))
-  for number, share in @shares {
-    weaken_part(edit image, @axis, 30 + number, start, end, share)
-  }
-
-  image
+  @dimmed_between(image, start, end)
 }
 
 test "a star is kept wherever its lines' weak part starts and ends" (seed: u32, optics: Optics) {
@@ -669,24 +684,13 @@ test "a spot's tip is kept though the band only shows its light as dimly as the 
 }
 
 test "a thin track is masked right up to a short weak part" (seed: u32) {
-  var rng = random.new(seed)
-  (band, fwhm) = (any_band(edit rng), 2.5 + 3.0 * rng.float())
-  var image = band.any_sky(edit rng, length: 128)
-  deviation = image.pixels[0].sqrt()
-  light = 15.0 * F64(deviation) * (6.0 * rng.float().powi(2)).exp2()
-
-  (x, y) = band.any_place(edit rng, 0.0, 20 + rng.below(60))
-  heading = (120.0 * rng.float() - 60.0 + F64(180 * rng.below(2))).to_radians()
-  (dx, dy) = band.place(heading.cos(), heading.sin())
-  track = track_through(x, y, dy.atan2(dx), -14, 14 * rng.below(2))
-  for (column, row) in track { add(edit image, column, row, light) }
-
-  for number, share in band.shares {
-    weaken_part(edit image, band.axis, 30 + number, 40, 70, share)
-  }
-
-  for edit pixel in image.pixels { pixel += deviation * F32(2 * rng.below(2) - 1) }
-  masked = flagged(image, fwhm)
+  TrackToBand { band, track, found } = any_track_to_band(
+    seed,
+    length: 128,
+    start: 40,
+    end: 70,
+    any_along: (edit rng) => 20 + rng.below(60),
+  )
 
   // Beside an end of the weak part, the track could be the tip of a spot.
   clear = track.filter(((column, row)) => {
@@ -696,6 +700,6 @@ test "a thin track is masked right up to a short weak part" (seed: u32) {
     not (is_by_end or band.has(column, row))
   })
 
-  expect clear.filter(pixel => not masked.has(pixel)) == []
-  expect masked.filter(pixel => not track.has(pixel)) == []
+  expect clear.filter(pixel => not found.has(pixel)) == []
+  expect found.filter(pixel => not track.has(pixel)) == []
 }

@@ -9,6 +9,7 @@ import ./profile { Axis }
 import ./scenes {
   Moon, Star, Tint, add, add_block, add_moon, add_sharper_in, add_soft_disk, add_star, add_tinted,
   camera_file, color_sky, empty_sky, expose, struck_field, struck_mosaic, weaken, weaken_part,
+  with_low_noise,
 }
 
 // A small frame with no stars, and a hit at FITS position (4, 6).
@@ -124,10 +125,9 @@ test "two runs at once don't mix their results" with scenarios {
 
 // A frame like a low-noise camera's: a sky of 39 to 41, with a nova at FITS position (24, 24).
 fn nova_frame(peak: F64, fwhm: F64) -> Image {
-  var image = Image.filled(Shape { width: 48, height: 48 }, 0.0), rng = random.new(1)
+  var image = Image.filled(Shape { width: 48, height: 48 }, 40.0)
   add_star(edit image, Star { x: 23.0, y: 23.0, peak, fwhm })
-  for edit pixel in image.pixels { pixel = pixel.round() + F32(39 + rng.below(3)) }
-  image
+  with_low_noise(image)
 }
 
 // Expects the summary to end with `ending`, and nothing but what `draw` adds to be masked or
@@ -286,13 +286,6 @@ test "a hit beside a weak column is filled with sky" with scenarios {
       expect if is_hit { 43.0 <= level <= 45.0 } else { level == image.pixels[index] }
     }
   })
-}
-
-// Makes each pixel read one less, one more or just what it should.
-fn with_low_noise(take image: Image) -> Image {
-  var rng = random.new(1)
-  for edit pixel in image.pixels { pixel = pixel.round() + F32(rng.below(3) - 1) }
-  image
 }
 
 // A nova on column 24, which is weak from one row to another. These are as FITS counts.

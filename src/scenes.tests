@@ -66,6 +66,36 @@ pub fn expose(take image: Image, seed: Int, limit: F64 = 99.0) -> Image {
   image
 }
 
+// Adds noise that makes no spikes, which would rightly be masked beside a track. It has this many
+// evenly spaced levels from `-size` to `size`. With `below`, only darker pixels get any.
+pub fn add_even_noise(
+  edit image: Image,
+  edit rng: random.Rng,
+  size: F32,
+  levels: Int = 2,
+  below: F32? = none,
+) {
+  for edit pixel in image.pixels {
+    if below is some(limit) and pixel >= limit { continue }
+    pixel += size * (F32(2 * rng.below(levels)) / F32(levels - 1) - 1.0)
+  }
+}
+
+// Such noise, as large as that of the usual sky.
+pub fn with_even_noise(take image: Image, seed: Int) -> Image {
+  var rng = random.new(seed)
+  add_even_noise(edit image, edit rng, 10.0)
+  image
+}
+
+// Makes each pixel read one less, one more or just what it should, as a low-noise camera's do.
+pub fn with_low_noise(take image: Image) -> Image {
+  var rng = random.new(1)
+  for edit pixel in image.pixels { pixel = pixel.round() }
+  add_even_noise(edit image, edit rng, 1.0, levels: 3)
+  image
+}
+
 // Nine stars with peaks from 300 to 76,800, at (16, 16) and every 32 pixels from there, each
 // shifted by some part of a pixel.
 pub fn star_field(fwhm: F64, optics: Optics = :gaussian) -> Image {
@@ -199,8 +229,8 @@ pub fn add_moon(edit image: Image, edit rng: random.Rng, moon: Moon) {
 }
 
 // Adds a Moon of any size, whose limb is `gap` or more from a track of 13 pixels that lies
-// anywhere. It's dim and rough, or bright with its photon noise. The sky's noise makes no spikes,
-// which would rightly be masked beside the track. Returns the track.
+// anywhere. It's dim and rough, or bright with its photon noise. The sky gets even noise.
+// Returns the track.
 pub fn add_moon_and_track(edit image: Image, edit rng: random.Rng, gap: F64) -> List<(Size, Size)> {
   (dx, dy) = (12 + rng.below(image.shape.width - 24), 12 + rng.below(image.shape.height - 24))
   track = track_through(12.0, 12.0, any_angle(edit rng), -6, 6)
@@ -219,7 +249,7 @@ pub fn add_moon_and_track(edit image: Image, edit rng: random.Rng, gap: F64) -> 
     softness: 0.1 + 0.9 * rng.float(),
   })
 
-  for edit pixel in image.pixels { pixel += F32(10 * rng.below(3) - 10) }
+  add_even_noise(edit image, edit rng, 10.0, levels: 3)
   charge = 250.0 * (3.0 * rng.float()).exp2()
   for (x, y) in track { add(edit image, x, y, charge) }
   track
@@ -239,6 +269,11 @@ pub fn nearest_pixel(at: F64) -> Size { at.round().to_int(0, 99) else panic("it'
 // Half of these are along a row, a column or a diagonal.
 pub fn any_angle(edit rng: random.Rng) -> F64 {
   (if rng.chance(0.5) { F64(45 * rng.below(8)) } else { 360.0 * rng.float() }).to_radians()
+}
+
+// Toward a column from either side, at up to 60 degrees from head on.
+pub fn any_heading_across(edit rng: random.Rng) -> F64 {
+  (120.0 * rng.float() - 60.0 + F64(180 * rng.below(2))).to_radians()
 }
 
 // How much of an object's light each place in the cell records.
