@@ -4,7 +4,7 @@ import ./image { Image }
 import ./mosaic { Mosaic }
 import ./noise { Noise }
 import ./plane { Plane }
-import ./scenes { positions_where }
+import ./scenes { expose, positions_where }
 
 // A camera's samples are whole numbers, so `step` is usually 1.
 pub fn plane_of(image: Image, step: F32 = 1.0) -> Plane {
@@ -28,4 +28,14 @@ pub fn flagged_in_mosaic(frame: Image, fwhm: F64) -> List<(Size, Size)> {
   var split = mosaic_of(frame)
   flags = detect.find_mosaic_mask(edit split, F32(0.5 * fwhm), 5.0)
   positions_where(frame, index => flags[index])
+}
+
+// Expects the mask to cover just what `draw` adds. The noise is kept low, since a spike that's
+// beside a hit would rightly be masked with it.
+pub fn expect_exact_mask(scene: Image, fwhm: F64, draw: fn(edit Image)) {
+  clean = expose(scene, 1, limit: 1.3)
+  var image = copy clean
+  draw(edit image)
+  expect flagged(image, fwhm)
+    == positions_where(image, index => image.pixels[index] != clean.pixels[index])
 }

@@ -205,6 +205,12 @@ pub fn add_disk(edit image: Image, x: F64, y: F64, diameter: F64, light: F64) {
   }
 }
 
+pub fn sky_with_disk(x: F64, y: F64, diameter: F64, light: F64) -> Image {
+  var image = expose(empty_sky(40, 40), 1, limit: 2.5)
+  add_disk(edit image, x, y, diameter, light)
+  image
+}
+
 // A nebula or the Moon. Its light is halved at `radius`, and fades by e in each `softness` beyond.
 pub fn add_soft_disk(edit image: Image, x: F64, y: F64, radius: F64, softness: F64, light: F64) {
   for index, edit pixel in image.pixels {
