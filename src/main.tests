@@ -151,6 +151,8 @@ fn quarter_of(frame: Image, place: Int) -> Image {
   Image { shape, pixels }
 }
 
+// --- The results ---
+
 test "the cleaned file, the mask and the report agree" with scenarios {
   with_tool(() => {
     Cleaning {
@@ -170,33 +172,6 @@ test "the cleaned file, the mask and the report agree" with scenarios {
     }.run_and_check()
 
     expect contents("out/report.txt").ends_with("      2      65      65       5    2004\n")
-  })
-}
-
-test "the options set the stars' width and the threshold" with scenarios {
-  with_tool(() => {
-    expect run_command("starless.fits a --fwhm 3").stdout.contains("1 pixel in 1 hit")
-    expect run_command("starless.fits b --fwhm 3 --sigma 500").stdout.contains("0 pixels in 0 hits")
-    expect contents("b/cleaned.fits") == starless()
-  })
-}
-
-test "a run that's refused says why, and writes nothing" with scenarios {
-  with_tool(() => {
-    expect run_command("x out") == refusal(1, "\"x\": no such file or folder")
-    expect run_command("notes.txt out")
-      == refusal(1, "can't clean the exposure: it isn't a FITS file")
-    expect run_command("starless.fits out") == refusal(
-      1,
-      "can't clean the exposure: fewer than 3 of its stars can be measured, so give --fwhm",
-    )
-    expect run_command("starless.fits out -t far=30,3,2")
-      == refusal(2, "the target far=30,3,2 is outside the image")
-    for wrong in ["--fwhm 1", "--fwhm nan", "--sigma 0", "-t 1,2,3"] {
-      expect run_command("starless.fits out {wrong}").exit_code == 2
-    }
-
-    expect read_file("out/report.txt") is none
   })
 }
 
@@ -236,6 +211,100 @@ test "two runs at once don't mix their results" with scenarios {
     ])
   })
 }
+
+// --- Options and refusals ---
+
+test "the options set the stars' width and the threshold" with scenarios {
+  with_tool(() => {
+    expect run_command("starless.fits a --fwhm 3").stdout.contains("1 pixel in 1 hit")
+    expect run_command("starless.fits b --fwhm 3 --sigma 500").stdout.contains("0 pixels in 0 hits")
+    expect contents("b/cleaned.fits") == starless()
+  })
+}
+
+test "a run that's refused says why, and writes nothing" with scenarios {
+  with_tool(() => {
+    expect run_command("x out") == refusal(1, "\"x\": no such file or folder")
+    expect run_command("notes.txt out")
+      == refusal(1, "can't clean the exposure: it isn't a FITS file")
+    expect run_command("starless.fits out") == refusal(
+      1,
+      "can't clean the exposure: fewer than 3 of its stars can be measured, so give --fwhm",
+    )
+    expect run_command("starless.fits out -t far=30,3,2")
+      == refusal(2, "the target far=30,3,2 is outside the image")
+    for wrong in ["--fwhm 1", "--fwhm nan", "--sigma 0", "-t 1,2,3"] {
+      expect run_command("starless.fits out {wrong}").exit_code == 2
+    }
+
+    expect read_file("out/report.txt") is none
+  })
+}
+
+test "--min-pixels has to be a whole number from 1 to 1000" with scenarios {
+  with_tool(() => {
+    for wrong in ["0", "2.5", "1001", "-1", "two", "99999999999999999999"] {
+      outcome = run_command("starless.fits out --fwhm 4 --min-pixels {wrong}")
+      expect outcome.exit_code == 2 and outcome.stdout == ""
+      expect outcome.stderr.contains("--min-pixels")
+    }
+
+    expect read_file("out/report.txt") is none
+  })
+}
+
+test "a mosaic of no known pattern needs --bayer, which takes no other" with scenarios {
+  with_tool(() => {
+    write_file("valid.fits", starless([("BAYERPAT", "'VALID'")]))
+    expect run_command("valid.fits out --fwhm 4") == refusal(
+      1,
+      "can't clean the exposure: its header doesn't give one known color pattern, so give --bayer",
+    )
+
+    outcome = run_command("valid.fits out --fwhm 4 --bayer RGBG")
+    expect outcome.exit_code == 2 and outcome.stderr.contains("--bayer")
+    expect read_file("out/report.txt") is none
+  })
+}
+
+test "with --bayer none, a frame is cleaned as if its header marked no mosaic" with scenarios {
+  with_tool(() => {
+    write_file("binned.fits", starless([("BAYERPAT", each("'RGGB'", "'VALID'"))]))
+    expect run_command("binned.fits a --fwhm 4 --bayer none")
+      == run_command("starless.fits b --fwhm 4")
+    expect contents("a/mask.fits") == contents("b/mask.fits")
+    expect contents("a/cleaned.fits")[2880..] == contents("b/cleaned.fits")[2880..]
+  })
+}
+
+test "a mosaic is refused if --fwhm is under 2.4" with scenarios {
+  with_tool(() => {
+    write_file("raw.fits", starless(rggb))
+    expect run_command("raw.fits out --fwhm 2.3") == refusal(
+      1,
+      "can't clean the exposure: at under 2.4 pixels wide, the stars are too sharp for a mosaic",
+    )
+    expect read_file("out/report.txt") is none
+    expect run_command("raw.fits out --fwhm 2.4").exit_code == 0
+  })
+}
+
+test "a refused mosaic's stars could be hits, so another --fwhm is suggested" with scenarios {
+  var image = struck_mosaic(4.0)
+  for k in 0..22 {
+    (x, y) = (F64(5 + k % 11 * 8), F64(4 + k / 11 * 30))
+    image = with_star(image, Star { x, y, peak: 2000.0, fwhm: 1.4 })
+  }
+
+  with_tool(() => {
+    write_file("raw.fits", camera_file(image))
+    outcome = run_command("raw.fits out --bayer rggb")
+    expect outcome.exit_code == 1
+    expect outcome.stderr.ends_with("too sharp for a mosaic, but if they're hits, try --fwhm 4.0\n")
+  })
+}
+
+// --- Tracks beside bright objects ---
 
 // A sky of 39 to 41, with a nova at 24,24.
 fn nova_frame(peak: F64, fwhm: F64) -> Image {
@@ -353,6 +422,33 @@ test "a disk is kept while a track on a nova is reported" with scenarios {
   }.check()
 }
 
+test "a track is found 11 pixels from the Moon's limb" with scenarios {
+  var image = flat_sky(192, 128), rng = random.new(2)
+  (x, y) = from_zero(10.0, 32.0)
+  add_moon(edit image, edit rng, Moon { x, y, radius: 42.0, light: 56.0, texture: 0.125 })
+  image = with_low_noise(image)
+
+  track = block(63, 24, 1, 16)
+  for k, charge in [33, 24, 28, 33, 36, 35, 25, 20, 21, 17, 23, 31, 33, 31, 26, 28] {
+    image = struck(image, [track[k]], F64(charge))
+  }
+
+  Cleaning {
+    file: camera_file(image),
+    options: "-t star=63,32,10 --fwhm 4",
+    stars: "4.00 pixels, as given",
+    ending: """
+      16 pixels in 1 hit
+
+      Target star=63,32,10: 16 pixels in 1 hit
+        hit 1: 16 pixels on the target, of 16 in all
+      """,
+    masked: track,
+  }.check()
+}
+
+// --- Weak lines ---
+
 // A sky of 43 to 45, whose weak lines start at the 24th.
 fn weak_frame(novas: [Star], axis: Axis = :column, count: Int = 1, share: F64 = 0.3) -> Image {
   var image = flat_sky(48, 48)
@@ -447,56 +543,7 @@ test "a nova is kept on a column that's weak from near the frame's edge" with sc
   }.check()
 }
 
-test "a mosaic of no known pattern needs --bayer, which takes no other" with scenarios {
-  with_tool(() => {
-    write_file("valid.fits", starless([("BAYERPAT", "'VALID'")]))
-    expect run_command("valid.fits out --fwhm 4") == refusal(
-      1,
-      "can't clean the exposure: its header doesn't give one known color pattern, so give --bayer",
-    )
-
-    outcome = run_command("valid.fits out --fwhm 4 --bayer RGBG")
-    expect outcome.exit_code == 2 and outcome.stderr.contains("--bayer")
-    expect read_file("out/report.txt") is none
-  })
-}
-
-test "with --bayer none, a frame is cleaned as if its header marked no mosaic" with scenarios {
-  with_tool(() => {
-    write_file("binned.fits", starless([("BAYERPAT", each("'RGGB'", "'VALID'"))]))
-    expect run_command("binned.fits a --fwhm 4 --bayer none")
-      == run_command("starless.fits b --fwhm 4")
-    expect contents("a/mask.fits") == contents("b/mask.fits")
-    expect contents("a/cleaned.fits")[2880..] == contents("b/cleaned.fits")[2880..]
-  })
-}
-
-test "a mosaic is refused if --fwhm is under 2.4" with scenarios {
-  with_tool(() => {
-    write_file("raw.fits", starless(rggb))
-    expect run_command("raw.fits out --fwhm 2.3") == refusal(
-      1,
-      "can't clean the exposure: at under 2.4 pixels wide, the stars are too sharp for a mosaic",
-    )
-    expect read_file("out/report.txt") is none
-    expect run_command("raw.fits out --fwhm 2.4").exit_code == 0
-  })
-}
-
-test "a refused mosaic's stars could be hits, so another --fwhm is suggested" with scenarios {
-  var image = struck_mosaic(4.0)
-  for k in 0..22 {
-    (x, y) = (F64(5 + k % 11 * 8), F64(4 + k / 11 * 30))
-    image = with_star(image, Star { x, y, peak: 2000.0, fwhm: 1.4 })
-  }
-
-  with_tool(() => {
-    write_file("raw.fits", camera_file(image))
-    outcome = run_command("raw.fits out --bayer rggb")
-    expect outcome.exit_code == 1
-    expect outcome.stderr.ends_with("too sharp for a mosaic, but if they're hits, try --fwhm 4.0\n")
-  })
-}
+// --- Mosaics ---
 
 // A low-noise color camera's frame, with one star. Each sky varies by one either way.
 fn color_frame(take sky: Image, tint: Tint, star: Star) -> Image {
@@ -588,6 +635,8 @@ test "a nova on a weak column is kept in a mosaic whose pattern is offset" with 
   }.check()
 }
 
+// --- Measuring the stars ---
+
 // A nebula that's 25 above the sky, and four stars that are well clear of it.
 fn nebula_frame() -> Image {
   var image = flat_sky(128, 192, 0.0)
@@ -649,30 +698,7 @@ test "stars that are sharpest in red or in blue keep their cores" with scenarios
   }.check()
 }
 
-test "a track is found 11 pixels from the Moon's limb" with scenarios {
-  var image = flat_sky(192, 128), rng = random.new(2)
-  (x, y) = from_zero(10.0, 32.0)
-  add_moon(edit image, edit rng, Moon { x, y, radius: 42.0, light: 56.0, texture: 0.125 })
-  image = with_low_noise(image)
-
-  track = block(63, 24, 1, 16)
-  for k, charge in [33, 24, 28, 33, 36, 35, 25, 20, 21, 17, 23, 31, 33, 31, 26, 28] {
-    image = struck(image, [track[k]], F64(charge))
-  }
-
-  Cleaning {
-    file: camera_file(image),
-    options: "-t star=63,32,10 --fwhm 4",
-    stars: "4.00 pixels, as given",
-    ending: """
-      16 pixels in 1 hit
-
-      Target star=63,32,10: 16 pixels in 1 hit
-        hit 1: 16 pixels on the target, of 16 in all
-      """,
-    masked: track,
-  }.check()
-}
+// --- Small hits ---
 
 const long_track = block(20, 20, 8, 1)
 const short_track: List<Position> = [(40, 12), (41, 13), (42, 14)]
@@ -788,16 +814,4 @@ test "a mosaic's hit is sized by the pixels that touch, whatever their colors" w
     masked: large,
     fill: any_color,
   }.check()
-}
-
-test "--min-pixels has to be a whole number from 1 to 1000" with scenarios {
-  with_tool(() => {
-    for wrong in ["0", "2.5", "1001", "-1", "two", "99999999999999999999"] {
-      outcome = run_command("starless.fits out --fwhm 4 --min-pixels {wrong}")
-      expect outcome.exit_code == 2 and outcome.stdout == ""
-      expect outcome.stderr.contains("--min-pixels")
-    }
-
-    expect read_file("out/report.txt") is none
-  })
 }
