@@ -5,6 +5,7 @@ import server/scenarios {
   CommandResult, check_all_or_nothing, check_concurrent, read_file, read_file_bytes, run_command,
   write_file,
 }
+import ./header
 import ./image { Image, Shape, Side }
 import ./profile { Axis }
 import ./scenes {
@@ -65,10 +66,13 @@ fn refusal(exit_code: u8, message: Str) -> CommandResult {
 
 // A run that succeeds, and all that's expected of it.
 data Cleaning {
-  file: List<u8>,  // Its samples have 16 bits, and follow a header of one block.
+  file: List<u8>,
+  start: Size = 2880,  // where the image's 16-bit samples begin
+  blanks: Size = 0,
   options: Text,
   sky: Sky = :monochrome,
-  stars: Text,   // what the summary says of their width
+  stars: Text,  // what the summary says of their width
+  sigma: Int = 5,
   ending: Text,  // the summary, from what it says was masked
   masked: List<Position> = [],
   fill: (F32, F32) = (43.0, 45.0),  // the lowest and the highest level that those may be given
@@ -103,7 +107,7 @@ fn Cleaning.run_and_check(self) {
     index = frame.shape.index(x - 1, y - 1)
     expect cleaned.pixels[index] != frame.pixels[index]
     expect @fill.0 <= cleaned.pixels[index] <= @fill.1
-    restored.store_be16(2880 + 2 * index, @file.load_be16(2880 + 2 * index))
+    restored.store_be16(@start + 2 * index, @file.load_be16(@start + 2 * index))
   }
 
   expect restored == @file
@@ -111,10 +115,10 @@ fn Cleaning.run_and_check(self) {
 
 fn Cleaning.summary(self, frame: Image) -> Text {
   """
-    Image:      {frame.shape.width} x {frame.shape.height} pixels, 0 blank
+    Image:      {frame.shape.width} x {frame.shape.height} pixels, {@blanks} blank
     {@sky.lines(frame)}
     Star FWHM:  {@stars}
-    Threshold:  5 sigma
+    Threshold:  {@sigma} sigma
     Masked:     {@ending}
 
     """
@@ -175,6 +179,48 @@ test "the cleaned file, the mask and the report agree" with scenarios {
   })
 }
 
+test "only the first image extension is cleaned, and its blanks stay" with scenarios {
+  track = block(16, 20, 6, 1)
+  var image = struck(with_low_noise(flat_sky(48, 48)), track, 70.0)
+  image = struck(image, [(5, 5), (22, 20), (40, 41)], 65_535.0)
+  cards = "XTENSION='IMAGE' BITPIX=16 NAXIS=2 NAXIS1=48 NAXIS2=48 BZERO=32768 BLANK=32767"
+  extension = header.encode_words(cards) + camera_file(image)[2880..]
+  Cleaning {
+    file: header.encode_words("SIMPLE=T BITPIX=8 NAXIS=0 EXTEND=T") + extension + extension,
+    start: 2 * 2880,
+    blanks: 3,
+    options: "--target rim=18,22.5,2 --fwhm 4",
+    stars: "4.00 pixels, as given",
+    ending: """
+      6 pixels in 1 hit
+
+      Target rim=18,22.5,2: 1 pixel in 1 hit
+        hit 1: 1 pixel on the target, of 6 in all
+      """,
+    masked: track,
+  }.check()
+}
+
+test "a sky with no noise is cleaned, with a warning" with scenarios {
+  var scene = with_star(flat_sky(48, 48), Star { x: 30.0, y: 30.0, peak: 70.0, fwhm: 4.0 })
+  for edit pixel in scene.pixels { pixel = pixel.round() }
+  with_tool(() => {
+    Cleaning {
+      file: camera_file(struck(scene, [(10, 12)], 50.0)),
+      options: "--fwhm 4",
+      stars: "4.00 pixels, as given",
+      ending: """
+        1 pixel in 1 hit
+        Warning:    the sky is clipped or shows no noise, so noise may be taken for hits
+        """,
+      masked: [(10, 12)],
+      fill: (44.0, 44.0),
+    }.run_and_check()
+
+    expect contents("out/report.txt").contains("Sky:        44.0, with a noise of 0.500\n")
+  })
+}
+
 test "neither the exposure nor earlier results are overwritten" with scenarios {
   with_tool(() => {
     expect run_command("starless.fits starless.fits --fwhm 3").exit_code == 3
@@ -222,6 +268,18 @@ test "the options set the stars' width and the threshold" with scenarios {
   })
 }
 
+test "a higher --sigma leaves a faint track alone" with scenarios {
+  (bright, faint) = (block(10, 10, 6, 1), block(30, 30, 6, 1))
+  Cleaning {
+    file: camera_file(struck(struck(with_low_noise(flat_sky(48, 48)), bright, 70.0), faint, 14.0)),
+    options: "--target faint=32,30,5 --fwhm 4 --sigma 30",
+    stars: "4.00 pixels, as given",
+    sigma: 30,
+    ending: "6 pixels in 1 hit\n\nTarget faint=32,30,5: no hits found",
+    masked: bright,
+  }.check()
+}
+
 test "a run that's refused says why, and writes nothing" with scenarios {
   with_tool(() => {
     expect run_command("x out") == refusal(1, "\"x\": no such file or folder")
@@ -237,6 +295,22 @@ test "a run that's refused says why, and writes nothing" with scenarios {
       expect run_command("starless.fits out {wrong}").exit_code == 2
     }
 
+    expect read_file("out/report.txt") is none
+  })
+}
+
+test "a cube is refused, and so is a target that just misses the frame" with scenarios {
+  with_tool(() => {
+    cube = header.encode_words("SIMPLE=T BITPIX=8 NAXIS=3 NAXIS1=48 NAXIS2=48 NAXIS3=3")
+    write_file("cube.fits", cube + List.filled(3 * 2880, u8(44)))
+    expect run_command("cube.fits out --fwhm 4") == refusal(
+      1,
+      "can't clean the exposure: its image has several planes, so save one of them by itself",
+    )
+
+    write_file("frame.fits", camera_file(with_low_noise(flat_sky(48, 48))))
+    expect run_command("frame.fits out --fwhm 4 --target far=52,24,3.4")
+      == refusal(2, "the target far=52,24,3.4 is outside the image")
     expect read_file("out/report.txt") is none
   })
 }
@@ -814,4 +888,34 @@ test "a mosaic's hit is sized by the pixels that touch, whatever their colors" w
     masked: large,
     fill: any_color,
   }.check()
+}
+
+test "a small hit's colors are counted, and a second run changes nothing" with scenarios {
+  scene = color_frame(flat_sky(96, 96), [1.0; 4], Star { x: 48.0, y: 60.0, peak: 65.0, fwhm: 4.0 })
+  with_tool(() => {
+    Cleaning {
+      file: camera_file(struck(struck(scene, long_track + [(22, 26)]), [(23, 26)], 54.0), rggb),
+      options: "--target sky=23,23,4 --target nova=48,60,6 --fwhm 4 --min-pixels 3",
+      sky: rggb_sky,
+      stars: "4.00 pixels, as given",
+      ending: """
+        8 pixels in 1 hit
+        Left alone: 2 pixels in 1 hit of under 3 pixels
+
+        Target sky=23,23,4: 9 pixels in 2 hits
+          hit 1: 7 pixels on the target, of 8 in all
+          left alone at 22,26: 2 pixels on the target, of 2 in all
+          by color: 0 red, 4 green, 5 blue
+
+        Target nova=48,60,6: no hits found
+        """,
+      masked: long_track,
+    }.run_and_check()
+
+    names = ["out/cleaned.fits", "out/mask.fits", "out/report.txt"]
+    first = names.map(name => contents(name))
+    expect run_command("frame.fits out --fwhm 4")
+      == refusal(3, "can't create out: it already exists")
+    expect names.map(name => contents(name)) == first
+  })
 }
