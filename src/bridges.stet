@@ -4,7 +4,7 @@
 import ./image { Image, blank }
 import ./noise { Noise }
 import ./ranks
-import ./weak_lines { Line, WeakLines, lit_deviations }
+import ./weak_lines { Line, WeakLines, object_deviations }
 
 // A line's own background is the median of its pixels that are within this distance. Near the end
 // of a weak part, most of those may be sound, so there it's the level of the darker ones.
@@ -79,5 +79,5 @@ fn shows_light(image: Image, noise: Noise, line: Line, along: Int) -> Bool {
 }
 
 fn lit_level(noise: Noise, x: Int, y: Int, background: F32) -> F32 {
-  background + lit_deviations * noise.at(x, y, background)
+  background + object_deviations * noise.at(x, y, background)
 }

@@ -4,6 +4,7 @@ import parallel
 import ./image { Image, Place, Shape, place_at, places }
 import ./noise { Tile }
 import ./plane { Plane }
+import ./profile { Axis }
 import ./weak_lines { WeakLines }
 
 // A quarter has the pixels at one place in the cell. Pixel (x, y) of the frame is at (x / 2, y / 2)
@@ -84,13 +85,20 @@ fn pixels_at(frame: Image, place: Place) -> Image {
   Image { shape, pixels }
 }
 
+// A row or a column of the frame passes through two places in the cell. This is the other one.
+fn other_place_along(axis: Axis, place: Place) -> Place {
+  place_at(place % 2 + axis.dx, place / 2 + axis.dy)
+}
+
 // Each of the frame's lines has two colors, and the darker one's sky may not show that it's weak.
 fn Mosaic.find_weak_lines(self) -> List<WeakLines> {
   found = @quarters.map(quarter => quarter.find_weak_lines())
   places.map(place => {
     var weak = copy found[place]
-    weak.include(found[place ^ 1], :row, @quarters[place].image.shape)
-    weak.include(found[place ^ 2], :column, @quarters[place].image.shape)
+    for axis in Axis.all {
+      weak.include(found[other_place_along(axis, place)], axis, @quarters[place].image.shape)
+    }
+
     weak
   })
 }

@@ -65,6 +65,10 @@ pub fn Noise.usual_at(self, x: Int, y: Int, level: F32) -> F32 {
   min(@at(x, y, level), @typical.noise(level, @photon_variance))
 }
 
+// The least that `usual_at` can give here. Noise never falls as the level rises, so that's what it
+// gives for the darkest level that there is.
+pub fn Noise.least_at(self, x: Int, y: Int) -> F32 { @usual_at(x, y, -F32.infinity()) }
+
 // Does what `at` does, for a whole row.
 pub fn Noise.of_row(self, y: Int, levels: [F32], edit out: [F32]) {
   for start in 0..levels.size by tile_side {

@@ -1,6 +1,6 @@
 // A fault may begin and end anywhere along a line, and then fills too little of any one stretch to
-// show there. This finds it by any 24 pixels of bare sky that follow each other, whatever lies
-// between them.
+// show there. This finds it by a *window*, which is any 24 pixels of bare sky that follow each
+// other, whatever lies between them.
 part of weak_lines
 
 const window_length = 24
@@ -9,26 +9,22 @@ const half_window = window_length / 2
 // Noise may hide this many pixels at a part's end.
 const end_margin = 2
 
-// A window has this many dips or more, even if it's only just weak.
-const min_dips = 10
+// The sky is read afresh after this many pixels, so that it follows a gradient.
+const sky_spacing = 16
 
-// The sky is read afresh for each piece of this many pixels, so that it follows a gradient.
-const piece_length = 16
+// A line was found to be weak from `start` up to `end`.
+type WeakPart { line: Line, start: Int, end: Int }
 
 // The weak parts of the lines in a band that starts at `first`. `dips` has a count for each of its
 // stretches.
-fn parts_showing_from(image: Image, noise: Noise, first: Line, dips: [Size]) -> List<Stretch> {
-  is_suspect =
-    List.filled_by(dips.size, number => with_neighbors(dips, number).sum() >= min_sampled_dips)
-
-  var parts = List<Stretch>()
-  for (from, to) in runs_in(is_suspect) {
-    stretches = List.filled_by(to - from, k => first.stretch(image.shape, from + k))
-    whole = Stretch { ..stretches[0], end: stretches[to - from - 1].end }
-    for span in whole.dipping_spans(image, noise) {
-      skies = span.skies(image)
-      for offset in 0..first.band_width(image.shape) {
-        parts.append(Stretch { ..span, line: first.beside(offset) }.weak_parts(image, noise, skies))
+fn parts_showing_from(image: Image, noise: Noise, first: Line, dips: [Size]) -> List<WeakPart> {
+  var parts = List<WeakPart>()
+  for suspect in first.suspect_spans(image, noise, dips) {
+    skies = suspect.skies(image)
+    for line in first.widest_band_from(image.shape) {
+      span = Span { ..suspect, line }
+      for band in bands {
+        parts.append(span.parts_among(span.drops(image, noise, skies, band)))
       }
     }
   }
@@ -36,62 +32,12 @@ fn parts_showing_from(image: Image, noise: Noise, first: Line, dips: [Size]) -> 
   parts
 }
 
-// A weak line is seldom level with both of its sides, whatever lights it. So this looks for many
-// dips with no such place among them, which spares the Moon's craters the slow search.
-fn Stretch.dipping_spans(self, image: Image, noise: Noise) -> List<Stretch> {
-  var is_dip = List<Bool>(), is_uneven = List<Bool>()
-  for along in @start..@end {
-    step = @line.step_at(image, noise, along)
-    is_dip.push(@line.dips_at(image, along, step))
-    is_uneven.push(not @line.is_level_at(image, along, step))
-  }
-
-  runs_in(is_uneven)
-    .filter(((from, to)) => is_dip[from..to].count(flag => flag) >= min_dips)
-    .map(((from, to)) => {
-      Stretch {
-        ..self,
-        start: max(@start + from - window_length, 0),
-        end: min(@start + to + window_length, length_along(image.shape, @line.axis)),
-      }
-    })
-}
-
-fn Line.is_level_at(self, image: Image, along: Int, step: F32) -> Bool {
-  own = @level(image, along)
-  rim = own + step / 3.0
-  own - step < @beside(-1).level(image, along) <= rim and not @rises_above(image, along, rim)
-}
-
-// The start and the end of each run of flags that are true.
-fn runs_in(flags: [Bool]) -> List<(Size, Size)> {
-  var runs = List<(Size, Size)>(), start = 0
-  for run in flags.chunks_by(flag => flag) {
-    if run[0] { runs.push((start, start + run.size)) }
-    start += run.size
-  }
-
-  runs
-}
-
-// The sky around each piece.
-fn Stretch.skies(self, image: Image) -> List<F32?> {
-  List.filled_by((@end - @start).ceil_div(piece_length), piece => {
-    start = @start + piece * piece_length - (stretch_length - piece_length) / 2
-    Stretch { ..self, start, end: start + stretch_length }.sky(image)
+// The sky for every `sky_spacing` pixels. Each is read over a stretch's length, centered on them.
+fn Span.skies(self, image: Image) -> List<F32?> {
+  List.filled_by((@end - @start).ceil_div(sky_spacing), number => {
+    start = @start + number * sky_spacing - (stretch_length - sky_spacing) / 2
+    @line.sky_around(image, start, start + stretch_length)
   })
-}
-
-// The parts where the line is below the sky on both sides of some band that it could be in.
-fn Stretch.weak_parts(self, image: Image, noise: Noise, skies: [F32?]) -> List<Stretch> {
-  var parts = List<Stretch>()
-  for gap in 0..widest_band {
-    for other_gap in 0..widest_band - gap {
-      parts.append(@parts_among(@drops(image, noise, skies, -1 - gap, 1 + other_gap)))
-    }
-  }
-
-  parts
 }
 
 // A pixel of bare sky, and how many deviations it's below the sky on each side of the band.
@@ -99,17 +45,11 @@ type Drop { along: Int, before: F32, after: F32 }
 
 fn Drop.is_over(self, deviations: F32) -> Bool { min(@before, @after) > deviations }
 
-fn Stretch.drops(
-  self,
-  image: Image,
-  noise: Noise,
-  skies: [F32?],
-  offset_before: Int,
-  offset_after: Int,
-) -> List<Drop> {
+fn Span.drops(self, image: Image, noise: Noise, skies: [F32?], band: Band) -> List<Drop> {
+  (offset_before, offset_after) = (-1 - band.before, 1 + band.after)
   var drops = List<Drop>()
   for along in @start..@end {
-    sky = skies[(along - @start) / piece_length] else continue
+    sky = skies[(along - @start) / sky_spacing] else continue
 
     // Beside a large object, what was read as sky may be the object's light.
     (x, y) = @line.position(along)
@@ -124,17 +64,19 @@ fn Stretch.drops(
 
 // A part goes on for as long as its windows are mostly dark. It may end anywhere under an object,
 // so it takes in a few bare pixels beyond its last dark one.
-fn Stretch.parts_among(self, drops: [Drop]) -> List<Stretch> {
-  runs_in(windows_below(drops, sound_deviations, half_window)).filter_map(((from, to)) => {
-    run = drops[from..to - 1 + window_length]
-    if not is_weak_part(run) { return none }
+fn Span.parts_among(self, drops: [Drop]) -> List<WeakPart> {
+  true_ranges(windows_below(drops, sound_deviations, half_window)).filter_map(((from, to)) => {
+    covered = drops[from..to - 1 + window_length]  // all the pixels of those windows
+    if not is_weak_part(covered) { return none }
 
     // Noise darkens some sound pixels, but seldom two on end.
-    pairs =
-      List.filled_by(run.size - 1, k => run[k..k + 2].all(drop => drop.is_over(sound_deviations)))
+    pairs = List.filled_by(covered.size - 1, k => {
+      covered[k..k + 2].all(drop => drop.is_over(sound_deviations))
+    })
+
     (first, last) = (from + try pairs.find(true), from + 1 + try pairs.find_last(true))
-    some(Stretch {
-      ..self,
+    some(WeakPart {
+      line: @line,
       start: drops.get(first - 1 - end_margin).map(drop => drop.along + 1) else @start,
       end: drops.get(last + 1 + end_margin)?.along else @end,
     })
