@@ -54,78 +54,99 @@ fn quarter_spot(mosaic: Mosaic, x: Size, y: Size) -> Spot {
   Spot { x: x / 2, y: y / 2, level: mosaic.at(x, y), floor: F32(mosaic.tile_at(x, y).sky) }
 }
 
+// Each test keeps out one kind of false star, and they're all in false_stars.stet.
 fn colored_star_at(mosaic: Mosaic, light: Image, peak: Spot) -> ColoredStar? {
-  // A pixel's four corners are all of one color, which may be so faint that noise would slant them.
-  corner_noise = F32(mosaic.quarters[place_at(peak.x + 1, peak.y + 1)].noise.typical.deviation)
-  if not is_brightest(light, peak, 1) or is_streak(light, peak, 3.0 * corner_noise) { return none }
+  if not is_brightest(light, peak, 1) or is_slanting_track(mosaic, light, peak) { return none }
 
-  place = place_at(peak.x, peak.y)
-  quarter = mosaic.quarters[place]
+  candidate = try candidate_at(mosaic, light, peak)
+  star = try candidate.measured()
+  if candidate.is_hit(star.widths) or candidate.is_hot_pixel_on_glow() { return none }
+
+  mark = try candidate.mark()
+  if candidate.is_outshone_on_trail(mark) or candidate.is_saturated(mark, star.widths) {
+    return none
+  }
+
+  star
+}
+
+// A pixel that's the brightest of any color for as far as its own light reaches.
+type Candidate {
+  mosaic: read Mosaic,
+  light: read Image,  // the whole frame, less its sky
+  peak: Spot,         // the pixel, in `light`
+  quarter: read Plane,
+  own: Spot,    // the same pixel, in `quarter`
+  reach: Size,  // its width there
+}
+
+fn candidate_at(mosaic: Mosaic, light: Image, peak: Spot) -> Candidate? {
+  quarter = mosaic.quarters[place_at(peak.x, peak.y)]
   own = quarter_spot(mosaic, peak.x, peak.y)
   across = try profile.along(quarter.image, own, :row, max_half_width)
   down = try profile.along(quarter.image, own, :column, max_half_width)
   reach = max(across.width(), down.width())
   if not is_brightest(light, peak, 2 * reach) { return none }
 
-  // A sharp star looks like a hit in its quarter, so the other colors have to tell them apart. It
-  // has to count, or a few galaxies could set the width.
-  star = try measured_in_colors(mosaic, light, peak)
-  (narrower, wider) =
-    (min(star.widths.row, star.widths.column), max(star.widths.row, star.widths.column))
-  deviation = mosaic.tile_at(peak.x, peak.y).deviation
-  is_colored_star = spreads(quarter.image, own, reach, deviation)
-    and (in_quarter(narrower) is not none or shows_filters(light, peak, deviation))
-  if not (is_colored_star or is_white_star(light, peak, deviation)) { return none }
+  Candidate { mosaic, light, peak, quarter, own, reach }
+}
 
-  if is_colored_hot_pixel(mosaic, peak) { return none }
+fn Candidate.deviation(self) -> F64 { @mosaic.tile_at(@peak.x, @peak.y).deviation }
 
-  // A trail has a brightest pixel in each color, and only one of those may count.
-  center = light.shape.index(peak.x, peak.y)
-  mark = (try mark_under(quarter.image, own)).flat_map(index => {
-    window_at(light, mosaic.frame_index(place, index))
-  })
-
-  if mark.any(other => outshines(light, other, center)) { return none }
-
-  is_saturated = drops_too_little(own, quarter.smooth.at(own.x, own.y), 0.5 * wider)
-    or has_plateau(light, peak, mark, narrower, spacing: 2)
-    or has_plateau_across_colors(light, peak, mark, narrower)
-  if is_saturated { none } else { star }
+// The pixels that are joined to it in its quarter, with their neighbors of the other colors.
+fn Candidate.mark(self) -> List<Size>? {
+  place = place_at(@peak.x, @peak.y)
+  joined = try mark_under(@quarter.image, @own)
+  joined.flat_map(index => window_at(@light, @mosaic.frame_index(place, index)))
 }
 
 fn window_at(image: Image, center: Size) -> List<Size> { image.shape.ring(center, 1) + [center] }
 
-// Its widths are the median over the colors that it shines in. Any of them may be saturated, so
-// this errs low.
-fn measured_in_colors(mosaic: Mosaic, light: Image, peak: Spot) -> ColoredStar? {
-  window = window_at(light, light.shape.index(peak.x, peak.y))
+// Its widths are the median over the colors that it shines in. Any of them may be saturated, which
+// widens it, so this errs low.
+fn Candidate.measured(self) -> ColoredStar? {
+  window = window_at(@light, @light.shape.index(@peak.x, @peak.y))
   var measured = List<Widths>(), by_place: List<Widths?> = [none, none, none, none]
   for place in places {
-    pixels = window.filter(index => light.shape.place(index) == place)
-    (x, y) = light.shape.position(pixels.max_by(index => light.pixels[index]) else continue)
-    is_faint = not F64(light.at(x, y)) > min_color_deviations * mosaic.tile_at(x, y).deviation
-    if is_faint and (x, y) != (peak.x, peak.y) { continue }
+    pixels = window.filter(index => @light.shape.place(index) == place)
+    (x, y) = @light.shape.position(pixels.max_by(index => @light.pixels[index]) else continue)
+    kind = @kind_of_light(x, y)
+    if not kind.counts_for_star { continue }
 
-    // A lone pixel may be a hot one, unless the star is so sharp that its peak is lone too.
-    is_lone = spike_in_quarter(mosaic, x, y) is not none
-    if is_lone and spike_in_quarter(mosaic, peak.x, peak.y) is none { continue }
-
-    row = width_in_frame(mosaic, x, y, :row) else continue
-    column = width_in_frame(mosaic, x, y, :column) else continue
+    row = width_in_frame(@mosaic, x, y, :row) else continue
+    column = width_in_frame(@mosaic, x, y, :column) else continue
     measured.push(Widths { row, column })
-    if not is_lone { by_place[place] = Widths { row, column } }
+    if kind.counts_for_color { by_place[place] = Widths { row, column } }
   }
 
   if measured.is_empty() { return none }
 
   var rows = measured.map(color => color.row), columns = measured.map(color => color.column)
-  widths = Widths {
-    row: ranks.percentile(edit rows, 49),
-    column: ranks.percentile(edit columns, 49),
-  }
-
+  widths = Widths { row: ranks.lower_median(edit rows), column: ranks.lower_median(edit columns) }
   ColoredStar { widths, by_place }
 }
+
+// What a star has in one color, and whether the width there counts toward the star's own, and
+// toward that color's. A pixel that's lone in its quarter may be a hot one beside the star, unless
+// the star is so sharp that its peak is lone too. Even then, it mustn't pass for a sharper color.
+table Light          | counts_for_star: Bool | counts_for_color: Bool {
+  spread             | true                  | true
+  faint              | false                 | false
+  lone_beside_star   | false                 | false
+  lone_in_sharp_star | true                  | false
+}
+
+// (x, y) is the candidate's brightest pixel of some color.
+fn Candidate.kind_of_light(self, x: Size, y: Size) -> Light {
+  is_faint = not F64(@light.at(x, y)) > min_color_deviations * @mosaic.tile_at(x, y).deviation
+  if is_faint and (x, y) != (@peak.x, @peak.y) { return :faint }
+  if spike_in_quarter(@mosaic, x, y) is none { return :spread }
+
+  if @spike() is none { :lone_beside_star } else { :lone_in_sharp_star }
+}
+
+// Returns none unless the peak stands out alone in its quarter.
+fn Candidate.spike(self) -> Spike? { lone_spike(@quarter, @own) }
 
 fn width_in_frame(mosaic: Mosaic, x: Size, y: Size, axis: Axis) -> Fwhm? {
   image = mosaic.quarters[place_at(x, y)].image
@@ -144,54 +165,4 @@ fn width_in_frame(mosaic: Mosaic, x: Size, y: Size, axis: Axis) -> Fwhm? {
   })
 
   Fwhm.of(2.0 * (try Profile { ..cut, before: edges[0], after: edges[1] }.fitted_fwhm()))
-}
-
-// Whether the spot lights a neighbor along each axis. That's judged against the light further out,
-// and not the sky, or any hit on a nebula would pass.
-fn spreads(image: Image, spot: Spot, reach: Size, deviation: F64) -> Bool {
-  ring = image.shape.ring(image.shape.index(spot.x, spot.y), reach + 1)
-  var levels = ring.map(index => image.pixels[index])
-  if levels.is_empty() { return false }
-
-  limit = F64(ranks.median(edit levels)) + min_body_deviations * deviation
-  Axis.all.all(axis => [-1, 1].any(side => F64(profile.level_at(image, spot, axis, side)) > limit))
-}
-
-// Whether the light dips at a neighbor and rises again beyond it, as a particle's charge doesn't.
-fn shows_filters(light: Image, peak: Spot, deviation: F64) -> Bool {
-  Axis.all.any(axis => [-1, 1].any(side => {
-    rise = profile.level_at(light, peak, axis, 2 * side) - profile.level_at(light, peak, axis, side)
-    F64(rise) > min_body_deviations * deviation
-  }))
-}
-
-// Whether the spot would count as a star if the camera had no filters.
-fn is_white_star(light: Image, peak: Spot, deviation: F64) -> Bool {
-  var window = List.filled_by(9, k => light.at(peak.x + k % 3 - 1, peak.y + k / 3 - 1))
-  body = ranks.median(edit window)
-  F64(body) > min_body_deviations * deviation
-    and star_at(light, peak, body, F32(deviation)) is not none
-}
-
-// A small flat top hardly shows in one quarter. A star's color can level three pixels in a line,
-// but not four, nor over half of its width.
-fn has_plateau_across_colors(light: Image, peak: Spot, mark: [Size], fwhm: Fwhm) -> Bool {
-  length = max((0.5 * fwhm).ceil().to_int(1, 50) else panic("a Fwhm is in that range"), 3) + 1
-  mark.any(index => {
-    (x, y) = light.shape.position(index)
-    spot = Spot { ..peak, x, y }
-    Axis.all.all(axis => {
-      level_run(light, spot, axis, -1) + level_run(light, spot, axis, 1) > length
-    })
-  })
-}
-
-// How many pixels on end, starting with the spot's own, are nearly as bright as its level.
-fn level_run(light: Image, spot: Spot, axis: Axis, side: Int) -> Size {
-  var count = 0
-  while plateau_share * spot.level <= profile.level_at(light, spot, axis, side * count) < blank {
-    count += 1
-  }
-
-  count
 }

@@ -27,24 +27,6 @@ fn is_hot_pixel(plane: Plane, spot: Spot) -> Bool {
   lone_spike(plane, spot) is some(spike) and is_glow(plane.noise, spike.base)
 }
 
-// A small star can be a lone spike in its own quarter, but then it lifts the other colors.
-fn is_colored_hot_pixel(mosaic: Mosaic, peak: Spot) -> Bool {
-  spike = spike_in_quarter(mosaic, peak.x, peak.y) else return false
-  var is_on_glow = is_glow(mosaic.quarters[place_at(peak.x, peak.y)].noise, spike.base)
-  for index in mosaic.shape.ring(mosaic.shape.index(peak.x, peak.y), 1) {
-    (x, y) = mosaic.shape.position(index)
-    other = mosaic.quarters[place_at(x, y)]
-    median = Spot { ..quarter_spot(mosaic, x, y), level: other.smooth.at(x / 2, y / 2) }
-    if not mosaic.at(x, y) - median.level < rise_limit(other.noise, median, spike.height) {
-      return false
-    }
-
-    if is_glow(other.noise, median) { is_on_glow = true }
-  }
-
-  is_on_glow
-}
-
 fn spike_in_quarter(mosaic: Mosaic, x: Size, y: Size) -> Spike? {
   lone_spike(mosaic.quarters[place_at(x, y)], quarter_spot(mosaic, x, y))
 }

@@ -1,5 +1,5 @@
 // Measures how wide this exposure's stars are.
-part colored_stars, hot_pixels
+part colored_stars, false_stars, hot_pixels
 
 import parallel
 import ./image { Image, blank, place_at, places }
@@ -45,6 +45,9 @@ const other_kind: F32 = 1.6
 // A star's width along each axis.
 type Widths { row: Fwhm, column: Fwhm }
 
+fn Widths.narrower(self) -> Fwhm { min(@row, @column) }
+fn Widths.wider(self) -> Fwhm { max(@row, @column) }
+
 pub fn measure(plane: Plane) -> Stars {
   rows = parallel.filled_by(plane.image.shape.height, y => stars_in_row(plane, y))
   typical_of(rows.flat_map(row => row))
@@ -62,8 +65,7 @@ fn typical_of(stars: [Widths]) -> Stars {
 fn rival_of(fwhm: Fwhm, stars: [Widths]) -> Fwhm? {
   if fwhm > max_hit_fwhm { return none }
 
-  var wider =
-    stars.map(star => min(star.row, star.column)).filter(width => width > other_kind * fwhm)
+  var wider = stars.map(star => star.narrower()).filter(width => width > other_kind * fwhm)
   if wider.size < min_stars { none } else { ranks.median(edit wider) }
 }
 
