@@ -1,7 +1,7 @@
 // Stars and spots are kept where weak lines cut them, and tracks are found right up to those lines.
 import random
 import ./image { Shape }
-import ./measures { expect_exact_mask, flagged }
+import ./measures { expect_exactly_flagged, flagged }
 import ./profile { Axis }
 import ./scenes {
   Optics, Star, add, add_block, add_disk, add_even_noise, add_star, any_heading_across,
@@ -211,12 +211,12 @@ test "a track is masked on both sides of a weak band that it crosses at a slant"
 test "a track is found among weak bands, though they pass for noise in its tile" {
   var scene = Image.filled(Shape { width: 192, height: 64 }, 10_000.0)
   for x in [10, 11, 12, 30, 31, 32, 50, 51, 52] { weaken(edit scene, :column, x, 0.1) }
-  expect_exact_mask(scene, 3.0, (edit image) => add_block(edit image, 25, 20, 5, 1, 2000.0))
+  expect_exactly_flagged(scene, 3.0, (edit image) => add_block(edit image, 25, 20, 5, 1, 2000.0))
 }
 
 test "tracing doesn't spread from a track into a star on a weak column" {
   var scene = empty_sky(64, 64)
   add_star(edit scene, Star { x: 32.0, y: 32.0, peak: 3000.0, fwhm: 4.0 })
   weaken(edit scene, :column, each(31, 32, 33), 0.3)
-  expect_exact_mask(scene, 4.0, (edit image) => add_block(edit image, 36, 32, 8, 1, 3000.0))
+  expect_exactly_flagged(scene, 4.0, (edit image) => add_block(edit image, 36, 32, 8, 1, 3000.0))
 }

@@ -202,7 +202,7 @@ fn examine_monochrome(take exposure: Exposure, settings: Settings) -> Findings {
     none => :measured(stars.measure(whole))
   }
 
-  flagged = detect.find_mask(edit whole, width.fwhm(), settings.threshold)
+  flagged = detect.flag_hits(edit whole, width.fwhm(), settings.threshold)
   Findings(exposure, :monochrome(whole), width, flagged, settings.min_pixels)
 }
 
@@ -214,6 +214,6 @@ fn examine_mosaic(take exposure: Exposure, pattern: Pattern, settings: Settings)
   }
 
   quarter_fwhm = stars.in_quarter(width.fwhm()) else fail Refusal.too_sharp(width.rival())
-  flagged = detect.find_mosaic_mask(edit split, quarter_fwhm, settings.threshold)
+  flagged = detect.flag_mosaic_hits(edit split, quarter_fwhm, settings.threshold)
   Findings(exposure, :color(pattern, split), width, flagged, settings.min_pixels)
 }

@@ -101,9 +101,9 @@ test "a thin track is masked on bare sky, whatever colored star it touches" (see
   // Beyond this, the star's light is lost in the noise.
   radius = 0.5 * fwhm * (peak / 10.0).log2().sqrt()
   bare = track.filter(((x, y)) => (F64(x) - star.x).hypot(F64(y) - star.y) > radius)
-  masked = flagged_in_mosaic(image, fwhm)
-  expect bare.filter(pixel => not masked.has(pixel)) == []
-  expect masked.filter(pixel => not track.has(pixel)) == []
+  found = flagged_in_mosaic(image, fwhm)
+  expect bare.filter(pixel => not found.has(pixel)) == []
+  expect found.filter(pixel => not track.has(pixel)) == []
 }
 
 test "a thin track is masked right up to a weak line, where its pixels stay" (seed: u32) {
@@ -177,9 +177,9 @@ fn expect_crossed_spot_kept(seed: Int) {
   charge = light * (8.0 * rng.float() - 4.0).exp2()
   for (column, row) in track { add(edit image, column, row, charge) }
 
-  masked = flagged_in_mosaic(image, F64(width))
-  expect masked.filter(pixel => not track.has(pixel)) == []
-  expect masked.has(track[track.size - 1])
+  found = flagged_in_mosaic(image, F64(width))
+  expect found.filter(pixel => not track.has(pixel)) == []
+  expect found.has(track[track.size - 1])
 }
 
 test "a hard-edged spot of any color is kept though a track crosses it" (seed: u32) {
@@ -216,16 +216,16 @@ test "a hit's leaked charge doesn't make it a colored spot" {
   var image = with_even_noise(color_sky(64, 64), 1)
   add_block(edit image, 19, 29, length + 2, 3, 400.0)
   add_block(edit image, 20, 30, length, 1, 4000.0)
-  masked = flagged_in_mosaic(image, each(3.0, 4.0, 6.0))
-  for x in 20..20 + length { expect masked.has((x, 30)) }
+  found = flagged_in_mosaic(image, each(3.0, 4.0, 6.0))
+  for x in 20..20 + length { expect found.has((x, 30)) }
 }
 
 test "a track is found though it leaks a fifth of its height to each side" {
   var image = with_even_noise(color_sky(64, 64), 1)
   add_block(edit image, 19, 29, 12, 3, 800.0)
   add_block(edit image, 20, 30, 10, 1, 3200.0)
-  masked = flagged_in_mosaic(image, each(3.0, 4.0))
-  for x in 20..30 { expect masked.has((x, 30)) }
+  found = flagged_in_mosaic(image, each(3.0, 4.0))
+  for x in 20..30 { expect found.has((x, 30)) }
 }
 
 test "a hard-edged bar that's as wide as the stars isn't taken for such a track" (seed: u32) {

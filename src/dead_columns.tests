@@ -1,7 +1,7 @@
 // Stars are kept where dead columns cut them, and the sky beside a track isn't taken for one.
 import random
 import ./image { Image, Shape, blank }
-import ./measures { expect_exact_mask, flagged }
+import ./measures { expect_exactly_flagged, flagged }
 import ./scenes {
   Optics, Star, add, add_block, add_even_noise, add_star, empty_sky, expose, positions_where,
   track_through,
@@ -103,7 +103,7 @@ test "the pieces of a hard-edged spot aren't taken for tracks that run side by s
 }
 
 test "the sky in the corners of a stepped track isn't taken for dead pixels" {
-  expect_exact_mask(empty_sky(64, 64), 3.0, (edit image) => {
+  expect_exactly_flagged(empty_sky(64, 64), 3.0, (edit image) => {
     for k in 0..20 { add(edit image, 20 + (k + 1) / 2, 30 + k / 2, 900.0) }
   })
 }
@@ -111,11 +111,11 @@ test "the sky in the corners of a stepped track isn't taken for dead pixels" {
 test "the sky between a track and a very bright star isn't taken for a dead column" {
   var scene = empty_sky(64, 64)
   add_star(edit scene, Star { x: 32.0, y: 32.0, peak: 4e5, fwhm: 2.5 })
-  expect_exact_mask(scene, 2.5, (edit image) => add_block(edit image, 38, 30, 1, 5, 900.0))
+  expect_exactly_flagged(scene, 2.5, (edit image) => add_block(edit image, 38, 30, 1, 5, 900.0))
 }
 
 test "a track is found one pixel in from the frame's edge" {
-  expect_exact_mask(
+  expect_exactly_flagged(
     empty_sky(64, 64),
     3.0,
     (edit image) => add_block(edit image, 1, 20, 1, 15, 900.0),
@@ -123,7 +123,7 @@ test "a track is found one pixel in from the frame's edge" {
 }
 
 test "two tracks are found though there's only one line of sky between them" {
-  expect_exact_mask(empty_sky(64, 64), 3.0, (edit image) => {
+  expect_exactly_flagged(empty_sky(64, 64), 3.0, (edit image) => {
     for x in [30, 32] { add_block(edit image, x, 20, 1, 15, 900.0) }
   })
 }

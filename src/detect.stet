@@ -1,4 +1,4 @@
-// Finds the pixels that particles have hit.
+// Flags the pixels that particles have hit. Which of those hits are masked is decided later.
 import parallel
 import ./color_judge { ColorJudge }
 import ./filters
@@ -14,26 +14,27 @@ pub type Threshold = F32 where 0.0 < it < F32.infinity(), "has to be above 0"
 // A pixel minus the mean of two others has the square root of 1.5 times one pixel's noise.
 const sharpness_noise: F32 = 1.2247449
 
-// However bright a pixel is, it's only masked if its own light falls away faster than a star's can,
-// and it's either narrower than the stars too, or is beside a masked pixel that's both.
-pub spec fn spares_stars(judge: Judge, mask: [Bool]) -> Bool {
-  mask.size == judge.plane.image.pixels.size and every pixel in 0..mask.size {
-    if mask[pixel] {
-      judge.is_steep(pixel) and is_at_narrow_mark(judge, mask, pixel)
+// However bright a pixel is, it's only flagged if its own light falls away faster than a star's
+// can, and it's either narrower than the stars too, or is beside a flagged pixel that's both.
+pub spec fn spares_stars(judge: Judge, flagged: [Bool]) -> Bool {
+  flagged.size == judge.plane.image.pixels.size and every pixel in 0..flagged.size {
+    if flagged[pixel] {
+      judge.is_steep(pixel) and is_at_narrow_mark(judge, flagged, pixel)
     }
   }
 }
 
-spec fn is_at_narrow_mark(judge: Judge, mask: [Bool], pixel: Int) -> Bool {
+spec fn is_at_narrow_mark(judge: Judge, flagged: [Bool], pixel: Int) -> Bool {
   any narrow: Size {
-    mask.get(narrow) == true
+    flagged.get(narrow) == true
       and judge.is_narrow_and_steep(narrow)
       and judge.plane.image.shape.kings_moves(narrow, pixel) <= 1
   }
 }
 
-// Bridges the plane's weak lines, and returns a mask that's true for each pixel of a hit.
-pub fn find_mask(edit plane: Plane, fwhm: Fwhm, threshold: Threshold) -> List<Bool> {
+// Bridges the plane's weak lines, and returns a flag for each pixel, which is true if it's in a
+// hit.
+pub fn flag_hits(edit plane: Plane, fwhm: Fwhm, threshold: Threshold) -> List<Bool> {
   claim plane.is_bridged_from(old plane)
   claim spares_stars(Judge { plane, fwhm }, result)
 
@@ -45,11 +46,11 @@ pub fn find_mask(edit plane: Plane, fwhm: Fwhm, threshold: Threshold) -> List<Bo
 
 // A mosaic's pixel is steep or narrow among those of its own quarter. But the narrow one that it's
 // beside has to touch it in the frame, and may have any color.
-pub spec fn spares_colored_stars(judge: ColorJudge, mask: [Bool]) -> Bool {
-  mask.size == judge.mosaic.shape.area() and every pixel in 0..mask.size {
-    if mask[pixel] {
+pub spec fn spares_colored_stars(judge: ColorJudge, flagged: [Bool]) -> Bool {
+  flagged.size == judge.mosaic.shape.area() and every pixel in 0..flagged.size {
+    if flagged[pixel] {
       judge.is_steep(pixel) and any narrow: Size {
-        mask.get(narrow) == true
+        flagged.get(narrow) == true
           and judge.is_narrow_and_steep(narrow)
           and judge.mosaic.shape.kings_moves(narrow, pixel) <= 1
       }
@@ -59,7 +60,7 @@ pub spec fn spares_colored_stars(judge: ColorJudge, mask: [Bool]) -> Bool {
 
 // Does the same for a mosaic. Hits start in each quarter, but are traced in the whole frame. A
 // trace within a quarter would step over a pixel, and pick up noise that the hit doesn't touch.
-pub fn find_mosaic_mask(
+pub fn flag_mosaic_hits(
   edit mosaic: Mosaic,
   quarter_fwhm: Fwhm,
   threshold: Threshold,
@@ -82,48 +83,48 @@ pub fn find_mosaic_mask(
 
 // A hit is traced from its seeds for as long as it stays narrow. The fine structure isn't asked
 // again, since inside a thick track it's the track's own. A steep neighbor holds leaked charge, so
-// it's masked too, but the trace stops there.
+// it's flagged too, but the trace stops there.
 fn traced_from(shape: Shape, seeds: [Size], verdict_at: pure fn(Size) -> Verdict) -> List<Bool> {
   claim is_traced(shape, seeds, verdict_at, result)
 
-  var mask = List.filled(shape.area(), false)
-  for seed in seeds { mask[seed] = true }
+  var flagged = List.filled(shape.area(), false)
+  for seed in seeds { flagged[seed] = true }
 
-  var pending = copy seeds, is_judged = copy mask
+  var pending = copy seeds, is_judged = copy flagged
   while pending.pop() is some(pixel) {
     for neighbor in shape.ring(pixel, 1) {
-      invariant is_traced(shape, seeds, verdict_at, mask) and mask.get(pixel) == true
+      invariant is_traced(shape, seeds, verdict_at, flagged) and flagged.get(pixel) == true
       invariant every index in pending {
-        mask.get(index) == true and leads_on(seeds, verdict_at, index)
+        flagged.get(index) == true and leads_on(seeds, verdict_at, index)
       }
 
       if is_judged[neighbor] { continue }
       is_judged[neighbor] = true
 
       verdict = verdict_at(neighbor)
-      if verdict is not :focused { mask[neighbor] = true }
+      if verdict is not :focused { flagged[neighbor] = true }
       if verdict is :narrow { pending.push(neighbor) }
     }
   }
 
-  mask
+  flagged
 }
 
 spec fn leads_on(seeds: [Size], verdict_at: pure fn(Size) -> Verdict, pixel: Size) -> Bool {
   seeds.has(pixel) or verdict_at(pixel) is :narrow
 }
 
-// Each masked pixel is a seed or isn't focused, and is at or beside a masked one that leads on.
+// Each flagged pixel is a seed or isn't focused, and is at or beside a flagged one that leads on.
 spec fn is_traced(
   shape: Shape,
   seeds: [Size],
   verdict_at: pure fn(Size) -> Verdict,
-  mask: [Bool],
+  flagged: [Bool],
 ) -> Bool {
-  mask.size == shape.area() and every pixel in 0..mask.size {
-    if mask[pixel] {
+  flagged.size == shape.area() and every pixel in 0..flagged.size {
+    if flagged[pixel] {
       (seeds.has(pixel) or verdict_at(pixel) is not :focused) and any narrow: Size {
-        mask.get(narrow) == true
+        flagged.get(narrow) == true
           and leads_on(seeds, verdict_at, narrow)
           and shape.kings_moves(narrow, pixel) <= 1
       }

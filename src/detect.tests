@@ -1,6 +1,6 @@
 import random
 import ./image { blank }
-import ./measures { expect_exact_mask, flagged, plane_of }
+import ./measures { expect_exactly_flagged, flagged, plane_of }
 import ./scenes {
   Star, add, add_block, add_even_noise, add_moon_and_track, add_star, any_angle, empty_sky, expose,
   sky_level, star_field, track_through,
@@ -24,7 +24,7 @@ test "two dark neighbors don't make a hit" {
 test "hits are found in the dark half of a steep gradient" {
   var scene = empty_sky(64, 64)
   for index, edit pixel in scene.pixels { pixel += F32(5 * (index % 64)) }
-  expect_exact_mask(scene, 3.0, (edit image) => add_block(edit image, 5, 30, 20, 1, 900.0))
+  expect_exactly_flagged(scene, 3.0, (edit image) => add_block(edit image, 5, 30, 20, 1, 900.0))
 }
 
 test "a thin track is found ten pixels or more from any Moon, which is untouched" (seed: u32) {
@@ -55,27 +55,27 @@ test "a higher threshold leaves a faint hit alone" {
 
 test "a track is traced to its ends" {
   (dx, dy) = each((2, 0), (0, 2), (2, 2), (2, -1))
-  expect_exact_mask(empty_sky(64, 64), each(2.0, 3.0, 5.0), (edit image) => {
+  expect_exactly_flagged(empty_sky(64, 64), each(2.0, 3.0, 5.0), (edit image) => {
     for k in 0..20 { add(edit image, 20 + k * dx / 2, 30 + k * dy / 2, 900.0) }
   })
 }
 
 test "a thick track is traced if it's narrower than the stars" {
   (thickness, fwhm) = each((2, 2.5), (2, 4.0), (3, 4.0))
-  expect_exact_mask(empty_sky(64, 64), fwhm, (edit image) => {
+  expect_exactly_flagged(empty_sky(64, 64), fwhm, (edit image) => {
     add_block(edit image, 20, 30, 15, thickness, 2000.0)
   })
 }
 
 test "a tail is traced where it's too faint to start a hit" {
-  expect_exact_mask(empty_sky(64, 64), 3.0, (edit image) => {
+  expect_exactly_flagged(empty_sky(64, 64), 3.0, (edit image) => {
     add_block(edit image, 20, 30, 8, 1, 55.0)
     add(edit image, 20, 30, 2000.0)
   })
 }
 
 test "the charge that leaks around a hit is masked with it" {
-  expect_exact_mask(empty_sky(64, 64), 3.0, (edit image) => {
+  expect_exactly_flagged(empty_sky(64, 64), 3.0, (edit image) => {
     add_block(edit image, 20, 29, 10, 3, 400.0)
     add_block(edit image, 20, 30, 10, 1, 4000.0)
   })
@@ -84,7 +84,7 @@ test "the charge that leaks around a hit is masked with it" {
 test "tracing doesn't spread from a hit into the star under it" {
   var scene = empty_sky(64, 64)
   add_star(edit scene, Star { x: 30.2, y: 30.0 + each(0.0, 1.4, 3.0), peak: 1000.0, fwhm: 3.0 })
-  expect_exact_mask(scene, 3.0, (edit image) => add_block(edit image, 20, 30, 20, 1, 5000.0))
+  expect_exactly_flagged(scene, 3.0, (edit image) => add_block(edit image, 20, 30, 20, 1, 5000.0))
 }
 
 test "a thin track is masked wherever it's on bare sky, whatever star it touches" (seed: u32) {
@@ -119,9 +119,9 @@ test "a thin track is masked wherever it's on bare sky, whatever star it touches
       and neighbors.all(index => F64(scene.pixels[index] - sky_level) < 0.25 * light)
   })
 
-  masked = flagged(image, fwhm)
-  expect bare.filter(pixel => not masked.has(pixel)) == []
-  expect masked.filter(pixel => not track.has(pixel)) == []
+  found = flagged(image, fwhm)
+  expect bare.filter(pixel => not found.has(pixel)) == []
+  expect found.filter(pixel => not track.has(pixel)) == []
 }
 
 test "a track that's two pixels thick is found though it runs into a star" {

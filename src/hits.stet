@@ -1,7 +1,7 @@
-// Splits a mask into hits, and sets aside those that are too small to mask.
+// Splits the flagged pixels into hits, and sets aside those that are too small to mask.
 import ./image { Shape }
 
-// Masked pixels that are joined by their sides or corners, as indexes into the image.
+// Flagged pixels that are joined by their sides or corners, as indexes into the image.
 pub data Hit { pixels: List<Size> } where pixels.size > 0
 
 // The fewest pixels that a hit can have and be masked.
@@ -11,32 +11,33 @@ pub spec fn times_listed(hits: [Hit], pixel: Int) -> Int {
   hits.sum(hit => hit.pixels.count(each => each == pixel))
 }
 
-// Each masked pixel is in exactly one hit, once, and no other pixel is in any.
-pub spec fn is_partition(hits: [Hit], mask: [Bool]) -> Bool {
+// Each flagged pixel is in exactly one hit, once, and no other pixel is in any. Here and below,
+// `flags` may be those of every hit, or the mask, which has just those of the larger ones.
+pub spec fn is_partition(hits: [Hit], flags: [Bool]) -> Bool {
   (every hit in hits {
-    every pixel in hit.pixels { pixel < mask.size }
-  }) and every pixel in 0..mask.size { times_listed(hits, pixel) == Int(mask[pixel]) }
+    every pixel in hit.pixels { pixel < flags.size }
+  }) and every pixel in 0..flags.size { times_listed(hits, pixel) == Int(flags[pixel]) }
 }
 
-// Counting some kind of pixel hit by hit gives the same as counting it in the mask.
-pub proof fn counts_agree(hits: [Hit], mask: [Bool], is_counted: fn(Int) -> Bool) {
-  require is_partition(hits, mask)
+// Counting some kind of pixel hit by hit gives the same as counting it among the flags.
+pub proof fn counts_agree(hits: [Hit], flags: [Bool], is_counted: fn(Int) -> Bool) {
+  require is_partition(hits, flags)
 
   claim hits.sum(hit => hit.pixels.count(pixel => is_counted(pixel)))
-    == range_list(0, mask.size).count(pixel => mask.get(pixel) == true and is_counted(pixel))
+    == range_list(0, flags.size).count(pixel => flags.get(pixel) == true and is_counted(pixel))
 
-  counts_agree_below(hits, mask, is_counted, mask.size)
+  counts_agree_below(hits, flags, is_counted, flags.size)
 }
 
-proof fn counts_agree_below(hits: [Hit], mask: [Bool], is_counted: fn(Int) -> Bool, end: Int) {
-  require is_partition(hits, mask), 0 <= end <= mask.size
+proof fn counts_agree_below(hits: [Hit], flags: [Bool], is_counted: fn(Int) -> Bool, end: Int) {
+  require is_partition(hits, flags), 0 <= end <= flags.size
 
   claim hits.sum(hit => hit.pixels.count(pixel => pixel < end and is_counted(pixel)))
-    == range_list(0, end).count(pixel => mask.get(pixel) == true and is_counted(pixel))
+    == range_list(0, end).count(pixel => flags.get(pixel) == true and is_counted(pixel))
 
   if end > 0 {
     last = end - 1
-    counts_agree_below(hits, mask, is_counted, last)
+    counts_agree_below(hits, flags, is_counted, last)
     prove every hit in hits {
       hit.pixels.count(pixel => pixel < end and is_counted(pixel))
         == hit.pixels.count(pixel => pixel < last and is_counted(pixel))
@@ -56,11 +57,11 @@ spec fn is_joined(shape: Shape, pixels: [Size]) -> Bool {
   }
 }
 
-// No masked pixel that touches the hit is left out of it.
-spec fn is_whole(shape: Shape, mask: [Bool], hit: Hit) -> Bool {
+// No flagged pixel that touches the hit is left out of it.
+spec fn is_whole(shape: Shape, flags: [Bool], hit: Hit) -> Bool {
   every pixel in hit.pixels {
-    every other in 0..mask.size {
-      if mask[other] and are_touching(shape, pixel, other) { hit.pixels.has(other) }
+    every other in 0..flags.size {
+      if flags[other] and are_touching(shape, pixel, other) { hit.pixels.has(other) }
     }
   }
 }
@@ -70,33 +71,33 @@ spec fn are_touching(shape: Shape, pixel: Int, other: Int) -> Bool {
   shape.kings_moves(pixel, other) == 1
 }
 
-// The hits are the mask's separate pieces.
-pub spec fn are_pieces_of(hits: [Hit], shape: Shape, mask: [Bool]) -> Bool {
-  is_partition(hits, mask)
-    and every hit in hits { is_joined(shape, hit.pixels) and is_whole(shape, mask, hit) }
+// The hits are the separate pieces of what's flagged.
+pub spec fn are_pieces_of(hits: [Hit], shape: Shape, flags: [Bool]) -> Bool {
+  is_partition(hits, flags)
+    and every hit in hits { is_joined(shape, hit.pixels) and is_whole(shape, flags, hit) }
 }
 
 // The hits come in the order of their first pixels.
-pub fn group(shape: Shape, mask: [Bool]) -> List<Hit> {
-  require mask.size == shape.area()
+pub fn group(shape: Shape, flags: [Bool]) -> List<Hit> {
+  require flags.size == shape.area()
 
-  claim are_pieces_of(result, shape, mask)
+  claim are_pieces_of(result, shape, flags)
 
-  var remaining = copy mask, hits = List<Hit>()
-  for first in 0..mask.size {
-    invariant every pixel in 0..mask.size {
-      times_listed(hits, pixel) + Int(remaining[pixel]) == Int(mask[pixel])
+  var remaining = copy flags, hits = List<Hit>()
+  for first in 0..flags.size {
+    invariant every pixel in 0..flags.size {
+      times_listed(hits, pixel) + Int(remaining[pixel]) == Int(flags[pixel])
     }
 
-    invariant every hit in hits { is_joined(shape, hit.pixels) and is_whole(shape, mask, hit) }
+    invariant every hit in hits { is_joined(shape, hit.pixels) and is_whole(shape, flags, hit) }
 
-    // This is why a masked neighbor of the next hit can't already be in an earlier one.
-    invariant is_apart(shape, mask, remaining)
+    // This is why a flagged neighbor of the next hit can't already be in an earlier one.
+    invariant is_apart(shape, flags, remaining)
 
     if remaining[first] {
       spec before = remaining
       hit = take_hit(shape, edit remaining, first)
-      proof takes_whole_hit(shape, mask, before, remaining, hit)
+      proof takes_whole_hit(shape, flags, before, remaining, hit)
       hits.push(hit)
     }
   }
@@ -111,14 +112,14 @@ spec fn is_cleared_around(shape: Shape, remaining: [Bool], pixel: Int) -> Bool {
 }
 
 // No remaining pixel touches one that has been taken.
-spec fn is_apart(shape: Shape, mask: [Bool], remaining: [Bool]) -> Bool {
-  remaining.size == mask.size and every pixel in 0..mask.size {
-    if mask[pixel] and not remaining[pixel] { is_cleared_around(shape, remaining, pixel) }
+spec fn is_apart(shape: Shape, flags: [Bool], remaining: [Bool]) -> Bool {
+  remaining.size == flags.size and every pixel in 0..flags.size {
+    if flags[pixel] and not remaining[pixel] { is_cleared_around(shape, remaining, pixel) }
   }
 }
 
-proof fn takes_whole_hit(shape: Shape, mask: [Bool], before: [Bool], after: [Bool], hit: Hit) {
-  require is_apart(shape, mask, before), after.size == before.size
+proof fn takes_whole_hit(shape: Shape, flags: [Bool], before: [Bool], after: [Bool], hit: Hit) {
+  require is_apart(shape, flags, before), after.size == before.size
   require every pixel in hit.pixels {
     pixel < after.size and is_cleared_around(shape, after, pixel)
   }
@@ -127,11 +128,11 @@ proof fn takes_whole_hit(shape: Shape, mask: [Bool], before: [Bool], after: [Boo
     hit.pixels.count(each => each == pixel) + Int(after[pixel]) == Int(before[pixel])
   }
 
-  claim is_whole(shape, mask, hit) and is_apart(shape, mask, after)
+  claim is_whole(shape, flags, hit) and is_apart(shape, flags, after)
 
   // Touching goes both ways, so a pixel that was taken earlier can't touch this hit.
   prove every pixel in hit.pixels {
-    every other in 0..mask.size {
+    every other in 0..flags.size {
       are_touching(shape, pixel, other) == are_touching(shape, other, pixel)
     }
   }
@@ -203,7 +204,7 @@ pub fn mask_of(shape: Shape, hits: [Hit]) -> List<Bool> {
   mask
 }
 
-// Some of a mask's pieces are also the pieces of their own mask.
+// Some of the flagged pieces are also the pieces of their own mask.
 pub proof fn some_pieces(shape: Shape, chosen: [Hit], rest: [Hit], flagged: [Bool], mask: [Bool]) {
   require are_pieces_of(chosen + rest, shape, flagged), mask.size == flagged.size
   require every pixel in 0..mask.size { mask[pixel] == (times_listed(chosen, pixel) > 0) }

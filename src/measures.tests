@@ -20,19 +20,19 @@ pub fn mosaic_of(frame: Image) -> Mosaic {
 // The positions of the pixels that are found to be hits, among stars of this width.
 pub fn flagged(image: Image, fwhm: F64) -> List<(Size, Size)> {
   var whole = plane_of(image)
-  flags = detect.find_mask(edit whole, F32(fwhm), 5.0)
+  flags = detect.flag_hits(edit whole, F32(fwhm), 5.0)
   positions_where(image, index => flags[index])
 }
 
 pub fn flagged_in_mosaic(frame: Image, fwhm: F64) -> List<(Size, Size)> {
   var split = mosaic_of(frame)
-  flags = detect.find_mosaic_mask(edit split, F32(0.5 * fwhm), 5.0)
+  flags = detect.flag_mosaic_hits(edit split, F32(0.5 * fwhm), 5.0)
   positions_where(frame, index => flags[index])
 }
 
-// Expects the mask to cover just what `draw` adds. The noise is kept low, since a spike that's
+// Expects just what `draw` adds to be flagged. The noise is kept low, since a spike that's
 // beside a hit would rightly be masked with it.
-pub fn expect_exact_mask(scene: Image, fwhm: F64, draw: fn(edit Image)) {
+pub fn expect_exactly_flagged(scene: Image, fwhm: F64, draw: fn(edit Image)) {
   clean = expose(scene, 1, limit: 1.3)
   var image = copy clean
   draw(edit image)

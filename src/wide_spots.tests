@@ -1,7 +1,7 @@
 // Hard-edged spots that are as wide as the stars are kept, and tracks that touch them are found.
 import random
 import ./image { blank }
-import ./measures { expect_exact_mask, flagged }
+import ./measures { expect_exactly_flagged, flagged }
 import ./scenes {
   add, add_block, any_angle, empty_sky, expose, positions_where, sky_with_disk, track_through,
 }
@@ -85,28 +85,28 @@ test "a spot as wide as the stars loses no more than its tips to any track" (see
       and (spot.has((column, row - 1)) or spot.has((column, row + 1)))
   })
 
-  masked = flagged(image, F64(width))
-  expect masked.filter(pixel => body.has(pixel) and not track.has(pixel)) == []
-  expect masked.has(track[track.size - 1])
+  found = flagged(image, F64(width))
+  expect found.filter(pixel => body.has(pixel) and not track.has(pixel)) == []
+  expect found.has(track[track.size - 1])
 }
 
 test "a small spot isn't taken for the leaked charge of a bright track that crosses it" {
   var scene = empty_sky(64, 64)
   add_block(edit scene, 29, 29, 3, 3, 400.0)
-  expect_exact_mask(scene, 3.0, (edit image) => add_block(edit image, 24, 30, 13, 1, 4000.0))
+  expect_exactly_flagged(scene, 3.0, (edit image) => add_block(edit image, 24, 30, 13, 1, 4000.0))
 }
 
 test "a small spot is kept though a thick track that's just as bright touches it" {
   var image = expose(empty_sky(64, 64), 1, limit: 1.3)
   add_block(edit image, 29, 29, 3, 3, 2000.0)
   add_block(edit image, 32, 29, 9, 2, 2000.0)
-  masked = flagged(image, 3.0)
-  expect masked.count(((x, _)) => x < 32) == 0
-  expect masked.count(((x, _)) => x > 32) == 16  // The first column could be the spot's rim.
+  found = flagged(image, 3.0)
+  expect found.count(((x, _)) => x < 32) == 0
+  expect found.count(((x, _)) => x > 32) == 16  // The first column could be the spot's rim.
 }
 
 test "the bulge where a thick track steps aside isn't taken for a spot" {
-  expect_exact_mask(empty_sky(64, 64), 3.0, (edit image) => {
+  expect_exactly_flagged(empty_sky(64, 64), 3.0, (edit image) => {
     for k in 0..2 { add_block(edit image, 20 + 5 * k, 30 + k, 6, 2, 2000.0) }
   })
 }
