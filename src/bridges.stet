@@ -35,11 +35,11 @@ pub fn bridged(image: Image, noise: Noise, weak: WeakLines) -> Image {
 
 // This is never below the nearest sound pixel on either side, so no mark ends at a weak line.
 fn bridge_level(image: Image, noise: Noise, weak: WeakLines, line: Line, along: Int) -> F32 {
-  is_lit = shows_light(image, noise, line, along)
+  has_light = shows_light(image, noise, line, along)
   carried = [-1, 1].map(side => {
     var distance = 1
     while weak.covers(line.beside(side * distance), along) { distance += 1 }
-    carried_from(image, line.beside(side * distance), along, distance, is_lit)
+    carried_from(image, line.beside(side * distance), along, distance, has_light)
   })
 
   max(carried[0], carried[1])
@@ -47,11 +47,16 @@ fn bridge_level(image: Image, noise: Noise, weak: WeakLines, line: Line, along: 
 
 // The light that's carried from `bank`, a sound line that's `distance` from the weak one. A round
 // spot may be wider on the weak line, so light fans out from a piece that's three pixels long, or
-// from any piece if the weak line is lit. A track's end is carried straight on.
-fn carried_from(image: Image, bank: Line, along: Int, distance: Int, is_lit: Bool) -> F32 {
+// from any piece if the weak line shows light. A track's end is carried straight on.
+fn carried_from(image: Image, bank: Line, along: Int, distance: Int, has_light: Bool) -> F32 {
   var level = bank.level(image, along)
   for source in along - distance - 1..=along + distance + 1 {
-    light = if is_lit { bank.level(image, source) } else { dimmest_of_three(image, bank, source) }
+    light = if has_light {
+      bank.level(image, source)
+    } else {
+      dimmest_of_three(image, bank, source)
+    }
+
     if light < blank { level = max(level, light) }
   }
 
@@ -62,7 +67,7 @@ fn dimmest_of_three(image: Image, line: Line, along: Int) -> F32 {
   min(min(line.level(image, along - 1), line.level(image, along)), line.level(image, along + 1))
 }
 
-// Whether the line is lit here for three pixels on end. A track that crosses it lights fewer.
+// Whether the line is above its noise here for three pixels on end. A track across it raises fewer.
 fn shows_light(image: Image, noise: Noise, line: Line, along: Int) -> Bool {
   var levels = List.filled_by(
     2 * background_reach + 1,
@@ -73,11 +78,12 @@ fn shows_light(image: Image, noise: Noise, line: Line, along: Int) -> Bool {
 
   (x, y) = line.position(along)
   (darker, median) = (ranks.percentile(edit levels, 25), ranks.median(edit levels))
-  background = if median > lit_level(noise, x, y, darker) { darker } else { median }
-  limit = lit_level(noise, x, y, background)
+  background = if median > object_level(noise, x, y, darker) { darker } else { median }
+  limit = object_level(noise, x, y, background)
   [-1, 0, 1].any(step => dimmest_of_three(image, line, along + step) > limit)
 }
 
-fn lit_level(noise: Noise, x: Int, y: Int, background: F32) -> F32 {
+// Above this level, a pixel has some object's light.
+fn object_level(noise: Noise, x: Int, y: Int, background: F32) -> F32 {
   background + object_deviations * noise.at(x, y, background)
 }

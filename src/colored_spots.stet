@@ -35,10 +35,10 @@ fn Surroundings.is_dark(self, dx: Int, dy: Int, least_share: F32) -> Bool {
 
 fn ColorJudge.is_in_wide_spot(self, index: Size) -> Bool {
   around = @surroundings(index)
-  star_width = judge.pixels_across(2.0 * @quarter_fwhm)
-  around.has_room_for_spot(star_width)
+  pixels_across = judge.pixels_across(2.0 * @quarter_fwhm)
+  around.has_room_for_spot(pixels_across)
     and judge.any_lit_patch(
-      star_width,
+      pixels_across,
       (dx, dy) => around.place(dx, dy) != around.place(0, 0) or around.share_at(dx, dy) >= 0.5,
       patch => around.is_spot(patch),
     )
@@ -58,10 +58,10 @@ fn ColorJudge.surroundings(self, index: Size) -> Surroundings {
 
 // From any pixel of a spot, its own color leads sideways to a line that's nearly as wide as the
 // spot. This spares nearly every hit the search, which is slow for wide stars.
-fn Surroundings.has_room_for_spot(self, star_width: Size) -> Bool {
-  least = star_width / 2 - 1
+fn Surroundings.has_room_for_spot(self, pixels_across: Size) -> Bool {
+  least = pixels_across / 2 - 1
   Axis.all.all(axis => [-2, 2].any(side => {
-    for step in 0..=star_width / 4 {
+    for step in 0..=pixels_across / 4 {
       (x, y) = (side * step * axis.dy, side * step * axis.dx)
       if @share_at(x, y) < 0.5 { return false }
       if @run(x, y, axis, -2, least) + @run(x, y, axis, 2, least) + 1 >= least { return true }

@@ -32,8 +32,7 @@ spec fn is_at_narrow_mark(judge: Judge, flagged: [Bool], pixel: Int) -> Bool {
   }
 }
 
-// Bridges the plane's weak lines, and returns a flag for each pixel, which is true if it's in a
-// hit.
+// Bridges the plane's weak lines, and returns whether each pixel is in a hit.
 pub fn flag_hits(edit plane: Plane, fwhm: Fwhm, threshold: Threshold) -> List<Bool> {
   claim plane.is_bridged_from(old plane)
   claim spares_stars(Judge { plane, fwhm }, result)

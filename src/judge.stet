@@ -1,6 +1,6 @@
 // Decides whether one pixel is sharper than the telescope could have made it. Apart from the
 // noise, every test here compares ratios of light, so brightness alone never condemns a pixel.
-part dead_columns, wide_spots
+part dead_pixels, wide_spots
 
 import ./image { Image, blank }
 import ./plane { Plane }
@@ -41,7 +41,7 @@ pub fn pixels_across(fwhm: Fwhm) -> Size {
   (fwhm * (1.0 - width_error)).ceil().to_int(1, 100) else panic("a Fwhm is in that range")
 }
 
-pub fn Judge.star_width(self) -> Size {
+pub fn Judge.pixels_across_star(self) -> Size {
   claim (0.9 * @fwhm).ceil().to_int(1, 100) == result
   claim 1 <= result <= 100
   claim never panics
@@ -50,7 +50,7 @@ pub fn Judge.star_width(self) -> Size {
 }
 
 // A star's light is nearly gone at this distance from its center.
-fn Judge.reach(self) -> Size { @star_width() + 1 }
+fn Judge.reach(self) -> Size { @pixels_across_star() + 1 }
 
 // The pixel's mark ends `before` and `after` steps from it. The pixel rises above those edges by
 // three times the noise, and both are darker than a Gaussian of 0.7 times the stars' width allows.
@@ -93,9 +93,9 @@ pub spec fn Judge.is_steep(self, index: Size) -> Bool {
 }
 
 // It does so in a mark that's narrower than the stars. Narrowness alone wouldn't do, since many
-// real stars have fewer whole pixels above half their height than `star_width`.
+// real stars have fewer whole pixels above half their height than `pixels_across_star`.
 pub spec fn Judge.is_narrow_and_steep(self, index: Size) -> Bool {
-  @is_steep(index) and @is_steep_within(index, @star_width())
+  @is_steep(index) and @is_steep_within(index, @pixels_across_star())
 }
 
 // A pixel in a corner of the frame could be the edge of a star that's outside it.
@@ -137,8 +137,11 @@ pub fn Judge.verdict(self, index: Size, evidence: Evidence) -> Verdict {
     if verdict is :focused and @is_in_wide_spot(spot) { return :focused }
 
     prove @is_steep_along(spot, axis, 2 * @reach())
-    prove if cut.width() < @star_width() { @is_steep_along(spot, axis, @star_width()) }
-    if cut.width() < @star_width() { return :narrow }
+    prove if cut.width() < @pixels_across_star() {
+      @is_steep_along(spot, axis, @pixels_across_star())
+    }
+
+    if cut.width() < @pixels_across_star() { return :narrow }
     verdict = :steep
   }
 

@@ -21,7 +21,8 @@ fn Judge.is_rim_of_wide_spot(self, index: Size) -> Bool {
   narrower = if across.width() < down.width() { across } else { down }
   across.middle().all(dx => {
     down.middle().all(dy => {
-      @width_at(spot.moved(dx, dy)) == @star_width() and not @sticks_out(spot, narrower, dx, dy)
+      @width_at(spot.moved(dx, dy)) == @pixels_across_star()
+        and not @sticks_out(spot, narrower, dx, dy)
     })
   })
 }
@@ -39,7 +40,7 @@ fn Judge.sticks_out(self, spot: Spot, cut: Profile, dx: Int, dy: Int) -> Bool {
 fn Judge.width_at(self, spot: Spot) -> Int {
   if profile.is_dim(@plane.image, spot, :row, 0) { return 0 }
 
-  var width: Int = @star_width()
+  var width: Int = @pixels_across_star()
   for axis in Axis.all {
     cut = profile.along(@plane.image, spot, axis, @reach()) else continue
     width = min(width, cut.width())
@@ -142,7 +143,7 @@ fn is_lit_at(image: Image, spot: Spot, dx: Int, dy: Int) -> Bool {
 fn Judge.is_in_wide_spot(self, spot: Spot) -> Bool {
   @has_room_for_spot(spot)
     and any_lit_patch(
-      @star_width(),
+      @pixels_across_star(),
       (dx, dy) => is_lit_at(@plane.image, spot, dx, dy),
       patch => @belongs_to(spot, patch),
     )
@@ -150,12 +151,12 @@ fn Judge.is_in_wide_spot(self, spot: Spot) -> Bool {
 
 // Tries each patch around the pixel that's as wide as the stars, and whose diamond is lit.
 pub fn any_lit_patch(
-  star_width: Size,
+  pixels_across: Size,
   is_lit: fn(Int, Int) -> Bool,
   is_spot: fn(Patch) -> Bool,
 ) -> Bool {
   // A spot's middle is on a pixel or between two, so both an odd and an even size are needed.
-  sizes = [star_width, star_width + 1]
+  sizes = [pixels_across, pixels_across + 1]
   sizes.any(width => sizes.any(height => {
     var gap: (Int, Int)? = none  // One unlit pixel rules out many places.
     for top in 1 - height..=0 {
@@ -181,12 +182,12 @@ fn Judge.has_room_for_spot(self, spot: Spot) -> Bool {
 
 // Whether the mark gets as wide as the stars along `axis`, on moving sideways over lit pixels.
 fn Judge.widens_along(self, spot: Spot, axis: Axis, side: Int) -> Bool {
-  for step in 0..=@star_width() / 2 {
+  for step in 0..=@pixels_across_star() / 2 {
     (dx, dy) = (side * step * axis.dy, side * step * axis.dx)
     if not is_lit_at(@plane.image, spot, dx, dy) { return false }
 
     cut = profile.along(@plane.image, spot.moved(dx, dy), axis, @reach()) else return true
-    if cut.width() >= @star_width() { return true }
+    if cut.width() >= @pixels_across_star() { return true }
   }
 
   false
@@ -218,7 +219,8 @@ fn Judge.is_bulge_in_track(self, spot: Spot, patch: Patch) -> Bool {
   min(patch.width, patch.height) == 3
     and not rays.all(((dx, dy)) => is_lit_at(@plane.image, spot, x + dx, y + dy))
     and @surroundings(spot, patch).any(other => {
-      is_similar(other.share_at(@plane.smooth, 0, 0)) and 1 < @width_at(other) < @star_width()
+      is_similar(other.share_at(@plane.smooth, 0, 0))
+        and 1 < @width_at(other) < @pixels_across_star()
     })
 }
 

@@ -1,18 +1,22 @@
-// A dead column cuts a star into pieces that are narrow and steep. This tells such a column from
-// the sky at the edge of a hit.
+// A dead pixel, row or column cuts a star into pieces that are narrow and steep. This tells such a
+// pixel from the sky at the edge of a hit.
+//
+// weak_lines.stet only finds the lines that show on bare sky, in bands of up to four. This looks at
+// the light around one mark, and so adds what that can't see: a single pixel, a wider band, and a
+// line that reads much as a dark sky does. It only keeps the mark, and bridges nothing.
 part of judge
 
 // A pixel that's this many deviations too dark is faulty, and isn't a mark's edge.
 const dead_pixel_deviations: F32 = 4.0
 
 // The background errs low, so a pixel that got no light can be this many deviations above it.
-const unlit_deviations: F32 = 2.0
+const no_light_deviations: F32 = 2.0
 
 // How far a mark is followed along a row or a column, to see how it ends.
 const longest_run = 100
 
-// A dead pixel is unlit, and is far darker than either the background or the light that's around
-// and beyond it.
+// A dead pixel seems to have got no light, and is far darker than either the background or the
+// light that's around and beyond it.
 fn Judge.has_dead_edge(self, spot: Spot, axis: Axis, cut: Profile) -> Bool {
   noise = @plane.noise.at(spot.x, spot.y, spot.floor)
 
@@ -20,22 +24,22 @@ fn Judge.has_dead_edge(self, spot: Spot, axis: Axis, cut: Profile) -> Bool {
   sky = F32(@plane.noise.tile_at(spot.x, spot.y).sky) - spot.floor
   background = max(min(sky, cut.higher_edge()), 0.0)
 
-  // A star that lit this pixel would have more light than this one step beyond the edge.
+  // If this pixel were a star's, there'd be more light than this one step beyond the edge.
   falloff = cut.lowest_focused_edge(sharpest_star_share * @fwhm) / cut.peak
   negligible = cut.peak * falloff * min(falloff, 0.5)
 
   [-cut.before.distance, cut.after.distance].any(offset => {
     (edge, side) = (spot.stepped(axis, offset), offset.sign())
-    if not @is_unlit(edge, axis, 0, noise) { return false }
+    if not @got_no_light(edge, axis, 0, noise) { return false }
     if background - profile.height_at(@plane.image, edge, axis, 0) > dead_pixel_deviations * noise {
       return true
     }
 
     // A star's faint wing shows too little to give a dead column away. But if the mark gets
-    // brighter along an unlit line, the line is judged there too.
+    // brighter along a line that got no light, the line is judged there too.
     line = axis.other()
     seems_dead = [0, -1, 1].any(step => {
-      @is_unlit(edge, line, step, noise)
+      @got_no_light(edge, line, step, noise)
         and profile.level_at(@plane.image, spot, line, step) >= spot.level
         and @lacks_light(edge.stepped(line, step), axis, side, negligible, noise)
     })
@@ -83,11 +87,11 @@ fn Judge.is_blunt(self, spot: Spot, line: Axis, end: Int, noise: F32) -> Bool {
     and lowest - outer > Evidence.to_start.margin * noise
 }
 
-fn Judge.is_unlit(self, spot: Spot, axis: Axis, offset: Int, noise: F32) -> Bool {
-  profile.height_at(@plane.image, spot, axis, offset) < unlit_deviations * noise
+fn Judge.got_no_light(self, spot: Spot, axis: Axis, offset: Int, noise: F32) -> Bool {
+  profile.height_at(@plane.image, spot, axis, offset) < no_light_deviations * noise
 }
 
-// Whether an unlit pixel is far darker than the light that's beyond it and around it.
+// Whether a pixel that got no light is far darker than the light that's beyond it and around it.
 fn Judge.lacks_light(self, edge: Spot, axis: Axis, side: Int, negligible: F32, noise: F32) -> Bool {
   // The light on a weak line was carried there.
   if @plane.weak.has(edge.x, edge.y) { return false }
@@ -96,13 +100,14 @@ fn Judge.lacks_light(self, edge: Spot, axis: Axis, side: Int, negligible: F32, n
   if not beyond > negligible { return false }
 
   further = profile.height_at(@plane.image, edge, axis, 2 * side)
-  is_in_line = beyond < blank and [-1, 1].all(step => @is_unlit(edge, axis.other(), step, noise))
+  is_in_line =
+    beyond < blank and [-1, 1].all(step => @got_no_light(edge, axis.other(), step, noise))
   around = if is_in_line { @median_beside(edge, axis) } else { @plane.smooth.at(edge.x, edge.y) }
   expected = min(around - edge.floor, carried_on(further, beyond))
   expected - profile.height_at(@plane.image, edge, axis, 0) > dead_pixel_deviations * noise
 }
 
-// The median of the three pixels on each side of an unlit line, which would darken a 3x3 median.
+// The median of the three pixels on each side of a dark line, which would darken a 3x3 median.
 fn Judge.median_beside(self, edge: Spot, axis: Axis) -> F32 {
   var levels = [-1, 1].flat_map(side => {
     [-1, 0, 1].map(
