@@ -1,17 +1,26 @@
 # crclean
 
-Removes particle hits from a single night-sky exposure, by finding marks that are too sharp to be
-stars. It measures the noise and the stars from the exposure itself, so it needs no camera settings.
+When a cosmic ray or another particle hits a camera's sensor, it leaves a bright speck or track.
+Stacking several exposures removes those, but of a nova, a meteor or an occultation you may have
+only one. This command cleans that one exposure, by finding the marks that are too sharp to be
+stars and filling them from the pixels around them. It also tells you which hits touched the objects
+that you care about.
+
+It measures the noise and the stars from the exposure itself, so it needs no camera settings. It
+never changes your file. **It has only been tried on synthetic exposures,** so read its
+[limits](#limits) before you rely on a result.
+
+## Cleaning an exposure
+Run these commands in the project's folder. They build the program, write a synthetic exposure
+called `field.fits`, and clean it.
 
     stet build -o tmp/crclean
     cd tmp
-    python3 ../test/field.py --demo    # writes field.fits, if you have no exposure at hand
+    python3 ../test/field.py --demo
     ./crclean field.fits results --target comet=300,280,40
 
-That creates the folder `results`, with:
-- `cleaned.fits`, which is your file with the hits filled in
-- `mask.fits`, which has 1 for each pixel of a masked hit and 0 elsewhere
-- `report.txt`, which has the summary that the command prints, and then a line for each masked hit
+The last one prints this summary. A *target* is a circle whose hits you want listed, and FWHM is the
+stars' width at half of their height.
 
 ```
 Image:      600 x 600 pixels, 0 blank
@@ -29,7 +38,17 @@ Target comet=300,280,40: 33 pixels in 6 hits
   hit 110: 7 pixels on the target, of 7 in all
 ```
 
-| Option | |
+It also creates the folder `results`, with three files in it:
+- `cleaned.fits` is your file with the hits filled in.
+- `mask.fits` has 1 for each pixel that was filled and 0 elsewhere. Those pixels are called
+  *masked*.
+- `report.txt` has the summary, and then a line for each masked hit.
+
+Earlier results are never overwritten, so name another folder to run it again. Your own exposure
+has to be a FITS image that hasn't been stretched, sharpened or resampled. It may be monochrome, or
+a color camera's raw mosaic.
+
+| Option | What it does |
 |-|-|
 | `--target NAME=X,Y,RADIUS` | Marks a circle whose hits you want listed, and can be repeated. The center of the file's first pixel is 1,1, as in DS9. |
 | `--fwhm PIXELS` | Gives the stars' width, from 1.2 to 100, in place of measuring it. A lower one removes less, and one that's far too high can remove stars. For a mosaic, give the sharpest color's. |
@@ -37,40 +56,14 @@ Target comet=300,280,40: 33 pixels in 6 hits
 | `--bayer PATTERN` | Gives a mosaic's pattern in place of the header's: RGGB, BGGR, GRBG or GBRG. `none` cleans the exposure as monochrome, as a binned frame needs. |
 | `--min-pixels N` | Leaves a hit alone if it has fewer than N pixels in all. N is a whole number from 1 to 1000, and is 1 by default. |
 
-The exposure has to be a FITS image, monochrome or a raw mosaic, that hasn't been stretched,
-sharpened or resampled. The exit code is 1 if it can't be read or cleaned, 2 for a wrong argument,
-and 3 if the folder can't be created. A 61-megapixel frame takes about a second and a half on four
-cores, and 700 MB. With a few weak lines, it takes two seconds and 1.2 GB. A mosaic takes three
-to four seconds and 1.1 GB.
+The exit code is 0 if the exposure was cleaned, 1 if it can't be read or cleaned, 2 for a wrong
+argument, and 3 if the folder can't be created. If the summary can't be printed, the results are
+still saved, and the exit code is 101.
 
-## How it decides
-Vector filters work out each pixel's sharpness and its 3x3 median. A hit starts at a pixel that
-stands out from both the noise and the fine structure around it, whose mark is narrower than the
-stars, and whose light falls away on both sides faster than a star's can. It's traced through
-neighbors that are as steep. Each of its pixels then takes the median of its nearest clean neighbors.
-A dead column doesn't count as the edge of a mark.
+A 61-megapixel frame takes about a second and a half on four cores, and 800 MB. With a few weak
+lines, it takes two seconds and 1.1 GB. A mosaic takes three to four seconds and 1.1 GB.
 
-Nor does a weak line. That's a column, a row or a band of up to four that, where it crosses bare
-sky, reads over four times the noise below the sky on both sides. It may be weak for only part of
-its length, as long as that shows on 24 pixels of bare sky, or 48 in a mosaic. A star that it cuts
-is kept, whatever share of the light it records, and a track is masked right up to it. The line
-itself isn't masked, filled or reported, so your flat field can still put it right. Nor is it ever
-used as fill.
-
-A track that touches a star is found where it's thin and stands clear of the star's light. The part
-that the star hides may stay, so a track right through one can be two hits. No hit starts on the rim
-of a hard-edged spot that's as wide as the stars, and a track is only traced up to it.
-
-The Moon is far rougher than the sky, so the noise of the bare sky near it is measured by itself. A
-thin track is found there if it's ten pixels or more from the limb, or twenty in a mosaic.
-
-When in doubt, it leaves a pixel alone. So it misses a hit that's fainter than the star beneath it,
-or as wide as a star, and **a hit that it misses isn't in a target's count**. On synthetic fields it
-finds over 99% of the charge of thin tracks if the stars are 3 pixels wide or more, 94% at 2 pixels,
-and about half at 1.2. Don't use it on sharper stars than that. Charge that has spread is harder
-to find: 97% at 4 pixels, and half at 2. It hasn't been tried on a real camera's files.
-
-## Leaving small hits alone
+### Leaving small hits alone
 If your dark frame takes care of hot pixels, filling them first would leave holes. With
 `--min-pixels`, hits are found as usual, but the smaller ones keep their values and are 0 in the
 mask. They get no number, and are never used as fill. The summary counts them:
@@ -88,7 +81,7 @@ Only size decides. A particle's hit stays if it's that small, and so does a shor
 that a star or a weak line cuts. A hot column is still filled, as is a hot pixel that touches a
 track.
 
-## Color cameras
+### Color cameras
 A raw mosaic is cleaned in one run, at full size. Its pattern comes from BAYERPAT or COLORTYP, and
 gives the colors of pixels 1,1, then 2,1, then 1,2, then 2,2. An odd XBAYROFF swaps its columns, an
 odd YBAYROFF its rows, and ROWORDER is ignored. If the cards give another pattern, say only VALID or
@@ -113,85 +106,159 @@ Your colors may focus differently. If three or more stars can be measured in a c
 nine tenths as wide there as over all colors, the narrowest such color sets the stars' width. The
 report then counts those stars. `--fwhm` is used as given, so **give the sharpest color's.**
 
-On the synthetic fields of `test/field.py`, with 250 thin tracks:
+## How it finds hits
+Vector filters work out each pixel's sharpness and its 3x3 median. A hit starts at a pixel that
+stands out from both the noise and the fine structure around it, whose mark is narrower than the
+stars, and whose light falls away on both sides faster than a star's can. It's traced through
+neighbors that are as steep. Each of its pixels then takes the median of its nearest clean
+neighbors.
+
+A dead pixel or column doesn't count as the edge of a mark, and nor does a *weak line*. That's a
+column, a row or a band of up to four that, where it crosses bare sky, reads over four times the
+noise below the sky on both sides. It may be weak for only part of its length, as long as that shows
+on 24 pixels of bare sky, or 48 in a mosaic. A star that it cuts is kept, whatever share of the
+light it records, and a track is masked right up to it. The line itself isn't masked, filled or
+reported, so your flat field can still put it right. Nor is it ever used as fill.
+
+A track that touches a star is found where it's thin and stands clear of the star's light. No hit
+starts on the rim of a hard-edged spot that's as wide as the stars, and a track is only traced up to
+it.
+
+The Moon is far rougher than the sky, so the noise of the bare sky near it is measured by itself. A
+thin track is found there if it's ten pixels or more from the limb, or twenty in a mosaic.
+
+On synthetic monochrome fields, it finds over 99% of the charge of thin tracks if the stars are 3
+pixels wide or more. The table shows how it does on the mosaics of `test/field.py`, with 250 thin
+tracks. It compares that with splitting a mosaic into its quarters by hand, and cleaning each alone.
 
 | Stars' width | Charge found | Splitting by hand | Specks of noise | Splitting by hand |
 |-|-|-|-|-|
 | 3 pixels | 95.2% | 94.9% | 0 | 18 |
 | 4 pixels | 98.9% | 98.6% | 0 | 21 |
 
-A mosaic has these limits, as well as those in the next section:
-- **Stars under 2.4 pixels wide** are refused, whether that's measured or given, and even if it's
-  in just one color. At 2.4, it finds about 70% of the charge.
-- **A sharper color goes unnoticed** unless three stars are brightest in it, or are 50 times its
-  noise. Under 2 pixels they have to be brighter still, or they look like hot pixels. Give `--fwhm`
-  then, or a bright star may lose its core.
-- **Charge that has spread** is harder to find. If 8% leaks to each side, it finds 87% with stars of
-  4 pixels and 65% at 3, much as splitting does. With 20%, it finds 73% and 21%, where splitting
-  finds 76% and 43%, because such a hit can look just like a small colored spot.
-- **A hard-edged spot under five pixels wide can be taken for hits** if it lights only one row or
-  column. A pure red one may light just a pixel or two, and is then a hit. A color with under 15% of
-  the brightest's light doesn't count. No telescope makes such a spot.
-- **The distances below are doubled,** since a pixel's own color is two away. So a track may stay
-  where it runs along the outermost two pixels, or within two of a star's light or of a blank or
-  weak line. So may two tracks with one line between them, if the stars are under 4.5 pixels. A weak
-  line in the outermost two isn't found, and the 2x2 pixels in each corner are never masked.
-- **If most stars are just saturated,** in red or blue alone, small ones can measure over a fifth
-  wider than in monochrome. Give `--fwhm` then.
-
 ## Limits
-- **Hard-edged spots** are measured by counting whole pixels across the middle, along the row and
-  the column. If the middle is between two, both count. A spot that's as wide as the stars by that
-  count is kept, though pixels that stick out of its rim may go. A disk of just the stars' width can
-  light too few, depending on where it lies, and is then removed.
-- **A tiny hard-edged spot on a hit** is part of the hit if it looks just like its leaked charge, or
-  like the bulge of an equally bright track. No telescope makes such a spot.
-- **Dead columns** can't be marked, except by making them blank. One is recognized by itself, and so
-  is a band that's over four times the noise below the sky. A band that reads the same as the sky
-  can cost a star that it cuts. Lines that record next to none of a hard-edged spot can cost it the
-  rim that sticks out of them.
-- **A weak line that doesn't show on the sky can still cost a star,** up to half of its light.
-  That's one that's within four times the noise of the sky, is in a band of over four, or is at the
-  frame's edge. The noise is the one in the report, which runs high if weak lines are packed across
-  the frame, or a bright star fills a tiny one.
-- **So can a weak part that shows on under 24 pixels of bare sky,** or 48 in a mosaic. One that's
-  only just that long and only just that dark may be hidden by the noise too.
-- **So can a single weak pixel.** One with 10% of the normal response cost stars 2.5 pixels wide up
-  to 19% of their light. Making such a pixel or line blank avoids that.
-- **A hit's pixels on a weak line stay,** so a track that crosses one is two hits. That goes for a
+These are grouped by what they can cost you.
+
+### A star's light
+**Faulty lines and pixels.** You can only mark one by making it blank, which protects the stars on
+it.
+- A weak line that doesn't show on the sky can cost nearly all of a star that it cuts. That's a line
+  that's within four times the noise of the sky, is in a band of over four, or is at the frame's
+  edge. The noise is the one in the report, which runs high if weak lines are packed across the
+  frame, or if a bright star fills a tiny one.
+- So can a weak part that shows on under 24 pixels of bare sky, or 48 in a mosaic. One that's only
+  just that long and only just that dark may be hidden by the noise too.
+- In a mosaic, a weak line in the outermost two pixels isn't found.
+- A single dead column is recognized by itself, and so is a dead band that's over four times the
+  noise below the sky. But a band that reads the same as the sky can cost a star that it cuts.
+- A single weak pixel can cost some of a star. One with 10% of the normal response cost stars 2.5
+  pixels wide up to 19% of their light.
+- A star whose saturated core reads the same as the sky can lose nearly all of its light.
+- A star that padding cuts can lose what's left of it.
+
+**Stars that are sharper than the width that's used.**
+- Don't use it on stars under 1.2 pixels wide. They can all be removed if a few galaxies set the
+  width.
+- So can the sharpest stars of a badly curved field.
+- A bright star's sharp diffraction rings can be masked.
+- A bright star may lose its core in a mosaic whose sharpest color goes unnoticed, as described
+  under [A wrong width](#a-wrong-width).
+- A mosaic is only known by its header or `--bayer`, and isn't guessed from its pixels. One with
+  neither is cleaned as monochrome, and its stars may be damaged.
+
+**Spots with hard edges.**
+- Such a spot is measured by counting whole pixels across its middle, along the row and the column.
+  If the middle is between two, both count. A spot that's as wide as the stars by that count is
+  kept, though pixels that stick out of its rim may go. A disk of just the stars' width can light
+  too few, depending on where it lies, and is then removed.
+- Lines that record next to none of a spot can cost it the rim that sticks out of them.
+- A tiny spot on a hit is part of the hit if it looks just like its leaked charge, or like the bulge
+  of an equally bright track. No telescope makes such a spot.
+- In a mosaic, a spot under five pixels wide can be taken for hits if it lights only one row or
+  column. A pure red one may light just a pixel or two, and is then a hit. A color with under 15% of
+  the brightest's light doesn't count. No telescope makes such a spot either.
+- The Moon is kept, unless it varies from pixel to pixel by more than its photon noise.
+
+### A missed hit
+When in doubt, it leaves a pixel alone. **A hit that it misses isn't in a target's count,** so
+`no hits found` doesn't prove that a target is clean. What's missed may also be used as fill.
+
+**Hits that look like stars.**
+- It misses a hit that's fainter than the star beneath it, or as wide as a star. The part of a track
+  that a star hides may stay, so a track right through one can be two hits.
+- The sharper your stars are, the less it finds. In monochrome, it finds 94% of the charge of thin
+  tracks with stars of 2 pixels, and about half at 1.2. In a mosaic, it finds about 70% at 2.4.
+- A mosaic's track needs about 50 times the noise with stars of 3 pixels, and 200 times at 2.4.
+- Charge that has spread is harder to find. In monochrome, it finds 97% with stars of 4 pixels, and
+  half at 2. In a mosaic where 8% leaks to each side, it finds 87% with stars of 4 pixels and 65% at
+  3, much as splitting by hand does. With 20%, it finds 73% and 21%, where splitting finds 76% and
+  43%, because such a hit can look just like a small colored spot.
+
+**Hits beside lines and edges.**
+- A hit's pixels on a weak line stay, so a track that crosses one is two hits. That goes for a
   little of the line beyond its weak part too, and there a pixel or two beside the line may stay.
-- **A track may stay where something could hide the rest of a star,** since keeping the star comes
+- A track may stay where something could hide the rest of a star, since keeping the star comes
   first. That's one that runs right along the frame's outermost pixels, a blank line, a weak line or
   a dead column. It's also one that's fainter than the sky, within about a star's width of padding
   or a dead band of over four lines.
-- **With one line of sky** between a track and such an edge, a blank line or another track, it's
-  found if both of its ends are sharp and it's up to 100 pixels long. It has to be about 25 times
-  the noise for stars of 3 pixels, and 100 times for stars of 2.
-- **Near the Moon,** a track may be missed if it's under ten pixels from the limb, or twenty in a
-  mosaic. So may a faint one in strong glare, or in a small corner of a frame that has no other open
-  sky. The Moon itself is kept, unless it varies from pixel to pixel by more than its photon noise.
-- **Too few stars:** if fewer than three can be measured, it refuses the exposure and asks for
-  `--fwhm`, since a wrong guess could remove the event itself.
-- **Saturated stars** aren't measured, but a flat top of only a few pixels can go unnoticed. If most
+- With one line of sky between a track and such an edge, a blank line or another track, it's found
+  if both of its ends are sharp and it's up to 100 pixels long. It has to be about 25 times the
+  noise for stars of 3 pixels, and 100 times for stars of 2.
+- In a mosaic those distances are doubled, since a pixel's own color is two away. So a track may
+  stay where it runs along the outermost two pixels, or within two of a star's light or of a blank
+  or weak line. So may two tracks with one line between them, if the stars are under 4.5 pixels.
+- The pixel in each corner of the frame is never masked, since it could be a star's edge. In a
+  mosaic, nor are the 2x2 pixels there.
+
+**Hits where the noise seems high.**
+- A track may be missed if it's under ten pixels from the Moon's limb, or twenty in a mosaic. So may
+  a faint one in strong glare, or in a small corner of a frame that has no other open sky.
+- Four hot columns close together can hide a track, and so can a frame in which 5% of the pixels are
+  hot.
+
+### A false hit
+- Noise can be taken for hits if the sky is nearly clipped, or if the samples are coarse. The report
+  doesn't always warn of that.
+- `--min-pixels 2` still fills about one lone hot pixel in ten, since noise beside one can join it.
+  So 3 serves better.
+- Whatever a star loses in the ways above is reported as a hit too.
+
+### A wrong width
+A width that's too high can cost stars their light, and one that's too low misses hits. If the
+summary's looks wrong, give `--fwhm`.
+- Saturated stars aren't measured, but a flat top of only a few pixels can go unnoticed. If most
   stars are like that, the width can come out up to 1.8 times too high.
-- **On a nebula,** a lone hot pixel isn't measured, and nor is a faint star of under two pixels that
+- If most of a mosaic's stars are just saturated, in red or blue alone, small ones can measure over
+  a fifth wider than in monochrome.
+- Stars that are trailed at a slant measure too wide.
+- A mosaic's sharper color goes unnoticed unless three stars are brightest in it, or are 50 times
+  its noise. Under 2 pixels they have to be brighter still, or they look like hot pixels.
+- Stars on weak lines measure too narrow, which matters if most of yours are on them.
+- On a nebula, a lone hot pixel isn't measured, and nor is a faint star of under two pixels that
   looks just like one. But a hit of several pixels there can still count as a star, and so can a
   mosaic's hot pixels that are two apart.
-- **Stars on weak lines** measure too narrow. If most of yours are on them, give `--fwhm`.
-- **RGB cubes** are refused. A mosaic is only known by its header or `--bayer`, and isn't guessed
-  from its pixels. One with neither is cleaned as monochrome, and its stars may be damaged.
+- If the report suggests another `--fwhm`, that may be the width of some galaxies.
+
+### What it doesn't clean
+- Only one image of a file is cleaned. Any others are copied as they are, and the report doesn't
+  mention them.
+- RGB cubes are refused.
+- If fewer than three stars can be measured, it refuses the exposure and asks for `--fwhm`, since a
+  wrong guess could remove the event itself.
+- A mosaic is refused if its stars are under 2.4 pixels wide, whether that's measured or given, and
+  even if it's in just one color.
 
 ## What's proved
-These rules hold for the three results of any run that gets as far as saving them. A pixel is
-*flagged* if it's in a hit that was found, whether that's masked or left alone.
+Stet's compiler proves the rules below for every input, and `stet prove` checks them again. They
+hold for the three results of any run that gets as far as saving them. A pixel is *flagged* if it's
+in a hit that was found, whether that's masked or left alone. It's *blank* if the file gives it no
+value.
 
 **No proof says that any hit is found, or that every star is kept.** The proofs limit what can be
 masked, and make the results agree with the mask. They also take some things as given, which are
-only tested:
-- reading your options and the header, choosing the image, and telling each pixel's brightness or
-  that it's blank
-- measuring the stars, the background and the noise, finding weak lines, and looking up a pixel's
-  neighbors
+only tested. Those are reading your options and the header, choosing the image, and telling each
+pixel's brightness or that it's blank. So are measuring the stars, the background and the noise,
+finding weak lines, and looking up a pixel's neighbors.
 
 **The cleaned file**
 - It's as long as yours, and differs only in the bytes of masked pixels.
@@ -240,6 +307,7 @@ only tested:
   that has anything in it. That each result is saved there under the right name is only tested.
 
 ## What's only tested
+`stet test --scripts` tries these on synthetic exposures, many of them drawn at random.
 - Stars of any brightness are kept, saturated or not, and so are meteors, comets and asteroids.
 - So are stars that dead columns cut, and hard-edged spots as wide as the stars, within the limits
   above.
