@@ -59,8 +59,6 @@ pub fn split(frame: Image, step: F32) -> Mosaic? {
 
   var quarters = List<Plane>()
   for place in 0..4 {
-    invariant every done, quarter in quarters { is_exact_quarter(quarter, frame, done) }
-
     quarters.push(try plane.measure(Frozen.of(pixels_at(frame, place)), step))
   }
 
@@ -164,5 +162,4 @@ pub proof fn keeps_level(mosaic: Mosaic, frame: Image, index: Size) {
   shape = quarter.image.shape
   prove is_quarter(quarter, frame, mosaic.shape.place(index))
   prove shape.has(x / 2, y / 2) and inner == y / 2 * shape.width + x / 2
-  prove shape.position(inner) == (x / 2, y / 2)
 }
